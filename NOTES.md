@@ -1,0 +1,42 @@
+# Notes
+
+## Open questions
+The brief is silent on these. Each says what the app does until the owner decides.
+
+1. **Do the landing day and the return day count?** Both do. With 5 free days, a container that lands on Monday is free through Friday, and returning it on Saturday costs one day.
+2. **Does an excused day use up a free day?** No. That would bring every step a day closer, and an excused day mustn't advance the steps.
+3. **Do new terms reach containers that have already landed?** No. A container keeps the terms that it was recorded with, unless an agent applies the current ones to it.
+4. **Does excusing a past day change the bill of a container that's already back?** Yes. The app has no invoices, so no bill is ever closed.
+5. **Should the order be the cheapest possible?** It follows the brief, and looks one day ahead. That can cost more than another order, as when several containers are about to reach a steep step together. So the plan also shows what taking the oldest first would cost.
+
+## Rules that must always hold
+There are three kinds of people. An *importer's person* works for one importer. An *agent* works for the line. An *admin* is an agent who also gives out roles and sets up the port.
+
+Who may see and do what
+- Importers see only their own containers, terms, warehouse and charges. Agents see everyone's.
+- Only an agent can record a return, or take one back.
+- Only an agent can add an importer, set its terms, record or correct a landing, or excuse a day.
+- Only an agent can say which importer someone works for.
+- Only an importer's own people can say how many containers its warehouse empties, or which it has emptied.
+- Only an admin can give a role, or change the port's name, time zone or currency.
+
+Charges
+- Each chargeable day is billed at exactly one step.
+- A free day costs nothing.
+- An excused day neither costs money nor advances the steps.
+- Excusing a day never raises a bill.
+- Each step costs more a day than the one before.
+- Nobody is charged twice for the same container on the same day.
+- A container isn't returned before it lands, and neither is recorded ahead of time.
+- Every change to a container is in its history, with who made it.
+- The currency can't change once any terms have been set.
+
+The suggested order
+- Each day takes first whichever containers will cost most the next day.
+- No day is given more containers than the warehouse can empty.
+- Every container that's still full is in the plan exactly once.
+
+## Other rules
+- Nobody joins by themselves. An agent invites them.
+- A day begins and ends in the port's time zone, wherever the reader is.
+- An importer has separate terms for each kind of container, and a kind can't land until it has some.
