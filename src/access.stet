@@ -1,7 +1,34 @@
 // Who may see and do what. Queries and mutations get their rows from these functions, and don't
 // test the user themselves. An export that's only for agents takes `Staff` in place of `User`.
+import calls
 import server/backend { User }
+import server/private_rows { Reader }
 import ./roles { Role }
+import ./state { Name, State }
 
 pub fn is_agent(user: User) -> Bool { user.role >= Role.agent.rank() }
 pub fn is_admin(user: User) -> Bool { user.role >= Role.admin.rank() }
+
+// An importer whose records the caller may see. Those are private rows, which only this can open,
+// and only `importer` can make one.
+pub check Importer { pub readonly id: Text, pub readonly name: Name, reader: Reader }
+
+// Someone else's importer is refused in the same words as one that doesn't exist.
+pub fn importer(db: State, user: User, id: Str) -> Importer {
+  claim succeeds
+    == (db.importers.row(id) is not none
+      and (user.role >= Role.agent.rank() or db.employers.row(user.id) == id))
+  claim if succeeds { result.id == id and result.reader.owner == id }
+
+  if db.importers.get(id) is some(name) and (is_agent(user) or db.employers.get(user.id) == id) {
+    return Importer { id, name, reader: private_rows.read_as(id) }
+  }
+
+  fail calls.not_found("There's no such importer.")
+}
+
+// Returns the importer that the user works for. An agent works for none.
+pub fn employer(db: State, user: User) -> Importer? {
+  if is_agent(user) { return none }
+  importer(db, user, try db.employers.get(user.id))
+}

@@ -16,15 +16,15 @@ test "each route keeps users apart" with scenarios {
 // The test above lets a `:shared` route send anything. This one plays a scene twice, changing only
 // a secret, and fails if any route then sends an outsider something different. Copy it for each
 // thing that your app hides, such as a private title or a bid.
-test "only staff can tell what a member's email address is" with scenarios {
+test "only agents can tell what someone's email address is" with scenarios {
   set_time_limit(5m)
   two_worlds.run(play, worlds => {
     (admin, (bo, _)) = (signed_in("admin"), invited("bo"))
     _ = worlds.secretly_either(
       owner: admin,
       outsiders: [bo, anonymous()],
-      () => admin.post_call(Server.people.invite("Ann", "ann@example.com", :importer)),
-      () => admin.post_call(Server.people.invite("Ann", "amy@example.com", :importer)),
+      () => admin.post_call(Server.people.invite("Ann", "ann@example.com", :agent, none)),
+      () => admin.post_call(Server.people.invite("Ann", "amy@example.com", :agent, none)),
     )
   })
 }

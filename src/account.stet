@@ -1,19 +1,21 @@
 // Signing in, and a user's own account.
 import server/backend { Password, Session, User }
 import ./access
+import ./importers { ImporterName }
 import ./state { database, State }
 
 pub type UserName = state.Name
 
 pub fn name_of(db: State, user_id: Str) -> Text { db.names.get(user_id) else "" }
 
-pub data Me { name: Text, is_agent: Bool, is_admin: Bool }
+pub data Me { name: Text, is_agent: Bool, is_admin: Bool, employer: ImporterName? }
 
 export query me(user: User, db: State) -> Me {
   Me {
     name: name_of(db, user.id),
     is_agent: access.is_agent(user),
     is_admin: access.is_admin(user),
+    employer: access.employer(db, user).map(it => ImporterName { id: it.id, name: it.name }),
   }
 }
 

@@ -4,6 +4,8 @@
 //
 // Nothing here sets a password or an address, since whoever can do that can sign in as anyone, and
 // read what's private to them. People choose their own passwords, by a link that's mailed to them.
+import calls
+import fields
 import server/backend { After, Staff, Tx }
 import server/members
 import server/password_reset
@@ -31,9 +33,17 @@ pub data Person {
   name: Text,
   email: Text,
   role: Role,
+  employer: Text,
   is_invited: Bool,
   is_disabled: Bool,
   may_change: Bool,
+}
+
+pub Person is fields.Fields
+
+fn employer_name(db: State, user_id: Str) -> Text {
+  importer_id = db.employers.get(user_id) else return ""
+  db.importers.get(importer_id) else panic("an importer is never removed")
 }
 
 export query list(staff: Staff) -> List<Person> {
@@ -42,6 +52,7 @@ export query list(staff: Staff) -> List<Person> {
     name: account.name_of(database.state(), member.id),
     email: member.name,
     role: roles.with_rank(member.role),
+    employer: employer_name(database.state(), member.id),
     is_invited: member.invited,
     is_disabled: member.disabled,
     may_change: member.role < staff.role
@@ -49,34 +60,59 @@ export query list(staff: Staff) -> List<Person> {
   })
 }
 
-// Adds a member, and mails them a link. Until they've used it, inviting them again sends a new one.
-// Checking the mail settings needs a port, which a transaction can't use. So this returns `After`,
-// and Invitation's `save` is the transaction.
-export mutation invite(_: Staff, name: UserName, email: Text, role: Role) -> After<Invitation, ()> {
+// Adds an account, and mails them a link. Until they've used it, inviting them again sends a new
+// one. Checking the mail settings needs a port, which a transaction can't use. So this returns
+// `After`, and Invitation's `save` is the transaction.
+export mutation invite(
+  _: Staff,
+  name: UserName,
+  email: Text,
+  role: Role,
+  importer_id: Text?,
+) -> After<Invitation, ()> {
   account_mail.check_can_send()
-  After(Invitation { name, email, role })
+  After(Invitation { name, email, role, importer_id })
 }
 
-data Invitation { name: UserName, email: Text, role: Role }
+data Invitation { name: UserName, email: Text, role: Role, importer_id: Text? }
 
 Invitation is backend.Change {
   fn save(self, staff: Staff, edit db: State, edit tx: Tx) {
     if @role is not :importer { roles.check_is_admin(staff.role) }
     member = password_reset.invite(edit tx, @email, members.as_staff(staff), database)
     members.set_role(edit tx, member.id, @role.rank(), members.as_staff(staff), database)
+    set_employer(edit db, member.id, @role, @importer_id)
     db.names.put(member.id, @name)
   }
+}
+
+fn set_employer(edit db: State, user_id: Str, role: Role, importer_id: Text?) {
+  if role is not :importer { return db.employers.remove(user_id) }
+  if importer_id is some(id) and db.importers.has(id) { return db.employers.put(user_id, id) }
+  fail calls.invalid("Choose the importer that they work for.", field: "importer_id")
 }
 
 // Removes someone who hasn't accepted, which ends their link and frees their address.
 export mutation withdraw(staff: Staff, edit db: State, edit tx: Tx, id: Text) {
   members.withdraw_invitation(edit tx, id, members.as_staff(staff), database)
   db.names.remove(id)
+  db.employers.remove(id)
 }
 
-export mutation set_role(staff: Staff, edit _db: State, edit tx: Tx, id: Text, role: Role) {
+export mutation set_role(
+  staff: Staff,
+  edit db: State,
+  edit tx: Tx,
+  id: Text,
+  role: Role,
+  importer_id: Text?,
+) {
   roles.check_is_admin(staff.role)
   members.set_role(edit tx, id, role.rank(), members.as_staff(staff), database)
+  set_employer(edit db, id, role, importer_id)
+
+  // Otherwise, repeating an old request would show them what they could see then.
+  tx.withhold_stored_responses(id)
 }
 
 // For someone who has left. They're signed out and can't sign in, and their rows stay.

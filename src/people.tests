@@ -1,15 +1,22 @@
-import test_tabs { open_tab }
+import test_tabs { css }
 import server/scenarios { TestClient, anonymous, checkpoint }
 import ./account { mailed_code, signed_in }
 import ./main { play }
 import ./people
 import ./reset
 import ./roles { Role }
+import ./importers
 
-// Returns someone whom the admin has invited, and their account's id.
-pub fn invited(name: Str, role: Role = :importer) -> (TestClient, Text) {
+// Returns someone whom the admin has invited, and their account's id. An importer's person gets a
+// new importer to work for, unless one is given.
+pub fn invited(name: Str, role: Role = :importer, works_for: Text? = none) -> (TestClient, Text) {
   (admin, since) = (signed_in("admin"), checkpoint())
-  admin.send(Server.people.invite(name, "{name}@example.com", role))
+  var importer_id = copy works_for
+  if role is :importer and works_for is none {
+    importer_id = admin.send(Server.importers.add("{name} Ltd"))
+  }
+
+  admin.send(Server.people.invite(name, "{name}@example.com", role, importer_id))
   anonymous().send(Server.reset.set_password(mailed_code(name, since), "a-password"))
   (signed_in(name), id_of(admin, name))
 }
@@ -22,8 +29,10 @@ fn id_of(staff: TestClient, name: Str) -> Text {
 test "an admin invites someone as an agent, demotes them, and disables them"
     with scenarios, test_tabs {
   play(() => {
+    _ = signed_in("admin").send(Server.importers.add("Acme"))
     (office, since) = (signed_in("admin").open_tab("/account"), checkpoint())
     office.click("People")
+    office.click("Invite someone")
     office.type("Their name", "ann")
     office.type("Their email", "ann@example.com")
     office.type("Their role", "agent")
@@ -32,9 +41,16 @@ test "an admin invites someone as an agent, demotes them, and disables them"
 
     ann = signed_in("ann")
     expect ann.send(Server.people.list()).size == 2
-    office.click("Make ann@example.com importer")
+    office.click("Manage ann@example.com")
+    office.click("Change role or importer")
+    office.type("Their role", "Importer")
+    office.type("Works for", "Acme")
+    office.click("Save")
+    expect ann.send(Server.account.me()).employer?.name == "Acme"
+    expect office.texts(css("tbody .employer")).has("Acme")
     expect ann.send(Server.people.list()) fails e and e.kind is :forbidden
-    office.click("Disable ann@example.com")
+    office.click("Manage ann@example.com")
+    office.click("Disable")
     expect ann.send(Server.people.list()) fails e and e.kind is :signed_out
   })
 }
@@ -42,7 +58,7 @@ test "an admin invites someone as an agent, demotes them, and disables them"
 test "an agent can't give a role, or change their equals or an admin" with scenarios {
   play(() => {
     ((ann, _), _) = (invited("ann", :agent), invited("bo", :agent))
-    inviting = Server.people.invite("cy", "cy@example.com", :agent)
+    inviting = Server.people.invite("cy", "cy@example.com", :agent, none)
     expect ann.send(inviting) fails e and e.kind is :forbidden
     for person in ann.send(Server.people.list()) {
       expect ann.send(Server.people.set_disabled(person.id, true)) fails e and e.kind is :forbidden
@@ -56,5 +72,27 @@ test "an admin can disable another, even the first, but not themselves" with sce
     ann.send(Server.people.set_disabled(id_of(ann, "admin"), true))
     expect first.send(Server.people.list()) fails e and e.kind is :signed_out
     expect ann.send(Server.people.set_disabled(ann_id, true)) fails e and e.kind is :forbidden
+  })
+}
+
+test "an importer's person has to work for an importer that exists" with scenarios {
+  play(() => {
+    inviting = Server.people.invite("cy", "cy@example.com", :importer, each(none, some("nobody")))
+    expect signed_in("admin").send(inviting) fails e
+      and e.message == "Choose the importer that they work for."
+  })
+}
+
+test "only an admin can move someone who has joined to another importer" with scenarios {
+  play(() => {
+    ((ann, ann_id), (agent, _)) = (invited("ann"), invited("gus", :agent))
+    rival = agent.send(Server.importers.add("Rival"))
+    moving = Server.people.set_role(ann_id, :importer, rival)
+    expect ann.send(moving) fails e and e.kind is :forbidden
+    expect agent.send(moving) fails e and e.message == "Only an admin can do that."
+    expect agent.send(Server.people.invite("ann", "ann@example.com", :importer, rival)) fails _
+    expect ann.send(Server.account.me()).employer?.name == "ann Ltd"
+    signed_in("admin").send(moving)
+    expect ann.send(Server.account.me()).employer?.name == "Rival"
   })
 }

@@ -13,6 +13,9 @@ pub type State {
   // By user id. Show these to others, and not email addresses.
   pub names: store.Table<Text, Name> = store.Table(),
   pub importers: store.Table<Text, Name> = store.Table(),  // by id
+
+  // The id of the importer that each of the importers' people works for, by user id.
+  pub employers: store.Table<Text, Text> = store.Table(),
 }
 
 pub State is store.Tables
@@ -39,7 +42,7 @@ pub State is saved_state.Stored {
   // nothing is saved. To add a rule, copy one of these, and test it in state.tests.
   fn rules(before: State, after: State, edit tx: saved_state.Tx) {
     // A new table won't compile until it's listed here. Give it a rule, or write `name: _`.
-    State { names, importers } = after
+    State { names, importers, employers } = after
     is_agent = tx.role >= Role.agent.rank()
 
     only_own_name = names.all_changes(before.names, (member_id, _, _) => member_id == tx.user_id)
@@ -50,5 +53,11 @@ pub State is saved_state.Stored {
       is_agent or importers.all_changes(before.importers, (_, _, _) => false),
     )
     proved require kept_importers
+
+    kept_employers = tx.keeps_rule(
+      "only an agent can say which importer someone works for",
+      is_agent or employers.all_changes(before.employers, (_, _, _) => false),
+    )
+    proved require kept_employers
   }
 }

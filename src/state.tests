@@ -4,6 +4,7 @@
 fn sample_state() -> State {
   var sample = State {}
   sample.importers.insert("acme", "Acme")
+  sample.employers.insert("ann", "acme")
   sample
 }
 
@@ -25,4 +26,9 @@ test "only an agent can add or rename an importer" {
   id = each("acme", "new")
   expect is_allowed("agent", db => db.importers.put(id, "Zenith"))
   expect not is_allowed("ann", db => db.importers.put(id, "Zenith"))
+}
+
+test "only an agent can say which importer someone works for" {
+  expect is_allowed("agent", db => db.employers.put("bo", "acme"))
+  expect not is_allowed(each("ann", "bo"), db => db.employers.put("bo", "acme"))
 }

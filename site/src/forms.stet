@@ -1,5 +1,6 @@
 // The pieces that forms are made of.
 import widgets/dialog
+import ../../src/importers
 
 // An input and its label. If what's typed is refused, Stet puts the reason after the label, inside
 // the div.
@@ -19,4 +20,19 @@ pub view FormButtons(submit: Str, on.cancel) {
     <button type="button" on.click={on.cancel()}>"Cancel"</button>
     <button class="primary">{submit}</button>
   </footer>
+}
+
+// An agent's choice of one importer, which a form sends as `importer_id`.
+pub view ImporterField(label: Str) {
+  live importers = Server.importers.names()
+
+  <div>
+    <label>
+      {label}
+      <select name="importer_id" required>
+        <option value="">"Choose an importer"</option>
+        for importer in @importers else [] { <option value={importer.id}>{importer.name}</option> }
+      </select>
+    </label>
+  </div>
 }

@@ -1,78 +1,72 @@
-// The staff's list of accounts. For anyone else the query is refused, and they get the error page.
-import ../../src/people { Person }
-import ../../src/roles { Role }
-import ./forms { Field }
-import ./layout { Shell }
+// The agents' list of accounts. For anyone else the query is refused, and they get the error page.
+import icons { Icon }
+import extra/data_table { DataTable }
+import widgets/menus
 import ../../src/account
+import ../../src/people { Person }
+import ./layout { Shell }
+import ./people_forms { InviteForm, RoleForm }
 
 view PeopleScreen() at "/people" in Shell {
   live everyone = await Server.people.list()
   live me = await Server.account.me()
-  live is_admin = @me.is_admin
+  live columns = [
+    data_table.column("name", "Name"),
+    data_table.column("email", "Email"),
+    data_table.column("role", "Role"),
+    data_table.column("employer", "Works for", cell_class: "employer"),
+    data_table.actions_column("Manage"),
+  ]
+  live table = data_table.table(@everyone, person => person.id, @columns, default_sort: "name")
+  var is_inviting = false
+  var changing: Person? = none
 
   <title>"People"</title>
-  <h1>"People"</h1>
-  <ul class="list">
-    for person in @everyone { <PersonRow person={person} is_admin={@is_admin}/> }
-  </ul>
-  <h2>"Invite someone"</h2>
-  <form
-    class="card"
-    on.submit={
-      await Server.people.invite(form)
-      form.reset()
-    }
-  >
-    <Field label="Their name" name="name" required autocomplete="off"/>
-    <Field label="Their email" name="email" type="email" required autocomplete="off"/>
-    <label>
-      "Their role"
-      <select name="role">
-        for role in Role.all.filter(it => @is_admin or it is :importer) key role {
-          <option value={role}>{role.name}</option>
+  <header>
+    <hgroup>
+      <h1>"People"</h1><p>"Agents see every importer. An importer's people see only their own."</p>
+    </hgroup>
+    <button class="primary" on.click={@is_inviting = true}>
+      <Icon name={icons.plus}/>"Invite someone"
+    </button>
+  </header>
+  <DataTable table={@table} label="People">
+    view cell(person, field) {
+      match field {
+        "name" => <PersonName person={person}/>
+        "role" => "{person.role.label}"
+        "actions" => if person.may_change {
+          <PersonMenu person={person} is_admin={@me.is_admin} on.change_role={@changing = person}/>
         }
-      </select>
-    </label>
-    if @is_admin {
-      <p class="muted">"An admin can demote or disable any other admin, including you."</p>
+        else => "{@table.cell_text(person, field)}"
+      }
     }
-    <button class="primary">"Invite"</button>
-  </form>
+  </DataTable>
+  if @is_inviting {
+    <InviteForm is_admin={@me.is_admin} on.close={@is_inviting = false}/>
+  }
+  if @changing is some(person) { <RoleForm person={person} on.close={@changing = none}/> }
 }
 
-view PersonRow(person: Person, is_admin: Bool) {
-  <li tabindex="-1">
-    <div>
-      "{person.name} ({person.email})"
-      <small>
-        {person.role.name}
-        if person.is_invited { ", invited" }
-      </small>
-    </div>
-    if person.may_change {
-      for role in Role.all.filter(it => is_admin and it != person.role) key role {
-        <button
-          aria-label="Make {person.email} {role.name}"
-          on.click={await Server.people.set_role(person.id, role)}
-        >
-          "Make {role.name}"
-        </button>
-      }
-      verb = if person.is_disabled { "Enable" } else { "Disable" }
-      <button
-        aria-label="{verb} {person.email}"
-        on.click={await Server.people.set_disabled(person.id, not person.is_disabled)}
-      >
-        {verb}
-      </button>
-      if person.is_invited {
-        <button
-          aria-label="Delete {person.email}"
-          on.click={await Server.people.withdraw(person.id)}
-        >
-          "Delete"
-        </button>
-      }
+view PersonName(person: Person) {
+  "{person.name} "
+  if person.is_invited { <span class="badge">"Invited"</span> }
+  if person.is_disabled { <span class="badge danger">"Disabled"</span> }
+}
+
+view PersonMenu(person: Person, is_admin: Bool, on.change_role) {
+  <menus.Menu aria-label="Manage {person.email}" class="ghost icon small">
+    view label() { <Icon name={icons.ellipsis}/> }
+    if is_admin {
+      <menus.MenuItem on.click={on.change_role()}>"Change role or importer"</menus.MenuItem>
     }
-  </li>
+    <menus.MenuItem on.click={Server.people.set_disabled(person.id, not person.is_disabled)}>
+      if person.is_disabled { "Enable" } else { "Disable" }
+    </menus.MenuItem>
+    if person.is_invited {
+      <menus.MenuItem on.click={Server.people.withdraw(person.id)}>
+        "Withdraw invitation"
+      </menus.MenuItem>
+    }
+  </menus.Menu>
 }
