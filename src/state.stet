@@ -1,8 +1,10 @@
 // What the server saves, and the rules that it follows. Rows are held in memory, and each change is
 // synced to a log on disk before the reply is sent.
+import time { Date }
 import server/members
 import server/saved_state
 import server/store
+import ./port_settings { PortSettings }
 import ./roles { Role }
 
 // A form shows the message that follows each `where`.
@@ -10,6 +12,8 @@ pub type Name = Text
   where not it.is_blank() and it.char_count() <= 100, "Enter a name of up to 100 characters."
 
 pub type State {
+  pub settings: PortSettings = PortSettings {},
+
   // By user id. Show these to others, and not email addresses.
   pub names: store.Table<Text, Name> = store.Table(),
   pub importers: store.Table<Text, Name> = store.Table(),  // by id
@@ -19,6 +23,8 @@ pub type State {
 }
 
 pub State is store.Tables
+
+pub fn State.today(self, now: Moment) -> Date { @settings.date_at(now) }
 
 pub const database = saved_state.Database<State>.new()
 
@@ -42,11 +48,17 @@ pub State is saved_state.Stored {
   // nothing is saved. To add a rule, copy one of these, and test it in state.tests.
   fn rules(before: State, after: State, edit tx: saved_state.Tx) {
     // A new table won't compile until it's listed here. Give it a rule, or write `name: _`.
-    State { names, importers, employers } = after
+    State { settings, names, importers, employers } = after
     is_agent = tx.role >= Role.agent.rank()
 
     only_own_name = names.all_changes(before.names, (member_id, _, _) => member_id == tx.user_id)
     tx.guard_rule("only an agent can set someone else's name", only_own_name or is_agent)
+
+    kept_settings = tx.keeps_rule(
+      "only an admin can change the port's settings",
+      tx.role >= Role.admin.rank() or settings == before.settings,
+    )
+    proved require kept_settings
 
     kept_importers = tx.keeps_rule(
       "only an agent can add or rename an importer",

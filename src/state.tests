@@ -32,3 +32,8 @@ test "only an agent can say which importer someone works for" {
   expect is_allowed("agent", db => db.employers.put("bo", "acme"))
   expect not is_allowed(each("ann", "bo"), db => db.employers.put("bo", "acme"))
 }
+
+test "only an admin can change the port's settings" {
+  expect is_allowed("admin", db => { db.settings.name = "Mombasa" })
+  expect not is_allowed(each("ann", "agent"), db => { db.settings.name = "Mombasa" })
+}

@@ -53,6 +53,9 @@ view Navigation(me: Me) {
       <NavLink section="importers" icon={icons.building_2} label="Importers"/>
       <NavLink section="people" icon={icons.users} label="People"/>
     }
+    if me.is_admin {
+      <NavLink section="settings" icon={icons.settings} label="Settings"/>
+    }
   </nav>
 }
 

@@ -1,0 +1,30 @@
+// Reading and changing the port's settings.
+import calls { Edit }
+import time { Date }
+import tzdata
+import server/backend { Now, Staff, User }
+import ./port_settings { PortSettings }
+import ./roles
+import ./state { State }
+
+export query settings(_: User, db: State) -> PortSettings { db.settings }
+
+export query today(_: User, db: State, now: Now) -> Date { db.today(now) }
+
+export query zones(_: Staff) -> List<Text> { tzdata.names() }
+
+// allow(mass-assignment): an admin may change every setting.
+export mutation change_settings(
+  staff: Staff,
+  edit db: State,
+  change: Edit<PortSettings>,
+) -> PortSettings {
+  roles.check_is_admin(staff.role)
+  changed = change.over(db.settings)
+  if changed.zone is some(zone) and tzdata.load(zone) is none {
+    fail calls.invalid("Choose a time zone from the list.", field: "zone")
+  }
+
+  db.settings = changed
+  changed
+}
