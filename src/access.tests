@@ -3,7 +3,7 @@ import server/scenarios { anonymous }
 import server/two_worlds
 import ./account { signed_in }
 import ./main { play }
-import ./people { invited }
+import ./people { Position, invited }
 
 // This fails if a user can see or change what's another's, or use what's only for staff. It finds
 // each export by itself, so keep it when you replace the example. If the app is meant to share
@@ -23,8 +23,12 @@ test "only agents can tell what someone's email address is" with scenarios {
     _ = worlds.secretly_either(
       owner: admin,
       outsiders: [bo, anonymous()],
-      () => admin.post_call(Server.people.invite("Ann", "ann@example.com", :agent, none)),
-      () => admin.post_call(Server.people.invite("Ann", "amy@example.com", :agent, none)),
+      () => admin.post_call(Server.people.invite("Ann", "ann@example.com", Position {
+        role: :agent,
+      })),
+      () => admin.post_call(Server.people.invite("Ann", "amy@example.com", Position {
+        role: :agent,
+      })),
     )
   })
 }

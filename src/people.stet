@@ -4,7 +4,7 @@
 //
 // Nothing here sets a password or an address, since whoever can do that can sign in as anyone, and
 // read what's private to them. People choose their own passwords, by a link that's mailed to them.
-import calls
+import calls { Edit }
 import fields
 import server/backend { After, Staff, Tx }
 import server/members
@@ -28,11 +28,18 @@ pub fn add_first_admin() {
   )
 }
 
+// `importer_id` is the importer that someone works for. An agent has none.
+pub data Position { role: Role, importer_id: Text? = none }
+
+fn position_of(db: State, user_id: Str, rank: Int) -> Position {
+  Position { role: roles.with_rank(rank), importer_id: db.employers.get(user_id) }
+}
+
 pub data Person {
   key id: Text,
   name: Text,
   email: Text,
-  role: Role,
+  position: Position,
   employer: Text,
   is_invited: Bool,
   is_disabled: Bool,
@@ -51,7 +58,7 @@ export query list(staff: Staff) -> List<Person> {
     id: member.id,
     name: account.name_of(database.state(), member.id),
     email: member.name,
-    role: roles.with_rank(member.role),
+    position: position_of(database.state(), member.id, member.role),
     employer: employer_name(database.state(), member.id),
     is_invited: member.invited,
     is_disabled: member.disabled,
@@ -67,26 +74,26 @@ export mutation invite(
   _: Staff,
   name: UserName,
   email: Text,
-  role: Role,
-  importer_id: Text?,
+  position: Position,
 ) -> After<Invitation, ()> {
   account_mail.check_can_send()
-  After(Invitation { name, email, role, importer_id })
+  After(Invitation { name, email, position })
 }
 
-data Invitation { name: UserName, email: Text, role: Role, importer_id: Text? }
+data Invitation { name: UserName, email: Text, position: Position }
 
 Invitation is backend.Change {
   fn save(self, staff: Staff, edit db: State, edit tx: Tx) {
-    if @role is not :importer { roles.check_is_admin(staff.role) }
+    if @position.role is not :importer { roles.check_is_admin(staff.role) }
     member = password_reset.invite(edit tx, @email, members.as_staff(staff), database)
-    members.set_role(edit tx, member.id, @role.rank(), members.as_staff(staff), database)
-    set_employer(edit db, member.id, @role, @importer_id)
+    save_position(staff, edit db, edit tx, member.id, @position)
     db.names.put(member.id, @name)
   }
 }
 
-fn set_employer(edit db: State, user_id: Str, role: Role, importer_id: Text?) {
+fn save_position(staff: Staff, edit db: State, edit tx: Tx, user_id: Str, position: Position) {
+  Position { role, importer_id } = position
+  members.set_role(edit tx, user_id, role.rank(), members.as_staff(staff), database)
   if role is not :importer { return db.employers.remove(user_id) }
   if importer_id is some(id) and db.importers.has(id) { return db.employers.put(user_id, id) }
   fail calls.invalid("Choose the importer that they work for.", field: "importer_id")
@@ -99,20 +106,21 @@ export mutation withdraw(staff: Staff, edit db: State, edit tx: Tx, id: Text) {
   db.employers.remove(id)
 }
 
-export mutation set_role(
+export mutation set_position(
   staff: Staff,
   edit db: State,
   edit tx: Tx,
   id: Text,
-  role: Role,
-  importer_id: Text?,
-) {
+  change: Edit<Position>,
+) -> Position {
   roles.check_is_admin(staff.role)
-  members.set_role(edit tx, id, role.rank(), members.as_staff(staff), database)
-  set_employer(edit db, id, role, importer_id)
+  member = tx.members.get(id) else fail calls.not_found("That account has been removed.")
+  position = change.over(position_of(db, id, member.role))
+  save_position(staff, edit db, edit tx, id, position)
 
   // Otherwise, repeating an old request would show them what they could see then.
   tx.withhold_stored_responses(id)
+  position_of(db, id, position.role.rank())
 }
 
 // For someone who has left. They're signed out and can't sign in, and their rows stay.

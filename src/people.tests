@@ -16,7 +16,7 @@ pub fn invited(name: Str, role: Role = :importer, works_for: Text? = none) -> (T
     importer_id = admin.send(Server.importers.add("{name} Ltd"))
   }
 
-  admin.send(Server.people.invite(name, "{name}@example.com", role, importer_id))
+  admin.send(Server.people.invite(name, "{name}@example.com", Position { role, importer_id }))
   anonymous().send(Server.reset.set_password(mailed_code(name, since), "a-password"))
   (signed_in(name), id_of(admin, name))
 }
@@ -58,7 +58,7 @@ test "an admin invites someone as an agent, demotes them, and disables them"
 test "an agent can't give a role, or change their equals or an admin" with scenarios {
   play(() => {
     ((ann, _), _) = (invited("ann", :agent), invited("bo", :agent))
-    inviting = Server.people.invite("cy", "cy@example.com", :agent, none)
+    inviting = Server.people.invite("cy", "cy@example.com", Position { role: :agent })
     expect ann.send(inviting) fails e and e.kind is :forbidden
     for person in ann.send(Server.people.list()) {
       expect ann.send(Server.people.set_disabled(person.id, true)) fails e and e.kind is :forbidden
@@ -77,7 +77,11 @@ test "an admin can disable another, even the first, but not themselves" with sce
 
 test "an importer's person has to work for an importer that exists" with scenarios {
   play(() => {
-    inviting = Server.people.invite("cy", "cy@example.com", :importer, each(none, some("nobody")))
+    inviting = Server.people.invite("cy", "cy@example.com", Position {
+      role: :importer,
+      importer_id: each(none, some("nobody")),
+    })
+
     expect signed_in("admin").send(inviting) fails e
       and e.message == "Choose the importer that they work for."
   })
@@ -87,12 +91,18 @@ test "only an admin can move someone who has joined to another importer" with sc
   play(() => {
     ((ann, ann_id), (agent, _)) = (invited("ann"), invited("gus", :agent))
     rival = agent.send(Server.importers.add("Rival"))
-    moving = Server.people.set_role(ann_id, :importer, rival)
+    was = Position { role: :importer, importer_id: ann.send(Server.account.me()).employer?.id }
+    moving =
+      Server.people.set_position(ann_id, Edit.of(was, Position { ..was, importer_id: rival }))
     expect ann.send(moving) fails e and e.kind is :forbidden
     expect agent.send(moving) fails e and e.message == "Only an admin can do that."
-    expect agent.send(Server.people.invite("ann", "ann@example.com", :importer, rival)) fails _
+    expect agent.send(Server.people.invite("ann", "ann@example.com", Position {
+      role: :importer,
+      importer_id: rival,
+    })) fails _
+
     expect ann.send(Server.account.me()).employer?.name == "ann Ltd"
-    signed_in("admin").send(moving)
+    _ = signed_in("admin").send(moving)
     expect ann.send(Server.account.me()).employer?.name == "Rival"
   })
 }

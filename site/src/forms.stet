@@ -22,14 +22,14 @@ pub view FormButtons(submit: Str, on.cancel) {
   </footer>
 }
 
-// An agent's choice of one importer, which a form sends as `importer_id`.
-pub view ImporterField(label: Str) {
+// An agent's choice of one importer.
+pub view ImporterField(label: Str, ...select) {
   live importers = Server.importers.names()
 
   <div>
     <label>
       {label}
-      <select name="importer_id" required>
+      <select required ...>
         <option value="">"Choose an importer"</option>
         for importer in @importers else [] { <option value={importer.id}>{importer.name}</option> }
       </select>

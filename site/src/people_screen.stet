@@ -13,13 +13,13 @@ view PeopleScreen() at "/people" in Shell {
   live columns = [
     data_table.column("name", "Name"),
     data_table.column("email", "Email"),
-    data_table.column("role", "Role"),
+    data_table.column("position.role", "Role"),
     data_table.column("employer", "Works for", cell_class: "employer"),
     data_table.actions_column("Manage"),
   ]
   live table = data_table.table(@everyone, person => person.id, @columns, default_sort: "name")
   var is_inviting = false
-  var changing: Person? = none
+  var changing_id: Text? = none
 
   <title>"People"</title>
   <header>
@@ -34,9 +34,13 @@ view PeopleScreen() at "/people" in Shell {
     view cell(person, field) {
       match field {
         "name" => <PersonName person={person}/>
-        "role" => "{person.role.label}"
+        "position.role" => "{person.position.role.label}"
         "actions" => if person.may_change {
-          <PersonMenu person={person} is_admin={@me.is_admin} on.change_role={@changing = person}/>
+          <PersonMenu
+            person={person}
+            is_admin={@me.is_admin}
+            on.change_role={@changing_id = person.id}
+          />
         }
         else => "{@table.cell_text(person, field)}"
       }
@@ -45,7 +49,9 @@ view PeopleScreen() at "/people" in Shell {
   if @is_inviting {
     <InviteForm is_admin={@me.is_admin} on.close={@is_inviting = false}/>
   }
-  if @changing is some(person) { <RoleForm person={person} on.close={@changing = none}/> }
+  if @everyone.first_where(it => it.id == @changing_id) is some(person) {
+    <RoleForm person={person} on.close={@changing_id = none}/>
+  }
 }
 
 view PersonName(person: Person) {
