@@ -19,3 +19,23 @@
 .sign-in-again > .row { order: -1 }
 .sign-in-again::backdrop { background: var(--background) }
 fieldset[name=code] { display: contents }
+
+/* A day's color says what it costs: green while it's free, and then from amber to deep red. */
+.tier-free { --tier: #1f9d63 }
+.tier-excused { --tier: #7b8794 }
+.tier-1 { --tier: #e5a50a }
+.tier-2 { --tier: #ee7218 }
+.tier-3 { --tier: #dc3a34 }
+.tier-4 { --tier: #c01c55 }
+.tier-5 { --tier: #9c1f86 }
+.tier-6 { --tier: #7433b0 }
+
+.pair { display: grid; grid-template-columns: 1fr 1fr; gap: 1rem; align-items: start }
+
+.terms-cards { display: grid; grid-template-columns: repeat(auto-fill, minmax(min(24rem, 100%), 1fr)); gap: 1rem }
+.terms-cards > * { align-content: start; justify-content: stretch }
+.rate-steps { display: grid; grid-template-columns: auto 1fr auto; gap: .5rem 1rem; margin: 0; padding: 0 }
+.rate-steps li { display: grid; grid-column: 1 / -1; grid-template-columns: subgrid; align-items: center }
+.rate-steps i { height: .75rem; border-radius: 3px; background: var(--tier) }
+.rate-steps b { grid-column: 3; text-align: end; font-weight: 600; font-variant-numeric: tabular-nums }
+.rate-steps .tier-free b { color: var(--success) }

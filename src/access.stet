@@ -3,6 +3,7 @@
 import calls
 import server/backend { User }
 import server/private_rows { Reader }
+import ../share/terms { Kind, Terms }
 import ./roles { Role }
 import ./state { Name, State }
 
@@ -31,4 +32,9 @@ pub fn importer(db: State, user: User, id: Str) -> Importer {
 pub fn employer(db: State, user: User) -> Importer? {
   if is_agent(user) { return none }
   importer(db, user, try db.employers.get(user.id))
+}
+
+pub fn Importer.terms(self, db: State, kind: Kind) -> Terms? {
+  stored = try db.contracts.get((@id, kind.name))
+  stored.read(@reader)
 }

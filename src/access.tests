@@ -51,7 +51,8 @@ fn set_up_users(name: Str) -> Customer {
     people: [user],
     staff: [copy admin, copy clerk],  // They may see every user's data.
     staff_only: [
-      "/_calls/people/*", "/_calls/importers/*", "/_calls/harbor/zones",
+      "/_calls/people/*", "/_calls/importers/*",
+      "/_calls/contracts/set_terms", "/_calls/harbor/zones",
       "/_calls/harbor/change_settings",
     ],
     refused: [(signed_out, "/_calls/account/me"), (clerk, only_for_admins)],

@@ -1,7 +1,8 @@
 // The line's customers.
-import calls
+import calls { Edit }
 import unicode
-import server/backend { Staff, Tx }
+import server/backend { Staff, Tx, User }
+import ./access
 import ./state { Name, State }
 
 pub data ImporterName { key id: Text, name: Name }
@@ -11,12 +12,23 @@ export query names(_: Staff, db: State) -> List<ImporterName> {
   everyone.sorted_by(importer => unicode.name_key(importer.name))
 }
 
+export query name_of(staff: Staff, db: State, id: Text) -> Name {
+  access.importer(db, User.of_staff(staff), id).name
+}
+
 // Returns the new importer's id.
 export mutation add(_: Staff, edit db: State, edit tx: Tx, name: Name) -> Text {
   id = tx.new_id()
   check_name_is_free(db, id, name)
   db.importers.insert(id, name)
   id
+}
+
+export mutation rename(staff: Staff, edit db: State, id: Text, name: Edit<Name>) -> Name {
+  new_name = name.over(access.importer(db, User.of_staff(staff), id).name)
+  check_name_is_free(db, id, new_name)
+  db.importers.put(id, new_name)
+  new_name
 }
 
 // Agents pick an importer by its name, so two with one name could be given each other's containers.

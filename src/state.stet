@@ -2,8 +2,10 @@
 // synced to a log on disk before the reply is sent.
 import time { Date }
 import server/members
+import server/private_rows { Private }
 import server/saved_state
 import server/store
+import ../share/terms { Terms }
 import ./port_settings { PortSettings }
 import ./roles { Role }
 
@@ -20,6 +22,9 @@ pub type State {
 
   // The id of the importer that each of the importers' people works for, by user id.
   pub employers: store.Table<Text, Text> = store.Table(),
+
+  // Each private row's owner is an importer, whose id also begins its key.
+  pub contracts: store.Table<(Text, Text), Private<Terms>> = store.Table(),  // by kind's name
 }
 
 pub State is store.Tables
@@ -48,7 +53,7 @@ pub State is saved_state.Stored {
   // nothing is saved. To add a rule, copy one of these, and test it in state.tests.
   fn rules(before: State, after: State, edit tx: saved_state.Tx) {
     // A new table won't compile until it's listed here. Give it a rule, or write `name: _`.
-    State { settings, names, importers, employers } = after
+    State { settings, names, importers, employers, contracts } = after
     is_agent = tx.role >= Role.agent.rank()
 
     only_own_name = names.all_changes(before.names, (member_id, _, _) => member_id == tx.user_id)
@@ -71,5 +76,17 @@ pub State is saved_state.Stored {
       is_agent or employers.all_changes(before.employers, (_, _, _) => false),
     )
     proved require kept_employers
+
+    kept_contracts = tx.keeps_rule(
+      "only an agent can set terms",
+      is_agent or contracts.all_changes(before.contracts, (_, _, _) => false),
+    )
+    proved require kept_contracts
+
+    kept_currency = tx.keeps_rule(
+      "the currency can't change once any terms have been set",
+      before.contracts.size() == 0 or settings.currency == before.settings.currency,
+    )
+    proved require kept_currency
   }
 }

@@ -1,10 +1,12 @@
 // These tests break each rule in `State.rules` on purpose. The mutations never do, so nothing else
 // would notice if a rule were weakened or removed.
+import ../share/terms { usual_terms }
 
 fn sample_state() -> State {
   var sample = State {}
   sample.importers.insert("acme", "Acme")
   sample.employers.insert("ann", "acme")
+  sample.contracts.insert(("acme", "reefer"), Private("acme", usual_terms))
   sample
 }
 
@@ -36,4 +38,14 @@ test "only an agent can say which importer someone works for" {
 test "only an admin can change the port's settings" {
   expect is_allowed("admin", db => { db.settings.name = "Mombasa" })
   expect not is_allowed(each("ann", "agent"), db => { db.settings.name = "Mombasa" })
+}
+
+test "only an agent can set terms" {
+  generous = Private("acme", Terms { ..usual_terms, free_days: 99 })
+  expect is_allowed("agent", db => db.contracts.put(("acme", "reefer"), generous))
+  expect not is_allowed("ann", db => db.contracts.put(("acme", "reefer"), generous))
+}
+
+test "the currency can't change once any terms have been set" {
+  expect not is_allowed("admin", db => { db.settings.currency = :eur })
 }

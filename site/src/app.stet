@@ -4,12 +4,14 @@ import calls { CallError }
 import site
 import ./account_screen
 import ./home_screen
+import ./importer_screen
 import ./importers_screen
 import ./layout { Layout }
 import ./people_screen
 import ./reset_screens
 import ./settings_screen
 import ./sign_in { SignInForm }
+import ./terms_screen
 
 // The page's settings, which an ordinary app leaves as they are.
 const config = site.Config {}

@@ -16,7 +16,9 @@ view ImportersScreen() at "/importers" in Shell {
     </button>
   </header>
   <ul class="list">
-    for importer in @importers { <li>{importer.name}</li> }
+    for importer in @importers {
+      <li><a href="/importers/{importer.id}">{importer.name}</a></li>
+    }
   </ul>
   if @is_adding { <NewImporter on.close={@is_adding = false}/> }
 }

@@ -5,7 +5,9 @@ import router
 import widgets/dialog
 import widgets/toasts
 import ../../src/account { Me }
+import ../../src/harbor
 import ./sign_in { SignInAgain }
+import ./wording
 
 // Goes around every screen.
 pub view Layout(children: view()) {
@@ -27,8 +29,15 @@ pub view VisitorLayout(children: view()) in Layout {
 // Goes around the screens that need an account.
 pub view Shell(children: view()) in Layout {
   live me = await Server.account.me()
+  live settings = await Server.harbor.settings()
 
   task live { await Server.follow_changes() }
+
+  task follow_currency {
+    restart on @settings
+
+    wording.use_currency(@settings.currency)
+  }
 
   <div class="shell side">
     <header>
@@ -49,6 +58,9 @@ pub view Shell(children: view()) in Layout {
 
 view Navigation(me: Me) {
   <nav>
+    if me.employer is not none {
+      <NavLink section="terms" icon={icons.file_text} label="Terms"/>
+    }
     if me.is_agent {
       <NavLink section="importers" icon={icons.building_2} label="Importers"/>
       <NavLink section="people" icon={icons.users} label="People"/>

@@ -1,0 +1,92 @@
+// An importer's terms. Its own people read them, and an agent can change them too.
+import ../../share/terms { Terms }
+import ../../src/contracts { KindTerms }
+import ./layout { Shell }
+import ./terms_form { TermsForm }
+import ./wording { money }
+import ../../src/account
+
+view OwnTermsScreen() at "/terms" in Shell {
+  live me = await Server.account.me()
+
+  <title>"Terms"</title>
+  <h1>"Your terms"</h1>
+  if @me.employer is some(importer) {
+    <TermsCards importer_id={importer.id} may_edit={false}/>
+  } else {
+    <p class="empty">"Only importers have terms."</p>
+  }
+}
+
+pub view TermsCards(importer_id: Str, may_edit: Bool) {
+  live contract = Server.contracts.terms_of(importer_id)
+
+  <div class="terms-cards">
+    for entry in @contract else [] {
+      <TermsCard importer_id={importer_id} entry={entry} may_edit={may_edit}/>
+    }
+  </div>
+  <p class="muted">
+    "The landing day is day 1, and the day of the return counts too. An excused day isn't counted at all. New terms apply to containers that are recorded afterward."
+  </p>
+}
+
+view TermsCard(importer_id: Str, entry: KindTerms, may_edit: Bool) {
+  var is_editing = false
+
+  <article class="card stack" aria-label={entry.kind.label}>
+    <div class="row">
+      <h3>{entry.kind.label}</h3>
+      if may_edit {
+        verb = if entry.terms is none { "Set" } else { "Edit" }
+        <button
+          class="small end"
+          aria-label="{verb} terms for {entry.kind.label}"
+          on.click={@is_editing = true}
+        >
+          {verb}
+        </button>
+      }
+    </div>
+    if entry.terms is some(agreed) {
+      <RateSteps agreed={agreed}/>
+    } else {
+      <p class="muted">"No terms yet."</p>
+    }
+    if @is_editing {
+      <TermsForm importer_id={importer_id} entry={entry} on.close={@is_editing = false}/>
+    }
+  </article>
+}
+
+// Each step has a bar whose length is its share of the highest rate.
+pub view RateSteps(agreed: Terms) {
+  <ol class="rate-steps">
+    if agreed.free_days > 0 {
+      <li class="tier-free"><span>{day_range(1, agreed.free_days)}</span>" "<b>"Free"</b></li>
+    }
+    for step in 0..=agreed.steps.size {
+      rate = agreed.rate_at(step)
+      <li class="tier-{step + 1}">
+        <span>{days_of_step(agreed, step)}</span>" "
+        <i style.width="{rate.units * 100 / agreed.last_rate.units}%"></i>
+        <b>"{money(rate)} a day"</b>
+      </li>
+    }
+  </ol>
+}
+
+fn days_of_step(agreed: Terms, step: Size) -> Text {
+  require step <= agreed.steps.size
+
+  first = agreed.first_day_of(step)
+  if step == agreed.steps.size {
+    "From day {first}"
+  } else {
+    day_range(first, agreed.first_day_of(step + 1) - 1)
+  }
+}
+
+fn day_range(first: Int, last: Int) -> Text {
+  if first == last { "Day {first}" } else { "Days {first}–{last}" }
+}

@@ -1,0 +1,13 @@
+// How amounts and dates are written.
+import locale
+import ../../share/terms { Money }
+import ../../src/port_settings { Currency }
+
+// The shell keeps this up to date, so that each view with an amount needn't be passed it.
+var currency = Currency.usd
+
+pub fn use_currency(chosen: Currency) { @currency = chosen }
+
+pub fn money(amount: Money) -> Text { locale.money(amount, @currency.name.upper_ascii()) }
+
+pub fn day_count(count: Int) -> Text { count.with_noun("day", "days") }
