@@ -10,7 +10,9 @@ import ./people { Position, invited }
 // something, list that here.
 test "each route keeps users apart" with scenarios {
   set_time_limit(5m)
-  access_test.run(play, set_up_users, [:shared("/_calls/reset/*")])
+  access_test.run(play, set_up_users, [
+    :shared("/_calls/reset/*"), :shared_reply("/_calls/closures/list"),
+  ])
 }
 
 // The test above lets a `:shared` route send anything. This one plays a scene twice, changing only
@@ -52,6 +54,8 @@ fn set_up_users(name: Str) -> Customer {
     staff: [copy admin, copy clerk],  // They may see every user's data.
     staff_only: [
       "/_calls/people/*", "/_calls/importers/*",
+      "/_calls/closures/excuse",
+      "/_calls/closures/count_again",
       "/_calls/contracts/set_terms", "/_calls/harbor/zones",
       "/_calls/harbor/change_settings",
     ],

@@ -13,8 +13,14 @@ import ./roles { Role }
 pub type Name = Text
   where not it.is_blank() and it.char_count() <= 100, "Enter a name of up to 100 characters."
 
+pub type Reason = Text
+  where not it.is_blank() and it.char_count() <= 200, "Give a reason of up to 200 characters."
+
+pub data Closure { reason: Reason, agent_id: Text }
+
 pub type State {
   pub settings: PortSettings = PortSettings {},
+  pub closures: store.Table<Date, Closure> = store.Table(),  // the days that are excused
 
   // By user id. Show these to others, and not email addresses.
   pub names: store.Table<Text, Name> = store.Table(),
@@ -53,7 +59,7 @@ pub State is saved_state.Stored {
   // nothing is saved. To add a rule, copy one of these, and test it in state.tests.
   fn rules(before: State, after: State, edit tx: saved_state.Tx) {
     // A new table won't compile until it's listed here. Give it a rule, or write `name: _`.
-    State { settings, names, importers, employers, contracts } = after
+    State { settings, closures, names, importers, employers, contracts } = after
     is_agent = tx.role >= Role.agent.rank()
 
     only_own_name = names.all_changes(before.names, (member_id, _, _) => member_id == tx.user_id)
@@ -82,6 +88,12 @@ pub State is saved_state.Stored {
       is_agent or contracts.all_changes(before.contracts, (_, _, _) => false),
     )
     proved require kept_contracts
+
+    kept_closures = tx.keeps_rule(
+      "only an agent can excuse a day, or make it count again",
+      is_agent or closures.all_changes(before.closures, (_, _, _) => false),
+    )
+    proved require kept_closures
 
     kept_currency = tx.keeps_rule(
       "the currency can't change once any terms have been set",

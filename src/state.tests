@@ -1,12 +1,14 @@
 // These tests break each rule in `State.rules` on purpose. The mutations never do, so nothing else
 // would notice if a rule were weakened or removed.
 import ../share/terms { usual_terms }
+import ./dates { feb }
 
 fn sample_state() -> State {
   var sample = State {}
   sample.importers.insert("acme", "Acme")
   sample.employers.insert("ann", "acme")
   sample.contracts.insert(("acme", "reefer"), Private("acme", usual_terms))
+  sample.closures.insert(feb(1), Closure { reason: "Storm", agent_id: "agent" })
   sample
 }
 
@@ -48,4 +50,11 @@ test "only an agent can set terms" {
 
 test "the currency can't change once any terms have been set" {
   expect not is_allowed("admin", db => { db.settings.currency = :eur })
+}
+
+test "only an agent can excuse a day, or make it count again" {
+  fog = Closure { reason: "Fog", agent_id: "agent" }
+  expect is_allowed("agent", db => db.closures.put(feb(2), fog))
+  expect not is_allowed("ann", db => db.closures.put(feb(2), fog))
+  expect not is_allowed("ann", db => db.closures.remove(feb(1)))
 }

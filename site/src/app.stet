@@ -3,6 +3,7 @@
 import calls { CallError }
 import site
 import ./account_screen
+import ./closures_screen
 import ./home_screen
 import ./importer_screen
 import ./importers_screen

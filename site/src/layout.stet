@@ -61,6 +61,7 @@ view Navigation(me: Me) {
     if me.employer is not none {
       <NavLink section="terms" icon={icons.file_text} label="Terms"/>
     }
+    <NavLink section="closures" icon={icons.calendar_off} label="Closures"/>
     if me.is_agent {
       <NavLink section="importers" icon={icons.building_2} label="Importers"/>
       <NavLink section="people" icon={icons.users} label="People"/>
