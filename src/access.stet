@@ -4,6 +4,7 @@ import calls
 import server/backend { User }
 import server/private_rows { Reader }
 import ../share/terms { Kind, Terms }
+import ./container { Container }
 import ./roles { Role }
 import ./state { Name, State }
 
@@ -37,4 +38,15 @@ pub fn employer(db: State, user: User) -> Importer? {
 pub fn Importer.terms(self, db: State, kind: Kind) -> Terms? {
   stored = try db.contracts.get((@id, kind.name))
   stored.read(@reader)
+}
+
+// A container, and the importer that it belongs to.
+pub type Held { pub id: Text, pub importer: Importer, pub container: Container }
+
+// Someone else's container is refused in the same words as one that doesn't exist.
+pub fn held(db: State, user: User, id: Str) -> Held {
+  missing = calls.not_found("There's no such container. It may have been removed.")
+  stored = db.containers.get(id) else fail missing
+  owner = importer(db, user, stored.owner) catch _ { fail missing }
+  Held { id, container: stored.read(owner.reader) else fail missing, importer: owner }
 }

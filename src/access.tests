@@ -1,13 +1,17 @@
 import server/access_test { Customer }
 import server/scenarios { anonymous }
 import server/two_worlds
+import ../share/terms { usual_terms }
 import ./account { signed_in }
+import ./container_numbers { numbered }
+import ./dates { feb }
+import ./firms { Firm, add_firm }
 import ./main { play }
 import ./people { Position, invited }
+import ./landings
 
 // This fails if a user can see or change what's another's, or use what's only for staff. It finds
-// each export by itself, so keep it when you replace the example. If the app is meant to share
-// something, list that here.
+// each export by itself. What every importer is meant to share is listed here.
 test "each route keeps users apart" with scenarios {
   set_time_limit(5m)
   access_test.run(play, set_up_users, [
@@ -35,6 +39,17 @@ test "only agents can tell what someone's email address is" with scenarios {
   })
 }
 
+const only_for_agents: List<Text> = [
+  "/_calls/closures/count_again",
+  "/_calls/closures/excuse",
+  "/_calls/contracts/set_terms",
+  "/_calls/harbor/change_settings",
+  "/_calls/harbor/zones",
+  "/_calls/importers/*",
+  "/_calls/landings/*",
+  "/_calls/people/*",
+]
+
 // List what a lower role may use after `except`, so that a route that's added later is refused too.
 const only_for_admins = """
   /_calls/harbor/change_settings /_calls/people/*
@@ -45,21 +60,45 @@ const only_for_admins = """
 // This is called for each of two users, on one server. If the test can't make an export work, it
 // prints a line to add here, and a release waits for that.
 fn set_up_users(name: Str) -> Customer {
-  (user, signed_out, admin) = (invited(name).0, invited("old-{name}").0, signed_in("admin"))
+  (admin, (agent, _)) = (signed_in("admin"), invited("agent-{name}", :agent))
+  firm = add_firm(agent, "{name} Ltd", name)
+  (signed_out, _) = invited("old-{name}", works_for: firm.id)
   expect signed_out.post("/_calls/sign_out", "").status() == 204
-  ((clerk, _), (leaver, leaver_id)) =
-    (invited("clerk-{name}", :agent), invited("left-{name}", :agent))
+  (leaver, leaver_id) = invited("left-{name}", :agent)
+  add_records(firm, name)
   Customer {
-    people: [user],
-    staff: [copy admin, copy clerk],  // They may see every user's data.
-    staff_only: [
-      "/_calls/people/*", "/_calls/importers/*",
-      "/_calls/closures/excuse",
-      "/_calls/closures/count_again",
-      "/_calls/contracts/set_terms", "/_calls/harbor/zones",
-      "/_calls/harbor/change_settings",
-    ],
-    refused: [(signed_out, "/_calls/account/me"), (clerk, only_for_admins)],
+    people: [copy firm.clerk],
+    staff: [copy admin, copy agent],  // They may see every importer's data.
+    staff_only: only_for_agents,
+    refused: [(signed_out, "/_calls/account/me"), (agent, only_for_admins)],
     leavers: [(leaver, admin.new_call(Server.people.set_disabled(leaver_id, true)))],
   }
+}
+
+// The test knows a leak by the customer's name, so that's the vessel's name too.
+fn add_records(firm: Firm, name: Str) {
+  _ = land_named(firm, name, name.size)
+
+  // A container can only land once, so this one is removed to leave a request that can be copied.
+  spare = name.size + 100
+  landing = container.Landing {
+    number: numbered(spare),
+    kind: :dry_40,
+    vessel: name,
+    date: feb(20),
+  }
+
+  record = landings.Record {
+    id: land_named(firm, name, spare),
+    landing,
+    terms: usual_terms,
+    returned: none,
+  }
+
+  firm.agent.send(Server.landings.remove(calls.Seen.of(record)))
+}
+
+fn land_named(firm: Firm, vessel: Str, serial: Int) -> Text {
+  arrival = landings.Arrival { ..firm.arrival(numbered(serial), feb(20)), vessel }
+  copy firm.agent.send(Server.landings.record(arrival))[0]
 }

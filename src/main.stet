@@ -17,8 +17,9 @@ import ./people
 import ./routes
 import ./state { database }
 
-// The only way to look inside an importer's private rows is through access.importer.
-claim never uses private_rows.read_as except [access.importer]
+// Apart from the rules, the only way to look inside an importer's private rows is through
+// access.importer.
+claim never uses private_rows.read_as except [access.importer, state.State.rules]
 
 fn main() {
   system.private_file_modes()  // so that this machine's other users can't read what it saves

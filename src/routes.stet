@@ -7,6 +7,7 @@ import ./closures
 import ./contracts
 import ./harbor
 import ./importers
+import ./landings
 import ./people
 import ./reset
 import ./state { database }
@@ -25,6 +26,7 @@ pub fn add(edit router: backend.Router) {
   contracts.add_routes(edit router)
   harbor.add_routes(edit router)
   importers.add_routes(edit router)
+  landings.add_routes(edit router)
   people.add_routes(edit router)
   reset.add_routes(edit router)
   backend.add_sign_out(edit router, database)

@@ -6,6 +6,8 @@ import server/private_rows { Private }
 import server/saved_state
 import server/store
 import ../share/terms { Terms }
+import ./container { Change, Container, Event }
+import ./container_rules
 import ./port_settings { PortSettings }
 import ./roles { Role }
 
@@ -18,6 +20,25 @@ pub type Reason = Text
 
 pub data Closure { reason: Reason, agent_id: Text }
 
+// `out` and `returned` begin with the importer's id.
+pub data ContainerIndexes {
+  number: store.Index<Text>,
+  out: store.Index<Text>,
+  returned: store.Index<(Text, Date)>,
+}
+
+pub ContainerIndexes is store.Indexes<Text, Private<Container>> {
+  fn add_keys(edit self, _id: Text, stored: Private<Container>) {
+    Container { landing, returned, .. } = copy stored.read_for_index(@number)
+    @number.add(landing.number)
+    if returned is some(date) {
+      @returned.add((stored.owner, date))
+    } else {
+      @out.add(stored.owner)
+    }
+  }
+}
+
 pub type State {
   pub settings: PortSettings = PortSettings {},
   pub closures: store.Table<Date, Closure> = store.Table(),  // the days that are excused
@@ -29,13 +50,35 @@ pub type State {
   // The id of the importer that each of the importers' people works for, by user id.
   pub employers: store.Table<Text, Text> = store.Table(),
 
-  // Each private row's owner is an importer, whose id also begins its key.
-  pub contracts: store.Table<(Text, Text), Private<Terms>> = store.Table(),  // by kind's name
+  // Each private row's owner is an importer. A contract is under that and the kind's name.
+  pub contracts: store.Table<(Text, Text), Private<Terms>> = store.Table(),
+  pub containers: store.Table<Text, Private<Container>, store.InMemory, ContainerIndexes> =
+    store.Table(),
+  pub history: store.Table<(Text, Text), Private<Event>> = store.Table(),  // by container and id
 }
 
 pub State is store.Tables
 
 pub fn State.today(self, now: Moment) -> Date { @settings.date_at(now) }
+
+// Saves a container, or removes it if it's none, and adds the change to its history.
+pub fn State.save_container(
+  edit self,
+  edit tx: saved_state.Tx,
+  importer_id: Str,
+  id: Str,
+  saved: Container?,
+  change: Change,
+) {
+  if saved is some(row) {
+    @containers.put(id, Private(importer_id, row))
+  } else {
+    @containers.remove(id)
+  }
+
+  event = Event { at: tx.now, user_id: tx.user_id, change }
+  @history.insert((id, tx.new_id()), Private(importer_id, event))
+}
 
 pub const database = saved_state.Database<State>.new()
 
@@ -59,7 +102,17 @@ pub State is saved_state.Stored {
   // nothing is saved. To add a rule, copy one of these, and test it in state.tests.
   fn rules(before: State, after: State, edit tx: saved_state.Tx) {
     // A new table won't compile until it's listed here. Give it a rule, or write `name: _`.
-    State { settings, closures, names, importers, employers, contracts } = after
+    State {
+      settings,
+      closures,
+      names,
+      importers,
+      employers,
+      contracts,
+      containers: _,
+      history: _,
+    } = after
+
     is_agent = tx.role >= Role.agent.rank()
 
     only_own_name = names.all_changes(before.names, (member_id, _, _) => member_id == tx.user_id)
@@ -100,5 +153,7 @@ pub State is saved_state.Stored {
       before.contracts.size() == 0 or settings.currency == before.settings.currency,
     )
     proved require kept_currency
+
+    container_rules.apply(before, after, edit tx)
   }
 }

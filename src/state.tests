@@ -3,19 +3,29 @@
 import ../share/terms { usual_terms }
 import ./dates { feb }
 
+// The days are in February.
+pub fn sample_container(number: Str, landed: Int, returned: Int?) -> Container {
+  landing = container.Landing { number, kind: :reefer, vessel: "", date: feb(landed) }
+  Container { landing, terms: usual_terms, returned: returned.map(feb) }
+}
+
 fn sample_state() -> State {
   var sample = State {}
   sample.importers.insert("acme", "Acme")
   sample.employers.insert("ann", "acme")
   sample.contracts.insert(("acme", "reefer"), Private("acme", usual_terms))
   sample.closures.insert(feb(1), Closure { reason: "Storm", agent_id: "agent" })
+  var tx = saved_state.fake_tx("agent", Moment.epoch())
+  sample.save_container(edit tx, "acme", "out", sample_container("A", 10, none), :emptied)
+  sample.save_container(edit tx, "acme", "back", sample_container("B", 10, 15), :emptied)
   sample
 }
 
-// Returns whether the rules let this person make an edit. "agent" and "admin" have those roles.
-fn is_allowed(user_id: Str, make_edit: fn(edit State)) -> Bool {
+// Returns whether the rules let this person make an edit on February 20. "agent" and "admin" have
+// those roles.
+pub fn is_allowed(user_id: Str, make_edit: fn(edit State)) -> Bool {
   (before, role) = (sample_state(), Role.from_name(user_id) else :importer)
-  var after = copy before, tx = saved_state.fake_tx(user_id, Moment.epoch(), role.rank())
+  var after = copy before, tx = saved_state.fake_tx(user_id, feb(20).start_of_day(), role.rank())
   make_edit(edit after)
   saved_state.run_rules(before, after, edit tx)
   tx.broken_rule is none

@@ -35,6 +35,7 @@ view ClosuresScreen() at "/closures" in Shell {
       "Charges may go up for every container that was out then, even one that's been returned."
     if await dialog.confirm(question, detail: detail, accept: "Count them", is_destructive: true) {
       @table.clear_selection()
+
       // allow(unchecked-edit): these are the rows as they were when they were ticked.
       await Server.closures.count_again(Seen.of(chosen))
     }

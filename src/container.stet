@@ -1,0 +1,36 @@
+// What's saved about one stay of a container, from its landing to its return.
+import json { Json }
+import time { Date }
+import ../share/terms { Kind, Terms }
+
+pub type Vessel = Text where it.char_count() <= 60, "Keep the vessel's name to 60 characters."
+
+pub data Landing { number: Text, kind: Kind, vessel: Vessel, date: Date }
+
+// `terms` is a copy, so that agreeing new ones doesn't change what's already owed.
+pub data Container { landing: Landing, terms: Terms, emptied: Date? = none, returned: Date? = none }
+  where landing.date <= (returned else landing.date)
+
+pub type Change =
+  | recorded(Landing)
+  | corrected(Landing)
+  | terms_replaced
+  | emptied
+  | full_again
+  | returned(Date)
+  | return_withdrawn
+  | removed
+
+// One line of a container's history.
+pub data Event { at: Moment, user_id: Text, change: Change }
+
+pub Landing is Json
+pub Change is Json
+
+// Whether these are two stays of the same container that have a day in common.
+pub fn Container.overlaps(self, other: Container) -> Bool {
+  first_shared = max(@landing.date, other.landing.date)
+  @landing.number == other.landing.number
+    and first_shared <= (@returned else first_shared)
+    and first_shared <= (other.returned else first_shared)
+}

@@ -1,0 +1,68 @@
+// The part of `State.rules` that's about containers and their history.
+import time { Date }
+import server/private_rows { Private }
+import server/saved_state { Tx }
+import ./container { Container }
+import ./roles { Role }
+import ./state { State }
+
+pub fn apply(before: State, after: State, edit tx: Tx) {
+  State { containers, history, .. } = after
+  is_agent = tx.role >= Role.agent.rank()
+
+  returns_stay = containers.all_changes(before.containers, (_, was, now) => {
+    inside(was)?.returned == inside(now)?.returned
+  })
+
+  tx.guard_rule("only an agent can record a return, or take one back", is_agent or returns_stay)
+
+  landings_stay = containers.all_changes(before.containers, (_, was, now) => {
+    was?.owner == now?.owner
+      and inside(was)?.landing == inside(now)?.landing
+      and inside(was)?.terms == inside(now)?.terms
+  })
+
+  tx.guard_rule("only an agent can record, correct or remove a landing", is_agent or landings_stay)
+
+  are_apart = containers.all_changes(before.containers, (id, _, now) => {
+    stay = inside(now) else return true
+    namesakes = containers.all_with_key(it => it.number, stay.landing.number).keys()
+    not namesakes.any(
+      other_id => other_id != id
+        and inside(containers.get(other_id)) is some(other)
+        and other.overlaps(stay)
+    )
+  })
+
+  tx.guard_rule("nobody is charged twice for the same container on the same day", are_apart)
+
+  have_happened = containers.all_new_values(
+    before.containers,
+    stored => latest_date(stored),
+    date => date <= after.today(tx.now),
+  )
+  tx.guard_rule("a landing or a return isn't recorded ahead of time", have_happened)
+
+  is_recorded = containers.all_changes(before.containers, (id, _, _) => {
+    history.count_under(id) > before.history.count_under(id)
+  })
+
+  tx.guard_rule("every change to a container is in its history", is_recorded)
+
+  is_truthful = history.all_changes(before.history, (_, was, now) => {
+    was is none and inside(now)?.user_id == tx.user_id
+  })
+
+  tx.guard_rule("the history says who made each change, and is never rewritten", is_truthful)
+}
+
+// The rules read every importer's rows. A claim in main.stet stops any query from calling this.
+fn inside<T: Copy>(stored: Private<T>?) -> T? {
+  row = try stored
+  row.read(private_rows.read_as(row.owner))
+}
+
+fn latest_date(stored: Private<Container>) -> Date {
+  stay = inside(some(stored)) else panic("a row's owner can read it")
+  stay.returned else stay.landing.date
+}

@@ -1,0 +1,40 @@
+// The people and records that most scenes begin with.
+import calls { Edit }
+import time { Date }
+import server/scenarios { TestClient }
+import ../share/terms { Kind, Step, Terms, usual_terms }
+import ./container_numbers { numbered }
+import ./contracts
+import ./importers
+import ./landings { Arrival }
+import ./people { invited }
+
+// Day 1 is free, days 2 and 3 cost 120, and the rest cost 300.
+pub const reefer_terms = Terms {
+  free_days: 1,
+  steps: [Step { days: 2, rate: 120 }],
+  last_rate: 300,
+}
+
+// An importer, one of its people, and the agent who looks after it.
+pub data Firm { id: Text, clerk: TestClient, agent: TestClient }
+
+// Ann works for Acme, and Gus is the agent.
+pub fn acme_firm() -> Firm { add_firm(invited("gus", :agent).0, "Acme", "ann") }
+
+// The firm has the usual terms for 40 ft dry containers, and dearer ones for reefers.
+pub fn add_firm(agent: TestClient, name: Str, clerk: Str) -> Firm {
+  id = agent.send(Server.importers.add(name))
+  _ = agent.send(Server.contracts.set_terms(id, :dry_40, Edit.of(none, some(usual_terms))))
+  _ = agent.send(Server.contracts.set_terms(id, :reefer, Edit.of(none, some(reefer_terms))))
+  Firm { id, clerk: invited(clerk, works_for: id).0, agent }
+}
+
+pub fn Firm.arrival(self, numbers: Str, date: Date, kind: Kind = :dry_40) -> Arrival {
+  Arrival { importer_id: @id, kind, vessel: "Petrel", date, numbers }
+}
+
+// Returns the container's id.
+pub fn Firm.land(self, serial: Int, date: Date, kind: Kind = :dry_40) -> Text {
+  copy @agent.send(Server.landings.record(@arrival(numbered(serial), date, kind: kind)))[0]
+}

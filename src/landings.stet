@@ -1,0 +1,87 @@
+// An agent records that containers have landed.
+import calls { Seen }
+import time { Date }
+import server/backend { Staff, Tx, User }
+import ../share/terms { Kind, Terms }
+import ./access { Held, Importer }
+import ./container { Container, Landing, Vessel }
+import ./container_numbers
+import ./state { State }
+
+pub type Numbers = Text where it.size <= 5_000, "That's too many at once. Record them in batches."
+
+// Containers of one kind that have landed together for one importer.
+pub data Arrival { importer_id: Text, kind: Kind, vessel: Vessel, date: Date, numbers: Numbers }
+
+// Records all of the containers or none of them, and returns their ids.
+export mutation record(staff: Staff, edit db: State, edit tx: Tx, arrival: Arrival) -> List<Text> {
+  Arrival { importer_id, kind, vessel, date, numbers } = arrival
+  importer = access.importer(db, User.of_staff(staff), importer_id)
+  agreed = current_terms(db, importer, kind)
+  check_landing_date(date, db.today(tx.now))
+
+  var ids = List<Text>()
+  for number in container_numbers.read_all(numbers, "numbers") {
+    id = tx.new_id()
+    landing = Landing { number, kind, vessel, date }
+    landed = Container { landing, terms: agreed }
+    check_no_overlap(db, staff, id, landed)
+    db.save_container(edit tx, importer.id, id, landed, :recorded(landing))
+    ids.push(id)
+  }
+
+  ids
+}
+
+// A container as an agent saw it, so that a decision can be refused if it has changed since.
+pub data Record { id: Text, landing: Landing, terms: Terms, returned: Date? }
+
+pub fn Record.new(id: Str, saved: Container) -> Record {
+  Record { id, landing: saved.landing, terms: saved.terms, returned: saved.returned }
+}
+
+pub fn still_as_seen(db: State, staff: Staff, seen: Seen<Record>) -> Held {
+  held = access.held(db, User.of_staff(staff), seen.value.id)
+  seen.check_unchanged(Record(held.id, held.container))
+  held
+}
+
+// This is for a landing that was recorded by mistake, or for the wrong importer.
+export mutation remove(staff: Staff, edit db: State, edit tx: Tx, seen: Seen<Record>) {
+  Held { id, importer, container: saved } = still_as_seen(db, staff, seen)
+  if saved.returned is not none {
+    fail calls.invalid("Take back its return before you remove it.")
+  }
+
+  db.save_container(edit tx, importer.id, id, none, :removed)
+}
+
+fn current_terms(db: State, importer: Importer, kind: Kind) -> Terms {
+  importer.terms(db, kind) else fail calls.invalid(
+    "Set {importer.name}'s terms for this kind first, under Importers.",
+    field: "kind",
+  )
+}
+
+fn check_landing_date(date: Date, today: Date) {
+  if date > today {
+    fail calls.invalid("A landing can't be recorded ahead of time.", field: "date")
+  }
+
+  if time.days_between(date, today) > 365 {
+    fail calls.invalid("That's over a year ago. Check the date.", field: "date")
+  }
+}
+
+pub fn check_no_overlap(db: State, staff: Staff, id: Str, stay: Container) {
+  number = stay.landing.number
+  for other_id in db.containers.all_with_key(it => it.number, number).keys() {
+    other = access.held(db, User.of_staff(staff), other_id)
+    if other_id != id and other.container.overlaps(stay) {
+      fail calls.invalid(
+        "{number} is already recorded as out with {other.importer.name} on some of those days.",
+        field: "numbers",
+      )
+    }
+  }
+}
