@@ -39,3 +39,10 @@ fieldset[name=code] { display: contents }
 .rate-steps i { height: .75rem; border-radius: 3px; background: var(--tier) }
 .rate-steps b { grid-column: 3; text-align: end; font-weight: 600; font-variant-numeric: tabular-nums }
 .rate-steps .tier-free b { color: var(--success) }
+
+.container-name { display: grid; justify-items: start }
+.container-name a { font-weight: 600; letter-spacing: .02em; font-variant-numeric: tabular-nums }
+.container-name small { font-weight: 400 }
+td .container-name { padding-block: .25rem }
+.clock { color: var(--foreground); background: color-mix(in srgb, var(--tier) 18%, var(--background)) }
+.clock::before { content: ""; width: .5rem; height: .5rem; border-radius: 2px; background: var(--tier) }

@@ -35,6 +35,15 @@ pub fn employer(db: State, user: User) -> Importer? {
   importer(db, user, try db.employers.get(user.id))
 }
 
+// Returns all the importers whose records the user may see.
+pub fn importers(db: State, user: User) -> List<Importer> {
+  if is_agent(user) {
+    return db.importers.all().keys().map(id => importer(db, user, id))
+  }
+
+  if employer(db, user) is some(own) { [own] } else { [] }
+}
+
 pub fn Importer.terms(self, db: State, kind: Kind) -> Terms? {
   stored = try db.contracts.get((@id, kind.name))
   stored.read(@reader)
@@ -49,4 +58,15 @@ pub fn held(db: State, user: User, id: Str) -> Held {
   stored = db.containers.get(id) else fail missing
   owner = importer(db, user, stored.owner) catch _ { fail missing }
   Held { id, container: stored.read(owner.reader) else fail missing, importer: owner }
+}
+
+pub fn Importer.containers_out(self, db: State) -> List<Held> {
+  @open_all(db, db.containers.all_with_key(it => it.out, @id).keys())
+}
+
+fn Importer.open_all(self, db: State, ids: [Text]) -> List<Held> {
+  ids.filter_map(id => {
+    stored = try db.containers.get(id)
+    Held { id, importer: self, container: try stored.read(@reader) }
+  })
 }

@@ -4,6 +4,7 @@ import server/http
 import ./account
 import ./account_mail
 import ./closures
+import ./containers
 import ./contracts
 import ./harbor
 import ./importers
@@ -23,6 +24,7 @@ pub fn config() -> http.Config {
 pub fn add(edit router: backend.Router) {
   account.add_routes(edit router)
   closures.add_routes(edit router)
+  containers.add_routes(edit router)
   contracts.add_routes(edit router)
   harbor.add_routes(edit router)
   importers.add_routes(edit router)

@@ -6,6 +6,7 @@ import server/private_rows { Private }
 import server/saved_state
 import server/store
 import ../share/terms { Terms }
+import ./calendar { Calendar }
 import ./container { Change, Container, Event }
 import ./container_rules
 import ./port_settings { PortSettings }
@@ -60,6 +61,10 @@ pub type State {
 pub State is store.Tables
 
 pub fn State.today(self, now: Moment) -> Date { @settings.date_at(now) }
+
+pub fn State.calendar(self, now: Moment) -> Calendar {
+  Calendar { today: @today(now), excused: Set.of(@closures.all().keys()) }
+}
 
 // Saves a container, or removes it if it's none, and adds the change to its history.
 pub fn State.save_container(

@@ -41,7 +41,7 @@ pub view Shell(children: view()) in Layout {
 
   <div class="shell side">
     <header>
-      <a class="brand" href="/"><Icon name={icons.container}/>"Return First"</a>
+      <a class="brand" href="/"><Icon name={icons.anchor}/>"Return First"</a>
       <Navigation me={@me}/>
       <div class="row account">
         <a href="/account" aria-label="Your account">
@@ -58,6 +58,7 @@ pub view Shell(children: view()) in Layout {
 
 view Navigation(me: Me) {
   <nav>
+    <NavLink section="containers" icon={icons.container} label="Containers"/>
     if me.employer is not none {
       <NavLink section="terms" icon={icons.file_text} label="Terms"/>
     }

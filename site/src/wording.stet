@@ -1,5 +1,6 @@
 // How amounts and dates are written.
 import locale
+import time { Date }
 import ../../share/terms { Money }
 import ../../src/port_settings { Currency }
 
@@ -11,3 +12,10 @@ pub fn use_currency(chosen: Currency) { @currency = chosen }
 pub fn money(amount: Money) -> Text { locale.money(amount, @currency.name.upper_ascii()) }
 
 pub fn day_count(count: Int) -> Text { count.with_noun("day", "days") }
+
+pub fn container_count(count: Int) -> Text { count.with_noun("container", "containers") }
+
+// As in "Mon, Mar 1".
+pub fn short_date(date: Date) -> Text {
+  "{locale.date(date, :short_weekday)}, {locale.date(date, :month_and_day)}"
+}

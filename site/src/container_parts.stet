@@ -1,0 +1,41 @@
+// The pieces that the screens about containers share.
+import ../../share/terms { Money }
+import ../../src/summaries { Summary }
+import ./wording { money }
+
+pub view ContainerName(summary: Summary, ...a) {
+  <div class="container-name">
+    <a href="/containers/{summary.id}" ...>{summary.number}</a>
+    <small class="muted">
+      {summary.kind.label}
+      if not summary.vessel.is_blank() { " · {summary.vessel}" }
+    </small>
+  </div>
+}
+
+// Says how far a container that's out has got through its free days or its steps.
+pub view ClockBadge(summary: Summary) {
+  if summary.step is some(step) {
+    <span class="badge clock tier-{step + 1}">
+      "Step {step + 1} · {summary.charged_days.with_noun("day", "days")} late"
+    </span>
+  } else if summary.free_days_left == 0 {
+    <span class="badge clock tier-1">"No free days left"</span>
+  } else {
+    <span class="badge clock tier-free">
+      "{summary.free_days_left.with_noun("free day", "free days")} left"
+    </span>
+  }
+}
+
+// A zero is dimmed, so that the charges stand out in a list.
+pub view Amount(value: Money) { <span class.muted={value == 0}>{money(value)}</span> }
+
+// One of the figures in a `<dl class="stats">`.
+pub view Stat(label: Str, value: Str, note: Str = "") {
+  <div>
+    <dt>{label}</dt>
+    <dd>{value}</dd>
+    if not note.is_empty() { <dd>{note}</dd> }
+  </div>
+}

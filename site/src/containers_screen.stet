@@ -1,0 +1,98 @@
+// The containers that are out. An agent sees every importer's, and records landings here.
+import icons { Icon }
+import locale
+import extra/data_table { Column, DataTable, FilterOption }
+import ../../src/account
+import ../../src/containers
+import ../../src/harbor
+import ../../src/summaries { Stage, Summary }
+import ./container_parts { Amount, ClockBadge, ContainerName, Stat }
+import ./landing_forms { LandingForm }
+import ./layout { Shell }
+import ./wording { money, short_date }
+
+view ContainersScreen() at "/containers" in Shell {
+  live me = await Server.account.me()
+  live settings = await Server.harbor.settings()
+  live today = await Server.harbor.today()
+  live all_out = await Server.containers.out()
+  live table = data_table.table(
+    @all_out,
+    it => it.id,
+    columns(@me.is_agent),
+    default_sort: "-tomorrow,last_free_day",
+  )
+  var is_landing = false
+
+  <title>"Containers"</title>
+  <header>
+    <hgroup>
+      <h1>"Containers out"</h1>
+      <p>
+        if not @settings.name.is_blank() { "{@settings.name} · " }
+        {locale.date(@today, :full)}
+      </p>
+    </hgroup>
+    if @me.is_agent {
+      <button class="primary" on.click={@is_landing = true}>
+        <Icon name={icons.ship}/>"Record a landing"
+      </button>
+    }
+  </header>
+  <Totals all_out={@all_out}/>
+  <DataTable table={@table} label="Containers out" empty="No containers are out.">
+    view cell(summary, field) { <Cell summary={summary} field={field}/> }
+  </DataTable>
+  if @is_landing {
+    <LandingForm today={@today} on.close={@is_landing = false}/>
+  }
+}
+
+fn columns(is_agent: Bool) -> List<Column> {
+  stages = [Stage.full, Stage.emptied].map(it => FilterOption { value: it.name, label: it.label })
+  all = [
+    data_table.column("number", "Container", also_shows: ["vessel", "kind"]),
+    data_table.column("importer", "Importer", filter: true, cell_class: "wrap"),
+    data_table.column("stage", "Cargo", options: stages),
+    data_table.column("landed", "Landed"),
+    data_table.column("last_free_day", "Free time"),
+    data_table.column("tomorrow", "Tomorrow"),
+    data_table.column("charges", "So far"),
+  ]
+  all.filter(column => is_agent or column.field != "importer")
+}
+
+view Cell(summary: Summary, field: Str) {
+  match field {
+    "number" => <ContainerName summary={summary} class="row-link"/>
+    "importer" => "{summary.importer}"
+    "stage" => <span class="status" class.primary={summary.stage is :emptied}>
+      {summary.stage.label}
+    </span>
+    "landed" => "{short_date(summary.landed)}"
+    "last_free_day" => <ClockBadge summary={summary}/>
+    "tomorrow" => <Amount value={summary.tomorrow}/>
+    else => <Amount value={summary.charges}/>
+  }
+}
+
+view Totals(all_out: [Summary]) {
+  <dl class="stats">
+    <Stat
+      label="Out"
+      value="{all_out.size}"
+      note="{all_out.count(it => it.stage is :emptied)} emptied"
+    />
+    <Stat label="Past their free days" value="{all_out.count(it => it.free_days_left == 0)}"/>
+    <Stat
+      label="Charges so far"
+      value={money(all_out.sum(it => it.charges))}
+      note="Including today"
+    />
+    <Stat
+      label="Tomorrow adds"
+      value={money(all_out.sum(it => it.tomorrow))}
+      note="If none is returned today"
+    />
+  </dl>
+}

@@ -1,0 +1,65 @@
+// One line about a container, as the lists show it.
+import fields
+import time { Date }
+import ../share/terms { Kind, Money }
+import ./access { Held }
+import ./billing
+import ./calendar { Calendar, day_after }
+
+pub table Stage | label: Str {
+  full          | "To unload"
+  emptied       | "Emptied"
+  returned      | "Returned"
+}
+
+pub data Summary {
+  key id: Text,
+  number: Text,
+  importer: Text,
+  kind: Kind,
+  vessel: Text,
+  landed: Date,
+  returned: Date?,
+  stage: Stage,
+  last_free_day: Date?,
+  free_days_left: Int,  // This includes today, if that's one of them.
+  charged_days: Int,
+  step: Size?,  // The position of the highest step that it has been billed at.
+  charges: Money,
+  tomorrow: Money,  // What one more day adds.
+}
+
+pub Summary is fields.Fields
+
+pub fn Summary.new(held: Held, calendar: Calendar) -> Summary {
+  stay = held.container
+  days = calendar.bill_so_far(stay)
+  day_number = days.count(day => day.tier is not :excused)
+  used_before_today = days.count(day => day.tier is :free and day.date < calendar.today)
+  Summary {
+    id: held.id,
+    number: stay.landing.number,
+    importer: held.importer.name,
+    kind: stay.landing.kind,
+    vessel: stay.landing.vessel,
+    landed: stay.landing.date,
+    returned: stay.returned,
+    stage: if stay.returned is not none {
+      :returned
+    } else if stay.emptied is not none {
+      :emptied
+    } else {
+      :full
+    },
+    last_free_day: calendar.last_free_day(stay),
+    free_days_left: stay.terms.free_days - used_before_today,
+    charged_days: days.count(day => day.tier is :step(_)),
+    step: stay.terms.step_on(day_number),
+    charges: billing.total(days),
+    tomorrow: if stay.returned is none {
+      calendar.charge_on(stay, day_after(calendar.today))
+    } else {
+      0
+    },
+  }
+}
