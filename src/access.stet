@@ -4,7 +4,7 @@ import calls
 import server/backend { User }
 import server/private_rows { Reader }
 import ../share/terms { Kind, Terms }
-import ./container { Container }
+import ./container { Container, Event }
 import ./roles { Role }
 import ./state { Name, State }
 
@@ -58,6 +58,10 @@ pub fn held(db: State, user: User, id: Str) -> Held {
   stored = db.containers.get(id) else fail missing
   owner = importer(db, user, stored.owner) catch _ { fail missing }
   Held { id, container: stored.read(owner.reader) else fail missing, importer: owner }
+}
+
+pub fn Held.history(self, db: State) -> List<Event> {
+  db.history.all().under(@id).values().filter_map(stored => copy stored.read(@importer.reader))
 }
 
 pub fn Importer.containers_out(self, db: State) -> List<Held> {

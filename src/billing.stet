@@ -37,6 +37,18 @@ pub fn tier_on(agreed: Terms, day: Int) -> Tier {
 
 pub fn total(days: [BilledDay]) -> Money { Money.units(days.sum(day => day.amount.units)) }
 
+// The days of a bill that are at one step.
+pub data Line { key step: Size, days: Int, rate: Money, amount: Money }
+
+pub fn lines(agreed: Terms, days: [BilledDay]) -> List<Line> {
+  every_step = List.filled_by(agreed.steps.size + 1, step => {
+    billed = days.filter(day => day.tier == :step(step))
+    Line { step, days: billed.size, rate: agreed.rate_at(step), amount: total(billed) }
+  })
+
+  every_step.filter(line => line.days > 0)
+}
+
 // How many of the dates use up a free day or advance the steps.
 pub fn counted_days(excused: Set<Date>, dates: [Date]) -> Size {
   dates.count(date => not excused.has(date))

@@ -1,6 +1,11 @@
 // Reading containers and their charges. An agent gets every importer's, and anyone else their own.
+import time { Date }
 import server/backend { Now, User }
 import ./access
+import ./account
+import ./billing { BilledDay, Line }
+import ./container { Change }
+import ./landings { Record }
 import ./state { State }
 import ./summaries { Summary }
 
@@ -8,4 +13,35 @@ export query out(user: User, db: State, now: Now) -> List<Summary> {
   calendar = db.calendar(now)
   all_out = access.importers(db, user).flat_map(importer => importer.containers_out(db))
   all_out.map(held => Summary(held, calendar))
+}
+
+pub data HistoryLine { at: Moment, person: Text, change: Change }
+
+pub data Details {
+  summary: Summary,
+  record: Record,
+  today: Date,
+  days: List<BilledDay>,  // If it's still out, these go on to the end of next week.
+  lines: List<Line>,
+  history: List<HistoryLine>,
+  has_older_terms: Bool,
+}
+
+export query details(user: User, db: State, now: Now, id: Text) -> Details {
+  (held, calendar) = (access.held(db, user, id), db.calendar(now))
+  stay = held.container
+  end_of_next_week = calendar.today.monday().plus_days(13) else calendar.today
+  Details {
+    summary: Summary(held, calendar),
+    record: Record(id, stay),
+    today: calendar.today,
+    days: calendar.bill_through(stay, stay.returned else end_of_next_week),
+    lines: billing.lines(stay.terms, calendar.bill_so_far(stay)),
+    history: held.history(db).map(event => HistoryLine {
+      at: event.at,
+      person: account.name_of(db, event.user_id),
+      change: event.change,
+    }),
+    has_older_terms: held.importer.terms(db, stay.landing.kind) != stay.terms,
+  }
 }

@@ -5,6 +5,7 @@ import ./container_numbers { numbered }
 import ./dates { feb, march }
 import ./firms { acme_firm, add_firm }
 import ./main { play }
+import ./contracts
 
 test "an agent records a landing, and is told of a typo first" with scenarios, test_tabs {
   play(() => {
@@ -62,5 +63,44 @@ test "charges grow at midnight" with scenarios {
     expect acme.clerk.send(Server.containers.out())[0].charges == 0
     wait(10m)
     expect acme.clerk.send(Server.containers.out())[0].charges == 50
+  })
+}
+
+test "a container's page shows each day, each step and the total" with scenarios, test_tabs {
+  play(() => {
+    acme = acme_firm()
+    _ = acme.land(1, feb(20))
+    for date in [feb(21), feb(25), march(3)] {
+      acme.agent.send(Server.closures.excuse(date, none, "Fog"))
+    }
+
+    tab = acme.clerk.open_tab("/containers")
+    tab.click(numbered(1))
+
+    expect tab.texts(css(".stats dt + dd")) == ["Sat, Feb 20", "Tue, Feb 23", "$400.00", "$200.00"]
+    expect tab.texts(css(".day-grid li:not(.ahead) b")).join(" ")
+      == "Free Excused Free Free $50 Excused $50 $100 $100 $100"
+    expect tab.texts(css(".ahead b"))[..3].join(" ") == "$200 Excused $200"
+    expect tab.texts(css("[aria-current=date] small")) == ["Mar 1"]
+    expect tab.attribute(css(".day-grid li:first-child"), "style") is some(style)
+      and style.contains("6")
+    expect tab.count(css(".day-grid .tier-2")) == 3
+    expect tab.texts(css(".bill li"))
+      == ["Step 1 2 days at $50.00 $100.00", "Step 2 3 days at $100.00 $300.00", "Total $400.00"]
+  })
+}
+
+test "another importer's container looks like one that doesn't exist" with scenarios {
+  play(() => {
+    acme = acme_firm()
+    (id, rival) = (acme.land(1, feb(20)), add_firm(acme.agent, "Rival", "bo"))
+    for asked in [copy id, "nothing"] {
+      expect rival.clerk.send(Server.containers.details(asked)) fails e
+        and e.message == "There's no such container. It may have been removed."
+    }
+
+    expect rival.clerk.send(Server.contracts.terms_of(acme.id)) fails e and e.kind is :not_found
+    expect scenarios.anonymous().send(Server.containers.details(id)) fails e
+      and e.kind is :signed_out
   })
 }

@@ -47,6 +47,7 @@ pub fn still_as_seen(db: State, staff: Staff, seen: Seen<Record>) -> Held {
 }
 
 // This is for a landing that was recorded by mistake, or for the wrong importer.
+// allow(mass-assignment): what was seen is only compared.
 export mutation remove(staff: Staff, edit db: State, edit tx: Tx, seen: Seen<Record>) {
   Held { id, importer, container: saved } = still_as_seen(db, staff, seen)
   if saved.returned is not none {

@@ -4,6 +4,7 @@ import calls { CallError }
 import site
 import ./account_screen
 import ./closures_screen
+import ./container_screen
 import ./containers_screen
 import ./home_screen
 import ./importer_screen

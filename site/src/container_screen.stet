@@ -1,0 +1,116 @@
+// One container, with what each of its days costs and everything that has happened to it.
+import locale
+import ../../src/account
+import ../../src/container { Change, Landing }
+import ../../src/containers { Details, HistoryLine }
+import ../../src/summaries { Summary }
+import ./container_parts { ClockBadge, Stat }
+import ./day_grid { DayGrid }
+import ./layout { Shell }
+import ./terms_screen { RateSteps }
+import ./wording { day_count, money, short_date }
+
+view ContainerScreen(id: Text) at "/containers/{id}" in Shell {
+  live details = await Server.containers.details(id)
+  live summary = @details.summary
+
+  <title>{@summary.number}</title>
+  <header>
+    <hgroup>
+      <h1>{@summary.number}</h1>
+      <p>
+        "{@summary.importer} · {@summary.kind.label}"
+        if not @summary.vessel.is_blank() { " · {@summary.vessel}" }
+      </p>
+    </hgroup>
+  </header>
+  <Figures summary={@summary}/>
+  <div class="columns">
+    <section class="wide">
+      <header>
+        <h2>"Day by day"</h2>
+        if @summary.returned is none { <ClockBadge summary={@summary}/> }
+      </header>
+      <DayGrid days={@details.days} today={@details.today}/>
+      if @summary.returned is none {
+        <p class="muted">"The days with a dashed edge are what it will cost if it stays out."</p>
+      }
+    </section>
+    <section>
+      <h2>"Charges"</h2>
+      <BillLines details={@details}/>
+      <h2>"Its terms"</h2>
+      <RateSteps agreed={@details.record.terms}/>
+      if @details.has_older_terms {
+        <p class="muted">"The importer's terms have changed since this landed. It keeps these."</p>
+      }
+    </section>
+  </div>
+  <History lines={@details.history}/>
+}
+
+view Figures(summary: Summary) {
+  <dl class="stats">
+    <Stat label="Landed" value={short_date(summary.landed)}/>
+    <Stat label="Last free day" value={summary.last_free_day.map(short_date) else "None"}/>
+    if summary.returned is some(date) {
+      <Stat label="Returned" value={short_date(date)}/>
+      <Stat label="Total charges" value={money(summary.charges)}/>
+    } else {
+      <Stat label="Charges so far" value={money(summary.charges)} note="Including today"/>
+      <Stat
+        label="Tomorrow adds"
+        value={money(summary.tomorrow)}
+        note={if summary.stage is :emptied { "Emptied, but not yet returned" } else { "" }}
+      />
+    }
+  </dl>
+}
+
+view BillLines(details: Details) {
+  <ul class="list bill">
+    for line in details.lines {
+      <li>
+        <div>
+          "Step {line.step + 1} " <small>"{day_count(line.days)} at {money(line.rate)} "</small>
+        </div>
+        <span class="number">{money(line.amount)}</span>
+      </li>
+    }
+    <li><div><b>"Total "</b></div><b class="number">{money(details.summary.charges)}</b></li>
+  </ul>
+}
+
+view History(lines: [HistoryLine]) {
+  <section>
+    <h2>"History"</h2>
+    <ul class="list history">
+      for i, line in lines key i {
+        <li>
+          <div>
+            <span>{describe(line.change)}</span>
+            <small>"{line.person} · {locale.date_time(line.at)}"</small>
+          </div>
+        </li>
+      }
+    </ul>
+  </section>
+}
+
+fn describe(change: Change) -> Text {
+  match change {
+    :recorded(landing) => "Recorded as {describe_landing(landing)}"
+    :corrected(landing) => "Corrected to {describe_landing(landing)}"
+    :terms_replaced => "Put on the importer's current terms"
+    :emptied => "Marked as emptied"
+    :full_again => "Marked as not yet emptied"
+    :returned(date) => "Returned on {locale.date(date)}"
+    :return_withdrawn => "Return taken back"
+    :removed => "Removed"
+  }
+}
+
+fn describe_landing(landing: Landing) -> Text {
+  vessel = if landing.vessel.is_blank() { "" } else { " from {landing.vessel}" }
+  "{landing.number}, {landing.kind.label}, landed{vessel} on {locale.date(landing.date)}"
+}
