@@ -48,6 +48,7 @@ const only_for_agents: List<Text> = [
   "/_calls/importers/*",
   "/_calls/landings/*",
   "/_calls/people/*",
+  "/_calls/returns/*",
 ]
 
 // List what a lower role may use after `except`, so that a route that's added later is refused too.
@@ -78,6 +79,7 @@ fn set_up_users(name: Str) -> Customer {
 // The test knows a leak by the customer's name, so that's the vessel's name too.
 fn add_records(firm: Firm, name: Str) {
   _ = land_named(firm, name, name.size)
+  firm.give_back(land_named(firm, name, name.size + 50), feb(27))
 
   // A container can only land once, so this one is removed to leave a request that can be copied.
   spare = name.size + 100

@@ -8,6 +8,8 @@ import ./contracts
 import ./importers
 import ./landings { Arrival }
 import ./people { invited }
+import ./containers
+import ./returns
 
 // Day 1 is free, days 2 and 3 cost 120, and the rest cost 300.
 pub const reefer_terms = Terms {
@@ -37,4 +39,16 @@ pub fn Firm.arrival(self, numbers: Str, date: Date, kind: Kind = :dry_40) -> Arr
 // Returns the container's id.
 pub fn Firm.land(self, serial: Int, date: Date, kind: Kind = :dry_40) -> Text {
   copy @agent.send(Server.landings.record(@arrival(numbered(serial), date, kind: kind)))[0]
+}
+
+pub fn Firm.details(self, id: Str) -> containers.Details {
+  @agent.send(Server.containers.details(id))
+}
+
+pub fn Firm.chosen(self, id: Str) -> returns.Chosen {
+  returns.Chosen { id, number: @details(id).summary.number }
+}
+
+pub fn Firm.give_back(self, id: Str, date: Date) {
+  @agent.send(Server.returns.record([@chosen(id)], date))
 }

@@ -80,8 +80,7 @@ pub fn check_no_overlap(db: State, staff: Staff, id: Str, stay: Container) {
     other = access.held(db, User.of_staff(staff), other_id)
     if other_id != id and other.container.overlaps(stay) {
       fail calls.invalid(
-        "{number} is already recorded as out with {other.importer.name} on some of those days.",
-        field: "numbers",
+        "{number} is already recorded as out with {other.importer.name} on some of those days."
       )
     }
   }

@@ -4,6 +4,7 @@ import ../../src/account
 import ../../src/container { Change, Landing }
 import ../../src/containers { Details, HistoryLine }
 import ../../src/summaries { Summary }
+import ./container_actions { ReturnButton }
 import ./container_parts { ClockBadge, Stat }
 import ./day_grid { DayGrid }
 import ./layout { Shell }
@@ -12,6 +13,7 @@ import ./wording { day_count, money, short_date }
 
 view ContainerScreen(id: Text) at "/containers/{id}" in Shell {
   live details = await Server.containers.details(id)
+  live me = await Server.account.me()
   live summary = @details.summary
 
   <title>{@summary.number}</title>
@@ -23,6 +25,9 @@ view ContainerScreen(id: Text) at "/containers/{id}" in Shell {
         if not @summary.vessel.is_blank() { " · {@summary.vessel}" }
       </p>
     </hgroup>
+    if @me.is_agent {
+      <ReturnButton details={@details}/>
+    }
   </header>
   <Figures summary={@summary}/>
   <div class="columns">

@@ -1,4 +1,5 @@
-// The containers that are out. An agent sees every importer's, and records landings here.
+// The containers that are out. An agent sees every importer's, and records landings and returns
+// here.
 import icons { Icon }
 import locale
 import extra/data_table { Column, DataTable, FilterOption }
@@ -9,6 +10,7 @@ import ../../src/summaries { Stage, Summary }
 import ./container_parts { Amount, ClockBadge, ContainerName, Stat }
 import ./landing_forms { LandingForm }
 import ./layout { Shell }
+import ./return_form { ReturnForm }
 import ./wording { money, short_date }
 
 view ContainersScreen() at "/containers" in Shell {
@@ -21,8 +23,10 @@ view ContainersScreen() at "/containers" in Shell {
     it => it.id,
     columns(@me.is_agent),
     default_sort: "-tomorrow,last_free_day",
+    selectable: @me.is_agent,
   )
   var is_landing = false
+  var returning: List<Summary> = []
 
   <title>"Containers"</title>
   <header>
@@ -42,7 +46,26 @@ view ContainersScreen() at "/containers" in Shell {
   <Totals all_out={@all_out}/>
   <DataTable table={@table} label="Containers out" empty="No containers are out.">
     view cell(summary, field) { <Cell summary={summary} field={field}/> }
+    view buttons() {
+      if @me.is_agent and @table.selected.is_empty() {
+        <span class="muted wide-only">"Tick containers to record their return."</span>
+      } else if @me.is_agent {
+        <button on.click={@returning = @table.selected_rows()}>
+          <Icon name={icons.undo_2}/>"Record return"
+        </button>
+      }
+    }
   </DataTable>
+  if not @returning.is_empty() {
+    <ReturnForm
+      returning={@returning}
+      today={@today}
+      on.close={
+        @returning = []
+        if value { @table.clear_selection() }
+      }
+    />
+  }
   if @is_landing {
     <LandingForm today={@today} on.close={@is_landing = false}/>
   }

@@ -1,0 +1,63 @@
+// An agent records that containers have come back, which stops their charges.
+import calls { Seen }
+import time { Date }
+import server/backend { Staff, Tx, User }
+import ./access { Held }
+import ./container { Container }
+import ./landings { Record }
+import ./state { State }
+
+// The number is the one that the agent saw, in case it has been corrected since.
+pub data Chosen { id: Text, number: Text }
+
+// Records all of the returns or none of them.
+export mutation record(
+  staff: Staff,
+  edit db: State,
+  edit tx: Tx,
+  chosen: List<Chosen>,
+  date: Date,
+) {
+  if date > db.today(tx.now) {
+    fail calls.invalid("A return can't be recorded ahead of time.", field: "date")
+  }
+
+  for choice in chosen {
+    Held { id, importer, container: stay } = access.held(db, User.of_staff(staff), choice.id)
+    check_can_return(stay, choice.number, date)
+    db.save_container(
+      edit tx,
+      importer.id,
+      id,
+      Container { ..stay, returned: date },
+      :returned(date),
+    )
+  }
+}
+
+fn check_can_return(stay: Container, number: Str, date: Date) {
+  claim succeeds
+    == (stay.landing.number == number and stay.returned is none and stay.landing.date <= date)
+
+  if stay.landing.number != number {
+    fail calls.invalid("{number} has been corrected to {stay.landing.number}. Choose it again.")
+  }
+
+  if stay.returned is not none {
+    fail calls.invalid("{number}'s return has already been recorded.")
+  }
+
+  if date < stay.landing.date {
+    fail calls.invalid("{number} hadn't landed by then.", field: "date")
+  }
+}
+
+// This is for a return that was recorded by mistake, or on the wrong day.
+// allow(mass-assignment): what was seen is only compared.
+export mutation take_back(staff: Staff, edit db: State, edit tx: Tx, seen: Seen<Record>) {
+  Held { id, importer, container: stay } = landings.still_as_seen(db, staff, seen)
+  if stay.returned is none { fail calls.invalid("It hasn't been returned.") }
+  still_out = Container { ..stay, returned: none }
+  landings.check_no_overlap(db, staff, id, still_out)
+  db.save_container(edit tx, importer.id, id, still_out, :return_withdrawn)
+}

@@ -1,0 +1,82 @@
+import test_tabs { css }
+import server/scenarios { wait }
+import ./container_numbers { numbered }
+import ./dates { feb, march }
+import ./firms { acme_firm }
+import ./main { play }
+
+test "an agent ticks containers and records their return, which stops the charges"
+    with scenarios, test_tabs {
+  play(() => {
+    acme = acme_firm()
+    (first, _, _) = (acme.land(1, feb(20)), acme.land(2, feb(22)), acme.land(3, feb(28)))
+    tab = acme.agent.open_tab("/containers")
+    for serial in [1, 2] { tab.click("Select {numbered(serial)}") }
+    tab.click("Record return")
+    tab.type("Returned on", "2027-02-25")
+    tab.click("Record")
+    expect tab.texts(css("tbody a")) == [numbered(3)]
+    expect acme.details(first).summary.charges == 200
+  })
+}
+
+test "an agent takes back a return, and the history shows both" with scenarios, test_tabs {
+  play(() => {
+    acme = acme_firm()
+    tab = acme.agent.open_tab("/containers/{acme.land(1, feb(24))}")
+    tab.click("Record return")
+    tab.type("Returned on", "2027-02-27")
+    tab.click("Record")
+    expect tab.texts(css(".stats dt + dd"))[2..] == ["Sat, Feb 27", "$50.00"]
+    wait(1s)
+    tab.click("Take back return")
+    tab.click("Take it back")
+    expect tab.texts(css(".stats dt + dd"))[2..] == ["$200.00", "$100.00"]
+    expect tab.texts(css(".history span")) == [
+      "Recorded as {numbered(1)}, 40 ft dry, landed from Petrel on Feb 24, 2027",
+      "Returned on Feb 27, 2027",
+      "Return taken back",
+    ]
+    expect tab.texts(css(".history small")).all(line => line.starts_with("gus · Mar 1, 2027"))
+  })
+}
+
+test "an importer can't record a return or take one back, by the page or without it"
+    with scenarios, test_tabs {
+  play(() => {
+    acme = acme_firm()
+    id = acme.land(1, feb(20))
+    expect acme.clerk.open_tab("/containers/{id}").count(css("main button")) == 0
+    expect acme.clerk.send(Server.returns.record([acme.chosen(id)], feb(21))) fails e
+      and e.kind is :forbidden
+    acme.give_back(id, feb(25))
+    expect acme.clerk.send(Server.returns.take_back(Seen.of(acme.details(id).record))) fails e
+      and e.kind is :forbidden
+  })
+}
+
+test "a return is from the landing day to today, or else none of the batch is saved"
+    with scenarios {
+  play(() => {
+    acme = acme_firm()
+    both = [acme.land(1, feb(20)), acme.land(2, feb(25))].map(id => acme.chosen(id))
+    expect acme.agent.send(Server.returns.record(both, march(2))) fails e
+      and e.message == "A return can't be recorded ahead of time."
+    expect acme.agent.send(Server.returns.record(both, feb(24))) fails e
+      and e.message == "{numbered(2)} hadn't landed by then."
+    acme.agent.send(Server.returns.record(both, feb(25)))
+    expect acme.agent.send(Server.returns.record(both, feb(26))) fails e
+      and e.message == "{numbered(1)}'s return has already been recorded."
+  })
+}
+
+test "a return can't be taken back once the container has landed again" with scenarios {
+  play(() => {
+    acme = acme_firm()
+    id = acme.land(1, feb(1))
+    acme.give_back(id, feb(5))
+    _ = acme.land(1, feb(6))
+    expect acme.agent.send(Server.returns.take_back(Seen.of(acme.details(id).record))) fails e
+      and e.message.contains("already recorded as out")
+  })
+}
