@@ -21,6 +21,11 @@ pub fn read_all(typed: Str, field: Str) -> List<Text> {
   numbers
 }
 
+pub fn read_one(typed: Str, field: Str) -> Text {
+  if typed.size <= 40 and read_all(typed, field) is [number] { return number }
+  fail calls.invalid("Enter just one container number.", field: field)
+}
+
 // A number may have spaces inside it, so the next one begins wherever a letter follows a digit.
 fn split(text: Str) -> List<Text> {
   var numbers = List<Text>(), number = "", follows_digit = false

@@ -1,6 +1,7 @@
 // Reading containers and their charges. An agent gets every importer's, and anyone else their own.
 import time { Date }
 import server/backend { Now, User }
+import ../share/terms { Terms }
 import ./access
 import ./account
 import ./billing { BilledDay, Line }
@@ -24,12 +25,13 @@ pub data Details {
   days: List<BilledDay>,  // If it's still out, these go on to the end of next week.
   lines: List<Line>,
   history: List<HistoryLine>,
-  has_older_terms: Bool,
+  newer_terms: Terms?,  // The importer's current terms, if they aren't this container's.
 }
 
 export query details(user: User, db: State, now: Now, id: Text) -> Details {
   (held, calendar) = (access.held(db, user, id), db.calendar(now))
   stay = held.container
+  current_terms = held.importer.terms(db, stay.landing.kind)
   end_of_next_week = calendar.today.monday().plus_days(13) else calendar.today
   Details {
     summary: Summary(held, calendar),
@@ -42,6 +44,6 @@ export query details(user: User, db: State, now: Now, id: Text) -> Details {
       person: account.name_of(db, event.user_id),
       change: event.change,
     }),
-    has_older_terms: held.importer.terms(db, stay.landing.kind) != stay.terms,
+    newer_terms: if current_terms == stay.terms { none } else { current_terms },
   }
 }

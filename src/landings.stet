@@ -1,5 +1,5 @@
-// An agent records that containers have landed.
-import calls { Seen }
+// An agent records that containers have landed, and puts right what was recorded wrongly.
+import calls { Edit, Seen }
 import time { Date }
 import server/backend { Staff, Tx, User }
 import ../share/terms { Kind, Terms }
@@ -33,6 +33,34 @@ export mutation record(staff: Staff, edit db: State, edit tx: Tx, arrival: Arriv
   ids
 }
 
+// A container whose kind was wrong had the wrong terms too, so it gets those of its real kind.
+// allow(mass-assignment): an agent may correct every part of a landing.
+export mutation correct(
+  staff: Staff,
+  edit db: State,
+  edit tx: Tx,
+  id: Text,
+  change: Edit<Landing>,
+) -> Landing {
+  Held { importer, container: saved, .. } = access.held(db, User.of_staff(staff), id)
+  var landing = change.over(saved.landing)
+  landing.number = container_numbers.read_one(landing.number, "number")
+  if landing == saved.landing { return landing }
+  if landing.date != saved.landing.date { check_landing_date(landing.date, db.today(tx.now)) }
+  if saved.returned is some(returned) and returned < landing.date {
+    fail calls.invalid("It had been returned by then.", field: "date")
+  }
+
+  var corrected = Container { ..saved, landing }
+  if landing.kind != saved.landing.kind {
+    corrected.terms = current_terms(db, importer, landing.kind)
+  }
+
+  check_no_overlap(db, staff, id, corrected)
+  db.save_container(edit tx, importer.id, id, corrected, :corrected(landing))
+  landing
+}
+
 // A container as an agent saw it, so that a decision can be refused if it has changed since.
 pub data Record { id: Text, landing: Landing, terms: Terms, returned: Date? }
 
@@ -44,6 +72,21 @@ pub fn still_as_seen(db: State, staff: Staff, seen: Seen<Record>) -> Held {
   held = access.held(db, User.of_staff(staff), seen.value.id)
   seen.check_unchanged(Record(held.id, held.container))
   held
+}
+
+// Bills a container's whole stay by its importer's current terms, which the agent was `offered`.
+// allow(mass-assignment): what was seen is only compared.
+export mutation apply_current_terms(
+  staff: Staff,
+  edit db: State,
+  edit tx: Tx,
+  seen: Seen<Record>,
+  offered: Seen<Terms>,
+) {
+  Held { id, importer, container: saved } = still_as_seen(db, staff, seen)
+  agreed = current_terms(db, importer, saved.landing.kind)
+  offered.check_unchanged(agreed)
+  db.save_container(edit tx, importer.id, id, Container { ..saved, terms: agreed }, :terms_replaced)
 }
 
 // This is for a landing that was recorded by mistake, or for the wrong importer.

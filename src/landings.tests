@@ -1,8 +1,11 @@
+import test_tabs { css }
 import server/scenarios
+import ../share/terms { usual_terms }
 import ./container_numbers { numbered }
 import ./dates { feb, march }
 import ./firms { acme_firm, add_firm }
 import ./main { play }
+import ./contracts
 
 test "a landing needs terms, and a date in the past year" with scenarios {
   play(() => {
@@ -27,5 +30,70 @@ test "a container that's out can't land again, and nor does the rest of its batc
     expect rival.agent.send(Server.landings.record(both)) fails e
       and e.message == "{numbered(2)} is already recorded as out with Acme on some of those days."
     _ = rival.land(1, feb(25))
+  })
+}
+
+test "a corrected date and kind change the bill" with scenarios, test_tabs {
+  play(() => {
+    acme = acme_firm()
+    tab = acme.agent.open_tab("/containers/{acme.land(1, feb(28))}")
+    tab.click("Correct")
+    tab.type("Container number", "csqu 305438 3")
+    tab.type("Kind", "Reefer")
+    tab.type("Landed on", "2027-02-26")
+    tab.click("Save")
+    expect tab.texts(css("h1")) == ["CSQU3054383"]
+    expect tab.texts(css(".bill li:last-child")) == ["Total $540.00"]
+  })
+}
+
+test "a correction can't pass the return, or take a number that was out then" with scenarios {
+  play(() => {
+    acme = acme_firm()
+    (id, _) = (acme.land(1, feb(10)), acme.land(2, feb(12)))
+    acme.give_back(id, feb(12))
+    was = copy acme.details(id).record.landing
+    expect acme.agent.send(Server.landings.correct(id, Edit.of(was, Landing {
+      ..was,
+      date: feb(13),
+    }))) fails e and e.message == "It had been returned by then."
+
+    expect acme.agent.send(Server.landings.correct(id, Edit.of(was, Landing {
+      ..was,
+      number: numbered(2),
+    }))) fails e and e.message.contains("already recorded as out")
+  })
+}
+
+test "a container keeps its terms until an agent applies the new ones" with scenarios, test_tabs {
+  play(() => {
+    acme = acme_firm()
+    id = acme.land(1, feb(25))
+    flat = Edit.of(some(usual_terms), some(Terms { free_days: 0, steps: [], last_rate: 10 }))
+    _ = acme.agent.send(Server.contracts.set_terms(acme.id, :dry_40, flat))
+    tab = acme.agent.open_tab("/containers/{id}")
+    expect tab.texts(css(".bill li:last-child")) == ["Total $100.00"]
+    tab.click("Apply to this container")
+    tab.click("Use them")
+    expect tab.texts(css(".bill li:last-child")) == ["Total $50.00"]
+    expect not tab.is_visible("Apply to this container")
+  })
+}
+
+test "an agent removes a mistaken landing, but not one that's been returned"
+    with scenarios, test_tabs {
+  play(() => {
+    acme = acme_firm()
+    (mistake, real) = (acme.land(1, feb(25)), acme.land(2, feb(25)))
+    stale = Seen.of(acme.details(real).record)
+    acme.give_back(real, feb(26))
+    expect acme.agent.send(Server.landings.remove(stale)) fails e and e.code == "changed_elsewhere"
+    expect acme.agent.send(Server.landings.remove(Seen.of(acme.details(real).record))) fails e
+      and e.message == "Take back its return before you remove it."
+
+    tab = acme.agent.open_tab("/containers/{mistake}")
+    tab.click("Remove")
+    tab.click("Remove it")
+    expect tab.is_visible("No containers are out.")
   })
 }

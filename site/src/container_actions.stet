@@ -1,10 +1,15 @@
 // What an agent can do on a container's page.
 import calls
+import router
 import widgets/dialog
+import ../../share/terms { Terms }
 import ../../src/containers { Details }
+import ../../src/landings { Record }
 import ../../src/returns
 import ../../src/summaries { Summary }
+import ./landing_forms { CorrectionForm }
 import ./return_form { ReturnForm }
+import ./terms_screen { RateSteps }
 
 pub view ReturnButton(details: Details) {
   live decision = calls.deciding_on(details.record)
@@ -25,4 +30,42 @@ pub view ReturnButton(details: Details) {
   if not @returning.is_empty() {
     <ReturnForm returning={@returning} today={details.today} on.close={@returning = []}/>
   }
+}
+
+pub view CorrectionButtons(record: Record) {
+  live decision = calls.deciding_on(record)
+  var is_correcting = false
+
+  fn remove() {
+    question = "Remove {record.landing.number}?"
+    detail = "Do this only if it was recorded by mistake. Its charges go with it."
+    if await dialog.confirm(question, detail: detail, accept: "Remove it", is_destructive: true) {
+      await Server.landings.remove(@decision.seen)
+      router.replace("/containers")
+    }
+  }
+
+  if record.returned is none {
+    <button class="ghost" on.click={await remove()}>"Remove"</button>
+  }
+  <button class="ghost" on.click={@is_correcting = true}>"Correct"</button>
+  if @is_correcting {
+    <CorrectionForm record={record} on.close={@is_correcting = false}/>
+  }
+}
+
+pub view NewerTerms(record: Record, newer: Terms) {
+  live decision = calls.deciding_on(record)
+  live offer = calls.deciding_on(newer)
+
+  fn apply() {
+    detail = "Every day since it landed will be billed by them."
+    if await dialog.confirm("Use the current terms?", detail: detail, accept: "Use them") {
+      await Server.landings.apply_current_terms(@decision.seen, @offer.seen)
+    }
+  }
+
+  <h2>"The importer's current terms"</h2>
+  <RateSteps agreed={newer}/>
+  <div><button on.click={await apply()}>"Apply to this container"</button></div>
 }

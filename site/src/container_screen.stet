@@ -4,7 +4,7 @@ import ../../src/account
 import ../../src/container { Change, Landing }
 import ../../src/containers { Details, HistoryLine }
 import ../../src/summaries { Summary }
-import ./container_actions { ReturnButton }
+import ./container_actions { CorrectionButtons, NewerTerms, ReturnButton }
 import ./container_parts { ClockBadge, Stat }
 import ./day_grid { DayGrid }
 import ./layout { Shell }
@@ -26,7 +26,9 @@ view ContainerScreen(id: Text) at "/containers/{id}" in Shell {
       </p>
     </hgroup>
     if @me.is_agent {
-      <ReturnButton details={@details}/>
+      <div class="row">
+        <CorrectionButtons record={@details.record}/><ReturnButton details={@details}/>
+      </div>
     }
   </header>
   <Figures summary={@summary}/>
@@ -46,8 +48,8 @@ view ContainerScreen(id: Text) at "/containers/{id}" in Shell {
       <BillLines details={@details}/>
       <h2>"Its terms"</h2>
       <RateSteps agreed={@details.record.terms}/>
-      if @details.has_older_terms {
-        <p class="muted">"The importer's terms have changed since this landed. It keeps these."</p>
+      if @me.is_agent and @details.newer_terms is some(newer) {
+        <NewerTerms record={@details.record} newer={newer}/>
       }
     </section>
   </div>

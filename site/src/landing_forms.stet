@@ -1,8 +1,9 @@
-// The forms in which an agent records a landing.
+// The forms in which an agent records a landing, or corrects one.
+import editing { Draft }
 import time { Date }
 import widgets/toasts
 import ../../share/terms { Kind }
-import ../../src/landings
+import ../../src/landings { Record }
 import ./forms { Field, FormButtons, FormDialog, ImporterField }
 import ./wording { container_count }
 
@@ -39,6 +40,32 @@ pub view LandingForm(today: Date, on.close) {
         </label>
       </div>
       <FormButtons submit="Record" on.cancel={on.close()}/>
+    </form>
+  </FormDialog>
+}
+
+pub view CorrectionForm(record: Record, on.close) {
+  var draft = Draft.of(record.landing)
+
+  <FormDialog title="Correct the landing" on.close={on.close()}>
+    <form
+      edits={edit @draft}
+      key={record.id}
+      on.submit={
+        await Server.landings.correct(record.id, form)
+        on.close()
+      }
+    >
+      <div class="pair">
+        <Field label="Container number" value={edit @draft.number} required/>
+        <KindField value={edit @draft.kind}/>
+      </div>
+      <div class="pair">
+        <Field label="Landed on" type="date" value={edit @draft.date} required/>
+        <Field label="Vessel (optional)" value={edit @draft.vessel}/>
+      </div>
+      <p class="muted">"If you change its kind, it gets the importer's terms for that kind."</p>
+      <FormButtons submit="Save" on.cancel={on.close()}/>
     </form>
   </FormDialog>
 }
