@@ -1,0 +1,49 @@
+// How many containers an importer's warehouse can empty.
+import json { Json }
+import time { Date }
+import ./calendar { day_after }
+
+pub type Capacity = Int where 0 <= it <= 999, "Enter from 0 to 999."
+
+// `by_weekday` begins with Monday.
+pub data Warehouse { by_weekday: List<Capacity> }
+  where by_weekday.size == 7, "Enter a number for each day of the week.",
+    by_weekday.any(it => it > 0), "The warehouse has to empty at least one container a week."
+
+pub Warehouse is Json
+
+pub fn Warehouse.capacity_on(self, date: Date) -> Capacity { @by_weekday[date.weekday() - 1] }
+
+// Returns the days on which the next `count` containers can be emptied, one for each.
+pub fn Warehouse.next_places(self, today: Date, emptied_today: Size, count: Size) -> List<Date> {
+  claim result.size == count
+
+  // No day is given more containers than the warehouse can empty.
+  claim every day: Date {
+    result.count(it => it == day) <= @by_weekday[day.weekday() - 1]
+  }
+
+  claim result.count(it => it == today) <= max(0, @capacity_on(today) - emptied_today)
+
+  var places = List<Date>(), date = today, taken: Int = emptied_today
+  while places.size < count {
+    invariant places.size <= count and taken >= 0 and time.epoch_day(today) <= time.epoch_day(date)
+    invariant every day: Date {
+      places.count(it => it == day)
+        <= if time.epoch_day(day) > time.epoch_day(date) { 0 } else { @capacity_on(day) }
+    }
+
+    invariant places.count(it => it == date) + (if date == today { emptied_today } else { 0 })
+      == taken
+    invariant places.count(it => it == today) <= max(0, @capacity_on(today) - emptied_today)
+
+    if taken < @capacity_on(date) {
+      places.push(date)
+      taken += 1
+    } else {
+      (date, taken) = (day_after(date), 0)
+    }
+  }
+
+  places
+}
