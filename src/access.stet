@@ -1,12 +1,14 @@
 // Who may see and do what. Queries and mutations get their rows from these functions, and don't
 // test the user themselves. An export that's only for agents takes `Staff` in place of `User`.
 import calls
-import server/backend { User }
+import time { Date }
+import server/backend { Tx, User }
 import server/private_rows { Reader }
 import ../share/terms { Kind, Terms }
 import ./container { Container, Event }
 import ./roles { Role }
 import ./state { Name, State }
+import ./warehouse { Warehouse }
 
 pub fn is_agent(user: User) -> Bool { user.role >= Role.agent.rank() }
 pub fn is_admin(user: User) -> Bool { user.role >= Role.admin.rank() }
@@ -35,6 +37,13 @@ pub fn employer(db: State, user: User) -> Importer? {
   importer(db, user, try db.employers.get(user.id))
 }
 
+// An agent can read about a warehouse, but only the importer's own people speak for it.
+pub fn check_works_for(db: State, tx: Tx, importer_id: Str) {
+  if db.employers.get(tx.user_id) != importer_id {
+    fail calls.forbidden("Only the importer's own people can do that.")
+  }
+}
+
 // Returns all the importers whose records the user may see.
 pub fn importers(db: State, user: User) -> List<Importer> {
   if is_agent(user) {
@@ -46,6 +55,11 @@ pub fn importers(db: State, user: User) -> List<Importer> {
 
 pub fn Importer.terms(self, db: State, kind: Kind) -> Terms? {
   stored = try db.contracts.get((@id, kind.name))
+  stored.read(@reader)
+}
+
+pub fn Importer.warehouse(self, db: State) -> Warehouse? {
+  stored = try db.warehouses.get(@id)
   stored.read(@reader)
 }
 
@@ -66,6 +80,13 @@ pub fn Held.history(self, db: State) -> List<Event> {
 
 pub fn Importer.containers_out(self, db: State) -> List<Held> {
   @open_all(db, db.containers.all_with_key(it => it.out, @id).keys())
+}
+
+pub fn Importer.containers_returned(self, db: State, first: Date, last: Date) -> List<Held> {
+  @open_all(
+    db,
+    db.containers.all_by(it => it.returned).from((@id, first)).through((@id, last)).keys(),
+  )
 }
 
 fn Importer.open_all(self, db: State, ids: [Text]) -> List<Held> {

@@ -9,6 +9,7 @@ import ./firms { Firm, add_firm }
 import ./main { play }
 import ./people { Position, invited }
 import ./landings
+import ./unloading
 
 // This fails if a user can see or change what's another's, or use what's only for staff. It finds
 // each export by itself. What every importer is meant to share is listed here.
@@ -78,6 +79,8 @@ fn set_up_users(name: Str) -> Customer {
 
 // The test knows a leak by the customer's name, so that's the vessel's name too.
 fn add_records(firm: Firm, name: Str) {
+  two_a_day = warehouse.Warehouse { by_weekday: List.filled(7, 2) }
+  _ = firm.clerk.send(Server.unloading.set_warehouse(firm.id, calls.Edit.of(none, some(two_a_day))))
   _ = land_named(firm, name, name.size)
   firm.give_back(land_named(firm, name, name.size + 50), feb(27))
 

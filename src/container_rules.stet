@@ -24,6 +24,16 @@ pub fn apply(before: State, after: State, edit tx: Tx) {
 
   tx.guard_rule("only an agent can record, correct or remove a landing", is_agent or landings_stay)
 
+  only_own_marks = containers.all_changes(before.containers, (_, was, now) => {
+    owner = now?.owner else return true
+    inside(was)?.emptied == inside(now)?.emptied or before.employers.get(tx.user_id) == owner
+  })
+
+  tx.guard_rule(
+    "only an importer's own people can say which containers it has emptied",
+    only_own_marks,
+  )
+
   are_apart = containers.all_changes(before.containers, (id, _, now) => {
     stay = inside(now) else return true
     namesakes = containers.all_with_key(it => it.number, stay.landing.number).keys()

@@ -27,6 +27,12 @@ test "only an agent can record, correct or remove a landing" {
   expect not may_save("ann", "out", same, importer_id: "rival")
 }
 
+test "only an importer's own people can say which containers it has emptied" {
+  emptied = Container { ..sample_container("A", 10, none), emptied: feb(20) }
+  expect may_save("ann", "out", emptied)
+  expect not may_save(each("bo", "agent"), "out", emptied)
+}
+
 test "nobody is charged twice for the same container on the same day" {
   expect may_save("agent", "new", sample_container("B", 16, none))
   expect may_save("agent", "new", sample_container("A", 5, 9))

@@ -11,6 +11,7 @@ import ./container { Change, Container, Event }
 import ./container_rules
 import ./port_settings { PortSettings }
 import ./roles { Role }
+import ./warehouse { Warehouse }
 
 // A form shows the message that follows each `where`.
 pub type Name = Text
@@ -53,6 +54,7 @@ pub type State {
 
   // Each private row's owner is an importer. A contract is under that and the kind's name.
   pub contracts: store.Table<(Text, Text), Private<Terms>> = store.Table(),
+  pub warehouses: store.Table<Text, Private<Warehouse>> = store.Table(),  // by importer
   pub containers: store.Table<Text, Private<Container>, store.InMemory, ContainerIndexes> =
     store.Table(),
   pub history: store.Table<(Text, Text), Private<Event>> = store.Table(),  // by container and id
@@ -114,6 +116,7 @@ pub State is saved_state.Stored {
       importers,
       employers,
       contracts,
+      warehouses,
       containers: _,
       history: _,
     } = after
@@ -152,6 +155,14 @@ pub State is saved_state.Stored {
       is_agent or closures.all_changes(before.closures, (_, _, _) => false),
     )
     proved require kept_closures
+
+    only_own_warehouse = warehouses.all_changes(before.warehouses, (importer_id, _, _) => {
+      before.employers.get(tx.user_id) == importer_id
+    })
+
+    kept_warehouses =
+      tx.keeps_rule("only an importer's own people can change its warehouse", only_own_warehouse)
+    proved require kept_warehouses
 
     kept_currency = tx.keeps_rule(
       "the currency can't change once any terms have been set",

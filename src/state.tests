@@ -68,3 +68,9 @@ test "only an agent can excuse a day, or make it count again" {
   expect not is_allowed("ann", db => db.closures.put(feb(2), fog))
   expect not is_allowed("ann", db => db.closures.remove(feb(1)))
 }
+
+test "only an importer's own people can change its warehouse" {
+  busy = Private("acme", Warehouse { by_weekday: List.filled(7, 9) })
+  expect is_allowed("ann", db => db.warehouses.put("acme", busy))
+  expect not is_allowed(each("bo", "agent"), db => db.warehouses.put("acme", busy))
+}
