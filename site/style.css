@@ -46,3 +46,8 @@ fieldset[name=code] { display: contents }
 td .container-name { padding-block: .25rem }
 .clock { color: var(--foreground); background: color-mix(in srgb, var(--tier) 18%, var(--background)) }
 .clock::before { content: ""; width: .5rem; height: .5rem; border-radius: 2px; background: var(--tier) }
+
+.roomy { gap: 1.5rem }
+.week { display: grid; grid-template-columns: repeat(7, minmax(0, 1fr)); gap: .25rem; text-align: center }
+.week input { width: 100%; min-width: 0; padding-inline: 0; text-align: center }
+.week .field-error { grid-column: 1 / -1; order: 1; text-align: start }

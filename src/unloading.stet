@@ -33,9 +33,6 @@ pub data Plan {
   if_oldest_first: Money,
 }
 
-// The plan goes by this until the importer has said what its warehouse can do.
-const assumed_warehouse = Warehouse { by_weekday: [1, 1, 1, 1, 1, 0, 0] }
-
 export query plan(user: User, db: State, now: Now, importer_id: Text) -> Plan {
   (importer, calendar) = (access.importer(db, user, importer_id), db.calendar(now))
   all_out = importer.containers_out(db).sorted_by(held => held.container.landing.date)
@@ -66,7 +63,7 @@ fn next_places(db: State, importer: Importer, calendar: Calendar, count: Size) -
   recent = importer.containers_out(db) + importer.containers_returned(db, today, today)
   emptied_today =
     recent.count(held => (held.container.emptied else held.container.returned) == today)
-  dates = (importer.warehouse(db) else assumed_warehouse).next_places(today, emptied_today, count)
+  dates = (importer.warehouse(db) else Warehouse {}).next_places(today, emptied_today, count)
   dates.map(date => Place(date, calendar))
 }
 

@@ -1,8 +1,11 @@
+import test_tabs { css }
 import server/scenarios
 import ./container_numbers { numbered }
 import ./dates { feb, march }
 import ./firms { Firm, acme_firm, add_firm }
 import ./main { play }
+import ./closures
+import ./contracts
 
 // Returns the day of the month that each container is planned for.
 fn planned_days(firm: Firm) -> List<Int> {
@@ -35,7 +38,7 @@ test "neither an agent nor a rival can speak for a warehouse" with scenarios {
   play(() => {
     acme = acme_firm()
     (id, rival) = (acme.land(1, feb(20)), add_firm(acme.agent, "Rival", "bo"))
-    resizing = Server.unloading.set_warehouse(acme.id, Edit.of(none, some(assumed_warehouse)))
+    resizing = Server.unloading.set_warehouse(acme.id, Edit.of(none, some(Warehouse {})))
     expect acme.agent.send(resizing) fails e and e.kind is :forbidden
     expect acme.agent.send(Server.unloading.set_emptied(id, true)) fails e and e.kind is :forbidden
     expect rival.clerk.send(resizing) fails e and e.kind is :not_found
@@ -51,5 +54,104 @@ test "a container that's back can't be marked" with scenarios {
     acme.give_back(id, feb(25))
     expect acme.clerk.send(Server.unloading.set_emptied(id, true)) fails e
       and e.message == "{numbered(1)} has already been returned."
+  })
+}
+
+// ## Through the page
+
+// On Monday, container 1 is on its 6th day, the reefer 2 on its 3rd, and 3 on its 1st. They've cost
+// 200, 240 and nothing. Tuesday costs 100, 300 and nothing, and so does Wednesday.
+fn acme_with_three() -> Firm {
+  acme = acme_firm()
+  _ = (acme.land(3, march(1)), acme.land(2, feb(27), kind: :reefer), acme.land(1, feb(24)))
+  acme
+}
+
+test "the plan shows the order, what each delay costs, and what it saves"
+    with scenarios, test_tabs {
+  play(() => {
+    tab = acme_with_three().clerk.open_tab("/")
+    expect tab.texts(css(".steel-box b")) == [numbered(2)]
+    expect tab.is_visible("Empty it today. If it's still out tomorrow, that day costs $300.00.")
+    expect tab.texts(css(".turns a")) == [2, 1, 3].map(numbered)
+    expect tab.texts(css(".turns h3")) == ["Today · Mon, Mar 1", "Tue, Mar 2", "Wed, Mar 3"]
+    expect tab.texts(css(".delay"))
+      == ["$300.00 if out Tue", "$100.00 if out Wed", "$50.00 if out Thu"]
+    expect tab.texts(css(".cost small")) == ["$240.00 so far", "$200.00 so far", "$0.00 so far"]
+    expect tab.texts(css(".stats dt + dd")) == ["3", "$440.00", "$100.00"]
+    expect tab.is_visible("The last on Wed, Mar 3")
+      and tab.is_visible("$200.00 less than oldest first")
+  })
+}
+
+test "the plan follows the capacity that the importer enters" with scenarios, test_tabs {
+  play(() => {
+    tab = acme_with_three().clerk.open_tab("/")
+    for day in ["Mon", "Tue", "Wed", "Thu", "Fri"] { tab.type(day, "0") }
+    tab.click("Update the plan")
+    expect tab.has_text(css("form"), "The warehouse has to empty at least one container a week.")
+    tab.type("Wed", "2")
+    tab.type("Sat", "1")
+    tab.click("Update the plan")
+    expect tab.texts(css(".turns h3")) == ["Wed, Mar 3", "Sat, Mar 6"]
+    expect tab.texts(css(".stats dt + dd")) == ["3", "$440.00", "$1,000.00"]
+  })
+}
+
+test "an emptied container leaves the order, but is still charged" with scenarios, test_tabs {
+  play(() => {
+    tab = acme_with_three().clerk.open_tab("/")
+    tab.click("Mark emptied: {numbered(1)}")
+    expect tab.texts(css(".emptied a")) == [numbered(1)]
+    expect tab.texts(css(".turns h3")) == ["Tue, Mar 2", "Wed, Mar 3"]
+    expect tab.texts(css(".stats dt + dd")) == ["2", "$440.00", "$300.00"]
+    tab.click("Undo emptying {numbered(1)}")
+    expect tab.texts(css(".turns a")) == [2, 1, 3].map(numbered)
+  })
+}
+
+test "the plan looks past a closure" with scenarios, test_tabs {
+  play(() => {
+    acme = acme_with_three()
+    acme.agent.send(Server.closures.excuse(march(2), none, "Strike"))
+    tab = acme.clerk.open_tab("/")
+    expect tab.texts(css(".delay"))
+      == ["$300.00 if out Wed", "$100.00 if out Wed", "$0.00 if out Thu"]
+    expect tab.texts(css(".turns h3"))[1].contains("The port is closed")
+  })
+}
+
+test "the plan says so when oldest first would be cheaper" with scenarios, test_tabs {
+  play(() => {
+    // Whichever misses Monday waits a week. That costs 950 for the dry container, though it's
+    // dearer on Tuesday, and 3,000 for the special one.
+    acme = acme_firm()
+    steep = Edit.of(none, some(terms.Terms { free_days: 11, steps: [], last_rate: 500 }))
+    _ = acme.agent.send(Server.contracts.set_terms(acme.id, :special, steep))
+    _ = (acme.land(1, feb(20), kind: :special), acme.land(2, feb(26)))
+    mondays = Edit.of(none, some(Warehouse { by_weekday: [1, 0, 0, 0, 0, 0, 0] }))
+    _ = acme.clerk.send(Server.unloading.set_warehouse(acme.id, mondays))
+    expect acme.clerk.open_tab("/").is_visible("$2,050.00 more than oldest first")
+  })
+}
+
+test "an empty plan fills as containers land" with scenarios, test_tabs {
+  play(() => {
+    acme = acme_firm()
+    tab = acme.clerk.open_tab("/")
+    expect tab.texts(css(".stats dt + dd")) == ["0", "$0.00", "$0.00"]
+    _ = acme.land(1, march(1))
+    advice = "Empty it today. Its free days are the first to end, on Wed, Mar 3."
+    expect scenarios.becomes_true(3s, () => tab.is_visible(advice))
+  })
+}
+
+test "an agent sees an importer's plan, without its buttons" with scenarios, test_tabs {
+  play(() => {
+    acme = acme_with_three()
+    tab = acme.agent.open_tab("/importers/{acme.id}")
+    tab.click("Unloading plan")
+    expect tab.texts(css(".turns a")) == [2, 1, 3].map(numbered)
+    expect tab.count(css("[role=tabpanel] button")) == 0
   })
 }

@@ -5,8 +5,8 @@ import ./calendar { day_after }
 
 pub type Capacity = Int where 0 <= it <= 999, "Enter from 0 to 999."
 
-// `by_weekday` begins with Monday.
-pub data Warehouse { by_weekday: List<Capacity> }
+// `by_weekday` begins with Monday. A plan goes by its default until the importer has set it.
+pub data Warehouse { by_weekday: List<Capacity> = [1, 1, 1, 1, 1, 0, 0] }
   where by_weekday.size == 7, "Enter a number for each day of the week.",
     by_weekday.any(it => it > 0), "The warehouse has to empty at least one container a week."
 

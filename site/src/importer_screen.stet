@@ -1,12 +1,19 @@
 // One importer, as an agent sees it.
 import editing { Draft }
+import widgets/tabs
 import ../../src/importers
 import ../../src/state { Name }
 import ./forms { Field, FormButtons, FormDialog }
 import ./layout { Shell }
+import ./plan { ImporterPlan }
 import ./terms_screen { TermsCards }
 
-view ImporterScreen(id: Text) at "/importers/{id}" in Shell {
+table Tab | label: Str {
+  terms   | "Terms"
+  plan    | "Unloading plan"
+}
+
+view ImporterScreen(id: Text, edit tab: Tab = :terms) at "/importers/{id}" in Shell {
   live name = await Server.importers.name_of(id)
   var is_renaming = false
 
@@ -15,7 +22,21 @@ view ImporterScreen(id: Text) at "/importers/{id}" in Shell {
     <h1>{@name}</h1>
     <button class="ghost" on.click={@is_renaming = true}>"Rename"</button>
   </header>
-  <TermsCards importer_id={id} may_edit={true}/>
+  <tabs.Tabs
+    id="importer"
+    aria-label="About this importer"
+    items={Tab.all}
+    selected={@tab}
+    on.select={@tab = value}
+  >
+    view label(choice) { {choice.label} }
+  </tabs.Tabs>
+  <tabs.Panel id="importer" class="stack roomy">
+    match @tab {
+      :terms => <TermsCards importer_id={id} may_edit={true}/>
+      :plan => <ImporterPlan importer_id={id} is_own={false}/>
+    }
+  </tabs.Panel>
   if @is_renaming {
     <RenameForm id={id} name={@name} on.close={@is_renaming = false}/>
   }

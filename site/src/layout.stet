@@ -58,6 +58,9 @@ pub view Shell(children: view()) in Layout {
 
 view Navigation(me: Me) {
   <nav>
+    if me.employer is not none {
+      <NavLink section="" icon={icons.list_ordered} label="Plan"/>
+    }
     <NavLink section="containers" icon={icons.container} label="Containers"/>
     if me.employer is not none {
       <NavLink section="terms" icon={icons.file_text} label="Terms"/>

@@ -25,3 +25,12 @@ pub fn container_count(count: Int) -> Text { count.with_noun("container", "conta
 pub fn short_date(date: Date) -> Text {
   "{locale.date(date, :short_weekday)}, {locale.date(date, :month_and_day)}"
 }
+
+// Names a day in the middle of a sentence.
+pub fn on_day(date: Date, today: Date) -> Text {
+  match time.days_between(today, date) {
+    0 => "today"
+    1 => "tomorrow"
+    else => "on {short_date(date)}"
+  }
+}

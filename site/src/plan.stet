@@ -1,0 +1,103 @@
+// An importer's plan. An agent sees the same one, without the buttons.
+import time
+import ../../src/summaries { Summary }
+import ../../src/unloading { Plan, Suggestion }
+import ./container_parts { ContainerName, Stat }
+import ./plan_days { PlanDays }
+import ./warehouse_form { WarehouseForm }
+import ./wording { container_count, money, on_day, short_date }
+
+pub view ImporterPlan(importer_id: Str, is_own: Bool) {
+  live loaded = Server.unloading.plan(importer_id)
+
+  plan = @loaded else return
+
+  if plan.suggestions.first() is some(first) {
+    <FirstContainer first={first} today={plan.today}/>
+  }
+  <Forecast plan={plan}/>
+  <div class="columns">
+    <section class="wide">
+      <h2>"Suggested order"</h2>
+      <PlanDays plan={plan} is_own={is_own}/>
+    </section>
+    <section>
+      <h2>"Containers the warehouse can empty"</h2>
+      <WarehouseForm importer_id={importer_id} saved={plan.warehouse} is_own={is_own}/>
+      if not plan.emptied.is_empty() { <Emptied emptied={plan.emptied} is_own={is_own}/> }
+    </section>
+  </div>
+}
+
+view FirstContainer(first: Suggestion, today: time.Date) {
+  live summary = first.summary
+
+  <div class="first-container">
+    <a class="steel-box" href="/containers/{@summary.id}" aria-label="Open {@summary.number}">
+      <b>{@summary.number}</b>
+      <small>{@summary.kind.label}</small>
+    </a>
+    <div>
+      <h2>"Return this container first"</h2>
+      <p>
+        "Empty it {on_day(first.date, today)}. "
+        if first.delay_cost > 0 {
+          "If it's still out {on_day(first.next_open_day, today)}, that day costs "
+          <b>{money(first.delay_cost)}</b> "."
+        } else if @summary.last_free_day is some(last) {
+          "Its free days are the first to end, {on_day(last, today)}."
+        }
+      </p>
+    </div>
+  </div>
+}
+
+view Forecast(plan: Plan) {
+  <dl class="stats">
+    <Stat
+      label="Still to unload"
+      value="{plan.suggestions.size}"
+      note={plan.suggestions.last().map(it => "The last on {short_date(it.date)}") else ""}
+    />
+    <Stat
+      label="Charges so far"
+      value={money(plan.so_far)}
+      note="For {container_count(plan.suggestions.size + plan.emptied.size)} out"
+    />
+    <Stat
+      label="Still to come, on this plan"
+      value={money(plan.if_followed - plan.so_far)}
+      note={comparison(plan)}
+    />
+  </dl>
+}
+
+// Looking one day ahead isn't always cheapest, so this says when it isn't.
+fn comparison(plan: Plan) -> Text {
+  saving = plan.if_oldest_first - plan.if_followed
+  if plan.suggestions.size < 2 { return "" }
+  if saving == 0 { return "The same as oldest first" }
+  "{money(saving.abs())} {if saving > 0 { "less" } else { "more" }} than oldest first"
+}
+
+view Emptied(emptied: [Summary], is_own: Bool) {
+  <h2>"Emptied, and still to return"</h2>
+  <p class="muted">"Their days keep counting until the agent records the return."</p>
+  <ul class="list emptied">
+    for summary in emptied {
+      <li>
+        <ContainerName summary={summary}/>
+        <span class="number">{money(summary.charges)}</span>
+        if is_own {
+          <button
+            class="ghost small"
+            aria-label="Undo emptying {summary.number}"
+            on.click={await Server.unloading.set_emptied(summary.id, false)}
+          >
+            "Undo"
+          </button>
+        }
+      </li>
+    }
+  </ul>
+}
