@@ -16,6 +16,18 @@ export query out(user: User, db: State, now: Now) -> List<Summary> {
   all_out.map(held => Summary(held, calendar))
 }
 
+// The containers that came back from `first` through `last`.
+pub data Statement { first: Date, last: Date, containers: List<Summary> }
+
+// With no `until` this runs through today, and with no `since` it covers 30 days.
+export query returned(user: User, db: State, now: Now, since: Date?, until: Date?) -> Statement {
+  calendar = db.calendar(now)
+  last = until else calendar.today
+  first = since else last.plus_days(-29) else last
+  back = access.importers(db, user).flat_map(it => it.containers_returned(db, first, last))
+  Statement { first, last, containers: back.map(held => Summary(held, calendar)) }
+}
+
 pub data HistoryLine { at: Moment, person: Text, change: Change }
 
 pub data Details {

@@ -2,7 +2,7 @@ import test_tabs { css }
 import server/scenarios { wait }
 import ./container_numbers { numbered }
 import ./dates { feb, march }
-import ./firms { acme_firm }
+import ./firms { acme_firm, add_firm }
 import ./main { play }
 
 test "an agent ticks containers and records their return, which stops the charges"
@@ -78,5 +78,35 @@ test "a return can't be taken back once the container has landed again" with sce
     _ = acme.land(1, feb(6))
     expect acme.agent.send(Server.returns.take_back(Seen.of(acme.details(id).record))) fails e
       and e.message.contains("already recorded as out")
+  })
+}
+
+test "the statement and its download have an importer's returns in the chosen days"
+    with scenarios, test_tabs {
+  play(() => {
+    acme = acme_firm()
+    for (serial, landed, returned) in [(1, 1, 9), (2, 5, 10), (3, 18, 20), (4, 18, 21)] {
+      acme.give_back(acme.land(serial, feb(landed)), feb(returned))
+    }
+
+    rival = add_firm(acme.agent, "Rival", "bo")
+    rival.give_back(rival.land(5, feb(1)), feb(15))
+    _ = acme.land(6, feb(1))
+
+    tab = acme.clerk.open_tab("/returned")
+    expect tab.texts(css(".stats dt + dd")) == ["4", "1", "$850.00"]  // 600 + 200 + 0 + 50
+    tab.type("From", "2027-02-10")
+    tab.type("To", "2027-02-20")
+    tab.click("Download CSV")
+    expect tab.texts(css("tbody a")) == [3, 2].map(numbered)
+    expect tab.texts(css("tbody td:nth-last-child(-n+2)")) == ["0", "$0.00", "3", "$200.00"]
+    expect tab.texts(css(".stats dt + dd")) == ["2", "1", "$200.00"]
+    expect tab.downloads()[0].text().lines()[1..] == [
+      "{numbered(3)},Acme,40 ft dry,Petrel,2027-02-18,2027-02-20,0,0.00",
+      "{numbered(2)},Acme,40 ft dry,Petrel,2027-02-05,2027-02-10,3,200.00",
+    ]
+
+    tab.visit("/returned?since=2027-02-20&until=2027-02-10")
+    expect tab.is_visible("No containers came back on those days.")
   })
 }

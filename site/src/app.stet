@@ -12,6 +12,7 @@ import ./importers_screen
 import ./layout { Layout }
 import ./people_screen
 import ./reset_screens
+import ./returned_screen
 import ./settings_screen
 import ./sign_in { SignInForm }
 import ./terms_screen

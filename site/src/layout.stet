@@ -62,6 +62,7 @@ view Navigation(me: Me) {
       <NavLink section="" icon={icons.list_ordered} label="Plan"/>
     }
     <NavLink section="containers" icon={icons.container} label="Containers"/>
+    <NavLink section="returned" icon={icons.undo_2} label="Returned"/>
     if me.employer is not none {
       <NavLink section="terms" icon={icons.file_text} label="Terms"/>
     }

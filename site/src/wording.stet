@@ -9,12 +9,14 @@ var currency = Currency.usd
 
 pub fn use_currency(chosen: Currency) { @currency = chosen }
 
-pub fn money(amount: Money) -> Text { locale.money(amount, @currency.name.upper_ascii()) }
+pub fn currency_code() -> Text { @currency.name.upper_ascii() }
+
+pub fn money(amount: Money) -> Text { locale.money(amount, currency_code()) }
 
 // This leaves out the cents if there are none.
 pub fn short_money(amount: Money) -> Text {
   if amount.units % 100 != 0 { return money(amount) }
-  locale.money(amount, @currency.name.upper_ascii(), decimals: 0)
+  locale.money(amount, currency_code(), decimals: 0)
 }
 
 pub fn day_count(count: Int) -> Text { count.with_noun("day", "days") }

@@ -1,0 +1,125 @@
+// The containers that came back in a range of days, and what each cost in the end.
+import browser
+import csv
+import icons { Icon }
+import locale
+import time { Date }
+import extra/data_table { Column, DataTable }
+import ../../src/account
+import ../../src/containers
+import ../../src/summaries { Summary }
+import ./container_parts { Amount, ContainerName, Stat }
+import ./layout { Shell }
+import ./wording { currency_code, money }
+
+view ReturnedScreen(edit since: Date? = none, edit until: Date? = none) at "/returned" in Shell {
+  live me = await Server.account.me()
+  live statement = await Server.containers.returned(@since, @until)
+  live table = data_table.table(
+    @statement.containers,
+    it => it.id,
+    columns(@me.is_agent),
+    default_sort: "-returned",
+  )
+
+  // The totals and the download follow the table's search and filters.
+  live listed = @table.matching_rows()
+
+  fn download() {
+    Files.download(
+      File([spreadsheet(@listed)], "returned-{@statement.first}-to-{@statement.last}.csv")
+    )
+  }
+
+  <title>"Returned"</title>
+  <header>
+    <hgroup>
+      <h1>"Returned containers"</h1>
+      <p>"{locale.date(@statement.first)} to {locale.date(@statement.last)}"</p>
+    </hgroup>
+    <div class="pair">
+      <label>
+        "From"
+        <input
+          type="date"
+          value="{@since else @statement.first}"
+          on.change={@since = Date.parse(value)}
+        />
+      </label>
+      <label>
+        "To"
+        <input
+          type="date"
+          value="{@until else @statement.last}"
+          on.change={@until = Date.parse(value)}
+        />
+      </label>
+    </div>
+  </header>
+  <dl class="stats">
+    <Stat label="Containers" value="{@listed.size}"/>
+    <Stat label="Back within their free days" value="{@listed.count(it => it.charged_days == 0)}"/>
+    <Stat label="Total charges" value={money(@listed.sum(it => it.charges))}/>
+  </dl>
+  <DataTable
+    table={@table}
+    label="Returned containers"
+    empty="No containers came back on those days."
+  >
+    view cell(summary, field) {
+      match field {
+        "number" => <ContainerName summary={summary} class="row-link"/>
+        "landed" => "{locale.date(summary.landed)}"
+        "returned" => if summary.returned is some(date) { {locale.date(date)} }
+        "charges" => <Amount value={summary.charges}/>
+        else => "{@table.cell_text(summary, field)}"
+      }
+    }
+    view buttons() {
+      <button disabled={@listed.is_empty()} on.click={download()}>
+        <Icon name={icons.download}/>"Download CSV"
+      </button>
+    }
+  </DataTable>
+}
+
+fn columns(is_agent: Bool) -> List<Column> {
+  all = [
+    data_table.column("number", "Container", also_shows: ["vessel", "kind"]),
+    data_table.column("importer", "Importer", filter: true),
+    data_table.column("landed", "Landed"),
+    data_table.column("returned", "Returned"),
+    data_table.column("charged_days", "Days late"),
+    data_table.column("charges", "Charges"),
+  ]
+  all.filter(column => is_agent or column.field != "importer")
+}
+
+fn spreadsheet(listed: [Summary]) -> Text {
+  var sheet = csv.Writer.for_people(',', [:general, :words, :words, :words])
+  sheet.write_row([
+    "Container",
+    "Importer",
+    "Kind",
+    "Vessel",
+    "Landed",
+    "Returned",
+    "Days late",
+    "Charges ({currency_code()})",
+  ])
+  for row in listed {
+    returned = row.returned else continue
+    sheet.write_row([
+      row.number,
+      row.importer,
+      row.kind.label,
+      row.vessel,
+      "{row.landed}",
+      "{returned}",
+      "{row.charged_days}",
+      "{row.charges}",
+    ])
+  }
+
+  "\u{feff}{sheet.take_text()}"  // Excel needs this mark to read accents.
+}
