@@ -1,15 +1,47 @@
 // The line's customers.
 import calls { Edit }
+import fields
 import unicode
-import server/backend { Staff, Tx, User }
+import server/backend { Now, Staff, Tx, User }
+import ../share/terms { Kind, Money }
 import ./access
 import ./state { Name, State }
+import ./summaries { Summary }
 
 pub data ImporterName { key id: Text, name: Name }
 
 export query names(_: Staff, db: State) -> List<ImporterName> {
   everyone = db.importers.all().map(row => ImporterName { id: row.key(), name: row.value() })
   everyone.sorted_by(importer => unicode.name_key(importer.name))
+}
+
+// The figures are for the containers that are out.
+pub data Overview {
+  id: Text,
+  name: Text,
+  has_terms: Bool,
+  out: Int,
+  late: Int,
+  tomorrow: Money,
+  charges: Money,
+}
+
+pub Overview is fields.Fields
+
+export query overview(staff: Staff, db: State, now: Now) -> List<Overview> {
+  calendar = db.calendar(now)
+  access.importers(db, User.of_staff(staff)).map(importer => {
+    all_out = importer.containers_out(db).map(held => Summary(held, calendar))
+    Overview {
+      id: importer.id,
+      name: importer.name,
+      has_terms: Kind.all.any(kind => importer.terms(db, kind) is not none),
+      out: all_out.size,
+      late: all_out.count(it => it.free_days_left == 0),
+      tomorrow: all_out.sum(it => it.tomorrow),
+      charges: all_out.sum(it => it.charges),
+    }
+  })
 }
 
 export query name_of(staff: Staff, db: State, id: Text) -> Name {

@@ -1,12 +1,15 @@
 import test_tabs { css }
 import server/scenarios
 import ./account { signed_in }
+import ./dates { feb, march }
+import ./firms { acme_firm }
 import ./main { play }
 
 test "an agent adds importers, but not two with one name" with scenarios, test_tabs {
   play(() => {
     tab = signed_in("admin").open_tab("/importers")
     for name in ["Zenith", "Acme", " ACME "] {
+      tab.visit("/importers")
       tab.click("Add importer")
       tab.type("Company name", name)
       tab.click("Add")
@@ -14,6 +17,23 @@ test "an agent adds importers, but not two with one name" with scenarios, test_t
 
     expect tab.is_visible("There's already an importer with that name.")
     tab.click("Cancel")
-    expect tab.texts(css("main li")) == ["Acme", "Zenith"]
+    expect tab.texts(css("tbody a")) == ["Acme", "Zenith"]
+  })
+}
+
+test "the list totals each importer's containers, under its new name" with scenarios, test_tabs {
+  play(() => {
+    acme = acme_firm()
+    _ = (acme.land(1, feb(24)), acme.land(2, march(1), kind: :reefer))
+    acme.give_back(acme.land(3, feb(1)), feb(20))
+    _ = acme.agent.send(Server.importers.add("Zenith"))
+
+    tab = acme.agent.open_tab("/importers/{acme.id}")
+    tab.click("Rename")
+    tab.type("Company name", "Apex")
+    tab.click("Save")
+    tab.click(css("nav a", text: "Importers"))
+    expect tab.texts(css("tbody tr:first-child > *")) == ["Apex", "2", "1", "$220.00", "$200.00"]
+    expect tab.has_text(css("tbody tr:last-child"), "No terms yet")
   })
 }

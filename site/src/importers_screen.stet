@@ -1,11 +1,22 @@
 // The agents' list of importers.
 import icons { Icon }
+import router
+import extra/data_table { DataTable }
 import ./forms { Field, FormButtons, FormDialog }
 import ./layout { Shell }
 import ../../src/importers
+import ./container_parts { Amount }
 
 view ImportersScreen() at "/importers" in Shell {
-  live importers = await Server.importers.names()
+  live importers = await Server.importers.overview()
+  live columns = [
+    data_table.column("name", "Importer"),
+    data_table.column("out", "Containers out"),
+    data_table.column("late", "Past their free days"),
+    data_table.column("tomorrow", "Tomorrow"),
+    data_table.column("charges", "So far"),
+  ]
+  live table = data_table.table(@importers, it => it.id, @columns, default_sort: "name")
   var is_adding = false
 
   <title>"Importers"</title>
@@ -15,11 +26,23 @@ view ImportersScreen() at "/importers" in Shell {
       <Icon name={icons.plus}/>"Add importer"
     </button>
   </header>
-  <ul class="list">
-    for importer in @importers {
-      <li><a href="/importers/{importer.id}">{importer.name}</a></li>
+  <DataTable
+    table={@table}
+    label="Importers"
+    empty="Add an importer, set its terms, and then invite its people."
+  >
+    view cell(importer, field) {
+      match field {
+        "name" => <div class="row">
+          <a class="row-link" href="/importers/{importer.id}">{importer.name}</a>
+          if not importer.has_terms { <span class="badge warning">"No terms yet"</span> }
+        </div>
+        "tomorrow" => <Amount value={importer.tomorrow}/>
+        "charges" => <Amount value={importer.charges}/>
+        else => "{@table.cell_text(importer, field)}"
+      }
     }
-  </ul>
+  </DataTable>
   if @is_adding { <NewImporter on.close={@is_adding = false}/> }
 }
 
@@ -27,8 +50,8 @@ view NewImporter(on.close) {
   <FormDialog title="New importer" on.close={on.close()}>
     <form
       on.submit={
-        _ = await Server.importers.add(form)
-        on.close()
+        id = await Server.importers.add(form)
+        router.push("/importers/{id}")
       }
     >
       <Field label="Company name" name="name" required autocomplete="off"/>
