@@ -43,11 +43,15 @@ fieldset[name=code] { display: contents }
 .container-name { display: grid; justify-items: start }
 .container-name a { font-weight: 600; letter-spacing: .02em; font-variant-numeric: tabular-nums }
 .container-name small { font-weight: 400 }
+.list .container-name small { white-space: normal }
 td .container-name { padding-block: .25rem }
 .clock { color: var(--foreground); background: color-mix(in srgb, var(--tier) 18%, var(--background)) }
 .clock::before { content: ""; width: .5rem; height: .5rem; border-radius: 2px; background: var(--tier) }
 
+.stats { margin-block: 1.75rem }
+@media (min-width: 72rem) { .with-aside { display: grid; grid-template-columns: minmax(0, 1fr) 19rem } }
 .roomy { gap: 1.5rem }
 .week { display: grid; grid-template-columns: repeat(7, minmax(0, 1fr)); gap: .25rem; text-align: center }
+.week label { justify-items: center; font-size: .8125rem }
 .week input { width: 100%; min-width: 0; padding-inline: 0; text-align: center }
 .week .field-error { grid-column: 1 / -1; order: 1; text-align: start }

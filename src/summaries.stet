@@ -23,6 +23,7 @@ pub data Summary {
   stage: Stage,
   last_free_day: Date?,
   free_days_left: Int,  // This includes today, if that's one of them.
+  is_last_free_day: Bool,
   charged_days: Int,
   step: Size?,  // The position of the highest step that it has been billed at.
   charges: Money,
@@ -36,6 +37,7 @@ pub fn Summary.new(held: Held, calendar: Calendar) -> Summary {
   days = calendar.bill_so_far(stay)
   day_number = days.count(day => day.tier is not :excused)
   used_before_today = days.count(day => day.tier is :free and day.date < calendar.today)
+  last_free_day = calendar.last_free_day(stay)
   Summary {
     id: held.id,
     number: stay.landing.number,
@@ -51,8 +53,9 @@ pub fn Summary.new(held: Held, calendar: Calendar) -> Summary {
     } else {
       :full
     },
-    last_free_day: calendar.last_free_day(stay),
+    last_free_day,
     free_days_left: stay.terms.free_days - used_before_today,
+    is_last_free_day: last_free_day == calendar.today,
     charged_days: days.count(day => day.tier is :step(_)),
     step: stay.terms.step_on(day_number),
     charges: billing.total(days),

@@ -19,6 +19,8 @@ pub view ClockBadge(summary: Summary) {
     <span class="badge clock tier-{step + 1}">
       "Step {step + 1} · {summary.charged_days.with_noun("day", "days")} late"
     </span>
+  } else if summary.is_last_free_day {
+    <span class="badge clock tier-1">"Last free day"</span>
   } else if summary.free_days_left == 0 {
     <span class="badge clock tier-1">"No free days left"</span>
   } else {

@@ -32,8 +32,8 @@ view ContainerScreen(id: Text) at "/containers/{id}" in Shell {
     }
   </header>
   <Figures summary={@summary}/>
-  <div class="columns">
-    <section class="wide">
+  <div class="columns with-aside">
+    <section>
       <header>
         <h2>"Day by day"</h2>
         if @summary.returned is none { <ClockBadge summary={@summary}/> }

@@ -8,8 +8,8 @@
   background: var(--selected);
 }
 .first-container > div { display: grid; flex: 1 1 16rem; gap: .5rem }
-.first-container h2 { font-size: 1.5rem }
-.first-container p { font-size: 1.0625rem }
+.first-container h2 { margin: 0; font-size: 1.5rem }
+.first-container p { margin: 0; font-size: 1.0625rem }
 
 /* This is drawn as the ribbed side of a container. */
 .steel-box {

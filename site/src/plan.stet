@@ -16,8 +16,8 @@ pub view ImporterPlan(importer_id: Str, is_own: Bool) {
     <FirstContainer first={first} today={plan.today}/>
   }
   <Forecast plan={plan}/>
-  <div class="columns">
-    <section class="wide">
+  <div class="columns with-aside">
+    <section>
       <h2>"Suggested order"</h2>
       <PlanDays plan={plan} is_own={is_own}/>
     </section>

@@ -38,22 +38,8 @@ view ReturnedScreen(edit since: Date? = none, edit until: Date? = none) at "/ret
       <p>"{locale.date(@statement.first)} to {locale.date(@statement.last)}"</p>
     </hgroup>
     <div class="pair">
-      <label>
-        "From"
-        <input
-          type="date"
-          value="{@since else @statement.first}"
-          on.change={@since = Date.parse(value)}
-        />
-      </label>
-      <label>
-        "To"
-        <input
-          type="date"
-          value="{@until else @statement.last}"
-          on.change={@until = Date.parse(value)}
-        />
-      </label>
+      <label>"From" <input type="date" value={edit @since}/></label>
+      <label>"To" <input type="date" value={edit @until}/></label>
     </div>
   </header>
   <dl class="stats">

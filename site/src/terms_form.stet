@@ -3,6 +3,7 @@ import editing { Draft }
 import ../../share/terms { Step, Terms, max_steps }
 import ../../src/contracts { KindTerms }
 import ./forms { Field, FormButtons, FormDialog }
+import ./terms_screen { RateSteps }
 
 const suggestion = Terms { free_days: 5, steps: [Step { days: 5, rate: 75 }], last_rate: 150 }
 
@@ -57,6 +58,7 @@ pub view TermsForm(importer_id: Str, entry: KindTerms, on.close) {
         value={edit @draft.last_rate}
         required
       />
+      if @draft.value() is some(typed) { <div class="card"><RateSteps agreed={typed}/></div> }
       <FormButtons submit="Save terms" on.cancel={on.close()}/>
     </form>
   </FormDialog>
