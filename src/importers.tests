@@ -37,3 +37,13 @@ test "the list totals each importer's containers, under its new name" with scena
     expect tab.has_text(css("tbody tr:last-child"), "No terms yet")
   })
 }
+
+test "a new server says how to begin, until it has an importer" with scenarios, test_tabs {
+  play(() => {
+    admin = signed_in("admin")
+    tab = admin.open_tab("/")
+    expect tab.is_visible("Before the first landing")
+    _ = admin.send(Server.importers.add("Acme"))
+    expect scenarios.becomes_true(3s, () => not tab.is_visible("Before the first landing"))
+  })
+}

@@ -8,6 +8,7 @@ import ../../src/containers
 import ../../src/harbor
 import ../../src/summaries { Stage, Summary }
 import ./container_parts { Amount, ClockBadge, ContainerName, Stat }
+import ./first_steps { FirstSteps }
 import ./landing_forms { LandingForm }
 import ./layout { Shell }
 import ./return_form { ReturnForm }
@@ -43,6 +44,7 @@ view ContainersScreen() at "/containers" in Shell {
       </button>
     }
   </header>
+  if @me.is_agent { <FirstSteps is_admin={@me.is_admin}/> }
   <Totals all_out={@all_out}/>
   <DataTable table={@table} label="Containers out" empty="No containers are out.">
     view cell(summary, field) { <Cell summary={summary} field={field}/> }
