@@ -6,15 +6,17 @@ import ./container { Container }
 import ./roles { Role }
 import ./state { State }
 
-pub fn apply(before: State, after: State, edit tx: Tx) {
-  State { containers, history, .. } = after
+pub fn limit_who_changes_what(before: State, after: State, edit tx: Tx) {
+  containers = after.containers
   is_agent = tx.role >= Role.agent.rank()
 
   returns_stay = containers.all_changes(before.containers, (_, was, now) => {
     inside(was)?.returned == inside(now)?.returned
   })
 
-  tx.guard_rule("only an agent can record a return, or take one back", is_agent or returns_stay)
+  kept_returns =
+    tx.keeps_rule("only an agent can record a return, or take one back", is_agent or returns_stay)
+  proved require kept_returns
 
   landings_stay = containers.all_changes(before.containers, (_, was, now) => {
     was?.owner == now?.owner
@@ -22,7 +24,11 @@ pub fn apply(before: State, after: State, edit tx: Tx) {
       and inside(was)?.terms == inside(now)?.terms
   })
 
-  tx.guard_rule("only an agent can record, correct or remove a landing", is_agent or landings_stay)
+  kept_landings = tx.keeps_rule(
+    "only an agent can record, correct or remove a landing",
+    is_agent or landings_stay,
+  )
+  proved require kept_landings
 
   only_own_marks = containers.all_changes(before.containers, (_, was, now) => {
     owner = now?.owner else return true
@@ -33,7 +39,10 @@ pub fn apply(before: State, after: State, edit tx: Tx) {
     "only an importer's own people can say which containers it has emptied",
     only_own_marks,
   )
+}
 
+pub fn guard_dates(before: State, after: State, edit tx: Tx) {
+  containers = after.containers
   are_apart = containers.all_changes(before.containers, (id, _, now) => {
     stay = inside(now) else return true
     namesakes = containers.all_with_key(it => it.number, stay.landing.number).keys()
@@ -52,7 +61,10 @@ pub fn apply(before: State, after: State, edit tx: Tx) {
     date => date <= after.today(tx.now),
   )
   tx.guard_rule("a landing or a return isn't recorded ahead of time", have_happened)
+}
 
+pub fn guard_history(before: State, after: State, edit tx: Tx) {
+  State { containers, history, .. } = after
   is_recorded = containers.all_changes(before.containers, (id, _, _) => {
     history.count_under(id) > before.history.count_under(id)
   })

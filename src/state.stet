@@ -95,7 +95,7 @@ pub const store_options: saved_state.Options = saved_state.Options {
     token_transport: :cookie,
     names: :confirmed_emails,
     // So that an admin who leaves can be removed by another. Any admin can then demote or disable
-    // the rest, so say that in your README.
+    // the rest.
     top_role: Role.admin.rank(),
   },
 }
@@ -170,6 +170,8 @@ pub State is saved_state.Stored {
     )
     proved require kept_currency
 
-    container_rules.apply(before, after, edit tx)
+    container_rules.limit_who_changes_what(before, after, edit tx)
+    container_rules.guard_dates(before, after, edit tx)
+    container_rules.guard_history(before, after, edit tx)
   }
 }
