@@ -1,3 +1,4 @@
+import calls { Edit, Seen }
 import server/access_test { Customer }
 import server/scenarios { anonymous }
 import server/two_worlds
@@ -5,11 +6,12 @@ import ../share/terms { usual_terms }
 import ./account { signed_in }
 import ./container_numbers { numbered }
 import ./dates { feb }
-import ./firms { Firm, add_firm }
+import ./firms { Firm, acme_firm, add_firm }
+import ./landings
 import ./main { play }
 import ./people { Position, invited }
-import ./landings
 import ./unloading
+import ./contracts
 
 // This fails if a user can see or change what's another's, or use what's only for staff. It finds
 // each export by itself. What every importer is meant to share is listed here.
@@ -20,9 +22,8 @@ test "each route keeps users apart" with scenarios {
   ])
 }
 
-// The test above lets a `:shared` route send anything. This one plays a scene twice, changing only
-// a secret, and fails if any route then sends an outsider something different. Copy it for each
-// thing that your app hides, such as a private title or a bid.
+// The test above lets a `:shared` route send anything. Each of these plays a scene twice, changing
+// only a secret, and fails if any route then sends an outsider something different.
 test "only agents can tell what someone's email address is" with scenarios {
   set_time_limit(5m)
   two_worlds.run(play, worlds => {
@@ -37,6 +38,21 @@ test "only agents can tell what someone's email address is" with scenarios {
         role: :agent,
       })),
     )
+  })
+}
+
+test "an importer can't tell anything of a rival's containers, terms or warehouse" with scenarios {
+  set_time_limit(5m)
+  two_worlds.run(play, worlds => {
+    acme = acme_firm()
+    rival = add_firm(acme.agent, "Rival", "bo")
+    _ = rival.land(1, feb(20))
+    _ = worlds.secretly(owner: acme.clerk, outsiders: [copy rival.clerk, anonymous()], () => {
+      add_records(acme, "Petrel")
+      acme.agent.post_call(
+        Server.contracts.set_terms(acme.id, :special, Edit.of(none, some(usual_terms)))
+      )
+    })
   })
 }
 
@@ -80,27 +96,13 @@ fn set_up_users(name: Str) -> Customer {
 // The test knows a leak by the customer's name, so that's the vessel's name too.
 fn add_records(firm: Firm, name: Str) {
   two_a_day = warehouse.Warehouse { by_weekday: List.filled(7, 2) }
-  _ = firm.clerk.send(Server.unloading.set_warehouse(firm.id, calls.Edit.of(none, some(two_a_day))))
+  _ = firm.clerk.send(Server.unloading.set_warehouse(firm.id, Edit.of(none, some(two_a_day))))
   _ = land_named(firm, name, name.size)
   firm.give_back(land_named(firm, name, name.size + 50), feb(27))
 
   // A container can only land once, so this one is removed to leave a request that can be copied.
-  spare = name.size + 100
-  landing = container.Landing {
-    number: numbered(spare),
-    kind: :dry_40,
-    vessel: name,
-    date: feb(20),
-  }
-
-  record = landings.Record {
-    id: land_named(firm, name, spare),
-    landing,
-    terms: usual_terms,
-    returned: none,
-  }
-
-  firm.agent.send(Server.landings.remove(calls.Seen.of(record)))
+  spare = firm.details(land_named(firm, name, name.size + 100))
+  firm.agent.send(Server.landings.remove(Seen.of(spare.record)))
 }
 
 fn land_named(firm: Firm, vessel: Str, serial: Int) -> Text {
