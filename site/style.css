@@ -9,6 +9,8 @@
 .account button { flex: none }
 .form-dialog { width: 32rem }
 .short-form { max-width: 30rem }
+.short-form input { width: 100% }
+.form-dialog form > :is(p, ul) { margin-block: 0 }
 
 .welcome { display: grid; place-items: center; min-height: 100dvh; padding: 1rem; background: var(--selected) }
 .sign-in > svg { width: 2.5rem; height: 2.5rem; color: var(--primary-text) }
@@ -49,8 +51,9 @@ td .container-name { padding-block: .25rem }
 .clock::before { content: ""; width: .5rem; height: .5rem; border-radius: 2px; background: var(--tier) }
 
 .stats { margin-block: 1.75rem }
-@media (min-width: 72rem) { .with-aside { display: grid; grid-template-columns: minmax(0, 1fr) 19rem } }
-.roomy { gap: 1.5rem }
+@media (min-width: 72rem) { .with-aside { display: grid; grid-template-columns: minmax(0, 1fr) 19rem; column-gap: 2.5rem } }
+.roomy { gap: 1.75rem }
+.roomy > .stats { margin-block: 0 }
 .week { display: grid; grid-template-columns: repeat(7, minmax(0, 1fr)); gap: .25rem; text-align: center }
 .week label { justify-items: center; font-size: .8125rem }
 .week input { width: 100%; min-width: 0; padding-inline: 0; text-align: center }

@@ -35,7 +35,7 @@ test "an importer's list and totals have only its own containers" with scenarios
     tab = acme.clerk.open_tab("/containers")
     expect tab.texts(css("tbody a")) == [3, 2, 1].map(numbered)
     expect tab.texts(css("tbody .clock"))
-      == ["Step 2 · 5 days late", "Last free day", "3 free days left"]
+      == ["Step 2 · 5 days late", "Free until tonight", "3 free days left"]
     expect tab.texts(css(".stats dt + dd")) == ["3", "1", "$400.00", "$250.00"]
     expect not tab.is_visible("Record a landing")
     expect acme.agent.open_tab("/containers").texts(css(".stats dt + dd"))

@@ -60,6 +60,8 @@ view ClosuresScreen() at "/closures" in Shell {
     view buttons() {
       if not @table.selected.is_empty() {
         <button on.click={await count_again()}>"Count again"</button>
+      } else if @me.is_agent {
+        <span class="muted wide-only">"Tick days to make them count again."</span>
       }
     }
   </DataTable>

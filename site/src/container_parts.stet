@@ -20,7 +20,7 @@ pub view ClockBadge(summary: Summary) {
       "Step {step + 1} · {summary.charged_days.with_noun("day", "days")} late"
     </span>
   } else if summary.is_last_free_day {
-    <span class="badge clock tier-1">"Last free day"</span>
+    <span class="badge clock tier-1">"Free until tonight"</span>
   } else if summary.free_days_left == 0 {
     <span class="badge clock tier-1">"No free days left"</span>
   } else {
