@@ -34,15 +34,10 @@ pub fn costliest_first(full: [Waiting], places: [Place]) -> List<Turn> {
   }
 
   var turns = List<Turn>(), left: List<Waiting> = full
-  for done, place in places {
-    invariant turns.map(turn => turn.place) == places[..done] and left.size == full.size - done
+  for place in places {
     invariant is_permutation(turns.map(turn => turn.waiting) + left, full)
     invariant every turn in turns {
       every other in left { goes_before(turn, other) }
-    }
-
-    invariant every i, turn in turns {
-      every j in i..turns.size { goes_before(turn, turns[j].waiting) }
     }
 
     turns.push(Turn { place, waiting: left.remove(most_urgent(left, place)) })

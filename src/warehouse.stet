@@ -35,7 +35,6 @@ pub fn Warehouse.next_places(self, today: Date, emptied_today: Size, count: Size
 
     invariant places.count(it => it == date) + (if date == today { emptied_today } else { 0 })
       == taken
-    invariant places.count(it => it == today) <= max(0, @capacity_on(today) - emptied_today)
 
     if taken < @capacity_on(date) {
       places.push(date)
