@@ -49,3 +49,14 @@ test "dates that look mistyped are refused" with scenarios {
     admin.send(Server.closures.excuse(feb(1), march(3), "Fog"))
   })
 }
+
+test "an old screen can't undo a day that has been excused afresh" with scenarios {
+  play(() => {
+    admin = signed_in("admin")
+    admin.send(Server.closures.excuse(march(3), none, "Holiday"))
+    undoing = Server.closures.count_again(Seen.of(admin.send(Server.closures.list())))
+    admin.send(undoing)
+    admin.send(Server.closures.excuse(march(3), none, "Strike"))
+    expect admin.send(undoing) fails e and e.code == "changed_elsewhere"
+  })
+}

@@ -37,7 +37,7 @@ test "an importer's list and totals have only its own containers" with scenarios
     expect tab.texts(css("tbody .clock"))
       == ["Step 2 · 5 days late", "Free until tonight", "3 free days left"]
     expect tab.texts(css(".stats dt + dd")) == ["3", "1", "$400.00", "$250.00"]
-    expect not tab.is_visible("Record a landing")
+    expect tab.is_visible("0 emptied") and not tab.is_visible("Record a landing")
     expect acme.agent.open_tab("/containers").texts(css(".stats dt + dd"))
       == ["4", "2", "$940.00", "$550.00"]
   })

@@ -97,3 +97,13 @@ test "an agent removes a mistaken landing, but not one that's been returned"
     expect tab.is_visible("No containers are out.")
   })
 }
+
+test "terms that the agent wasn't shown aren't applied" with scenarios {
+  play(() => {
+    acme = acme_firm()
+    seen = Seen.of(acme.details(acme.land(1, feb(25))).record)
+    offered = Seen.of(Terms { ..usual_terms, free_days: 9 })
+    expect acme.agent.send(Server.landings.apply_current_terms(seen, offered)) fails e
+      and e.code == "changed_elsewhere"
+  })
+}

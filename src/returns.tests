@@ -106,6 +106,10 @@ test "the statement and its download have an importer's returns in the chosen da
       "{numbered(2)},Acme,40 ft dry,Petrel,2027-02-05,2027-02-10,3,200.00",
     ]
 
+    tab.type(css("input[type=search]"), numbered(3))
+    wait(1s)
+    expect tab.texts(css(".stats dt + dd")) == ["1", "1", "$0.00"]
+
     tab.visit("/returned?since=2027-02-20&until=2027-02-10")
     expect tab.is_visible("No containers came back on those days.")
   })

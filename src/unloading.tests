@@ -105,6 +105,7 @@ test "an emptied container leaves the order, but is still charged" with scenario
     expect tab.texts(css(".emptied a")) == [numbered(1)]
     expect tab.texts(css(".turns h3")) == ["Tue, Mar 2", "Wed, Mar 3"]
     expect tab.texts(css(".stats dt + dd")) == ["2", "$440.00", "$300.00"]
+    expect tab.is_visible("The same as oldest first")
     tab.click("Undo emptying {numbered(1)}")
     expect tab.texts(css(".turns a")) == [2, 1, 3].map(numbered)
   })
