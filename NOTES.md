@@ -40,3 +40,17 @@ The suggested order
 - Nobody joins by themselves. An agent invites them.
 - A day begins and ends in the port's time zone, wherever the reader is.
 - An importer has separate terms for each kind of container, and a kind can't land until it has some.
+- Terms have up to six steps.
+- An agent chooses someone's importer when inviting them. Once they've joined, only an admin can move them.
+- No two importers have the same name.
+- A container's number has to have the right check digit (ISO 6346).
+- A landing can be recorded up to a year late. A batch of landings or returns is saved whole or not at all.
+- Correcting a container's kind gives it the importer's current terms for that kind.
+- A container that's recorded by mistake can be removed while it's out. Its history stays in the store, but no screen shows it.
+- A closure is excused for every importer. It can begin up to a year before or after today, and be entered up to 31 days at a time.
+- If the next day is excused, the order goes by the next day that counts.
+- Of containers that would cost the same, the one whose charge rises sooner goes first, then the one whose charge rises higher, and then the oldest.
+- The forecast takes each container to go back on the day that it's emptied, or else as soon as the port is open.
+- Marking a container as emptied takes it out of the order, and uses one of that day's places. It doesn't stop the charges.
+- A container that's returned today without being marked uses one of today's places too.
+- Until an importer says what its warehouse can empty, the plan assumes one container each weekday.
