@@ -25,7 +25,7 @@ Proved, for every input:
 - An excused day costs nothing, and the other days are billed as if it weren't on the calendar. Excusing more days never raises a bill.
 - The order has each container that it's given exactly once, and takes none ahead of one that would cost more on the next day that counts.
 - No day is given more containers than the warehouse can empty.
-- An importer's records open for its own people and for agents, and for nobody else. The compiler checks that a query has no other way into its terms, warehouse, containers or history.
+- An importer's records open for its own people and for agents, and for nobody else. The compiler checks that a query has no other way into its terms, warehouse, containers or history. That leaves out importers' names, and the indexes of container numbers and return dates.
 - No mutation lets anyone but an agent record or take back a return, or change a landing, terms, an excused day, an importer, or who works for it.
 - No mutation lets anyone but an importer's own people change its warehouse, or anyone but an admin change the port's settings. None changes the currency once there are terms.
 
