@@ -35,18 +35,35 @@ pub fn tier_on(agreed: Terms, day: Int) -> Tier {
   if agreed.step_on(day) is some(step) { :step(step) } else { :free }
 }
 
-pub fn total(days: [BilledDay]) -> Money { Money.units(days.sum(day => day.amount.units)) }
+pub fn total(days: [BilledDay]) -> Money {
+  claim result.units == days.sum(day => day.amount.units)
+
+  Money.units(days.sum(day => day.amount.units))
+}
 
 // The days of a bill that are at one step.
 pub data Line { key step: Size, days: Int, rate: Money, amount: Money }
 
 pub fn lines(agreed: Terms, days: [BilledDay]) -> List<Line> {
-  every_step = List.filled_by(agreed.steps.size + 1, step => {
-    billed = days.filter(day => day.tier == :step(step))
-    Line { step, days: billed.size, rate: agreed.rate_at(step), amount: total(billed) }
-  })
+  proved require every day in days { is_priced_by(agreed, day) }
+  claim result.sum(line => line.amount.units) == days.sum(day => day.amount.units)
+  claim every line in result { is_line_of(line, agreed, days) }
+  claim every i in 0..result.size {
+    every j in 0..i { result[j].step < result[i].step }
+  }
 
-  every_step.filter(line => line.days > 0)
+  var found = List<Line>()
+  for step in 0..agreed.steps.size + 1 {
+    invariant found.sum(line => line.amount.units) == days.sum(day => billed_below(step, day))
+    invariant every line in found { line.step < step and is_line_of(line, agreed, days) }
+
+    proof one_more_step(agreed, days, step)
+    billed = days.filter(day => day.tier == :step(step))
+    if billed.is_empty() { continue }
+    found.push(Line { step, days: billed.size, rate: agreed.rate_at(step), amount: total(billed) })
+  }
+
+  found
 }
 
 // How many of the dates use up a free day or advance the steps.
@@ -57,7 +74,7 @@ pub fn counted_days(excused: Set<Date>, dates: [Date]) -> Size {
 // ## What's proved
 
 // An excused day costs nothing. Any other is billed by its place among those that aren't excused.
-spec fn is_billed_rightly(
+pub spec fn is_billed_rightly(
   day: BilledDay,
   agreed: Terms,
   excused: Set<Date>,
@@ -74,8 +91,40 @@ spec fn is_billed_rightly(
   }
 }
 
+spec fn is_priced_by(agreed: Terms, day: BilledDay) -> Bool {
+  match day.tier {
+    :excused | :free => day.amount == 0
+    :step(step) => step <= agreed.steps.size
+      and day.amount == (agreed.steps.get(step)?.rate else agreed.last_rate)
+  }
+}
+
+// A line has all of its step's days, at that step's rate.
+spec fn is_line_of(line: Line, agreed: Terms, days: [BilledDay]) -> Bool {
+  line.days == days.count(day => day.tier == :step(line.step))
+    and line.days > 0
+    and line.rate == (agreed.steps.get(line.step)?.rate else agreed.last_rate)
+    and line.amount.units == line.days * line.rate.units
+}
+
+spec fn billed_below(step: Int, day: BilledDay) -> Int {
+  if day.tier is :step(own) and own < step { day.amount.units } else { 0 }
+}
+
+proof fn one_more_step(agreed: Terms, days: [BilledDay], step: Size) {
+  require every day in days { is_priced_by(agreed, day) }
+
+  spec billed = days.filter(day => day.tier == :step(step))
+  spec cents = billed.sum(day => day.amount.units)
+  claim cents == billed.size * (agreed.steps.get(step)?.rate else agreed.last_rate).units
+  claim days.sum(day => billed_below(step + 1, day))
+    == days.sum(day => billed_below(step, day)) + cents
+
+  if days.size > 0 { one_more_step(agreed, days[..days.size - 1], step) }
+}
+
 // What a stay of this many days costs, in cents, when none is excused.
-spec fn cost_of(agreed: Terms, days: Size) -> Int {
+pub spec fn cost_of(agreed: Terms, days: Size) -> Int {
   if days == 0 { 0 } else { cost_of(agreed, days - 1) + agreed.charge_on(days).units }
 }
 

@@ -41,6 +41,11 @@ pub data Details {
 }
 
 export query details(user: User, db: State, now: Now, id: Text) -> Details {
+  // The lines of a bill add up to the total that's shown below them.
+  claim if succeeds {
+    result.lines.sum(line => line.amount.units) == result.summary.charges.units
+  }
+
   (held, calendar) = (access.held(db, user, id), db.calendar(now))
   stay = held.container
   current_terms = held.importer.terms(db, stay.landing.kind)

@@ -33,6 +33,10 @@ pub data Summary {
 pub Summary is fields.Fields
 
 pub fn Summary.new(held: Held, calendar: Calendar) -> Summary {
+  claim result.id == held.id
+  claim result.charges.units
+    == calendar.owed_through(held.container, held.container.returned else calendar.today)
+
   stay = held.container
   days = calendar.bill_so_far(stay)
   day_number = days.count(day => day.tier is not :excused)
