@@ -25,6 +25,18 @@ pub fn Warehouse.next_places(self, today: Date, emptied_today: Size, count: Size
 
   claim result.count(it => it == today) <= max(0, @capacity_on(today) - emptied_today)
 
+  // The places are in date order, and none is in the past.
+  claim every i, place in result {
+    today <= place and every j in 0..i { result[j] <= place }
+  }
+
+  // The warehouse is never idle: a container only waits past a day that has no room left.
+  claim every day: Date {
+    if result.last() is some(last) and today <= day < last {
+      result.count(it => it == day) == @room_on(day, today, emptied_today)
+    }
+  }
+
   var places = List<Date>(), date = today, taken: Int = emptied_today
   while places.size < count {
     invariant places.size <= count and taken >= 0 and time.epoch_day(today) <= time.epoch_day(date)
@@ -35,6 +47,16 @@ pub fn Warehouse.next_places(self, today: Date, emptied_today: Size, count: Size
 
     invariant places.count(it => it == date) + (if date == today { emptied_today } else { 0 })
       == taken
+    invariant every i, place in places {
+      today <= place <= date and every j in 0..i { places[j] <= place }
+    }
+
+    invariant places.count(it => it == date) <= @room_on(date, today, emptied_today)
+    invariant every day: Date {
+      if time.epoch_day(today) <= time.epoch_day(day) < time.epoch_day(date) {
+        places.count(it => it == day) == @room_on(day, today, emptied_today)
+      }
+    }
 
     if taken < @capacity_on(date) {
       places.push(date)
@@ -45,4 +67,8 @@ pub fn Warehouse.next_places(self, today: Date, emptied_today: Size, count: Size
   }
 
   places
+}
+
+pub spec fn Warehouse.room_on(self, day: Date, today: Date, emptied_today: Int) -> Int {
+  max(0, @by_weekday[day.weekday() - 1] - if day == today { emptied_today } else { 0 })
 }
