@@ -10,9 +10,25 @@ pub fn day_after(date: Date) -> Date { date.plus_days(1) else panic("it's not ye
 
 // Returns `date` itself if the port is open then.
 pub fn Calendar.first_open_day(self, date: Date) -> Date {
+  claim date <= result and not @excused.has(result)
+  claim every day: Date {
+    if date <= day < result { @excused.has(day) }
+  }
+
   var open = date
   while @excused.has(open) { open = day_after(open) }
   open
+}
+
+// How many days count from `first` until just before `end`. It's negative if `end` is earlier.
+pub fn Calendar.open_days(self, first: Date, end: Date) -> Int {
+  claim result == @open_before(end) - @open_before(first)
+
+  (earlier, later) = if first <= end { (first, end) } else { (end, first) }
+  proof @counts_subtract(earlier, later)
+  dates = earlier.through(later)
+  counted: Int = billing.counted_days(@excused, dates[..dates.size - 1])
+  if first <= end { counted } else { -counted }
 }
 
 // What a container costs if it's out until the end of `last`.
@@ -36,12 +52,7 @@ pub fn Calendar.bill_so_far(self, stay: Container) -> List<BilledDay> {
 
 // What a container costs for that one day, if it's still out then.
 pub fn Calendar.charge_on(self, stay: Container, date: Date) -> Money {
-  claim result
-    == if date < stay.landing.date or @excused.has(date) {
-      0
-    } else {
-      stay.terms.charge_on(stay.landing.date.through(date).count(it => not @excused.has(it)))
-    }
+  claim result == @billed_on(stay, date)
 
   @bill_through(stay, date).last()?.amount else 0
 }
@@ -69,4 +80,58 @@ pub spec fn Calendar.is_bill_through(self, days: [BilledDay], stay: Container, l
 // What a container costs, in cents, from its landing through `last`.
 pub spec fn Calendar.owed_through(self, stay: Container, last: Date) -> Int {
   billing.cost_of(stay.terms, stay.landing.date.through(last).count(date => not @excused.has(date)))
+}
+
+// What a container's bill has for one day.
+pub spec fn Calendar.billed_on(self, stay: Container, date: Date) -> Money {
+  if date < stay.landing.date or @excused.has(date) { return 0 }
+  stay.terms.charge_on(stay.landing.date.through(date).count(day => not @excused.has(day)))
+}
+
+pub spec fn Calendar.is_next_open_day(self, next: Date, date: Date) -> Bool {
+  date < next and not @excused.has(next) and every day: Date {
+    if date < day < next { @excused.has(day) }
+  }
+}
+
+// Numbering the open days from the first date of all makes any count of them a subtraction.
+pub spec fn Calendar.open_through(self, date: Date) -> Int {
+  opaque
+  Date { year: 0, month: 1, day: 1 }.through(date).count(day => not @excused.has(day))
+}
+
+pub spec fn Calendar.open_before(self, date: Date) -> Int {
+  @open_through(date) - if @excused.has(date) { 0 } else { 1 }
+}
+
+pub proof fn Calendar.counts_subtract(self, first: Date, last: Date) {
+  claim if first <= last {
+    first.through(last).count(day => not @excused.has(day))
+      == @open_through(last) - @open_before(first)
+  }
+
+  if first <= last {
+    start = Date { year: 0, month: 1, day: 1 }
+    earlier = start.through(first)
+    prove earlier == earlier[..earlier.size - 1] + [first]
+    prove start.through(last) == earlier[..earlier.size - 1] + first.through(last)
+  }
+}
+
+pub proof fn Calendar.counts_run_on(self, date: Date, next: Date) {
+  require time.epoch_day(next) == time.epoch_day(date) + 1
+  claim @open_before(next) == @open_through(date)
+
+  @counts_subtract(date, next)
+  prove date.through(next) == [date, next]
+}
+
+pub proof fn Calendar.next_open_day_adds_one(self, next: Date, date: Date) {
+  require @is_next_open_day(next, date)
+  claim @open_through(next) == @open_through(date) + 1
+
+  @counts_subtract(date, next)
+  dates = date.through(next)
+  prove dates == [date] + dates[1..dates.size - 1] + [next]
+  prove dates[1..dates.size - 1].count(day => not @excused.has(day)) == 0
 }

@@ -5,21 +5,27 @@ import ./billing
 import ./calendar { Calendar, day_after }
 import ./container { Container }
 
-// A container that's still full. `days_used` is how many of its days count, through today.
-pub data Waiting { id: Text, stay: Container, days_used: Size }
+// A container that's still full. `days_used` is how many of its days count, through today. It's
+// negative if some days that count come before the landing, as when the time zone has moved west.
+pub data Waiting { id: Text, stay: Container, days_used: Int }
 
 pub fn Waiting.new(id: Str, stay: Container, calendar: Calendar) -> Waiting {
-  dates = stay.landing.date.through(calendar.today)
-  Waiting { id, stay, days_used: billing.counted_days(calendar.excused, dates) }
+  claim result.id == id and result.stay == stay and result.is_counted_by(calendar)
+
+  proof calendar.counts_run_on(calendar.today, day_after(calendar.today))
+  Waiting { id, stay, days_used: calendar.open_days(stay.landing.date, day_after(calendar.today)) }
 }
 
 // Room to empty one container. The next day that counts after `date` is the `days_ahead`th after
 // today. Every container costs nothing on an excused day, so the plan looks past one to choose.
-pub data Place { date: Date, days_ahead: Size }
+pub data Place { date: Date, days_ahead: Int }
 
 pub fn Place.new(date: Date, calendar: Calendar) -> Place {
-  dates = day_after(calendar.today).through(date)
-  Place { date, days_ahead: billing.counted_days(calendar.excused, dates) + 1 }
+  claim result.date == date and result.is_counted_by(calendar)
+
+  proof calendar.counts_run_on(calendar.today, day_after(calendar.today))
+  proof calendar.counts_run_on(date, day_after(date))
+  Place { date, days_ahead: calendar.open_days(day_after(calendar.today), day_after(date)) + 1 }
 }
 
 pub data Turn { place: Place, waiting: Waiting }
@@ -51,7 +57,7 @@ spec fn goes_before(turn: Turn, other: Waiting) -> Bool {
 }
 
 fn next_charge(waiting: Waiting, place: Place) -> Money {
-  waiting.stay.terms.charge_on(Int(waiting.days_used) + place.days_ahead)
+  waiting.stay.terms.charge_on(waiting.days_used + place.days_ahead)
 }
 
 // Of two that cost the same, the one whose charge rises sooner goes first, and then the one whose
@@ -78,7 +84,7 @@ fn most_urgent(left: [Waiting], place: Place) -> Size {
 // Returns the days until the next step begins and minus its rate, so that less is more pressing.
 fn next_rise(waiting: Waiting, place: Place) -> (Int, Int) {
   agreed = waiting.stay.terms
-  day = Int(waiting.days_used) + place.days_ahead
+  day = waiting.days_used + place.days_ahead
   next = if agreed.step_on(day) is some(step) { step + 1 } else { 0 }
   if next > agreed.steps.size { return (Int.max_value(), 0) }
   (agreed.first_day_of(next) - day, -agreed.rate_at(next).units)
@@ -88,4 +94,25 @@ fn next_rise(waiting: Waiting, place: Place) -> (Int, Int) {
 // as soon as the port is open.
 pub fn final_charges(stay: Container, date: Date, calendar: Calendar) -> Money {
   billing.total(calendar.bill_through(stay, calendar.first_open_day(date)))
+}
+
+// ## What's proved
+
+pub spec fn Waiting.is_counted_by(self, calendar: Calendar) -> Bool {
+  @days_used == calendar.open_through(calendar.today) - calendar.open_before(@stay.landing.date)
+}
+
+pub spec fn Place.is_counted_by(self, calendar: Calendar) -> Bool {
+  @days_ahead == calendar.open_through(@date) - calendar.open_through(calendar.today) + 1
+}
+
+// The charge that the order goes by is the one that the bill makes on the next day that counts.
+pub proof fn next_charge_is_billed(waiting: Waiting, place: Place, calendar: Calendar, next: Date) {
+  require waiting.is_counted_by(calendar) and place.is_counted_by(calendar)
+  require calendar.is_next_open_day(next, place.date)
+  claim next_charge(waiting, place) == calendar.billed_on(waiting.stay, next)
+
+  calendar.next_open_day_adds_one(next, place.date)
+  calendar.counts_subtract(waiting.stay.landing.date, next)
+  calendar.counts_subtract(next, waiting.stay.landing.date)
 }

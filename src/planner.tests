@@ -4,9 +4,14 @@ import ./firms { reefer_terms }
 import ./state { sample_container }
 import ./warehouse { Warehouse }
 
-// Plans from March 1. Each container has an id, the day in February that it landed, and terms.
-fn plan(stays: [(Text, Int, Terms)], excused: [Date] = [], a_day: Int = 1) -> List<Turn> {
-  calendar = Calendar { today: march(1), excused: Set.of(excused) }
+// Each container has an id, the day in February that it landed, and terms.
+fn plan(
+  stays: [(Text, Int, Terms)],
+  excused: [Date] = [],
+  a_day: Int = 1,
+  today: Date = march(1),
+) -> List<Turn> {
+  calendar = Calendar { today, excused: Set.of(excused) }
   full = stays.map(
     ((id, landed, agreed)) => Waiting(
       id,
@@ -14,7 +19,7 @@ fn plan(stays: [(Text, Int, Terms)], excused: [Date] = [], a_day: Int = 1) -> Li
       calendar,
     )
   )
-  dates = Warehouse { by_weekday: List.filled(7, a_day) }.next_places(march(1), 0, full.size)
+  dates = Warehouse { by_weekday: List.filled(7, a_day) }.next_places(today, 0, full.size)
   costliest_first(full, dates.map(date => Place(date, calendar)))
 }
 
@@ -48,6 +53,13 @@ test "if tomorrow is excused, the day after decides" {
 test "a container that's emptied while the port is closed is charged until it opens" {
   calendar = Calendar { today: march(1), excused: Set.of([march(1), march(2)]) }
   expect final_charges(sample_container("A", 26, none), march(1), calendar) == 50
+}
+
+// Today goes back by up to two days when an admin moves the port's time zone west.
+test "a container whose landing is still ahead isn't taken to cost anything yet" {
+  stays: List<(Text, Int, Terms)> = [("ahead", 28, flat(0, 500)), ("late", 1, flat(0, 10))]
+  expect ids(plan(stays, today: feb(26))) == "late ahead"
+  expect ids(plan(stays, today: feb(27))) == "ahead late"
 }
 
 type Day = Int where 1 <= it <= 14
