@@ -16,19 +16,25 @@ pub fn is_admin(user: User) -> Bool { user.role >= Role.admin.rank() }
 // An importer whose records the caller may see. Those are private rows, which only this can open,
 // and only `importer` can make one.
 pub check Importer { pub readonly id: Text, pub readonly name: Name, reader: Reader }
+  where reader.owner == id
 
 // Someone else's importer is refused in the same words as one that doesn't exist.
 pub fn importer(db: State, user: User, id: Str) -> Importer {
-  claim succeeds
-    == (db.importers.row(id) is not none
-      and (user.role >= Role.agent.rank() or db.employers.row(user.id) == id))
-  claim if succeeds { result.id == id and result.reader.owner == id }
-
-  if db.importers.get(id) is some(name) and (is_agent(user) or db.employers.get(user.id) == id) {
-    return Importer { id, name, reader: private_rows.read_as(id) }
+  claim succeeds == may_see(db, user, id)
+  claim if succeeds {
+    result.id == id and result.reader.owner == id and db.saved_name(id) == result.name
   }
 
-  fail calls.not_found("There's no such importer.")
+  missing = calls.not_found("There's no such importer.")
+  if not is_agent(user) and db.employers.get(user.id) != id { fail missing }
+  reader = private_rows.read_as(id)
+  name = db.importer_name(reader) else fail missing
+  Importer { id, name, reader }
+}
+
+pub spec fn may_see(db: State, user: User, importer_id: Str) -> Bool {
+  db.saved_name(importer_id) is not none
+    and (user.role >= Role.agent.rank() or db.employers.row(user.id) == importer_id)
 }
 
 // Returns the importer that the user works for. An agent works for none.
@@ -46,52 +52,70 @@ pub fn check_works_for(db: State, tx: Tx, importer_id: Str) {
 
 // Returns all the importers whose records the user may see.
 pub fn importers(db: State, user: User) -> List<Importer> {
-  if is_agent(user) {
-    return db.importers.all().keys().map(id => importer(db, user, id))
+  claim if succeeds {
+    every found in result { may_see(db, user, found.id) }
   }
+
+  claim every id: Text {
+    if may_see(db, user, id) {
+      succeeds and any found in result { found.id == id }
+    }
+  }
+
+  if is_agent(user) { return db.importer_ids().map(id => importer(db, user, id)) }
 
   if employer(db, user) is some(own) { [own] } else { [] }
 }
 
-pub fn Importer.terms(self, db: State, kind: Kind) -> Terms? {
-  stored = try db.contracts.get((@id, kind.name))
-  stored.read(@reader)
-}
-
-pub fn Importer.warehouse(self, db: State) -> Warehouse? {
-  stored = try db.warehouses.get(@id)
-  stored.read(@reader)
-}
+pub fn Importer.terms(self, db: State, kind: Kind) -> Terms? { db.terms(@reader, kind) }
+pub fn Importer.warehouse(self, db: State) -> Warehouse? { db.warehouse(@reader) }
 
 // A container, and the importer that it belongs to.
 pub type Held { pub id: Text, pub importer: Importer, pub container: Container }
 
+pub spec fn Held.is_saved_in(self, db: State) -> Bool {
+  db.saved_owner(@id) == @importer.id and db.saved_stay(@id) == @container
+}
+
 // Someone else's container is refused in the same words as one that doesn't exist.
 pub fn held(db: State, user: User, id: Str) -> Held {
+  claim succeeds == (db.saved_owner(id) is some(owner_id) and may_see(db, user, owner_id))
+  claim if succeeds { result.id == id and result.is_saved_in(db) }
+
   missing = calls.not_found("There's no such container. It may have been removed.")
-  stored = db.containers.get(id) else fail missing
-  owner = importer(db, user, stored.owner) catch _ { fail missing }
-  Held { id, container: stored.read(owner.reader) else fail missing, importer: owner }
+  owner_id = db.owner_of(id) else fail missing
+  owner = importer(db, user, owner_id) catch _ { fail missing }
+  Held { id, container: db.container(owner.reader, id) else fail missing, importer: owner }
 }
 
-pub fn Held.history(self, db: State) -> List<Event> {
-  db.history.all().under(@id).values().filter_map(stored => copy stored.read(@importer.reader))
-}
+pub fn Held.history(self, db: State) -> List<Event> { db.events(@importer.reader, @id) }
 
 pub fn Importer.containers_out(self, db: State) -> List<Held> {
-  @open_all(db, db.containers.all_with_key(it => it.out, @id).keys())
+  claim every found in result {
+    found.importer.id == @id and found.is_saved_in(db) and found.container.returned is none
+  }
+
+  claim every id: Text {
+    if db.saved_owner(id) == @id and db.saved_stay(id)?.returned is none {
+      any found in result { found.id == id }
+    }
+  }
+
+  claim state.has_no_repeats(result.map(found => found.id))
+
+  @open_all(db, db.ids_out(@reader))
 }
 
 pub fn Importer.containers_returned(self, db: State, first: Date, last: Date) -> List<Held> {
-  @open_all(
-    db,
-    db.containers.all_by(it => it.returned).from((@id, first)).through((@id, last)).keys(),
-  )
+  claim every found in result { found.importer.id == @id and found.is_saved_in(db) }
+
+  @open_all(db, db.ids_returned(@reader, first, last))
 }
 
 fn Importer.open_all(self, db: State, ids: [Text]) -> List<Held> {
-  ids.filter_map(id => {
-    stored = try db.containers.get(id)
-    Held { id, importer: self, container: try stored.read(@reader) }
+  ids.map(id => Held {
+    id,
+    importer: self,
+    container: db.container(@reader, id) else panic("an importer's index has only its own"),
   })
 }

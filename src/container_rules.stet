@@ -1,12 +1,7 @@
 // The part of `State.rules` that's about containers and their history.
-import time { Date }
-import server/private_rows { Private }
-import server/saved_state { Tx }
-import ./container { Container }
-import ./roles { Role }
-import ./state { State }
+part of state
 
-pub fn limit_who_changes_what(before: State, after: State, edit tx: Tx) {
+fn limit_who_changes_what(before: State, after: State, edit tx: Tx) {
   containers = after.containers
   is_agent = tx.role >= Role.agent.rank()
 
@@ -41,7 +36,7 @@ pub fn limit_who_changes_what(before: State, after: State, edit tx: Tx) {
   )
 }
 
-pub fn guard_dates(before: State, after: State, edit tx: Tx) {
+fn guard_dates(before: State, after: State, edit tx: Tx) {
   containers = after.containers
   are_apart = containers.all_changes(before.containers, (id, _, now) => {
     stay = inside(now) else return true
@@ -63,7 +58,7 @@ pub fn guard_dates(before: State, after: State, edit tx: Tx) {
   tx.guard_rule("a landing or a return isn't recorded ahead of time", have_happened)
 }
 
-pub fn guard_history(before: State, after: State, edit tx: Tx) {
+fn guard_history(before: State, after: State, edit tx: Tx) {
   State { containers, history, .. } = after
   is_recorded = containers.all_changes(before.containers, (id, _, _) => {
     history.count_under(id) > before.history.count_under(id)

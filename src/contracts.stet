@@ -1,7 +1,6 @@
 // The terms that each importer has agreed for each kind of container.
 import calls { Edit }
 import server/backend { Staff, User }
-import server/private_rows { Private }
 import ../share/terms { Kind, Terms }
 import ./access
 import ./state { State }
@@ -23,6 +22,6 @@ export mutation set_terms(
 ) -> Terms? {
   importer = access.importer(db, User.of_staff(staff), importer_id)
   agreed = change.over(importer.terms(db, kind)) else fail calls.invalid("Enter the terms.")
-  db.contracts.put((importer.id, kind.name), Private(importer.id, agreed))
+  db.save_terms(importer.id, kind, agreed)
   agreed
 }

@@ -25,7 +25,7 @@ export mutation change_settings(
     fail calls.invalid("Choose a time zone from the list.", field: "zone")
   }
 
-  if changed.currency != db.settings.currency and db.contracts.size() > 0 {
+  if changed.currency != db.settings.currency and db.has_any_terms(staff) {
     fail calls.invalid(
       "Terms have been set in this currency, so it can't change.",
       field: "currency",

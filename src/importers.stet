@@ -10,8 +10,9 @@ import ./summaries { Summary }
 
 pub data ImporterName { key id: Text, name: Name }
 
-export query names(_: Staff, db: State) -> List<ImporterName> {
-  everyone = db.importers.all().map(row => ImporterName { id: row.key(), name: row.value() })
+export query names(staff: Staff, db: State) -> List<ImporterName> {
+  everyone =
+    access.importers(db, User.of_staff(staff)).map(it => ImporterName { id: it.id, name: it.name })
   everyone.sorted_by(importer => unicode.name_key(importer.name))
 }
 
@@ -49,24 +50,24 @@ export query name_of(staff: Staff, db: State, id: Text) -> Name {
 }
 
 // Returns the new importer's id.
-export mutation add(_: Staff, edit db: State, edit tx: Tx, name: Name) -> Text {
+export mutation add(staff: Staff, edit db: State, edit tx: Tx, name: Name) -> Text {
   id = tx.new_id()
-  check_name_is_free(db, id, name)
-  db.importers.insert(id, name)
+  check_name_is_free(db, staff, id, name)
+  db.save_importer(id, name)
   id
 }
 
 export mutation rename(staff: Staff, edit db: State, id: Text, name: Edit<Name>) -> Name {
   new_name = name.over(access.importer(db, User.of_staff(staff), id).name)
-  check_name_is_free(db, id, new_name)
-  db.importers.put(id, new_name)
+  check_name_is_free(db, staff, id, new_name)
+  db.save_importer(id, new_name)
   new_name
 }
 
 // Agents pick an importer by its name, so two with one name could be given each other's containers.
-fn check_name_is_free(db: State, id: Str, name: Str) {
-  for row in db.importers.all() {
-    if row.key() != id and unicode.name_key(row.value()) == unicode.name_key(name) {
+fn check_name_is_free(db: State, staff: Staff, id: Str, name: Str) {
+  for other in access.importers(db, User.of_staff(staff)) {
+    if other.id != id and unicode.name_key(other.name) == unicode.name_key(name) {
       fail calls.invalid("There's already an importer with that name.", field: "name")
     }
   }

@@ -119,7 +119,7 @@ fn check_landing_date(date: Date, today: Date) {
 
 pub fn check_no_overlap(db: State, staff: Staff, id: Str, stay: Container) {
   number = stay.landing.number
-  for other_id in db.containers.all_with_key(it => it.number, number).keys() {
+  for other_id in db.ids_with_number(staff, number) {
     other = access.held(db, User.of_staff(staff), other_id)
     if other_id != id and other.container.overlaps(stay) {
       fail calls.invalid(

@@ -21,6 +21,10 @@ import ./state { database }
 // access.importer.
 claim never uses private_rows.read_as except [access.importer, state.State.rules]
 
+// Finding out which importers or containers there are takes a Reader or an agent, apart from these.
+claim never uses state.State.importer_ids except [access.importers]
+claim never uses state.State.owner_of except [access.held]
+
 fn main() {
   system.private_file_modes()  // so that this machine's other users can't read what it saves
   host = settings.host("HOST") else "127.0.0.1"

@@ -6,9 +6,10 @@
 // read what's private to them. People choose their own passwords, by a link that's mailed to them.
 import calls { Edit }
 import fields
-import server/backend { After, Staff, Tx }
+import server/backend { After, Staff, Tx, User }
 import server/members
 import server/password_reset
+import ./access
 import ./account
 import ./account { UserName }
 import ./account_mail
@@ -48,9 +49,9 @@ pub data Person {
 
 pub Person is fields.Fields
 
-fn employer_name(db: State, user_id: Str) -> Text {
+fn employer_name(db: State, staff: Staff, user_id: Str) -> Text {
   importer_id = db.employers.get(user_id) else return ""
-  db.importers.get(importer_id) else panic("an importer is never removed")
+  access.importer(db, User.of_staff(staff), importer_id).name
 }
 
 export query list(staff: Staff) -> List<Person> {
@@ -59,7 +60,7 @@ export query list(staff: Staff) -> List<Person> {
     name: account.name_of(database.state(), member.id),
     email: member.name,
     position: position_of(database.state(), member.id, member.role),
-    employer: employer_name(database.state(), member.id),
+    employer: employer_name(database.state(), staff, member.id),
     is_invited: member.invited,
     is_disabled: member.disabled,
     may_change: member.role < staff.role
@@ -95,7 +96,7 @@ fn save_position(staff: Staff, edit db: State, edit tx: Tx, user_id: Str, positi
   Position { role, importer_id } = position
   members.set_role(edit tx, user_id, role.rank(), members.as_staff(staff), database)
   if role is not :importer { return db.employers.remove(user_id) }
-  if importer_id is some(id) and db.importers.has(id) { return db.employers.put(user_id, id) }
+  if importer_id is some(id) and db.has_importer(staff, id) { return db.employers.put(user_id, id) }
   fail calls.invalid("Choose the importer that they work for.", field: "importer_id")
 }
 

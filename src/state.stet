@@ -1,14 +1,16 @@
 // What the server saves, and the rules that it follows. Rows are held in memory, and each change is
 // synced to a log on disk before the reply is sent.
+part container_rules, importer_rows
+
 import time { Date }
+import server/backend { Staff }
 import server/members
-import server/private_rows { Private }
-import server/saved_state
+import server/private_rows { Private, Reader }
+import server/saved_state { Tx }
 import server/store
-import ../share/terms { Terms }
+import ../share/terms { Kind, Terms }
 import ./calendar { Calendar }
 import ./container { Change, Container, Event }
-import ./container_rules
 import ./port_settings { PortSettings }
 import ./roles { Role }
 import ./warehouse { Warehouse }
@@ -47,17 +49,17 @@ pub type State {
 
   // By user id. Show these to others, and not email addresses.
   pub names: store.Table<Text, Name> = store.Table(),
-  pub importers: store.Table<Text, Name> = store.Table(),  // by id
+  importers: store.Table<Text, Name> = store.Table(),  // by id
 
   // The id of the importer that each of the importers' people works for, by user id.
   pub employers: store.Table<Text, Text> = store.Table(),
 
   // Each private row's owner is an importer. A contract is under that and the kind's name.
-  pub contracts: store.Table<(Text, Text), Private<Terms>> = store.Table(),
-  pub warehouses: store.Table<Text, Private<Warehouse>> = store.Table(),  // by importer
-  pub containers: store.Table<Text, Private<Container>, store.InMemory, ContainerIndexes> =
+  contracts: store.Table<(Text, Text), Private<Terms>> = store.Table(),
+  warehouses: store.Table<Text, Private<Warehouse>> = store.Table(),  // by importer
+  containers: store.Table<Text, Private<Container>, store.InMemory, ContainerIndexes> =
     store.Table(),
-  pub history: store.Table<(Text, Text), Private<Event>> = store.Table(),  // by container and id
+  history: store.Table<(Text, Text), Private<Event>> = store.Table(),  // by container and id
 }
 
 pub State is store.Tables
@@ -66,25 +68,6 @@ pub fn State.today(self, now: Moment) -> Date { @settings.date_at(now) }
 
 pub fn State.calendar(self, now: Moment) -> Calendar {
   Calendar { today: @today(now), excused: Set.of(@closures.all().keys()) }
-}
-
-// Saves a container, or removes it if it's none, and adds the change to its history.
-pub fn State.save_container(
-  edit self,
-  edit tx: saved_state.Tx,
-  importer_id: Str,
-  id: Str,
-  saved: Container?,
-  change: Change,
-) {
-  if saved is some(row) {
-    @containers.put(id, Private(importer_id, row))
-  } else {
-    @containers.remove(id)
-  }
-
-  event = Event { at: tx.now, user_id: tx.user_id, change }
-  @history.insert((id, tx.new_id()), Private(importer_id, event))
 }
 
 pub const database = saved_state.Database<State>.new()
@@ -107,7 +90,7 @@ pub State is saved_state.Stored {
 
   // This runs after every change, whichever mutation, job or sign-up made it. If a rule is broken,
   // nothing is saved. To add a rule, copy one of these, and test it in state.tests.
-  fn rules(before: State, after: State, edit tx: saved_state.Tx) {
+  fn rules(before: State, after: State, edit tx: Tx) {
     // A new table won't compile until it's listed here. Give it a rule, or write `name: _`.
     State {
       settings,
@@ -170,8 +153,8 @@ pub State is saved_state.Stored {
     )
     proved require kept_currency
 
-    container_rules.limit_who_changes_what(before, after, edit tx)
-    container_rules.guard_dates(before, after, edit tx)
-    container_rules.guard_history(before, after, edit tx)
+    limit_who_changes_what(before, after, edit tx)
+    guard_dates(before, after, edit tx)
+    guard_history(before, after, edit tx)
   }
 }

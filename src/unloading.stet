@@ -2,7 +2,6 @@
 import calls { Edit }
 import time { Date }
 import server/backend { Now, Tx, User }
-import server/private_rows { Private }
 import ../share/terms { Money }
 import ./access { Held, Importer }
 import ./calendar { Calendar, day_after }
@@ -95,7 +94,7 @@ export mutation set_warehouse(
   access.check_works_for(db, tx, importer.id)
   changed =
     change.over(importer.warehouse(db)) else fail calls.invalid("Enter a number for each day.")
-  db.warehouses.put(importer.id, Private(importer.id, changed))
+  db.save_warehouse(importer.id, changed)
   changed
 }
 

@@ -1,0 +1,106 @@
+// The only ways to the tables that hold importers' records. Those are private to this module, since
+// even their keys, counts and indexes would tell one importer about another. So a function here
+// takes a Reader and answers about that importer alone, or else it takes `Staff`.
+part of state
+
+pub fn State.importer_name(self, reader: Reader) -> Name? { @importers.get(reader.owner) }
+
+pub fn State.terms(self, reader: Reader, kind: Kind) -> Terms? {
+  stored = try @contracts.get((reader.owner, kind.name))
+  stored.read(reader)
+}
+
+pub fn State.warehouse(self, reader: Reader) -> Warehouse? {
+  stored = try @warehouses.get(reader.owner)
+  stored.read(reader)
+}
+
+pub fn State.container(self, reader: Reader, id: Str) -> Container? {
+  claim result == if @saved_owner(id) == reader.owner { @saved_stay(id) } else { none }
+
+  stored = try @containers.get(id)
+  stored.read(reader)
+}
+
+pub fn State.events(self, reader: Reader, container_id: Str) -> List<Event> {
+  @history.all().under(container_id).values().filter_map(stored => copy stored.read(reader))
+}
+
+pub fn State.ids_out(self, reader: Reader) -> List<Text> {
+  claim every id: Text {
+    result.has(id) == (@saved_owner(id) == reader.owner and @saved_stay(id)?.returned is none)
+  }
+
+  claim has_no_repeats(result)
+
+  @containers.all_with_key(it => it.out, reader.owner).keys()
+}
+
+pub fn State.ids_returned(self, reader: Reader, first: Date, last: Date) -> List<Text> {
+  claim every id in result { @saved_owner(id) == reader.owner }
+
+  by_date = @containers.all_by(it => it.returned)
+  ids = by_date.from((reader.owner, first)).through((reader.owner, last)).keys()
+
+  // The range's ends are only tested, so privacy doesn't rest on them.
+  ids.filter(id => @containers.get(id)?.owner == reader.owner)
+}
+
+pub fn State.ids_with_number(self, _: Staff, number: Str) -> List<Text> {
+  claim every id: Text {
+    result.has(id) == (@saved_stay(id)?.landing.number == number)
+  }
+
+  @containers.all_with_key(it => it.number, number).keys()
+}
+
+pub fn State.has_importer(self, _: Staff, id: Str) -> Bool { @importers.has(id) }
+pub fn State.has_any_terms(self, _: Staff) -> Bool { @contracts.size() > 0 }
+
+// access.stet needs these two before it has a Reader. Claims in main.stet keep other code from
+// them.
+pub fn State.importer_ids(self) -> List<Text> { @importers.all().keys() }
+pub fn State.owner_of(self, container_id: Str) -> Text? { @containers.get(container_id)?.owner }
+
+// ## Saving
+
+pub fn State.save_importer(edit self, id: Str, name: Name) { @importers.put(id, name) }
+
+pub fn State.save_terms(edit self, importer_id: Str, kind: Kind, agreed: Terms) {
+  @contracts.put((importer_id, kind.name), Private(importer_id, agreed))
+}
+
+pub fn State.save_warehouse(edit self, importer_id: Str, saved: Warehouse) {
+  @warehouses.put(importer_id, Private(importer_id, saved))
+}
+
+// Saves a container, or removes it if it's none, and adds the change to its history.
+pub fn State.save_container(
+  edit self,
+  edit tx: Tx,
+  importer_id: Str,
+  id: Str,
+  saved: Container?,
+  change: Change,
+) {
+  if saved is some(row) {
+    @containers.put(id, Private(importer_id, row))
+  } else {
+    @containers.remove(id)
+  }
+
+  event = Event { at: tx.now, user_id: tx.user_id, change }
+  @history.insert((id, tx.new_id()), Private(importer_id, event))
+}
+
+// ## What claims can see
+
+pub spec fn State.saved_name(self, importer_id: Str) -> Name? { @importers.row(importer_id) }
+pub spec fn State.saved_owner(self, id: Str) -> Text? { @containers.row(id)?.owner }
+pub spec fn State.saved_stay(self, id: Str) -> Container? { inside(@containers.row(id)) }
+
+pub spec fn has_no_repeats(ids: [Text]) -> Bool {
+  every i in 0..ids.size {
+    every j in 0..i { ids[j] != ids[i] }
+  }
+}
