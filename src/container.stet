@@ -29,8 +29,16 @@ pub Change is Json
 
 // Whether these are two stays of the same container that have a day in common.
 pub fn Container.overlaps(self, other: Container) -> Bool {
+  claim result
+    == (@landing.number == other.landing.number
+      and any day: Date { @is_out_on(day) and other.is_out_on(day) })
+
   first_shared = max(@landing.date, other.landing.date)
   @landing.number == other.landing.number
     and first_shared <= (@returned else first_shared)
     and first_shared <= (other.returned else first_shared)
+}
+
+pub spec fn Container.is_out_on(self, day: Date) -> Bool {
+  @landing.date <= day and if @returned is some(last) { day <= last }
 }

@@ -36,7 +36,20 @@ fn limit_who_changes_what(before: State, after: State, edit tx: Tx) {
   )
 }
 
-fn guard_dates(before: State, after: State, edit tx: Tx) {
+// No two saved stays of one container have a day in common.
+pub spec fn State.stays_are_apart(self) -> Bool {
+  every id: Text {
+    if @saved_stay(id) is some(stay) { @has_room_for(id, stay) }
+  }
+}
+
+pub spec fn State.has_room_for(self, id: Str, stay: Container) -> Bool {
+  every other_id: Text {
+    if other_id != id and @saved_stay(other_id) is some(other) { not other.overlaps(stay) }
+  }
+}
+
+fn guard_overlaps(before: State, after: State, edit tx: Tx) {
   containers = after.containers
   are_apart = containers.all_changes(before.containers, (id, _, now) => {
     stay = inside(now) else return true
@@ -50,7 +63,28 @@ fn guard_dates(before: State, after: State, edit tx: Tx) {
 
   tx.guard_rule("nobody is charged twice for the same container on the same day", are_apart)
 
-  have_happened = containers.all_new_values(
+  // A proof starts from any rows at all, so this one goes by induction from a new store.
+  if not tx.skips_proof {
+    proved require if before.stays_are_apart() { are_apart and after.stays_are_apart() }
+  }
+}
+
+pub proof fn a_new_store_has_no_overlaps() { claim State {}.stays_are_apart() }
+
+// Whichever importers they were for, two stays of one container never have a date on both bills.
+pub proof fn nobody_is_charged_twice(db: State, calendar: Calendar, id: Text, other_id: Text) {
+  require db.stays_are_apart() and id != other_id
+  claim if db.saved_stay(id) is some(stay)
+      and db.saved_stay(other_id) is some(other)
+      and stay.landing.number == other.landing.number {
+    every day in calendar.bill_so_far(stay) {
+      every other_day in calendar.bill_so_far(other) { day.date != other_day.date }
+    }
+  }
+}
+
+fn guard_dates(before: State, after: State, edit tx: Tx) {
+  have_happened = after.containers.all_new_values(
     before.containers,
     stored => latest_date(stored),
     date => date <= after.today(tx.now),

@@ -83,6 +83,15 @@ pub fn State.save_container(
   saved: Container?,
   change: Change,
 ) {
+  claim @saved_stay(id) == saved
+  claim every other_id: Text {
+    other_id == id or @saved_stay(other_id) == old @saved_stay(other_id)
+  }
+
+  claim if old @stays_are_apart() and (if saved is some(stay) { old @has_room_for(id, stay) }) {
+    @stays_are_apart()
+  }
+
   if saved is some(row) {
     @containers.put(id, Private(importer_id, row))
   } else {

@@ -22,6 +22,8 @@ export mutation record(staff: Staff, edit db: State, edit tx: Tx, arrival: Arriv
 
   var ids = List<Text>()
   for number in container_numbers.read_all(numbers, "numbers") {
+    invariant if old db.stays_are_apart() { db.stays_are_apart() }
+
     id = tx.new_id()
     landing = Landing { number, kind, vessel, date }
     landed = Container { landing, terms: agreed }
@@ -118,6 +120,8 @@ fn check_landing_date(date: Date, today: Date) {
 }
 
 pub fn check_no_overlap(db: State, staff: Staff, id: Str, stay: Container) {
+  claim if succeeds { db.has_room_for(id, stay) }
+
   number = stay.landing.number
   for other_id in db.ids_with_number(staff, number) {
     other = access.held(db, User.of_staff(staff), other_id)

@@ -23,6 +23,8 @@ export mutation record(
   }
 
   for choice in chosen {
+    invariant if old db.stays_are_apart() { db.stays_are_apart() }
+
     Held { id, importer, container: stay } = access.held(db, User.of_staff(staff), choice.id)
     check_can_return(stay, choice.number, date)
     db.save_container(

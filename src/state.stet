@@ -154,6 +154,7 @@ pub State is saved_state.Stored {
     proved require kept_currency
 
     limit_who_changes_what(before, after, edit tx)
+    guard_overlaps(before, after, edit tx)
     guard_dates(before, after, edit tx)
     guard_history(before, after, edit tx)
   }
