@@ -83,13 +83,22 @@ pub proof fn nobody_is_charged_twice(db: State, calendar: Calendar, id: Text, ot
   }
 }
 
+// This only tests a date as it's recorded, since a change of time zone can move today back past it.
 fn guard_dates(before: State, after: State, edit tx: Tx) {
-  have_happened = after.containers.all_new_values(
+  have_landed = after.containers.all_new_values(
     before.containers,
-    stored => latest_date(stored),
-    date => date <= after.today(tx.now),
+    stored => inside(some(stored))?.landing.date,
+    landed => not (landed is some(date) and date > after.today(tx.now)),
   )
-  tx.guard_rule("a landing or a return isn't recorded ahead of time", have_happened)
+  are_back = after.containers.all_new_values(
+    before.containers,
+    stored => inside(some(stored))?.returned,
+    returned => not (returned is some(date) and date > after.today(tx.now)),
+  )
+
+  kept_dates =
+    tx.keeps_rule("a landing or a return isn't recorded ahead of time", have_landed and are_back)
+  proved require kept_dates
 }
 
 fn guard_history(before: State, after: State, edit tx: Tx) {
@@ -111,9 +120,4 @@ fn guard_history(before: State, after: State, edit tx: Tx) {
 fn inside<T: Copy>(stored: Private<T>?) -> T? {
   row = try stored
   row.read(private_rows.read_as(row.owner))
-}
-
-fn latest_date(stored: Private<Container>) -> Date {
-  stay = inside(some(stored)) else panic("a row's owner can read it")
-  stay.returned else stay.landing.date
 }

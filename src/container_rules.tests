@@ -44,6 +44,7 @@ test "a landing or a return isn't recorded ahead of time" {
   expect may_save("agent", "new", sample_container("C", 20, 20))
   expect not may_save("agent", "new", sample_container("C", 21, none))
   expect not may_save("agent", "out", sample_container("A", 10, 21))
+  expect not may_save("agent", "out", sample_container("A", 21, none))
 }
 
 test "every change to a container is in its history" {
