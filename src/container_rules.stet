@@ -30,10 +30,11 @@ fn limit_who_changes_what(before: State, after: State, edit tx: Tx) {
     inside(was)?.emptied == inside(now)?.emptied or before.employers.get(tx.user_id) == owner
   })
 
-  tx.guard_rule(
+  kept_marks = tx.keeps_rule(
     "only an importer's own people can say which containers it has emptied",
     only_own_marks,
   )
+  proved require kept_marks
 }
 
 // No two saved stays of one container have a day in common.
@@ -107,13 +108,32 @@ fn guard_history(before: State, after: State, edit tx: Tx) {
     history.count_under(id) > before.history.count_under(id)
   })
 
-  tx.guard_rule("every change to a container is in its history", is_recorded)
+  kept_recorded = tx.keeps_rule("every change to a container is in its history", is_recorded)
+  proved require kept_recorded
 
   is_truthful = history.all_changes(before.history, (_, was, now) => {
     was is none and inside(now)?.user_id == tx.user_id
   })
 
-  tx.guard_rule("the history says who made each change, and is never rewritten", is_truthful)
+  kept_truthful =
+    tx.keeps_rule("the history says who made each change, and is never rewritten", is_truthful)
+  proved require kept_truthful
+}
+
+// The two rules about history, for a loop that saves several containers to keep as it goes.
+pub spec fn State.has_history_since(self, before: State, user_id: Str) -> Bool {
+  (every key: (Text, Text) {
+    identical(@history.row(key), before.history.row(key))
+      or (before.history.row(key) is none and inside(@history.row(key))?.user_id == user_id)
+  })
+    and every id: Text {
+      added = @history.count_in(:under(id)) - before.history.count_in(:under(id))
+      added > 0 or (added == 0 and identical(@containers.row(id), before.containers.row(id)))
+    }
+}
+
+pub spec fn State.has_same_marks(self, before: State) -> Bool {
+  every id: Text { @saved_stay(id)?.emptied == before.saved_stay(id)?.emptied }
 }
 
 // The rules read every importer's rows. A claim in main.stet stops any query from calling this.

@@ -74,6 +74,13 @@ pub fn State.save_warehouse(edit self, importer_id: Str, saved: Warehouse) {
   @warehouses.put(importer_id, Private(importer_id, saved))
 }
 
+// A proof can't tell that a new id is unused, so this tests it.
+pub fn State.new_container_id(self, edit tx: Tx) -> Text {
+  id = tx.new_id()
+  if @containers.has(id) { panic("a new id isn't in use") }
+  id
+}
+
 // Saves a container, or removes it if it's none, and adds the change to its history.
 pub fn State.save_container(
   edit self,
@@ -83,7 +90,7 @@ pub fn State.save_container(
   saved: Container?,
   change: Change,
 ) {
-  claim @saved_stay(id) == saved
+  claim @saved_stay(id) == saved and @has_history_since(old self, tx.user_id)
   claim every other_id: Text {
     other_id == id or @saved_stay(other_id) == old @saved_stay(other_id)
   }

@@ -23,8 +23,10 @@ export mutation record(staff: Staff, edit db: State, edit tx: Tx, arrival: Arriv
   var ids = List<Text>()
   for number in container_numbers.read_all(numbers, "numbers") {
     invariant if old db.stays_are_apart() { db.stays_are_apart() }
+    invariant db.has_history_since(old db, tx.user_id)
+    invariant db.has_same_marks(old db)
 
-    id = tx.new_id()
+    id = db.new_container_id(edit tx)
     landing = Landing { number, kind, vessel, date }
     landed = Container { landing, terms: agreed }
     check_no_overlap(db, staff, id, landed)

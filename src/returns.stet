@@ -24,6 +24,7 @@ export mutation record(
 
   for choice in chosen {
     invariant if old db.stays_are_apart() { db.stays_are_apart() }
+    invariant db.has_history_since(old db, tx.user_id)
 
     Held { id, importer, container: stay } = access.held(db, User.of_staff(staff), choice.id)
     check_can_return(stay, choice.number, date)
