@@ -5,9 +5,12 @@ import ./billing
 import ./calendar { Calendar, day_after }
 import ./container { Container }
 
+// The whole calendar, from the year 0 to 9999, has fewer days than this.
+pub type DayCount = Int where -4_000_000 <= it <= 4_000_000
+
 // A container that's still full. `days_used` is how many of its days count, through today. It's
 // negative if some days that count come before the landing, as when the time zone has moved west.
-pub data Waiting { id: Text, stay: Container, days_used: Int }
+pub data Waiting { id: Text, stay: Container, days_used: DayCount }
 
 pub fn Waiting.new(id: Str, stay: Container, calendar: Calendar) -> Waiting {
   claim result.id == id and result.stay == stay and result.is_counted_by(calendar)
@@ -18,7 +21,7 @@ pub fn Waiting.new(id: Str, stay: Container, calendar: Calendar) -> Waiting {
 
 // Room to empty one container. The next day that counts after `date` is the `days_ahead`th after
 // today. Every container costs nothing on an excused day, so the plan looks past one to choose.
-pub data Place { date: Date, days_ahead: Int }
+pub data Place { date: Date, days_ahead: DayCount }
 
 pub fn Place.new(date: Date, calendar: Calendar) -> Place {
   claim result.date == date and result.is_counted_by(calendar)
@@ -52,7 +55,7 @@ pub fn costliest_first(full: [Waiting], places: [Place]) -> List<Turn> {
   turns
 }
 
-spec fn goes_before(turn: Turn, other: Waiting) -> Bool {
+pub spec fn goes_before(turn: Turn, other: Waiting) -> Bool {
   next_charge(turn.waiting, turn.place) >= next_charge(other, turn.place)
 }
 

@@ -67,6 +67,11 @@ pub State is store.Tables
 pub fn State.today(self, now: Moment) -> Date { @settings.date_at(now) }
 
 pub fn State.calendar(self, now: Moment) -> Calendar {
+  claim result.today == @today(now)
+  claim every date: Date {
+    result.excused.has(date) == (@closures.row(date) is not none)
+  }
+
   Calendar { today: @today(now), excused: Set.of(@closures.all().keys()) }
 }
 

@@ -72,3 +72,20 @@ pub fn Warehouse.next_places(self, today: Date, emptied_today: Size, count: Size
 pub spec fn Warehouse.room_on(self, day: Date, today: Date, emptied_today: Int) -> Int {
   max(0, @by_weekday[day.weekday() - 1] - if day == today { emptied_today } else { 0 })
 }
+
+// The dates run in order from today. No day is overfilled, and each between today and the last is
+// full.
+pub spec fn Warehouse.is_kept_busy_by(self, dates: [Date], today: Date) -> Bool {
+  in_order = every i, date in dates {
+    today <= date and every j in 0..i { dates[j] <= date }
+  }
+
+  in_order and every day: Date {
+    (given, capacity) = (dates.count(it => it == day), @by_weekday[day.weekday() - 1])
+    if dates.last() is some(last) and today < day < last {
+      given == capacity
+    } else {
+      given <= capacity
+    }
+  }
+}
