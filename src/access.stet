@@ -91,19 +91,24 @@ pub fn held(db: State, user: User, id: Str) -> Held {
 pub fn Held.history(self, db: State) -> List<Event> { db.events(@importer.reader, @id) }
 
 pub fn Importer.containers_out(self, db: State) -> List<Held> {
-  claim every found in result {
+  claim @has_out(db, result)
+
+  @open_all(db, db.ids_out(@reader))
+}
+
+// These are just the importer's containers that haven't been returned, each once.
+pub spec fn Importer.has_out(self, db: State, all_out: [Held]) -> Bool {
+  are_its_own = every found in all_out {
     found.importer.id == @id and found.is_saved_in(db) and found.container.returned is none
   }
 
-  claim every id: Text {
+  none_is_missed = every id: Text {
     if db.saved_owner(id) == @id and db.saved_stay(id)?.returned is none {
-      any found in result { found.id == id }
+      any found in all_out { found.id == id }
     }
   }
 
-  claim state.has_no_repeats(result.map(found => found.id))
-
-  @open_all(db, db.ids_out(@reader))
+  are_its_own and none_is_missed and state.has_no_repeats(all_out.map(found => found.id))
 }
 
 pub fn Importer.containers_returned(self, db: State, first: Date, last: Date) -> List<Held> {

@@ -11,6 +11,10 @@ import ./state { State }
 import ./summaries { Summary }
 
 export query out(user: User, db: State, now: Now) -> List<Summary> {
+  claim if succeeds {
+    every summary in result { is_rightly_shown(summary, user, db, now) }
+  }
+
   calendar = db.calendar(now)
   all_out = access.importers(db, user).flat_map(importer => importer.containers_out(db))
   all_out.map(held => Summary(held, calendar))
@@ -21,6 +25,10 @@ pub data Statement { first: Date, last: Date, containers: List<Summary> }
 
 // With no `until` this runs through today, and with no `since` it covers 30 days.
 export query returned(user: User, db: State, now: Now, since: Date?, until: Date?) -> Statement {
+  claim if succeeds {
+    every summary in result.containers { is_rightly_shown(summary, user, db, now) }
+  }
+
   calendar = db.calendar(now)
   last = until else calendar.today
   first = since else last.plus_days(-29) else last
@@ -41,6 +49,11 @@ pub data Details {
 }
 
 export query details(user: User, db: State, now: Now, id: Text) -> Details {
+  claim succeeds == may_see_container(db, user, id)
+  claim if succeeds {
+    result.summary.id == id and is_rightly_shown(result.summary, user, db, now)
+  }
+
   // The lines of a bill add up to the total that's shown below them.
   claim if succeeds {
     result.lines.sum(line => line.amount.units) == result.summary.charges.units
@@ -56,11 +69,29 @@ export query details(user: User, db: State, now: Now, id: Text) -> Details {
     today: calendar.today,
     days: calendar.bill_through(stay, stay.returned else end_of_next_week),
     lines: billing.lines(stay.terms, calendar.bill_so_far(stay)),
-    history: held.history(db).map(event => HistoryLine {
-      at: event.at,
-      person: account.name_of(db, event.user_id),
-      change: event.change,
-    }),
+    history: history_lines(db, held),
     newer_terms: if current_terms == stay.terms { none } else { current_terms },
   }
+}
+
+fn history_lines(db: State, held: access.Held) -> List<HistoryLine> {
+  held.history(db).map(event => HistoryLine {
+    at: event.at,
+    person: account.name_of(db, event.user_id),
+    change: event.change,
+  })
+}
+
+// ## What's proved
+
+spec fn may_see_container(db: State, user: User, id: Str) -> Bool {
+  db.saved_owner(id) is some(owner_id) and access.may_see(db, user, owner_id)
+}
+
+// It's a container that the user may see, and its charges are those of the saved stay.
+spec fn is_rightly_shown(summary: Summary, user: User, db: State, now: Now) -> Bool {
+  calendar = db.calendar(now)
+  may_see_container(db, user, summary.id)
+    and db.saved_stay(summary.id) is some(stay)
+    and summary.charges.units == calendar.owed_through(stay, stay.returned else calendar.today)
 }

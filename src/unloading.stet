@@ -34,14 +34,7 @@ pub data Plan {
 
 export query plan(user: User, db: State, now: Now, importer_id: Text) -> Plan {
   claim succeeds == access.may_see(db, user, importer_id)
-
-  // Each of this importer's containers that's still full is in the plan once, and no other is.
-  claim if succeeds {
-    every id: Text {
-      result.suggestions.count(it => it.summary.id == id) == turns_due(db, importer_id, id)
-    }
-  }
-
+  claim if succeeds { has_each_full_one(result.suggestions, db, importer_id) }
   claim if succeeds { is_costliest_first(result.suggestions, db, db.calendar(now)) }
   claim if succeeds {
     (result.warehouse else Warehouse {}).is_kept_busy_by(
@@ -51,23 +44,55 @@ export query plan(user: User, db: State, now: Now, importer_id: Text) -> Plan {
   }
 
   (importer, calendar) = (access.importer(db, user, importer_id), db.calendar(now))
-  all_out = importer.containers_out(db).sorted_by(held => held.container.landing.date)
-  emptied = all_out.filter(held => held.container.emptied is not none)
-  full = still_full(db, importer, calendar)
-  places = next_places(db, importer, all_out, calendar, full.size)
+  back_today = importer.containers_returned(db, calendar.today, calendar.today)
+  plan_for(importer, importer.warehouse(db), importer.containers_out(db), back_today, calendar)
+}
+
+// This isn't given the store, so nothing of a rival's can reach it.
+fn plan_for(
+  importer: Importer,
+  capacity: Warehouse?,
+  all_out: [Held],
+  back_today: [Held],
+  calendar: Calendar,
+) -> Plan {
+  claim result.warehouse == capacity
+  claim (capacity else Warehouse {}).is_kept_busy_by(
+    result.suggestions.map(it => it.date),
+    calendar.today,
+  )
+  claim every db: State {
+    if importer.has_out(db, all_out) {
+      has_each_full_one(result.suggestions, db, importer.id)
+        and is_costliest_first(result.suggestions, db, calendar)
+    }
+  }
+
+  full = still_full(all_out, importer, calendar)
+  places = next_places(
+    capacity else Warehouse {},
+    emptied_on(calendar.today, all_out + back_today),
+    calendar,
+    full.size,
+  )
   turns = planner.costliest_first(full, places)
   suggestions = turns.map(turn => suggest(turn, importer, calendar))
-  proof order_follows_the_bills(suggestions, turns, full, db, calendar)
   proof order_loses_nothing(suggestions, turns, full)
   prove suggestions.map(it => it.date) == places.map(place => place.date)
+  prove every db: State {
+    if importer.has_out(db, all_out) { is_costliest_first(suggestions, db, calendar) }
+  } by {
+    order_follows_the_bills(suggestions, turns, full, db, calendar)
+  }
 
   oldest_first = List.filled_by(full.size, i => Turn { place: places[i], waiting: full[i] })
+  emptied = all_out.filter(held => held.container.emptied is not none)
   for_emptied = emptied.sum(held => final_charges(held.container, calendar.today, calendar))
   Plan {
     today: calendar.today,
-    warehouse: importer.warehouse(db),
+    warehouse: capacity,
     suggestions,
-    emptied: emptied.map(held => Summary(held, calendar)),
+    emptied: emptied.map(held => Summary(held, calendar)).sorted_by(it => it.landed),
     so_far: all_out.sum(held => billing.total(calendar.bill_so_far(held.container))),
     if_followed: for_emptied + cost_of(turns, calendar),
     if_oldest_first: for_emptied + cost_of(oldest_first, calendar),
@@ -75,44 +100,56 @@ export query plan(user: User, db: State, now: Now, importer_id: Text) -> Plan {
 }
 
 // Returns them with the oldest first.
-fn still_full(db: State, importer: Importer, calendar: Calendar) -> List<Waiting> {
-  claim every waiting in result { is_as_saved(waiting, db, calendar) }
-  claim every id: Text {
-    result.count(it => it.id == id) == turns_due(db, importer.id, id)
+fn still_full(all_out: [Held], importer: Importer, calendar: Calendar) -> List<Waiting> {
+  claim every db: State {
+    if importer.has_out(db, all_out) {
+      (every waiting in result { is_as_saved(waiting, db, calendar) }) and every id: Text {
+        result.count(it => it.id == id) == turns_due(db, importer.id, id)
+      }
+    }
   }
 
-  all_out = importer.containers_out(db)
   full = all_out.filter(held => held.container.emptied is none)
-  prove every id: Text {
-    full.count(it => it.id == id) == turns_due(db, importer.id, id)
+  prove every db: State {
+    if importer.has_out(db, all_out) {
+      every id: Text {
+        full.count(it => it.id == id) == turns_due(db, importer.id, id)
+      }
+    }
   }
 
-  full
-    .sorted_by(held => held.container.landing.date)
-    .map(held => Waiting(held.id, held.container, calendar))
+  spec unsorted = full
+  by_age = full.sorted_by(held => held.container.landing.date)
+  queue = by_age.map(held => Waiting(held.id, held.container, calendar))
+  prove every id: Text {
+    queue.count(it => it.id == id) == by_age.count(it => it.id == id)
+  }
+
+  prove every id: Text {
+    by_age.count(it => it.id == id) == unsorted.count(it => it.id == id)
+  }
+
+  queue
+}
+
+// One that came back on that day without being marked is taken to have been emptied then.
+fn emptied_on(date: Date, stays: [Held]) -> Size {
+  stays.count(held => (held.container.emptied else held.container.returned) == date)
 }
 
 fn next_places(
-  db: State,
-  importer: Importer,
-  all_out: [Held],
+  capacity: Warehouse,
+  emptied_today: Size,
   calendar: Calendar,
   count: Size,
 ) -> List<Place> {
   claim result.size == count and every place in result { place.is_counted_by(calendar) }
-  claim (importer.warehouse(db) else Warehouse {}).is_kept_busy_by(
-    result.map(place => place.date),
-    calendar.today,
-  )
+  claim capacity.is_kept_busy_by(result.map(place => place.date), calendar.today)
 
-  today = calendar.today
-
-  // One that came back today without being marked is taken to have been emptied today.
-  recent = importer.containers_returned(db, today, today) + all_out
-  emptied_today =
-    recent.count(held => (held.container.emptied else held.container.returned) == today)
-  dates = (importer.warehouse(db) else Warehouse {}).next_places(today, emptied_today, count)
-  dates.map(date => Place(date, calendar))
+  dates = capacity.next_places(calendar.today, emptied_today, count)
+  places = dates.map(date => Place(date, calendar))
+  prove places.map(place => place.date) == dates
+  places
 }
 
 fn cost_of(turns: [Turn], calendar: Calendar) -> Money {
@@ -165,6 +202,13 @@ export mutation set_emptied(user: User, edit db: State, edit tx: Tx, id: Text, i
 }
 
 // ## What's proved
+
+// Each of the importer's containers that's still full is in the plan once, and no other is.
+spec fn has_each_full_one(suggestions: [Suggestion], db: State, importer_id: Str) -> Bool {
+  every id: Text {
+    suggestions.count(it => it.summary.id == id) == turns_due(db, importer_id, id)
+  }
+}
 
 spec fn turns_due(db: State, importer_id: Str, id: Str) -> Int {
   is_full = db.saved_stay(id) is some(stay) and stay.emptied is none and stay.returned is none
