@@ -7,6 +7,7 @@ import ./account { signed_in }
 import ./container_numbers { numbered }
 import ./dates { feb }
 import ./firms { Firm, acme_firm, add_firm }
+import ./importers
 import ./landings
 import ./main { play }
 import ./people { Position, invited }
@@ -52,6 +53,20 @@ test "an importer can't tell anything of a rival's containers, terms or warehous
       acme.agent.post_call(
         Server.contracts.set_terms(acme.id, :special, Edit.of(none, some(usual_terms)))
       )
+    })
+  })
+}
+
+test "an importer can't tell a rival's name, or that it had the same container" with scenarios {
+  set_time_limit(5m)
+  two_worlds.run(play, worlds => {
+    acme = acme_firm()
+    rival = add_firm(acme.agent, "Rival", "bo")
+    rival.give_back(rival.land(1, feb(10)), feb(15))
+    _ = worlds.secretly(owner: acme.clerk, outsiders: [copy rival.clerk, anonymous()], () => {
+      acme.give_back(acme.land(2, feb(10)), feb(15))
+      _ = acme.land(1, feb(16))
+      acme.agent.post_call(Server.importers.rename(acme.id, Edit.of("Acme", "Apex")))
     })
   })
 }
