@@ -63,6 +63,7 @@ test "an importer can't tell a rival's name, or that it had the same container" 
     acme = acme_firm()
     rival = add_firm(acme.agent, "Rival", "bo")
     rival.give_back(rival.land(1, feb(10)), feb(15))
+    rival.clerk.send(Server.unloading.set_emptied(rival.land(3, feb(10)), true))
     _ = worlds.secretly(owner: acme.clerk, outsiders: [copy rival.clerk, anonymous()], () => {
       acme.give_back(acme.land(2, feb(10)), feb(15))
       _ = acme.land(1, feb(16))
