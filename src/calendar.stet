@@ -6,7 +6,11 @@ import ./container { Container }
 
 pub data Calendar { today: Date, excused: Set<Date> }
 
-pub fn day_after(date: Date) -> Date { date.plus_days(1) else panic("it's not yet the year 9999") }
+pub fn day_after(date: Date) -> Date {
+  claim time.epoch_day(result) == time.epoch_day(date) + 1
+
+  date.plus_days(1) else panic("it's not yet the year 9999")
+}
 
 // Returns `date` itself if the port is open then.
 pub fn Calendar.first_open_day(self, date: Date) -> Date {
@@ -59,9 +63,31 @@ pub fn Calendar.charge_on(self, stay: Container, date: Date) -> Money {
 
 // Returns none if the terms give no free days.
 pub fn Calendar.last_free_day(self, stay: Container) -> Date? {
+  claim (result is none) == (stay.terms.free_days == 0)
+
+  // It's the day that uses up the last of them, so the next that counts is the first to be charged.
+  claim if result is some(last) {
+    not @excused.has(last)
+      and stay.landing.date.through(last).count(day => not @excused.has(day))
+        == stay.terms.free_days
+  }
+
   if stay.terms.free_days == 0 { return none }
   var last = @first_open_day(stay.landing.date)
-  for _ in 1..stay.terms.free_days { last = @first_open_day(day_after(last)) }
+  prove @open_through(last) - @open_before(stay.landing.date) == 1 by {
+    if stay.landing.date < last { @next_open_day_adds_one(last, stay.landing.date) }
+  }
+
+  for used in 1..stay.terms.free_days {
+    invariant stay.landing.date <= last and not @excused.has(last)
+    invariant @open_through(last) - @open_before(stay.landing.date) == used
+
+    next = @first_open_day(day_after(last))
+    proof @next_open_day_adds_one(next, last)
+    last = next
+  }
+
+  proof @counts_subtract(stay.landing.date, last)
   last
 }
 

@@ -10,6 +10,7 @@ import server/compression
 import server/config
 import server/earlier_pages
 import server/http
+import server/members
 import server/private_rows
 import server/saved_state
 import ./access
@@ -25,6 +26,9 @@ claim never uses private_rows.read_as except [access.importer, state.State.rules
 // Finding out which importers or containers there are takes a Reader or an agent, apart from these.
 claim never uses state.State.importer_ids except [access.importers]
 claim never uses state.State.owner_of except [access.held]
+
+// Roles are only given by a function that claims that its caller may give them.
+claim never uses members.set_role except [people.save_position]
 
 fn main() {
   system.private_file_modes()  // so that this machine's other users can't read what it saves

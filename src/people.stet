@@ -93,6 +93,9 @@ Invitation is backend.Change {
 }
 
 fn save_position(staff: Staff, edit db: State, edit tx: Tx, user_id: Str, position: Position) {
+  proved require position.role is :importer or staff.role >= Role.admin.rank()
+  claim before members.set_role(_, _, rank, _, _) { rank == 0 or staff.role >= Role.admin.rank() }
+
   Position { role, importer_id } = position
   members.set_role(edit tx, user_id, role.rank(), members.as_staff(staff), database)
   if role is not :importer { return db.employers.remove(user_id) }

@@ -36,6 +36,12 @@ pub fn Summary.new(held: Held, calendar: Calendar) -> Summary {
   claim result.id == held.id
   claim result.charges.units
     == calendar.owed_through(held.container, held.container.returned else calendar.today)
+  claim result.tomorrow
+    == if held.container.returned is none {
+      calendar.billed_on(held.container, day_after(calendar.today))
+    } else {
+      0
+    }
 
   stay = held.container
   days = calendar.bill_so_far(stay)
