@@ -55,4 +55,7 @@ test "the history says who made each change, and is never rewritten" {
   expect not is_allowed("agent", db => db.history.remove(db.history.all().keys()[0]))
   forged = container.Event { at: Moment.epoch(), user_id: "admin", change: :emptied }
   expect not is_allowed("agent", db => db.history.put(("out", "z"), Private("acme", forged)))
+  own = Private("acme", container.Event { ..forged, user_id: "agent", change: :removed })
+  expect is_allowed("agent", db => db.history.put(("out", "z"), own))
+  expect not is_allowed("agent", db => db.history.put(db.history.all().keys()[0], own))
 }

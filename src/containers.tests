@@ -104,3 +104,28 @@ test "another importer's container looks like one that doesn't exist" with scena
       and e.kind is :signed_out
   })
 }
+
+test "an excused day is counted as neither a free day nor a charged one" with scenarios {
+  play(() => {
+    acme = acme_firm()
+    acme.agent.send(Server.closures.excuse(feb(28), none, "Fog"))
+    expect acme.details(acme.land(1, feb(27))).summary.free_days_left == 2
+    expect acme.details(acme.land(2, feb(24))).summary.charged_days == 2
+  })
+}
+
+test "a returned container's calendar ends at its return" with scenarios {
+  play(() => {
+    acme = acme_firm()
+    id = acme.land(1, feb(20))
+    acme.give_back(id, feb(25))
+    expect acme.details(id).days.map(day => day.date) == feb(20).through(feb(25))
+  })
+}
+
+test "with no dates, the statement has the 30 days that end today" with scenarios {
+  play(() => {
+    statement = acme_firm().clerk.send(Server.containers.returned(none, none))
+    expect "{statement.first} {statement.last}" == "2027-01-31 2027-03-01"
+  })
+}

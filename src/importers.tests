@@ -47,3 +47,13 @@ test "a new server says how to begin, until it has an importer" with scenarios, 
     expect scenarios.becomes_true(3s, () => not tab.is_visible("Before the first landing"))
   })
 }
+
+test "an importer can't be renamed to another's name, but can respell its own" with scenarios {
+  play(() => {
+    acme = acme_firm()
+    _ = acme.agent.send(Server.importers.add("Zenith"))
+    expect acme.agent.send(Server.importers.rename(acme.id, Edit.of("Acme", "zenith"))) fails e
+      and e.message == "There's already an importer with that name."
+    expect acme.agent.send(Server.importers.rename(acme.id, Edit.of("Acme", "ACME"))) == "ACME"
+  })
+}

@@ -107,3 +107,29 @@ test "terms that the agent wasn't shown aren't applied" with scenarios {
       and e.code == "changed_elsewhere"
   })
 }
+
+test "a landing can be recorded a year late to the day" with scenarios {
+  play(() => {
+    acme = acme_firm()
+    expect acme.details(acme.land(1, Date { ..march(1), year: 2026 })).summary.charged_days == 363
+  })
+}
+
+test "correcting a date doesn't apply newer terms, and applying them is in the history"
+    with scenarios {
+  play(() => {
+    acme = acme_firm()
+    (id, flat) = (acme.land(1, feb(25)), Terms { free_days: 0, steps: [], last_rate: 10 })
+    _ = acme.agent.send(
+      Server.contracts.set_terms(acme.id, :dry_40, Edit.of(some(usual_terms), some(flat)))
+    )
+    was = copy acme.details(id).record.landing
+    _ = acme.agent.send(Server.landings.correct(id, Edit.of(was, Landing { ..was, date: feb(24) })))
+    expect acme.details(id).record.terms == usual_terms
+
+    acme.agent.send(
+      Server.landings.apply_current_terms(Seen.of(acme.details(id).record), Seen.of(flat))
+    )
+    expect acme.details(id).history.last()?.change == :terms_replaced
+  })
+}

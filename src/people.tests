@@ -6,6 +6,8 @@ import ./people
 import ./reset
 import ./roles { Role }
 import ./importers
+import ./unloading
+import ./warehouse { Warehouse }
 
 // Returns someone whom the admin has invited, and their account's id. An importer's person gets a
 // new importer to work for, unless one is given.
@@ -104,5 +106,25 @@ test "only an admin can move someone who has joined to another importer" with sc
     expect ann.send(Server.account.me()).employer?.name == "ann Ltd"
     _ = signed_in("admin").send(moving)
     expect ann.send(Server.account.me()).employer?.name == "Rival"
+  })
+}
+
+test "someone who leaves an importer can't speak for it, or get an old reply again" with scenarios {
+  play(() => {
+    admin = signed_in("admin")
+    (acme, rival) =
+      (admin.send(Server.importers.add("Acme")), admin.send(Server.importers.add("Rival")))
+    (ann, ann_id) = invited("ann", works_for: acme)
+    (quiet, busy) = (some(Warehouse {}), some(Warehouse { by_weekday: List.filled(7, 9) }))
+    same_call = ann.with_header("idempotency-key", "first-setting")
+    setting = Server.unloading.set_warehouse(acme, Edit.of(none, quiet))
+    _ = same_call.send(setting)
+
+    was = Position { role: :importer, importer_id: acme }
+    moved = each(Position { role: :agent }, Position { ..was, importer_id: rival })
+    expect admin.send(Server.people.set_position(ann_id, Edit.of(was, moved))) == moved
+    expect not same_call.post_call(setting).contains("by_weekday")
+    expect ann.send(Server.unloading.set_warehouse(acme, Edit.of(quiet, busy))) fails e
+      and e.kind == if moved.role is :agent { :forbidden } else { :not_found }
   })
 }

@@ -45,6 +45,10 @@ test "while all are free, the one whose free days end first goes first, and then
   ])) == "dear cheap later"
 }
 
+test "of two that cost the same, one that will rise goes before one at its last step" {
+  expect ids(plan([("level", 1, flat(0, 50)), ("rising", 27, usual_terms)])) == "rising level"
+}
+
 test "if tomorrow is excused, the day after decides" {
   expect ids(plan([("cheap", 1, flat(0, 10)), ("dear", 1, flat(0, 20))], excused: [march(2)]))
     == "dear cheap"

@@ -57,6 +57,28 @@ test "a container that's back can't be marked" with scenarios {
   })
 }
 
+test "of containers that cost the same, the oldest is first, in the order and once emptied"
+    with scenarios {
+  play(() => {
+    acme = acme_firm()
+    ids = [(1, 10), (2, 5), (3, 8)].map(((serial, day)) => acme.land(serial, feb(day)))
+    asking = Server.unloading.plan(acme.id)
+    expect acme.clerk.send(asking).suggestions.map(it => it.summary.landed.day) == [5, 8, 10]
+    for id in ids { acme.clerk.send(Server.unloading.set_emptied(id, true)) }
+    expect acme.clerk.send(asking).emptied.map(it => it.landed.day) == [5, 8, 10]
+  })
+}
+
+test "the forecast charges an empty container until the port opens" with scenarios {
+  play(() => {
+    acme = acme_firm()
+    acme.clerk.send(Server.unloading.set_emptied(acme.land(1, feb(24)), true))
+    acme.agent.send(Server.closures.excuse(march(1), march(2), "Strike"))
+    shown = acme.clerk.send(Server.unloading.plan(acme.id))
+    expect shown.so_far == 100 and shown.if_followed == 200
+  })
+}
+
 // ## Through the page
 
 // On Monday, container 1 is on its 6th day, the reefer 2 on its 3rd, and 3 on its 1st. They've cost
