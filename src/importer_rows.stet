@@ -115,6 +115,11 @@ pub spec fn State.saved_name(self, importer_id: Str) -> Name? { @importers.row(i
 pub spec fn State.saved_owner(self, id: Str) -> Text? { @containers.row(id)?.owner }
 pub spec fn State.saved_stay(self, id: Str) -> Container? { inside(@containers.row(id)) }
 
+pub spec fn State.saved_warehouse(self, importer_id: Str) -> Warehouse? {
+  stored = @warehouses.row(importer_id)
+  if stored?.owner == importer_id { inside(stored) } else { none }
+}
+
 pub spec fn has_no_repeats(ids: [Text]) -> Bool {
   every i in 0..ids.size {
     every j in 0..i { ids[j] != ids[i] }

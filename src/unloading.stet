@@ -36,6 +36,7 @@ export query plan(user: User, db: State, now: Now, importer_id: Text) -> Plan {
   claim succeeds == access.may_see(db, user, importer_id)
   claim if succeeds { has_each_full_one(result.suggestions, db, importer_id) }
   claim if succeeds { is_costliest_first(result.suggestions, db, db.calendar(now)) }
+  claim if succeeds { result.warehouse == db.saved_warehouse(importer_id) }
   claim if succeeds {
     (result.warehouse else Warehouse {}).is_kept_busy_by(
       result.suggestions.map(it => it.date),
