@@ -39,12 +39,14 @@ The suggested order
 ## Other rules
 - Nobody joins by themselves. An agent invites them.
 - A day begins and ends in the port's time zone, wherever the reader is.
+- Changing the time zone moves no saved date. If that leaves a landing ahead of today, the container stays in the plan, and costs nothing before that day.
 - An importer has separate terms for each kind of container, and a kind can't land until it has some.
 - Terms have up to six steps.
 - An agent chooses someone's importer when inviting them. Once they've joined, only an admin can move them.
 - No two importers have the same name.
 - A container's number has to have the right check digit (ISO 6346).
 - A landing can be recorded up to a year late. A batch of landings or returns is saved whole or not at all.
+- A container's stays are recorded in order. A landing is refused if the container has a later stay, since it counts as out until its return is recorded.
 - Correcting a container's kind gives it the importer's current terms for that kind.
 - A container that's recorded by mistake can be removed while it's out. Its history stays in the store, but no screen shows it.
 - A closure is excused for every importer. It can begin up to a year before or after today, and be entered up to 31 days at a time.

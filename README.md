@@ -20,26 +20,53 @@ Sign in at http://127.0.0.1:8081, and the first screen says how to begin. Invita
     stet accept            # records the stored types, after they change
 
 ## What's proved, and what isn't
-Proved, for every input:
+The proofs are about the server's replies and what it saves, for every call that returns. They take the word of Stet's store, and of sign-in for who is calling. Which date it is at the port is only tested, and so is all that the pages show.
+
+### Charges
+Proved:
+- A container's charges so far cover each day from its landing through its return, or else today, once. That's the figure in the lists of containers and on a container's page, from its saved dates and terms and the saved closures.
 - Each chargeable day is billed at exactly one step, at that step's rate, and a free day costs nothing.
 - An excused day costs nothing, and the other days are billed as if it weren't on the calendar. Excusing more days never raises a bill.
-- The order has each container that it's given exactly once, and takes none ahead of one that would cost more on the next day that counts.
-- No day is given more containers than the warehouse can empty.
-- An importer's records open for its own people and for agents, and for nobody else. The compiler checks that a query has no other way into its terms, warehouse, containers or history. That leaves out importers' names, and the indexes of container numbers and return dates.
-- No mutation lets anyone but an agent record or take back a return, or change a landing, terms, an excused day, an importer, or who works for it.
-- No mutation lets anyone but an importer's own people change its warehouse, or anyone but an admin change the port's settings. None changes the currency once there are terms.
+- Each line of a bill is one step's days at that step's rate, and the lines add up to the total.
+- The last free day and tomorrow's charge agree with the bill.
 
-Checked on every save, and tested:
-- Rates rise from step to step.
-- Two stays of one container never share a day, a return isn't before its landing, and neither is in the future.
-- Only an importer's own people mark a container as emptied.
-- Every change to a container goes into a history that's never rewritten.
+Checked on every save, and tested: rates rise from step to step, and a return isn't before its landing.
 
-Only tested:
-- What the proved functions are given: today's date, the dates of a stay, the excused days, which containers are full, how many were emptied today, and which day of its terms a container will have reached in the plan.
-- That the plan uses the earliest free places, how it breaks ties, and its forecast.
-- That no reply tells an importer about another, as by a name, a count or a refusal. An id does hint at when it was made.
-- Who may give a role, people acting at once, lost replies and crashes, and all that the pages show.
+Only tested: that a list misses no container, the statement's range of dates, totals over several containers, the counts of free and charged days, and where a container's calendar ends.
+
+### The order
+Proved, of the plan that's sent:
+- It has each of the importer's full containers exactly once, and no other.
+- None goes ahead of one whose bill would charge more on the next day that counts. The cost of a delay that it gives is that day's charge.
+- Its days are in order, and none is before today.
+- No day is given more containers than the warehouse can empty. Every day after today and before the last is given all that it can.
+
+Today's room is proved to be what's left after those already emptied, and to be used first. Counting those and passing that count on is only tested, as are how ties are broken and the forecast.
+
+### What's saved
+Proved for every mutation, and also checked on every save:
+- Two stays of one container never share a day, so no date is on two of its bills. The proof starts from an empty store. It doesn't cover rows that another release saved, which are checked when they next change.
+- No landing or return is given a date after today. Moving the time zone west can still put a saved date ahead of today.
+- Every change to a container adds a line to its history, with who made it, and no line is changed or removed. That the line names the right change is only tested.
+- Only an agent can record or take back a return, or change a landing, terms, an excused day, an importer, or who works for it.
+- Only an importer's own people can change its warehouse, or mark a container as emptied.
+- Only an admin can change the port's settings. Nobody can change the currency once there are terms.
+
+Also proved: no mutation lets anyone but an admin make someone an agent or an admin.
+
+Checked on every save, and tested: only an agent can set someone else's name.
+
+Only tested: that valid requests are accepted (src/port_model.tests), that importers' names differ, who may move, demote or disable someone, people acting at once, lost replies and crashes.
+
+### Privacy
+Proved:
+- An importer's records open for its own people and for agents, and for nobody else.
+- Every container in a list, a plan or a bill is one that the caller may see.
+- A rival's name, terms and warehouse make no difference to the reply or the refusal of any query that src/privacy.stet lists. Those are all the queries about importers that an importer's people may call.
+
+Checked by the compiler: the tables of importers' names, terms, warehouses, containers and history, with their keys and indexes, can only be reached through src/importer_rows.stet. Each read there takes an agent, or an importer that has been opened for the caller, apart from two that only src/access.stet may call.
+
+Only tested: that a rival's containers don't show in a count, an order or the wording of a refusal, that a mutation's reply gives nothing away, and that people's names, addresses and employers stay hidden. An id does hint at when it was made, and nothing checks how long a reply takes.
 
 ## Finding your way
 | For | Read |
@@ -47,7 +74,7 @@ Only tested:
 | Charges | share/terms.stet, src/billing.stet and src/calendar.stet |
 | The order | src/warehouse.stet, src/planner.stet and src/unloading.stet |
 | What's saved, and its rules | src/state.stet, src/container.stet and src/container_rules.stet |
-| Who may see what | src/access.stet |
+| Who may see what | src/access.stet, src/importer_rows.stet and src/privacy.stet |
 | The screens | site/src/, from app.stet |
 
 The page uses Stet's look, data tables, dialogs, toasts, tabs, menus, combobox and icons. The suggested order is a plain numbered list, and not extra/data_table or extra/sortable, since sorting or dragging it would undo the suggestion. An agent picks an importer from a plain select, since one port has few enough to scroll through.
