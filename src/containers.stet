@@ -2,9 +2,10 @@
 import time { Date }
 import server/backend { Now, User }
 import ../share/terms { Terms }
-import ./access
+import ./access { Held }
 import ./account
 import ./billing { BilledDay, Line }
+import ./calendar { Calendar }
 import ./container { Change }
 import ./landings { Record }
 import ./state { State }
@@ -17,6 +18,7 @@ export query out(user: User, db: State, now: Now) -> List<Summary> {
 
   calendar = db.calendar(now)
   all_out = access.importers(db, user).flat_map(importer => importer.containers_out(db))
+  prove every held in all_out { is_open_to(user, held, db) }
   all_out.map(held => Summary(held, calendar))
 }
 
@@ -33,6 +35,7 @@ export query returned(user: User, db: State, now: Now, since: Date?, until: Date
   last = until else calendar.today
   first = since else last.plus_days(-29) else last
   back = access.importers(db, user).flat_map(it => it.containers_returned(db, first, last))
+  prove every held in back { is_open_to(user, held, db) }
   Statement { first, last, containers: back.map(held => Summary(held, calendar)) }
 }
 
@@ -59,22 +62,36 @@ export query details(user: User, db: State, now: Now, id: Text) -> Details {
     result.lines.sum(line => line.amount.units) == result.summary.charges.units
   }
 
-  (held, calendar) = (access.held(db, user, id), db.calendar(now))
+  held = access.held(db, user, id)
+  current_terms = held.importer.terms(db, held.container.landing.kind)
+  Details(held, db.calendar(now), current_terms, history_lines(db, held))
+}
+
+fn Details.new(
+  held: Held,
+  calendar: Calendar,
+  current_terms: Terms?,
+  history: [HistoryLine],
+) -> Details {
+  claim result.summary.id == held.id
+  claim result.summary.charges.units
+    == calendar.owed_through(held.container, held.container.returned else calendar.today)
+  claim result.lines.sum(line => line.amount.units) == result.summary.charges.units
+
   stay = held.container
-  current_terms = held.importer.terms(db, stay.landing.kind)
   end_of_next_week = calendar.today.monday().plus_days(13) else calendar.today
   Details {
     summary: Summary(held, calendar),
-    record: Record(id, stay),
+    record: Record(held.id, stay),
     today: calendar.today,
     days: calendar.bill_through(stay, stay.returned else end_of_next_week),
     lines: billing.lines(stay.terms, calendar.bill_so_far(stay)),
-    history: history_lines(db, held),
+    history,
     newer_terms: if current_terms == stay.terms { none } else { current_terms },
   }
 }
 
-fn history_lines(db: State, held: access.Held) -> List<HistoryLine> {
+fn history_lines(db: State, held: Held) -> List<HistoryLine> {
   held.history(db).map(event => HistoryLine {
     at: event.at,
     person: account.name_of(db, event.user_id),
@@ -86,6 +103,10 @@ fn history_lines(db: State, held: access.Held) -> List<HistoryLine> {
 
 spec fn may_see_container(db: State, user: User, id: Str) -> Bool {
   db.saved_owner(id) is some(owner_id) and access.may_see(db, user, owner_id)
+}
+
+spec fn is_open_to(user: User, held: Held, db: State) -> Bool {
+  held.is_saved_in(db) and access.may_see(db, user, held.importer.id)
 }
 
 // It's a container that the user may see, and its charges are those of the saved stay.
