@@ -57,3 +57,12 @@ test "an importer can't be renamed to another's name, but can respell its own" w
     expect acme.agent.send(Server.importers.rename(acme.id, Edit.of("Acme", "ACME"))) == "ACME"
   })
 }
+
+test "a name that differs only by a doubled space is taken" with scenarios {
+  play(() => {
+    admin = signed_in("admin")
+    _ = admin.send(Server.importers.add("Acme Ltd"))
+    expect admin.send(Server.importers.add("Acme  Ltd")) fails e
+      and e.message == "There's already an importer with that name."
+  })
+}
