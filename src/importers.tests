@@ -66,3 +66,44 @@ test "a name that differs only by a doubled space is taken" with scenarios {
       and e.message == "There's already an importer with that name."
   })
 }
+
+// A reader can't see any of these, or tell one run of them from a single space.
+table Unseen      | text: Str {
+  empty           | ""
+  zero_width      | "\u{200b}"
+  soft_hyphen     | "\u{ad}"
+  word_joiner     | "\u{2060}"
+  direction_mark  | "\u{200e}"
+  byte_order_mark | "\u{feff}"
+  control         | "\u{1}"
+}
+
+table Gap  | text: Str {
+  space    | " "
+  tab      | "\t"
+  new_line | "\n"
+  no_break | "\u{a0}"
+}
+
+test "a name is taken just when another reads the same" (
+  unseen: [Unseen; 4],
+  gaps: [Gap; 2],
+  is_doubled: Bool,
+  is_same: Bool,
+) with scenarios {
+  play(() => {
+    admin = signed_in("admin")
+    (_, other) =
+      (admin.send(Server.importers.add("Acme Ltd")), admin.send(Server.importers.add("Zenith")))
+    gap = "{gaps[0].text}{unseen[0].text}{if is_doubled { gaps[1].text } else { "" }}"
+    letter = if is_same { "e" } else { "é" }
+    name = "{unseen[1].text}Ac{unseen[2].text}m{letter}{gap}Ltd{unseen[3].text}"
+    reply = if each(true, false) {
+      admin.post_call(Server.importers.add(name))
+    } else {
+      admin.post_call(Server.importers.rename(other, Edit.of("Zenith", name)))
+    }
+
+    expect reply.status() == if is_same { 400 } else { 200 }
+  })
+}
