@@ -43,7 +43,7 @@ The suggested order
 - An importer has separate terms for each kind of container, and a kind can't land until it has some.
 - Terms have up to six steps.
 - An agent chooses someone's importer when inviting them. Once they've joined, only an admin can move them.
-- No two importers have the same name.
+- No two importers have the same name, ignoring case, extra spaces and invisible characters.
 - A container's number has to have the right check digit (ISO 6346).
 - A landing can be recorded up to a year late. A batch of landings or returns is saved whole or not at all.
 - A container's stays are recorded in order. A landing is refused if the container has a later stay, since it counts as out until its return is recorded.

@@ -13,7 +13,7 @@ pub data ImporterName { key id: Text, name: Name }
 export query names(staff: Staff, db: State) -> List<ImporterName> {
   everyone =
     access.importers(db, User.of_staff(staff)).map(it => ImporterName { id: it.id, name: it.name })
-  everyone.sorted_by(importer => unicode.name_key(importer.name))
+  everyone.sorted_by(importer => as_read(importer.name))
 }
 
 // The figures are for the containers that are out.
@@ -67,8 +67,19 @@ export mutation rename(staff: Staff, edit db: State, id: Text, name: Edit<Name>)
 // Agents pick an importer by its name, so two with one name could be given each other's containers.
 fn check_name_is_free(db: State, staff: Staff, id: Str, name: Str) {
   for other in access.importers(db, User.of_staff(staff)) {
-    if other.id != id and unicode.name_key(other.name) == unicode.name_key(name) {
+    if other.id != id and as_read(other.name) == as_read(name) {
       fail calls.invalid("There's already an importer with that name.", field: "name")
     }
   }
+}
+
+// Leaves out case, and what a page doesn't show: invisible characters, and the width of a gap.
+fn as_read(name: Str) -> Text {
+  var shown = ""
+  for character in name.chars {
+    is_visible = unicode.is_printable(character) and not unicode.is_default_ignorable(character)
+    if is_visible or character.is_space() { shown.push_char(character) }
+  }
+
+  unicode.name_key(unicode.words(shown).join(" "))
 }

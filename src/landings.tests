@@ -5,6 +5,7 @@ import ./container_numbers { numbered }
 import ./dates { feb, march }
 import ./firms { acme_firm, add_firm }
 import ./main { play }
+import ./containers
 import ./contracts
 
 test "a landing needs terms, and a date in the past year" with scenarios {
@@ -131,5 +132,30 @@ test "correcting a date doesn't apply newer terms, and applying them is in the h
       Server.landings.apply_current_terms(Seen.of(acme.details(id).record), Seen.of(flat))
     )
     expect acme.details(id).history.last()?.change == :terms_replaced
+  })
+}
+
+test "a stay under the wrong importer is moved after the container has landed again"
+    with scenarios, test_tabs {
+  play(() => {
+    acme = acme_firm()
+    rival = add_firm(acme.agent, "Rival", "bo")
+    mistake = rival.land(1, feb(1))
+    rival.give_back(mistake, feb(5))
+    _ = rival.land(1, feb(20))
+
+    tab = acme.agent.open_tab("/containers/{mistake}")
+    tab.click("Remove")
+    tab.click("Remove it")
+    tab.click("Record a landing")
+    tab.type("For importer", "Acme")
+    tab.type("Landed on", "2027-02-01")
+    tab.type("Returned on, if already back", "2027-02-05")
+    tab.type("Container numbers", numbered(1))
+    tab.click("Record")
+
+    asking = Server.containers.returned(none, none)
+    expect acme.clerk.send(asking).containers.map(it => it.charges) == [100]
+    expect rival.clerk.send(asking).containers.is_empty()
   })
 }

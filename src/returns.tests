@@ -114,3 +114,25 @@ test "the statement and its download have an importer's returns in the chosen da
     expect tab.is_visible("No containers came back on those days.")
   })
 }
+
+test "a return on the wrong day is corrected after the container has landed again"
+    with scenarios, test_tabs {
+  play(() => {
+    acme = acme_firm()
+    id = acme.land(1, feb(1))
+    acme.give_back(id, feb(15))
+    _ = add_firm(acme.agent, "Rival", "bo").land(1, feb(20))
+
+    tab = acme.agent.open_tab("/containers/{id}")
+    expect tab.texts(css(".stats dt + dd"))[2..] == ["Mon, Feb 15", "$1,800.00"]
+    tab.click("Correct return")
+    tab.type("Returned on", "2027-02-20")
+    tab.click("Save")
+    expect tab.has_text(css("dialog"), "is already recorded as out with Rival")
+    tab.type("Returned on", "2027-02-05")
+    tab.click("Save")
+    expect tab.texts(css(".stats dt + dd"))[2..] == ["Fri, Feb 5", "$100.00"]
+    expect tab.texts(css(".history span"))[1..]
+      == ["Returned on Feb 15, 2027", "Returned on Feb 5, 2027"]
+  })
+}
