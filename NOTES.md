@@ -14,7 +14,7 @@ There are three kinds of people. An *importer's person* works for one importer. 
 
 Who may see and do what
 - Importers see only their own containers, terms, warehouse and charges. Agents see everyone's.
-- Only an agent can record a return, or take one back.
+- Only an agent can record a return, correct it, or take it back.
 - Only an agent can add an importer, set its terms, record or correct a landing, or excuse a day.
 - Only an agent can say which importer someone works for.
 - Only an importer's own people can say how many containers its warehouse empties, or which it has emptied.
@@ -46,9 +46,9 @@ The suggested order
 - No two importers have the same name, ignoring case, extra spaces and invisible characters.
 - A container's number has to have the right check digit (ISO 6346).
 - A landing can be recorded up to a year late. A batch of landings or returns is saved whole or not at all.
-- A container's stays are recorded in order. A landing is refused if the container has a later stay, since it counts as out until its return is recorded.
+- A container counts as out until its return is recorded. So a stay that was missed, and has a later one after it, is recorded together with its return.
 - Correcting a container's kind gives it the importer's current terms for that kind.
-- A container that's recorded by mistake can be removed while it's out. Its history stays in the store, but no screen shows it.
+- A container that's recorded by mistake can be removed. If it has been returned, the return is taken back first, unless the container has landed again since. Its history stays in the store, but no screen shows it.
 - A closure is excused for every importer. It can begin up to a year before or after today, and be entered up to 31 days at a time.
 - If the next day is excused, the order goes by the next day that counts.
 - Of containers that would cost the same, the one whose charge rises sooner goes first, then the one whose charge rises higher, and then the oldest.

@@ -10,15 +10,24 @@ import ./state { State }
 
 pub type Numbers = Text where it.size <= 5_000, "That's too many at once. Record them in batches."
 
-// Containers of one kind that have landed together for one importer.
-pub data Arrival { importer_id: Text, kind: Kind, vessel: Vessel, date: Date, numbers: Numbers }
+// Containers of one kind that have landed together for one importer. `returned` is for a stay
+// that's recorded after it has ended, which may be after the container has landed again.
+pub data Arrival {
+  importer_id: Text,
+  kind: Kind,
+  vessel: Vessel,
+  date: Date,
+  numbers: Numbers,
+  returned: Date? = none,
+}
 
 // Records all of the containers or none of them, and returns their ids.
 export mutation record(staff: Staff, edit db: State, edit tx: Tx, arrival: Arrival) -> List<Text> {
-  Arrival { importer_id, kind, vessel, date, numbers } = arrival
+  Arrival { importer_id, kind, vessel, date, numbers, returned } = arrival
   importer = access.importer(db, User.of_staff(staff), importer_id)
   agreed = current_terms(db, importer, kind)
   check_landing_date(date, db.today(tx.now))
+  if returned is some(back) { check_return_date(back, date, db.today(tx.now), "returned") }
 
   var ids = List<Text>()
   for number in container_numbers.read_all(numbers, "numbers") {
@@ -28,9 +37,13 @@ export mutation record(staff: Staff, edit db: State, edit tx: Tx, arrival: Arriv
 
     id = db.new_container_id(edit tx)
     landing = Landing { number, kind, vessel, date }
-    landed = Container { landing, terms: agreed }
+    landed = Container { landing, terms: agreed, returned }
     check_no_overlap(db, staff, id, landed)
     db.save_container(edit tx, importer.id, id, landed, :recorded(landing))
+    if returned is some(back) {
+      db.save_container(edit tx, importer.id, id, landed, :returned(back))
+    }
+
     ids.push(id)
   }
 
@@ -97,11 +110,18 @@ export mutation apply_current_terms(
 // allow(mass-assignment): what was seen is only compared.
 export mutation remove(staff: Staff, edit db: State, edit tx: Tx, seen: Seen<Record>) {
   Held { id, importer, container: saved } = still_as_seen(db, staff, seen)
-  if saved.returned is not none {
+
+  // A return can't be taken back once the container has landed again.
+  if saved.returned is not none and not has_landed_again(db, staff, saved) {
     fail calls.invalid("Take back its return before you remove it.")
   }
 
   db.save_container(edit tx, importer.id, id, none, :removed)
+}
+
+fn has_landed_again(db: State, staff: Staff, stay: Container) -> Bool {
+  db.ids_with_number(staff, stay.landing.number)
+    .any(id => access.held(db, User.of_staff(staff), id).container.landing.date > stay.landing.date)
 }
 
 fn current_terms(db: State, importer: Importer, kind: Kind) -> Terms {
@@ -118,6 +138,18 @@ fn check_landing_date(date: Date, today: Date) {
 
   if time.days_between(date, today) > 365 {
     fail calls.invalid("That's over a year ago. Check the date.", field: "date")
+  }
+}
+
+pub fn check_return_date(date: Date, landed: Date, today: Date, field: Str) {
+  claim succeeds == (landed <= date <= today)
+
+  if date > today {
+    fail calls.invalid("A return can't be recorded ahead of time.", field: field)
+  }
+
+  if date < landed {
+    fail calls.invalid("It hadn't landed by then.", field: field)
   }
 }
 

@@ -159,3 +159,16 @@ test "a stay under the wrong importer is moved after the container has landed ag
     expect rival.clerk.send(asking).containers.is_empty()
   })
 }
+
+test "a landing that's already back needs a return from the landing day to today" with scenarios {
+  play(() => {
+    acme = acme_firm()
+    for (returned, refusal) in [
+      (feb(19), "It hadn't landed by then."),
+      (march(2), "A return can't be recorded ahead of time."),
+    ] {
+      arrival = Arrival { ..acme.arrival(numbered(1), feb(20)), returned }
+      expect acme.agent.send(Server.landings.record(arrival)) fails e and e.message == refusal
+    }
+  })
+}

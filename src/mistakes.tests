@@ -6,18 +6,17 @@ import ./container_numbers { numbered }
 import ./containers
 import ./dates { feb }
 import ./firms { Firm, acme_firm, add_firm }
-import ./landings
+import ./landings { Arrival }
 import ./main { play }
 import ./returns
-import ../share/terms
+import ../share/terms { Kind }
 
 type Mistake = missed | importer | number | kind | landing_date | early_return | late_return
 
 // The days are in February.
-fn record_stay(firm: Firm, serial: Int, kind: terms.Kind, landed: Int, returned: Int) -> Text {
-  id = firm.land(serial, feb(landed), kind: kind)
-  firm.give_back(id, feb(returned))
-  id
+fn record_stay(firm: Firm, serial: Int, kind: Kind, landed: Int, returned: Int) -> Text {
+  arrival = firm.arrival(numbered(serial), feb(landed), kind: kind)
+  copy firm.agent.send(Server.landings.record(Arrival { ..arrival, returned: feb(returned) }))[0]
 }
 
 // In truth, Acme had container 1, a 40 ft dry one, from the 10th through the 15th.
@@ -50,8 +49,8 @@ fn put_right(mistake: Mistake, acme: Firm, id: Str, has_landed_again: Bool) {
       _ = acme.agent.send(Server.landings.correct(id, correction))
     }
     :early_return | :late_return => {
-      acme.agent.send(Server.returns.take_back(Seen.of(acme.details(id).record)))
-      acme.give_back(id, feb(15))
+      wrong = acme.details(id).record.returned else panic("it was returned")
+      _ = acme.agent.send(Server.returns.correct(id, Edit.of(wrong, feb(15))))
     }
   }
 }

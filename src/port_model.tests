@@ -18,8 +18,19 @@ import ./unloading
 type Day = Int where 0 <= it <= 7
 type Either = Int where 0 <= it <= 1
 
-type Deed = give_back(Day) | take_back | correct(serial: Either, day: Day) | remove | mark(Bool)
-type Action = land(firm: Either, serial: Either, day: Day) | change(u8, Deed) | excuse(Day) | sleep
+type Deed =
+  | give_back(Day)
+  | move_return(Day)
+  | take_back
+  | correct(serial: Either, day: Day)
+  | remove
+  | mark(Bool)
+
+type Action =
+  | land(firm: Either, serial: Either, day: Day, back: Day?)
+  | change(u8, Deed)
+  | excuse(Day)
+  | sleep
 
 data Stay {
   id: Text,
@@ -65,16 +76,18 @@ fn Model.owed(self, stay: Stay, last: Int) -> Int {
 fn Model.act(edit self, firms: [Firm], action: Action) {
   agent = firms[0].agent
   match action {
-    :land(firm, serial, day) => {
-      var stay = Stay { id: "", firm, serial, landed: day }
-      arrival = firms[firm].arrival(numbered(serial), date_of(day), kind: :reefer)
+    :land(firm, serial, day, back) => {
+      var stay = Stay { id: "", firm, serial, landed: day, returned: back }
+      var arrival = firms[firm].arrival(numbered(serial), date_of(day), kind: :reefer)
+      arrival.returned = back.map(it => date_of(it))
       if not @allows(stay) {
         expect agent.send(Server.landings.record(arrival)) fails e and e.kind is :invalid
         return
       }
 
-      stay.id = firms[firm].land(serial, date_of(day), kind: :reefer)
+      stay.id = agent.send(Server.landings.record(arrival))[0]
       stay.history.push(("gus", :recorded(stay.landing())))
+      if arrival.returned is some(date) { stay.history.push(("gus", :returned(date))) }
       @stays.push(stay)
     }
     :change(choice, deed) => if not @stays.is_empty() { @change(firms, choice % @stays.size, deed) }
@@ -100,6 +113,12 @@ fn Model.change(edit self, firms: [Firm], at: Int, deed: Deed) {
       stay.history.push(("gus", :returned(date_of(day))))
       firm.agent.post_call(Server.returns.record([firm.chosen(was.id)], date_of(day)))
     }
+    :move_return(day) => {
+      (stay.returned, is_possible) = (day, was.returned is not none)
+      if stay != was { stay.history.push(("gus", :returned(date_of(day)))) }
+      moving = Edit.of(date_of(was.returned else day), date_of(day))
+      firm.agent.post_call(Server.returns.correct(was.id, moving))
+    }
     :take_back => {
       (stay.returned, is_possible) = (none, was.returned is not none)
       stay.history.push(("gus", :return_withdrawn))
@@ -110,7 +129,10 @@ fn Model.change(edit self, firms: [Firm], at: Int, deed: Deed) {
       if stay != was { stay.history.push(("gus", :corrected(stay.landing()))) }
       firm.agent.post_call(Server.landings.correct(was.id, Edit.of(was.landing(), stay.landing())))
     }
-    :remove => firm.agent.post_call(Server.landings.remove(seen))
+    :remove => {
+      if @stays.any(it => it.serial == was.serial and it.landed > was.landed) { is_possible = true }
+      firm.agent.post_call(Server.landings.remove(seen))
+    }
     :mark(is_emptied) => {
       stay.emptied = if is_emptied { some(was.emptied else @today) } else { none }
       clerk = if was.firm == 0 { "ann" } else { "bo" }
@@ -168,7 +190,7 @@ fn play_both(actions: [Action]) {
 
 // One container has been out with each importer in turn, so that most changes can clash.
 const opening: List<Action> = [
-  :land(0, 0, 0), :change(0, :give_back(2)), :land(1, 0, 4), :land(0, 1, 3),
+  :land(0, 0, 0, none), :change(0, :give_back(2)), :land(1, 0, 4, none), :land(0, 1, 3, none),
 ]
 
 test "the server agrees with a plain list of stays" (actions: [Action; 12]) with scenarios {
@@ -187,6 +209,7 @@ test "it agrees on each change to each stay, with each date" with scenarios {
       :mark(day % 2 == 0),
       :take_back,
       :give_back(day),
+      :move_return(7 - day),
     ]
     actions += deeds.map(deed => Action.change(stay, deed))
   }

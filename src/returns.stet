@@ -1,5 +1,5 @@
 // An agent records that containers have come back, which stops their charges.
-import calls { Seen }
+import calls { Edit, Seen }
 import time { Date }
 import server/backend { Staff, Tx, User }
 import ./access { Held }
@@ -55,7 +55,26 @@ fn check_can_return(stay: Container, number: Str, date: Date) {
   }
 }
 
-// This is for a return that was recorded by mistake, or on the wrong day.
+// This is for a return that was recorded on the wrong day.
+export mutation correct(
+  staff: Staff,
+  edit db: State,
+  edit tx: Tx,
+  id: Text,
+  change: Edit<Date>,
+) -> Date {
+  Held { importer, container: stay, .. } = access.held(db, User.of_staff(staff), id)
+  saved = stay.returned else fail calls.invalid("It hasn't been returned.")
+  date = change.over(saved)
+  if date == saved { return date }
+  landings.check_return_date(date, stay.landing.date, db.today(tx.now), "change")
+  corrected = Container { ..stay, returned: date }
+  landings.check_no_overlap(db, staff, id, corrected)
+  db.save_container(edit tx, importer.id, id, corrected, :returned(date))
+  date
+}
+
+// This is for a return that was recorded by mistake.
 // allow(mass-assignment): what was seen is only compared.
 export mutation take_back(staff: Staff, edit db: State, edit tx: Tx, seen: Seen<Record>) {
   Held { id, importer, container: stay } = landings.still_as_seen(db, staff, seen)

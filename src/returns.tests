@@ -129,10 +129,25 @@ test "a return on the wrong day is corrected after the container has landed agai
     tab.type("Returned on", "2027-02-20")
     tab.click("Save")
     expect tab.has_text(css("dialog"), "is already recorded as out with Rival")
+    tab.type("Returned on", "2027-01-05")
+    tab.click("Save")
+    expect tab.has_text(css("dialog"), "It hadn't landed by then.")
     tab.type("Returned on", "2027-02-05")
     tab.click("Save")
     expect tab.texts(css(".stats dt + dd"))[2..] == ["Fri, Feb 5", "$100.00"]
     expect tab.texts(css(".history span"))[1..]
       == ["Returned on Feb 15, 2027", "Returned on Feb 5, 2027"]
+  })
+}
+
+test "a return isn't corrected by an importer, or from an old screen" with scenarios {
+  play(() => {
+    acme = acme_firm()
+    id = acme.land(1, feb(1))
+    acme.give_back(id, feb(15))
+    correcting = Server.returns.correct(id, Edit.of(feb(15), feb(5)))
+    expect acme.clerk.send(correcting) fails e and e.kind is :forbidden
+    _ = acme.agent.send(Server.returns.correct(id, Edit.of(feb(15), feb(10))))
+    expect acme.agent.send(correcting) fails e and e.code == "changed_elsewhere"
   })
 }

@@ -8,7 +8,7 @@ import ../../src/landings { Record }
 import ../../src/returns
 import ../../src/summaries { Summary }
 import ./landing_forms { CorrectionForm }
-import ./return_form { ReturnForm }
+import ./return_form { ReturnCorrection, ReturnForm }
 import ./terms_screen { RateSteps }
 
 pub view ReturnButton(details: Details) {
@@ -22,10 +22,11 @@ pub view ReturnButton(details: Details) {
     }
   }
 
-  if details.record.returned is none {
-    <button class="primary" on.click={@returning = [details.summary]}>"Record return"</button>
-  } else {
+  if details.record.returned is some(date) {
+    <ReturnCorrection id={details.record.id} returned={date}/>
     <button on.click={await take_back()}>"Take back return"</button>
+  } else {
+    <button class="primary" on.click={@returning = [details.summary]}>"Record return"</button>
   }
   if not @returning.is_empty() {
     <ReturnForm returning={@returning} today={details.today} on.close={@returning = []}/>
@@ -45,9 +46,7 @@ pub view CorrectionButtons(record: Record) {
     }
   }
 
-  if record.returned is none {
-    <button class="ghost" on.click={await remove()}>"Remove"</button>
-  }
+  <button class="ghost" on.click={await remove()}>"Remove"</button>
   <button class="ghost" on.click={@is_correcting = true}>"Correct"</button>
   if @is_correcting {
     <CorrectionForm record={record} on.close={@is_correcting = false}/>

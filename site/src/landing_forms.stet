@@ -39,6 +39,7 @@ pub view LandingForm(today: Date, on.close) {
           <small>"Type one, or paste a list. Each one's check digit is tested."</small>
         </label>
       </div>
+      <Field label="Returned on, if already back" name="returned" type="date"/>
       <FormButtons submit="Record" on.cancel={on.close()}/>
     </form>
   </FormDialog>
