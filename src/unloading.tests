@@ -79,6 +79,24 @@ test "the forecast charges an empty container until the port opens" with scenari
   })
 }
 
+test "marking and unmarking a container can't go on forever" with scenarios {
+  play(() => {
+    acme = acme_firm()
+    id = acme.land(1, feb(20))
+    for i in 0..99 {
+      acme.clerk.send(Server.unloading.set_emptied(id, i % 2 == 0))
+    }
+
+    expect acme.clerk.send(Server.unloading.set_emptied(id, false)) fails e
+      and e.message == "{numbered(1)} has been changed too many times to be marked again."
+
+    // A colleague's repeat changes nothing, and an agent can still stop the charges.
+    acme.clerk.send(Server.unloading.set_emptied(id, true))
+    acme.give_back(id, march(1))
+    expect acme.details(id).history.size == 101
+  })
+}
+
 // ## Through the page
 
 // On Monday, container 1 is on its 6th day, the reefer 2 on its 3rd, and 3 on its 1st. They've cost
