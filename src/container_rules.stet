@@ -120,6 +120,23 @@ fn guard_history(before: State, after: State, edit tx: Tx) {
   proved require kept_truthful
 }
 
+// Far more than a real stay has, even with its mistakes.
+pub const max_history_lines = 100
+
+// History is never removed, and it's the only table to which an importer's people can keep adding.
+fn limit_growth(before: State, after: State, edit tx: Tx) {
+  State { containers, history, .. } = after
+  is_bounded = history.all_changes(before.history, (key, _, _) => {
+    containers.has(key.0) and history.count_under(key.0) <= max_history_lines
+  })
+
+  kept_bounded = tx.keeps_rule(
+    "only an agent can take a container's history past its limit",
+    tx.role >= Role.agent.rank() or is_bounded,
+  )
+  proved require kept_bounded
+}
+
 // The two rules about history, for a loop that saves several containers to keep as it goes.
 pub spec fn State.has_history_since(self, before: State, user_id: Str) -> Bool {
   (every key: (Text, Text) {

@@ -59,3 +59,16 @@ test "the history says who made each change, and is never rewritten" {
   expect is_allowed("agent", db => db.history.put(("out", "z"), own))
   expect not is_allowed("agent", db => db.history.put(db.history.all().keys()[0], own))
 }
+
+test "only an agent can take a container's history past its limit" {
+  // The sample's container already has one line.
+  expect may_add_lines("ann", "out", 99) and may_add_lines("agent", "out", 100)
+  expect not may_add_lines("ann", "out", 100) and not may_add_lines("ann", "nothing", 1)
+}
+
+fn may_add_lines(user_id: Str, id: Str, count: Int) -> Bool {
+  line = Private("acme", container.Event { at: Moment.epoch(), user_id, change: :emptied })
+  is_allowed(user_id, db => {
+    for i in 0..count { db.history.put((id, "z{i}"), line) }
+  })
+}

@@ -162,5 +162,6 @@ pub State is saved_state.Stored {
     guard_overlaps(before, after, edit tx)
     guard_dates(before, after, edit tx)
     guard_history(before, after, edit tx)
+    limit_growth(before, after, edit tx)
   }
 }
