@@ -29,6 +29,7 @@ Charges
 - Nobody is charged twice for the same container on the same day.
 - A container isn't returned before it lands, and neither is recorded ahead of time.
 - Every change to a container is in its history, with who made it.
+- Only an agent can take a container's history past 100 lines. An importer's people then can't mark or unmark it.
 - The currency can't change once any terms have been set.
 
 The suggested order

@@ -90,6 +90,10 @@ pub fn held(db: State, user: User, id: Str) -> Held {
 
 pub fn Held.history(self, db: State) -> List<Event> { db.events(@importer.reader, @id) }
 
+pub fn Held.has_room_in_history(self, db: State) -> Bool {
+  db.has_room_in_history(@importer.reader, @id)
+}
+
 pub fn Importer.containers_out(self, db: State) -> List<Held> {
   claim @has_out(db, result)
 

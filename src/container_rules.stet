@@ -121,7 +121,7 @@ fn guard_history(before: State, after: State, edit tx: Tx) {
 }
 
 // Far more than a real stay has, even with its mistakes.
-pub const max_history_lines = 100
+const max_history_lines = 100
 
 // History is never removed, and it's the only table to which an importer's people can keep adding.
 fn limit_growth(before: State, after: State, edit tx: Tx) {

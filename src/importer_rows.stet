@@ -26,6 +26,11 @@ pub fn State.events(self, reader: Reader, container_id: Str) -> List<Event> {
   @history.all().under(container_id).values().filter_map(stored => copy stored.read(reader))
 }
 
+pub fn State.has_room_in_history(self, reader: Reader, container_id: Str) -> Bool {
+  @containers.get(container_id)?.owner == reader.owner
+    and @history.count_under(container_id) < max_history_lines
+}
+
 pub fn State.ids_out(self, reader: Reader) -> List<Text> {
   claim every id: Text {
     result.has(id) == (@saved_owner(id) == reader.owner and @saved_stay(id)?.returned is none)

@@ -189,13 +189,17 @@ export mutation set_warehouse(
 
 // This takes a container out of the plan. Its charges go on until an agent records its return.
 export mutation set_emptied(user: User, edit db: State, edit tx: Tx, id: Text, is_emptied: Bool) {
-  Held { importer, container: stay, .. } = access.held(db, user, id)
+  held = access.held(db, user, id)
+  Held { importer, container: stay, .. } = held
   access.check_works_for(db, tx, importer.id)
   if stay.returned is not none {
     fail calls.invalid("{stay.landing.number} has already been returned.")
   }
 
   if is_emptied == (stay.emptied is not none) { return }
+  if not held.has_room_in_history(db) {
+    fail calls.invalid("{stay.landing.number} has been changed too many times to be marked again.")
+  }
 
   emptied = if is_emptied { some(db.today(tx.now)) } else { none }
   change: Change = if is_emptied { :emptied } else { :full_again }
