@@ -1,6 +1,6 @@
 #!/usr/bin/env python3
 """Gives one importer 2,000 containers on the built server, and checks its bills and its plan."""
-import datetime, http.cookiejar, json, os, subprocess, tempfile, time, urllib.request, uuid
+import datetime, http.cookiejar, json, os, re, subprocess, tempfile, time, urllib.request, uuid
 
 URL = os.environ["URL"]
 BATCH = 400
@@ -33,7 +33,37 @@ def days_from(first, last):
     return (datetime.date.fromisoformat(last) - datetime.date.fromisoformat(first)).days + 1
 
 
-def check():
+def wait_for(pattern, log):
+    for _ in range(300):
+        if found := re.search(pattern, open(log).read(), re.MULTILINE):
+            return found
+        time.sleep(0.1)
+    raise TimeoutError(f"the server never printed {pattern}")
+
+
+def sign_in_for(importer, log):
+    position = {"role": "importer", "importer_id": importer}
+    call("people/invite", name="Ann", email="ann@example.com", position=position)
+    call("reset/set_password", code=wait_for(r"/reset#([\w.-]+)", log)[1], password="a-long-password")
+    call("account/sign_in", email="ann@example.com", password="a-long-password")
+
+
+def plan_and_seconds(importer):
+    began = time.monotonic()
+    return call("unloading/plan", importer_id=importer), time.monotonic() - began
+
+
+# Checks the plan's totals, and returns the best of three times.
+def check_plan(importer):
+    plan, seconds = min((plan_and_seconds(importer) for _ in range(3)), key=lambda it: it[1])
+    turns = [(turn["summary"]["landed"], turn["date"]) for turn in plan["suggestions"]]
+    assert len(turns) == len(call("containers/out")) == BATCH * len(DAYS_OUT)
+    assert plan["so_far"] == sum(cost(days_from(landed, plan["today"])) for landed, _ in turns)
+    assert plan["if_followed"] == sum(cost(days_from(landed, emptied)) for landed, emptied in turns)
+    return seconds
+
+
+def check(log):
     call("account/sign_in", email="admin@example.com", password="a-long-password")
     importer = call("importers/add", name="Acme")
     call("contracts/set_terms", importer_id=importer, kind="dry_40", change={"was": None, "now": TERMS})
@@ -47,19 +77,28 @@ def check():
             "numbers": " ".join(number(batch * BATCH + i) for i in range(BATCH)),
         })
 
-    plan = call("unloading/plan", importer_id=importer)
-    turns = [(turn["summary"]["landed"], turn["date"]) for turn in plan["suggestions"]]
-    assert len(turns) == len(call("containers/out")) == BATCH * len(DAYS_OUT)
-    assert plan["so_far"] == sum(cost(days_from(landed, plan["today"])) for landed, _ in turns)
-    assert plan["if_followed"] == sum(cost(days_from(landed, emptied)) for landed, emptied in turns)
+    check_plan(importer)
+
+    # A plan that runs for decades is about as quick as one that ends this week.
+    sign_in_for(importer, log)
+    large, small = {"by_weekday": [999] * 7}, {"by_weekday": [1] + [0] * 6}
+    call("unloading/set_warehouse", importer_id=importer, change={"was": None, "now": large})
+    for_days = check_plan(importer)
+    call("unloading/set_warehouse", importer_id=importer, change={"was": large, "now": small})
+    for_decades = check_plan(importer)
+    assert for_decades < 3 * for_days + 0.3, f"{for_decades:.2f} s against {for_days:.2f} s"
 
 
 with tempfile.TemporaryDirectory() as folder:
     settings = {**os.environ, "ADMIN_EMAIL": "admin@example.com", "ADMIN_PASSWORD": "a-long-password"}
-    server = subprocess.Popen([os.environ["PROGRAM"]], cwd=folder, env=settings, stdout=subprocess.PIPE)
+    log = os.path.join(folder, "log")
+    with open(log, "w") as output:
+        server = subprocess.Popen(
+            [os.environ["PROGRAM"]], cwd=folder, env={**settings, "SMTP": "log"}, stdout=output, stderr=output
+        )
     try:
-        assert server.stdout.readline().startswith(b"ready")
-        check()
+        wait_for("^ready", log)
+        check(log)
     finally:
         server.terminate()
         server.wait()
