@@ -1,4 +1,5 @@
 // The port's calendar says which day it is, and which days count.
+import cost
 import time { Date }
 import ../share/terms { Money }
 import ./billing { BilledDay }
@@ -19,8 +20,15 @@ pub fn Calendar.first_open_day(self, date: Date) -> Date {
     if date <= day < result { @excused.has(day) }
   }
 
+  claim cost.steps() <= 10 * (@excused.size + 1)
+
   var open = date
-  while @excused.has(open) { open = day_after(open) }
+  while @excused.has(open) {
+    decreases @excused.count(day => day >= open)
+
+    open = day_after(open)
+  }
+
   open
 }
 
@@ -57,6 +65,7 @@ pub fn Calendar.bill_so_far(self, stay: Container) -> List<BilledDay> {
 // What a container costs for that one day, if it's still out then.
 pub fn Calendar.charge_on(self, stay: Container, date: Date) -> Money {
   claim result == @billed_on(stay, date)
+  claim cost.steps() <= @max_work()
 
   @bill_through(stay, date).last()?.amount else 0
 }
@@ -92,6 +101,10 @@ pub fn Calendar.last_free_day(self, stay: Container) -> Date? {
 }
 
 // ## What's proved
+
+// A plan may run for decades, so the work for each of its days mustn't depend on how far off that
+// is.
+pub spec fn Calendar.max_work(self) -> Int { 100 * (@excused.size + 1) }
 
 // The bill has each day from the landing through `last`, in order, and each at the right price.
 pub spec fn Calendar.is_bill_through(self, days: [BilledDay], stay: Container, last: Date) -> Bool {

@@ -1,4 +1,5 @@
 // Suggests the order in which to empty an importer's containers.
+import cost
 import time { Date }
 import ../share/terms { Money }
 import ./billing
@@ -25,6 +26,7 @@ pub data Place { date: Date, days_ahead: DayCount }
 
 pub fn Place.new(date: Date, calendar: Calendar) -> Place {
   claim result.date == date and result.is_counted_by(calendar)
+  claim cost.steps() <= calendar.max_work()
 
   proof calendar.counts_run_on(calendar.today, day_after(calendar.today))
   proof calendar.counts_run_on(date, day_after(date))
@@ -96,6 +98,8 @@ fn next_rise(waiting: Waiting, place: Place) -> (Int, Int) {
 // What a container will have cost in all if it's emptied on `date`, and goes back that day or else
 // as soon as the port is open.
 pub fn final_charges(stay: Container, date: Date, calendar: Calendar) -> Money {
+  claim cost.steps() <= calendar.max_work()
+
   billing.total(calendar.bill_through(stay, calendar.first_open_day(date)))
 }
 
