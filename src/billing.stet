@@ -41,6 +41,26 @@ pub fn total(days: [BilledDay]) -> Money {
   Money.units(days.sum(day => day.amount.units))
 }
 
+// What a stay costs if this many of its days count, worked out a step at a time.
+pub fn total_for(agreed: Terms, days: Size) -> Money {
+  claim result.units == cost_of(agreed, days)
+
+  var billed: Size = min(days, agreed.free_days), cents = 0
+  proof days_at_one_rate(agreed, 0, billed, 0)
+  for position, step in agreed.steps {
+    invariant billed == min(days, agreed.first_day_of(position) - 1)
+    invariant cents == cost_of(agreed, billed)
+
+    more = min(days - billed, step.days)
+    proof days_at_one_rate(agreed, billed, billed + more, step.rate.units)
+    cents += more * step.rate.units
+    billed += more
+  }
+
+  proof days_at_one_rate(agreed, billed, days, agreed.last_rate.units)
+  Money.units(cents + (days - billed) * agreed.last_rate.units)
+}
+
 // The days of a bill that are at one step.
 pub data Line { key step: Size, days: Int, rate: Money, amount: Money }
 
@@ -66,12 +86,12 @@ pub fn lines(agreed: Terms, days: [BilledDay]) -> List<Line> {
   found
 }
 
+// ## What's proved
+
 // How many of the dates use up a free day or advance the steps.
-pub fn counted_days(excused: Set<Date>, dates: [Date]) -> Size {
+pub spec fn counted_days(excused: Set<Date>, dates: [Date]) -> Size {
   dates.count(date => not excused.has(date))
 }
-
-// ## What's proved
 
 // An excused day costs nothing. Any other is billed by its place among those that aren't excused.
 pub spec fn is_billed_rightly(
@@ -126,6 +146,14 @@ proof fn one_more_step(agreed: Terms, days: [BilledDay], step: Size) {
 // What a stay of this many days costs, in cents, when none is excused.
 pub spec fn cost_of(agreed: Terms, days: Size) -> Int {
   if days == 0 { 0 } else { cost_of(agreed, days - 1) + agreed.charge_on(days).units }
+}
+
+proof fn days_at_one_rate(agreed: Terms, after: Size, last: Size, cents: Int) {
+  require after <= last
+  require every day in after + 1..=last { agreed.charge_on(day).units == cents }
+  claim cost_of(agreed, last) == cost_of(agreed, after) + (last - after) * cents
+
+  if after < last { days_at_one_rate(agreed, after, last - 1, cents) }
 }
 
 proof fn longer_stays_cost_no_less(agreed: Terms, shorter: Size, longer: Size) {

@@ -37,9 +37,8 @@ pub fn Calendar.open_days(self, first: Date, end: Date) -> Int {
   claim result == @open_before(end) - @open_before(first)
 
   (earlier, later) = if first <= end { (first, end) } else { (end, first) }
-  proof @counts_subtract(earlier, later)
-  dates = earlier.through(later)
-  counted: Int = billing.counted_days(@excused, dates[..dates.size - 1])
+  proof @days_are_open_or_excused(earlier, later)
+  counted = time.days_between(earlier, later) - @excused.count(day => earlier <= day < later)
   if first <= end { counted } else { -counted }
 }
 
@@ -67,7 +66,24 @@ pub fn Calendar.charge_on(self, stay: Container, date: Date) -> Money {
   claim result == @billed_on(stay, date)
   claim cost.steps() <= @max_work()
 
-  @bill_through(stay, date).last()?.amount else 0
+  if date < stay.landing.date or @excused.has(date) { return 0 }
+  stay.terms.charge_on(@days_used(stay, date))
+}
+
+// The total of `bill_through`, without a step for each day.
+pub fn Calendar.total_through(self, stay: Container, last: Date) -> Money {
+  claim result.units == @owed_through(stay, last)
+
+  billing.total_for(stay.terms, @days_used(stay, last))
+}
+
+// How many days count, from the landing through `last`.
+fn Calendar.days_used(self, stay: Container, last: Date) -> Size {
+  claim result == stay.landing.date.through(last).count(day => not @excused.has(day))
+
+  if last < stay.landing.date { return 0 }
+  proof @counts_subtract(stay.landing.date, last)
+  @open_days(stay.landing.date, last) + if @excused.has(last) { 0 } else { 1 }
 }
 
 // Returns none if the terms give no free days.
@@ -163,6 +179,21 @@ pub proof fn Calendar.counts_run_on(self, date: Date, next: Date) {
 
   @counts_subtract(date, next)
   prove date.through(next) == [date, next]
+}
+
+proof fn Calendar.days_are_open_or_excused(self, first: Date, end: Date) {
+  require first <= end
+  claim @open_before(end) - @open_before(first) + @excused.count(day => first <= day < end)
+    == time.days_between(first, end)
+  decreases time.days_between(first, end)
+
+  if first < end {
+    next = first.through(end)[1]
+    @counts_run_on(first, next)
+    @days_are_open_or_excused(next, end)
+    prove @excused.count(day => first <= day < end)
+      == @excused.count(day => next <= day < end) + @excused.count(day => day == first)
+  }
 }
 
 pub proof fn Calendar.next_open_day_adds_one(self, next: Date, date: Date) {

@@ -14,3 +14,13 @@ test "a bill runs through today, or stops at the return" {
   expect billing.total(calendar.bill_so_far(sample_container("A", 10, none))) == 200
   expect billing.total(calendar.bill_so_far(sample_container("A", 10, 13))) == 50
 }
+
+test "a total that's worked out by steps is the sum of the bill's days" (is_closed: [Bool; 28]) {
+  excused = Set.of(feb(1).through(feb(28)).filter(date => is_closed[date.day - 1]))
+  (calendar, stay) = (Calendar { today: feb(1), excused }, sample_container("A", 5, none))
+  for last in feb(1).through(feb(28)) {
+    days = calendar.bill_through(stay, last)
+    expect calendar.total_through(stay, last) == billing.total(days)
+    expect calendar.charge_on(stay, last) == (days.last()?.amount else 0)
+  }
+}

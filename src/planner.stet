@@ -2,7 +2,6 @@
 import cost
 import time { Date }
 import ../share/terms { Money }
-import ./billing
 import ./calendar { Calendar, day_after }
 import ./container { Container }
 
@@ -98,9 +97,10 @@ fn next_rise(waiting: Waiting, place: Place) -> (Int, Int) {
 // What a container will have cost in all if it's emptied on `date`, and goes back that day or else
 // as soon as the port is open.
 pub fn final_charges(stay: Container, date: Date, calendar: Calendar) -> Money {
+  claim result.units == calendar.owed_through(stay, calendar.first_open_day(date))
   claim cost.steps() <= calendar.max_work()
 
-  billing.total(calendar.bill_through(stay, calendar.first_open_day(date)))
+  calendar.total_through(stay, calendar.first_open_day(date))
 }
 
 // ## What's proved
