@@ -120,7 +120,7 @@ spec fn is_priced_by(agreed: Terms, day: BilledDay) -> Bool {
 }
 
 // A line has all of its step's days, at that step's rate.
-spec fn is_line_of(line: Line, agreed: Terms, days: [BilledDay]) -> Bool {
+pub spec fn is_line_of(line: Line, agreed: Terms, days: [BilledDay]) -> Bool {
   line.days == days.count(day => day.tier == :step(line.step))
     and line.days > 0
     and line.rate == (agreed.steps.get(line.step)?.rate else agreed.last_rate)

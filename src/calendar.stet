@@ -88,14 +88,7 @@ fn Calendar.days_used(self, stay: Container, last: Date) -> Size {
 
 // Returns none if the terms give no free days.
 pub fn Calendar.last_free_day(self, stay: Container) -> Date? {
-  claim (result is none) == (stay.terms.free_days == 0)
-
-  // It's the day that uses up the last of them, so the next that counts is the first to be charged.
-  claim if result is some(last) {
-    not @excused.has(last)
-      and stay.landing.date.through(last).count(day => not @excused.has(day))
-        == stay.terms.free_days
-  }
+  claim @is_last_free_day(result, stay)
 
   if stay.terms.free_days == 0 { return none }
   var last = @first_open_day(stay.landing.date)
@@ -141,6 +134,16 @@ pub spec fn Calendar.owed_through(self, stay: Container, last: Date) -> Int {
 pub spec fn Calendar.billed_on(self, stay: Container, date: Date) -> Money {
   if date < stay.landing.date or @excused.has(date) { return 0 }
   stay.terms.charge_on(stay.landing.date.through(date).count(day => not @excused.has(day)))
+}
+
+// It's the day that uses up the last of them, so the next that counts is the first to be charged.
+pub spec fn Calendar.is_last_free_day(self, found: Date?, stay: Container) -> Bool {
+  (found is none) == (stay.terms.free_days == 0)
+    and if found is some(last) {
+      not @excused.has(last)
+        and stay.landing.date.through(last).count(day => not @excused.has(day))
+          == stay.terms.free_days
+    }
 }
 
 pub spec fn Calendar.is_next_open_day(self, next: Date, date: Date) -> Bool {

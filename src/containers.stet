@@ -6,7 +6,7 @@ import ./access { Held }
 import ./account
 import ./billing { BilledDay, Line }
 import ./calendar { Calendar }
-import ./container { Change }
+import ./container { Change, Container }
 import ./landings { Record }
 import ./state { State }
 import ./summaries { Summary }
@@ -57,9 +57,8 @@ export query details(user: User, db: State, now: Now, id: Text) -> Details {
     result.summary.id == id and is_rightly_shown(result.summary, user, db, now)
   }
 
-  // The lines of a bill add up to the total that's shown below them.
   claim if succeeds {
-    result.lines.sum(line => line.amount.units) == result.summary.charges.units
+    db.saved_stay(id) is some(stay) and result.has_bill_of(stay, db.calendar(now))
   }
 
   held = access.held(db, user, id)
@@ -73,10 +72,8 @@ fn Details.new(
   current_terms: Terms?,
   history: [HistoryLine],
 ) -> Details {
-  claim result.summary.id == held.id
-  claim result.summary.charges.units
-    == calendar.owed_through(held.container, held.container.returned else calendar.today)
-  claim result.lines.sum(line => line.amount.units) == result.summary.charges.units
+  claim result.summary.id == held.id and result.summary.is_true_of(held.container, calendar)
+  claim result.has_bill_of(held.container, calendar)
 
   stay = held.container
   end_of_next_week = calendar.today.monday().plus_days(13) else calendar.today
@@ -109,10 +106,23 @@ spec fn is_open_to(user: User, held: Held, db: State) -> Bool {
   held.is_saved_in(db) and access.may_see(db, user, held.importer.id)
 }
 
-// It's a container that the user may see, and its charges are those of the saved stay.
+// It's a container that the user may see, and its figures are those of the saved stay.
 spec fn is_rightly_shown(summary: Summary, user: User, db: State, now: Now) -> Bool {
-  calendar = db.calendar(now)
   may_see_container(db, user, summary.id)
     and db.saved_stay(summary.id) is some(stay)
-    and summary.charges.units == calendar.owed_through(stay, stay.returned else calendar.today)
+    and summary.is_true_of(stay, db.calendar(now))
+}
+
+// The calendar is the stay's bill, through its return or else at least today. Each line is one
+// step of the bill so far, and the lines add up to the total that's shown below them.
+spec fn Details.has_bill_of(self, stay: Container, calendar: Calendar) -> Bool {
+  has_days = any last: Date {
+    calendar.today <= last and calendar.is_bill_through(@days, stay, stay.returned else last)
+  }
+
+  has_days
+    and @lines.sum(line => line.amount.units) == @summary.charges.units
+    and every line in @lines {
+      billing.is_line_of(line, stay.terms, calendar.bill_so_far(stay))
+    }
 }

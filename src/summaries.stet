@@ -5,6 +5,7 @@ import ../share/terms { Kind, Money }
 import ./access { Held }
 import ./billing
 import ./calendar { Calendar, day_after }
+import ./container { Container }
 
 pub table Stage | label: Str {
   full          | "To unload"
@@ -33,15 +34,8 @@ pub data Summary {
 pub Summary is fields.Fields
 
 pub fn Summary.new(held: Held, calendar: Calendar) -> Summary {
-  claim result.id == held.id
-  claim result.charges.units
-    == calendar.owed_through(held.container, held.container.returned else calendar.today)
-  claim result.tomorrow
-    == if held.container.returned is none {
-      calendar.billed_on(held.container, day_after(calendar.today))
-    } else {
-      0
-    }
+  claim result.id == held.id and result.is_true_of(held.container, calendar)
+  claim result.charges == billing.total(calendar.bill_so_far(held.container))
 
   stay = held.container
   days = calendar.bill_so_far(stay)
@@ -75,4 +69,21 @@ pub fn Summary.new(held: Held, calendar: Calendar) -> Summary {
       0
     },
   }
+}
+
+// It has the stay's number and dates, and its amounts and its last free day are those of the bill.
+pub spec fn Summary.is_true_of(self, stay: Container, calendar: Calendar) -> Bool {
+  opaque
+  next_day = if stay.returned is none {
+    calendar.billed_on(stay, day_after(calendar.today))
+  } else {
+    0
+  }
+
+  @number == stay.landing.number
+    and @landed == stay.landing.date
+    and @returned == stay.returned
+    and @charges.units == calendar.owed_through(stay, stay.returned else calendar.today)
+    and @tomorrow == next_day
+    and calendar.is_last_free_day(@last_free_day, stay)
 }

@@ -36,6 +36,7 @@ export query plan(user: User, db: State, now: Now, importer_id: Text) -> Plan {
   claim succeeds == access.may_see(db, user, importer_id)
   claim if succeeds { has_each_full_one(result.suggestions, db, importer_id) }
   claim if succeeds { is_costliest_first(result.suggestions, db, db.calendar(now)) }
+  claim if succeeds { result.has_true_summaries(db, importer_id, db.calendar(now)) }
   claim if succeeds { result.warehouse == db.saved_warehouse(importer_id) }
   claim if succeeds {
     (result.warehouse else Warehouse {}).is_kept_busy_by(
@@ -67,6 +68,10 @@ fn plan_for(
       has_each_full_one(result.suggestions, db, importer.id)
         and is_costliest_first(result.suggestions, db, calendar)
     }
+  }
+
+  claim every db: State {
+    if importer.has_out(db, all_out) { result.has_true_summaries(db, importer.id, calendar) }
   }
 
   full = still_full(all_out, importer, calendar)
@@ -220,12 +225,25 @@ spec fn turns_due(db: State, importer_id: Str, id: Str) -> Int {
   if is_full and db.saved_owner(id) == importer_id { 1 } else { 0 }
 }
 
+// The figures are those of the saved stays, and those that are listed as emptied are the
+// importer's.
+spec fn Plan.has_true_summaries(self, db: State, importer_id: Str, calendar: Calendar) -> Bool {
+  (every it in @suggestions { is_true(it.summary, db, calendar) }) and every it in @emptied {
+    is_true(it, db, calendar) and db.saved_owner(it.id) == importer_id
+  }
+}
+
+spec fn is_true(summary: Summary, db: State, calendar: Calendar) -> Bool {
+  db.saved_stay(summary.id) is some(stay) and summary.is_true_of(stay, calendar)
+}
+
 spec fn is_as_saved(waiting: Waiting, db: State, calendar: Calendar) -> Bool {
   db.saved_stay(waiting.id) == waiting.stay and waiting.is_counted_by(calendar)
 }
 
 spec fn Suggestion.is_for(self, turn: Turn, calendar: Calendar) -> Bool {
   @summary.id == turn.waiting.id
+    and @summary.is_true_of(turn.waiting.stay, calendar)
     and @date == turn.place.date
     and calendar.is_next_open_day(@next_open_day, @date)
     and @delay_cost == calendar.billed_on(turn.waiting.stay, @next_open_day)
