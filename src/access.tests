@@ -2,7 +2,7 @@ import calls { Edit, Seen }
 import server/access_test { Customer }
 import server/scenarios { anonymous }
 import server/two_worlds
-import ../share/terms { usual_terms }
+import ../share/terms { Kind, usual_terms }
 import ./account { signed_in }
 import ./container_numbers { numbered }
 import ./dates { feb }
@@ -100,6 +100,7 @@ fn set_up_users(name: Str) -> Customer {
   expect signed_out.post("/_calls/sign_out", "").status() == 204
   (leaver, leaver_id) = invited("left-{name}", :agent)
   add_records(firm, name)
+  add_other_kinds(firm, name)
   Customer {
     people: [copy firm.clerk],
     staff: [copy admin, copy agent],  // They may see every importer's data.
@@ -119,6 +120,21 @@ fn add_records(firm: Firm, name: Str) {
   // A container can only land once, so this one is removed to leave a request that can be copied.
   spare = firm.details(land_named(firm, name, name.size + 100))
   firm.agent.send(Server.landings.remove(Seen.of(spare.record)))
+}
+
+// This leaves requests to copy for the other kinds, and for a landing that's already back.
+fn add_other_kinds(firm: Firm, name: Str) {
+  _ = firm.agent.send(
+    Server.contracts.set_terms(firm.id, :special, Edit.of(none, some(usual_terms)))
+  )
+  for i, kind in [Kind.reefer, Kind.special] {
+    arrival = firm.arrival(numbered(name.size + 200 + 50 * i), feb(20), kind: kind)
+    _ = firm.agent.send(Server.landings.record(landings.Arrival {
+      ..arrival,
+      vessel: name,
+      returned: feb(25),
+    }))
+  }
 }
 
 fn land_named(firm: Firm, vessel: Str, serial: Int) -> Text {

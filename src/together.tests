@@ -41,6 +41,26 @@ test "of three agents who record one landing at once, and then its return, one s
   })
 }
 
+test "of a later return and a missed stay that want the same days at once, one succeeds" {
+  play(() => {
+    acme = acme_firm()
+    (id, hal) = (acme.land(1, feb(1)), invited("hal", :agent).0)
+    acme.give_back(id, feb(5))
+    missed = landings.Arrival { ..acme.arrival(numbered(1), feb(10)), returned: feb(15) }
+    simulate(only: [], () => {
+      statuses = tasks.map_index(2, i => if i == 0 {
+        acme.agent.post_call(Server.returns.correct(id, Edit.of(feb(5), feb(10)))).status()
+      } else {
+        hal.post_call(Server.landings.record(missed)).status()
+      })
+
+      expect statuses.sorted() == [200, 400]
+      billed = acme.clerk.send(Server.containers.returned(none, none)).containers
+      expect billed.map(it => it.charges) == if statuses[0] == 200 { [800] } else { [100, 200] }
+    })
+  })
+}
+
 test "a batch of returns is saved whole and once, even if the server crashes" {
   play(() => {
     acme = acme_firm()
