@@ -3,7 +3,7 @@
 A shipping line's portal for its importers. It tracks each container's free days and late charges, and suggests which to unload first.
 
 - **Importers** say how many containers their warehouse can empty on each day of the week. They get a day-by-day order, what it will cost, and a calendar of each container's bill.
-- **Agents** set each importer's terms, record landings and returns, excuse days when the port was closed, and invite the importers' people.
+- **Agents** set each importer's terms, record and correct landings and returns, excuse days when the port was closed, and invite the importers' people.
 - **Admins** are agents who also give out roles, and set the port's time zone and currency. Any admin can demote or disable another.
 
 NOTES.md has the rules, and the questions that the brief left open.
@@ -24,15 +24,15 @@ The proofs are about the server's replies and what it saves, for every call that
 
 ### Charges
 Proved:
-- A container's charges so far cover each day from its landing through its return, or else today, once. That's the figure in the lists of containers and on a container's page, from its saved dates and terms and the saved closures.
+- A container's charges so far cover each day from its landing through its return, or else today, once. That's the figure in the lists of containers, in the plan and on a container's page, from its saved dates and terms and the saved closures.
 - Each chargeable day is billed at exactly one step, at that step's rate, and a free day costs nothing.
 - An excused day costs nothing, and the other days are billed as if it weren't on the calendar. Excusing more days never raises a bill.
-- Each line of a bill is one step's days at that step's rate, and the lines add up to the total.
-- The last free day and tomorrow's charge agree with the bill.
+- A container's calendar has each day of its bill, and ends at its return if it has one. Each line of the bill is one step's days at that step's rate, and the lines add up to the total.
+- The last free day and tomorrow's charge that are sent agree with the bill.
 
 Checked on every save, and tested: rates rise from step to step, and a return isn't before its landing.
 
-Only tested: that a list misses no container, the statement's range of dates, totals over several containers, the counts of free and charged days, and where a container's calendar ends.
+Only tested: that a container is given its own importer's terms for its kind, that a list misses no container, the statement's range of dates, totals over several containers, the counts of free and charged days, the step that a list shows, and how far ahead a container's calendar runs.
 
 ### The order
 Proved, of the plan that's sent:
@@ -41,14 +41,17 @@ Proved, of the plan that's sent:
 - Its days are in order, and none is before today.
 - No day is given more containers than the warehouse can empty. Every day after today and before the last is given all that it can.
 
-Today's room is proved to be what's left after those already emptied, and to be used first. Counting those and passing that count on is only tested, as are how ties are broken and the forecast.
+Today's room is proved to be what's left after those already emptied, and to be used first. Counting those and passing that count on is only tested, as is how ties are broken.
+
+One container's forecast is proved to be its bill through the first open day from its turn, and to take work that's bounded by the number of excused days, however far off that is. Adding up the forecasts is only tested, as are the whole plan's speed and that it lists every emptied container. Choosing the order takes time that grows with the square of an importer's containers: about 0.06 s for 2,000, and 0.5 s for 6,000.
 
 ### What's saved
 Proved for every mutation, and also checked on every save:
-- Two stays of one container never share a day, so no date is on two of its bills. The proof starts from an empty store. It doesn't cover rows that another release saved, which are checked when they next change.
+- Two stays with the same number never share a day, so no date is on two of its bills. The proof starts from an empty store. It doesn't cover rows that another release saved, which are checked when they next change.
 - No landing or return is given a date after today. Moving the time zone west can still put a saved date ahead of today.
 - Every change to a container adds a line to its history, with who made it, and no line is changed or removed. That the line names the right change is only tested.
-- Only an agent can record or take back a return, or change a landing, terms, an excused day, an importer, or who works for it.
+- Only an agent can take a container's history past 100 lines.
+- Only an agent can record, correct or take back a return, or change a landing, terms, an excused day, an importer, or who works for it.
 - Only an importer's own people can change its warehouse, or mark a container as emptied.
 - Only an admin can change the port's settings. Nobody can change the currency once there are terms.
 
@@ -56,7 +59,7 @@ Also proved: no mutation lets anyone but an admin make someone an agent or an ad
 
 Checked on every save, and tested: only an agent can set someone else's name.
 
-Only tested: that valid requests are accepted (src/port_model.tests), that importers' names differ, who may move, demote or disable someone, people acting at once, lost replies and crashes.
+Only tested: that valid requests are accepted and save what was entered (src/port_model.tests), that an agent can put a mistaken stay right (src/mistakes.tests), that a number is saved in one spelling however it's typed, that importers' names differ, who may move, demote or disable someone, people acting at once, lost replies and crashes.
 
 ### Privacy
 Proved:
