@@ -43,7 +43,7 @@ Proved, of the plan that's sent:
 
 Today's room is proved to be what's left after those already emptied, and to be used first. Counting those and passing that count on is only tested, as is how ties are broken.
 
-One container's forecast is proved to be its bill through the first open day from its turn, and to take work that's bounded by the number of excused days, however far off that is. Adding up the forecasts is only tested, as are the whole plan's speed and that it lists every emptied container. Choosing the order takes time that grows with the square of an importer's containers: about 0.06 s for 2,000, and 0.5 s for 6,000.
+One container's forecast is proved to be its bill through the first open day from its turn. The compiler checks that the plan doesn't bill days to come one at a time. Adding up the forecasts is only tested, as are the whole plan's speed and that it lists every emptied container. Choosing the order takes time that grows with the square of an importer's containers: about 0.06 s for 2,000, and 0.5 s for 6,000.
 
 ### What's saved
 Proved for every mutation, and also checked on every save:

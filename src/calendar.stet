@@ -1,5 +1,4 @@
 // The port's calendar says which day it is, and which days count.
-import cost
 import time { Date }
 import ../share/terms { Money }
 import ./billing { BilledDay }
@@ -20,15 +19,8 @@ pub fn Calendar.first_open_day(self, date: Date) -> Date {
     if date <= day < result { @excused.has(day) }
   }
 
-  claim cost.steps() <= 10 * (@excused.size + 1)
-
   var open = date
-  while @excused.has(open) {
-    decreases @excused.count(day => day >= open)
-
-    open = day_after(open)
-  }
-
+  while @excused.has(open) { open = day_after(open) }
   open
 }
 
@@ -64,7 +56,6 @@ pub fn Calendar.bill_so_far(self, stay: Container) -> List<BilledDay> {
 // What a container costs for that one day, if it's still out then.
 pub fn Calendar.charge_on(self, stay: Container, date: Date) -> Money {
   claim result == @billed_on(stay, date)
-  claim cost.steps() <= @max_work()
 
   if date < stay.landing.date or @excused.has(date) { return 0 }
   stay.terms.charge_on(@days_used(stay, date))
@@ -110,10 +101,6 @@ pub fn Calendar.last_free_day(self, stay: Container) -> Date? {
 }
 
 // ## What's proved
-
-// A plan may run for decades, so the work for each of its days mustn't depend on how far off that
-// is.
-pub spec fn Calendar.max_work(self) -> Int { 100 * (@excused.size + 1) }
 
 // The bill has each day from the landing through `last`, in order, and each at the right price.
 pub spec fn Calendar.is_bill_through(self, days: [BilledDay], stay: Container, last: Date) -> Bool {

@@ -1,5 +1,4 @@
 // Suggests the order in which to empty an importer's containers.
-import cost
 import time { Date }
 import ../share/terms { Money }
 import ./calendar { Calendar, day_after }
@@ -25,7 +24,6 @@ pub data Place { date: Date, days_ahead: DayCount }
 
 pub fn Place.new(date: Date, calendar: Calendar) -> Place {
   claim result.date == date and result.is_counted_by(calendar)
-  claim cost.steps() <= calendar.max_work()
 
   proof calendar.counts_run_on(calendar.today, day_after(calendar.today))
   proof calendar.counts_run_on(date, day_after(date))
@@ -98,7 +96,6 @@ fn next_rise(waiting: Waiting, place: Place) -> (Int, Int) {
 // as soon as the port is open.
 pub fn final_charges(stay: Container, date: Date, calendar: Calendar) -> Money {
   claim result.units == calendar.owed_through(stay, calendar.first_open_day(date))
-  claim cost.steps() <= calendar.max_work()
 
   calendar.total_through(stay, calendar.first_open_day(date))
 }

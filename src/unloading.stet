@@ -45,6 +45,9 @@ export query plan(user: User, db: State, now: Now, importer_id: Text) -> Plan {
     )
   }
 
+  // A plan may run for decades, so only the days so far are billed one at a time.
+  claim never uses billing.bill except [Calendar.bill_so_far]
+
   (importer, calendar) = (access.importer(db, user, importer_id), db.calendar(now))
   back_today = importer.containers_returned(db, calendar.today, calendar.today)
   plan_for(importer, importer.warehouse(db), importer.containers_out(db), back_today, calendar)
