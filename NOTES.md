@@ -3,13 +3,8 @@
 ## Open questions
 The brief is silent on these. Each says what the app does until the owner decides.
 
-1. **Do the landing day and the return day count?** Both do. With 5 free days, a container that lands on Monday is free through Friday, and returning it on Saturday costs one day.
-2. **Does an excused day use up a free day?** No. That would bring every step a day closer, and an excused day mustn't advance the steps.
-3. **Do new terms reach containers that have already landed?** Not those that are already recorded. A container keeps the terms that it was recorded with, unless an agent applies the current ones to it. But earlier terms aren't kept, so a landing that's recorded late gets today's, even if others were agreed when it landed.
-4. **Does excusing a past day change the bill of a container that's already back?** Yes. The app has no invoices, so no bill is ever closed.
-5. **Should the order be the cheapest possible?** It follows the brief, and looks one day ahead. That can cost more than another order, as when several containers are about to reach a steep step together. So the plan also shows what taking the oldest first would cost.
-6. **Should removing a container, or counting an excused day again, leave a trace on a screen?** Neither does, though both change what's owed. A day that's over a year old can be counted again, but then can't be excused again.
-7. **May the server read every importer's rows as it starts, to check that no two stays overlap?** It doesn't, so rows that another release saved are only checked when they next change. That check needs `State.invariants` added to the exceptions of the first claim in src/main.stet, which is for a person to approve.
+1. **Do new terms reach containers that have already landed?** Not those that are already recorded. A container keeps the terms that it was recorded with, unless an agent applies the current ones to it. But earlier terms aren't kept, so a landing that's recorded late gets today's, even if others were agreed when it landed.
+2. **Should removing a container, or counting an excused day again, leave a trace on a screen?** Neither does, though both change what's owed. A day that's over a year old can be counted again, but then can't be excused again.
 
 ## Rules that must always hold
 There are three kinds of people. An *importer's person* works for one importer. An *agent* works for the line. An *admin* is an agent who also gives out roles and sets up the port.
@@ -24,8 +19,10 @@ Who may see and do what
 
 Charges
 - Each chargeable day is billed at exactly one step.
+- The landing day and the return day both count. With 5 free days, a container that lands on Monday is free through Friday, and returning it on Saturday costs one day.
 - A free day costs nothing.
-- An excused day neither costs money nor advances the steps.
+- An excused day neither costs money nor advances the steps, and it uses no free day.
+- Excusing a past day changes the charges of a container that's already back.
 - Excusing a day never raises a bill.
 - Each step costs more a day than the one before.
 - Nobody is charged twice for the same container on the same day.
@@ -35,7 +32,7 @@ Charges
 - The currency can't change once any terms have been set.
 
 The suggested order
-- Each day takes first whichever containers will cost most the next day.
+- Each day takes first whichever containers will cost most the next day. It looks no further, even where another order would be cheaper, so the plan also shows what taking the oldest first would cost.
 - No day is given more containers than the warehouse can empty.
 - Every container that's still full is in the plan exactly once.
 
@@ -48,6 +45,7 @@ The suggested order
 - An agent chooses someone's importer when inviting them. Once they've joined, only an admin can move them.
 - No two importers have the same name, ignoring case, extra spaces and invisible characters. Letters of different alphabets count as different, even if they look alike.
 - A container's number has to have the right check digit (ISO 6346).
+- Saved stays aren't checked for overlaps at start-up, but only when they next change. The privacy claim in src/main.stet gets no new exception for that.
 - A landing can be recorded up to a year late. A batch of landings or returns is saved whole or not at all.
 - A container counts as out until its return is recorded. So a stay that was missed, and has a later one after it, is recorded together with its return.
 - Correcting a container's kind gives it the importer's current terms for that kind.
