@@ -1,10 +1,12 @@
 // The people and records that most scenes begin with.
 import calls { Edit }
 import time { Date }
-import server/scenarios { TestClient }
-import ../share/terms { Kind, Step, Terms, usual_terms }
+import server/scenarios { TestClient, wait }
+import ../share/terms { Kind, Money, Step, Terms, usual_terms }
+import ./container { Landing }
 import ./container_numbers { numbered }
 import ./contracts
+import ./harbor
 import ./importers
 import ./landings { Arrival }
 import ./people { invited }
@@ -18,11 +20,25 @@ pub const reefer_terms = Terms {
   last_rate: 300,
 }
 
+// Days 1 to 7 are free, 8 to 12 cost 100, and the rest cost 200.
+pub const lenient_terms = Terms {
+  free_days: 7,
+  steps: [Step { days: 5, rate: 100 }],
+  last_rate: 200,
+}
+
 // An importer, one of its people, and the agent who looks after it.
 pub data Firm { id: Text, clerk: TestClient, agent: TestClient }
 
 // Ann works for Acme, and Gus is the agent.
 pub fn acme_firm() -> Firm { add_firm(invited("gus", :agent).0, "Acme", "ann") }
+
+// The same, but with lenient terms for 40 ft dry containers.
+pub fn lenient_acme() -> Firm {
+  acme = acme_firm()
+  acme.set_terms(:dry_40, lenient_terms)
+  acme
+}
 
 // The firm has the usual terms for 40 ft dry containers, and dearer ones for reefers.
 pub fn add_firm(agent: TestClient, name: Str, clerk: Str) -> Firm {
@@ -51,4 +67,21 @@ pub fn Firm.chosen(self, id: Str) -> returns.Chosen {
 
 pub fn Firm.give_back(self, id: Str, date: Date) {
   @agent.send(Server.returns.record([@chosen(id)], date))
+}
+
+pub fn Firm.charges(self, id: Str) -> Money { @details(id).summary.charges }
+
+pub fn Firm.set_terms(self, kind: Kind, agreed: Terms) {
+  shown = @agent.send(Server.contracts.terms_of(@id)).first_where(it => it.kind == kind)
+  _ = @agent.send(Server.contracts.set_terms(@id, kind, Edit.of(shown?.terms, some(agreed))))
+}
+
+pub fn Firm.correct(self, id: Str, kind: Kind, date: Date) {
+  was = copy @details(id).record.landing
+  _ = @agent.send(Server.landings.correct(id, Edit.of(was, Landing { ..was, kind, date })))
+}
+
+// Waits until this time of day on a later date at the port.
+pub fn Firm.wait_until(self, date: Date) {
+  wait(24h * time.days_between(@agent.send(Server.harbor.today()), date))
 }

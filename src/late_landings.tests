@@ -1,0 +1,91 @@
+// A landing is billed by the terms of the day that it landed, whenever it's recorded.
+import calls { Seen }
+import server/scenarios { kill, start, wait }
+import ../share/terms { Step, Terms }
+import ./dates { feb, march }
+import ./firms { Firm, lenient_acme }
+import ./landings
+import ./main { play }
+
+with scenarios
+
+// Days 1 to 3 are free, 4 to 8 cost 150, and the rest cost 300.
+const strict_terms = Terms { free_days: 3, steps: [Step { days: 5, rate: 150 }], last_rate: 300 }
+
+fn tighten_on_march_10(acme: Firm) {
+  acme.wait_until(march(10))
+  acme.set_terms(:dry_40, strict_terms)
+  acme.set_terms(:reefer, Terms { free_days: 0, steps: [], last_rate: 500 })
+}
+
+// Acme's terms were lenient from March 1 until March 10, and today is this day in March.
+fn acme_on(day: Int) -> Firm {
+  acme = lenient_acme()
+  tighten_on_march_10(acme)
+  acme.wait_until(march(day))
+  acme
+}
+
+test "a landing that's recorded late gets its day's terms, or else the earliest" {
+  is_restarted = each(false, true)
+  play(() => {
+    acme = lenient_acme()
+    acme.wait_until(march(3))
+    on_time = acme.land(1, march(3))
+    tighten_on_march_10(acme)
+    acme.wait_until(march(11))
+    if is_restarted {
+      kill()
+      start([])
+    }
+
+    acme.wait_until(march(12))
+    ids = [on_time, acme.land(2, march(3)), acme.land(3, feb(25))]
+    expect ids.map(id => acme.charges(id)) == [300, 300, 1_300]
+  })
+}
+
+test "a date that's corrected across a change of terms gets the new date's" {
+  play(() => {
+    acme = acme_on(14)
+    id = acme.land(1, march(9))
+    expect acme.charges(id) == 0
+    acme.correct(id, :dry_40, march(10))
+    expect acme.charges(id) == 300
+    acme.correct(id, :dry_40, march(9))
+    expect acme.charges(id) == 0
+  })
+}
+
+test "terms that an agent applied outlast a correction to a date with the same terms" {
+  play(() => {
+    acme = acme_on(12)
+    id = acme.land(1, march(3))
+    seen = Seen.of(acme.details(id).record)
+    acme.agent.send(Server.landings.apply_current_terms(seen, Seen.of(strict_terms)))
+    expect acme.charges(id) == 1_350
+    acme.correct(id, :dry_40, march(4))
+    expect acme.charges(id) == 1_050
+  })
+}
+
+test "a corrected kind gets that kind's terms for the landing date" {
+  play(() => {
+    acme = acme_on(12)
+    id = acme.land(1, march(3))
+    acme.correct(id, :reefer, march(3))
+    expect acme.charges(id) == 2_340
+  })
+}
+
+test "terms that are set again on the same day replace a typing slip" {
+  play(() => {
+    acme = lenient_acme()
+    acme.wait_until(march(10))
+    acme.set_terms(:dry_40, Terms { ..strict_terms, free_days: 30 })
+    wait(1h)
+    acme.set_terms(:dry_40, strict_terms)
+    acme.wait_until(march(14))
+    expect acme.charges(acme.land(1, march(10))) == 300
+  })
+}
