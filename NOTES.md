@@ -3,14 +3,13 @@
 ## Open questions
 The brief is silent on these. Each says what the app does until the owner decides.
 
-1. **Do new terms reach containers that have already landed?** Not those that are already recorded. A container keeps the terms that it was recorded with, unless an agent applies the current ones to it. But earlier terms aren't kept, so a landing that's recorded late gets today's, even if others were agreed when it landed.
-2. **Should removing a container, or counting an excused day again, leave a trace on a screen?** Neither does, though both change what's owed. A day that's over a year old can be counted again, but then can't be excused again.
+1. **Should removing a container, or counting an excused day again, leave a trace on a screen?** Neither does, though both change what's owed. A day that's over a year old can be counted again, but then can't be excused again.
 
 ## Rules that must always hold
 There are three kinds of people. An *importer's person* works for one importer. An *agent* works for the line. An *admin* is an agent who also gives out roles and sets up the port.
 
 Who may see and do what
-- Importers see only their own containers, terms, warehouse and charges. Agents see everyone's.
+- Importers see only their own containers, warehouse, charges and terms, earlier terms included. Agents see everyone's.
 - Only an agent can record a return, correct it, or take it back.
 - Only an agent can add an importer, set its terms, record or correct a landing, or excuse a day.
 - Only an agent can say which importer someone works for.
@@ -31,6 +30,11 @@ Charges
 - Only an agent can take a container's history past 100 lines. An importer's people then can't mark or unmark it.
 - The currency can't change once any terms have been set.
 
+Which terms apply
+- A landing gets the terms in force on its landing date: those last set, for its importer and kind, on or before that date at the port. One from before any were set gets the earliest.
+- Once a day is over, later terms never change which terms a landing on that day is given, if the importer had any for its kind by then.
+- Setting terms changes no recorded container. An agent can apply the current ones to one.
+
 The suggested order
 - Each day takes first whichever containers will cost most the next day. It looks no further, even where another order would be cheaper, so the plan also shows what taking the oldest first would cost.
 - No day is given more containers than the warehouse can empty.
@@ -42,13 +46,15 @@ The suggested order
 - Changing the time zone moves no saved date. If that leaves a landing ahead of today, the container stays in the plan, and costs nothing before that day. A return that's left ahead of today is still billed through its date.
 - An importer has separate terms for each kind of container, and a kind can't land until it has some.
 - Terms have up to six steps.
+- Terms that are set again on the same day replace that day's earlier ones.
+- Terms that were saved before terms had dates count as having always been in force.
 - An agent chooses someone's importer when inviting them. Once they've joined, only an admin can move them.
 - No two importers have the same name, ignoring case, extra spaces and invisible characters. Letters of different alphabets count as different, even if they look alike.
 - A container's number has to have the right check digit (ISO 6346).
 - Saved stays aren't checked for overlaps at start-up, but only when they next change. The privacy claim in src/main.stet gets no new exception for that.
 - A landing can be recorded up to a year late. A batch of landings or returns is saved whole or not at all.
 - A container counts as out until its return is recorded. So a stay that was missed, and has a later one after it, is recorded together with its return.
-- Correcting a container's kind gives it the importer's current terms for that kind.
+- Correcting a container's kind gives it that kind's terms for its landing date. Correcting only the date gives it the new date's terms if those differ from the old date's, and otherwise leaves its terms alone.
 - A container that's recorded by mistake can be removed. If it has been returned, the return is taken back first, unless the container has landed again since. Its history stays in the store, but no screen shows it.
 - A closure is excused for every importer. It can begin up to a year before or after today, and be entered up to 31 days at a time.
 - If the next day is excused, the order goes by the next day that counts.

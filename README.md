@@ -6,6 +6,8 @@ A shipping line's portal for its importers. It tracks each container's free days
 - **Agents** set each importer's terms, record and correct landings and returns, excuse days when the port was closed, and invite the importers' people.
 - **Admins** are agents who also give out roles, and set the port's time zone and currency. Any admin can demote or disable another.
 
+A container is billed by the terms that were in force on the day it landed, even if it's recorded later. Terms can't be dated ahead or back, so set them on the day that they begin. An agent can still apply the current ones to a single container.
+
 NOTES.md has the rules, and the questions that the brief left open.
 
 ## Starting it
@@ -75,6 +77,7 @@ Only tested: that a rival's containers don't show in a count, an order or the wo
 | For | Read |
 |-|-|
 | Charges | share/terms.stet, src/billing.stet and src/calendar.stet |
+| Which terms a container gets | src/contract.stet and src/landings.stet |
 | The order | src/warehouse.stet, src/planner.stet and src/unloading.stet |
 | What's saved, and its rules | src/state.stet, src/container.stet and src/container_rules.stet |
 | Who may see what | src/access.stet, src/importer_rows.stet and src/privacy.stet |

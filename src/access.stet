@@ -6,6 +6,7 @@ import server/backend { Tx, User }
 import server/private_rows { Reader }
 import ../share/terms { Kind, Terms }
 import ./container { Container, Event }
+import ./contract { Contract }
 import ./roles { Role }
 import ./state { Name, State }
 import ./warehouse { Warehouse }
@@ -67,7 +68,12 @@ pub fn importers(db: State, user: User) -> List<Importer> {
   if employer(db, user) is some(own) { [own] } else { [] }
 }
 
-pub fn Importer.terms(self, db: State, kind: Kind) -> Terms? { db.terms(@reader, kind) }
+pub fn Importer.contract(self, db: State, kind: Kind) -> Contract? { db.contract(@reader, kind) }
+
+pub fn Importer.current_terms(self, db: State, kind: Kind) -> Terms? {
+  @contract(db, kind).map(it => it.current())
+}
+
 pub fn Importer.warehouse(self, db: State) -> Warehouse? { db.warehouse(@reader) }
 
 // A container, and the importer that it belongs to.

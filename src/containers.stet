@@ -62,7 +62,7 @@ export query details(user: User, db: State, now: Now, id: Text) -> Details {
   }
 
   held = access.held(db, user, id)
-  current_terms = held.importer.terms(db, held.container.landing.kind)
+  current_terms = held.importer.current_terms(db, held.container.landing.kind)
   Details(held, db.calendar(now), current_terms, history_lines(db, held))
 }
 

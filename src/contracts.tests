@@ -32,6 +32,7 @@ test "an agent sets terms whose rates rise, and the importer reads them" with sc
     ]
     expect own.attribute(css(".tier-1 i"), "style") is some(style) and style.contains("25%")
     expect own.count(css("p", text: "No terms yet.")) == 3 and own.count(css("main button")) == 0
+    expect own.has_text(css("main"), "the terms that were in force on the day it landed")
   })
 }
 

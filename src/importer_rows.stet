@@ -5,7 +5,7 @@ part of state
 
 pub fn State.importer_name(self, reader: Reader) -> Name? { @importers.get(reader.owner) }
 
-pub fn State.terms(self, reader: Reader, kind: Kind) -> Terms? {
+pub fn State.contract(self, reader: Reader, kind: Kind) -> Contract? {
   stored = try @contracts.get((reader.owner, kind.name))
   stored.read(reader)
 }
@@ -71,8 +71,8 @@ pub fn State.owner_of(self, container_id: Str) -> Text? { @containers.get(contai
 
 pub fn State.save_importer(edit self, id: Str, name: Name) { @importers.put(id, name) }
 
-pub fn State.save_terms(edit self, importer_id: Str, kind: Kind, agreed: Terms) {
-  @contracts.put((importer_id, kind.name), Private(importer_id, agreed))
+pub fn State.save_contract(edit self, importer_id: Str, kind: Kind, saved: Contract) {
+  @contracts.put((importer_id, kind.name), Private(importer_id, saved))
 }
 
 pub fn State.save_warehouse(edit self, importer_id: Str, saved: Warehouse) {

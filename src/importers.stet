@@ -36,7 +36,7 @@ export query overview(staff: Staff, db: State, now: Now) -> List<Overview> {
     Overview {
       id: importer.id,
       name: importer.name,
-      has_terms: Kind.all.any(kind => importer.terms(db, kind) is not none),
+      has_terms: Kind.all.any(kind => importer.contract(db, kind) is not none),
       out: all_out.size,
       late: all_out.count(it => it.free_days_left == 0),
       tomorrow: all_out.sum(it => it.tomorrow),

@@ -6,6 +6,7 @@ import ../share/terms { Kind, Terms }
 import ./access { Held, Importer }
 import ./container { Container, Landing, Vessel }
 import ./container_numbers
+import ./contract { Contract }
 import ./state { State }
 
 pub type Numbers = Text where it.size <= 5_000, "That's too many at once. Record them in batches."
@@ -25,7 +26,7 @@ pub data Arrival {
 export mutation record(staff: Staff, edit db: State, edit tx: Tx, arrival: Arrival) -> List<Text> {
   Arrival { importer_id, kind, vessel, date, numbers, returned } = arrival
   importer = access.importer(db, User.of_staff(staff), importer_id)
-  agreed = current_terms(db, importer, kind)
+  agreed = contract_for(db, importer, kind).terms_on(date)
   check_landing_date(date, db.today(tx.now))
   if returned is some(back) { check_return_date(back, date, db.today(tx.now), "returned") }
 
@@ -50,7 +51,6 @@ export mutation record(staff: Staff, edit db: State, edit tx: Tx, arrival: Arriv
   ids
 }
 
-// A container whose kind was wrong had the wrong terms too, so it gets those of its real kind.
 // allow(mass-assignment): an agent may correct every part of a landing.
 export mutation correct(
   staff: Staff,
@@ -68,14 +68,19 @@ export mutation correct(
     fail calls.invalid("It had been returned by then.", field: "date")
   }
 
-  var corrected = Container { ..saved, landing }
-  if landing.kind != saved.landing.kind {
-    corrected.terms = current_terms(db, importer, landing.kind)
-  }
-
+  agreed = corrected_terms(saved, landing, contract_for(db, importer, landing.kind))
+  corrected = Container { ..saved, landing, terms: agreed }
   check_no_overlap(db, staff, id, corrected)
   db.save_container(edit tx, importer.id, id, corrected, :corrected(landing))
   landing
+}
+
+// A container's own terms may not be its date's, as when an agent has applied newer ones. So it
+// keeps them unless the correction makes a difference to which it would be given.
+fn corrected_terms(saved: Container, landing: Landing, agreed: Contract) -> Terms {
+  due = agreed.terms_on(landing.date)
+  is_same = landing.kind == saved.landing.kind and due == agreed.terms_on(saved.landing.date)
+  if is_same { saved.terms } else { due }
 }
 
 // A container as an agent saw it, so that a decision can be refused if it has changed since.
@@ -101,7 +106,7 @@ export mutation apply_current_terms(
   offered: Seen<Terms>,
 ) {
   Held { id, importer, container: saved } = still_as_seen(db, staff, seen)
-  agreed = current_terms(db, importer, saved.landing.kind)
+  agreed = contract_for(db, importer, saved.landing.kind).current()
   offered.check_unchanged(agreed)
   db.save_container(edit tx, importer.id, id, Container { ..saved, terms: agreed }, :terms_replaced)
 }
@@ -124,8 +129,8 @@ fn has_landed_again(db: State, staff: Staff, stay: Container) -> Bool {
     .any(id => access.held(db, User.of_staff(staff), id).container.landing.date > stay.landing.date)
 }
 
-fn current_terms(db: State, importer: Importer, kind: Kind) -> Terms {
-  importer.terms(db, kind) else fail calls.invalid(
+fn contract_for(db: State, importer: Importer, kind: Kind) -> Contract {
+  importer.contract(db, kind) else fail calls.invalid(
     "Set {importer.name}'s terms for this kind first, under Importers.",
     field: "kind",
   )

@@ -1,21 +1,22 @@
-// Proves that a rival's name, terms and warehouse make no difference to what an importer's people
-// are sent, even in a refusal. Nothing calls this code. Add a function for each new query that
-// takes `User` and reads an importer's records.
+// Proves that a rival's name, warehouse and terms, past or present, make no difference to what an
+// importer's people are sent, even in a refusal. Nothing calls this code. Add a function for each
+// new query that takes `User` and reads an importer's records.
 //
 // A proof can't compare two walks of a table that has changed. So each query about containers
 // claims whose it sends, and access.tests compares its replies.
 import time { Date }
 import server/backend { Now, User }
-import ../share/terms { Kind, Terms }
+import ../share/terms { Kind }
 import ./account
 import ./containers
+import ./contract { Contract }
 import ./contracts
 import ./roles { Role }
 import ./state { Name, State }
 import ./unloading
 import ./warehouse { Warehouse }
 
-pub type Secret = name(Name) | terms(Kind, Terms) | warehouse(Warehouse)
+pub type Secret = name(Name) | contract(Kind, Contract) | warehouse(Warehouse)
 
 // Saving a name under a new id adds the rival, so this covers whether it exists too.
 pub data Rival { id: Text, secret: Secret }
@@ -92,7 +93,7 @@ fn cannot_tell<T: Owned, E: Owned>(
   before = outcome(() => ask(db))
   match rival.secret {
     :name(name) => db.save_importer(rival.id, name)
-    :terms(kind, agreed) => db.save_terms(rival.id, kind, agreed)
+    :contract(kind, saved) => db.save_contract(rival.id, kind, saved)
     :warehouse(saved) => db.save_warehouse(rival.id, saved)
   }
 

@@ -8,9 +8,10 @@ import server/members
 import server/private_rows { Private, Reader }
 import server/saved_state { Tx }
 import server/store
-import ../share/terms { Kind, Terms }
+import ../share/terms { Kind }
 import ./calendar { Calendar }
 import ./container { Change, Container, Event }
+import ./contract { Contract }
 import ./port_settings { PortSettings }
 import ./roles { Role }
 import ./warehouse { Warehouse }
@@ -55,7 +56,7 @@ pub type State {
   pub employers: store.Table<Text, Text> = store.Table(),
 
   // Each private row's owner is an importer. A contract is under that and the kind's name.
-  contracts: store.Table<(Text, Text), Private<Terms>> = store.Table(),
+  contracts: store.Table<(Text, Text), Private<Contract>> = store.Table(),
   warehouses: store.Table<Text, Private<Warehouse>> = store.Table(),  // by importer
   containers: store.Table<Text, Private<Container>, store.InMemory, ContainerIndexes> =
     store.Table(),

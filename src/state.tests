@@ -1,6 +1,6 @@
 // These tests break each rule in `State.rules` on purpose. The mutations never do, so nothing else
 // would notice if a rule were weakened or removed.
-import ../share/terms { usual_terms }
+import ../share/terms { Terms, usual_terms }
 import ./dates { feb }
 
 // The days are in February.
@@ -9,11 +9,13 @@ pub fn sample_container(number: Str, landed: Int, returned: Int?) -> Container {
   Container { landing, terms: usual_terms, returned: returned.map(feb) }
 }
 
+fn sample_contract() -> Contract { contract.with_terms(none, usual_terms, feb(5)) }
+
 fn sample_state() -> State {
   var sample = State {}
   sample.importers.insert("acme", "Acme")
   sample.employers.insert("ann", "acme")
-  sample.contracts.insert(("acme", "reefer"), Private("acme", usual_terms))
+  sample.contracts.insert(("acme", "reefer"), Private("acme", sample_contract()))
   sample.closures.insert(feb(1), Closure { reason: "Storm", agent_id: "agent" })
   var tx = saved_state.fake_tx("agent", Moment.epoch())
   sample.save_container(edit tx, "acme", "out", sample_container("A", 10, none), :emptied)
@@ -53,7 +55,8 @@ test "only an admin can change the port's settings" {
 }
 
 test "only an agent can set terms" {
-  generous = Private("acme", Terms { ..usual_terms, free_days: 99 })
+  agreed = Terms { ..usual_terms, free_days: 99 }
+  generous = Private("acme", contract.with_terms(sample_contract(), agreed, feb(20)))
   expect is_allowed("agent", db => db.contracts.put(("acme", "reefer"), generous))
   expect not is_allowed("ann", db => db.contracts.put(("acme", "reefer"), generous))
 }

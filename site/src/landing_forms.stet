@@ -65,7 +65,9 @@ pub view CorrectionForm(record: Record, on.close) {
         <Field label="Landed on" type="date" value={edit @draft.date} required/>
         <Field label="Vessel (optional)" value={edit @draft.vessel}/>
       </div>
-      <p class="muted">"If you change its kind, it gets the importer's terms for that kind."</p>
+      <p class="muted">
+        "If you change its kind, or move it to a date that had other terms, it gets the terms for that kind and date."
+      </p>
       <FormButtons submit="Save" on.cancel={on.close()}/>
     </form>
   </FormDialog>

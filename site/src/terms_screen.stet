@@ -27,7 +27,10 @@ pub view TermsCards(importer_id: Str, may_edit: Bool) {
     }
   </div>
   <p class="muted">
-    "The landing day is day 1, and the day of the return counts too. An excused day isn't counted at all. New terms apply to containers that are recorded afterward."
+    "The landing day is day 1, and the day of the return counts too. An excused day isn't counted at all."
+  </p>
+  <p class="muted">
+    "A container gets the terms that were in force on the day it landed, even if it's recorded later, or the earliest if it landed before any were set. Terms take effect on the day they're set, and replace any set earlier that day. They can't be dated ahead or back, and don't change a container that's already recorded."
   </p>
 }
 
