@@ -4,6 +4,7 @@
 The brief is silent on these. Each says what the app does until the owner decides.
 
 1. **Should removing a container, or counting an excused day again, leave a trace on a screen?** Neither does, though both change what's owed. A day that's over a year old can be counted again, but then can't be excused again.
+2. **When do terms begin if they're set just after the time zone has moved west, and brought back a day that was over?** On the date that the port had already reached. That's ahead of today for some hours, but otherwise they'd change a day that was over. A landing on the repeated day gets that day's old terms, and an agent can apply the current ones to it.
 
 ## Rules that must always hold
 There are three kinds of people. An *importer's person* works for one importer. An *agent* works for the line. An *admin* is an agent who also gives out roles and sets up the port.

@@ -21,6 +21,11 @@ pub fn Contract.current(self) -> Terms { @periods[@periods.size - 1].terms }
 
 // Returns the terms that were last set on or before `date`, or else the earliest.
 pub fn Contract.terms_on(self, date: Date) -> Terms {
+  claim every i, period in @periods {
+    is_last = every later in @periods[i + 1..] { date < later.since }
+    if is_last and (period.since <= date or i == 0) { result == period.terms }
+  }
+
   (@periods.last_where(it => it.since <= date) else @periods[0]).terms
 }
 
@@ -37,4 +42,11 @@ pub fn with_terms(saved: Contract?, agreed: Terms, today: Date) -> Contract {
 pub fn set_before(saved: Contract?, date: Date) -> List<Period> {
   contract = saved else return []
   contract.periods.filter(it => it.since < date)
+}
+
+// `State.rules` keeps what was set before today. So a day that's over keeps its terms, if it had any.
+pub proof fn past_days_keep_their_terms(was: Contract, now: Contract, today: Date, landed: Date) {
+  require set_before(now, today) == set_before(was, today)
+  require landed < today and any period in was.periods { period.since <= landed }
+  claim now.terms_on(landed) == was.terms_on(landed)
 }

@@ -24,7 +24,7 @@ export mutation set_terms(
 ) -> Terms? {
   importer = access.importer(db, User.of_staff(staff), importer_id)
   agreed = change.over(importer.current_terms(db, kind)) else fail calls.invalid("Enter the terms.")
-  amended = contract.with_terms(importer.contract(db, kind), agreed, db.today(tx.now))
+  amended = contract.with_terms(importer.contract(db, kind), agreed, db.day_for_terms(tx.now))
   db.save_contract(importer.id, kind, amended)
   agreed
 }

@@ -2,7 +2,7 @@
 import calls { Edit }
 import time { Date }
 import tzdata
-import server/backend { Now, Staff, User }
+import server/backend { Now, Staff, Tx, User }
 import ./port_settings { PortSettings }
 import ./roles
 import ./state { State }
@@ -17,6 +17,7 @@ export query zones(_: Staff) -> List<Text> { tzdata.names() }
 export mutation change_settings(
   staff: Staff,
   edit db: State,
+  edit tx: Tx,
   change: Edit<PortSettings>,
 ) -> PortSettings {
   roles.check_is_admin(staff.role)
@@ -32,6 +33,7 @@ export mutation change_settings(
     )
   }
 
+  if db.has_any_terms(staff) { db.day_reached = db.day_for_terms(tx.now) }
   db.settings = changed
   changed
 }

@@ -1,11 +1,14 @@
 // A landing is billed by the terms of the day that it landed, whenever it's recorded.
-import calls { Seen }
+import calls { Edit, Seen }
 import server/scenarios { kill, start, wait }
-import ../share/terms { Step, Terms }
+import ../share/terms { Step, Terms, usual_terms }
+import ./account { signed_in }
 import ./dates { feb, march }
-import ./firms { Firm, lenient_acme }
+import ./firms { Firm, lenient_acme, lenient_terms }
+import ./harbor
 import ./landings
 import ./main { play }
+import ./port_settings { PortSettings }
 
 with scenarios
 
@@ -88,4 +91,34 @@ test "terms that are set again on the same day replace a typing slip" {
     acme.wait_until(march(14))
     expect acme.charges(acme.land(1, march(10))) == 300
   })
+}
+
+test "a day that's over keeps its terms, even if moving the time zone brings it back" {
+  is_set_before_the_move = each(false, true)
+  play(() => {
+    acme = acme_on(12)
+    if is_set_before_the_move { acme.set_terms(:dry_40, lenient_terms) }
+    move_west()
+    expect acme.agent.send(Server.harbor.today()) == march(11)
+    acme.set_terms(:dry_40, usual_terms)
+    acme.wait_until(march(12))
+    ids = [acme.land(1, march(11)), acme.land(2, march(12))]
+    expect ids.map(id => acme.details(id).record.terms) == [strict_terms, usual_terms]
+  })
+}
+
+test "a time zone that's chosen before there are any terms doesn't put them off" {
+  play(() => {
+    move_west()
+    acme = lenient_acme()
+    acme.wait_until(march(1))
+    acme.set_terms(:dry_40, strict_terms)
+    expect acme.details(acme.land(1, feb(28))).record.terms == lenient_terms
+  })
+}
+
+// It's just after 09:00 UTC, which is 22:00 on the day before in Niue.
+fn move_west() {
+  moving = Edit.of(PortSettings {}, PortSettings { zone: "Pacific/Niue" })
+  _ = signed_in("admin").send(Server.harbor.change_settings(moving))
 }

@@ -1,6 +1,6 @@
 // What the server saves, and the rules that it follows. Rows are held in memory, and each change is
 // synced to a log on disk before the reply is sent.
-part container_rules, importer_rows
+part container_rules, contract_rules, importer_rows
 
 import time { Date }
 import server/backend { Staff }
@@ -46,6 +46,9 @@ pub ContainerIndexes is store.Indexes<Text, Private<Container>> {
 
 pub type State {
   pub settings: PortSettings = PortSettings {},
+
+  // The furthest date that the port had reached when its settings last changed, if it had terms.
+  pub day_reached: Date? = none,
   pub closures: store.Table<Date, Closure> = store.Table(),  // the days that are excused
 
   // By user id. Show these to others, and not email addresses.
@@ -100,6 +103,7 @@ pub State is saved_state.Stored {
     // A new table won't compile until it's listed here. Give it a rule, or write `name: _`.
     State {
       settings,
+      day_reached,
       closures,
       names,
       importers,
@@ -117,7 +121,8 @@ pub State is saved_state.Stored {
 
     kept_settings = tx.keeps_rule(
       "only an admin can change the port's settings",
-      tx.role >= Role.admin.rank() or settings == before.settings,
+      tx.role >= Role.admin.rank()
+        or (settings == before.settings and day_reached == before.day_reached),
     )
     proved require kept_settings
 
@@ -159,6 +164,7 @@ pub State is saved_state.Stored {
     )
     proved require kept_currency
 
+    guard_past_terms(before, after, edit tx)
     limit_who_changes_what(before, after, edit tx)
     guard_overlaps(before, after, edit tx)
     guard_dates(before, after, edit tx)
