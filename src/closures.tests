@@ -1,7 +1,8 @@
 import test_tabs { css }
-import server/scenarios
+import server/scenarios { wait }
 import ./account { signed_in }
 import ./dates { feb, march }
+import ./firms { lenient_acme }
 import ./main { play }
 import ./people { invited }
 
@@ -58,5 +59,34 @@ test "an old screen can't undo a day that has been excused afresh" with scenario
     admin.send(undoing)
     admin.send(Server.closures.excuse(march(3), none, "Strike"))
     expect admin.send(undoing) fails e and e.code == "changed_elsewhere"
+  })
+}
+
+test "everyone sees who counted a day again, even once it's excused afresh"
+    with scenarios, test_tabs {
+  play(() => {
+    acme = lenient_acme()
+    acme.wait_until(march(12))
+    id = acme.land(1, march(3))
+    acme.agent.send(Server.closures.excuse(march(11), none, "Storm"))
+    expect acme.charges(id) == 200
+    acme.agent.send(Server.closures.count_again(Seen.of(acme.agent.send(Server.closures.list()))))
+    expect acme.charges(id) == 300
+
+    trace: List<Text> = ["Thursday, March 11, 2027", "Storm", "gus", "Mar 12, 2027, 9:00 AM"]
+    expect acme.clerk.open_tab("/closures").texts(css(".counted-again td")) == trace
+    acme.agent.send(Server.closures.excuse(march(11), none, "Fog"))
+    expect acme.clerk.open_tab("/closures").texts(css(".counted-again td")) == trace
+  })
+}
+
+test "a day that's too old to be excused again stays excused" with scenarios {
+  play(() => {
+    admin = signed_in("admin")
+    admin.send(Server.closures.excuse(Date { ..march(1), year: 2026 }, none, "Fog"))
+    wait(24h)
+    excused = admin.send(Server.closures.list())
+    expect admin.send(Server.closures.count_again(Seen.of(excused))) fails e and e.kind is :invalid
+    expect admin.send(Server.closures.list()) == excused
   })
 }
