@@ -44,7 +44,8 @@ pub fn set_before(saved: Contract?, date: Date) -> List<Period> {
   contract.periods.filter(it => it.since < date)
 }
 
-// `State.rules` keeps what was set before today. So a day that's over keeps its terms, if it had any.
+// `State.rules` keeps what was set before today. So a day that's over keeps its terms, if it had
+// any.
 pub proof fn past_days_keep_their_terms(was: Contract, now: Contract, today: Date, landed: Date) {
   require set_before(now, today) == set_before(was, today)
   require landed < today and any period in was.periods { period.since <= landed }

@@ -1,6 +1,6 @@
 // What the server saves, and the rules that it follows. Rows are held in memory, and each change is
 // synced to a log on disk before the reply is sent.
-part container_rules, contract_rules, importer_rows
+part closure_rules, container_rules, contract_rules, importer_rows
 
 import time { Date }
 import server/backend { Staff }
@@ -24,6 +24,9 @@ pub type Reason = Text
   where not it.is_blank() and it.char_count() <= 200, "Give a reason of up to 200 characters."
 
 pub data Closure { reason: Reason, agent_id: Text }
+
+// One time that an excused day was counted again. `reason` is why it had been excused.
+pub data Recount { reason: Reason, agent_id: Text, at: Moment }
 
 // `out` and `returned` begin with the importer's id.
 pub data ContainerIndexes {
@@ -49,7 +52,8 @@ pub type State {
 
   // The furthest date that the port had reached when its settings last changed, if it had terms.
   pub day_reached: Date? = none,
-  pub closures: store.Table<Date, Closure> = store.Table(),  // the days that are excused
+  pub closures: store.Table<Date, Closure> = store.Table(),          // the days that are excused
+  pub recounts: store.Table<(Date, Text), Recount> = store.Table(),  // by day and id
 
   // By user id. Show these to others, and not email addresses.
   pub names: store.Table<Text, Name> = store.Table(),
@@ -105,6 +109,7 @@ pub State is saved_state.Stored {
       settings,
       day_reached,
       closures,
+      recounts: _,
       names,
       importers,
       employers,
@@ -164,6 +169,7 @@ pub State is saved_state.Stored {
     )
     proved require kept_currency
 
+    guard_recounts(before, after, edit tx)
     guard_past_terms(before, after, edit tx)
     limit_who_changes_what(before, after, edit tx)
     guard_overlaps(before, after, edit tx)
