@@ -3,7 +3,7 @@
 ## Open questions
 The brief is silent on these. Each says what the app does until the owner decides.
 
-1. **Should removing a container, or counting an excused day again, leave a trace on a screen?** Neither does, though both change what's owed. A day that's over a year old can be counted again, but then can't be excused again.
+1. **Should removing a container leave a trace on a screen?** It doesn't, though it changes what's owed.
 2. **When do terms begin if they're set just after the time zone has moved west, and brought back a day that was over?** On the date that the port had already reached. That's ahead of today for some hours, but otherwise they'd change a day that was over. A landing on the repeated day gets that day's old terms, and an agent can apply the current ones to it.
 
 ## Rules that must always hold
@@ -28,6 +28,7 @@ Charges
 - Nobody is charged twice for the same container on the same day.
 - A container isn't returned before it lands, and neither is recorded ahead of time.
 - Every change to a container is in its history, with who made it.
+- Every day that's counted again is on the Closures screen, for everyone, with why it had been excused, who did it and when. Excusing it again doesn't erase that.
 - Only an agent can take a container's history past 100 lines. An importer's people then can't mark or unmark it.
 - The currency can't change once any terms have been set.
 
@@ -58,6 +59,8 @@ The suggested order
 - Correcting a container's kind gives it that kind's terms for its landing date. Correcting only the date gives it the new date's terms if those differ from the old date's, and otherwise leaves its terms alone.
 - A container that's recorded by mistake can be removed. If it has been returned, the return is taken back first, unless the container has landed again since. Its history stays in the store, but no screen shows it.
 - A closure is excused for every importer. It can begin up to a year before or after today, and be entered up to 31 days at a time.
+- A day can't be counted again once it's over 365 days old, since it couldn't then be excused again. If one of several days is refused, they all are.
+- Days that were counted again before the app kept that list aren't in it.
 - If the next day is excused, the order goes by the next day that counts.
 - Of containers that would cost the same, the one whose charge rises sooner goes first, then the one whose charge rises higher, and then the oldest.
 - The forecast takes each container to go back on the day that it's emptied, or else as soon as the port is open.

@@ -19,7 +19,9 @@ import ./contracts
 test "each route keeps users apart" with scenarios {
   set_time_limit(5m)
   access_test.run(play, set_up_users, [
-    :shared("/_calls/reset/*"), :shared_reply("/_calls/closures/list"),
+    :shared("/_calls/reset/*"),
+    :shared_reply("/_calls/closures/list"),
+    :shared_reply("/_calls/closures/counted_again"),
   ])
 }
 

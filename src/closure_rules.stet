@@ -3,24 +3,23 @@ part of state
 
 fn guard_recounts(before: State, after: State, edit tx: Tx) {
   State { closures, recounts, .. } = after
-  is_recorded = closures.all_changes(before.closures, (date, _, now) => {
-    now is not none or recounts.count_under(date) > before.recounts.count_under(date)
+  is_recorded = closures.all_changes(before.closures, (date, was, now) => {
+    closure = was else return true
+    recount = Recount { reason: closure.reason, agent_id: tx.user_id, at: tx.now }
+    now is not none or recounts.get(date) == (before.recounts.get(date) else []) + [recount]
   })
 
-  kept_recorded = tx.keeps_rule("every day that's counted again is recorded", is_recorded)
+  kept_recorded = tx.keeps_rule(
+    "a day that's counted again is recorded, with why it had been excused, who did it and when",
+    is_recorded,
+  )
   proved require kept_recorded
 
-  is_truthful = recounts.all_changes(before.recounts, (key, was, now) => {
-    closure = before.closures.get(key.0) else return false
-    was is none
-      and not closures.has(key.0)
-      and now == Recount { reason: closure.reason, agent_id: tx.user_id, at: tx.now }
+  is_truthful = recounts.all_changes(before.recounts, (date, _, _) => {
+    before.closures.has(date) and not closures.has(date)
   })
 
-  kept_truthful = tx.keeps_rule(
-    "that record says why it had been excused, who did it and when, and is never rewritten",
-    is_truthful,
-  )
+  kept_truthful = tx.keeps_rule("nothing else changes that record", is_truthful)
   proved require kept_truthful
 
   can_be_undone = closures.all_changes(before.closures, (date, _, now) => {
@@ -29,4 +28,19 @@ fn guard_recounts(before: State, after: State, edit tx: Tx) {
 
   kept_undoable = tx.keeps_rule("a day that's over a year old isn't counted again", can_be_undone)
   proved require kept_undoable
+}
+
+// Those rules, for a loop that counts several days again to keep as it goes.
+pub spec fn State.has_recounts_since(self, before: State, user_id: Str, at: Moment) -> Bool {
+  every date: Date {
+    if @closures.row(date) is none and before.closures.row(date) is some(closure) {
+      recount = Recount { reason: closure.reason, agent_id: user_id, at }
+      @recounts.row(date) is some(all)
+        and all == (before.recounts.row(date) else []) + [recount]
+        and time.days_between(date, before.today(at)) <= 365
+    } else {
+      identical(@closures.row(date), before.closures.row(date))
+        and identical(@recounts.row(date), before.recounts.row(date))
+    }
+  }
 }

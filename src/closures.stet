@@ -2,9 +2,9 @@
 import calls { Seen }
 import fields
 import time { Date }
-import server/backend { Now, Staff, User }
+import server/backend { Now, Staff, Tx, User }
 import ./account
-import ./state { Closure, Reason, State }
+import ./state { Closure, Reason, Recount, State }
 
 pub data ExcusedDay { date: Date, reason: Text, agent: Text }
 
@@ -50,12 +50,50 @@ export mutation excuse(
   }
 
   for date in dates {
+    invariant every day: Date {
+      if old db.closures.row(day) is not none { db.closures.row(day) is not none }
+    }
+
     db.closures.insert(date, Closure { reason, agent_id: staff.id })
   }
 }
 
-export mutation count_again(_: Staff, edit db: State, seen: Seen<List<ExcusedDay>>) {
+export mutation count_again(_: Staff, edit db: State, edit tx: Tx, seen: Seen<List<ExcusedDay>>) {
   saved = seen.value.filter_map(day => db.closures.get(day.date).map(it => shown(db, day.date, it)))
   seen.check_unchanged(saved)
-  for day in saved { db.closures.remove(day.date) }
+  for date in saved.map(day => day.date) {
+    invariant db.has_recounts_since(old db, tx.user_id, tx.now)
+
+    closure = db.closures.get(date) else continue  // The request has this day twice.
+    if time.days_between(date, db.today(tx.now)) > max_days_from_today {
+      fail calls.invalid("{date} is too long ago to be excused again, so it has to stay excused.")
+    }
+
+    recount = Recount { reason: closure.reason, agent_id: tx.user_id, at: tx.now }
+    db.recounts.put(date, (db.recounts.get(date) else []) + [recount])
+    db.closures.remove(date)
+  }
+}
+
+// `reason` is why the day had been excused.
+pub data RecountedDay { id: Text, date: Date, reason: Text, agent: Text, at: Moment }
+
+pub RecountedDay is fields.Fields
+
+export query counted_again(_: User, db: State) -> List<RecountedDay> {
+  var days = List<RecountedDay>()
+  for (date, recounts) in db.recounts.all().to_list() {
+    for i, recount in recounts {
+      agent = account.name_of(db, recount.agent_id)
+      days.push(RecountedDay {
+        id: "{date} {i}",
+        date,
+        reason: recount.reason,
+        agent,
+        at: recount.at,
+      })
+    }
+  }
+
+  days
 }

@@ -1,3 +1,4 @@
+import tasks
 import test_tabs { css }
 import server/scenarios { wait }
 import ./account { signed_in }
@@ -21,7 +22,10 @@ test "an agent excuses days, which importers see, and makes one count again"
     tab.click("Count them")
 
     own = invited("ann").0.open_tab("/closures")
-    expect own.texts(css("tbody td")) == ["Saturday, February 27, 2027", "Storm", "gus"]
+    expect own.texts(css("tbody td")) == [
+      "Saturday, February 27, 2027", "Storm", "gus",
+      "Sunday, February 28, 2027", "Storm", "gus", "Mar 1, 2027, 9:00 AM",
+    ]
     expect not own.is_visible("Excuse days") and own.count(css("tbody input")) == 0
   })
 }
@@ -88,5 +92,51 @@ test "a day that's too old to be excused again stays excused" with scenarios {
     excused = admin.send(Server.closures.list())
     expect admin.send(Server.closures.count_again(Seen.of(excused))) fails e and e.kind is :invalid
     expect admin.send(Server.closures.list()) == excused
+  })
+}
+
+test "a day can be counted again just while it could be excused, and a batch goes whole or not at all"
+    with scenarios {
+  play(() => {
+    (admin, year_ago) = (signed_in("admin"), Date { ..march(1), year: 2026 })
+    admin.send(Server.closures.excuse(year_ago, year_ago.with_day(2), "Fog"))
+    admin.send(
+      Server.closures.excuse(
+        Date { ..feb(28), year: 2028 },
+        Date { ..march(9), year: 2028 },
+        "Works",
+      )
+    )
+    wait(24h)
+    excused = admin.send(Server.closures.list())
+    expect admin.send(Server.closures.count_again(Seen.of(excused.reversed()))) fails e
+      and e.message == "2026-03-01 is too long ago to be excused again, so it has to stay excused."
+    expect admin.send(Server.closures.counted_again()).is_empty()
+
+    admin.send(Server.closures.count_again(Seen.of(excused.filter(it => it.date != year_ago))))
+    expect admin.send(Server.closures.list()).map(it => it.date) == [year_ago]
+    admin.send(Server.closures.excuse(year_ago.with_day(2), none, "Fog"))
+  })
+}
+
+test "each time that a day is counted again is listed once, whoever else tries at the same time"
+    with scenarios {
+  play(() => {
+    names: List<Text> = ["gus", "hal"]
+    agents = names.map(name => invited(name, :agent).0)
+    agents[0].send(Server.closures.excuse(march(3), none, "Holiday"))
+    excused = agents[0].send(Server.closures.list())
+    agents[1].send(Server.closures.count_again(Seen.of(excused + excused)))
+
+    agents[0].send(Server.closures.excuse(march(3), none, "Strike"))
+    undoing = Server.closures.count_again(Seen.of(agents[0].send(Server.closures.list())))
+    simulate(only: [], () => {
+      replies = tasks.map_index(2, i => agents[i].post_call(undoing))
+      statuses = replies.map(it => it.status())
+      expect statuses.sorted() == [200, 400] and replies.any(it => it.contains("changed_elsewhere"))
+      winner = names[statuses.find(200) else panic("one succeeded")]
+      expect agents[0].send(Server.closures.counted_again()).map(it => "{it.reason} {it.agent}")
+        == ["Holiday hal", "Strike {winner}"]
+    })
   })
 }

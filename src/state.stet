@@ -52,8 +52,8 @@ pub type State {
 
   // The furthest date that the port had reached when its settings last changed, if it had terms.
   pub day_reached: Date? = none,
-  pub closures: store.Table<Date, Closure> = store.Table(),          // the days that are excused
-  pub recounts: store.Table<(Date, Text), Recount> = store.Table(),  // by day and id
+  pub closures: store.Table<Date, Closure> = store.Table(),        // the days that are excused
+  pub recounts: store.Table<Date, List<Recount>> = store.Table(),  // oldest first
 
   // By user id. Show these to others, and not email addresses.
   pub names: store.Table<Text, Name> = store.Table(),

@@ -16,7 +16,11 @@ fn sample_state() -> State {
   sample.importers.insert("acme", "Acme")
   sample.employers.insert("ann", "acme")
   sample.contracts.insert(("acme", "reefer"), Private("acme", sample_contract()))
-  sample.closures.insert(feb(1), Closure { reason: "Storm", agent_id: "agent" })
+  for date in [feb(1), Date { ..feb(19), year: 2026 }, Date { ..feb(20), year: 2026 }] {
+    sample.closures.insert(date, Closure { reason: "Storm", agent_id: "agent" })
+  }
+
+  sample.recounts.insert(feb(1), [recount_by("admin")])
   var tx = saved_state.fake_tx("agent", Moment.epoch())
   sample.save_container(edit tx, "acme", "out", sample_container("A", 10, none), :emptied)
   sample.save_container(edit tx, "acme", "back", sample_container("B", 10, 15), :emptied)
@@ -86,7 +90,41 @@ test "only an agent can excuse a day, or make it count again" {
   fog = Closure { reason: "Fog", agent_id: "agent" }
   expect is_allowed("agent", db => db.closures.put(feb(2), fog))
   expect not is_allowed("ann", db => db.closures.put(feb(2), fog))
-  expect not is_allowed("ann", db => db.closures.remove(feb(1)))
+  expect may_count_again("agent", recount_by("agent"))
+  expect not may_count_again("ann", recount_by("ann"))
+}
+
+fn recount_by(agent_id: Str) -> Recount {
+  Recount { reason: "Storm", agent_id, at: feb(20).start_of_day() }
+}
+
+fn may_count_again(user_id: Str, recount: Recount, date: Date = feb(1)) -> Bool {
+  is_allowed(user_id, db => {
+    db.closures.remove(date)
+    db.recounts.put(date, (db.recounts.get(date) else []) + [recount])
+  })
+}
+
+test "a day that's counted again is recorded, with why it had been excused, who did it and when" {
+  truth = recount_by("agent")
+  expect not is_allowed("agent", db => db.closures.remove(feb(1)))
+  expect not may_count_again("agent", recount_by("admin"))
+  expect not may_count_again("agent", Recount { ..truth, reason: "Fog" })
+  expect not may_count_again("agent", Recount { ..truth, at: Moment.epoch() })
+  expect not is_allowed("agent", db => {
+    db.closures.remove(feb(1))
+    db.recounts.put(feb(1), [truth])
+  })
+}
+
+test "nothing else changes that record" {
+  expect not is_allowed("agent", db => db.recounts.put(feb(each(1, 2)), [recount_by("agent")]))
+  expect not is_allowed("agent", db => db.recounts.remove(feb(1)))
+}
+
+test "a day that's over a year old isn't counted again" {
+  expect may_count_again("agent", recount_by("agent"), date: Date { ..feb(20), year: 2026 })
+  expect not may_count_again("agent", recount_by("agent"), date: Date { ..feb(19), year: 2026 })
 }
 
 test "only an importer's own people can change its warehouse" {

@@ -6,13 +6,14 @@ import locale
 import extra/data_table { DataTable }
 import widgets/dialog
 import ../../src/account
-import ../../src/closures
+import ../../src/closures { RecountedDay }
 import ./forms { Field, FormButtons, FormDialog }
 import ./layout { Shell }
 import ./wording { day_count }
 
 view ClosuresScreen() at "/closures" in Shell {
   live days = await Server.closures.list()
+  live recounted = await Server.closures.counted_again()
   live me = await Server.account.me()
   live columns = [
     data_table.column("date", "Day"),
@@ -31,8 +32,7 @@ view ClosuresScreen() at "/closures" in Shell {
   fn count_again() {
     chosen = @table.rows_when_selected()
     question = "Count {day_count(chosen.size)} again?"
-    detail =
-      "Charges may go up for every container that was out then, even one that's been returned."
+    detail = "Charges may go up for every container that was out then, even one that's been returned. Everyone will see that you did this."
     if await dialog.confirm(question, detail: detail, accept: "Count them", is_destructive: true) {
       @table.clear_selection()
 
@@ -65,7 +65,31 @@ view ClosuresScreen() at "/closures" in Shell {
       }
     }
   </DataTable>
+  if not @recounted.is_empty() { <CountedAgain days={@recounted}/> }
   if @is_excusing { <ExcuseForm on.close={@is_excusing = false}/> }
+}
+
+view CountedAgain(days: List<RecountedDay>) {
+  live columns = [
+    data_table.column("date", "Day"),
+    data_table.column("reason", "Had been excused for", cell_class: "wrap"),
+    data_table.column("agent", "Counted again by"),
+    data_table.column("at", "When"),
+  ]
+  live table = data_table.table(days, day => day.id, @columns, default_sort: "-at,-date")
+
+  <section class="counted-again">
+    <h2>"Days that were counted again"</h2>
+    <DataTable table={@table} label="Days that were counted again">
+      view cell(day, field) {
+        match field {
+          "date" => "{locale.date(day.date, :full)}"
+          "at" => "{locale.date_time(day.at)}"
+          else => "{@table.cell_text(day, field)}"
+        }
+      }
+    </DataTable>
+  </section>
 }
 
 view ExcuseForm(on.close) {
