@@ -1,8 +1,9 @@
 // Compares the server with a plain list of stays, written from NOTES.md. The store's proofs would
 // pass a server that refused everything, so this also says which requests have to be accepted.
 import calls { Edit, Seen }
+import test_tabs { css }
 import time { Date }
-import server/scenarios { wait }
+import server/scenarios { TestClient, wait }
 import ./closures
 import ./container { Change, Landing }
 import ./container_numbers { numbered }
@@ -42,7 +43,12 @@ data Stay {
   history: List<(Text, Change)> = [],
 }
 
-data Model { today: Int = 6, stays: List<Stay> = [], excused: List<Int> = [] }
+data Model {
+  today: Int = 6,
+  stays: List<Stay> = [],
+  removed: List<Stay> = [],
+  excused: List<Int> = [],
+}
 
 fn date_of(day: Int) -> Date { feb(23).plus_days(day) else panic("it's a near date") }
 
@@ -147,7 +153,7 @@ fn Model.change(edit self, firms: [Firm], at: Int, deed: Deed) {
   is_valid = is_possible and @allows(stay)
   expect reply.status() == if is_valid { 200 } else { 400 }
   if not is_valid { return }
-  if deed is :remove { @stays.remove(at) } else { @stays[at] = stay }
+  if deed is :remove { @removed.push(@stays.remove(at)) } else { @stays[at] = stay }
 }
 
 fn Model.compare(self, firm: Firm, own: [Stay]) {
@@ -176,6 +182,17 @@ fn Model.compare(self, firm: Firm, own: [Stay]) {
   }
 }
 
+// Each stay that has gone is on an agent's screen as it last was, with the latest first.
+fn Model.compare_removed(self, agent: TestClient) {
+  tab = agent.open_tab("/removed")
+  gone = @removed.reversed()
+  expect tab.texts(css("tbody .container")) == gone.map(it => numbered(it.serial))
+  expect tab.texts(css("tbody .importer")) == gone.map(it => Text(["Acme", "Rival"][it.firm]))
+  expect tab.texts(css("tbody .landed")) == gone.map(it => {
+    if it.landed < 6 { "Feb {it.landed + 23}, 2027" } else { "Mar {it.landed - 5}, 2027" }
+  })
+}
+
 fn play_both(actions: [Action]) {
   play(() => {
     acme = acme_firm()
@@ -185,6 +202,8 @@ fn play_both(actions: [Action]) {
       model.act(firms, action)
       for i, firm in firms { model.compare(firm, model.stays.filter(it => it.firm == i)) }
     }
+
+    model.compare_removed(acme.agent)
   })
 }
 
@@ -193,12 +212,13 @@ const opening: List<Action> = [
   :land(0, 0, 0, none), :change(0, :give_back(2)), :land(1, 0, 4, none), :land(0, 1, 3, none),
 ]
 
-test "the server agrees with a plain list of stays" (actions: [Action; 12]) with scenarios {
+test "the server agrees with a plain list of stays" (actions: [Action; 12])
+    with scenarios, test_tabs {
   set_time_limit(2m)
   play_both(opening + actions)
 }
 
-test "it agrees on each change to each stay, with each date" with scenarios {
+test "it agrees on each change to each stay, with each date" with scenarios, test_tabs {
   set_time_limit(2m)
   stay: u8 = each(0, 1, 2)
   var actions = copy opening
@@ -214,5 +234,5 @@ test "it agrees on each change to each stay, with each date" with scenarios {
     actions += deeds.map(deed => Action.change(stay, deed))
   }
 
-  play_both(actions)
+  play_both(actions + [:change(stay, :take_back), :change(stay, :remove), :change(0, :remove)])
 }
