@@ -3,8 +3,7 @@
 ## Open questions
 The brief is silent on these. Each says what the app does until the owner decides.
 
-1. **Should removing a container leave a trace on a screen?** It doesn't, though it changes what's owed.
-2. **When do terms begin if they're set just after the time zone has moved west, and brought back a day that was over?** On the date that the port had already reached. That's ahead of today for some hours, but otherwise they'd change a day that was over. A landing on the repeated day gets that day's old terms, and an agent can apply the current ones to it.
+1. **When do terms begin if they're set just after the time zone has moved west, and brought back a day that was over?** On the date that the port had already reached. That's ahead of today for some hours, but otherwise they'd change a day that was over. A landing on the repeated day gets that day's old terms, and an agent can apply the current ones to it.
 
 ## Rules that must always hold
 There are three kinds of people. An *importer's person* works for one importer. An *agent* works for the line. An *admin* is an agent who also gives out roles and sets up the port.
@@ -28,6 +27,7 @@ Charges
 - Nobody is charged twice for the same container on the same day.
 - A container isn't returned before it lands, and neither is recorded ahead of time.
 - Every change to a container is in its history, with who made it.
+- Every container that has been removed is on the Removed screen, with who did it and when. Only agents can see that.
 - Every day that's counted again is on the Closures screen, for everyone, with why it had been excused, who did it and when. Excusing it again doesn't erase that.
 - Only an agent can take a container's history past 100 lines. An importer's people then can't mark or unmark it.
 - The currency can't change once any terms have been set.
@@ -57,7 +57,7 @@ The suggested order
 - A landing can be recorded up to a year late. A batch of landings or returns is saved whole or not at all.
 - A container counts as out until its return is recorded. So a stay that was missed, and has a later one after it, is recorded together with its return.
 - Correcting a container's kind gives it that kind's terms for its landing date. Correcting only the date gives it the new date's terms if those differ from the old date's, and otherwise leaves its terms alone.
-- A container that's recorded by mistake can be removed. If it has been returned, the return is taken back first, unless the container has landed again since. Its history stays in the store, but no screen shows it.
+- A container that's recorded by mistake can be removed. If it has been returned, the return is taken back first, unless the container has landed again since. The list of removed containers has its number and landing date as they were last corrected.
 - A closure is excused for every importer. It can begin up to a year before or after today, and be entered up to 31 days at a time.
 - A day can't be counted again once it's over 365 days old, since it couldn't then be excused again. If one of several days is refused, they all are.
 - Days that were counted again before the app kept that list aren't in it.

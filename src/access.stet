@@ -94,7 +94,10 @@ pub fn held(db: State, user: User, id: Str) -> Held {
   Held { id, container: db.container(owner.reader, id) else fail missing, importer: owner }
 }
 
-pub fn Held.history(self, db: State) -> List<Event> { db.events(@importer.reader, @id) }
+// A container's history is kept even once it has been removed.
+pub fn Importer.history(self, db: State, container_id: Str) -> List<Event> {
+  db.events(@reader, container_id)
+}
 
 pub fn Held.has_room_in_history(self, db: State) -> Bool {
   db.has_room_in_history(@importer.reader, @id)

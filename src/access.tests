@@ -83,6 +83,7 @@ const only_for_agents: List<Text> = [
   "/_calls/importers/*",
   "/_calls/landings/*",
   "/_calls/people/*",
+  "/_calls/removals/*",
   "/_calls/returns/*",
 ]
 

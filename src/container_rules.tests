@@ -6,7 +6,13 @@ fn may_save(user_id: Str, id: Str, saved: Container?, importer_id: Str = "acme")
   is_allowed(user_id, db => {
     var tx = saved_state.fake_tx(user_id, feb(20).start_of_day())
     for _ in 0..2 { _ = tx.new_id() }  // The sample's history has these ids.
-    db.save_container(edit tx, importer_id, id, saved, :emptied)
+    db.save_container(
+      edit tx,
+      importer_id,
+      id,
+      saved,
+      if saved is none { :removed } else { :emptied },
+    )
   })
 }
 

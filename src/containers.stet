@@ -89,7 +89,7 @@ fn Details.new(
 }
 
 fn history_lines(db: State, held: Held) -> List<HistoryLine> {
-  held.history(db).map(event => HistoryLine {
+  held.importer.history(db, held.id).map(event => HistoryLine {
     at: event.at,
     person: account.name_of(db, event.user_id),
     change: event.change,

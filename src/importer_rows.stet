@@ -59,6 +59,11 @@ pub fn State.ids_with_number(self, _: Staff, number: Str) -> List<Text> {
   @containers.all_with_key(it => it.number, number).keys()
 }
 
+// Returns each one's importer and its own id, with the latest removal first.
+pub fn State.removed_containers(self, _: Staff) -> List<(Text, Text)> {
+  @history.all_by(it => it.removals).reversed().map(row => (row.value().owner, row.key().0))
+}
+
 pub fn State.has_importer(self, _: Staff, id: Str) -> Bool { @importers.has(id) }
 pub fn State.has_any_terms(self, _: Staff) -> Bool { @contracts.size() > 0 }
 
@@ -95,6 +100,8 @@ pub fn State.save_container(
   saved: Container?,
   change: Change,
 ) {
+  // The list of removed containers is made from these lines.
+  proved require (saved is none) == (change is :removed)
   claim @saved_stay(id) == saved and @has_history_since(old self, tx.user_id)
   claim every other_id: Text {
     other_id == id or @saved_stay(other_id) == old @saved_stay(other_id)

@@ -22,7 +22,25 @@ test "another agent sees who removed a container, and an importer can't" with sc
     expect tab.texts(css("tbody td"))
       == [numbered(1), "Acme", "Mar 3, 2027", "gus", "Mar 12, 2027, 9:00 AM"]
 
-    own = acme.clerk.open_tab("/removed")
-    expect not own.is_visible(numbered(1)) and not own.is_visible("Removed")
+    own = acme.clerk.open_tab("/containers")
+    expect not own.is_visible("Removed")
+    own.visit("/removed")
+    expect not own.is_visible(numbered(1))
+    expect acme.clerk.send(Server.removals.list()) fails e and e.kind is :forbidden
+  })
+}
+
+test "the list names whoever removed each one, in the order of removal, and outlasts a restart"
+    with scenarios {
+  play(() => {
+    (acme, hal) = (lenient_acme(), invited("hal", :agent).0)
+    ids = [1, 2, 3].map(serial => acme.land(serial, march(1)))
+    hal.send(Server.landings.remove(Seen.of(acme.details(ids[1]).record)))
+    acme.agent.send(Server.landings.remove(Seen.of(acme.details(ids[2]).record)))
+    scenarios.kill()
+    scenarios.start([])
+    hal.send(Server.landings.remove(Seen.of(acme.details(ids[0]).record)))
+    expect hal.send(Server.removals.list()).map(it => "{it.number} {it.agent}")
+      == ["{numbered(1)} hal", "{numbered(3)} gus", "{numbered(2)} hal"]
   })
 }

@@ -10,6 +10,7 @@ import ./harbor
 import ./importers
 import ./landings
 import ./people
+import ./removals
 import ./reset
 import ./returns
 import ./state { database }
@@ -32,6 +33,7 @@ pub fn add(edit router: backend.Router) {
   importers.add_routes(edit router)
   landings.add_routes(edit router)
   people.add_routes(edit router)
+  removals.add_routes(edit router)
   reset.add_routes(edit router)
   returns.add_routes(edit router)
   unloading.add_routes(edit router)

@@ -47,6 +47,15 @@ pub ContainerIndexes is store.Indexes<Text, Private<Container>> {
   }
 }
 
+// The lines that remove a container, by their own ids, which sort in the order they were made.
+pub data HistoryIndexes { removals: store.Index<Text> }
+
+pub HistoryIndexes is store.Indexes<(Text, Text), Private<Event>> {
+  fn add_keys(edit self, key: (Text, Text), stored: Private<Event>) {
+    if stored.read_for_index(@removals).change is :removed { @removals.add(key.1) }
+  }
+}
+
 pub type State {
   pub settings: PortSettings = PortSettings {},
 
@@ -67,7 +76,10 @@ pub type State {
   warehouses: store.Table<Text, Private<Warehouse>> = store.Table(),  // by importer
   containers: store.Table<Text, Private<Container>, store.InMemory, ContainerIndexes> =
     store.Table(),
-  history: store.Table<(Text, Text), Private<Event>> = store.Table(),  // by container and id
+
+  // By container and id.
+  history: store.Table<(Text, Text), Private<Event>, store.InMemory, HistoryIndexes> =
+    store.Table(),
 }
 
 pub State is store.Tables

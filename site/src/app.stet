@@ -11,6 +11,7 @@ import ./importer_screen
 import ./importers_screen
 import ./layout { Layout }
 import ./people_screen
+import ./removed_screen
 import ./reset_screens
 import ./returned_screen
 import ./settings_screen

@@ -39,7 +39,7 @@ pub view CorrectionButtons(record: Record) {
 
   fn remove() {
     question = "Remove {record.landing.number}?"
-    detail = "Do this only if it was recorded by mistake. Its charges go with it."
+    detail = "Do this only if it was recorded by mistake. Its charges go with it, and agents will see that you removed it."
     if await dialog.confirm(question, detail: detail, accept: "Remove it", is_destructive: true) {
       await Server.landings.remove(@decision.seen)
       router.replace("/containers")

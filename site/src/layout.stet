@@ -68,6 +68,7 @@ view Navigation(me: Me) {
     }
     <NavLink section="closures" icon={icons.calendar_off} label="Closures"/>
     if me.is_agent {
+      <NavLink section="removed" icon={icons.trash_2} label="Removed"/>
       <NavLink section="importers" icon={icons.building_2} label="Importers"/>
       <NavLink section="people" icon={icons.users} label="People"/>
     }

@@ -1,0 +1,37 @@
+// The containers that agents have removed. All that's left of one is its history.
+import fields
+import time { Date }
+import server/backend { Staff, User }
+import ./access
+import ./account
+import ./container { Event, Landing }
+import ./state { State }
+
+pub data Removal { id: Text, number: Text, importer: Text, landed: Date, agent: Text, at: Moment }
+
+pub Removal is fields.Fields
+
+// The latest comes first.
+export query list(staff: Staff, db: State) -> List<Removal> {
+  db.removed_containers(staff).map(((importer_id, id)) => {
+    importer = access.importer(db, User.of_staff(staff), importer_id)
+    history = importer.history(db, id)
+    landing = history.filter_map(landing_in).last() else panic("it was recorded")
+    removal = history.last_where(it => it.change is :removed) else panic("it was removed")
+    Removal {
+      id,
+      number: landing.number,
+      importer: importer.name,
+      landed: landing.date,
+      agent: account.name_of(db, removal.user_id),
+      at: removal.at,
+    }
+  })
+}
+
+fn landing_in(event: Event) -> Landing? {
+  match event.change {
+    :recorded(landing) | :corrected(landing) => landing
+    else => none
+  }
+}
