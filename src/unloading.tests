@@ -2,7 +2,7 @@ import test_tabs { css }
 import server/scenarios
 import ./container_numbers { numbered }
 import ./dates { feb, march }
-import ./firms { Firm, acme_firm, add_firm }
+import ./firms { Firm, acme_firm, add_firm, lenient_acme }
 import ./main { play }
 import ./closures
 import ./contracts
@@ -194,5 +194,36 @@ test "an agent sees an importer's plan, without its buttons" with scenarios, tes
     tab.click("Unloading plan")
     expect tab.texts(css(".turns a")) == [2, 1, 3].map(numbered)
     expect tab.count(css("[role=tabpanel] button")) == 0
+  })
+}
+
+// On Tuesday, March 2, the reefer 1 costs 300 and the dry container 2 costs 200.
+fn acme_with_two() -> Firm {
+  acme = lenient_acme()
+  _ = (acme.land(1, feb(24), kind: :reefer), acme.land(2, feb(15)))
+  acme
+}
+
+test "an emptied container goes back first if none costs more" with scenarios, test_tabs {
+  play(() => {
+    tab = acme_with_two().clerk.open_tab("/")
+    tab.click("Mark emptied: {numbered(1)}")
+    expect tab.texts(css(".steel-box b")) == [numbered(1)]
+    expect tab.is_visible("It's empty. If it's still out tomorrow, that day costs $300.00.")
+    expect tab.texts(css(".turns a")) == [numbered(2)]
+
+    tab.click("Mark emptied: {numbered(2)}")
+    expect tab.texts(css(".steel-box b")) == [numbered(1)]
+  })
+}
+
+test "a dearer full container still goes first, and the emptied one shows its next day's cost"
+    with scenarios, test_tabs {
+  play(() => {
+    tab = acme_with_two().clerk.open_tab("/")
+    tab.click("Mark emptied: {numbered(2)}")
+    expect tab.texts(css(".steel-box b")) == [numbered(1)]
+    expect tab.has_text(css(".first-container"), "Empty it tomorrow.")
+    expect tab.texts(css(".emptied .next-day")) == ["$200.00 if out Tue, Mar 2"]
   })
 }
