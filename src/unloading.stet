@@ -21,12 +21,19 @@ pub data Suggestion {
   is_port_closed: Bool,
 }
 
-// Each total is for all the containers that are out.
+// A container that's empty but still out. `delay_cost` is what it costs on the plan's
+// `next_open_day`.
+pub data Empty { summary: Summary, delay_cost: Money }
+
+// Each total is for all the containers that are out. The one to return first is `urgent_empty`, or
+// else the first suggestion.
 pub data Plan {
   today: Date,
+  next_open_day: Date,
   warehouse: Warehouse?,
   suggestions: List<Suggestion>,
   emptied: List<Summary>,
+  urgent_empty: Empty?,
   so_far: Money,
   if_followed: Money,
   if_oldest_first: Money,
@@ -37,6 +44,10 @@ export query plan(user: User, db: State, now: Now, importer_id: Text) -> Plan {
   claim if succeeds { has_each_full_one(result.suggestions, db, importer_id) }
   claim if succeeds { is_costliest_first(result.suggestions, db, db.calendar(now)) }
   claim if succeeds { result.has_true_summaries(db, importer_id, db.calendar(now)) }
+  claim if succeeds {
+    result.names_the_urgent_empty(db, importer_id, db.calendar(now))
+  }
+
   claim if succeeds { result.warehouse == db.saved_warehouse(importer_id) }
   claim if succeeds {
     (result.warehouse else Warehouse {}).is_kept_busy_by(
@@ -99,9 +110,11 @@ fn plan_for(
   for_emptied = emptied.sum(held => final_charges(held.container, calendar.today, calendar))
   Plan {
     today: calendar.today,
+    next_open_day: calendar.first_open_day(day_after(calendar.today)),
     warehouse: capacity,
     suggestions,
     emptied: emptied.map(held => Summary(held, calendar)).sorted_by(it => it.landed),
+    urgent_empty: none,
     so_far: all_out.sum(held => billing.total(calendar.bill_so_far(held.container))),
     if_followed: for_emptied + cost_of(turns, calendar),
     if_oldest_first: for_emptied + cost_of(oldest_first, calendar),
@@ -234,6 +247,49 @@ spec fn Plan.has_true_summaries(self, db: State, importer_id: Str, calendar: Cal
   (every it in @suggestions { is_true(it.summary, db, calendar) }) and every it in @emptied {
     is_true(it, db, calendar) and db.saved_owner(it.id) == importer_id
   }
+}
+
+// If any empty container is urgent, the plan names the oldest of those, and what the day costs.
+spec fn Plan.names_the_urgent_empty(self, db: State, importer_id: Str, calendar: Calendar) -> Bool {
+  is_rightly_named = if @urgent_empty is some(named) {
+    is_urgent(named.summary.id, db, importer_id, calendar, @next_open_day)
+      and named.is_true(db, calendar, @next_open_day)
+  }
+
+  none_is_passed_over = every id: Text {
+    if is_urgent(id, db, importer_id, calendar, @next_open_day) {
+      @urgent_empty is some(named)
+        and db.saved_stay(id) is some(stay)
+        and named.summary.landed <= stay.landing.date
+    }
+  }
+
+  calendar.is_next_open_day(@next_open_day, calendar.today)
+    and is_rightly_named
+    and none_is_passed_over
+}
+
+// It's empty and still out, it costs something on `day`, and none of the importer's costs more.
+spec fn is_urgent(id: Str, db: State, importer_id: Str, calendar: Calendar, day: Date) -> Bool {
+  still_out(id, db, importer_id) is some(stay)
+    and stay.emptied is not none
+    and calendar.billed_on(stay, day) > 0
+    and every other_id: Text {
+      if still_out(other_id, db, importer_id) is some(other) {
+        calendar.billed_on(other, day) <= calendar.billed_on(stay, day)
+      }
+    }
+}
+
+spec fn still_out(id: Str, db: State, importer_id: Str) -> Container? {
+  stay = db.saved_stay(id)
+  if db.saved_owner(id) == importer_id and stay?.returned is none { stay } else { none }
+}
+
+spec fn Empty.is_true(self, db: State, calendar: Calendar, day: Date) -> Bool {
+  db.saved_stay(@summary.id) is some(stay)
+    and @summary.is_true_of(stay, calendar)
+    and @delay_cost == calendar.billed_on(stay, day)
 }
 
 spec fn is_true(summary: Summary, db: State, calendar: Calendar) -> Bool {
