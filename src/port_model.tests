@@ -170,7 +170,7 @@ fn Model.compare(self, firm: Firm, own: [Stay]) {
 
   plan = firm.clerk.send(Server.unloading.plan(firm.id))
   expect plan.so_far.units == all_out.sum(it => @owed(it, @today))
-  expect plan.emptied.map(it => it.id).sorted()
+  expect plan.emptied.map(it => it.summary.id).sorted()
     == all_out.filter(it => it.emptied is not none).map(it => it.id).sorted()
   has_room =
     date_of(@today).weekday() <= 5 and own.all(it => (it.emptied else it.returned) != @today)

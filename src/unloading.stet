@@ -32,7 +32,7 @@ pub data Plan {
   next_open_day: Date,
   warehouse: Warehouse?,
   suggestions: List<Suggestion>,
-  emptied: List<Summary>,
+  emptied: List<Empty>,
   urgent_empty: Empty?,
   so_far: Money,
   if_followed: Money,
@@ -88,6 +88,10 @@ fn plan_for(
     if importer.has_out(db, all_out) { result.has_true_summaries(db, importer.id, calendar) }
   }
 
+  claim every db: State {
+    if importer.has_out(db, all_out) { result.names_the_urgent_empty(db, importer.id, calendar) }
+  }
+
   full = still_full(all_out, importer, calendar)
   places = next_places(
     capacity else Warehouse {},
@@ -106,19 +110,54 @@ fn plan_for(
   }
 
   oldest_first = List.filled_by(full.size, i => Turn { place: places[i], waiting: full[i] })
+  next_open_day = calendar.first_open_day(day_after(calendar.today))
   emptied = all_out.filter(held => held.container.emptied is not none)
   for_emptied = emptied.sum(held => final_charges(held.container, calendar.today, calendar))
   Plan {
     today: calendar.today,
-    next_open_day: calendar.first_open_day(day_after(calendar.today)),
+    next_open_day,
     warehouse: capacity,
     suggestions,
-    emptied: emptied.map(held => Summary(held, calendar)).sorted_by(it => it.landed),
-    urgent_empty: none,
+    emptied: empty_ones(all_out, importer, next_open_day, calendar),
+    urgent_empty: urgent_empty(all_out, importer, next_open_day, calendar),
     so_far: all_out.sum(held => billing.total(calendar.bill_so_far(held.container))),
     if_followed: for_emptied + cost_of(turns, calendar),
     if_oldest_first: for_emptied + cost_of(oldest_first, calendar),
   }
+}
+
+fn Empty.new(held: Held, day: Date, calendar: Calendar) -> Empty {
+  Empty { summary: Summary(held, calendar), delay_cost: calendar.charge_on(held.container, day) }
+}
+
+// Returns them with the oldest first.
+fn empty_ones(all_out: [Held], importer: Importer, day: Date, calendar: Calendar) -> List<Empty> {
+  claim every db: State {
+    if importer.has_out(db, all_out) {
+      every it in result {
+        it.is_true(db, calendar, day) and db.saved_owner(it.summary.id) == importer.id
+      }
+    }
+  }
+
+  emptied = all_out.filter(held => held.container.emptied is not none)
+  emptied.map(held => Empty(held, day, calendar)).sorted_by(it => it.summary.landed)
+}
+
+// Of the empty containers that cost something on `day`, and as much as any, this returns the
+// oldest.
+fn urgent_empty(all_out: [Held], importer: Importer, day: Date, calendar: Calendar) -> Empty? {
+  claim every db: State {
+    if importer.has_out(db, all_out) { is_oldest_urgent(result, db, importer.id, calendar, day) }
+  }
+
+  highest = try all_out.map(held => calendar.charge_on(held.container, day)).max()
+  if highest == 0 { return none }
+  urgent = all_out.filter(held => {
+    held.container.emptied is not none and calendar.charge_on(held.container, day) == highest
+  })
+
+  Empty(try urgent.min_by(held => held.container.landing.date), day, calendar)
 }
 
 // Returns them with the oldest first.
@@ -244,29 +283,37 @@ spec fn turns_due(db: State, importer_id: Str, id: Str) -> Int {
 // The figures are those of the saved stays, and those that are listed as emptied are the
 // importer's.
 spec fn Plan.has_true_summaries(self, db: State, importer_id: Str, calendar: Calendar) -> Bool {
+  opaque
   (every it in @suggestions { is_true(it.summary, db, calendar) }) and every it in @emptied {
-    is_true(it, db, calendar) and db.saved_owner(it.id) == importer_id
+    it.is_true(db, calendar, @next_open_day) and db.saved_owner(it.summary.id) == importer_id
   }
 }
 
-// If any empty container is urgent, the plan names the oldest of those, and what the day costs.
 spec fn Plan.names_the_urgent_empty(self, db: State, importer_id: Str, calendar: Calendar) -> Bool {
-  is_rightly_named = if @urgent_empty is some(named) {
-    is_urgent(named.summary.id, db, importer_id, calendar, @next_open_day)
-      and named.is_true(db, calendar, @next_open_day)
+  calendar.is_next_open_day(@next_open_day, calendar.today)
+    and is_oldest_urgent(@urgent_empty, db, importer_id, calendar, @next_open_day)
+}
+
+// If any empty container is urgent, this is the oldest of those, and otherwise it's none.
+spec fn is_oldest_urgent(
+  found: Empty?,
+  db: State,
+  importer_id: Str,
+  calendar: Calendar,
+  day: Date,
+) -> Bool {
+  opaque
+  is_rightly_named = if found is some(named) {
+    is_urgent(named.summary.id, db, importer_id, calendar, day) and named.is_true(db, calendar, day)
   }
 
-  none_is_passed_over = every id: Text {
-    if is_urgent(id, db, importer_id, calendar, @next_open_day) {
-      @urgent_empty is some(named)
+  is_rightly_named and every id: Text {
+    if is_urgent(id, db, importer_id, calendar, day) {
+      found is some(named)
         and db.saved_stay(id) is some(stay)
         and named.summary.landed <= stay.landing.date
     }
   }
-
-  calendar.is_next_open_day(@next_open_day, calendar.today)
-    and is_rightly_named
-    and none_is_passed_over
 }
 
 // It's empty and still out, it costs something on `day`, and none of the importer's costs more.

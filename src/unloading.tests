@@ -65,7 +65,7 @@ test "of containers that cost the same, the oldest is first, in the order and on
     asking = Server.unloading.plan(acme.id)
     expect acme.clerk.send(asking).suggestions.map(it => it.summary.landed.day) == [5, 8, 10]
     for id in ids { acme.clerk.send(Server.unloading.set_emptied(id, true)) }
-    expect acme.clerk.send(asking).emptied.map(it => it.landed.day) == [5, 8, 10]
+    expect acme.clerk.send(asking).emptied.map(it => it.summary.landed.day) == [5, 8, 10]
   })
 }
 
@@ -225,5 +225,37 @@ test "a dearer full container still goes first, and the emptied one shows its ne
     expect tab.texts(css(".steel-box b")) == [numbered(1)]
     expect tab.has_text(css(".first-container"), "Empty it tomorrow.")
     expect tab.texts(css(".emptied .next-day")) == ["$200.00 if out Tue, Mar 2"]
+  })
+}
+
+test "an empty container goes ahead of a full one that costs the same, and the oldest is first"
+    with scenarios {
+  play(() => {
+    acme = acme_firm()
+    ids = [(1, 10), (2, 5), (3, 8), (4, 8)].map(((serial, day)) => acme.land(serial, feb(day)))
+    _ = add_firm(acme.agent, "Rival", "bo").land(5, feb(1), kind: :reefer)
+    for i in [0, 2, 3] { acme.clerk.send(Server.unloading.set_emptied(ids[i], true)) }
+    asking = Server.unloading.plan(acme.id)
+    expect acme.clerk.send(asking).urgent_empty?.summary.id == ids[2]
+    acme.give_back(ids[2], march(1))
+    expect acme.clerk.send(asking).urgent_empty?.summary.id == ids[3]
+  })
+}
+
+test "an empty container is named once the next day that counts costs something"
+    with scenarios, test_tabs {
+  play(() => {
+    acme = acme_firm()
+    acme.clerk.send(Server.unloading.set_emptied(acme.land(1, feb(28)), true))
+    tab = acme.clerk.open_tab("/")
+    expect not tab.is_visible("Return this container first")
+    expect tab.texts(css(".emptied .next-day")) == ["$0.00 if out Tue, Mar 2"]
+
+    acme.agent.send(Server.closures.excuse(march(3), march(4), "Strike"))
+    tab.close()
+    acme.wait_until(march(2))
+    later = acme.clerk.open_tab("/")
+    expect later.is_visible("It's empty. If it's still out on Fri, Mar 5, that day costs $50.00.")
+    expect later.texts(css(".emptied .next-day")) == ["$50.00 if out Fri, Mar 5"]
   })
 }

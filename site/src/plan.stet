@@ -1,7 +1,8 @@
 // An importer's plan. An agent sees the same one, without the buttons.
 import time
+import ../../share/terms { Money }
 import ../../src/summaries { Summary }
-import ../../src/unloading { Plan, Suggestion }
+import ../../src/unloading { Plan }
 import ./container_parts { ContainerName, Stat }
 import ./plan_days { PlanDays }
 import ./warehouse_form { WarehouseForm }
@@ -12,8 +13,20 @@ pub view ImporterPlan(importer_id: Str, is_own: Bool) {
 
   plan = @loaded else return
 
-  if plan.suggestions.first() is some(first) {
-    <FirstContainer first={first} today={plan.today}/>
+  if plan.urgent_empty is some(first) {
+    <FirstContainer summary={first.summary}>
+      "It's empty. "
+      <DelayCost cost={first.delay_cost} day={plan.next_open_day} today={plan.today}/>
+    </FirstContainer>
+  } else if plan.suggestions.first() is some(first) {
+    <FirstContainer summary={first.summary}>
+      "Empty it {on_day(first.date, plan.today)}. "
+      if first.delay_cost > 0 {
+        <DelayCost cost={first.delay_cost} day={first.next_open_day} today={plan.today}/>
+      } else if first.summary.last_free_day is some(last) {
+        "Its free days are the first to end, {on_day(last, plan.today)}."
+      }
+    </FirstContainer>
   }
   <Forecast plan={plan}/>
   <div class="columns with-aside">
@@ -24,32 +37,26 @@ pub view ImporterPlan(importer_id: Str, is_own: Bool) {
     <section>
       <h2>"Containers the warehouse can empty"</h2>
       <WarehouseForm importer_id={importer_id} saved={plan.warehouse} is_own={is_own}/>
-      if not plan.emptied.is_empty() { <Emptied emptied={plan.emptied} is_own={is_own}/> }
+      if not plan.emptied.is_empty() { <Emptied plan={plan} is_own={is_own}/> }
     </section>
   </div>
 }
 
-view FirstContainer(first: Suggestion, today: time.Date) {
-  live summary = first.summary
-
+view FirstContainer(summary: Summary, children: view()) {
   <div class="first-container">
-    <a class="steel-box" href="/containers/{@summary.id}" aria-label="Open {@summary.number}">
-      <b>{@summary.number}</b>
-      <small>{@summary.kind.label}</small>
+    <a class="steel-box" href="/containers/{summary.id}" aria-label="Open {summary.number}">
+      <b>{summary.number}</b>
+      <small>{summary.kind.label}</small>
     </a>
     <div>
       <h2>"Return this container first"</h2>
-      <p>
-        "Empty it {on_day(first.date, today)}. "
-        if first.delay_cost > 0 {
-          "If it's still out {on_day(first.next_open_day, today)}, that day costs "
-          <b>{money(first.delay_cost)}</b> "."
-        } else if @summary.last_free_day is some(last) {
-          "Its free days are the first to end, {on_day(last, today)}."
-        }
-      </p>
+      <p>children()</p>
     </div>
   </div>
+}
+
+view DelayCost(cost: Money, day: time.Date, today: time.Date) {
+  "If it's still out {on_day(day, today)}, that day costs " <b>{money(cost)}</b> "."
 }
 
 view Forecast(plan: Plan) {
@@ -80,14 +87,20 @@ fn comparison(plan: Plan) -> Text {
   "{money(saving.abs())} {if saving > 0 { "less" } else { "more" }} than oldest first"
 }
 
-view Emptied(emptied: [Summary], is_own: Bool) {
+view Emptied(plan: Plan, is_own: Bool) {
   <h2>"Emptied, and still to return"</h2>
   <p class="muted">"Their days keep counting until the agent records the return."</p>
   <ul class="list emptied">
-    for summary in emptied {
+    for empty in plan.emptied key empty.summary.id {
+      summary = empty.summary
       <li>
         <ContainerName summary={summary}/>
-        <span class="number">{money(summary.charges)}</span>
+        <div class="costs">
+          <span class="next-day">
+            <b>{money(empty.delay_cost)}</b>" if out {short_date(plan.next_open_day)}"
+          </span>
+          <small class="muted">"{money(summary.charges)} so far"</small>
+        </div>
         if is_own {
           <button
             class="ghost small"
