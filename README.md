@@ -2,13 +2,13 @@
 
 A shipping line's portal for its importers. It tracks each container's free days and late charges, and suggests which to unload first.
 
-- **Importers** say how many containers their warehouse can empty on each day of the week. They get a day-by-day order, what it will cost, and a calendar of each container's bill.
-- **Agents** set each importer's terms, record and correct landings and returns, excuse days when the port was closed, and invite the importers' people.
+- **Importers** say how many containers their warehouse can empty on each day of the week. They get the container to return first, a day-by-day order, what it will cost, and a calendar of each container's bill.
+- **Agents** set each importer's terms, record and correct landings and returns, excuse days when the port was closed, and invite the importers' people. Closures shows everyone who counted an excused day again, and Removed shows agents who removed a container.
 - **Admins** are agents who also give out roles, and set the port's time zone and currency. Any admin can demote or disable another.
 
 A container is billed by the terms that were in force on the day it landed, even if it's recorded later. Terms can't be dated ahead or back, so set them on the day that they begin. An agent can still apply the current ones to a single container.
 
-NOTES.md has the rules, and the questions that the brief left open.
+NOTES.md has the rules, and what's still open.
 
 ## Starting it
 It's written in Stet, and its tests and `stet run --watch` need Node 22.15 or later.
@@ -34,7 +34,14 @@ Proved:
 
 Checked on every save, and tested: rates rise from step to step, and a return isn't before its landing.
 
-Only tested: that a container is given its own importer's terms for its kind, that a list misses no container, the statement's range of dates, totals over several containers, the counts of free and charged days, the step that a list shows, and how far ahead a container's calendar runs.
+Only tested: that a list misses no container, the statement's range of dates, totals over several containers, the counts of free and charged days, the step that a list shows, and how far ahead a container's calendar runs.
+
+### Which terms apply
+Proved:
+- Of an importer's terms for a kind, a date's are those last set on or before it, or else the earliest.
+- No mutation changes which terms a day that's over has, if it had any by then, even after a change of time zone. None dates terms back, or past the furthest date that the port has reached. These are checked on every save too.
+
+Only tested (src/terms_model.tests): that a landing or a correction asks for the terms of the right importer, kind and date, when a correction leaves them alone, and that setting terms changes no container. Converting terms that were saved with no date is only tested too.
 
 ### The order
 Proved, of the plan that's sent:
@@ -42,6 +49,7 @@ Proved, of the plan that's sent:
 - None goes ahead of one whose bill would charge more on the next day that counts. The cost of a delay that it gives is that day's charge.
 - Its days are in order, and none is before today.
 - No day is given more containers than the warehouse can empty. Every day after today and before the last is given all that it can.
+- It names an emptied container to return first just when that costs something on the next day that counts, and none of the importer's that are out costs more. No other such container landed earlier. The cost that it gives for each emptied container is that day's charge.
 
 Today's room is proved to be what's left after those already emptied, and to be used first. Counting those and passing that count on is only tested, as is how ties are broken.
 
@@ -51,7 +59,9 @@ One container's forecast is proved to be its bill through the first open day fro
 Proved for every mutation, and also checked on every save:
 - Two stays with the same number never share a day, so no date is on two of its bills. The proof starts from an empty store. It doesn't cover rows that another release saved, which are checked when they next change.
 - No landing or return is given a date after today. Moving the time zone west can still put a saved date ahead of today.
-- Every change to a container adds a line to its history, with who made it, and no line is changed or removed. That the line names the right change is only tested.
+- Every change to a container adds a line to its history, with who made it, and no line is changed or removed. A line says "removed" just when the container was. That any other names the right change is only tested, as are its time and the list of removed containers that's made from those lines.
+- Every day that's counted again is recorded, with why it had been excused, who did it and when, and no such record is changed or removed. Listing them is only tested.
+- No day that's over 365 days old is counted again.
 - Only an agent can take a container's history past 100 lines.
 - Only an agent can record, correct or take back a return, or change a landing, terms, an excused day, an importer, or who works for it.
 - Only an importer's own people can change its warehouse, or mark a container as emptied.
@@ -67,11 +77,11 @@ Only tested: that valid requests are accepted and save what was entered (src/por
 Proved:
 - An importer's records open for its own people and for agents, and for nobody else.
 - Every container in a list, a plan or a bill is one that the caller may see.
-- A rival's name, terms and warehouse make no difference to the reply or the refusal of any query that src/privacy.stet lists. Those are all the queries about importers that an importer's people may call.
+- A rival's name, warehouse and terms, earlier ones included, make no difference to the reply or the refusal of any query that src/privacy.stet lists. Those are all the queries about importers that an importer's people may call.
 
 Checked by the compiler: the tables of importers' names, terms, warehouses, containers and history, with their keys and indexes, can only be reached through src/importer_rows.stet. Each read there takes an agent, or an importer that has been opened for the caller, apart from two that only src/access.stet may call.
 
-Only tested: that a rival's containers don't show in a count, an order or the wording of a refusal, that a mutation's reply gives nothing away, and that people's names, addresses and employers stay hidden. An id does hint at when it was made, and nothing checks how long a reply takes.
+Only tested: that a rival's containers don't show in a count, an order or the wording of a refusal, that only agents get the list of removed containers, that a mutation's reply gives nothing away, and that people's names, addresses and employers stay hidden. An id does hint at when it was made, and nothing checks how long a reply takes.
 
 ## Finding your way
 | For | Read |
@@ -79,7 +89,7 @@ Only tested: that a rival's containers don't show in a count, an order or the wo
 | Charges | share/terms.stet, src/billing.stet and src/calendar.stet |
 | Which terms a container gets | src/contract.stet and src/landings.stet |
 | The order | src/warehouse.stet, src/planner.stet and src/unloading.stet |
-| What's saved, and its rules | src/state.stet, src/container.stet and src/container_rules.stet |
+| What's saved, and its rules | src/state.stet, src/container.stet and src/*_rules.stet |
 | Who may see what | src/access.stet, src/importer_rows.stet and src/privacy.stet |
 | The screens | site/src/, from app.stet |
 
