@@ -88,6 +88,19 @@ def check(log):
     for_decades = check_plan(importer)
     assert for_decades < 3 * for_days + 0.3, f"{for_decades:.2f} s against {for_days:.2f} s"
 
+    # The oldest batch costs as much as any, so it has the one to return first once it's empty.
+    oldest = [it["id"] for it in sorted(call("containers/out"), key=lambda it: it["landed"])[:BATCH]]
+    for id in oldest:
+        call("unloading/set_emptied", id=id, is_emptied=True)
+    plan = call("unloading/plan", importer_id=importer)
+    assert [it["delay_cost"] for it in plan["emptied"]] == [200] * BATCH
+    assert plan["urgent_empty"]["summary"]["id"] == oldest[0]
+
+    call("account/sign_in", email="admin@example.com", password="a-long-password")
+    for id in oldest:
+        call("landings/remove", seen=call("containers/details", id=id)["record"])
+    assert [it["id"] for it in call("removals/list")] == oldest[::-1]
+
 
 with tempfile.TemporaryDirectory() as folder:
     settings = {**os.environ, "ADMIN_EMAIL": "admin@example.com", "ADMIN_PASSWORD": "a-long-password"}
