@@ -1,18 +1,20 @@
 # Notes
 
 ## Open questions
-The brief is silent on these. Each says what the app does until the owner decides.
+The tickets are silent on these. Each says what the app does until the owner decides.
 
-1. **When do terms begin if they're set just after the time zone has moved west, and brought back a day that was over?** On the date that the port had already reached. That's ahead of today for some hours, but otherwise they'd change a day that was over. A landing on the repeated day gets that day's old terms, and an agent can apply the current ones to it.
+1. **Does correcting the number of a container that was billed by hand give it a line?** Yes, if it was billed anything. It has no "last line", but later changes to it are "settled like any other", and the importer was billed under the wrong number.
+2. **What if all of an importer's charges so far were billed by hand?** Its first invoice would have no lines, so it's refused, and the date isn't saved. Those charges show as not yet invoiced until there's something new to bill, and the agent gives the date then.
 
 ## Rules that must always hold
 There are three kinds of people. An *importer's person* works for one importer. An *agent* works for the line. An *admin* is an agent who also gives out roles and sets up the port.
 
 Who may see and do what
-- Importers see only their own containers, warehouse, charges and terms, earlier terms included. Agents see everyone's.
+- Importers see only their own containers, warehouse, charges, invoices and terms, earlier terms included. Agents see everyone's.
 - Only an agent can record a return, correct it, or take it back.
 - Only an agent can add an importer, set its terms, record or correct a landing, or excuse a day.
 - Only an agent can say which importer someone works for.
+- Only an agent can preview or issue an invoice.
 - Only an importer's own people can say how many containers its warehouse empties, or which it has emptied.
 - Only an admin can give a role, or change the port's name, time zone or currency.
 
@@ -24,7 +26,7 @@ Charges
 - Excusing a past day changes the charges of a container that's already back.
 - Excusing a day never raises a bill.
 - Each step costs more a day than the one before.
-- Nobody is charged twice for the same container on the same day.
+- Nobody is charged twice for the same container on the same day. But one that was billed to the wrong importer may be billed to the right one before the first is credited.
 - A container isn't returned before it lands, and neither is recorded ahead of time.
 - Every change to a container is in its history, with who made it.
 - Every container that has been removed is on the Removed screen, with who did it and when. Only agents can see that.
@@ -35,7 +37,18 @@ Charges
 Which terms apply
 - A landing gets the terms in force on its landing date: those last set, for its importer and kind, on or before that date at the port. One from before any were set gets the earliest.
 - Once a day is over, later terms never change which terms a landing on that day is given, if the importer had any for its kind by then.
+- Terms that are set after the time zone moves west begin on the date that the port had already reached. A landing on the repeated day gets that day's old terms.
 - Setting terms changes no recorded container. An agent can apply the current ones to one.
+
+Invoices, which include credit notes
+- Nothing is billed twice or missed. Just after an invoice is issued, all that its importer has been billed for each container, by hand too and less credits, equals that container's charges through the last day. A removed container's charges are zero.
+- An issued invoice never changes or disappears. It keeps the names and numbers that it was issued with.
+- Numbers run from 1 across the whole port, with no gap or repeat. An importer may tell from them how many others were issued.
+- The last day isn't after today, or before that of the importer's previous invoice.
+- A container gets a line if its amount isn't zero, or if its number has been corrected since its last line. An invoice has at least one line.
+- Only an importer's first invoice can give a date through which it was billed by hand, and that's no later than the last day. Containers returned by then count as billed, at their charges when it's issued, and get no line on it.
+- An invoice is refused if it would differ from its preview, and one preview makes at most one invoice.
+- Issuing changes no container, and an invoice blocks no later change. The next one settles the difference.
 
 The suggested order
 - Each day takes first whichever containers will cost most the next day. It looks no further, even where another order would be cheaper, so the plan also shows what taking the oldest first would cost.
@@ -70,3 +83,10 @@ The suggested order
 - Marking a container as emptied takes it out of the order, and uses one of that day's places. It doesn't stop the charges.
 - A container that's returned today without being marked uses one of today's places too.
 - Until an importer says what its warehouse can empty, the plan assumes one container each weekday.
+- An invoice whose total is negative is called a credit note. One for zero is an invoice.
+- A preview has no number, date or issuer, so midnight or another importer's invoice doesn't spoil it. It does have the total that will count as billed by hand, so a change to that does.
+- A number that's corrected, and then corrected back before the next invoice, gets no line.
+- A removed container's line has its number and dates as they last were, and no steps.
+- A container that's recorded, or whose return is, after the first invoice doesn't count as billed by hand, whatever its dates.
+- If moving the time zone west puts an invoice's last day ahead of today, that importer's next invoice waits for that day. Until then, what was billed for it shows as a negative amount that's not yet invoiced.
+- The list of invoices has each importer's name as it was on the invoice. Its download follows the search and the filter.
