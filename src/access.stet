@@ -76,6 +76,11 @@ pub fn Importer.current_terms(self, db: State, kind: Kind) -> Terms? {
 
 pub fn Importer.warehouse(self, db: State) -> Warehouse? { db.warehouse(@reader) }
 
+// These are all its containers, whether they're out or back.
+pub fn Importer.container_ids(self, db: State) -> List<Text> { db.container_ids(@reader) }
+
+pub fn Importer.container(self, db: State, id: Str) -> Container? { db.container(@reader, id) }
+
 // A container, and the importer that it belongs to.
 pub type Held { pub id: Text, pub importer: Importer, pub container: Container }
 

@@ -81,6 +81,7 @@ const only_for_agents: List<Text> = [
   "/_calls/harbor/change_settings",
   "/_calls/harbor/zones",
   "/_calls/importers/*",
+  "/_calls/invoicing/*",
   "/_calls/landings/*",
   "/_calls/people/*",
   "/_calls/removals/*",

@@ -31,6 +31,10 @@ pub fn State.has_room_in_history(self, reader: Reader, container_id: Str) -> Boo
     and @history.count_under(container_id) < max_history_lines
 }
 
+pub fn State.container_ids(self, reader: Reader) -> List<Text> {
+  @containers.all_with_key(it => it.importer, reader.owner).keys()
+}
+
 pub fn State.ids_out(self, reader: Reader) -> List<Text> {
   claim every id: Text {
     result.has(id) == (@saved_owner(id) == reader.owner and @saved_stay(id)?.returned is none)

@@ -8,6 +8,7 @@ import ./containers
 import ./contracts
 import ./harbor
 import ./importers
+import ./invoicing
 import ./landings
 import ./people
 import ./removals
@@ -31,6 +32,7 @@ pub fn add(edit router: backend.Router) {
   contracts.add_routes(edit router)
   harbor.add_routes(edit router)
   importers.add_routes(edit router)
+  invoicing.add_routes(edit router)
   landings.add_routes(edit router)
   people.add_routes(edit router)
   removals.add_routes(edit router)

@@ -31,6 +31,7 @@ pub data Recount { reason: Reason, agent_id: Text, at: Moment }
 // `out` and `returned` begin with the importer's id.
 pub data ContainerIndexes {
   number: store.Index<Text>,
+  importer: store.Index<Text>,
   out: store.Index<Text>,
   returned: store.Index<(Text, Date)>,
 }
@@ -39,6 +40,7 @@ pub ContainerIndexes is store.Indexes<Text, Private<Container>> {
   fn add_keys(edit self, _id: Text, stored: Private<Container>) {
     Container { landing, returned, .. } = copy stored.read_for_index(@number)
     @number.add(landing.number)
+    @importer.add(stored.owner)
     if returned is some(date) {
       @returned.add((stored.owner, date))
     } else {

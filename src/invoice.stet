@@ -1,0 +1,26 @@
+// What an invoice says. It has its own copy of every name, date and amount, so it never changes.
+import json { Json }
+import time { Date }
+import ../share/terms { Money }
+
+// The days of a stay that are at one step.
+pub data StepCharge { days: Int, rate: Money }
+
+// `steps` has the whole stay through the last day, and `amount` is that less `billed_before`.
+pub data Line {
+  key container_id: Text,
+  number: Text,
+  landed: Date,
+  returned: Date?,
+  steps: List<StepCharge>,
+  amount: Money,
+}
+
+// All that's known before an invoice is issued.
+pub data Contents { port: Text, importer: Text, last_day: Date, lines: List<Line> }
+
+pub StepCharge is Json
+pub Line is Json
+pub Contents is Json
+
+pub fn total(lines: [Line]) -> Money { lines.sum(line => line.amount) }
