@@ -7,6 +7,7 @@ import server/private_rows { Reader }
 import ../share/terms { Kind, Terms }
 import ./container { Container, Event }
 import ./contract { Contract }
+import ./invoice { Invoice }
 import ./roles { Role }
 import ./state { Name, State }
 import ./warehouse { Warehouse }
@@ -75,6 +76,9 @@ pub fn Importer.current_terms(self, db: State, kind: Kind) -> Terms? {
 }
 
 pub fn Importer.warehouse(self, db: State) -> Warehouse? { db.warehouse(@reader) }
+
+// Returns each with its number, oldest first.
+pub fn Importer.invoices(self, db: State) -> List<(Int, Invoice)> { db.invoices_of(@reader) }
 
 // These are all its containers, whether they're out or back.
 pub fn Importer.container_ids(self, db: State) -> List<Text> { db.container_ids(@reader) }

@@ -5,20 +5,37 @@ import ./access { Importer }
 import ./billing
 import ./calendar { Calendar }
 import ./container { Container }
-import ./invoice { Contents, Line, StepCharge }
+import ./invoice { Contents, Invoice, Line, StepCharge }
 import ./state { State }
 
-pub fn draft(db: State, importer: Importer, calendar: Calendar, last_day: Date) -> Contents {
+// `earlier` has all of the importer's invoices, oldest first.
+pub fn draft(
+  db: State,
+  importer: Importer,
+  earlier: [(Int, Invoice)],
+  calendar: Calendar,
+  last_day: Date,
+) -> Contents {
+  billed = billed_by_container(earlier)
   var lines = importer.container_ids(db).filter_map(id => {
-    stay_line(id, try importer.container(db, id), calendar, last_day)
+    stay_line(id, try importer.container(db, id), billed.get(id) else 0, calendar, last_day)
   })
 
   lines.sort_by(line => (line.landed, line.number[..]))
   Contents { port: db.settings.name, importer: importer.name, last_day, lines }
 }
 
-fn stay_line(id: Str, stay: Container, calendar: Calendar, last_day: Date) -> Line? {
-  amount = charges_through(stay, calendar, last_day)
+fn billed_by_container(invoices: [(Int, Invoice)]) -> Map<Text, Money> {
+  var billed = Map<Text, Money>()
+  for (_, issued) in invoices {
+    for line in issued.contents.lines { billed.get_or_insert(line.container_id, 0) += line.amount }
+  }
+
+  billed
+}
+
+fn stay_line(id: Str, stay: Container, billed_before: Money, calendar: Calendar, last_day: Date) -> Line? {
+  amount = charges_through(stay, calendar, last_day) - billed_before
   if amount == 0 { return none }
   days = calendar.bill_through(stay, last_counted(stay, last_day))
   Line {
@@ -27,6 +44,7 @@ fn stay_line(id: Str, stay: Container, calendar: Calendar, last_day: Date) -> Li
     landed: stay.landing.date,
     returned: returned_by(stay.returned, last_day),
     steps: billing.lines(stay.terms, days).map(it => StepCharge { days: it.days, rate: it.rate }),
+    billed_before,
     amount,
   }
 }

@@ -55,6 +55,18 @@ pub fn State.ids_returned(self, reader: Reader, first: Date, last: Date) -> List
   ids.filter(id => @containers.get(id)?.owner == reader.owner)
 }
 
+pub fn State.invoice(self, reader: Reader, number: Int) -> Invoice? {
+  stored = try @invoices.get(number)
+  stored.read(reader)
+}
+
+// Returns each with its number, oldest first.
+pub fn State.invoices_of(self, reader: Reader) -> List<(Int, Invoice)> {
+  @invoices.all_with_key(it => it.importer, reader.owner).keys().map(number => {
+    (number, @invoice(reader, number) else panic("an importer's index has only its own"))
+  })
+}
+
 pub fn State.ids_with_number(self, _: Staff, number: Str) -> List<Text> {
   claim every id: Text {
     result.has(id) == (@saved_stay(id)?.landing.number == number)
@@ -123,6 +135,13 @@ pub fn State.save_container(
 
   event = Event { at: tx.now, user_id: tx.user_id, change }
   @history.insert((id, tx.new_id()), Private(importer_id, event))
+}
+
+// Returns the number that it's given.
+pub fn State.add_invoice(edit self, importer_id: Str, issued: Invoice) -> Int {
+  number = @invoices.size() + 1
+  @invoices.insert(number, Private(importer_id, issued))
+  number
 }
 
 // ## What claims can see

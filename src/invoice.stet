@@ -13,11 +13,15 @@ pub data Line {
   landed: Date,
   returned: Date?,
   steps: List<StepCharge>,
+  billed_before: Money,
   amount: Money,
 }
 
 // All that's known before an invoice is issued.
 pub data Contents { port: Text, importer: Text, last_day: Date, lines: List<Line> }
+
+// Its number is the key that it's saved under. `agent` is the name of whoever issued it.
+pub data Invoice { date: Date, agent_id: Text, agent: Text, contents: Frozen<Contents> }
 
 pub StepCharge is Json
 pub Line is Json

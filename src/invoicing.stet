@@ -1,20 +1,65 @@
 // An agent previews an importer's next invoice, and issues it.
-import calls
+import calls { Seen }
+import codec
+import json
+import sha256
 import time { Date }
-import server/backend { Now, Staff, User }
-import ./access
+import server/backend { Now, Staff, Tx, User }
+import ./access { Importer }
+import ./account
 import ./drafting
-import ./invoice { Contents }
+import ./invoice { Contents, Invoice }
 import ./state { State }
 
 pub data Request { importer_id: Text, last_day: Date }
 
-export query preview(staff: Staff, db: State, now: Now, request: Request) -> Contents {
+// Stands for a preview, which may have too many lines to send back. `invoices_before` counts the
+// importer's, so that a preview is used up even if the same amounts fall due again.
+pub data Receipt { request: Request, invoices_before: Int, digest: Text }
+
+pub data Preview { contents: Contents, receipt: Receipt }
+
+export query preview(staff: Staff, db: State, now: Now, request: Request) -> Preview {
+  prepare(db, access.importer(db, User.of_staff(staff), request.importer_id), now, request)
+}
+
+// Returns the invoice's number.
+// allow(mass-assignment): what was seen is only compared.
+export mutation issue(staff: Staff, edit db: State, edit tx: Tx, seen: Seen<Receipt>) -> Int {
+  request = seen.value.request
   importer = access.importer(db, User.of_staff(staff), request.importer_id)
-  calendar = db.calendar(now)
-  if request.last_day > calendar.today {
+  Preview { contents, receipt } = prepare(db, importer, tx.now, request)
+  seen.check_unchanged(
+    receipt,
+    message: "This has changed since the preview, or has already been issued. Preview it again.",
+  )
+  if contents.lines.is_empty() { fail calls.invalid("There's nothing to invoice.") }
+
+  db.add_invoice(importer.id, Invoice {
+    date: db.today(tx.now),
+    agent_id: tx.user_id,
+    agent: account.name_of(db, tx.user_id),
+    contents: Frozen.of(contents),
+  })
+}
+
+fn prepare(db: State, importer: Importer, now: Moment, request: Request) -> Preview {
+  (calendar, earlier) = (db.calendar(now), importer.invoices(db))
+  check_dates(request, calendar.today, earlier)
+  contents = drafting.draft(db, importer, earlier, calendar, request.last_day)
+  digest = codec.hex(sha256.sha256(json.encode(contents)))
+  Preview { contents, receipt: Receipt { request, invoices_before: earlier.size, digest } }
+}
+
+fn check_dates(request: Request, today: Date, earlier: [(Int, Invoice)]) {
+  if request.last_day > today {
     fail calls.invalid("The last day can't be after today.", field: "last_day")
   }
 
-  drafting.draft(db, importer, calendar, request.last_day)
+  if earlier.last() is some((_, previous)) and request.last_day < previous.contents.last_day {
+    fail calls.invalid(
+      "The last day can't be before the previous invoice's, which is {previous.contents.last_day}.",
+      field: "last_day",
+    )
+  }
 }

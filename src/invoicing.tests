@@ -1,10 +1,15 @@
-import server/scenarios
-import ../share/terms
+import calls { Edit }
+import server/scenarios { kill, start }
+import ../share/terms { Money }
 import ./container_numbers { numbered }
 import ./dates { feb, march }
 import ./firms { Firm, acme_firm, add_firm }
 import ./invoice { Line, StepCharge }
+import ./landings
 import ./main { play }
+import ./closures
+import ./returns
+import ./importers
 
 with scenarios
 
@@ -19,25 +24,44 @@ pub fn acme_yard() -> Yard {
   Yard { acme, a, b, c }
 }
 
-pub fn preview_for(firm: Firm, last_day: Date = feb(28)) -> Contents {
+pub fn preview_for(firm: Firm, last_day: Date = feb(28)) -> Preview {
   firm.agent.send(Server.invoicing.preview(Request { importer_id: firm.id, last_day }))
 }
 
+// Returns the invoice's number.
+pub fn issue_for(firm: Firm, last_day: Date = feb(28)) -> Int {
+  firm.agent.send(Server.invoicing.issue(Seen.of(preview_for(firm, last_day: last_day).receipt)))
+}
+
+// Issues an invoice, and gives its number and each line's container, earlier billing and amount.
+fn settle(firm: Firm, last_day: Date = feb(28)) -> (Int, List<(Text, Money, Money)>) {
+  lines = copy preview_for(firm, last_day: last_day).contents.lines
+  (
+    issue_for(firm, last_day: last_day),
+    lines.map(it => (copy it.container_id, it.billed_before, it.amount)),
+  )
+}
+
+pub fn count_all_again(firm: Firm) {
+  firm.agent.send(Server.closures.count_again(Seen.of(firm.agent.send(Server.closures.list()))))
+}
+
 fn steps(pairs: [(Int, Int)]) -> List<StepCharge> {
-  pairs.map(((days, dollars)) => StepCharge { days, rate: terms.Money.units(dollars * 100) })
+  pairs.map(((days, dollars)) => StepCharge { days, rate: Money.units(dollars * 100) })
 }
 
 test "a preview has a line for each of the importer's containers that has charges" {
   play(() => {
     Yard { acme, a, b, .. } = acme_yard()
     _ = add_firm(acme.agent, "Bolt", "bo").land(4, feb(1))
-    expect preview_for(acme).lines == [
+    expect preview_for(acme).contents.lines == [
       Line {
         container_id: a,
         number: numbered(1),
         landed: feb(15),
         returned: feb(22),
         steps: steps([(2, 50), (3, 100)]),
+        billed_before: 0,
         amount: 400,
       },
       Line {
@@ -46,6 +70,7 @@ test "a preview has a line for each of the importer's containers that has charge
         landed: feb(20),
         returned: none,
         steps: steps([(2, 50), (3, 100), (1, 200)]),
+        billed_before: 0,
         amount: 600,
       },
     ]
@@ -59,9 +84,110 @@ test "lines go by landing date and then number, and leave out a return after the
     acme = acme_firm()
     _ = (acme.land(2, feb(10)), acme.land(1, feb(10)), acme.land(4, feb(21)))
     acme.give_back(acme.land(3, feb(9)), feb(15))
-    expect preview_for(acme, last_day: feb(14)).lines
+    expect preview_for(acme, last_day: feb(14)).contents.lines
         .map(it => (copy it.number, it.returned, it.amount))
       == [(numbered(3), none, 200), (numbered(1), none, 100), (numbered(2), none, 100)]
-    expect preview_for(acme, last_day: feb(15)).lines[0].returned == feb(15)
+    expect preview_for(acme, last_day: feb(15)).contents.lines[0].returned == feb(15)
+  })
+}
+
+test "another invoice is refused for an earlier day, the same day or one to come" {
+  play(() => {
+    Yard { acme, a, b, .. } = acme_yard()
+    expect settle(acme) == (1, [(copy a, 0, 400), (copy b, 0, 600)])
+    expect issue_for(acme, last_day: feb(27)) fails e and e.message.contains("is 2027-02-28")
+    expect issue_for(acme) fails e and e.message == "There's nothing to invoice."
+    expect issue_for(acme, last_day: march(2)) fails e and e.message.contains("after today")
+
+    // The dates are tested again, whatever the browser says it previewed.
+    var forged = copy preview_for(acme).receipt
+    forged.request.last_day = each(feb(27), march(2))
+    expect acme.agent.send(Server.invoicing.issue(Seen.of(forged))) fails e
+      and e.field == "last_day"
+  })
+}
+
+test "a container that's still out is billed in parts, across a restart" {
+  play(() => {
+    Yard { acme, b, .. } = acme_yard()
+    _ = issue_for(acme)
+    kill()
+    start([])
+    acme.wait_until(march(3))
+    acme.give_back(b, march(3))
+    acme.wait_until(march(5))
+
+    expect preview_for(acme, last_day: march(2)).contents.lines[0].returned is none
+    expect settle(acme, last_day: march(2)) == (2, [(copy b, 600, 400)])
+    expect preview_for(acme, last_day: march(5)).contents.lines[0].returned == march(3)
+    expect settle(acme, last_day: march(5)) == (3, [(copy b, 1000, 200)])
+  })
+}
+
+test "a day that's excused is credited, and billed again once it counts again" {
+  play(() => {
+    Yard { acme, a, b, .. } = acme_yard()
+    _ = issue_for(acme)
+    acme.agent.send(Server.closures.excuse(feb(21), none, "Fog"))
+    expect preview_for(acme, last_day: march(1)).contents.lines
+        .map(it => (copy it.container_id, it.amount))
+      == [(copy a, -100)]
+    expect settle(acme) == (2, [(copy a, 400, -100), (copy b, 600, -200)])
+    count_all_again(acme)
+    expect settle(acme) == (3, [(copy a, 300, 100), (copy b, 400, 200)])
+  })
+}
+
+test "a return that's taken back and a corrected landing are settled" {
+  play(() => {
+    Yard { acme, a, b, .. } = acme_yard()
+    _ = issue_for(acme)
+    acme.agent.send(Server.returns.take_back(Seen.of(acme.details(a).record)))
+    acme.correct(b, :dry_40, march(1))
+    expect settle(acme) == (2, [(copy a, 400, 1200), (copy b, 600, -600)])
+  })
+}
+
+test "a preview can't be issued once anything on it has changed, even if its total hasn't" {
+  play(() => {
+    Yard { acme, a, .. } = acme_yard()
+    stale = Seen.of(preview_for(acme).receipt)
+    if each(true, false) {
+      _ = acme.agent.send(Server.returns.correct(a, Edit.of(feb(22), feb(23))))
+    } else {
+      _ = acme.agent.send(Server.importers.rename(acme.id, Edit.of("Acme", "Apex")))
+    }
+
+    expect acme.agent.send(Server.invoicing.issue(stale)) fails e
+      and e.message.ends_with("Preview it again.")
+    expect issue_for(acme) == 1
+  })
+}
+
+test "a preview outlasts midnight, and another importer's invoice" {
+  play(() => {
+    acme = copy acme_yard().acme
+    seen = Seen.of(preview_for(acme).receipt)
+    bolt = add_firm(acme.agent, "Bolt", "bo")
+    _ = bolt.land(4, feb(1))
+    expect issue_for(bolt) == 1
+    acme.wait_until(march(2))
+    expect acme.agent.send(Server.invoicing.issue(seen)) == 2
+  })
+}
+
+test "a preview is used up, even if the same amounts fall due again" {
+  play(() => {
+    acme = copy acme_yard().acme
+    _ = issue_for(acme)
+    acme.agent.send(Server.closures.excuse(feb(21), none, "Fog"))
+    first = preview_for(acme)
+    _ = issue_for(acme)
+    count_all_again(acme)
+    _ = issue_for(acme)
+    acme.agent.send(Server.closures.excuse(feb(21), none, "Fog"))
+    expect preview_for(acme).contents == first.contents
+    expect acme.agent.send(Server.invoicing.issue(Seen.of(first.receipt))) fails e
+      and e.message.ends_with("Preview it again.")
   })
 }

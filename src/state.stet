@@ -1,6 +1,6 @@
 // What the server saves, and the rules that it follows. Rows are held in memory, and each change is
 // synced to a log on disk before the reply is sent.
-part closure_rules, container_rules, contract_rules, importer_rows
+part closure_rules, container_rules, contract_rules, importer_rows, invoice_rules
 
 import time { Date }
 import server/backend { Staff }
@@ -12,6 +12,7 @@ import ../share/terms { Kind }
 import ./calendar { Calendar }
 import ./container { Change, Container, Event }
 import ./contract { Contract }
+import ./invoice { Invoice }
 import ./port_settings { PortSettings }
 import ./roles { Role }
 import ./warehouse { Warehouse }
@@ -58,6 +59,12 @@ pub HistoryIndexes is store.Indexes<(Text, Text), Private<Event>> {
   }
 }
 
+pub data InvoiceIndexes { importer: store.Index<Text> }
+
+pub InvoiceIndexes is store.Indexes<Int, Private<Invoice>> {
+  fn add_keys(edit self, _number: Int, stored: Private<Invoice>) { @importer.add(stored.owner) }
+}
+
 pub type State {
   pub settings: PortSettings = PortSettings {},
 
@@ -82,6 +89,9 @@ pub type State {
   // By container and id.
   history: store.Table<(Text, Text), Private<Event>, store.InMemory, HistoryIndexes> =
     store.Table(),
+
+  // By number. These are the only record of what has been billed.
+  invoices: store.Table<Int, Private<Invoice>, store.InMemory, InvoiceIndexes> = store.Table(),
 }
 
 pub State is store.Tables
@@ -131,6 +141,7 @@ pub State is saved_state.Stored {
       warehouses,
       containers: _,
       history: _,
+      invoices: _,
     } = after
 
     is_agent = tx.role >= Role.agent.rank()
@@ -190,5 +201,6 @@ pub State is saved_state.Stored {
     guard_dates(before, after, edit tx)
     guard_history(before, after, edit tx)
     limit_growth(before, after, edit tx)
+    guard_invoices(before, after, edit tx)
   }
 }

@@ -9,6 +9,12 @@ pub fn sample_container(number: Str, landed: Int, returned: Int?) -> Container {
   Container { landing, terms: usual_terms, returned: returned.map(feb) }
 }
 
+// The days are in February.
+pub fn sample_invoice(agent_id: Str, day: Int, last_day: Int) -> Invoice {
+  contents = invoice.Contents { port: "", importer: "Acme", last_day: feb(last_day), lines: [] }
+  Invoice { date: feb(day), agent_id, agent: "Gus", contents: Frozen.of(contents) }
+}
+
 fn sample_contract() -> Contract { contract.with_terms(none, usual_terms, feb(5)) }
 
 fn sample_state() -> State {
@@ -21,6 +27,7 @@ fn sample_state() -> State {
   }
 
   sample.recounts.insert(feb(1), [recount_by("admin")])
+  sample.invoices.insert(1, Private("acme", sample_invoice("agent", 15, 15)))
   var tx = saved_state.fake_tx("agent", Moment.epoch())
   sample.save_container(edit tx, "acme", "out", sample_container("A", 10, none), :emptied)
   sample.save_container(edit tx, "acme", "back", sample_container("B", 10, 15), :emptied)
