@@ -27,6 +27,23 @@ pub data Event { at: Moment, user_id: Text, change: Change }
 pub Landing is Json
 pub Change is Json
 
+// All that's left of a removed container is its history, so these two read that.
+pub fn last_landing(history: [Event]) -> Landing {
+  history.filter_map(landing_in).last() else panic("it was recorded")
+}
+
+pub fn last_return(history: [Event]) -> Date? {
+  latest = try history.last_where(event => event.change is :returned(_) | :return_withdrawn)
+  if latest.change is :returned(date) { date } else { none }
+}
+
+fn landing_in(event: Event) -> Landing? {
+  match event.change {
+    :recorded(landing) | :corrected(landing) => landing
+    else => none
+  }
+}
+
 // Whether these are two stays of the same container that have a day in common.
 pub fn Container.overlaps(self, other: Container) -> Bool {
   claim result

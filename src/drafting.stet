@@ -17,33 +17,60 @@ pub fn draft(
   last_day: Date,
 ) -> Contents {
   billed = billed_by_container(earlier)
-  var lines = importer.container_ids(db).filter_map(id => {
-    stay_line(id, try importer.container(db, id), billed.get(id) else 0, calendar, last_day)
-  })
+
+  // A container that has been billed may have been removed since.
+  var lines = List<Line>()
+  for id in Set.of(billed.keys() + importer.container_ids(db)) {
+    if line_for(db, importer, id, billed.get(id), calendar, last_day) is some(line) { lines.push(line) }
+  }
 
   lines.sort_by(line => (line.landed, line.number[..]))
   Contents { port: db.settings.name, importer: importer.name, last_day, lines }
 }
 
-fn billed_by_container(invoices: [(Int, Invoice)]) -> Map<Text, Money> {
-  var billed = Map<Text, Money>()
+// All that a container has been billed, and the number that it was last billed under.
+data Billed { amount: Money, number: Text }
+
+fn billed_by_container(invoices: [(Int, Invoice)]) -> Map<Text, Billed> {
+  var billed = Map<Text, Billed>()
   for (_, issued) in invoices {
-    for line in issued.contents.lines { billed.get_or_insert(line.container_id, 0) += line.amount }
+    for line in issued.contents.lines {
+      amount = (billed.get(line.container_id)?.amount else 0) + line.amount
+      billed[line.container_id] = Billed { amount, number: line.number }
+    }
   }
 
   billed
 }
 
-fn stay_line(id: Str, stay: Container, billed_before: Money, calendar: Calendar, last_day: Date) -> Line? {
-  amount = charges_through(stay, calendar, last_day) - billed_before
-  if amount == 0 { return none }
-  days = calendar.bill_through(stay, last_counted(stay, last_day))
+fn line_for(
+  db: State,
+  importer: Importer,
+  id: Str,
+  billed: read Billed?,
+  calendar: Calendar,
+  last_day: Date,
+) -> Line? {
+  stay = importer.container(db, id)
+  (landing, returned) = if stay is some(it) {
+    (copy it.landing, it.returned)
+  } else {
+    history = importer.history(db, id)
+    (container.last_landing(history), container.last_return(history))
+  }
+
+  billed_before = billed?.amount else 0
+  amount = (stay.map(it => charges_through(it, calendar, last_day)) else 0) - billed_before
+  former_number = if billed?.number == landing.number { none } else { billed?.number }
+  if amount == 0 and former_number is none { return none }
   Line {
     container_id: id,
-    number: stay.landing.number,
-    landed: stay.landing.date,
-    returned: returned_by(stay.returned, last_day),
-    steps: billing.lines(stay.terms, days).map(it => StepCharge { days: it.days, rate: it.rate }),
+    number: landing.number,
+    former_number,
+    landed: landing.date,
+    returned: if returned is some(date) and date <= last_day { date } else { none },
+    is_removed: stay is none,
+    steps: stay.map(it => steps_through(it, calendar, last_day)) else [],
     billed_before,
     amount,
   }
@@ -53,10 +80,11 @@ pub fn charges_through(stay: Container, calendar: Calendar, last_day: Date) -> M
   calendar.total_through(stay, last_counted(stay, last_day))
 }
 
-fn last_counted(stay: Container, last_day: Date) -> Date {
-  min(stay.returned else last_day, last_day)
+fn steps_through(stay: Container, calendar: Calendar, last_day: Date) -> List<StepCharge> {
+  days = calendar.bill_through(stay, last_counted(stay, last_day))
+  billing.lines(stay.terms, days).map(it => StepCharge { days: it.days, rate: it.rate })
 }
 
-fn returned_by(returned: Date?, day: Date) -> Date? {
-  if returned is some(date) and date <= day { date } else { none }
+fn last_counted(stay: Container, last_day: Date) -> Date {
+  min(stay.returned else last_day, last_day)
 }

@@ -10,8 +10,10 @@ pub data StepCharge { days: Int, rate: Money }
 pub data Line {
   key container_id: Text,
   number: Text,
+  former_number: Text?,  // The number that it was last billed under, if that was another.
   landed: Date,
   returned: Date?,
+  is_removed: Bool,
   steps: List<StepCharge>,
   billed_before: Money,
   amount: Money,

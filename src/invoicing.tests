@@ -1,6 +1,7 @@
 import calls { Edit }
 import server/scenarios { kill, start }
 import ../share/terms { Money }
+import ./container { Landing }
 import ./container_numbers { numbered }
 import ./dates { feb, march }
 import ./firms { Firm, acme_firm, add_firm }
@@ -46,6 +47,18 @@ pub fn count_all_again(firm: Firm) {
   firm.agent.send(Server.closures.count_again(Seen.of(firm.agent.send(Server.closures.list()))))
 }
 
+pub fn renumber(firm: Firm, id: Str, serial: Int) {
+  was = copy firm.details(id).record.landing
+  _ = firm.agent.send(Server.landings.correct(id, Edit.of(was, Landing {
+    ..was,
+    number: numbered(serial),
+  })))
+}
+
+pub fn remove(firm: Firm, id: Str) {
+  firm.agent.send(Server.landings.remove(Seen.of(firm.details(id).record)))
+}
+
 fn steps(pairs: [(Int, Int)]) -> List<StepCharge> {
   pairs.map(((days, dollars)) => StepCharge { days, rate: Money.units(dollars * 100) })
 }
@@ -58,8 +71,10 @@ test "a preview has a line for each of the importer's containers that has charge
       Line {
         container_id: a,
         number: numbered(1),
+        former_number: none,
         landed: feb(15),
         returned: feb(22),
+        is_removed: false,
         steps: steps([(2, 50), (3, 100)]),
         billed_before: 0,
         amount: 400,
@@ -67,8 +82,10 @@ test "a preview has a line for each of the importer's containers that has charge
       Line {
         container_id: b,
         number: numbered(2),
+        former_number: none,
         landed: feb(20),
         returned: none,
+        is_removed: false,
         steps: steps([(2, 50), (3, 100), (1, 200)]),
         billed_before: 0,
         amount: 600,
@@ -189,5 +206,70 @@ test "a preview is used up, even if the same amounts fall due again" {
     expect preview_for(acme).contents == first.contents
     expect acme.agent.send(Server.invoicing.issue(Seen.of(first.receipt))) fails e
       and e.message.ends_with("Preview it again.")
+  })
+}
+
+test "a container that was billed to the wrong importer is billed to the right one, and credited" {
+  play(() => {
+    Yard { acme, b, .. } = acme_yard()
+    bolt = add_firm(acme.agent, "Bolt", "bo")
+    _ = issue_for(acme)
+    remove(acme, b)
+    moved = bolt.land(2, feb(20))
+    expect settle(bolt) == (2, [(copy moved, 0, 600)])
+
+    line = copy preview_for(acme).contents.lines[0]
+    expect line.is_removed and line.number == numbered(2) and line.steps.is_empty()
+    expect settle(acme) == (3, [(copy b, 600, -600)])
+    expect preview_for(acme).contents.lines.is_empty()
+  })
+}
+
+test "a removed container's line has its number and dates as they last were" {
+  play(() => {
+    Yard { acme, a, c, .. } = acme_yard()
+    _ = issue_for(acme)
+    renumber(acme, a, 9)
+    acme.correct(a, :dry_40, feb(16))
+    has_landed_again = each(true, false)
+    if has_landed_again {
+      _ = acme.land(9, march(1))
+    } else {
+      acme.agent.send(Server.returns.take_back(Seen.of(acme.details(a).record)))
+    }
+
+    remove(acme, a)
+
+    // One that was never billed leaves no line.
+    acme.agent.send(Server.returns.take_back(Seen.of(acme.details(c).record)))
+    remove(acme, c)
+    expect preview_for(acme).contents.lines == [
+      Line {
+        container_id: a,
+        number: numbered(9),
+        former_number: numbered(1),
+        landed: feb(16),
+        returned: if has_landed_again { feb(22) } else { none },
+        is_removed: true,
+        steps: [],
+        billed_before: 400,
+        amount: -400,
+      },
+    ]
+  })
+}
+
+test "a number that's corrected gets one line, if it had been billed and still differs" {
+  play(() => {
+    Yard { acme, a, b, c } = acme_yard()
+    _ = issue_for(acme)
+    for (id, serial) in [(copy a, 7), (copy a, 8), (copy b, 6), (copy b, 2), (copy c, 9)] {
+      renumber(acme, id, serial)
+    }
+
+    line = copy preview_for(acme).contents.lines[0]
+    expect line.number == numbered(8) and line.former_number == numbered(1)
+    expect settle(acme) == (2, [(copy a, 400, 0)])
+    expect issue_for(acme) fails e and e.message == "There's nothing to invoice."
   })
 }

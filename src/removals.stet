@@ -4,7 +4,7 @@ import time { Date }
 import server/backend { Staff, User }
 import ./access
 import ./account
-import ./container { Event, Landing }
+import ./container
 import ./state { State }
 
 pub data Removal { id: Text, number: Text, importer: Text, landed: Date, agent: Text, at: Moment }
@@ -16,7 +16,7 @@ export query list(staff: Staff, db: State) -> List<Removal> {
   db.removed_containers(staff).map(((importer_id, id)) => {
     importer = access.importer(db, User.of_staff(staff), importer_id)
     history = importer.history(db, id)
-    landing = history.filter_map(landing_in).last() else panic("it was recorded")
+    landing = container.last_landing(history)
     removal = history.last_where(it => it.change is :removed) else panic("it was removed")
     Removal {
       id,
@@ -27,11 +27,4 @@ export query list(staff: Staff, db: State) -> List<Removal> {
       at: removal.at,
     }
   })
-}
-
-fn landing_in(event: Event) -> Landing? {
-  match event.change {
-    :recorded(landing) | :corrected(landing) => landing
-    else => none
-  }
 }
