@@ -15,6 +15,7 @@ pub fn draft(
   earlier: [(Int, Invoice)],
   calendar: Calendar,
   last_day: Date,
+  by_hand_through: Date?,
 ) -> Contents {
   billed = billed_by_container(earlier)
 
@@ -25,7 +26,18 @@ pub fn draft(
   }
 
   lines.sort_by(line => (line.landed, line.number[..]))
-  Contents { port: db.settings.name, importer: importer.name, last_day, lines }
+  Contents {
+    port: db.settings.name,
+    importer: importer.name,
+    last_day,
+    lines: lines.filter(line => not is_by_hand(line, by_hand_through)),
+    by_hand_through,
+    by_hand: lines.filter(line => is_by_hand(line, by_hand_through)),
+  }
+}
+
+fn is_by_hand(line: Line, through: Date?) -> Bool {
+  through is some(last) and line.returned is some(returned) and returned <= last
 }
 
 // All that a container has been billed, and the number that it was last billed under.
@@ -34,13 +46,18 @@ data Billed { amount: Money, number: Text }
 fn billed_by_container(invoices: [(Int, Invoice)]) -> Map<Text, Billed> {
   var billed = Map<Text, Billed>()
   for (_, issued) in invoices {
-    for line in issued.contents.lines {
-      amount = (billed.get(line.container_id)?.amount else 0) + line.amount
-      billed[line.container_id] = Billed { amount, number: line.number }
-    }
+    add_lines(edit billed, issued.contents.by_hand)
+    add_lines(edit billed, issued.contents.lines)
   }
 
   billed
+}
+
+fn add_lines(edit billed: Map<Text, Billed>, lines: [Line]) {
+  for line in lines {
+    amount = (billed.get(line.container_id)?.amount else 0) + line.amount
+    billed[line.container_id] = Billed { amount, number: line.number }
+  }
 }
 
 fn line_for(

@@ -19,8 +19,16 @@ pub data Line {
   amount: Money,
 }
 
-// All that's known before an invoice is issued.
-pub data Contents { port: Text, importer: Text, last_day: Date, lines: List<Line> }
+// All that's known before an invoice is issued. `by_hand` has the lines that it would have had for
+// containers that were billed by hand. They count as billed, but aren't shown or in its total.
+pub data Contents {
+  port: Text,
+  importer: Text,
+  last_day: Date,
+  lines: List<Line>,
+  by_hand_through: Date?,
+  by_hand: List<Line>,
+}
 
 // Its number is the key that it's saved under. `agent` is the name of whoever issued it.
 pub data Invoice { date: Date, agent_id: Text, agent: Text, contents: Frozen<Contents> }
@@ -28,5 +36,20 @@ pub data Invoice { date: Date, agent_id: Text, agent: Text, contents: Frozen<Con
 pub StepCharge is Json
 pub Line is Json
 pub Contents is Json
+
+// The contents, as a page is sent them.
+pub data Sheet {
+  port: Text,
+  importer: Text,
+  last_day: Date,
+  by_hand_through: Date?,
+  lines: List<Line>,
+  total: Money,
+}
+
+pub fn Contents.sheet(self) -> Sheet {
+  Contents { port, importer, last_day, by_hand_through, lines, .. } = self
+  Sheet { port, importer, last_day, by_hand_through, lines, total: total(lines) }
+}
 
 pub fn total(lines: [Line]) -> Money { lines.sum(line => line.amount) }

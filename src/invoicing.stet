@@ -5,22 +5,25 @@ import json
 import sha256
 import time { Date }
 import server/backend { Now, Staff, Tx, User }
+import ../share/terms { Money }
 import ./access { Importer }
 import ./account
 import ./drafting
-import ./invoice { Contents, Invoice }
+import ./invoice { Contents, Invoice, Sheet }
 import ./state { State }
 
-pub data Request { importer_id: Text, last_day: Date }
+pub data Request { importer_id: Text, last_day: Date, by_hand_through: Date? = none }
 
 // Stands for a preview, which may have too many lines to send back. `invoices_before` counts the
 // importer's, so that a preview is used up even if the same amounts fall due again.
 pub data Receipt { request: Request, invoices_before: Int, digest: Text }
 
-pub data Preview { contents: Contents, receipt: Receipt }
+pub data Preview { sheet: Sheet, by_hand_total: Money, receipt: Receipt }
 
 export query preview(staff: Staff, db: State, now: Now, request: Request) -> Preview {
-  prepare(db, access.importer(db, User.of_staff(staff), request.importer_id), now, request)
+  importer = access.importer(db, User.of_staff(staff), request.importer_id)
+  (contents, receipt) = prepare(db, importer, now, request)
+  Preview { sheet: contents.sheet(), by_hand_total: invoice.total(contents.by_hand), receipt }
 }
 
 // Returns the invoice's number.
@@ -28,7 +31,7 @@ export query preview(staff: Staff, db: State, now: Now, request: Request) -> Pre
 export mutation issue(staff: Staff, edit db: State, edit tx: Tx, seen: Seen<Receipt>) -> Int {
   request = seen.value.request
   importer = access.importer(db, User.of_staff(staff), request.importer_id)
-  Preview { contents, receipt } = prepare(db, importer, tx.now, request)
+  (contents, receipt) = prepare(db, importer, tx.now, request)
   seen.check_unchanged(
     receipt,
     message: "This has changed since the preview, or has already been issued. Preview it again.",
@@ -43,12 +46,13 @@ export mutation issue(staff: Staff, edit db: State, edit tx: Tx, seen: Seen<Rece
   })
 }
 
-fn prepare(db: State, importer: Importer, now: Moment, request: Request) -> Preview {
+fn prepare(db: State, importer: Importer, now: Moment, request: Request) -> (Contents, Receipt) {
   (calendar, earlier) = (db.calendar(now), importer.invoices(db))
   check_dates(request, calendar.today, earlier)
-  contents = drafting.draft(db, importer, earlier, calendar, request.last_day)
+  contents =
+    drafting.draft(db, importer, earlier, calendar, request.last_day, request.by_hand_through)
   digest = codec.hex(sha256.sha256(json.encode(contents)))
-  Preview { contents, receipt: Receipt { request, invoices_before: earlier.size, digest } }
+  (contents, Receipt { request, invoices_before: earlier.size, digest })
 }
 
 fn check_dates(request: Request, today: Date, earlier: [(Int, Invoice)]) {
@@ -61,5 +65,17 @@ fn check_dates(request: Request, today: Date, earlier: [(Int, Invoice)]) {
       "The last day can't be before the previous invoice's, which is {previous.contents.last_day}.",
       field: "last_day",
     )
+  }
+
+  by_hand_through = request.by_hand_through else return
+  if not earlier.is_empty() {
+    fail calls.invalid(
+      "This importer already has an invoice, and only the first can say what was billed by hand.",
+      field: "by_hand_through",
+    )
+  }
+
+  if by_hand_through > request.last_day {
+    fail calls.invalid("That can't be after the last day.", field: "by_hand_through")
   }
 }

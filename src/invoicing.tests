@@ -25,18 +25,23 @@ pub fn acme_yard() -> Yard {
   Yard { acme, a, b, c }
 }
 
-pub fn preview_for(firm: Firm, last_day: Date = feb(28)) -> Preview {
-  firm.agent.send(Server.invoicing.preview(Request { importer_id: firm.id, last_day }))
+pub fn preview_for(firm: Firm, last_day: Date = feb(28), by_hand: Date? = none) -> Preview {
+  firm.agent.send(Server.invoicing.preview(Request {
+    importer_id: firm.id,
+    last_day,
+    by_hand_through: by_hand,
+  }))
 }
 
 // Returns the invoice's number.
-pub fn issue_for(firm: Firm, last_day: Date = feb(28)) -> Int {
-  firm.agent.send(Server.invoicing.issue(Seen.of(preview_for(firm, last_day: last_day).receipt)))
+pub fn issue_for(firm: Firm, last_day: Date = feb(28), by_hand: Date? = none) -> Int {
+  shown = preview_for(firm, last_day: last_day, by_hand: by_hand)
+  firm.agent.send(Server.invoicing.issue(Seen.of(shown.receipt)))
 }
 
 // Issues an invoice, and gives its number and each line's container, earlier billing and amount.
 fn settle(firm: Firm, last_day: Date = feb(28)) -> (Int, List<(Text, Money, Money)>) {
-  lines = copy preview_for(firm, last_day: last_day).contents.lines
+  lines = copy preview_for(firm, last_day: last_day).sheet.lines
   (
     issue_for(firm, last_day: last_day),
     lines.map(it => (copy it.container_id, it.billed_before, it.amount)),
@@ -67,7 +72,7 @@ test "a preview has a line for each of the importer's containers that has charge
   play(() => {
     Yard { acme, a, b, .. } = acme_yard()
     _ = add_firm(acme.agent, "Bolt", "bo").land(4, feb(1))
-    expect preview_for(acme).contents.lines == [
+    expect preview_for(acme).sheet.lines == [
       Line {
         container_id: a,
         number: numbered(1),
@@ -101,10 +106,10 @@ test "lines go by landing date and then number, and leave out a return after the
     acme = acme_firm()
     _ = (acme.land(2, feb(10)), acme.land(1, feb(10)), acme.land(4, feb(21)))
     acme.give_back(acme.land(3, feb(9)), feb(15))
-    expect preview_for(acme, last_day: feb(14)).contents.lines
+    expect preview_for(acme, last_day: feb(14)).sheet.lines
         .map(it => (copy it.number, it.returned, it.amount))
       == [(numbered(3), none, 200), (numbered(1), none, 100), (numbered(2), none, 100)]
-    expect preview_for(acme, last_day: feb(15)).contents.lines[0].returned == feb(15)
+    expect preview_for(acme, last_day: feb(15)).sheet.lines[0].returned == feb(15)
   })
 }
 
@@ -134,9 +139,9 @@ test "a container that's still out is billed in parts, across a restart" {
     acme.give_back(b, march(3))
     acme.wait_until(march(5))
 
-    expect preview_for(acme, last_day: march(2)).contents.lines[0].returned is none
+    expect preview_for(acme, last_day: march(2)).sheet.lines[0].returned is none
     expect settle(acme, last_day: march(2)) == (2, [(copy b, 600, 400)])
-    expect preview_for(acme, last_day: march(5)).contents.lines[0].returned == march(3)
+    expect preview_for(acme, last_day: march(5)).sheet.lines[0].returned == march(3)
     expect settle(acme, last_day: march(5)) == (3, [(copy b, 1000, 200)])
   })
 }
@@ -146,7 +151,7 @@ test "a day that's excused is credited, and billed again once it counts again" {
     Yard { acme, a, b, .. } = acme_yard()
     _ = issue_for(acme)
     acme.agent.send(Server.closures.excuse(feb(21), none, "Fog"))
-    expect preview_for(acme, last_day: march(1)).contents.lines
+    expect preview_for(acme, last_day: march(1)).sheet.lines
         .map(it => (copy it.container_id, it.amount))
       == [(copy a, -100)]
     expect settle(acme) == (2, [(copy a, 400, -100), (copy b, 600, -200)])
@@ -203,7 +208,7 @@ test "a preview is used up, even if the same amounts fall due again" {
     count_all_again(acme)
     _ = issue_for(acme)
     acme.agent.send(Server.closures.excuse(feb(21), none, "Fog"))
-    expect preview_for(acme).contents == first.contents
+    expect preview_for(acme).sheet == first.sheet
     expect acme.agent.send(Server.invoicing.issue(Seen.of(first.receipt))) fails e
       and e.message.ends_with("Preview it again.")
   })
@@ -218,10 +223,10 @@ test "a container that was billed to the wrong importer is billed to the right o
     moved = bolt.land(2, feb(20))
     expect settle(bolt) == (2, [(copy moved, 0, 600)])
 
-    line = copy preview_for(acme).contents.lines[0]
+    line = copy preview_for(acme).sheet.lines[0]
     expect line.is_removed and line.number == numbered(2) and line.steps.is_empty()
     expect settle(acme) == (3, [(copy b, 600, -600)])
-    expect preview_for(acme).contents.lines.is_empty()
+    expect preview_for(acme).sheet.lines.is_empty()
   })
 }
 
@@ -243,7 +248,7 @@ test "a removed container's line has its number and dates as they last were" {
     // One that was never billed leaves no line.
     acme.agent.send(Server.returns.take_back(Seen.of(acme.details(c).record)))
     remove(acme, c)
-    expect preview_for(acme).contents.lines == [
+    expect preview_for(acme).sheet.lines == [
       Line {
         container_id: a,
         number: numbered(9),
@@ -267,9 +272,53 @@ test "a number that's corrected gets one line, if it had been billed and still d
       renumber(acme, id, serial)
     }
 
-    line = copy preview_for(acme).contents.lines[0]
+    line = copy preview_for(acme).sheet.lines[0]
     expect line.number == numbered(8) and line.former_number == numbered(1)
     expect settle(acme) == (2, [(copy a, 400, 0)])
     expect issue_for(acme) fails e and e.message == "There's nothing to invoice."
+  })
+}
+
+test "what was billed by hand gets no line, and later changes to it are settled" {
+  play(() => {
+    Yard { acme, a, b, .. } = acme_yard()
+    expect preview_for(acme, by_hand: feb(21)).sheet.total == 1000
+    expect issue_for(acme, by_hand: march(1)) fails e and e.field == "by_hand_through"
+
+    first = preview_for(acme, by_hand: feb(22))
+    expect first.sheet.lines.map(it => (copy it.container_id, it.amount)) == [(copy b, 600)]
+    expect first.sheet.total == 600 and first.by_hand_total == 400
+    expect issue_for(acme, by_hand: feb(22)) == 1
+
+    acme.agent.send(Server.closures.excuse(feb(21), none, "Fog"))
+    expect issue_for(acme, by_hand: feb(22)) fails e and e.message.contains("only the first")
+    expect settle(acme) == (2, [(copy a, 400, -100), (copy b, 600, -200)])
+  })
+}
+
+test "a corrected number that was billed by hand gets a line, and so does a stay recorded late" {
+  play(() => {
+    Yard { acme, a, c, .. } = acme_yard()
+    _ = issue_for(acme, by_hand: feb(28))
+    renumber(acme, a, 7)
+    renumber(acme, c, 8)
+    late = acme.land(4, feb(1))
+    acme.give_back(late, feb(4))
+    expect preview_for(acme).sheet.lines.map(it => it.former_number) == [none, numbered(1)]
+    expect settle(acme) == (2, [(copy late, 0, 50), (copy a, 400, 0)])
+  })
+}
+
+test "a first invoice is refused if it has only what was billed by hand, or if that has changed" {
+  play(() => {
+    Yard { acme, a, .. } = acme_yard()
+    expect issue_for(acme, last_day: feb(22), by_hand: feb(22)) fails e
+      and e.message == "There's nothing to invoice."
+
+    stale = Seen.of(preview_for(acme, by_hand: feb(22)).receipt)
+    _ = acme.agent.send(Server.returns.correct(a, Edit.of(feb(22), feb(21))))
+    expect acme.agent.send(Server.invoicing.issue(stale)) fails e
+      and e.message.ends_with("Preview it again.")
+    expect issue_for(acme, by_hand: feb(22)) == 1
   })
 }

@@ -11,7 +11,15 @@ pub fn sample_container(number: Str, landed: Int, returned: Int?) -> Container {
 
 // The days are in February.
 pub fn sample_invoice(agent_id: Str, day: Int, last_day: Int) -> Invoice {
-  contents = invoice.Contents { port: "", importer: "Acme", last_day: feb(last_day), lines: [] }
+  contents = invoice.Contents {
+    port: "",
+    importer: "Acme",
+    last_day: feb(last_day),
+    lines: [],
+    by_hand_through: none,
+    by_hand: [],
+  }
+
   Invoice { date: feb(day), agent_id, agent: "Gus", contents: Frozen.of(contents) }
 }
 
