@@ -58,3 +58,5 @@ td .container-name { padding-block: .25rem }
 .week label { justify-items: center; font-size: .8125rem }
 .week input { width: 100%; min-width: 0; padding-inline: 0; text-align: center }
 .week .field-error { grid-column: 1 / -1; order: 1; text-align: start }
+
+@media print { .shell:has(.invoice-title) > header, .invoice-title button { display: none } }

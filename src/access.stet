@@ -80,6 +80,15 @@ pub fn Importer.warehouse(self, db: State) -> Warehouse? { db.warehouse(@reader)
 // Returns each with its number, oldest first.
 pub fn Importer.invoices(self, db: State) -> List<(Int, Invoice)> { db.invoices_of(@reader) }
 
+// Someone else's invoice is refused in the same words as one that doesn't exist.
+pub fn invoice(db: State, user: User, number: Int) -> Invoice {
+  for owner in importers(db, user) {
+    if db.invoice(owner.reader, number) is some(found) { return found }
+  }
+
+  fail calls.not_found("There's no such invoice.")
+}
+
 // These are all its containers, whether they're out or back.
 pub fn Importer.container_ids(self, db: State) -> List<Text> { db.container_ids(@reader) }
 

@@ -8,6 +8,7 @@ import ./container_numbers { numbered }
 import ./dates { feb }
 import ./firms { Firm, acme_firm, add_firm }
 import ./importers
+import ./invoicing { issue_for }
 import ./landings
 import ./main { play }
 import ./people { Position, invited }
@@ -124,6 +125,10 @@ fn add_records(firm: Firm, name: Str) {
   // A container can only land once, so this one is removed to leave a request that can be copied.
   spare = firm.details(land_named(firm, name, name.size + 100))
   firm.agent.send(Server.landings.remove(Seen.of(spare.record)))
+
+  // The second invoice is for the next day, so that there's still something to preview.
+  _ = issue_for(firm, last_day: feb(27), by_hand: feb(27))
+  _ = issue_for(firm, last_day: feb(28))
 }
 
 // This leaves requests to copy for the other kinds, and for a landing that's already back.

@@ -8,6 +8,7 @@ import ./containers
 import ./contracts
 import ./harbor
 import ./importers
+import ./invoices
 import ./invoicing
 import ./landings
 import ./people
@@ -32,6 +33,7 @@ pub fn add(edit router: backend.Router) {
   contracts.add_routes(edit router)
   harbor.add_routes(edit router)
   importers.add_routes(edit router)
+  invoices.add_routes(edit router)
   invoicing.add_routes(edit router)
   landings.add_routes(edit router)
   people.add_routes(edit router)

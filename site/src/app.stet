@@ -9,6 +9,8 @@ import ./containers_screen
 import ./home_screen
 import ./importer_screen
 import ./importers_screen
+import ./invoice_screen
+import ./invoices_screen
 import ./layout { Layout }
 import ./people_screen
 import ./removed_screen

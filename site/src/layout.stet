@@ -63,6 +63,7 @@ view Navigation(me: Me) {
     }
     <NavLink section="containers" icon={icons.container} label="Containers"/>
     <NavLink section="returned" icon={icons.undo_2} label="Returned"/>
+    <NavLink section="invoices" icon={icons.receipt_text} label="Invoices"/>
     if me.employer is not none {
       <NavLink section="terms" icon={icons.file_text} label="Terms"/>
     }

@@ -1,0 +1,48 @@
+// An invoice as it's read and printed, which is also how it's previewed.
+import locale
+import ../../src/invoice { Line, Sheet }
+import ./wording { day_count, money }
+
+// `children` adds what only an issued invoice has to the list at the top.
+pub view InvoiceSheet(sheet: Sheet, children: view() = view() {}) {
+  <article class="sheet">
+    <dl class="facts">
+      if not sheet.port.is_blank() { <Fact label="Port" value={sheet.port}/> }
+      <Fact label="Importer" value={sheet.importer}/>
+      <Fact label="Charges through" value={locale.date(sheet.last_day)}/>
+      children()
+    </dl>
+    if sheet.by_hand_through is some(date) {
+      <p>"Containers returned by {locale.date(date)} were billed by hand, and aren't listed."</p>
+    }
+    <ol>
+      for line in sheet.lines { <InvoiceLine line={line}/> }
+    </ol>
+    <p class="total"><b>"Total "</b><b class="number">{money(sheet.total)}</b></p>
+    if sheet.total < 0 { <p>"{sheet.importer} is credited with {money(-sheet.total)}."</p> }
+  </article>
+}
+
+pub view Fact(label: Str, value: Str) {<div><dt>{label}</dt><dd>{value}</dd></div>}
+
+view InvoiceLine(line: Line) {
+  <li>
+    <div class="stay">
+      <b>{line.number}</b>
+      <span>"Landed {locale.date(line.landed)}"</span>
+      if line.returned is some(date) { <span>"Returned {locale.date(date)}"</span> }
+      if line.former_number is some(former) { <span>"Billed before as {former}"</span> }
+      if line.is_removed { <span>"Removed, so it has no charges"</span> }
+    </div>
+    <dl class="sums">
+      for i, step in line.steps key i {
+        <Fact
+          label="{day_count(step.days)} at {money(step.rate)}"
+          value={money(step.rate * step.days)}
+        />
+      }
+      <Fact label="Less billed before" value={money(line.billed_before)}/>
+      <Fact label="Amount" value={money(line.amount)}/>
+    </dl>
+  </li>
+}

@@ -1,0 +1,148 @@
+import calls { Edit }
+import test_tabs { BrowserTab, css }
+import server/scenarios { kill, start }
+import ./account { signed_in }
+import ./closures
+import ./container_numbers { numbered }
+import ./dates { feb, march }
+import ./firms { add_firm }
+import ./harbor
+import ./importers
+import ./invoicing { Yard, acme_yard, count_all_again, issue_for, preview_for, remove, renumber }
+import ./main { play }
+import ./port_settings { PortSettings }
+
+with scenarios, test_tabs
+
+// Each line of the invoice that's on the screen, with a bar between its parts.
+pub fn lines_on(tab: BrowserTab) -> List<Text> {
+  List.filled_by(tab.count(css(".sheet li")), i => {
+    tab.texts(css(".sheet li:nth-child({i + 1}) :is(.stay > *, dt, dd)")).join("|")
+  })
+}
+
+test "an invoice shows who it's from and to, and how each line adds up" {
+  play(() => {
+    acme = copy acme_yard().acme
+    tab = acme.clerk.open_tab("/invoices")
+    expect tab.is_visible("No invoices have been issued.") and tab.is_disabled("Download CSV")
+    name_port("", "Mombasa")
+    _ = issue_for(acme)
+
+    tab.visit("/containers")
+    tab.click("Invoices")
+    expect tab.texts(css("tbody td")) == ["Invoice 1", "Mar 1, 2027", "Feb 28, 2027", "$1,000.00"]
+    tab.click("Invoice 1")
+    expect tab.texts(css(".facts dd")) == ["Mombasa", "Acme", "Feb 28, 2027", "Mar 1, 2027", "gus"]
+    steps = "2 days at $50.00|$100.00|3 days at $100.00|$300.00"
+    expect lines_on(tab) == [
+      "{numbered(1)}|Landed Feb 15, 2027|Returned Feb 22, 2027|{steps}|Less billed before|$0.00|Amount|$400.00",
+      "{numbered(2)}|Landed Feb 20, 2027|{steps}|1 day at $200.00|$200.00|Less billed before|$0.00|Amount|$600.00",
+    ]
+    expect tab.texts(css(".total")) == ["Total $1,000.00"]
+  })
+}
+
+fn name_port(was: Str, name: Str) {
+  naming = Edit.of(PortSettings { name: was }, PortSettings { name })
+  _ = signed_in("admin").send(Server.harbor.change_settings(naming))
+}
+
+test "credit notes are negative in the list and its download, which have the latest first" {
+  play(() => {
+    acme = copy acme_yard().acme
+    _ = issue_for(acme)
+    acme.agent.send(Server.closures.excuse(feb(21), none, "Fog"))
+    _ = issue_for(acme)
+    count_all_again(acme)
+    _ = issue_for(acme)
+
+    tab = acme.agent.open_tab("/invoices")
+    expect tab.texts(css(".issued tbody a")) == ["Invoice 3", "Credit note 2", "Invoice 1"]
+    expect tab.texts(css(".issued td:last-child")) == ["$300.00", "-$300.00", "$1,000.00"]
+    tab.click("Download CSV")
+    expect tab.downloads()[0].text().lines()[1..] == [
+      "3,Invoice,Acme,2027-03-01,2027-02-28,300.00",
+      // A sign gets its row quoted.
+      `"2","Credit note","Acme","2027-03-01","2027-02-28","-300.00"`,
+      "1,Invoice,Acme,2027-03-01,2027-02-28,1000.00",
+    ]
+  })
+}
+
+test "an importer's people see only their own invoices, and can't preview or issue any" {
+  play(() => {
+    Yard { acme, b, .. } = acme_yard()
+    bolt = add_firm(acme.agent, "Bolt", "bo")
+    _ = issue_for(acme)
+    remove(acme, b)
+    _ = bolt.land(2, feb(20))
+    _ = issue_for(bolt)
+    receipt = copy preview_for(acme).receipt
+    expect acme.clerk.send(Server.invoicing.preview(receipt.request)) fails e
+      and e.kind is :forbidden
+    expect acme.clerk.send(Server.invoicing.issue(calls.Seen.of(receipt))) fails e
+      and e.kind is :forbidden
+    _ = issue_for(acme)
+
+    expect acme.agent.send(Server.invoices.list()).map(it => "{it.number} {it.importer} {it.total}")
+      == ["3 Acme -600.00", "2 Bolt 600.00", "1 Acme 1000.00"]
+    for number in [2, 4, 0] {
+      expect acme.clerk.send(Server.invoices.issued(number)) fails e
+        and e.kind is :not_found
+        and e.message == "There's no such invoice."
+    }
+
+    tab = acme.clerk.open_tab("/invoices")
+    expect tab.texts(css("tbody a")) == ["Credit note 3", "Invoice 1"]
+    tab.click("Credit note 3")
+    expect tab.is_visible("Acme is credited with $600.00.")
+    expect lines_on(tab) == [
+      "{numbered(2)}|Landed Feb 20, 2027|Removed, so it has no charges|Less billed before|$600.00|Amount|-$600.00",
+    ]
+  })
+}
+
+test "an invoice keeps its names and numbers, and the next has the new ones" {
+  play(() => {
+    Yard { acme, a, .. } = acme_yard()
+    first = acme.clerk.send(Server.invoices.issued(issue_for(acme)))
+    _ = acme.agent.send(Server.importers.rename(acme.id, Edit.of("Acme", "Acme Foods")))
+    name_port("", "Mombasa")
+    renumber(acme, a, 7)
+    acme.wait_until(march(2))
+    tab = acme.clerk.open_tab("/invoices/{issue_for(acme)}")
+    expect tab.texts(css("h1, .total")) == ["Invoice 2", "Total $0.00"]
+    expect tab.texts(css(".facts dd"))
+      == ["Mombasa", "Acme Foods", "Feb 28, 2027", "Mar 2, 2027", "gus"]
+    expect tab.texts(css(".stay > *")) == [
+      numbered(7),
+      "Landed Feb 15, 2027",
+      "Returned Feb 22, 2027",
+      "Billed before as {numbered(1)}",
+    ]
+    expect issue_for(acme) fails e and e.message == "There's nothing to invoice."
+    tab.close()
+
+    acme.agent.send(Server.closures.excuse(feb(21), none, "Fog"))
+    kill()
+    start([])
+    expect acme.clerk.send(Server.invoices.issued(1)) == first
+    expect first.sheet.importer == "Acme" and first.sheet.lines[0].number == numbered(1)
+  })
+}
+
+test "an invoice prints without the menus, and fits a phone" {
+  play(() => {
+    acme = copy acme_yard().acme
+    tab = acme.clerk.open_tab("/invoices/{issue_for(acme, by_hand: feb(22))}")
+    expect tab.is_visible(
+      "Containers returned by Feb 22, 2027 were billed by hand, and aren't listed."
+    )
+    tab.resize(320, 700)
+    expect not tab.overflows_horizontally(css("html"))
+    tab.set_printing(true)
+    expect tab.is_visible("Invoice 1") and tab.is_visible(numbered(2))
+    expect ["Invoices", "Print", "Sign out", "Return First"].all(it => not tab.is_visible(it))
+  })
+}
