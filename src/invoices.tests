@@ -95,6 +95,7 @@ test "an importer's people see only their own invoices, and can't preview or iss
 
     tab = acme.clerk.open_tab("/invoices")
     expect tab.texts(css("tbody a")) == ["Credit note 3", "Invoice 1"]
+    expect not tab.is_visible("New invoice")
     tab.click("Credit note 3")
     expect tab.is_visible("Acme is credited with $600.00.")
     expect lines_on(tab) == [

@@ -12,6 +12,7 @@ import ./importers_screen
 import ./invoice_screen
 import ./invoices_screen
 import ./layout { Layout }
+import ./new_invoice_screen
 import ./people_screen
 import ./removed_screen
 import ./reset_screens

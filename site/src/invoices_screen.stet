@@ -21,6 +21,9 @@ view InvoicesScreen() at "/invoices" in Shell {
   <title>"Invoices"</title>
   <header>
     <h1>"Invoices"</h1>
+    if @me.is_agent {
+      <a class="button primary" href="/invoices/new"><Icon name={icons.plus}/>"New invoice"</a>
+    }
   </header>
   <DataTable table={@table} label="Invoices" empty="No invoices have been issued." class="issued">
     view cell(row, field) {

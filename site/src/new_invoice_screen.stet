@@ -1,0 +1,73 @@
+// An agent chooses an importer and a last day, sees a preview, and issues it.
+import calls { Seen }
+import locale
+import router
+import ../../src/harbor
+import ../../src/importers
+import ../../src/invoices
+import ../../src/invoicing { Preview }
+import ./forms { Field, ImporterField }
+import ./invoice_sheet { InvoiceSheet }
+import ./layout { Shell }
+import ./wording { invoice_kind, money }
+
+view NewInvoiceScreen(edit importer: Text = "") at "/invoices/new" in Shell {
+  live importers = await Server.importers.names()
+  live today = await Server.harbor.today()
+  live all = await Server.invoices.list()
+  live previous = @all.first_where(it => it.importer_id == @importer)
+
+  // This doesn't follow later changes, so what's issued is what the agent has read.
+  var preview: Preview? = none
+
+  <title>"New invoice"</title>
+  <h1>"New invoice"</h1>
+  if @importers.is_empty() { <p class="empty">"There are no importers yet."</p> }
+  // allow(unchecked-edit): it only suggests today's date, and saves nothing.
+  <form
+    class="short-form"
+    on.input={@preview = none}
+    on.submit={
+      @preview = none
+      @preview = await Server.invoicing.preview(form)
+    }
+  >
+    <ImporterField label="Importer" name="importer_id" value={edit @importer}/>
+    <Field label="Last day" name="last_day" type="date" value="{@today}" required/>
+    if @previous is some(last) {
+      <p class="muted">"It has been invoiced through {locale.date(last.last_day)}."</p>
+    } else {
+      <Field label="Billed by hand through, if it was" name="by_hand_through" type="date"/>
+      <p class="muted">
+        "Containers returned by that date will count as billed. Only an importer's first invoice can say so."
+      </p>
+    }
+    <footer><button class.primary={@preview is none}>"Preview"</button></footer>
+  </form>
+  if @preview is some(shown) { <PreviewSection preview={shown}/> }
+}
+
+view PreviewSection(preview: Preview) {
+  live kind = invoice_kind(preview.sheet.total)
+
+  fn issue() {
+    number = await Server.invoicing.issue(Seen.of(preview.receipt))
+    router.replace("/invoices/{number}")
+  }
+
+  <section>
+    <h2>"{@kind} preview"</h2>
+    if preview.sheet.lines.is_empty() {
+      <p class="empty">"There's nothing to invoice through {locale.date(preview.sheet.last_day)}."</p>
+    } else {
+      <InvoiceSheet sheet={preview.sheet}/>
+      if preview.sheet.by_hand_through is not none {
+        <p>"{money(preview.by_hand_total)} will count as billed by hand."</p>
+      }
+      <div class="row">
+        <button class="primary" on.click={await issue()}>"Issue {@kind.lower_ascii()}"</button>
+        <span class="muted">"Once it's issued, it can't be changed or removed."</span>
+      </div>
+    }
+  </section>
+}
