@@ -22,7 +22,9 @@ pub fn draft(
   // A container that has been billed may have been removed since.
   var lines = List<Line>()
   for id in Set.of(billed.keys() + importer.container_ids(db)) {
-    if line_for(db, importer, id, billed.get(id), calendar, last_day) is some(line) { lines.push(line) }
+    if line_for(db, importer, id, billed.get(id), calendar, last_day) is some(line) {
+      lines.push(line)
+    }
   }
 
   lines.sort_by(line => (line.landed, line.number[..]))

@@ -147,3 +147,74 @@ test "an invoice prints without the menus, and fits a phone" {
     expect ["Invoices", "Print", "Sign out", "Return First"].all(it => not tab.is_visible(it))
   })
 }
+
+test "agents see what each importer hasn't been invoiced, through today" {
+  play(() => {
+    Yard { acme, b, .. } = acme_yard()
+    _ = add_firm(acme.agent, "Bolt", "bo")
+    tab = acme.agent.open_tab("/invoices")
+    expect tab.texts(css(".unbilled td"))
+      == ["Acme", "Never", "$1,200.00", "Bolt", "Never", "$0.00"]
+    _ = issue_for(acme, by_hand: feb(22))
+    tab.reload()
+    expect tab.texts(css(".unbilled td"))[..3] == ["Acme", "Feb 28, 2027", "$200.00"]
+    remove(acme, b)
+    tab.reload()
+    expect tab.texts(css(".unbilled td"))[2] == "-$600.00"
+    tab.click(css(".unbilled a", text: "Acme"))
+    tab.click("Preview")
+    expect tab.texts(css(".total")) == ["Total -$600.00"]
+
+    expect acme.clerk.open_tab("/invoices").count(css(".unbilled")) == 0
+    expect acme.clerk.send(Server.invoicing.unbilled()) fails e and e.kind is :forbidden
+  })
+}
+
+test "a container's page links to its invoices, and shows what's been billed and what hasn't" {
+  play(() => {
+    Yard { acme, b, c, .. } = acme_yard()
+    _ = issue_for(acme)
+    tab = acme.clerk.open_tab("/containers/{c}")
+    expect tab.texts(css(".billed li")) == ["Billed $0.00", "Not yet billed $0.00"]
+    tab.visit("/containers/{b}")
+    expect tab.texts(css(".bill li")).last() == "Total $800.00"
+    expect tab.texts(css(".billed li"))
+      == ["Invoice 1 Mar 1, 2027 $600.00", "Billed $600.00", "Not yet billed $200.00"]
+    tab.click("Invoice 1")
+    expect tab.address() == "/invoices/1"
+
+    expect add_firm(acme.agent, "Bolt", "bo").clerk.send(Server.invoices.of_container(b)) fails e
+      and e.message == "There's no such container. It may have been removed."
+  })
+}
+
+test "a container's page shows what was billed by hand, and what was credited since" {
+  play(() => {
+    Yard { acme, a, .. } = acme_yard()
+    _ = issue_for(acme, by_hand: feb(22))
+    acme.agent.send(Server.closures.excuse(feb(21), none, "Fog"))
+    tab = acme.clerk.open_tab("/containers/{a}")
+    by_hand = "Invoice 1 Billed by hand $400.00"
+    expect tab.texts(css(".billed li")) == [by_hand, "Billed $400.00", "Not yet billed -$100.00"]
+    _ = issue_for(acme)
+    tab.reload()
+    expect tab.texts(css(".billed li"))
+      == [by_hand, "Credit note 2 Mar 1, 2027 -$100.00", "Billed $300.00", "Not yet billed $0.00"]
+  })
+}
+
+// Amounts that were billed for the day that comes back aren't credited, and aren't billed again.
+test "after the time zone moves west, the next invoice waits for the last one's last day" {
+  play(() => {
+    acme = copy acme_yard().acme
+    _ = issue_for(acme, last_day: march(1))
+    west = Edit.of(PortSettings {}, PortSettings { zone: "Pacific/Niue" })
+    _ = signed_in("admin").send(Server.harbor.change_settings(west))
+    expect issue_for(acme, last_day: feb(28)) fails e and e.message.contains("previous invoice")
+    expect issue_for(acme, last_day: march(1)) fails e and e.message.contains("after today")
+    expect acme.agent.send(Server.invoicing.unbilled())[0].amount == -200
+    acme.wait_until(march(2))
+    expect acme.clerk.send(Server.invoices.issued(issue_for(acme, last_day: march(2)))).sheet.total
+      == 200
+  })
+}

@@ -1,6 +1,7 @@
 // An agent previews an importer's next invoice, and issues it.
 import calls { Seen }
 import codec
+import fields
 import json
 import sha256
 import time { Date }
@@ -11,6 +12,30 @@ import ./account
 import ./drafting
 import ./invoice { Contents, Invoice, Sheet }
 import ./state { State }
+
+// `amount` is what an invoice through today would come to, with nothing billed by hand.
+pub data Unbilled { importer_id: Text, importer: Text, invoiced_through: Date?, amount: Money }
+
+pub Unbilled is fields.Fields
+
+export query unbilled(staff: Staff, db: State, now: Now) -> List<Unbilled> {
+  calendar = db.calendar(now)
+  access.importers(db, User.of_staff(staff)).map(importer => {
+    earlier = importer.invoices(db)
+    stays = importer.container_ids(db).filter_map(id => importer.container(db, id))
+    charges = stays.sum(stay => drafting.charges_through(stay, calendar, calendar.today))
+    billed = earlier.sum(((_, issued)) => {
+      invoice.total(issued.contents.lines) + invoice.total(issued.contents.by_hand)
+    })
+
+    Unbilled {
+      importer_id: importer.id,
+      importer: importer.name,
+      invoiced_through: earlier.last().map(((_, issued)) => issued.contents.last_day),
+      amount: charges - billed,
+    }
+  })
+}
 
 pub data Request { importer_id: Text, last_day: Date, by_hand_through: Date? = none }
 

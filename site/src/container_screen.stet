@@ -3,8 +3,10 @@ import locale
 import ../../src/account
 import ../../src/container { Change, Landing }
 import ../../src/containers { Details, HistoryLine }
+import ../../src/invoices
 import ../../src/summaries { Summary }
 import ./container_actions { CorrectionButtons, NewerTerms, ReturnButton }
+import ./container_invoices { ContainerInvoices }
 import ./container_parts { ClockBadge, Stat }
 import ./day_grid { DayGrid }
 import ./layout { Shell }
@@ -13,6 +15,7 @@ import ./wording { day_count, money, short_date }
 
 view ContainerScreen(id: Text) at "/containers/{id}" in Shell {
   live details = await Server.containers.details(id)
+  live billing = await Server.invoices.of_container(id)
   live me = await Server.account.me()
   live summary = @details.summary
 
@@ -46,6 +49,8 @@ view ContainerScreen(id: Text) at "/containers/{id}" in Shell {
     <section>
       <h2>"Charges"</h2>
       <BillLines details={@details}/>
+      <h2>"Invoices"</h2>
+      <ContainerInvoices billing={@billing}/>
       <h2>"Its terms"</h2>
       <RateSteps agreed={@details.record.terms}/>
       if @me.is_agent and @details.newer_terms is some(newer) {

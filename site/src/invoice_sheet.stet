@@ -19,11 +19,13 @@ pub view InvoiceSheet(sheet: Sheet, children: view() = view() {}) {
       for line in sheet.lines { <InvoiceLine line={line}/> }
     </ol>
     <p class="total"><b>"Total "</b><b class="number">{money(sheet.total)}</b></p>
-    if sheet.total < 0 { <p>"{sheet.importer} is credited with {money(-sheet.total)}."</p> }
+    if sheet.total < 0 {
+      <p>"{sheet.importer} is credited with {money(-sheet.total)}."</p>
+    }
   </article>
 }
 
-pub view Fact(label: Str, value: Str) {<div><dt>{label}</dt><dd>{value}</dd></div>}
+pub view Fact(label: Str, value: Str) { <div><dt>{label}</dt><dd>{value}</dd></div> }
 
 view InvoiceLine(line: Line) {
   <li>

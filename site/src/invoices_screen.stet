@@ -1,4 +1,4 @@
-// The invoices and credit notes that have been issued.
+// The invoices and credit notes that have been issued, and for agents, what hasn't been yet.
 import browser
 import csv
 import icons { Icon }
@@ -6,6 +6,7 @@ import locale
 import extra/data_table { Column, DataTable }
 import ../../src/account
 import ../../src/invoices { Listed }
+import ../../src/invoicing
 import ./container_parts { Amount }
 import ./layout { Shell }
 import ./wording { currency_code, invoice_kind, invoice_name }
@@ -13,7 +14,8 @@ import ./wording { currency_code, invoice_kind, invoice_name }
 view InvoicesScreen() at "/invoices" in Shell {
   live me = await Server.account.me()
   live all = await Server.invoices.list()
-  live table = data_table.table(@all, it => "{it.number}", columns(@me.is_agent), default_sort: "-number")
+  live table =
+    data_table.table(@all, it => "{it.number}", columns(@me.is_agent), default_sort: "-number")
 
   // The download follows the table's search and filter.
   live listed = @table.matching_rows()
@@ -46,6 +48,36 @@ view InvoicesScreen() at "/invoices" in Shell {
       </button>
     }
   </DataTable>
+  if @me.is_agent { <NotYetInvoiced/> }
+}
+
+view NotYetInvoiced() {
+  live unbilled = Server.invoicing.unbilled()
+  live shown = [
+    data_table.column("importer", "Importer"),
+    data_table.column("invoiced_through", "Invoiced through"),
+    data_table.column("amount", "Not yet invoiced"),
+  ]
+  live table = data_table.table(@unbilled, it => it.importer_id, @shown, default_sort: "importer")
+
+  <section class="unbilled">
+    <h2>"Not yet invoiced, through today"</h2>
+    <DataTable table={@table} label="Not yet invoiced" empty="There are no importers yet.">
+      view cell(row, field) {
+        match field {
+          "importer" => <a class="row-link" href="/invoices/new?importer={row.importer_id}">
+            {row.importer}
+          </a>
+          "invoiced_through" => if row.invoiced_through is some(date) {
+            {locale.date(date)}
+          } else {
+            "Never"
+          }
+          else => <Amount value={row.amount}/>
+        }
+      }
+    </DataTable>
+  </section>
 }
 
 fn columns(is_agent: Bool) -> List<Column> {
@@ -61,7 +93,14 @@ fn columns(is_agent: Bool) -> List<Column> {
 
 fn spreadsheet(listed: [Listed]) -> Text {
   var sheet = csv.Writer.for_people(',', [:general, :words, :words])
-  sheet.write_row(["Number", "Type", "Importer", "Date", "Charges through", "Total ({currency_code()})"])
+  sheet.write_row([
+    "Number",
+    "Type",
+    "Importer",
+    "Date",
+    "Charges through",
+    "Total ({currency_code()})",
+  ])
   for row in listed {
     sheet.write_row([
       "{row.number}",

@@ -23,6 +23,7 @@ view NewInvoiceScreen(edit importer: Text = "") at "/invoices/new" in Shell {
   <title>"New invoice"</title>
   <h1>"New invoice"</h1>
   if @importers.is_empty() { <p class="empty">"There are no importers yet."</p> }
+
   // allow(unchecked-edit): it only suggests today's date, and saves nothing.
   <form
     class="short-form"
@@ -58,7 +59,9 @@ view PreviewSection(preview: Preview) {
   <section>
     <h2>"{@kind} preview"</h2>
     if preview.sheet.lines.is_empty() {
-      <p class="empty">"There's nothing to invoice through {locale.date(preview.sheet.last_day)}."</p>
+      <p class="empty">
+        "There's nothing to invoice through {locale.date(preview.sheet.last_day)}."
+      </p>
     } else {
       <InvoiceSheet sheet={preview.sheet}/>
       if preview.sheet.by_hand_through is not none {

@@ -37,6 +37,8 @@ pub fn on_day(date: Date, today: Date) -> Text {
   }
 }
 
-pub fn invoice_kind(total: Money) -> Text { if total < 0 { "Credit note" } else { "Invoice" } }
+pub fn invoice_kind(total: Money) -> Text {
+  if total < 0 { "Credit note" } else { "Invoice" }
+}
 
 pub fn invoice_name(number: Int, total: Money) -> Text { "{invoice_kind(total)} {number}" }
