@@ -10,6 +10,9 @@ import ./container_numbers { numbered }
 import ./containers
 import ./dates { feb }
 import ./firms { Firm, acme_firm, add_firm }
+import ./invoice { Sheet }
+import ./invoices { Issued }
+import ./invoicing { count_all_again, issue_for }
 import ./landings
 import ./main { play }
 import ./returns
@@ -31,6 +34,8 @@ type Action =
   | land(firm: Either, serial: Either, day: Day, back: Day?)
   | change(u8, Deed)
   | excuse(Day)
+  | count_again
+  | invoice(firm: Either, last: Day, by_hand: Day?)
   | sleep
 
 data Stay {
@@ -41,13 +46,18 @@ data Stay {
   emptied: Int? = none,
   returned: Int? = none,
   history: List<(Text, Change)> = [],
+  billed: Int = 0,         // in cents
+  billed_as: Int? = none,  // the serial number on its last line
 }
+
+data Paper { firm: Int, last: Int, as_issued: Issued }
 
 data Model {
   today: Int = 6,
   stays: List<Stay> = [],
   removed: List<Stay> = [],
   excused: List<Int> = [],
+  papers: List<Paper> = [],
 }
 
 fn date_of(day: Int) -> Date { feb(23).plus_days(day) else panic("it's a near date") }
@@ -101,6 +111,11 @@ fn Model.act(edit self, firms: [Firm], action: Action) {
       agent.send(Server.closures.excuse(date_of(day), none, "Fog"))
       @excused.push(day)
     }
+    :count_again => {
+      count_all_again(firms[0])
+      @excused.clear()
+    }
+    :invoice(firm, last, by_hand) => @invoice(firms[firm], firm, last, by_hand)
     :sleep => {
       wait(24h)
       @today += 1
@@ -156,6 +171,114 @@ fn Model.change(edit self, firms: [Firm], at: Int, deed: Deed) {
   if deed is :remove { @removed.push(@stays.remove(at)) } else { @stays[at] = stay }
 }
 
+// What one line says: its container, dates, numbers, removal, earlier billing and amount.
+data Said {
+  id: Text,
+  landed: Date,
+  returned: Date?,
+  number: Text,
+  former: Text?,
+  is_removed: Bool,
+  before: Int,
+  amount: Int,
+}
+
+fn Model.invoice(edit self, firm: Firm, which: Int, last: Int, by_hand: Int?) {
+  earlier = @papers.filter(it => it.firm == which)
+  is_valid = last <= @today
+    and earlier.all(it => it.last <= last)
+    and (by_hand is none or (earlier.is_empty() and (by_hand else 0) <= last))
+
+  var after = copy self, lines = List<Said>()
+  for edit stay in after.stays {
+    charges = @owed(stay, min(stay.returned else last, last))
+    if stay.firm == which and stay.bill(charges, last, false) is some(line) {
+      if (stay.returned else 99) > (by_hand else -1) { lines.push(line) }
+    }
+  }
+
+  for edit stay in after.removed {
+    if stay.firm == which and stay.bill(0, last, true) is some(line) { lines.push(line) }
+  }
+
+  hand_date = by_hand.map(it => date_of(it))
+  if not is_valid or lines.is_empty() {
+    expect issue_for(firm, last_day: date_of(last), by_hand: hand_date) fails e
+      and e.kind is :invalid
+    return
+  }
+
+  number = issue_for(firm, last_day: date_of(last), by_hand: hand_date)
+  expect number == @papers.size + 1
+  as_issued = firm.clerk.send(Server.invoices.issued(number))
+  expect_lines(as_issued.sheet, lines)
+  after.papers.push(Paper { firm: which, last, as_issued })
+  self = after
+}
+
+fn Stay.bill(edit self, charges: Int, last: Int, is_removed: Bool) -> Said? {
+  is_renumbered = (@billed_as else @serial) != @serial
+  if charges == @billed and not is_renumbered { return none }
+  line = Said {
+    id: @id,
+    landed: date_of(@landed),
+    returned: if (@returned else 99) <= last { @returned.map(it => date_of(it)) } else { none },
+    number: numbered(@serial),
+    former: if is_renumbered { @billed_as.map(it => numbered(it)) } else { none },
+    is_removed,
+    before: @billed,
+    amount: charges - @billed,
+  }
+
+  (@billed, @billed_as) = (charges, @serial)
+  line
+}
+
+fn expect_lines(sheet: Sheet, expected: [Said]) {
+  said = sheet.lines.map(it => Said {
+    id: it.container_id,
+    landed: it.landed,
+    returned: it.returned,
+    number: it.number,
+    former: it.former_number,
+    is_removed: it.is_removed,
+    before: it.billed_before.units,
+    amount: it.amount.units,
+  })
+
+  expect said.sorted_by(it => it.id[..]) == expected.sorted_by(it => it.id[..])
+  expect said == said.sorted_by(it => (it.landed, it.number[..]))
+  expect sheet.total.units == expected.sum(it => it.amount)
+  expect sheet.lines.all(line => {
+    line.steps.sum(it => it.rate * it.days) == line.billed_before + line.amount
+  })
+}
+
+fn Model.compare_billing(self, firm: Firm, which: Int) {
+  var unbilled = -@removed.filter(it => it.firm == which).sum(it => it.billed)
+  for stay in @stays.filter(it => it.firm == which) {
+    owed = @owed(stay, stay.returned else @today)
+    shown = firm.clerk.send(Server.invoices.of_container(stay.id))
+    expect shown.billed.units == stay.billed and shown.unbilled.units == owed - stay.billed
+    unbilled += owed - stay.billed
+  }
+
+  row = firm.agent.send(Server.invoicing.unbilled()).first_where(it => it.importer_id == firm.id)
+  expect row?.amount.units == unbilled
+}
+
+// Each importer has just its own invoices, and they're all as they were when they were issued.
+fn Model.compare_papers(self, firm: Firm, which: Int) {
+  var numbers = List<Int>()
+  for i, paper in reverse @papers {
+    if paper.firm != which { continue }
+    expect firm.clerk.send(Server.invoices.issued(i + 1)) == paper.as_issued
+    numbers.push(i + 1)
+  }
+
+  expect firm.clerk.send(Server.invoices.list()).map(it => it.number) == numbers
+}
+
 fn Model.compare(self, firm: Firm, own: [Stay]) {
   all_out = own.filter(it => it.returned is none)
   expect firm.clerk.send(Server.containers.out())
@@ -200,9 +323,13 @@ fn play_both(actions: [Action]) {
     var model = Model {}
     for action in actions {
       model.act(firms, action)
-      for i, firm in firms { model.compare(firm, model.stays.filter(it => it.firm == i)) }
+      for i, firm in firms {
+        model.compare(firm, model.stays.filter(it => it.firm == i))
+        model.compare_billing(firm, i)
+      }
     }
 
+    for i, firm in firms { model.compare_papers(firm, i) }
     model.compare_removed(acme.agent)
   })
 }
@@ -232,7 +359,24 @@ test "it agrees on each change to each stay, with each date" with scenarios, tes
       :move_return(7 - day),
     ]
     actions += deeds.map(deed => Action.change(stay, deed))
+    actions += [Action.invoice(0, day, none), Action.invoice(1, day, none)]
   }
 
-  play_both(actions + [:change(stay, :take_back), :change(stay, :remove), :change(0, :remove)])
+  play_both(
+    actions + [
+      :change(stay, :take_back),
+      :change(stay, :remove),
+      :change(0, :remove),
+      :invoice(0, 6, none),
+      :invoice(1, 6, none),
+    ]
+  )
+}
+
+// Few random invoices have anything to bill, so this has one after each step.
+test "it agrees on what each step leaves to invoice" (actions: [Action; 6], by_hand: Day?)
+    with scenarios, test_tabs {
+  set_time_limit(2m)
+  settling: List<Action> = [:invoice(0, 6, none), :invoice(1, 6, none)]
+  play_both(opening + [:invoice(0, 5, by_hand)] + actions.flat_map(action => [action] + settling))
 }
