@@ -1,5 +1,5 @@
 #!/usr/bin/env python3
-"""Gives one importer 2,000 containers on the built server, and checks its bills and its plan."""
+"""Gives one importer 2,000 containers on the built server, and checks its bills, its plan and its invoices."""
 import datetime, http.cookiejar, json, os, re, subprocess, tempfile, time, urllib.request, uuid
 
 URL = os.environ["URL"]
@@ -63,6 +63,14 @@ def check_plan(importer):
     return seconds
 
 
+# Issues an invoice, and returns it as it's read back.
+def invoice(importer, last_day):
+    preview = call("invoicing/preview", request={"importer_id": importer, "last_day": str(last_day)})
+    sheet = call("invoices/issued", number=call("invoicing/issue", seen=preview["receipt"]))["sheet"]
+    assert sheet == preview["sheet"]
+    return sheet
+
+
 def check(log):
     call("account/sign_in", email="admin@example.com", password="a-long-password")
     importer = call("importers/add", name="Acme")
@@ -97,9 +105,19 @@ def check(log):
     assert plan["urgent_empty"]["summary"]["id"] == oldest[0]
 
     call("account/sign_in", email="admin@example.com", password="a-long-password")
+    first = invoice(importer, today)
+    assert len(first["lines"]) == BATCH * sum(cost(days) > 0 for days in DAYS_OUT)
+    assert first["total"] == BATCH * sum(cost(days) for days in DAYS_OUT)
+    assert call("invoices/of_container", id=oldest[0])["billed"] == cost(DAYS_OUT[-1])
+
     for id in oldest:
         call("landings/remove", seen=call("containers/details", id=id)["record"])
     assert [it["id"] for it in call("removals/list")] == oldest[::-1]
+
+    credit = invoice(importer, today)
+    assert len(credit["lines"]) == BATCH and credit["total"] == -BATCH * cost(DAYS_OUT[-1])
+    assert [it["total"] for it in call("invoices/list")] == [credit["total"], first["total"]]
+    assert call("invoices/issued", number=1)["sheet"] == first
 
 
 with tempfile.TemporaryDirectory() as folder:

@@ -27,6 +27,7 @@ view NewInvoiceScreen(edit importer: Text = "") at "/invoices/new" in Shell {
   // allow(unchecked-edit): it only suggests today's date, and saves nothing.
   <form
     class="short-form"
+    data-never-store=""  // or a date that was typed for one importer could come back for another
     on.input={@preview = none}
     on.submit={
       @preview = none
@@ -52,6 +53,7 @@ view PreviewSection(preview: Preview) {
   live kind = invoice_kind(preview.sheet.total)
 
   fn issue() {
+    // allow(unchecked-edit): a refresh never changes the preview.
     number = await Server.invoicing.issue(Seen.of(preview.receipt))
     router.replace("/invoices/{number}")
   }
