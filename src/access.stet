@@ -82,6 +82,16 @@ pub fn Importer.invoices(self, db: State) -> List<(Int, Invoice)> { db.invoices_
 
 // Someone else's invoice is refused in the same words as one that doesn't exist.
 pub fn invoice(db: State, user: User, number: Int) -> Invoice {
+  claim succeeds == any id: Text {
+    may_see(db, user, id) and db.saved_invoice(id, number) is not none
+  }
+
+  claim if succeeds {
+    any id: Text {
+      may_see(db, user, id) and identical(db.saved_invoice(id, number), some(result))
+    }
+  }
+
   for owner in importers(db, user) {
     if db.invoice(owner.reader, number) is some(found) { return found }
   }

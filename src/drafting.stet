@@ -17,24 +17,34 @@ pub fn draft(
   last_day: Date,
   by_hand_through: Date?,
 ) -> Contents {
-  billed = billed_by_container(earlier)
-
-  // A container that has been billed may have been removed since.
-  var lines = List<Line>()
-  for id in Set.of(billed.keys() + importer.container_ids(db)) {
-    if line_for(db, importer, id, billed.get(id), calendar, last_day) is some(line) {
-      lines.push(line)
-    }
+  proved require every id: Text { invoice.billed_on(earlier, id) == db.billed(importer.id, id) }
+  claim result.last_day == last_day and result.by_hand_through == by_hand_through
+  claim db.is_settled_by(importer.id, result, calendar)
+  claim every line in result.lines {
+    is_right(line, db, importer.id, calendar, last_day) and not is_back_by(line, by_hand_through)
   }
 
-  lines.sort_by(line => (line.landed, line.number[..]))
+  claim every line in result.by_hand {
+    is_right(line, db, importer.id, calendar, last_day) and is_back_by(line, by_hand_through)
+  }
+
+  due_lines = lines_due(db, importer, billed_by_container(earlier), calendar, last_day)
+  lines = due_lines.filter(line => not is_by_hand(line, by_hand_through))
+  by_hand = due_lines.filter(line => is_by_hand(line, by_hand_through))
+  prove every id: Text {
+    invoice.cents_for(lines, id) + invoice.cents_for(by_hand, id)
+      == invoice.cents_for(due_lines, id)
+  } by {
+    filter_sum(due_lines, line => is_by_hand(line, by_hand_through), line => line.cents_for(id))
+  }
+
   Contents {
     port: db.settings.name,
     importer: importer.name,
     last_day,
-    lines: lines.filter(line => not is_by_hand(line, by_hand_through)),
+    lines,
     by_hand_through,
-    by_hand: lines.filter(line => is_by_hand(line, by_hand_through)),
+    by_hand,
   }
 }
 
@@ -46,6 +56,8 @@ fn is_by_hand(line: Line, through: Date?) -> Bool {
 data Billed { amount: Money, number: Text }
 
 fn billed_by_container(invoices: [(Int, Invoice)]) -> Map<Text, Billed> {
+  claim every id: Text { cents(result.get(id)) == invoice.billed_on(invoices, id) }
+
   var billed = Map<Text, Billed>()
   for (_, issued) in invoices {
     add_lines(edit billed, issued.contents.by_hand)
@@ -56,10 +68,53 @@ fn billed_by_container(invoices: [(Int, Invoice)]) -> Map<Text, Billed> {
 }
 
 fn add_lines(edit billed: Map<Text, Billed>, lines: [Line]) {
+  claim every id: Text {
+    cents(billed.get(id)) == cents((old billed).get(id)) + invoice.cents_for(lines, id)
+  }
+
   for line in lines {
     amount = (billed.get(line.container_id)?.amount else 0) + line.amount
     billed[line.container_id] = Billed { amount, number: line.number }
   }
+}
+
+fn lines_due(
+  db: State,
+  importer: Importer,
+  billed: Map<Text, Billed>,
+  calendar: Calendar,
+  last_day: Date,
+) -> List<Line> {
+  proved require every id: Text { cents(billed.get(id)) == db.billed(importer.id, id) }
+  claim every line in result { is_right(line, db, importer.id, calendar, last_day) }
+  claim every id: Text {
+    invoice.cents_for(result, id) == due(db, importer.id, id, calendar, last_day)
+  }
+
+  // A container that has been billed may have been removed since.
+  var lines = List<Line>()
+  ids = Set.of(billed.keys() + importer.container_ids(db))
+  for id in ids {
+    invariant every line in lines { is_right(line, db, importer.id, calendar, last_day) }
+    invariant every other: Text {
+      invoice.cents_for(lines, other)
+        == if _rest.has(other) { 0 } else { due(db, importer.id, other, calendar, last_day) }
+    }
+
+    if line_for(db, importer, id, billed.get(id), calendar, last_day) is some(line) {
+      lines.push(line)
+    }
+  }
+
+  spec unsorted = lines
+  lines.sort_by(line => (line.landed, line.number[..]))
+  prove every id: Text {
+    invoice.cents_for(lines, id) == invoice.cents_for(unsorted, id)
+  } by {
+    permutation_sum(lines, unsorted, line => line.cents_for(id))
+  }
+
+  lines
 }
 
 fn line_for(
@@ -70,6 +125,15 @@ fn line_for(
   calendar: Calendar,
   last_day: Date,
 ) -> Line? {
+  proved require cents(billed) == db.billed(importer.id, id)
+  claim if result is some(line) {
+    line.container_id == id
+      and line.amount.units == due(db, importer.id, id, calendar, last_day)
+      and is_right(line, db, importer.id, calendar, last_day)
+  } else {
+    due(db, importer.id, id, calendar, last_day) == 0
+  }
+
   stay = importer.container(db, id)
   (landing, returned) = if stay is some(it) {
     (copy it.landing, it.returned)
@@ -100,6 +164,9 @@ pub fn charges_through(stay: Container, calendar: Calendar, last_day: Date) -> M
 }
 
 fn steps_through(stay: Container, calendar: Calendar, last_day: Date) -> List<StepCharge> {
+  claim result.sum(step => step.days * step.rate.units)
+    == charges_through(stay, calendar, last_day).units
+
   days = calendar.bill_through(stay, last_counted(stay, last_day))
   billing.lines(stay.terms, days).map(it => StepCharge { days: it.days, rate: it.rate })
 }
@@ -107,3 +174,42 @@ fn steps_through(stay: Container, calendar: Calendar, last_day: Date) -> List<St
 fn last_counted(stay: Container, last_day: Date) -> Date {
   min(stay.returned else last_day, last_day)
 }
+
+// ## What's proved
+
+// The line's steps add up to the container's charges, and its amount is those less earlier billing.
+spec fn is_right(
+  line: Line,
+  db: State,
+  importer_id: Str,
+  calendar: Calendar,
+  last_day: Date,
+) -> Bool {
+  opaque
+  id = line.container_id
+  has_amounts = line.billed_before.units == db.billed(importer_id, id)
+    and line.amount.units == due(db, importer_id, id, calendar, last_day)
+    and line.steps.sum(step => step.days * step.rate.units)
+      == db.charged(importer_id, id, calendar, last_day)
+
+  has_amounts
+    and if db.saved_owner(id) == importer_id and db.saved_stay(id) is some(stay) {
+      is_back = stay.returned is some(back) and back <= last_day
+      not line.is_removed
+        and line.number == stay.landing.number
+        and line.landed == stay.landing.date
+        and line.returned == if is_back { stay.returned } else { none }
+    } else {
+      line.is_removed
+    }
+}
+
+spec fn is_back_by(line: Line, date: Date?) -> Bool {
+  line.returned is some(back) and date is some(last) and last >= back
+}
+
+spec fn due(db: State, importer_id: Str, id: Str, calendar: Calendar, last_day: Date) -> Int {
+  db.charged(importer_id, id, calendar, last_day) - db.billed(importer_id, id)
+}
+
+spec fn cents(billed: read Billed?) -> Int { billed?.amount.units else 0 }

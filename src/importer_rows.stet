@@ -32,6 +32,8 @@ pub fn State.has_room_in_history(self, reader: Reader, container_id: Str) -> Boo
 }
 
 pub fn State.container_ids(self, reader: Reader) -> List<Text> {
+  claim every id: Text { result.has(id) == (@saved_owner(id) == reader.owner) }
+
   @containers.all_with_key(it => it.importer, reader.owner).keys()
 }
 
@@ -56,15 +58,27 @@ pub fn State.ids_returned(self, reader: Reader, first: Date, last: Date) -> List
 }
 
 pub fn State.invoice(self, reader: Reader, number: Int) -> Invoice? {
+  claim identical(result, @saved_invoice(reader.owner, number))
+
   stored = try @invoices.get(number)
   stored.read(reader)
 }
 
 // Returns each with its number, oldest first.
 pub fn State.invoices_of(self, reader: Reader) -> List<(Int, Invoice)> {
-  @invoices.all_with_key(it => it.importer, reader.owner).keys().map(number => {
+  claim every id: Text { invoice.billed_on(result, id) == @billed(reader.owner, id) }
+  claim @has_invoices(reader.owner, result)
+
+  own = @invoices.all_with_key(it => it.importer, reader.owner).keys().map(number => {
     (number, @invoice(reader, number) else panic("an importer's index has only its own"))
   })
+
+  prove @has_invoices(reader.owner, own)
+  prove every id: Text { invoice.billed_on(own, id) == @billed(reader.owner, id) } by {
+    @billed_is_on_own_invoices(reader.owner, own, id)
+  }
+
+  own
 }
 
 pub fn State.ids_with_number(self, _: Staff, number: Str) -> List<Text> {
@@ -137,10 +151,39 @@ pub fn State.save_container(
   @history.insert((id, tx.new_id()), Private(importer_id, event))
 }
 
-// Returns the number that it's given.
-pub fn State.add_invoice(edit self, importer_id: Str, issued: Invoice) -> Int {
+// This is the only way to issue an invoice. It returns the number that it's given.
+pub fn State.add_invoice(edit self, tx: Tx, importer_id: Str, contents: Contents) -> Int {
+  proved require @is_settled_by(importer_id, contents, @calendar(tx.now))
+  proved require @allows_dates(importer_id, contents.last_day, contents.by_hand_through)
+  proved require not contents.lines.is_empty()
+  claim every id: Text {
+    @billed(importer_id, id) == old @billed(importer_id, id) + contents.billed_for(id)
+  }
+
   number = @invoices.size() + 1
-  @invoices.insert(number, Private(importer_id, issued))
+  spec earlier = @invoices.entries()
+  @invoices.insert(number, Private(importer_id, Invoice {
+    date: @today(tx.now),
+    agent_id: tx.user_id,
+    agent: @names.get(tx.user_id) else "",
+    contents: Frozen.of(contents),
+  }))
+
+  spec rows = @invoices.entries()
+  spec at = rows.find_where(row => row.0 == number) else 0
+  prove 0 <= at < rows.size and rows[at].0 == number
+  prove every id: Text {
+    billed_by(rows[at].1, importer_id, id) == contents.billed_for(id)
+  }
+
+  prove identical(rows.without(at), earlier)
+  prove every id: Text {
+    @billed(importer_id, id)
+      == old @billed(importer_id, id) + billed_by(rows[at].1, importer_id, id)
+  } by {
+    sum_without(rows, at, row => billed_by(row.1, importer_id, id))
+  }
+
   number
 }
 

@@ -52,4 +52,26 @@ pub fn Contents.sheet(self) -> Sheet {
   Sheet { port, importer, last_day, by_hand_through, lines, total: total(lines) }
 }
 
-pub fn total(lines: [Line]) -> Money { lines.sum(line => line.amount) }
+pub fn total(lines: [Line]) -> Money {
+  claim result.units == lines.sum(line => line.amount.units)
+
+  Money.units(lines.sum(line => line.amount.units))
+}
+
+// ## What claims can see
+
+pub spec fn Line.cents_for(self, id: Str) -> Int {
+  if @container_id == id { @amount.units } else { 0 }
+}
+
+// What these lines bill for one container, in cents.
+pub spec fn cents_for(lines: [Line], id: Str) -> Int { lines.sum(line => line.cents_for(id)) }
+
+// This includes what was billed by hand.
+pub spec fn Contents.billed_for(self, id: Str) -> Int {
+  cents_for(@lines, id) + cents_for(@by_hand, id)
+}
+
+pub spec fn billed_on(invoices: [(Int, Invoice)], id: Str) -> Int {
+  invoices.sum(((_, issued)) => issued.contents.billed_for(id))
+}

@@ -21,6 +21,10 @@ pub Listed is fields.Fields
 
 // The latest comes first.
 export query list(user: User, db: State) -> List<Listed> {
+  claim if succeeds {
+    every listed in result { is_rightly_listed(listed, user, db) }
+  }
+
   all = access.importers(db, user).flat_map(importer => {
     importer.invoices(db).map(((number, issued)) => Listed {
       number,
@@ -38,6 +42,15 @@ export query list(user: User, db: State) -> List<Listed> {
 pub data Issued { date: Date, agent: Text, sheet: Sheet }
 
 export query issued(user: User, db: State, number: Int) -> Issued {
+  claim if succeeds {
+    any id: Text {
+      access.may_see(db, user, id)
+        and db.saved_invoice(id, number) is some(saved)
+        and result.sheet.lines == saved.contents.lines
+        and result.sheet.total.units == saved.contents.lines.sum(line => line.amount.units)
+    }
+  }
+
   found = access.invoice(db, user, number)
   Issued { date: found.date, agent: found.agent, sheet: found.contents.sheet() }
 }
@@ -55,15 +68,29 @@ pub data Entry {
 pub data Billing { entries: List<Entry>, billed: Money, unbilled: Money }
 
 export query of_container(user: User, db: State, now: Now, id: Text) -> Billing {
+  claim if succeeds {
+    db.saved_owner(id) is some(owner_id)
+      and access.may_see(db, user, owner_id)
+      and result.billed.units == db.billed(owner_id, id)
+  }
+
   Held { importer, container: stay, .. } = access.held(db, user, id)
-  entries = importer.invoices(db).filter_map(((number, issued)) => entry_for(id, number, issued))
-  billed = entries.sum(entry => entry.amount)
+  entries = entries_for(id, importer.invoices(db))
+  billed = Money.units(entries.sum(entry => entry.amount.units))
   calendar = db.calendar(now)
   charges = calendar.total_through(stay, stay.returned else calendar.today)
   Billing { entries, billed, unbilled: charges - billed }
 }
 
+fn entries_for(id: Str, invoices: [(Int, Invoice)]) -> List<Entry> {
+  claim result.sum(entry => entry.amount.units) == invoice.billed_on(invoices, id)
+
+  invoices.filter_map(((number, issued)) => entry_for(id, number, issued))
+}
+
 fn entry_for(id: Str, number: Int, issued: Invoice) -> Entry? {
+  claim (result?.amount.units else 0) == issued.contents.billed_for(id)
+
   lines = issued.contents.lines.filter(line => line.container_id == id)
   by_hand = issued.contents.by_hand.filter(line => line.container_id == id)
   if lines.is_empty() and by_hand.is_empty() { return none }
@@ -74,4 +101,13 @@ fn entry_for(id: Str, number: Int, issued: Invoice) -> Entry? {
     amount: invoice.total(lines) + invoice.total(by_hand),
     is_by_hand: lines.is_empty(),
   }
+}
+
+// ## What's proved
+
+// It's an invoice that the user may see, and its total is that of the saved lines.
+spec fn is_rightly_listed(listed: Listed, user: User, db: State) -> Bool {
+  access.may_see(db, user, listed.importer_id)
+    and db.saved_invoice(listed.importer_id, listed.number) is some(saved)
+    and listed.total.units == saved.contents.lines.sum(line => line.amount.units)
 }

@@ -8,7 +8,6 @@ import time { Date }
 import server/backend { Now, Staff, Tx, User }
 import ../share/terms { Money }
 import ./access { Importer }
-import ./account
 import ./drafting
 import ./invoice { Contents, Invoice, Sheet }
 import ./state { State }
@@ -54,6 +53,19 @@ export query preview(staff: Staff, db: State, now: Now, request: Request) -> Pre
 // Returns the invoice's number.
 // allow(mass-assignment): what was seen is only compared.
 export mutation issue(staff: Staff, edit db: State, edit tx: Tx, seen: Seen<Receipt>) -> Int {
+  // Nothing is billed twice or missed.
+  spec asked = seen.value.request
+  claim if succeeds {
+    every id: Text {
+      db.billed(asked.importer_id, id)
+        == old db.charged(asked.importer_id, id, db.calendar(tx.now), asked.last_day)
+    }
+  }
+
+  claim every id: Text {
+    db.saved_stay(id) == old db.saved_stay(id) and db.saved_owner(id) == old db.saved_owner(id)
+  }
+
   request = seen.value.request
   importer = access.importer(db, User.of_staff(staff), request.importer_id)
   (contents, receipt) = prepare(db, importer, tx.now, request)
@@ -63,15 +75,17 @@ export mutation issue(staff: Staff, edit db: State, edit tx: Tx, seen: Seen<Rece
   )
   if contents.lines.is_empty() { fail calls.invalid("There's nothing to invoice.") }
 
-  db.add_invoice(importer.id, Invoice {
-    date: db.today(tx.now),
-    agent_id: tx.user_id,
-    agent: account.name_of(db, tx.user_id),
-    contents: Frozen.of(contents),
-  })
+  db.add_invoice(tx, importer.id, contents)
 }
 
 fn prepare(db: State, importer: Importer, now: Moment, request: Request) -> (Contents, Receipt) {
+  claim if succeeds {
+    result.0.last_day == request.last_day
+      and request.last_day <= db.today(now)
+      and db.allows_dates(importer.id, request.last_day, result.0.by_hand_through)
+      and db.is_settled_by(importer.id, result.0, db.calendar(now))
+  }
+
   (calendar, earlier) = (db.calendar(now), importer.invoices(db))
   check_dates(request, calendar.today, earlier)
   contents =

@@ -2,8 +2,8 @@
 // importer's people are sent, even in a refusal. Nothing calls this code. Add a function for each
 // new query that takes `User` and reads an importer's records.
 //
-// A proof can't compare two walks of a table that has changed. So each query about containers
-// claims whose it sends, and access.tests compares its replies.
+// A proof can't compare two walks of a table that has changed. So each query about containers or
+// invoices claims whose it sends, and access.tests compares its replies.
 import time { Date }
 import server/backend { Now, User }
 import ../share/terms { Kind }
@@ -11,6 +11,7 @@ import ./account
 import ./containers
 import ./contract { Contract }
 import ./contracts
+import ./invoices
 import ./roles { Role }
 import ./state { Name, State }
 import ./unloading
@@ -77,6 +78,32 @@ pub fn hidden_from_plan(
   claim result
 
   cannot_tell(edit db, user, rival, it => unloading.plan(user, it, now, id))
+}
+
+pub fn hidden_from_invoices(edit db: State, user: User, rival: Rival) -> ProofOnly<Bool>
+    fails nothing {
+  claim result
+
+  cannot_tell(edit db, user, rival, it => invoices.list(user, it))
+}
+
+pub fn hidden_from_invoice(edit db: State, user: User, rival: Rival, number: Int) -> ProofOnly<Bool>
+    fails nothing {
+  claim result
+
+  cannot_tell(edit db, user, rival, it => invoices.issued(user, it, number))
+}
+
+pub fn hidden_from_billing(
+  edit db: State,
+  user: User,
+  rival: Rival,
+  now: Now,
+  id: Text,
+) -> ProofOnly<Bool> fails nothing {
+  claim result
+
+  cannot_tell(edit db, user, rival, it => invoices.of_container(user, it, now, id))
 }
 
 fn cannot_tell<T: Owned, E: Owned>(

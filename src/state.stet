@@ -12,7 +12,7 @@ import ../share/terms { Kind }
 import ./calendar { Calendar }
 import ./container { Change, Container, Event }
 import ./contract { Contract }
-import ./invoice { Invoice }
+import ./invoice { Contents, Invoice }
 import ./port_settings { PortSettings }
 import ./roles { Role }
 import ./warehouse { Warehouse }
