@@ -1,4 +1,4 @@
-// What a container costs, a day at a time. No amount is ever saved. Each is worked out afresh from
+// What a container costs, a day at a time. No charge is ever saved. Each is worked out afresh from
 // the dates, so a day that's excused later reaches every bill.
 import time { Date }
 import ../share/terms { Money, Terms }
