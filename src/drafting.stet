@@ -20,13 +20,7 @@ pub fn draft(
   proved require every id: Text { invoice.billed_on(earlier, id) == db.billed(importer.id, id) }
   claim result.last_day == last_day and result.by_hand_through == by_hand_through
   claim db.is_settled_by(importer.id, result, calendar)
-  claim every line in result.lines {
-    is_right(line, db, importer.id, calendar, last_day) and not is_back_by(line, by_hand_through)
-  }
-
-  claim every line in result.by_hand {
-    is_right(line, db, importer.id, calendar, last_day) and is_back_by(line, by_hand_through)
-  }
+  claim has_right_lines(result, db, importer.id, calendar)
 
   due_lines = lines_due(db, importer, billed_by_container(earlier), calendar, last_day)
   lines = due_lines.filter(line => not is_by_hand(line, by_hand_through))
@@ -176,6 +170,23 @@ fn last_counted(stay: Container, last_day: Date) -> Date {
 }
 
 // ## What's proved
+
+// Just the containers that were back by the agent's date count as billed by hand.
+pub spec fn has_right_lines(
+  contents: Contents,
+  db: State,
+  importer_id: Str,
+  calendar: Calendar,
+) -> Bool {
+  Contents { last_day, lines, by_hand_through, by_hand, .. } = contents
+  are_right = every line in lines {
+    is_right(line, db, importer_id, calendar, last_day) and not is_back_by(line, by_hand_through)
+  }
+
+  are_right and every line in by_hand {
+    is_right(line, db, importer_id, calendar, last_day) and is_back_by(line, by_hand_through)
+  }
+}
 
 // The line's steps add up to the container's charges, and its amount is those less earlier billing.
 spec fn is_right(

@@ -155,7 +155,9 @@ pub fn State.save_container(
 pub fn State.add_invoice(edit self, tx: Tx, importer_id: Str, contents: Contents) -> Int {
   proved require @is_settled_by(importer_id, contents, @calendar(tx.now))
   proved require @allows_dates(importer_id, contents.last_day, contents.by_hand_through)
+  proved require drafting.has_right_lines(contents, self, importer_id, @calendar(tx.now))
   proved require not contents.lines.is_empty()
+  claim @saved_invoice(importer_id, result) is some(saved) and saved.contents.value == contents
   claim every id: Text {
     @billed(importer_id, id) == old @billed(importer_id, id) + contents.billed_for(id)
   }

@@ -81,9 +81,11 @@ export mutation issue(staff: Staff, edit db: State, edit tx: Tx, seen: Seen<Rece
 fn prepare(db: State, importer: Importer, now: Moment, request: Request) -> (Contents, Receipt) {
   claim if succeeds {
     result.0.last_day == request.last_day
+      and result.0.by_hand_through == request.by_hand_through
       and request.last_day <= db.today(now)
       and db.allows_dates(importer.id, request.last_day, result.0.by_hand_through)
       and db.is_settled_by(importer.id, result.0, db.calendar(now))
+      and drafting.has_right_lines(result.0, db, importer.id, db.calendar(now))
   }
 
   (calendar, earlier) = (db.calendar(now), importer.invoices(db))

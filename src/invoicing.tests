@@ -170,6 +170,17 @@ test "a return that's taken back and a corrected landing are settled" {
   })
 }
 
+test "terms that are applied to a container that has been billed are settled" {
+  play(() => {
+    Yard { acme, a, .. } = acme_yard()
+    _ = issue_for(acme)
+    acme.set_terms(:dry_40, firms.lenient_terms)
+    seen = Seen.of(acme.details(a).record)
+    acme.agent.send(Server.landings.apply_current_terms(seen, Seen.of(firms.lenient_terms)))
+    expect settle(acme) == (2, [(copy a, 400, -300)])
+  })
+}
+
 test "a preview can't be issued once anything on it has changed, even if its total hasn't" {
   play(() => {
     Yard { acme, a, .. } = acme_yard()

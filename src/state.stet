@@ -12,6 +12,7 @@ import ../share/terms { Kind }
 import ./calendar { Calendar }
 import ./container { Change, Container, Event }
 import ./contract { Contract }
+import ./drafting
 import ./invoice { Contents, Invoice }
 import ./port_settings { PortSettings }
 import ./roles { Role }
