@@ -3,19 +3,20 @@
 ## Open questions
 The tickets are silent on these. Each says what the app does until the owner decides.
 
-1. **Does correcting the number of a container that was billed by hand give it a line?** Yes, if it was billed anything. It has no "last line", but later changes to it are "settled like any other", and the importer was billed under the wrong number.
-2. **What if all of an importer's charges so far were billed by hand?** Its first invoice would have no lines, so it's refused, and the date isn't saved. Those charges show as not yet invoiced until there's something new to bill, and the agent gives the date then.
+1. **How much of a moved container's past may its importer's people see?** The ticket gives its page the whole history, both importers' names and all of its invoices. But importers see only their own records, so only agents get all that. An importer's people get their own invoices, and the lines that were written while it was theirs. The move that brought it says "Moved from another importer".
+2. **What if a container that was billed by hand is moved before the first invoices?** It's treated like any other. The new importer's first invoice counts it as billed by hand if it was back by the agent's date, even though it was the old importer that got that bill. The old importer is only credited if its own first invoice came before the move. So issue both importers' first invoices before moving such a container.
 
 ## Rules that must always hold
 There are three kinds of people. An *importer's person* works for one importer. An *agent* works for the line. An *admin* is an agent who also gives out roles and sets up the port.
 
 Who may see and do what
 - Importers see only their own containers, warehouse, charges, invoices and terms, earlier terms included. Agents see everyone's.
+- A move tells neither importer who the other is, or anything of what the other did or was billed.
 - Only an agent can record a return, correct it, or take it back.
-- Only an agent can add an importer, set its terms, record or correct a landing, or excuse a day.
+- Only an agent can add an importer, set its terms, record or correct a landing, move a container, or excuse a day.
 - Only an agent can say which importer someone works for.
 - Only an agent can preview or issue an invoice.
-- Only an importer's own people can say how many containers its warehouse empties, or which it has emptied.
+- Only an importer's own people can say how many containers its warehouse empties, or which it has emptied. A move clears that mark, so the new importer starts with a full container.
 - Only an admin can give a role, or change the port's name, time zone or currency.
 
 Charges
@@ -40,13 +41,24 @@ Which terms apply
 - Terms that are set after the time zone moves west begin on the date that the port had already reached. A landing on the repeated day gets that day's old terms.
 - Setting terms changes no recorded container. An agent can apply the current ones to one.
 
+Moving a container to another importer
+- A move happens whole or not at all, and changes no other container and no issued invoice.
+- It stays the same container, with its number, kind, vessel and dates, whether it's out or returned. It isn't listed as removed, and can be moved again or moved back.
+- Its whole stay is charged to the new importer, by that importer's terms for its kind and landing date. If there are none for that kind, the move is refused.
+- A move to its present importer is refused. So is one whose landing, return, terms or importer isn't as the agent saw it.
+- Its history gains a line, in which agents see both importers' names, who moved it and when.
+- The old importer's next invoice credits whatever it was billed, on a line that says it was moved. The new importer's next bills it like any other. Either may come first.
+- Its page counts as billed only what its present importer was billed.
+
 Invoices, which include credit notes
-- Nothing is billed twice or missed. Just after an invoice is issued, all that its importer has been billed for each container, by hand too and less credits, equals that container's charges through the last day. A removed container's charges are zero.
+- Nothing is billed twice or missed. Just after an invoice is issued, all that its importer has been billed for each container, by hand too and less credits, equals that container's charges through the last day. A container that has been removed, or moved to another importer, costs it nothing.
 - An issued invoice never changes or disappears. It keeps the names and numbers that it was issued with.
 - Numbers run from 1 across the whole port, with no gap or repeat. An importer may tell from them how many others were issued.
 - The last day isn't after today, or before that of the importer's previous invoice.
 - A container gets a line if its amount isn't zero, or if its number has been corrected since its last line. An invoice has at least one line.
+- Correcting the number of a container that was billed anything by hand gives it a line too.
 - Only an importer's first invoice can give a date through which it was billed by hand, and that's no later than the last day. Containers returned by then count as billed, at their charges when it's issued, and get no line on it.
+- If all of an importer's charges were billed by hand, its first invoice has no lines, so it's refused and the date isn't saved. They show as not yet invoiced until there's something new to bill, and the agent gives the date then.
 - An invoice is refused if it would differ from its preview, and one preview makes at most one invoice.
 - Issuing changes no container, and an invoice blocks no later change. The next one settles the difference.
 
@@ -72,6 +84,9 @@ The suggested order
 - A container counts as out until its return is recorded. So a stay that was missed, and has a later one after it, is recorded together with its return.
 - Correcting a container's kind gives it that kind's terms for its landing date. Correcting only the date gives it the new date's terms if those differ from the old date's, and otherwise leaves its terms alone.
 - A container that's recorded by mistake can be removed. If it has been returned, the return is taken back first, unless the container has landed again since. The list of removed containers has its number and landing date as they were last corrected.
+- A container that's moved back gets its landing date's terms, even if an agent had applied others, and isn't marked as emptied again.
+- If a container has another importer than the agent saw, removing it, taking back its return or applying terms is refused, as after any other change.
+- A move's line in the history has the importers' names as they are now. The limit of 100 lines counts those from every importer.
 - A closure is excused for every importer. It can begin up to a year before or after today, and be entered up to 31 days at a time.
 - A day can't be counted again once it's over 365 days old, since it couldn't then be excused again. If one of several days is refused, they all are.
 - Days that were counted again before the app kept that list aren't in it.
@@ -87,6 +102,7 @@ The suggested order
 - A preview has no number, date or issuer, so midnight or another importer's invoice doesn't spoil it. It does have the total that will count as billed by hand, so a change to that does.
 - A number that's corrected, and then corrected back before the next invoice, gets no line.
 - A removed container's line has its number and dates as they last were, and no steps.
-- A container that's recorded, or whose return is, after the first invoice doesn't count as billed by hand, whatever its dates.
+- A moved container's line has its number and dates as they were when it left, and no steps. It says that it was moved even if it has been removed since.
+- A container that's recorded or moved, or whose return is recorded, after the first invoice doesn't count as billed by hand, whatever its dates.
 - If moving the time zone west puts an invoice's last day ahead of today, that importer's next invoice waits for that day. Until then, what was billed for it shows as a negative amount that's not yet invoiced.
 - The list of invoices has each importer's name as it was on the invoice. Its download follows the search and the filter.
