@@ -19,27 +19,37 @@ pub type Change =
   | full_again
   | returned(Date)
   | return_withdrawn
+  | moved(landing: Landing, returned: Date?)
   | removed
 
-// One line of a container's history.
+// One line of a container's history. It belongs to the importer that had the container after the
+// change. So a move begins the new importer's lines, and has what it needs from the earlier ones.
 pub data Event { at: Moment, user_id: Text, change: Change }
 
 pub Landing is Json
 pub Change is Json
 
-// All that's left of a removed container is its history, so these two read that.
+// All that an importer keeps of a container that has gone is its lines, so these two read those.
 pub fn last_landing(history: [Event]) -> Landing {
-  history.filter_map(landing_in).last() else panic("it was recorded")
+  history.filter_map(landing_in).last() else panic("it was recorded or moved here")
 }
 
 pub fn last_return(history: [Event]) -> Date? {
-  latest = try history.last_where(event => event.change is :returned(_) | :return_withdrawn)
-  if latest.change is :returned(date) { date } else { none }
+  for event in reverse history {
+    match event.change {
+      :returned(date) => return date
+      :return_withdrawn => return none
+      :moved(_, returned) => return returned
+      else => continue
+    }
+  }
+
+  none
 }
 
 fn landing_in(event: Event) -> Landing? {
   match event.change {
-    :recorded(landing) | :corrected(landing) => landing
+    :recorded(landing) | :corrected(landing) | :moved(landing, _) => landing
     else => none
   }
 }

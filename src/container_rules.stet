@@ -20,13 +20,16 @@ fn limit_who_changes_what(before: State, after: State, edit tx: Tx) {
   })
 
   kept_landings = tx.keeps_rule(
-    "only an agent can record, correct or remove a landing",
+    "only an agent can record, correct, move or remove a landing",
     is_agent or landings_stay,
   )
   proved require kept_landings
 
   only_own_marks = containers.all_changes(before.containers, (_, was, now) => {
     owner = now?.owner else return true
+
+    // One importer's mark doesn't speak for the next.
+    if was is some(earlier) and earlier.owner != owner { return inside(now)?.emptied is none }
     inside(was)?.emptied == inside(now)?.emptied or before.employers.get(tx.user_id) == owner
   })
 

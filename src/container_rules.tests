@@ -33,6 +33,12 @@ test "only an agent can record, correct or remove a landing" {
   expect not may_save("ann", "out", same, importer_id: "rival")
 }
 
+test "only an agent can move a container, and it arrives full" {
+  (user_id, same) = (each("ann", "bo", "agent"), sample_container("A", 10, none))
+  expect may_save(user_id, "out", same, importer_id: "rival") == (user_id == "agent")
+  expect not may_save(user_id, "out", Container { ..same, emptied: feb(20) }, importer_id: "rival")
+}
+
 test "only an importer's own people can say which containers it has emptied" {
   emptied = Container { ..sample_container("A", 10, none), emptied: feb(20) }
   expect may_save("ann", "out", emptied)

@@ -79,7 +79,7 @@ fn Details.new(
   end_of_next_week = calendar.today.monday().plus_days(13) else calendar.today
   Details {
     summary: Summary(held, calendar),
-    record: Record(held.id, stay),
+    record: Record(held),
     today: calendar.today,
     days: calendar.bill_through(stay, stay.returned else end_of_next_week),
     lines: billing.lines(stay.terms, calendar.bill_so_far(stay)),

@@ -1,5 +1,5 @@
 // The people and records that most scenes begin with.
-import calls { Edit }
+import calls { Edit, Seen }
 import time { Date }
 import server/scenarios { TestClient, wait }
 import ../share/terms { Kind, Money, Step, Terms, usual_terms }
@@ -79,6 +79,11 @@ pub fn Firm.set_terms(self, kind: Kind, agreed: Terms) {
 pub fn Firm.correct(self, id: Str, kind: Kind, date: Date) {
   was = copy @details(id).record.landing
   _ = @agent.send(Server.landings.correct(id, Edit.of(was, Landing { ..was, kind, date })))
+}
+
+// Moves a container to this firm.
+pub fn Firm.take_over(self, id: Str) {
+  @agent.send(Server.landings.move(Seen.of(@details(id).record), @id))
 }
 
 // Waits until this time of day on a later date at the port.

@@ -84,15 +84,16 @@ fn corrected_terms(saved: Container, landing: Landing, agreed: Contract) -> Term
 }
 
 // A container as an agent saw it, so that a decision can be refused if it has changed since.
-pub data Record { id: Text, landing: Landing, terms: Terms, returned: Date? }
+pub data Record { id: Text, importer_id: Text, landing: Landing, terms: Terms, returned: Date? }
 
-pub fn Record.new(id: Str, saved: Container) -> Record {
-  Record { id, landing: saved.landing, terms: saved.terms, returned: saved.returned }
+pub fn Record.new(held: Held) -> Record {
+  Container { landing, terms: agreed, returned, .. } = held.container
+  Record { id: held.id, importer_id: held.importer.id, landing, terms: agreed, returned }
 }
 
 pub fn still_as_seen(db: State, staff: Staff, seen: Seen<Record>) -> Held {
   held = access.held(db, User.of_staff(staff), seen.value.id)
-  seen.check_unchanged(Record(held.id, held.container))
+  seen.check_unchanged(Record(held))
   held
 }
 
@@ -111,7 +112,28 @@ export mutation apply_current_terms(
   db.save_container(edit tx, importer.id, id, Container { ..saved, terms: agreed }, :terms_replaced)
 }
 
-// This is for a landing that was recorded by mistake, or for the wrong importer.
+// Gives a container's whole stay to another importer. The next invoices settle what was billed.
+// allow(mass-assignment): what was seen is only compared.
+export mutation move(
+  staff: Staff,
+  edit db: State,
+  edit tx: Tx,
+  seen: Seen<Record>,
+  importer_id: Text,
+) {
+  Held { id, importer: former, container: saved } = still_as_seen(db, staff, seen)
+  importer = access.importer(db, User.of_staff(staff), importer_id)
+  if importer.id == former.id {
+    fail calls.invalid("It's already recorded for {importer.name}.", field: "importer_id")
+  }
+
+  Container { landing, returned, .. } = saved
+  agreed = contract_for(db, importer, landing.kind, field: "importer_id").terms_on(landing.date)
+  moved = Container { ..saved, terms: agreed, emptied: none }
+  db.save_container(edit tx, importer.id, id, moved, :moved(landing, returned))
+}
+
+// This is for a landing that was recorded by mistake.
 // allow(mass-assignment): what was seen is only compared.
 export mutation remove(staff: Staff, edit db: State, edit tx: Tx, seen: Seen<Record>) {
   Held { id, importer, container: saved } = still_as_seen(db, staff, seen)
@@ -129,10 +151,10 @@ fn has_landed_again(db: State, staff: Staff, stay: Container) -> Bool {
     .any(id => access.held(db, User.of_staff(staff), id).container.landing.date > stay.landing.date)
 }
 
-fn contract_for(db: State, importer: Importer, kind: Kind) -> Contract {
+fn contract_for(db: State, importer: Importer, kind: Kind, field: Str = "kind") -> Contract {
   importer.contract(db, kind) else fail calls.invalid(
     "Set {importer.name}'s terms for this kind first, under Importers.",
-    field: "kind",
+    field: field,
   )
 }
 

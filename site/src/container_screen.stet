@@ -118,6 +118,7 @@ fn describe(change: Change) -> Text {
     :full_again => "Marked as not yet emptied"
     :returned(date) => "Returned on {locale.date(date)}"
     :return_withdrawn => "Return taken back"
+    :moved(_, _) => "Moved from another importer"
     :removed => "Removed"
   }
 }

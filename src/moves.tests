@@ -1,0 +1,180 @@
+// An agent moves a container to another importer.
+import calls { Edit, Seen }
+import time
+import server/scenarios { kill, start }
+import ../share/terms { Terms, usual_terms }
+import ./account { signed_in }
+import ./container_numbers { numbered }
+import ./containers
+import ./dates { feb, march }
+import ./firms { Firm, acme_firm, lenient_terms }
+import ./harbor
+import ./importers
+import ./invoicing { remove, renumber }
+import ./landings
+import ./main { play }
+import ./people { invited }
+import ./port_settings { PortSettings }
+import ./removals
+import ./returns
+import ./unloading
+
+with scenarios
+
+// Acme has both containers, whose serial numbers are 1 and 2. A is back, and B is still out. Bolt
+// has lenient terms, and Bo works for it.
+pub data Mixup { acme: Firm, bolt: Firm, a: Text, b: Text }
+
+pub fn mixup() -> Mixup {
+  acme = acme_firm()
+  id = acme.agent.send(Server.importers.add("Bolt"))
+  bolt = Firm { id, clerk: invited("bo", works_for: id).0, agent: acme.agent }
+  bolt.set_terms(:dry_40, lenient_terms)
+  (a, b) = (acme.land(1, feb(15)), acme.land(2, feb(20)))
+  acme.give_back(a, feb(22))
+  Mixup { acme, bolt, a, b }
+}
+
+fn in_order(firm: Firm) -> List<Text> {
+  firm.agent.send(Server.unloading.plan(firm.id)).suggestions.map(it => it.summary.id)
+}
+
+fn listed_as_returned(firm: Firm) -> List<Text> {
+  firm.clerk.send(Server.containers.returned(none, none)).containers.map(it => it.id)
+}
+
+test "a container that's out joins the new importer's plan, on its terms" {
+  play(() => {
+    Mixup { acme, bolt, a, b } = mixup()
+    (other, was) = (acme.details(a), acme.details(b))
+    expect was.summary.charges == 800
+    bolt.take_over(b)
+    kill()
+    start([])
+
+    moved = bolt.clerk.send(Server.containers.details(b))
+    expect moved.summary.charges == 300 and moved.summary.last_free_day == feb(26)
+    expect moved.summary.importer == "Bolt" and moved.record.landing == was.record.landing
+    expect in_order(bolt) == [b] and in_order(acme).is_empty()
+    expect bolt.clerk.send(Server.containers.out()).map(it => it.id) == [b]
+    expect acme.clerk.send(Server.containers.out()).is_empty()
+    expect acme.clerk.send(Server.containers.details(b)) fails e and e.kind is :not_found
+    expect acme.agent.send(Server.removals.list()).is_empty() and acme.details(a) == other
+  })
+}
+
+test "a container that's back keeps its return" {
+  play(() => {
+    Mixup { acme, bolt, a, .. } = mixup()
+    expect acme.charges(a) == 400
+    bolt.take_over(a)
+    expect bolt.details(a).summary.returned == feb(22) and bolt.charges(a) == 100
+    expect listed_as_returned(bolt) == [a] and listed_as_returned(acme).is_empty()
+  })
+}
+
+test "it gets the terms for its landing date, even when it's moved back" {
+  play(() => {
+    Mixup { acme, bolt, b, .. } = mixup()
+    acme.wait_until(march(3))
+    strict = Terms { free_days: 1, steps: [], last_rate: 300 }
+    for firm in [copy acme, copy bolt] { firm.set_terms(:dry_40, strict) }
+    seen = Seen.of(acme.details(b).record)
+    acme.agent.send(Server.landings.apply_current_terms(seen, Seen.of(strict)))
+    bolt.take_over(b)
+    expect bolt.charges(b) == 500
+    acme.take_over(b)
+    expect acme.details(b).record.terms == usual_terms
+
+    later = acme.land(3, march(3))
+    bolt.take_over(later)
+    expect bolt.details(later).record.terms == strict
+  })
+}
+
+test "one that was marked as emptied is full again, even when it's moved back" {
+  play(() => {
+    Mixup { acme, bolt, b, .. } = mixup()
+    acme.clerk.send(Server.unloading.set_emptied(b, true))
+    bolt.take_over(b)
+    expect in_order(bolt) == [b] and bolt.details(b).summary.stage is :full
+    expect acme.clerk.send(Server.unloading.set_emptied(b, true)) fails e and e.kind is :not_found
+    bolt.clerk.send(Server.unloading.set_emptied(b, true))
+    acme.take_over(b)
+    expect in_order(acme) == [b]
+  })
+}
+
+test "a move is refused to the same importer, to one with no terms, and from an importer's people" {
+  play(() => {
+    Mixup { acme, bolt, b, .. } = mixup()
+    (was, cole_id) = (acme.details(b), acme.agent.send(Server.importers.add("Cole")))
+    seen = Seen.of(was.record)
+    expect acme.take_over(b) fails e and e.message == "It's already recorded for Acme."
+    expect acme.agent.send(Server.landings.move(seen, cole_id)) fails e
+      and e.message == "Set Cole's terms for this kind first, under Importers."
+    expect acme.agent.send(Server.landings.move(seen, "nobody")) fails e and e.kind is :not_found
+    for clerk in [copy acme.clerk, copy bolt.clerk] {
+      expect clerk.send(Server.landings.move(seen, bolt.id)) fails e and e.kind is :forbidden
+    }
+
+    expect acme.details(b) == was and was.history.size == 1
+    expect bolt.take_over(acme.land(3, feb(20), kind: :reefer)) fails e
+      and e.message.starts_with("Set Bolt's terms")
+  })
+}
+
+type Meanwhile = corrected | returned | new_terms | moved
+
+test "a move is refused if the landing, return, terms or importer isn't what the agent saw" {
+  play(() => {
+    Mixup { acme, bolt, b, .. } = mixup()
+    stale = Seen.of(acme.details(b).record)
+    match each(Meanwhile.all) {
+      :corrected => renumber(acme, b, 7)
+      :returned => acme.give_back(b, feb(28))
+      :new_terms => {
+        acme.set_terms(:dry_40, lenient_terms)
+        acme.agent.send(Server.landings.apply_current_terms(stale, Seen.of(lenient_terms)))
+      }
+
+      // Cole has Acme's terms, so only the importer differs.
+      :moved => firms.add_firm(acme.agent, "Cole", "cy").take_over(b)
+    }
+
+    was = acme.details(b)
+    expect acme.agent.send(Server.landings.move(stale, bolt.id)) fails e
+      and e.code == "changed_elsewhere"
+    expect acme.details(b) == was
+  })
+}
+
+test "being marked as emptied meanwhile doesn't stop a move, and nor does an old or early landing" {
+  play(() => {
+    Mixup { acme, bolt, b, .. } = mixup()
+    seen = Seen.of(acme.details(b).record)
+    acme.clerk.send(Server.unloading.set_emptied(b, true))
+    acme.agent.send(Server.landings.move(seen, bolt.id))
+
+    oldest = acme.land(3, time.Date { ..march(1), year: 2026 })
+    acme.wait_until(march(2))
+    bolt.take_over(oldest)
+
+    ahead = acme.land(4, march(2))
+    west = Edit.of(PortSettings {}, PortSettings { zone: "Pacific/Niue" })
+    _ = signed_in("admin").send(Server.harbor.change_settings(west))
+    bolt.take_over(ahead)
+    expect in_order(bolt).sorted() == [b, oldest, ahead]
+  })
+}
+
+test "one that's removed after a move is listed under its last importer" {
+  play(() => {
+    Mixup { acme, bolt, b, .. } = mixup()
+    bolt.take_over(b)
+    remove(bolt, b)
+    expect acme.agent.send(Server.removals.list())
+        .map(it => "{it.number} {it.importer} {it.landed}")
+      == ["{numbered(2)} Bolt 2027-02-20"]
+  })
+}
