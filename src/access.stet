@@ -122,9 +122,23 @@ pub fn held(db: State, user: User, id: Str) -> Held {
   Held { id, container: db.container(owner.reader, id) else fail missing, importer: owner }
 }
 
-// A container's history is kept even once it has been removed.
+// The lines from when the container was this importer's. They're kept even once it has gone.
 pub fn Importer.history(self, db: State, container_id: Str) -> List<Event> {
   db.events(@reader, container_id)
+}
+
+// The lines that the user may see, oldest first, each with the importer that it belongs to. If the
+// container has been moved, only an agent gets them all.
+pub fn Held.history(self, db: State, user: User) -> List<(Importer, Event)> {
+  if not is_agent(user) {
+    return @importer.history(db, @id).map(event => (copy @importer, copy event))
+  }
+
+  db.whole_history(@id).map(stored => {
+    owner = importer(db, user, stored.owner)
+    event = copy (stored.read(owner.reader) else panic("it's that importer's line"))
+    (owner, event)
+  })
 }
 
 pub fn Held.has_room_in_history(self, db: State) -> Bool {

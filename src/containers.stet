@@ -39,7 +39,10 @@ export query returned(user: User, db: State, now: Now, since: Date?, until: Date
   Statement { first, last, containers: back.map(held => Summary(held, calendar)) }
 }
 
-pub data HistoryLine { at: Moment, person: Text, change: Change }
+pub data Parties { former: Text, next: Text }
+
+// Only a move has `parties`, and only for an agent.
+pub data HistoryLine { at: Moment, person: Text, change: Change, parties: Parties? }
 
 pub data Details {
   summary: Summary,
@@ -63,7 +66,7 @@ export query details(user: User, db: State, now: Now, id: Text) -> Details {
 
   held = access.held(db, user, id)
   current_terms = held.importer.current_terms(db, held.container.landing.kind)
-  Details(held, db.calendar(now), current_terms, history_lines(db, held))
+  Details(held, db.calendar(now), current_terms, history_lines(db, user, held))
 }
 
 fn Details.new(
@@ -88,11 +91,17 @@ fn Details.new(
   }
 }
 
-fn history_lines(db: State, held: Held) -> List<HistoryLine> {
-  held.importer.history(db, held.id).map(event => HistoryLine {
-    at: event.at,
-    person: account.name_of(db, event.user_id),
-    change: event.change,
+fn history_lines(db: State, user: User, held: Held) -> List<HistoryLine> {
+  history = held.history(db, user)
+  List.filled_by(history.size, i => {
+    (owner, event) = history[i]
+    former = if i == 0 { owner } else { history[i - 1].0 }
+    HistoryLine {
+      at: event.at,
+      person: account.name_of(db, event.user_id),
+      change: event.change,
+      parties: if former.id == owner.id { none } else { Parties { former: former.name, next: owner.name } },
+    }
   })
 }
 

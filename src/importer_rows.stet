@@ -97,10 +97,14 @@ pub fn State.removed_containers(self, _: Staff) -> List<(Text, Text)> {
 pub fn State.has_importer(self, _: Staff, id: Str) -> Bool { @importers.has(id) }
 pub fn State.has_any_terms(self, _: Staff) -> Bool { @contracts.size() > 0 }
 
-// access.stet needs these two before it has a Reader. Claims in main.stet keep other code from
+// access.stet needs these three before it has a Reader. Claims in main.stet keep other code from
 // them.
 pub fn State.importer_ids(self) -> List<Text> { @importers.all().keys() }
 pub fn State.owner_of(self, container_id: Str) -> Text? { @containers.get(container_id)?.owner }
+
+pub fn State.whole_history(self, container_id: Str) -> List<Private<Event>> {
+  @history.all().under(container_id).values()
+}
 
 // ## Saving
 

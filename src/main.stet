@@ -26,6 +26,7 @@ claim never uses private_rows.read_as except [access.importer, state.State.rules
 // Finding out which importers or containers there are takes a Reader or an agent, apart from these.
 claim never uses state.State.importer_ids except [access.importers]
 claim never uses state.State.owner_of except [access.held]
+claim never uses state.State.whole_history except [access.Held.history]
 
 // Roles are only given by a function that claims that its caller may give them.
 claim never uses members.set_role except [people.save_position]

@@ -1,7 +1,8 @@
 // An agent moves a container to another importer.
 import calls { Edit, Seen }
+import test_tabs { css }
 import time
-import server/scenarios { kill, start }
+import server/scenarios { TestClient, kill, start, wait }
 import ../share/terms { Terms, usual_terms }
 import ./account { signed_in }
 import ./container_numbers { numbered }
@@ -176,5 +177,51 @@ test "one that's removed after a move is listed under its last importer" {
     expect acme.agent.send(Server.removals.list())
         .map(it => "{it.number} {it.importer} {it.landed}")
       == ["{numbered(2)} Bolt 2027-02-20"]
+  })
+}
+
+fn history_for(person: TestClient, id: Str) -> List<Text> {
+  tab = person.open_tab("/containers/{id}")
+  lines = tab.texts(css(".history span"))
+  tab.close()
+  lines
+}
+
+fn recorded_b() -> Text {
+  "Recorded as {numbered(2)}, 40 ft dry, landed from Petrel on Feb 20, 2027"
+}
+
+test "an agent finds both importers in the history, with who moved it and when" with test_tabs {
+  play(() => {
+    Mixup { acme, bolt, b, .. } = mixup()
+    wait(2h)
+    Firm { ..bolt, agent: invited("hal", :agent).0 }.take_over(b)
+    kill()
+    start([])
+    tab = acme.agent.open_tab("/containers/{b}")
+    expect tab.texts(css(".history span")) == [recorded_b(), "Moved from Acme to Bolt"]
+    expect tab.texts(css(".history small"))
+      == ["gus · Mar 1, 2027, 9:00 AM", "hal · Mar 1, 2027, 11:00 AM"]
+  })
+}
+
+test "an importer's people get only the lines from when it was theirs, and no rival's name"
+    with test_tabs {
+  play(() => {
+    Mixup { acme, bolt, b, .. } = mixup()
+    (marked, arrived) = ("Marked as emptied", "Moved from another importer")
+    acme.clerk.send(Server.unloading.set_emptied(b, true))
+    bolt.take_over(b)
+    expect history_for(bolt.clerk, b) == [arrived]
+
+    bolt.clerk.send(Server.unloading.set_emptied(b, true))
+    acme.take_over(b)
+    expect history_for(acme.clerk, b) == [recorded_b(), marked, arrived]
+    expect acme.clerk.send(Server.containers.details(b)).history.map(it => it.person)
+      == ["gus", "ann", "gus"]
+
+    _ = acme.agent.send(Server.importers.rename(bolt.id, Edit.of("Bolt", "Nut")))
+    expect history_for(acme.agent, b)
+      == [recorded_b(), marked, "Moved from Acme to Nut", marked, "Moved from Nut to Acme"]
   })
 }

@@ -1,7 +1,7 @@
 // One container, with what each of its days costs and everything that has happened to it.
 import locale
 import ../../src/account
-import ../../src/container { Change, Landing }
+import ../../src/container { Landing }
 import ../../src/containers { Details, HistoryLine }
 import ../../src/invoices
 import ../../src/summaries { Summary }
@@ -100,7 +100,7 @@ view History(lines: [HistoryLine]) {
       for i, line in lines key i {
         <li>
           <div>
-            <span>{describe(line.change)}</span>
+            <span>{describe(line)}</span>
             <small>"{line.person} · {locale.date_time(line.at)}"</small>
           </div>
         </li>
@@ -109,8 +109,8 @@ view History(lines: [HistoryLine]) {
   </section>
 }
 
-fn describe(change: Change) -> Text {
-  match change {
+fn describe(line: HistoryLine) -> Text {
+  match line.change {
     :recorded(landing) => "Recorded as {describe_landing(landing)}"
     :corrected(landing) => "Corrected to {describe_landing(landing)}"
     :terms_replaced => "Put on the importer's current terms"
@@ -118,7 +118,7 @@ fn describe(change: Change) -> Text {
     :full_again => "Marked as not yet emptied"
     :returned(date) => "Returned on {locale.date(date)}"
     :return_withdrawn => "Return taken back"
-    :moved(_, _) => "Moved from another importer"
+    :moved(_, _) => line.parties.map(it => "Moved from {it.former} to {it.next}") else "Moved from another importer"
     :removed => "Removed"
   }
 }
