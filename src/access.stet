@@ -127,6 +127,10 @@ pub fn Importer.history(self, db: State, container_id: Str) -> List<Event> {
   db.events(@reader, container_id)
 }
 
+pub fn Importer.has_removed(self, db: State, container_id: Str) -> Bool {
+  db.has_removed(@reader, container_id)
+}
+
 // The lines that the user may see, oldest first, each with the importer that it belongs to. If the
 // container has been moved, only an agent gets them all.
 pub fn Held.history(self, db: State, user: User) -> List<(Importer, Event)> {

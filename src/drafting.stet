@@ -85,7 +85,7 @@ fn lines_due(
     invoice.cents_for(result, id) == due(db, importer.id, id, calendar, last_day)
   }
 
-  // A container that has been billed may have been removed since.
+  // A container that has been billed may have been removed or moved since.
   var lines = List<Line>()
   ids = Set.of(billed.keys() + importer.container_ids(db))
   for id in ids {
@@ -140,13 +140,15 @@ fn line_for(
   amount = (stay.map(it => charges_through(it, calendar, last_day)) else 0) - billed_before
   former_number = if billed?.number == landing.number { none } else { billed?.number }
   if amount == 0 and former_number is none { return none }
+  is_removed = stay is none and importer.has_removed(db, id)
   Line {
     container_id: id,
     number: landing.number,
     former_number,
     landed: landing.date,
     returned: if returned is some(date) and date <= last_day { date } else { none },
-    is_removed: stay is none,
+    is_removed,
+    is_moved: stay is none and not is_removed,
     steps: stay.map(it => steps_through(it, calendar, last_day)) else [],
     billed_before,
     amount,

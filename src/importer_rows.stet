@@ -26,6 +26,11 @@ pub fn State.events(self, reader: Reader, container_id: Str) -> List<Event> {
   @history.all().under(container_id).values().filter_map(stored => copy stored.read(reader))
 }
 
+// This is false for a container that was moved away, whatever has become of it since.
+pub fn State.has_removed(self, reader: Reader, container_id: Str) -> Bool {
+  not @containers.has(container_id) and @events(reader, container_id).any(it => it.change is :removed)
+}
+
 pub fn State.has_room_in_history(self, reader: Reader, container_id: Str) -> Bool {
   @containers.get(container_id)?.owner == reader.owner
     and @history.count_under(container_id) < max_history_lines

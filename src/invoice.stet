@@ -17,6 +17,7 @@ pub data Line {
   steps: List<StepCharge>,
   billed_before: Money,
   amount: Money,
+  is_moved: Bool = false,  // It went to another importer, whose name this one isn't told.
 }
 
 // All that's known before an invoice is issued. `by_hand` has the lines that it would have had for

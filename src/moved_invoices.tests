@@ -1,0 +1,140 @@
+// How invoices settle a container that has been moved to another importer.
+import calls { Seen }
+import test_tabs
+import server/scenarios { kill, start }
+import ../share/terms { Money }
+import ./container_numbers { numbered }
+import ./dates { feb }
+import ./firms { Firm }
+import ./invoice { Line }
+import ./invoices { lines_on }
+import ./invoicing { issue_for, preview_for, remove, renumber }
+import ./main { play }
+import ./moves { Mixup, mixup }
+import ./returns
+
+with scenarios, test_tabs
+
+// Issues an invoice, and gives each line's container, earlier billing and amount, and whether it
+// says that the container was moved.
+fn settle(firm: Firm) -> List<(Text, Money, Money, Bool)> {
+  lines = copy firm.clerk.send(Server.invoices.issued(issue_for(firm))).sheet.lines
+  lines.map(it => (copy it.container_id, it.billed_before, it.amount, it.is_moved))
+}
+
+test "the new importer is billed and the old one credited, in either order, and back again" {
+  play(() => {
+    Mixup { acme, bolt, b, .. } = mixup()
+    first = acme.clerk.send(Server.invoices.issued(issue_for(acme)))
+    expect first.sheet.total == 1000
+    bolt.take_over(b)
+    expect acme.agent.send(Server.invoicing.unbilled()).map(it => it.amount) == [-600, 300]
+
+    is_credit_first = each(false, true)
+    if not is_credit_first { expect settle(bolt) == [(copy b, 0, 200, false)] }
+    expect settle(acme) == [(copy b, 600, -600, true)]
+    if is_credit_first { expect settle(bolt) == [(copy b, 0, 200, false)] }
+
+    kill()
+    start([])
+    expect acme.clerk.send(Server.invoices.issued(1)) == first
+    credit = if is_credit_first { 2 } else { 3 }
+    expect lines_on(acme.clerk.open_tab("/invoices/{credit}")) == [
+      "{numbered(2)}|Landed Feb 20, 2027|Moved to another importer, so it has no charges|Less billed before|$600.00|Amount|-$600.00",
+    ]
+
+    acme.take_over(b)
+    expect settle(acme) == [(copy b, 0, 600, false)]
+    expect settle(bolt) == [(copy b, 200, -200, true)]
+    expect acme.agent.send(Server.invoices.list())[..2]
+        .map(it => "{it.number} {it.importer} {it.total}")
+      == ["5 Bolt -200.00", "4 Acme 600.00"]
+  })
+}
+
+test "a move there and straight back leaves nothing to invoice" {
+  play(() => {
+    Mixup { acme, bolt, b, .. } = mixup()
+    _ = issue_for(acme)
+    bolt.take_over(b)
+    acme.take_over(b)
+    for firm in [acme, bolt] {
+      expect issue_for(firm) fails e and e.message == "There's nothing to invoice."
+    }
+  })
+}
+
+test "a move spoils both importers' previews, and one that wasn't billed leaves no line" {
+  play(() => {
+    Mixup { acme, bolt, a, b } = mixup()
+    _ = bolt.land(3, feb(1))
+    stale = [Seen.of(preview_for(acme).receipt), Seen.of(preview_for(bolt).receipt)]
+    bolt.take_over(b)
+    for seen in stale {
+      expect acme.agent.send(Server.invoicing.issue(seen)) fails e
+        and e.message.ends_with("Preview it again.")
+    }
+
+    expect settle(acme) == [(a, 0, 400, false)]
+  })
+}
+
+test "the old importer's line tells nothing of what happened after the move" {
+  play(() => {
+    Mixup { acme, bolt, a, .. } = mixup()
+    _ = issue_for(acme)
+    bolt.take_over(a)
+    _ = issue_for(bolt)
+    before = preview_for(acme)
+    expect before.sheet.lines == [
+      Line {
+        container_id: a,
+        number: numbered(1),
+        former_number: none,
+        landed: feb(15),
+        returned: feb(22),
+        is_removed: false,
+        is_moved: true,
+        steps: [],
+        billed_before: 400,
+        amount: -400,
+      },
+    ]
+
+    renumber(bolt, a, 7)
+    bolt.correct(a, :dry_40, feb(16))
+    bolt.agent.send(Server.returns.take_back(Seen.of(bolt.details(a).record)))
+    expect preview_for(acme) == before
+    remove(bolt, a)
+    expect preview_for(acme) == before
+    expect preview_for(bolt).sheet.lines.map(it => (it.is_removed, it.is_moved, it.amount))
+      == [(true, false, -100)]
+  })
+}
+
+test "a line has the number and dates that it left with, even if those were set at another importer" {
+  play(() => {
+    Mixup { acme, bolt, b, .. } = mixup()
+    _ = issue_for(acme)
+    bolt.take_over(b)
+    renumber(bolt, b, 7)
+    bolt.correct(b, :dry_40, feb(19))
+    bolt.give_back(b, feb(27))
+    acme.take_over(b)
+    bolt.take_over(b)
+    line = copy preview_for(acme).sheet.lines[0]
+    expect line.number == numbered(7) and line.former_number == numbered(2)
+    expect line.landed == feb(19) and line.returned == feb(27) and line.amount == -600
+  })
+}
+
+test "what was billed by hand is credited, and only a first invoice counts a moved one that way" {
+  play(() => {
+    Mixup { acme, bolt, a, b } = mixup()
+    _ = issue_for(acme, by_hand: feb(22))
+    for id in [copy a, copy b] { bolt.take_over(id) }
+    expect settle(acme) == [(copy a, 400, -400, true), (copy b, 600, -600, true)]
+    expect preview_for(bolt, by_hand: feb(22)).by_hand_total == 100
+    expect settle(bolt) == [(a, 0, 100, false), (b, 0, 200, false)]
+  })
+}
