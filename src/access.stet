@@ -145,6 +145,13 @@ pub fn Held.history(self, db: State, user: User) -> List<(Importer, Event)> {
   })
 }
 
+// The other importers that have had it, each once. Only an agent gets any.
+pub fn Held.former_importers(self, db: State, user: User) -> List<Importer> {
+  if not is_agent(user) { return [] }
+  ids = Set.of(@history(db, user).map(((owner, _)) => copy owner.id))
+  ids.keys().filter(id => id != @importer.id).map(id => importer(db, user, id))
+}
+
 pub fn Held.has_room_in_history(self, db: State) -> Bool {
   db.has_room_in_history(@importer.reader, @id)
 }

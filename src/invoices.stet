@@ -62,9 +62,10 @@ pub data Entry {
   invoice_total: Money,
   amount: Money,
   is_by_hand: Bool,
+  former_importer: Text? = none,  // Whose invoice it is, if the container has been moved from them.
 }
 
-// `billed` and `unbilled` add up to the container's charges so far.
+// `billed` is what its present importer was billed. That and `unbilled` add up to its charges so far.
 pub data Billing { entries: List<Entry>, billed: Money, unbilled: Money }
 
 export query of_container(user: User, db: State, now: Now, id: Text) -> Billing {
@@ -74,9 +75,15 @@ export query of_container(user: User, db: State, now: Now, id: Text) -> Billing 
       and result.billed.units == db.billed(owner_id, id)
   }
 
-  Held { importer, container: stay, .. } = access.held(db, user, id)
-  entries = entries_for(id, importer.invoices(db))
-  billed = Money.units(entries.sum(entry => entry.amount.units))
+  held = access.held(db, user, id)
+  Held { importer, container: stay, .. } = held
+  own = entries_for(id, importer.invoices(db))
+  others = held.former_importers(db, user).flat_map(former => {
+    entries_for(id, former.invoices(db)).map(it => Entry { ..it, former_importer: former.name })
+  })
+
+  entries = (own + others).sorted_by(entry => entry.number)
+  billed = Money.units(own.sum(entry => entry.amount.units))
   calendar = db.calendar(now)
   charges = calendar.total_through(stay, stay.returned else calendar.today)
   Billing { entries, billed, unbilled: charges - billed }

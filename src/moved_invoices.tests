@@ -1,6 +1,6 @@
 // How invoices settle a container that has been moved to another importer.
 import calls { Seen }
-import test_tabs
+import test_tabs { css }
 import server/scenarios { kill, start }
 import ../share/terms { Money }
 import ./container_numbers { numbered }
@@ -136,5 +136,34 @@ test "what was billed by hand is credited, and only a first invoice counts a mov
     expect settle(acme) == [(copy a, 400, -400, true), (copy b, 600, -600, true)]
     expect preview_for(bolt, by_hand: feb(22)).by_hand_total == 100
     expect settle(bolt) == [(a, 0, 100, false), (b, 0, 200, false)]
+  })
+}
+
+test "its page links an agent to all its invoices, and an importer's people to their own" {
+  play(() => {
+    Mixup { acme, bolt, b, .. } = mixup()
+    _ = issue_for(acme)
+    bolt.take_over(b)
+    _ = (issue_for(bolt), issue_for(acme))
+    (tab, own) = (acme.agent.open_tab("/containers/{b}"), bolt.clerk.open_tab("/containers/{b}"))
+    expect tab.texts(css(".billed li")) == [
+      "Invoice 1 To Acme · Mar 1, 2027 $600.00",
+      "Invoice 2 Mar 1, 2027 $200.00",
+      "Credit note 3 To Acme · Mar 1, 2027 -$600.00",
+      "Billed $200.00",
+      "Not yet billed $100.00",
+    ]
+    expect own.texts(css(".billed li"))
+      == ["Invoice 2 Mar 1, 2027 $200.00", "Billed $200.00", "Not yet billed $100.00"]
+    expect not own.screen().contains("Acme")
+    tab.click("Credit note 3")
+    expect tab.is_visible("Acme is credited with $600.00.")
+
+    // Bolt hasn't been credited yet, and its $200 doesn't count for Acme.
+    acme.take_over(b)
+    billing = acme.agent.send(Server.invoices.of_container(b))
+    expect billing.entries.map(it => it.former_importer) == [none, "Bolt", none]
+    expect billing.billed == 0 and billing.unbilled == 800
+    expect acme.clerk.send(Server.invoices.of_container(b)).entries.map(it => it.number) == [1, 3]
   })
 }

@@ -11,13 +11,17 @@ pub view ContainerInvoices(billing: Billing) {
           <a href="/invoices/{entry.number}">{invoice_name(entry.number, entry.invoice_total)}</a>
           " "
           <small>
+            if entry.former_importer is some(name) { "To {name} · " }
             if entry.is_by_hand { "Billed by hand " } else { "{locale.date(entry.date)} " }
           </small>
         </div>
-        <span class="number">{money(entry.amount)}</span>
+        <span class="number" class.muted={entry.former_importer is not none}>{money(entry.amount)}</span>
       </li>
     }
     <li><div><b>"Billed "</b></div><b class="number">{money(billing.billed)}</b></li>
     <li><div><b>"Not yet billed "</b></div><b class="number">{money(billing.unbilled)}</b></li>
   </ul>
+  if billing.entries.any(it => it.former_importer is not none) {
+    <p class="muted">"Only its present importer's invoices count as billed."</p>
+  }
 }
