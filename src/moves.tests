@@ -1,5 +1,6 @@
 // An agent moves a container to another importer.
 import calls { Edit, Seen }
+import tasks
 import test_tabs { css }
 import time
 import server/scenarios { TestClient, kill, start, wait }
@@ -223,5 +224,97 @@ test "an importer's people get only the lines from when it was theirs, and no ri
     _ = acme.agent.send(Server.importers.rename(bolt.id, Edit.of("Bolt", "Nut")))
     expect history_for(acme.agent, b)
       == [recorded_b(), marked, "Moved from Acme to Nut", marked, "Moved from Nut to Acme"]
+  })
+}
+
+test "an agent moves a container from its page, and is told why if that's refused" with test_tabs {
+  play(() => {
+    Mixup { acme, a, b, .. } = mixup()
+    (id, charges) = each((copy a, "$100.00"), (copy b, "$300.00"))
+    _ = acme.agent.send(Server.importers.add("Cole"))
+    expect not acme.clerk.open_tab("/containers/{id}").is_visible("Move")
+
+    tab = acme.agent.open_tab("/containers/{id}")
+    tab.click("Move")
+    for (name, refusal) in [
+      ("Acme", "It's already recorded for Acme."),
+      ("Cole", "Set Cole's terms"),
+    ] {
+      tab.type("Move to", name)
+      tab.click("Move it")
+      expect tab.has_text(css("dialog"), refusal)
+    }
+
+    tab.type("Move to", "Bolt")
+    tab.click("Move it")
+    expect not tab.is_visible("Move it")
+    expect tab.texts(css("hgroup p")) == ["Bolt · 40 ft dry · Petrel"]
+    expect tab.texts(css(".bill li")).last() == "Total {charges}"
+    expect tab.texts(css(".history span")).last() == "Moved from Acme to Bolt"
+
+    tab.click("Move")
+    tab.type("Move to", "Acme")
+    tab.click("Move it")
+    expect tab.texts(css(".history span")).last() == "Moved from Bolt to Acme"
+  })
+}
+
+// Cole has Bolt's terms.
+fn add_cole(agent: TestClient) -> Firm {
+  cole = firms.add_firm(agent, "Cole", "cy")
+  cole.set_terms(:dry_40, lenient_terms)
+  cole
+}
+
+test "of two agents who have its page open, the second is refused" with test_tabs {
+  play(() => {
+    Mixup { acme, b, .. } = mixup()
+    cole = add_cole(invited("hal", :agent).0)
+    (first, second) =
+      (acme.agent.open_tab("/containers/{b}"), cole.agent.open_tab("/containers/{b}"))
+    first.click("Move")
+    first.type("Move to", "Bolt")
+    first.click("Move it")
+
+    // The second page may or may not have caught up by then.
+    wait(each(0s, 10s))
+    second.click("Move")
+    second.type("Move to", "Cole")
+    second.click("Move it")
+    expect second.has_text(css("dialog"), "changed")
+    expect acme.details(b).summary.importer == "Bolt" and acme.details(b).history.size == 2
+  })
+}
+
+test "of two moves at once, one succeeds, and a mark that races them doesn't survive" {
+  play(() => {
+    Mixup { acme, bolt, b, .. } = mixup()
+    rivals = [bolt, add_cole(invited("hal", :agent).0)]
+    seen = Seen.of(acme.details(b).record)
+    simulate(only: [], () => {
+      statuses = tasks.map_index(3, i => if i < 2 {
+        rivals[i].agent.post_call(Server.landings.move(seen, rivals[i].id)).status()
+      } else {
+        acme.clerk.post_call(Server.unloading.set_emptied(b, true)).status()
+      })
+
+      expect statuses[..2].sorted() == [200, 400] and statuses[2] is 200 | 404
+      expect rivals.map(it => in_order(it).size) == if statuses[0] == 200 { [1, 0] } else { [0, 1] }
+      expect acme.details(b).history.size == if statuses[2] == 200 { 3 } else { 2 }
+    })
+  })
+}
+
+test "a move is saved whole and once, even if the server crashes" {
+  play(() => {
+    Mixup { acme, bolt, b, .. } = mixup()
+    seen = Seen.of(acme.details(b).record)
+    same_call = acme.agent.with_header("idempotency-key", "mixup")
+    _ = simulate(() => same_call.post_call(Server.landings.move(seen, bolt.id)))
+    after = acme.details(b)
+    outcome = "{after.summary.importer} {after.summary.charges} {after.history.size}"
+    expect outcome == "Acme 800.00 1" or outcome == "Bolt 300.00 2"
+    same_call.send(Server.landings.move(seen, bolt.id))
+    expect in_order(bolt) == [b] and acme.details(b).history.size == 2
   })
 }

@@ -2,11 +2,13 @@
 import calls
 import router
 import widgets/dialog
+import widgets/toasts
 import ../../share/terms { Terms }
 import ../../src/containers { Details }
 import ../../src/landings { Record }
 import ../../src/returns
 import ../../src/summaries { Summary }
+import ./forms { FormButtons, FormDialog, ImporterField }
 import ./landing_forms { CorrectionForm }
 import ./return_form { ReturnCorrection, ReturnForm }
 import ./terms_screen { RateSteps }
@@ -50,6 +52,31 @@ pub view CorrectionButtons(record: Record) {
   <button class="ghost" on.click={@is_correcting = true}>"Correct"</button>
   if @is_correcting {
     <CorrectionForm record={record} on.close={@is_correcting = false}/>
+  }
+}
+
+pub view MoveButton(details: Details) {
+  live decision = calls.deciding_on(details.record)
+  var is_open = false
+
+  <button class="ghost" on.click={@is_open = true}>"Move"</button>
+  if @is_open {
+    <FormDialog title="Move to another importer" on.close={@is_open = false}>
+      <form
+        on.submit={
+          await Server.landings.move(@decision.seen, form)
+          toasts.show("The container is moved.", kind: :success)
+          @is_open = false
+        }
+      >
+        <p>"{details.summary.number} is recorded for {details.summary.importer}."</p>
+        <ImporterField label="Move to" name="importer_id"/>
+        <p class="muted">
+          "Its whole stay will be charged to the new importer, by their terms for its kind and landing date. {details.summary.importer}'s next invoice will credit anything they were billed for it."
+        </p>
+        <FormButtons submit="Move it" on.cancel={@is_open = false}/>
+      </form>
+    </FormDialog>
   }
 }
 

@@ -5,7 +5,7 @@ import ../../src/container { Landing }
 import ../../src/containers { Details, HistoryLine }
 import ../../src/invoices
 import ../../src/summaries { Summary }
-import ./container_actions { CorrectionButtons, NewerTerms, ReturnButton }
+import ./container_actions { CorrectionButtons, MoveButton, NewerTerms, ReturnButton }
 import ./container_invoices { ContainerInvoices }
 import ./container_parts { ClockBadge, Stat }
 import ./day_grid { DayGrid }
@@ -30,7 +30,9 @@ view ContainerScreen(id: Text) at "/containers/{id}" in Shell {
     </hgroup>
     if @me.is_agent {
       <div class="row">
-        <CorrectionButtons record={@details.record}/><ReturnButton details={@details}/>
+        <CorrectionButtons record={@details.record}/>
+        <MoveButton details={@details}/>
+        <ReturnButton details={@details}/>
       </div>
     }
   </header>
