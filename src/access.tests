@@ -11,9 +11,12 @@ import ./importers
 import ./invoicing { issue_for }
 import ./landings
 import ./main { play }
+import ./moves { Mixup, mixup }
 import ./people { Position, invited }
 import ./unloading
 import ./contracts
+import ./containers
+import ./invoices
 
 // This fails if a user can see or change what's another's, or use what's only for staff. It finds
 // each export by itself. What every importer is meant to share is listed here.
@@ -75,6 +78,22 @@ test "an importer can't tell a rival's name, or that it had the same container" 
   })
 }
 
+test "a container's new importer can't tell the old one's name, marks or invoices" with scenarios {
+  set_time_limit(5m)
+  two_worlds.run(play, worlds => {
+    Mixup { acme, bolt, b, .. } = mixup()
+    _ = worlds.secretly(owner: acme.clerk, outsiders: [copy bolt.clerk], () => {
+      acme.clerk.send(Server.unloading.set_emptied(b, true))
+      _ = issue_for(acme)
+      acme.agent.post_call(Server.importers.rename(acme.id, Edit.of("Acme", "Apex")))
+    })
+
+    bolt.take_over(b)
+    _ = bolt.clerk.send(Server.containers.details(b))
+    _ = bolt.clerk.send(Server.invoices.of_container(b))
+  })
+}
+
 const only_for_agents: List<Text> = [
   "/_calls/closures/count_again",
   "/_calls/closures/excuse",
@@ -106,6 +125,7 @@ fn set_up_users(name: Str) -> Customer {
   (leaver, leaver_id) = invited("left-{name}", :agent)
   add_records(firm, name)
   add_other_kinds(firm, name)
+  move_and_move_back(firm, name)
   Customer {
     people: [copy firm.clerk],
     staff: [copy admin, copy agent],  // They may see every importer's data.
@@ -144,6 +164,17 @@ fn add_other_kinds(firm: Firm, name: Str) {
       returned: feb(25),
     }))
   }
+}
+
+// The container ends as it began, so the first move can be copied, and so can applying terms.
+fn move_and_move_back(firm: Firm, name: Str) {
+  depot = Firm { ..firm, id: firm.agent.send(Server.importers.add("{name} Depot")) }
+  depot.set_terms(:dry_40, usual_terms)
+  id = land_named(firm, name, name.size + 300)
+  depot.take_over(id)
+  firm.take_over(id)
+  seen = Seen.of(firm.details(id).record)
+  firm.agent.send(Server.landings.apply_current_terms(seen, Seen.of(usual_terms)))
 }
 
 fn land_named(firm: Firm, vessel: Str, serial: Int) -> Text {

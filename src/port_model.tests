@@ -29,6 +29,7 @@ type Deed =
   | correct(serial: Either, day: Day)
   | remove
   | mark(Bool)
+  | move_to(firm: Either)
 
 type Action =
   | land(firm: Either, serial: Either, day: Day, back: Day?)
@@ -45,9 +46,9 @@ data Stay {
   landed: Int,
   emptied: Int? = none,
   returned: Int? = none,
-  history: List<(Text, Change)> = [],
-  billed: Int = 0,         // in cents
-  billed_as: Int? = none,  // the serial number on its last line
+  history: List<(Int, Text, Change)> = [],  // with the firm that had it, and the person
+  billed: Int = 0,                          // in cents
+  billed_as: Int? = none,                   // the serial number on its last line
 }
 
 data Paper { firm: Int, last: Int, as_issued: Issued }
@@ -56,6 +57,7 @@ data Model {
   today: Int = 6,
   stays: List<Stay> = [],
   removed: List<Stay> = [],
+  moved_away: List<Stay> = [],  // as each was when it last left a firm that hasn't had it since
   excused: List<Int> = [],
   papers: List<Paper> = [],
 }
@@ -65,6 +67,8 @@ fn date_of(day: Int) -> Date { feb(23).plus_days(day) else panic("it's a near da
 fn Stay.landing(self) -> Landing {
   Landing { number: numbered(@serial), kind: :reefer, vessel: "Petrel", date: date_of(@landed) }
 }
+
+fn Stay.note(edit self, person: Str, change: Change) { @history.push((@firm, person, change)) }
 
 fn Stay.is_out_on(self, day: Int) -> Bool { @landed <= day <= (@returned else day) }
 
@@ -102,8 +106,8 @@ fn Model.act(edit self, firms: [Firm], action: Action) {
       }
 
       stay.id = agent.send(Server.landings.record(arrival))[0]
-      stay.history.push(("gus", :recorded(stay.landing())))
-      if arrival.returned is some(date) { stay.history.push(("gus", :returned(date))) }
+      stay.note("gus", :recorded(stay.landing()))
+      if arrival.returned is some(date) { stay.note("gus", :returned(date)) }
       @stays.push(stay)
     }
     :change(choice, deed) => if not @stays.is_empty() { @change(firms, choice % @stays.size, deed) }
@@ -131,23 +135,23 @@ fn Model.change(edit self, firms: [Firm], at: Int, deed: Deed) {
   reply = match deed {
     :give_back(day) => {
       stay.returned = day
-      stay.history.push(("gus", :returned(date_of(day))))
+      stay.note("gus", :returned(date_of(day)))
       firm.agent.post_call(Server.returns.record([firm.chosen(was.id)], date_of(day)))
     }
     :move_return(day) => {
       (stay.returned, is_possible) = (day, was.returned is not none)
-      if stay != was { stay.history.push(("gus", :returned(date_of(day)))) }
+      if stay != was { stay.note("gus", :returned(date_of(day))) }
       moving = Edit.of(date_of(was.returned else day), date_of(day))
       firm.agent.post_call(Server.returns.correct(was.id, moving))
     }
     :take_back => {
       (stay.returned, is_possible) = (none, was.returned is not none)
-      stay.history.push(("gus", :return_withdrawn))
+      stay.note("gus", :return_withdrawn)
       firm.agent.post_call(Server.returns.take_back(seen))
     }
     :correct(serial, day) => {
       (stay.serial, stay.landed, is_possible) = (serial, day, true)
-      if stay != was { stay.history.push(("gus", :corrected(stay.landing()))) }
+      if stay != was { stay.note("gus", :corrected(stay.landing())) }
       firm.agent.post_call(Server.landings.correct(was.id, Edit.of(was.landing(), stay.landing())))
     }
     :remove => {
@@ -158,20 +162,32 @@ fn Model.change(edit self, firms: [Firm], at: Int, deed: Deed) {
       stay.emptied = if is_emptied { some(was.emptied else @today) } else { none }
       clerk = if was.firm == 0 { "ann" } else { "bo" }
       if stay != was {
-        stay.history.push((clerk, if is_emptied { :emptied } else { :full_again }))
+        stay.note(clerk, if is_emptied { :emptied } else { :full_again })
       }
 
       firm.clerk.post_call(Server.unloading.set_emptied(was.id, is_emptied))
+    }
+    :move_to(next) => {
+      earlier = @moved_away.first_where(it => it.id == was.id and it.firm == next)
+      (stay.firm, stay.emptied, is_possible) = (next, none, next != was.firm)
+      (stay.billed, stay.billed_as) = (earlier?.billed else 0, earlier?.billed_as)
+      stay.note("gus", :moved(stay.landing(), stay.returned.map(it => date_of(it))))
+      firm.agent.post_call(Server.landings.move(seen, firms[next].id))
     }
   }
 
   is_valid = is_possible and @allows(stay)
   expect reply.status() == if is_valid { 200 } else { 400 }
   if not is_valid { return }
+  if deed is :move_to(next) {
+    @moved_away.retain(it => it.id != was.id or it.firm != next)
+    @moved_away.push(was)
+  }
+
   if deed is :remove { @removed.push(@stays.remove(at)) } else { @stays[at] = stay }
 }
 
-// What one line says: its container, dates, numbers, removal, earlier billing and amount.
+// What one line says: its container, dates, numbers, fate, earlier billing and amount.
 data Said {
   id: Text,
   landed: Date,
@@ -179,6 +195,7 @@ data Said {
   number: Text,
   former: Text?,
   is_removed: Bool,
+  is_moved: Bool,
   before: Int,
   amount: Int,
 }
@@ -192,13 +209,21 @@ fn Model.invoice(edit self, firm: Firm, which: Int, last: Int, by_hand: Int?) {
   var after = copy self, lines = List<Said>()
   for edit stay in after.stays {
     charges = @owed(stay, min(stay.returned else last, last))
-    if stay.firm == which and stay.bill(charges, last, false) is some(line) {
+    if stay.firm == which and stay.bill(charges, last) is some(line) {
       if (stay.returned else 99) > (by_hand else -1) { lines.push(line) }
     }
   }
 
   for edit stay in after.removed {
-    if stay.firm == which and stay.bill(0, last, true) is some(line) { lines.push(line) }
+    if stay.firm == which and stay.bill(0, last) is some(line) {
+      lines.push(Said { ..line, is_removed: true })
+    }
+  }
+
+  for edit stay in after.moved_away {
+    if stay.firm == which and stay.bill(0, last) is some(line) {
+      lines.push(Said { ..line, is_moved: true })
+    }
   }
 
   hand_date = by_hand.map(it => date_of(it))
@@ -216,7 +241,7 @@ fn Model.invoice(edit self, firm: Firm, which: Int, last: Int, by_hand: Int?) {
   self = after
 }
 
-fn Stay.bill(edit self, charges: Int, last: Int, is_removed: Bool) -> Said? {
+fn Stay.bill(edit self, charges: Int, last: Int) -> Said? {
   is_renumbered = (@billed_as else @serial) != @serial
   if charges == @billed and not is_renumbered { return none }
   line = Said {
@@ -225,7 +250,8 @@ fn Stay.bill(edit self, charges: Int, last: Int, is_removed: Bool) -> Said? {
     returned: if (@returned else 99) <= last { @returned.map(it => date_of(it)) } else { none },
     number: numbered(@serial),
     former: if is_renumbered { @billed_as.map(it => numbered(it)) } else { none },
-    is_removed,
+    is_removed: false,
+    is_moved: false,
     before: @billed,
     amount: charges - @billed,
   }
@@ -242,6 +268,7 @@ fn expect_lines(sheet: Sheet, expected: [Said]) {
     number: it.number,
     former: it.former_number,
     is_removed: it.is_removed,
+    is_moved: it.is_moved,
     before: it.billed_before.units,
     amount: it.amount.units,
   })
@@ -255,7 +282,7 @@ fn expect_lines(sheet: Sheet, expected: [Said]) {
 }
 
 fn Model.compare_billing(self, firm: Firm, which: Int) {
-  var unbilled = -@removed.filter(it => it.firm == which).sum(it => it.billed)
+  var unbilled = -(@removed + @moved_away).filter(it => it.firm == which).sum(it => it.billed)
   for stay in @stays.filter(it => it.firm == which) {
     owed = @owed(stay, stay.returned else @today)
     shown = firm.clerk.send(Server.invoices.of_container(stay.id))
@@ -301,8 +328,14 @@ fn Model.compare(self, firm: Firm, own: [Stay]) {
     == (has_room and all_out.any(it => it.emptied is none))
 
   for stay in own {
-    expect firm.details(stay.id).history.map(it => (copy it.person, copy it.change)) == stay.history
+    expect history_for(firm.agent, stay.id) == stay.history.map(it => (copy it.1, copy it.2))
+    expect history_for(firm.clerk, stay.id)
+      == stay.history.filter(it => it.0 == stay.firm).map(it => (copy it.1, copy it.2))
   }
+}
+
+fn history_for(person: TestClient, id: Str) -> List<(Text, Change)> {
+  person.send(Server.containers.details(id)).history.map(it => (copy it.person, copy it.change))
 }
 
 // Each stay that has gone is on an agent's screen as it last was, with the latest first.
@@ -371,6 +404,16 @@ test "it agrees on each change to each stay, with each date" with scenarios, tes
       :invoice(1, 6, none),
     ]
   )
+}
+
+test "it agrees on each change between a move and the move back" with scenarios, test_tabs {
+  set_time_limit(2m)
+  stay: u8 = each(0, 2)
+  deed: Deed =
+    each(:give_back(5), :move_return(3), :take_back, :correct(1, 1), :remove, :mark(true))
+  settling: List<Action> = [:invoice(0, 6, none), :invoice(1, 6, none)]
+  away: List<Action> = [:change(stay, :move_to(1)), :invoice(1, 6, none), :change(stay, deed)]
+  play_both(opening + settling + away + settling + [:change(stay, :move_to(0))] + settling)
 }
 
 // Few random invoices have anything to bill, so this has one after each step.

@@ -22,6 +22,7 @@ type Action =
   | land(firm: Either, kind: Either, days_ago: Few)
   | correct(u8, kind: Either, days_ago: Few)
   | apply_current(u8)
+  | move(u8, firm: Either)
   | sleep
 
 // A firm begins with terms for the first, and none for the second.
@@ -67,6 +68,7 @@ fn Model.act(edit self, firms: [Firm], action: Action) {
       firms[stay.firm].agent.send(Server.landings.apply_current_terms(seen, Seen.of(agreed)))
       @stays[choice % @stays.size].agreed = agreed
     }
+    :move(choice, firm) => @move(firms, choice % @stays.size, firm)
     :sleep => {
       wait(24h)
       @today = @ago(-1)
@@ -84,6 +86,16 @@ fn Model.correct(edit self, firms: [Firm], at: Int, kind: Kind, date: Date) {
   firms[was.firm].correct(was.id, kind, date)
   keeps_terms = kind == was.kind and due == @in_force(was.firm, kind, was.date)
   @stays[at] = Stay { ..was, kind, date, agreed: if keeps_terms { was.agreed } else { due } }
+}
+
+fn Model.move(edit self, firms: [Firm], at: Int, firm: Int) {
+  was = copy @stays[at]
+  if firm != was.firm and @in_force(firm, was.kind, was.date) is some(agreed) {
+    firms[firm].take_over(was.id)
+    @stays[at] = Stay { ..was, firm, agreed }
+  } else {
+    expect firms[firm].take_over(was.id) fails e and e.kind is :invalid
+  }
 }
 
 fn Model.compare(self, firms: [Firm]) {
@@ -143,4 +155,22 @@ test "they do for each landing, and each correction from one kind and date to an
   }
 
   play_both(actions)
+}
+
+test "they do for a move each way, of each kind and date" with scenarios {
+  set_time_limit(2m)
+  (kind, days_ago) = (each(0..2), each(0..4))
+  play_both(
+    opening + [
+      :set(0, 1, 0),
+      :land(0, kind, days_ago),
+      :move(1, 1),
+      :set(1, kind, 1),
+      :sleep,
+      :set(1, kind, 2),
+      :move(1, 1),
+      :apply_current(1),
+      :move(1, 0),
+    ]
+  )
 }
