@@ -1,5 +1,5 @@
 #!/usr/bin/env python3
-"""Gives one importer 2,000 containers on the built server, and checks its bills, its plan and its invoices."""
+"""Gives one importer 2,000 containers on the built server, and checks its bills, its plan, its invoices and moves."""
 import datetime, http.cookiejar, json, os, re, subprocess, tempfile, time, urllib.request, uuid
 
 URL = os.environ["URL"]
@@ -71,6 +71,22 @@ def invoice(importer, last_day):
     return sheet
 
 
+# Moves all that an importer has, and has been billed for, to one with no free days.
+def check_moves(importer, today):
+    bolt = call("importers/add", name="Bolt")
+    flat = {"free_days": 0, "steps": [], "last_rate": 10}
+    call("contracts/set_terms", importer_id=bolt, kind="dry_40", change={"was": None, "now": flat})
+    ids = [it["id"] for it in call("containers/out")]
+    for id in ids:
+        call("landings/move", seen=call("containers/details", id=id)["record"], importer_id=bolt)
+    assert len(call("unloading/plan", importer_id=bolt)["suggestions"]) == len(ids)
+
+    credit = invoice(importer, today)
+    assert all(line["is_moved"] for line in credit["lines"])
+    assert credit["total"] == -BATCH * sum(cost(days) for days in DAYS_OUT[:-1])
+    assert invoice(bolt, today)["total"] == BATCH * 10 * sum(DAYS_OUT[:-1])
+
+
 def check(log):
     call("account/sign_in", email="admin@example.com", password="a-long-password")
     importer = call("importers/add", name="Acme")
@@ -117,6 +133,7 @@ def check(log):
     credit = invoice(importer, today)
     assert len(credit["lines"]) == BATCH and credit["total"] == -BATCH * cost(DAYS_OUT[-1])
     assert [it["total"] for it in call("invoices/list")] == [credit["total"], first["total"]]
+    check_moves(importer, today)
     assert call("invoices/issued", number=1)["sheet"] == first
 
 
