@@ -139,7 +139,7 @@ pub fn Held.history(self, db: State, user: User) -> List<(Importer, Event)> {
   }
 
   db.whole_history(@id).map(stored => {
-    owner = importer(db, user, stored.owner)
+    owner = importer(db, user, stored.owner) catch _ { panic("no importer is ever removed") }
     event = copy (stored.read(owner.reader) else panic("it's that importer's line"))
     (owner, event)
   })
@@ -148,8 +148,8 @@ pub fn Held.history(self, db: State, user: User) -> List<(Importer, Event)> {
 // The other importers that have had it, each once. Only an agent gets any.
 pub fn Held.former_importers(self, db: State, user: User) -> List<Importer> {
   if not is_agent(user) { return [] }
-  ids = Set.of(@history(db, user).map(((owner, _)) => copy owner.id))
-  ids.keys().filter(id => id != @importer.id).map(id => importer(db, user, id))
+  by_id = Map.of(@history(db, user), ((owner, _)) => (copy owner.id, copy owner))
+  by_id.values().filter(owner => owner.id != @importer.id)
 }
 
 pub fn Held.has_room_in_history(self, db: State) -> Bool {

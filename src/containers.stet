@@ -2,11 +2,11 @@
 import time { Date }
 import server/backend { Now, User }
 import ../share/terms { Terms }
-import ./access { Held }
+import ./access { Held, Importer }
 import ./account
 import ./billing { BilledDay, Line }
 import ./calendar { Calendar }
-import ./container { Change, Container }
+import ./container { Change, Container, Event }
 import ./landings { Record }
 import ./state { State }
 import ./summaries { Summary }
@@ -64,6 +64,11 @@ export query details(user: User, db: State, now: Now, id: Text) -> Details {
     db.saved_stay(id) is some(stay) and result.has_bill_of(stay, db.calendar(now))
   }
 
+  claim if succeeds and not access.is_agent(user) {
+    db.saved_owner(id) is some(owner_id)
+      and every line in result.history { is_own_line(line, db, owner_id, id) }
+  }
+
   held = access.held(db, user, id)
   current_terms = held.importer.current_terms(db, held.container.landing.kind)
   Details(held, db.calendar(now), current_terms, history_lines(db, user, held))
@@ -92,16 +97,21 @@ fn Details.new(
 }
 
 fn history_lines(db: State, user: User, held: Held) -> List<HistoryLine> {
-  history = held.history(db, user)
+  with_parties(held.history(db, user)).map(((event, parties)) => HistoryLine {
+    at: event.at,
+    person: account.name_of(db, event.user_id),
+    change: event.change,
+    parties,
+  })
+}
+
+// A move is a line that belongs to another importer than the one before it.
+fn with_parties(history: [(Importer, Event)]) -> List<(Event, Parties?)> {
   List.filled_by(history.size, i => {
     (owner, event) = history[i]
     former = if i == 0 { owner } else { history[i - 1].0 }
-    HistoryLine {
-      at: event.at,
-      person: account.name_of(db, event.user_id),
-      change: event.change,
-      parties: if former.id == owner.id { none } else { Parties { former: former.name, next: owner.name } },
-    }
+    parties = Parties { former: former.name, next: owner.name }
+    (copy event, if former.id == owner.id { none } else { some(parties) })
   })
 }
 
@@ -113,6 +123,11 @@ spec fn may_see_container(db: State, user: User, id: Str) -> Bool {
 
 spec fn is_open_to(user: User, held: Held, db: State) -> Bool {
   held.is_saved_in(db) and access.may_see(db, user, held.importer.id)
+}
+
+// It's from when the container was with this importer, and names no other.
+spec fn is_own_line(line: HistoryLine, db: State, importer_id: Str, id: Str) -> Bool {
+  line.parties is none and db.has_line(importer_id, id, line.at, line.change)
 }
 
 // It's a container that the user may see, and its figures are those of the saved stay.

@@ -209,11 +209,13 @@ spec fn is_right(
     and if db.saved_owner(id) == importer_id and db.saved_stay(id) is some(stay) {
       is_back = stay.returned is some(back) and back <= last_day
       not line.is_removed
+        and not line.is_moved
         and line.number == stay.landing.number
         and line.landed == stay.landing.date
         and line.returned == if is_back { stay.returned } else { none }
     } else {
-      line.is_removed
+      was_removed = db.was_removed_from(importer_id, id)
+      line.is_removed == was_removed and line.is_moved == not was_removed
     }
 }
 

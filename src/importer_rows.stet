@@ -23,12 +23,19 @@ pub fn State.container(self, reader: Reader, id: Str) -> Container? {
 }
 
 pub fn State.events(self, reader: Reader, container_id: Str) -> List<Event> {
+  claim every event in result {
+    @has_line(reader.owner, container_id, event.at, event.change)
+  }
+
   @history.all().under(container_id).values().filter_map(stored => copy stored.read(reader))
 }
 
 // This is false for a container that was moved away, whatever has become of it since.
 pub fn State.has_removed(self, reader: Reader, container_id: Str) -> Bool {
-  not @containers.has(container_id) and @events(reader, container_id).any(it => it.change is :removed)
+  claim result == @was_removed_from(reader.owner, container_id)
+
+  not @containers.has(container_id)
+    and @events(reader, container_id).any(it => it.change is :removed)
 }
 
 pub fn State.has_room_in_history(self, reader: Reader, container_id: Str) -> Bool {
@@ -141,6 +148,14 @@ pub fn State.save_container(
 ) {
   // The list of removed containers is made from these lines.
   proved require (saved is none) == (change is :removed)
+
+  // A move's line is where the history changes hands, and the new importer's copy of the dates.
+  proved require (change is :moved(_, _))
+    == (@saved_owner(id) is some(owner_id) and owner_id != importer_id)
+  proved require if change is :moved(landing, returned) {
+    saved is some(stay) and stay.landing == landing and stay.returned == returned
+  }
+
   claim @saved_stay(id) == saved and @has_history_since(old self, tx.user_id)
   claim every other_id: Text {
     other_id == id or @saved_stay(other_id) == old @saved_stay(other_id)
@@ -207,6 +222,30 @@ pub spec fn State.saved_stay(self, id: Str) -> Container? { inside(@containers.r
 pub spec fn State.saved_warehouse(self, importer_id: Str) -> Warehouse? {
   stored = @warehouses.row(importer_id)
   if stored?.owner == importer_id { inside(stored) } else { none }
+}
+
+pub spec fn State.saved_contract(self, importer_id: Str, kind: Kind) -> Contract? {
+  stored = @contracts.row((importer_id, kind.name))
+  if stored?.owner == importer_id { inside(stored) } else { none }
+}
+
+// The container's history has this change, from when the importer had it.
+pub spec fn State.has_line(self, importer_id: Str, id: Str, at: Moment, change: Change) -> Bool {
+  any (key, stored) in @history.entries() {
+    key.0 == id
+      and stored.owner == importer_id
+      and inside(some(stored)) is some(event)
+      and event.at == at
+      and event.change == change
+  }
+}
+
+// The container has gone, and was this importer's when it was removed.
+pub spec fn State.was_removed_from(self, importer_id: Str, id: Str) -> Bool {
+  @saved_stay(id) is none and any line_id: Text {
+    stored = @history.row((id, line_id))
+    stored?.owner == importer_id and inside(stored)?.change is some(:removed)
+  }
 }
 
 pub spec fn has_no_repeats(ids: [Text]) -> Bool {

@@ -98,6 +98,10 @@ pub spec fn State.charged(
   )
 }
 
+pub spec fn State.has_same_invoices(self, before: State) -> Bool {
+  identical(@invoices, before.invoices)
+}
+
 pub spec fn State.saved_invoice(self, importer_id: Str, number: Int) -> Invoice? {
   stored = @invoices.row(number)
   if stored?.owner == importer_id { inside(stored) } else { none }

@@ -5,7 +5,7 @@ import server/backend { Now, User }
 import ../share/terms { Money }
 import ./access { Held }
 import ./invoice { Invoice, Sheet }
-import ./state { State }
+import ./state { Name, State }
 
 // `importer` is the name on the invoice, which may have changed since.
 pub data Listed {
@@ -65,7 +65,8 @@ pub data Entry {
   former_importer: Text? = none,  // Whose invoice it is, if the container has been moved from them.
 }
 
-// `billed` is what its present importer was billed. That and `unbilled` add up to its charges so far.
+// `billed` is what its present importer was billed. That and `unbilled` add up to its charges so
+// far.
 pub data Billing { entries: List<Entry>, billed: Money, unbilled: Money }
 
 export query of_container(user: User, db: State, now: Now, id: Text) -> Billing {
@@ -75,14 +76,18 @@ export query of_container(user: User, db: State, now: Now, id: Text) -> Billing 
       and result.billed.units == db.billed(owner_id, id)
   }
 
+  // An importer's people aren't sent a former importer's invoices, or its name.
+  claim if succeeds and not access.is_agent(user) {
+    db.saved_owner(id) is some(owner_id) and every entry in result.entries {
+      entry.former_importer is none and db.saved_invoice(owner_id, entry.number) is not none
+    }
+  }
+
   held = access.held(db, user, id)
   Held { importer, container: stay, .. } = held
   own = entries_for(id, importer.invoices(db))
-  others = held.former_importers(db, user).flat_map(former => {
-    entries_for(id, former.invoices(db)).map(it => Entry { ..it, former_importer: former.name })
-  })
-
-  entries = (own + others).sorted_by(entry => entry.number)
+  others = held.former_importers(db, user).map(former => (copy former.name, former.invoices(db)))
+  entries = merge(own, id, others)
   billed = Money.units(own.sum(entry => entry.amount.units))
   calendar = db.calendar(now)
   charges = calendar.total_through(stay, stay.returned else calendar.today)
@@ -91,8 +96,20 @@ export query of_container(user: User, db: State, now: Now, id: Text) -> Billing 
 
 fn entries_for(id: Str, invoices: [(Int, Invoice)]) -> List<Entry> {
   claim result.sum(entry => entry.amount.units) == invoice.billed_on(invoices, id)
+  claim every entry in result {
+    entry.former_importer is none and any (number, _) in invoices { number == entry.number }
+  }
 
   invoices.filter_map(((number, issued)) => entry_for(id, number, issued))
+}
+
+// Adds the entries from each former importer's invoices, and puts them all in order.
+fn merge(own: [Entry], id: Str, others: [(Name, List<(Int, Invoice)>)]) -> List<Entry> {
+  added = others.flat_map(((name, invoices)) => {
+    entries_for(id, invoices).map(it => Entry { ..it, former_importer: name })
+  })
+
+  (own + added).sorted_by(entry => entry.number)
 }
 
 fn entry_for(id: Str, number: Int, issued: Invoice) -> Entry? {

@@ -18,7 +18,6 @@ import ./main { play }
 import ./people { invited }
 import ./port_settings { PortSettings }
 import ./removals
-import ./returns
 import ./unloading
 
 with scenarios

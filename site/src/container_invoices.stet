@@ -15,7 +15,9 @@ pub view ContainerInvoices(billing: Billing) {
             if entry.is_by_hand { "Billed by hand " } else { "{locale.date(entry.date)} " }
           </small>
         </div>
-        <span class="number" class.muted={entry.former_importer is not none}>{money(entry.amount)}</span>
+        <span class="number" class.muted={entry.former_importer is not none}>
+          {money(entry.amount)}
+        </span>
       </li>
     }
     <li><div><b>"Billed "</b></div><b class="number">{money(billing.billed)}</b></li>

@@ -120,7 +120,8 @@ fn describe(line: HistoryLine) -> Text {
     :full_again => "Marked as not yet emptied"
     :returned(date) => "Returned on {locale.date(date)}"
     :return_withdrawn => "Return taken back"
-    :moved(_, _) => line.parties.map(it => "Moved from {it.former} to {it.next}") else "Moved from another importer"
+    :moved(_, _) => line.parties.map(it => "Moved from {it.former} to {it.next}")
+      else "Moved from another importer"
     :removed => "Removed"
   }
 }

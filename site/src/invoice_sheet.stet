@@ -35,7 +35,9 @@ view InvoiceLine(line: Line) {
       if line.returned is some(date) { <span>"Returned {locale.date(date)}"</span> }
       if line.former_number is some(former) { <span>"Billed before as {former}"</span> }
       if line.is_removed { <span>"Removed, so it has no charges"</span> }
-      if line.is_moved { <span>"Moved to another importer, so it has no charges"</span> }
+      if line.is_moved {
+        <span>"Moved to another importer, so it has no charges"</span>
+      }
     </div>
     <dl class="sums">
       for i, step in line.steps key i {
