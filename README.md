@@ -3,12 +3,14 @@
 A shipping line's portal for its importers. It tracks each container's free days and late charges, and suggests which to unload first.
 
 - **Importers** say how many containers their warehouse can empty on each day of the week. They get the container to return first, a day-by-day order, what it will cost, a calendar of each container's bill, and their invoices.
-- **Agents** set each importer's terms, record and correct landings and returns, excuse days when the port was closed, issue invoices, and invite the importers' people. Closures shows everyone who counted an excused day again, and Removed shows agents who removed a container.
+- **Agents** set each importer's terms, record and correct landings and returns, move a container to the right importer, excuse days when the port was closed, issue invoices, and invite the importers' people. Closures shows everyone who counted an excused day again, and Removed shows agents who removed a container.
 - **Admins** are agents who also give out roles, and set the port's time zone and currency. Any admin can demote or disable another.
 
 A container is billed by the terms that were in force on the day it landed, even if it's recorded later. Terms can't be dated ahead or back, so set them on the day that they begin. An agent can still apply the current ones to a single container.
 
 An invoice bills each container's charges through a last day, less all that's been billed for it before. It never changes, so a later closure or correction is settled by the next one, which is a credit note if its total is negative. **If an importer has been billed by hand, say through which date on its first invoice,** since no later one can. Payments, tax and mailing invoices stay outside the app.
+
+If a container was recorded for the wrong importer, press Move on its page. Its whole stay is then charged to the new importer, by that importer's terms for its landing date, and the old importer's next invoice credits what it was billed. Agents see its whole history and all its invoices, and an importer's people see only their own part.
 
 NOTES.md has the rules, and what's still open.
 
@@ -57,10 +59,18 @@ Today's room is proved to be what's left after those already emptied, and to be 
 
 One container's forecast is proved to be its bill through the first open day from its turn. The compiler checks that the plan doesn't bill days to come one at a time. Adding up the forecasts is only tested, as are the whole plan's speed and that it lists every emptied container. Choosing the order takes time that grows with the square of an importer's containers: about 0.06 s for 2,000, and 0.5 s for 6,000.
 
+### Moving a container
+Proved:
+- A move is accepted just when the container's landing, return, terms and importer are as the agent saw them, and it's going to another importer that has terms for its kind.
+- It's then the new importer's, with the same landing and return, no mark, and that importer's terms for its kind and landing date.
+- A move changes no other container and no invoice, and one that's refused changes nothing.
+
+Only tested (src/moves.tests and src/moved_invoices.tests): that the history names the right two importers, that an agent gets every line and every invoice, two agents at once, and crashes.
+
 ### Invoices
 Proved, of every invoice as it's issued:
-- Nothing is billed twice or missed. All that its importer has then been billed for each container, by hand too and less credits, equals that container's charges through the last day. A removed container's are zero.
-- Each line's steps add up to those charges, and its amount is that less what it says was billed before, which is the sum of the earlier invoices. It says "removed" just when the container was, and otherwise has its saved number and dates.
+- Nothing is billed twice or missed. All that its importer has then been billed for each container, by hand too and less credits, equals that container's charges through the last day. One that has been removed, or is now another importer's, costs it nothing.
+- Each line's steps add up to those charges, and its amount is that less what it says was billed before, which is the sum of the earlier invoices. If the container is still the importer's, it has its saved number and dates. Otherwise it says "removed" if it was removed from this importer, and "moved" if it wasn't.
 - Only containers that were returned by the agent's date count as billed by hand, and none of them has a line. Only an importer's first invoice has such a date, and it's no later than the last day.
 - It has a line, and its last day isn't before that of the importer's previous invoice.
 - Issuing changes no container.
@@ -70,20 +80,20 @@ Proved for every mutation, and also checked on every save:
 - An issued invoice never changes or disappears.
 - Each takes the next number. From an empty store, that leaves no gap or repeat.
 
-Also proved: the total that's sent for an invoice is that of its saved lines, and what a container's page is sent as billed is the sum of its invoices.
+Also proved: the total that's sent for an invoice is that of its saved lines, and what a container's page is sent as billed is the sum of its present importer's invoices.
 
-Only tested (src/invoicing.tests, src/new_invoice.tests and src/port_model.tests): that a valid invoice is accepted, that one which differs from its preview isn't, two agents at once and repeated requests, which containers get a line for zero, former numbers, a removed container's number and dates, the names, the order of the lines, how a line's charges are split among its steps, the amounts that aren't yet invoiced, and that a list misses no invoice. A preview is compared by its SHA-256 digest. Previewing or issuing 20,000 lines takes about 0.3 s.
+Only tested (src/invoicing.tests, src/new_invoice.tests and src/port_model.tests): that a valid invoice is accepted, that one which differs from its preview isn't, two agents at once and repeated requests, which containers get a line for zero, former numbers, a removed or moved container's number and dates, the names, the order of the lines, how a line's charges are split among its steps, the amounts that aren't yet invoiced, and that a list misses no invoice. A preview is compared by its SHA-256 digest. Previewing or issuing 20,000 lines takes about 0.3 s.
 
 ### What's saved
 Proved for every mutation, and also checked on every save:
 - Two stays with the same number never share a day, so no date is on two of its bills. The proof starts from an empty store. It doesn't cover rows that another release saved, which are checked when they next change.
 - No landing or return is given a date after today. Moving the time zone west can still put a saved date ahead of today.
-- Every change to a container adds a line to its history, with who made it, and no line is changed or removed. A line says "removed" just when the container was. That any other names the right change is only tested, as are its time and the list of removed containers that's made from those lines.
+- Every change to a container adds a line to its history, with who made it, and no line is changed or removed. A line says "removed" just when the container was, and "moved" just when its importer changed. That any other names the right change is only tested, as are its time and the list of removed containers that's made from those lines.
 - Every day that's counted again is recorded, with why it had been excused, who did it and when, and no such record is changed or removed. Listing them is only tested.
 - No day that's over 365 days old is counted again.
 - Only an agent can take a container's history past 100 lines.
-- Only an agent can record, correct or take back a return, or change a landing, terms, an excused day, an importer, or who works for it.
-- Only an importer's own people can change its warehouse, or mark a container as emptied.
+- Only an agent can record, correct or take back a return, move a container, or change a landing, terms, an excused day, an importer, or who works for it.
+- Only an importer's own people can change its warehouse, or mark a container as emptied. Only they can clear that mark, except that a move always does.
 - Only an admin can change the port's settings. Nobody can change the currency once there are terms.
 
 Also proved: no mutation lets anyone but an admin make someone an agent or an admin.
@@ -96,17 +106,19 @@ Only tested: that valid requests are accepted and save what was entered (src/por
 Proved:
 - An importer's records open for its own people and for agents, and for nobody else.
 - Every container in a list, a plan or a bill is one that the caller may see. So is every invoice that's listed or opened.
+- On a container's page, an importer's people get only their own invoices, and only the lines of history from when it was theirs. A move's line has no importer's name for them.
 - A rival's name, warehouse and terms, earlier ones included, make no difference to the reply or the refusal of any query that src/privacy.stet lists. Those are all the queries about importers that an importer's people may call.
 
-Checked by the compiler: the tables of importers' names, terms, warehouses, containers, history and invoices, with their keys and indexes, can only be reached through src/importer_rows.stet. Each read there takes an agent, or an importer that has been opened for the caller, apart from two that only src/access.stet may call.
+Checked by the compiler: the tables of importers' names, terms, warehouses, containers, history and invoices, with their keys and indexes, can only be reached through src/importer_rows.stet. Each read there takes an agent, or an importer that has been opened for the caller, apart from three that only src/access.stet may call.
 
-Only tested: that a rival's containers and invoices don't show in a count, an order or the wording of a refusal, that only agents get the list of removed containers, a preview or the amounts that aren't yet invoiced, that a mutation's reply gives nothing away, and that people's names, addresses and employers stay hidden. An id does hint at when it was made, an invoice's number tells how many came before it, and nothing checks how long a reply takes.
+Only tested: that a rival's containers and invoices don't show in a count, an order or the wording of a refusal, that a moved container's line on an invoice tells nothing of what happened after it left, that only agents get the list of removed containers, a preview or the amounts that aren't yet invoiced, that a mutation's reply gives nothing away, and that people's names, addresses and employers stay hidden. An id does hint at when it was made, an invoice's number tells how many came before it, and nothing checks how long a reply takes.
 
 ## Finding your way
 | For | Read |
 |-|-|
 | Charges | share/terms.stet, src/billing.stet and src/calendar.stet |
 | Which terms a container gets | src/contract.stet and src/landings.stet |
+| Moving a container | src/landings.stet, and `Held.history` in src/access.stet |
 | The order | src/warehouse.stet, src/planner.stet and src/unloading.stet |
 | Invoices | src/invoice.stet, src/drafting.stet, src/invoicing.stet and src/invoices.stet |
 | What's saved, and its rules | src/state.stet, src/container.stet and src/*_rules.stet |
