@@ -169,6 +169,15 @@ test "being marked as emptied meanwhile doesn't stop a move, and nor does an old
   })
 }
 
+test "an agent who hasn't seen a move can't remove the container, even if its terms are the same" {
+  play(() => {
+    Mixup { acme, b, .. } = mixup()
+    stale = Seen.of(acme.details(b).record)
+    firms.add_firm(acme.agent, "Cole", "cy").take_over(b)
+    expect acme.agent.send(Server.landings.remove(stale)) fails e and e.code == "changed_elsewhere"
+  })
+}
+
 test "one that's removed after a move is listed under its last importer" {
   play(() => {
     Mixup { acme, bolt, b, .. } = mixup()
