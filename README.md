@@ -26,7 +26,9 @@ Sign in at http://127.0.0.1:8081, and the first screen says how to begin. Invita
     stet accept            # records the stored types, after they change
 
 ## What's proved, and what isn't
-The proofs are about the server's replies and what it saves, for every call that returns. They take the word of Stet's store, and of sign-in for who is calling. Which date it is at the port is only tested, and so is all that the pages show.
+The proofs are about the server's replies and what it saves, for every call that returns. They take the word of Stet's store, and of sign-in for who is calling. Which date it is at the port is only tested, and so is all that the pages show, including the plan's advice.
+
+Below, a *query* is a request that reads, and a *mutation* is one that saves. A *stay* runs from a container's landing to its return.
 
 ### Charges
 Proved:
@@ -50,30 +52,34 @@ Only tested (src/terms_model.tests): that a landing or a correction asks for the
 ### The order
 Proved, of the plan that's sent:
 - It has each of the importer's full containers exactly once, and no other.
-- None goes ahead of one whose bill would charge more on the next day that counts. The cost of a delay that it gives is that day's charge.
+- No container goes ahead of one that would cost more on the first day that counts after its turn. What it says a delay would cost is that day's charge.
 - Its days are in order, and none is before today.
 - No day is given more containers than the warehouse can empty. Every day after today and before the last is given all that it can.
-- It names an emptied container to return first just when that costs something on the next day that counts, and none of the importer's that are out costs more. No other such container landed earlier. The cost that it gives for each emptied container is that day's charge.
+- It names an emptied container to return first just when that will cost something on the next day that counts, and none of the importer's others will cost more. If several qualify, it names the one that landed first.
+- What it says each emptied container will cost is that day's charge.
 
-Today's room is proved to be what's left after those already emptied, and to be used first. Counting those and passing that count on is only tested, as is how ties are broken.
+Only tested: that today is given just the room that's left after the containers already emptied, and how ties in the order are broken. The rule for today's room is proved, but not the count that the plan gives it.
 
 One container's forecast is proved to be its bill through the first open day from its turn. The compiler checks that the plan doesn't bill days to come one at a time. Adding up the forecasts is only tested, as are the whole plan's speed and that it lists every emptied container. Choosing the order takes time that grows with the square of an importer's containers: about 0.06 s for 2,000, and 0.5 s for 6,000.
 
 ### Moving a container
 Proved:
-- A move is accepted just when the container's landing, return, terms and importer are as the agent saw them, and it's going to another importer that has terms for its kind.
-- It's then the new importer's, with the same landing and return, no mark, and that importer's terms for its kind and landing date.
+- A move is accepted just when it's to another importer that has terms for the container's kind, and its landing, return, terms and importer are as the agent saw them. A change that has since been undone doesn't stop it.
+- The container is then the new importer's, on that importer's terms for its kind and landing date. It has the same landing and return, and isn't marked as emptied.
 - A move changes no other container and no invoice, and one that's refused changes nothing.
 
 Only tested (src/moves.tests and src/moved_invoices.tests): that the history names the right two importers, that an agent gets every line and every invoice, two agents at once, and crashes.
 
 ### Invoices
 Proved, of every invoice as it's issued:
-- Nothing is billed twice or missed. All that its importer has then been billed for each container, by hand too and less credits, equals that container's charges through the last day. One that has been removed, or is now another importer's, costs it nothing.
-- Each line's steps add up to those charges, and its amount is that less what it says was billed before, which is the sum of the earlier invoices. If the container is still the importer's, it has its saved number and dates. Otherwise it says "removed" if it was removed from this importer, and "moved" if it wasn't.
+- The app bills its importer for nothing twice, and misses nothing. For each container, that importer's invoices less credits, plus what counts as billed by hand, equal the charges through the last day. A container that has been removed or moved away costs it nothing.
+- Each line's steps add up to those charges. It says rightly what was billed before, and its amount is the difference.
+- If the container is still the importer's, its line has its saved number and dates. Otherwise the line says "removed" if it was removed from this importer, and "moved" if it wasn't.
 - Only containers that were returned by the agent's date count as billed by hand, and none of them has a line. Only an importer's first invoice has such a date, and it's no later than the last day.
 - It has a line, and its last day isn't before that of the importer's previous invoice.
 - Issuing changes no container.
+
+The app doesn't know what was really billed by hand, or to whom. It takes the agent's date, and counts the charges of the containers that the importer has at its first invoice. **So a container that was billed by hand can still be billed twice or missed** if it's moved before both importers have had their first invoices, or if that date is wrong or left out. A moved container is also on both importers' bills until the old one's next invoice credits it.
 
 Proved for every mutation, and also checked on every save:
 - Only an agent can issue an invoice. It records their id and that day's date, and its last day isn't after that.
@@ -82,13 +88,13 @@ Proved for every mutation, and also checked on every save:
 
 Also proved: the total that's sent for an invoice is that of its saved lines, and what a container's page is sent as billed is the sum of its present importer's invoices.
 
-Only tested (src/invoicing.tests, src/new_invoice.tests and src/port_model.tests): that a valid invoice is accepted, that one which differs from its preview isn't, two agents at once and repeated requests, which containers get a line for zero, former numbers, a removed or moved container's number and dates, the names, the order of the lines, how a line's charges are split among its steps, the amounts that aren't yet invoiced, and that a list misses no invoice. A preview is compared by its SHA-256 digest. Previewing or issuing 20,000 lines takes about 0.3 s.
+Only tested (src/invoicing.tests, src/new_invoice.tests and src/port_model.tests): that a valid invoice is accepted, that one which differs from its preview isn't, two agents at once and repeated requests, which containers get a line for zero, former numbers, a removed or moved container's number and dates, the names, the order of the lines, how a line's charges are split among its steps, the amounts that aren't yet invoiced, and that a list misses no invoice. A preview is compared by its SHA-256 digest. The server previews or issues 20,000 lines in about 0.3 s, but a browser takes about 20 s to draw that many.
 
 ### What's saved
 Proved for every mutation, and also checked on every save:
 - Two stays with the same number never share a day, so no date is on two of its bills. The proof starts from an empty store. It doesn't cover rows that another release saved, which are checked when they next change.
 - No landing or return is given a date after today. Moving the time zone west can still put a saved date ahead of today.
-- Every change to a container adds a line to its history, with who made it, and no line is changed or removed. A line says "removed" just when the container was, and "moved" just when its importer changed. That any other names the right change is only tested, as are its time and the list of removed containers that's made from those lines.
+- Every change to a container adds a line to its history, with who made it, and no line is changed or removed. That the line has the right change and time is only tested, as is the list of removed containers that's made from those lines.
 - Every day that's counted again is recorded, with why it had been excused, who did it and when, and no such record is changed or removed. Listing them is only tested.
 - No day that's over 365 days old is counted again.
 - Only an agent can take a container's history past 100 lines.
@@ -105,9 +111,9 @@ Only tested: that valid requests are accepted and save what was entered (src/por
 ### Privacy
 Proved:
 - An importer's records open for its own people and for agents, and for nobody else.
-- Every container in a list, a plan or a bill is one that the caller may see. So is every invoice that's listed or opened.
-- On a container's page, an importer's people get only their own invoices, and only the lines of history from when it was theirs. A move's line has no importer's name for them.
-- A rival's name, warehouse and terms, earlier ones included, make no difference to the reply or the refusal of any query that src/privacy.stet lists. Those are all the queries about importers that an importer's people may call.
+- Every container that's listed, planned or opened is one that the caller may see. So is every invoice that's listed or opened.
+- On a container's page, an importer's people get only their own invoices, and only the lines of history from when it was theirs. A move's line has no importer's name for them. This goes by the importer that each line is saved under, and saving it under the right one is only tested.
+- An importer's people learn nothing of a rival's name, warehouse or terms, earlier ones included, from a query's reply or its refusal. This covers the queries that src/privacy.stet lists by hand, which today are all those about importers that they may call.
 
 Checked by the compiler: the tables of importers' names, terms, warehouses, containers, history and invoices, with their keys and indexes, can only be reached through src/importer_rows.stet. Each read there takes an agent, or an importer that has been opened for the caller, apart from three that only src/access.stet may call.
 
