@@ -18,6 +18,7 @@ Who may see and do what
 - Only an agent can preview or issue an invoice.
 - Only an importer's own people can say how many containers its warehouse empties, or which it has emptied. A move clears that mark, so the new importer starts with a full container.
 - Only an admin can give a role, or change the port's name, time zone or currency.
+- No invitation can be accepted after its sender has been disabled or demoted, apart from those sent before the app recorded senders.
 
 Charges
 - Each chargeable day is billed at exactly one step.
@@ -70,6 +71,8 @@ The suggested order
 
 ## Other rules
 - Nobody joins by themselves. An agent invites them.
+- An invitation that was sent again belongs to whoever sent it last. Changing the invitee's role or importer doesn't change whose it is.
+- Making an admin an agent withdraws all their open invitations, even those that an agent could have sent. Raising a role withdraws none.
 - A day begins and ends in the port's time zone, wherever the reader is.
 - Changing the time zone moves no saved date. If that leaves a landing ahead of today, the container stays in the plan, and costs nothing before that day. A return that's left ahead of today is still billed through its date.
 - An importer has separate terms for each kind of container, and a kind can't land until it has some.

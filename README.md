@@ -6,6 +6,8 @@ A shipping line's portal for its importers. It tracks each container's free days
 - **Agents** set each importer's terms, record and correct landings and returns, move a container to the right importer, excuse days when the port was closed, issue invoices, and invite the importers' people. Closures shows everyone who counted an excused day again, and Removed shows agents who removed a container.
 - **Admins** are agents who also give out roles, and set the port's time zone and currency. Any admin can demote or disable another.
 
+Disabling someone, or lowering their role, withdraws all their invitations that haven't been accepted, and enabling them brings none back. **Accounts that were already accepted stay, and so do invitations from before the app recorded who sent them.** So when someone leaves, look through People for any that you don't know.
+
 A container is billed by the terms that were in force on the day it landed, even if it's recorded later. Terms can't be dated ahead or back, so set them on the day that they begin. An agent can still apply the current ones to a single container.
 
 An invoice bills each container's charges through a last day, less all that's been billed for it before. It never changes, so a later closure or correction is settled by the next one, which is a credit note if its total is negative. **If an importer has been billed by hand, say through which date on its first invoice,** since no later one can. Payments, tax and mailing invoices stay outside the app.
@@ -100,13 +102,14 @@ Proved for every mutation, and also checked on every save:
 - Only an agent can take a container's history past 100 lines.
 - Only an agent can record, correct or take back a return, move a container, or change a landing, terms, an excused day, an importer, or who works for it.
 - Only an importer's own people can change its warehouse, or mark a container as emptied. Only they can clear that mark, except that a move always does.
+- Only an agent can change who is recorded as an invitation's sender, and can name only themselves.
 - Only an admin can change the port's settings. Nobody can change the currency once there are terms.
 
 Also proved: no mutation lets anyone but an admin make someone an agent or an admin.
 
 Checked on every save, and tested: only an agent can set someone else's name.
 
-Only tested: that valid requests are accepted and save what was entered (src/port_model.tests), that an agent can put a mistaken stay right (src/mistakes.tests), that a number is saved in one spelling however it's typed, that importers' names differ, who may move, demote or disable someone, people acting at once, lost replies and crashes.
+Only tested: that valid requests are accepted and save what was entered (src/port_model.tests), that an agent can put a mistaken stay right (src/mistakes.tests), that a number is saved in one spelling however it's typed, that importers' names differ, who may move, demote or disable someone, that this withdraws their invitations (src/people_model.tests), people acting at once, lost replies and crashes.
 
 ### Privacy
 Proved:

@@ -1,5 +1,6 @@
 // What becomes of an invitation when its sender is disabled or demoted.
 import calls { Edit }
+import tasks
 import test_tabs { css }
 import server/scenarios { TestClient, anonymous, checkpoint, kill, start }
 import ./account { mailed_code, signed_in }
@@ -80,5 +81,36 @@ test "an invitation that was sent again belongs to whoever sent it last" {
     admin.send(Server.people.set_disabled(s_id, true))
     expect not accept(for_t) and not accept(older) and accept(newer)
     expect signed_in("u").send(Server.account.me()).employer?.name == "Acme"
+  })
+}
+
+test "an invitation that's sent or accepted just as its sender loses access doesn't stay open" {
+  play(() => {
+    ((p, p_id), admin) = (invited("p", :admin), signed_in("admin"))
+    (link, is_demoted) = (invite(p, "q", as_admin), each(false, true))
+    simulate(only: [], () => {
+      statuses = tasks.map_index(3, i => match i {
+        0 => anonymous().post_call(Server.reset.set_password(link, "a-password")).status()
+        1 => p.post_call(Server.people.invite("r", "r@example.com", as_admin)).status()
+        else => if is_demoted {
+          admin.post_call(Server.people.set_position(p_id, Edit.of(as_admin, as_agent))).status()
+        } else {
+          admin.post_call(Server.people.set_disabled(p_id, true)).status()
+        }
+      })
+
+      expect statuses[2] == 200 and statuses.all(it => it < 500)
+      expect names_listed() == if statuses[0] == 200 { ["Admin", "p", "q"] } else { ["Admin", "p"] }
+      expect admin.send(Server.people.list()).all(it => not it.is_invited)
+    })
+  })
+}
+
+test "a crash leaves the sender disabled and the link ended, or neither" {
+  play(() => {
+    ((p, p_id), admin) = (invited("p", :admin), signed_in("admin"))
+    link = invite(p, "q", as_admin)
+    _ = simulate(() => admin.post_call(Server.people.set_disabled(p_id, true)))
+    expect accept(link) == admin.send(Server.people.list()).all(it => not it.is_disabled)
   })
 }

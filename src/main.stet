@@ -11,6 +11,7 @@ import server/config
 import server/earlier_pages
 import server/http
 import server/members
+import server/password_reset
 import server/private_rows
 import server/saved_state
 import ./access
@@ -30,6 +31,10 @@ claim never uses state.State.whole_history except [access.Held.history]
 
 // Roles are only given by a function that claims that its caller may give them.
 claim never uses members.set_role except [people.save_position]
+
+// Each invitation's sender is recorded, and whatever disables them withdraws it.
+claim never uses password_reset.invite except [people.Invitation.save]
+claim never uses members.disable except [people.set_disabled]
 
 fn main() {
   system.private_file_modes()  // so that this machine's other users can't read what it saves

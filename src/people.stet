@@ -89,6 +89,7 @@ Invitation is backend.Change {
     member = password_reset.invite(edit tx, @email, members.as_staff(staff), database)
     save_position(staff, edit db, edit tx, member.id, @position)
     db.names.put(member.id, @name)
+    db.inviters.put(member.id, tx.user_id)
   }
 }
 
@@ -97,17 +98,33 @@ fn save_position(staff: Staff, edit db: State, edit tx: Tx, user_id: Str, positi
   claim before members.set_role(_, _, rank, _, _) { rank == 0 or staff.role >= Role.admin.rank() }
 
   Position { role, importer_id } = position
+  is_demoted = tx.members.get(user_id) is some(member) and role.rank() < member.role
   members.set_role(edit tx, user_id, role.rank(), members.as_staff(staff), database)
+  if is_demoted { withdraw_all_from(staff, edit db, edit tx, user_id) }
   if role is not :importer { return db.employers.remove(user_id) }
   if importer_id is some(id) and db.has_importer(staff, id) { return db.employers.put(user_id, id) }
   fail calls.invalid("Choose the importer that they work for.", field: "importer_id")
 }
 
-// Removes someone who hasn't accepted, which ends their link and frees their address.
 export mutation withdraw(staff: Staff, edit db: State, edit tx: Tx, id: Text) {
+  remove_invitee(staff, edit db, edit tx, id)
+}
+
+// Removes someone who hasn't accepted, which ends their link and frees their address.
+fn remove_invitee(staff: Staff, edit db: State, edit tx: Tx, id: Str) {
   members.withdraw_invitation(edit tx, id, members.as_staff(staff), database)
   db.names.remove(id)
   db.employers.remove(id)
+  db.inviters.remove(id)
+}
+
+// Otherwise, someone who has lost their access could get it back by a link to another address.
+fn withdraw_all_from(staff: Staff, edit db: State, edit tx: Tx, sender_id: Str) {
+  for id in db.inviters.all().keys() {
+    if db.inviters.get(id) == sender_id and tx.members.get(id)?.invited == true {
+      remove_invitee(staff, edit db, edit tx, id)
+    }
+  }
 }
 
 export mutation set_position(
@@ -130,13 +147,14 @@ export mutation set_position(
 // For someone who has left. They're signed out and can't sign in, and their rows stay.
 export mutation set_disabled(
   staff: Staff,
-  edit _db: State,
+  edit db: State,
   edit tx: Tx,
   id: Text,
   is_disabled: Bool,
 ) {
   if is_disabled {
     members.disable(edit tx, id, members.as_staff(staff), database)
+    withdraw_all_from(staff, edit db, edit tx, id)
   } else {
     members.enable(edit tx, id, members.as_staff(staff), database)
   }

@@ -81,6 +81,10 @@ pub type State {
   // The id of the importer that each of the importers' people works for, by user id.
   pub employers: store.Table<Text, Text> = store.Table(),
 
+  // The id of whoever last sent each person an invitation, by user id. It stays once they accept.
+  // Those who were invited before this was kept have none.
+  pub inviters: store.Table<Text, Text> = store.Table(),
+
   // Each private row's owner is an importer. A contract is under that and the kind's name.
   contracts: store.Table<(Text, Text), Private<Contract>> = store.Table(),
   warehouses: store.Table<Text, Private<Warehouse>> = store.Table(),  // by importer
@@ -138,6 +142,7 @@ pub State is saved_state.Stored {
       names,
       importers,
       employers,
+      inviters,
       contracts,
       warehouses,
       containers: _,
@@ -168,6 +173,14 @@ pub State is saved_state.Stored {
       is_agent or employers.all_changes(before.employers, (_, _, _) => false),
     )
     proved require kept_employers
+
+    only_own_invitations = inviters.all_changes(before.inviters, (_, _, sender_id) => {
+      is_agent and (sender_id is none or sender_id == tx.user_id)
+    })
+
+    kept_inviters =
+      tx.keeps_rule("an invitation is recorded under the agent who sent it", only_own_invitations)
+    proved require kept_inviters
 
     kept_contracts = tx.keeps_rule(
       "only an agent can set terms",

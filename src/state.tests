@@ -29,6 +29,7 @@ fn sample_state() -> State {
   var sample = State {}
   sample.importers.insert("acme", "Acme")
   sample.employers.insert("ann", "acme")
+  sample.inviters.insert("ann", "admin")
   sample.contracts.insert(("acme", "reefer"), Private("acme", sample_contract()))
   for date in [feb(1), Date { ..feb(19), year: 2026 }, Date { ..feb(20), year: 2026 }] {
     sample.closures.insert(date, Closure { reason: "Storm", agent_id: "agent" })
@@ -66,6 +67,14 @@ test "only an agent can add or rename an importer" {
 test "only an agent can say which importer someone works for" {
   expect is_allowed("agent", db => db.employers.put("bo", "acme"))
   expect not is_allowed(each("ann", "bo"), db => db.employers.put("bo", "acme"))
+}
+
+test "an invitation is recorded under the agent who sent it" {
+  expect is_allowed("agent", db => db.inviters.put("bo", "agent"))
+  expect not is_allowed(each("ann", "admin"), db => db.inviters.put("bo", "agent"))
+  expect not is_allowed("ann", db => db.inviters.put("bo", "ann"))
+  expect is_allowed("agent", db => db.inviters.remove("ann"))
+  expect not is_allowed("ann", db => db.inviters.remove("ann"))
 }
 
 test "only an admin can change the port's settings" {
