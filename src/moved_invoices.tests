@@ -1,6 +1,6 @@
 // How invoices settle a container that has been moved to another importer.
 import calls { Seen }
-import test_tabs { css }
+import test_tabs { BrowserTab, css }
 import server/scenarios { kill, start }
 import ../share/terms { Money }
 import ./container_numbers { numbered }
@@ -166,4 +166,63 @@ test "its page links an agent to all its invoices, and an importer's people to t
     expect billing.billed == 0 and billing.unbilled == 800
     expect acme.clerk.send(Server.invoices.of_container(b)).entries.map(it => it.number) == [1, 3]
   })
+}
+
+// ## Billed by hand
+
+// As `mixup`, and Bolt has container 3, which costs it 500 through February 28.
+fn mixup_with_c() -> (Mixup, Text) {
+  all = mixup()
+  c = all.bolt.land(3, feb(17))
+  (all, c)
+}
+
+test "a container that was on another importer's invoice isn't taken as billed by hand" {
+  play(() => {
+    (Mixup { acme, bolt, a, .. }, c) = mixup_with_c()
+    by_hand = each(none, some(feb(26)))
+    first = acme.clerk.send(Server.invoices.issued(issue_for(acme, by_hand: by_hand)))
+    expect first.sheet.total == if by_hand is none { 1000 } else { 600 }
+    bolt.take_over(a)
+
+    is_credit_first = each(false, true)
+    if is_credit_first { expect settle(acme) == [(copy a, 400, -400, true)] }
+    expect preview_for(bolt, by_hand: feb(26)).by_hand_total == 0
+    sheet = copy bolt.clerk.send(Server.invoices.issued(issue_for(bolt, by_hand: feb(26)))).sheet
+    expect sheet.lines.map(it => (copy it.container_id, it.amount))
+      == [(copy a, 100), (copy c, 500)]
+    expect sheet.total == 600
+    if not is_credit_first { expect settle(acme) == [(copy a, 400, -400, true)] }
+    expect acme.clerk.send(Server.invoices.list())[0].number == if is_credit_first { 2 } else { 3 }
+  })
+}
+
+test "the preview warns of a moved container that will count as billed by hand" {
+  play(() => {
+    (Mixup { bolt, a, .. }, _) = mixup_with_c()
+    bolt.take_over(a)
+    tab = preview_by_hand(bolt)
+    expect tab.texts(css(".stay b, .total")) == [numbered(3), "Total $500.00"]
+    expect tab.is_visible("$100.00 will count as billed by hand.")
+    expect tab.texts(css(".moved-by-hand li")) == ["{numbered(1)} was moved, and counts as $100.00"]
+    tab.click("Issue invoice")
+    expect tab.texts(css("h1, .total")) == ["Invoice 1", "Total $500.00"]
+    expect not tab.screen().contains(numbered(1)) and not tab.screen().contains("was moved")
+  })
+}
+
+test "there's no warning if nothing was moved" {
+  play(() => {
+    tab = preview_by_hand(mixup_with_c().0.acme)
+    expect tab.is_visible("$400.00 will count as billed by hand.")
+    expect not tab.screen().contains("was moved")
+  })
+}
+
+fn preview_by_hand(firm: Firm) -> BrowserTab {
+  tab = firm.agent.open_tab("/invoices/new?importer={firm.id}")
+  tab.type("Last day", "2027-02-28")
+  tab.type("Billed by hand through, if it was", "2027-02-26")
+  tab.click("Preview")
+  tab
 }
