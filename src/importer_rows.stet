@@ -181,6 +181,12 @@ pub fn State.add_invoice(edit self, tx: Tx, importer_id: Str, contents: Contents
   proved require @allows_dates(importer_id, contents.last_day, contents.by_hand_through)
   proved require drafting.has_right_lines(contents, self, importer_id, @calendar(tx.now))
   proved require not contents.lines.is_empty()
+
+  // Otherwise the other importer is credited, this one is never billed, and nobody pays.
+  proved require every line in contents.by_hand {
+    not @is_invoiced_to_another(importer_id, line.container_id)
+  }
+
   claim @saved_invoice(importer_id, result) is some(saved) and saved.contents.value == contents
   claim every id: Text {
     @billed(importer_id, id) == old @billed(importer_id, id) + contents.billed_for(id)

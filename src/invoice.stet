@@ -73,6 +73,11 @@ pub spec fn Contents.billed_for(self, id: Str) -> Int {
   cents_for(@lines, id) + cents_for(@by_hand, id)
 }
 
+pub spec fn Contents.mentions(self, id: Str) -> Bool {
+  (any line in @lines { line.container_id == id })
+    or any line in @by_hand { line.container_id == id }
+}
+
 pub spec fn billed_on(invoices: [(Int, Invoice)], id: Str) -> Int {
   invoices.sum(((_, issued)) => issued.contents.billed_for(id))
 }

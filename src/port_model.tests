@@ -210,7 +210,8 @@ fn Model.invoice(edit self, firm: Firm, which: Int, last: Int, by_hand: Int?) {
   for edit stay in after.stays {
     charges = @owed(stay, min(stay.returned else last, last))
     if stay.firm == which and stay.bill(charges, last) is some(line) {
-      if (stay.returned else 99) > (by_hand else -1) { lines.push(line) }
+      other_was_billed = @moved_away.any(it => it.id == stay.id and it.billed_as is not none)
+      if (stay.returned else 99) > (by_hand else -1) or other_was_billed { lines.push(line) }
     }
   }
 
@@ -422,4 +423,23 @@ test "it agrees on what each step leaves to invoice" (actions: [Action; 6], by_h
   set_time_limit(2m)
   settling: List<Action> = [:invoice(0, 6, none), :invoice(1, 6, none)]
   play_both(opening + [:invoice(0, 5, by_hand)] + actions.flat_map(action => [action] + settling))
+}
+
+// Only the first firm is invoiced between the moves, so the second can still give a date.
+test "it agrees on what counts as billed by hand, wherever a container has been" (
+  by_hand: Day?,
+  trips: [(Either, Either, Bool); 4],
+) with scenarios, test_tabs {
+  set_time_limit(2m)
+  landed: List<Action> = [:land(0, 0, 0, 2), :land(1, 1, 0, 3), :land(0, 0, 3, none)]
+  moving = trips.flat_map(((stay, firm, is_invoiced)) => {
+    move = Action.change(u8(stay), :move_to(firm))
+    if is_invoiced {
+      [Action.invoice(0, 6, by_hand), Action.invoice(0, 6, none), move]
+    } else {
+      [move]
+    }
+  })
+
+  play_both(landed + moving + [:land(1, 1, 4, none), :invoice(1, 6, 3), :invoice(0, 6, none)])
 }
