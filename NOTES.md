@@ -4,14 +4,15 @@
 The tickets are silent on these. Each says what the app does until the owner decides.
 
 1. **How much of a moved container's past may its importer's people see?** The ticket gives its page the whole history, both importers' names and all of its invoices. But importers see only their own records, so only agents get all that. An importer's people get their own invoices, and the lines that were written while it was theirs. The move that brought it says "Moved from another importer".
-2. **What if a container that was billed by hand is moved before the first invoices?** It's treated like any other. The new importer's first invoice counts it as billed by hand if it was back by the agent's date, even though it was the old importer that got that bill. The old importer is only credited if its own first invoice came before the move. So issue both importers' first invoices before moving such a container.
+2. **May an importer tell that a moved container had been invoiced to another?** A move is meant to tell it nothing of what the other was billed. But such a container gets a line on its first invoice even if it was back by the "billed by hand" date, so it can work that much out. The app gives the line, as the ticket asks, and never says who was billed or how much.
+3. **Has an invoice billed a container that cost nothing then?** The app takes it that it hasn't, and hasn't counted it as billed by hand either, since it saved no amount for it. So if that container is moved and costs the next importer something, it can count as billed by hand there, with the preview's warning.
 
 ## Rules that must always hold
 There are three kinds of people. An *importer's person* works for one importer. An *agent* works for the line. An *admin* is an agent who also gives out roles and sets up the port.
 
 Who may see and do what
 - Importers see only their own containers, warehouse, charges, invoices and terms, earlier terms included. Agents see everyone's.
-- A move tells neither importer who the other is, or anything of what the other did or was billed.
+- A move tells neither importer who the other is, or anything of what the other did or was billed, apart from what the open question above says.
 - Only an agent can record a return, correct it, or take it back.
 - Only an agent can add an importer, set its terms, record or correct a landing, move a container, or excuse a day.
 - Only an agent can say which importer someone works for.
@@ -58,7 +59,8 @@ Invoices, which include credit notes
 - The last day isn't after today, or before that of the importer's previous invoice.
 - A container gets a line if its amount isn't zero, or if its number has been corrected since its last line. An invoice has at least one line.
 - Correcting the number of a container that was billed anything by hand gives it a line too.
-- Only an importer's first invoice can give a date through which it was billed by hand, and that's no later than the last day. Containers returned by then count as billed, at their charges when it's issued, and get no line on it.
+- Only an importer's first invoice can give a date through which it was billed by hand, and that's no later than the last day. Containers returned by then count as billed, at their charges when it's issued, and get no line on it, apart from those in the next rule.
+- A container that another importer's invoice has billed, or counted as billed by hand, never counts as billed by hand, even if that has been credited since. It gets an ordinary line.
 - If all of an importer's charges were billed by hand, its first invoice has no lines, so it's refused and the date isn't saved. They show as not yet invoiced until there's something new to bill, and the agent gives the date then.
 - An invoice is refused if it would differ from its preview, and one preview makes at most one invoice.
 - Issuing changes no container, and an invoice blocks no later change. The next one settles the difference.
@@ -103,6 +105,7 @@ The suggested order
 - Until an importer says what its warehouse can empty, the plan assumes one container each weekday.
 - An invoice whose total is negative is called a credit note. One for zero is an invoice.
 - A preview has no number, date or issuer, so midnight or another importer's invoice doesn't spoil it. It does have the total that will count as billed by hand, so a change to that does.
+- An invoice that lists a container from before its "billed by hand" date says that the others were billed by hand.
 - A number that's corrected, and then corrected back before the next invoice, gets no line.
 - A removed container's line has its number and dates as they last were, and no steps.
 - A moved container's line has its number and dates as they were when it left, and no steps. It says that it was moved even if it has been removed since.

@@ -77,7 +77,8 @@ Proved, of every invoice as it's issued:
 - The app bills its importer for nothing twice, and misses nothing. For each container, that importer's invoices less credits, plus what counts as billed by hand, equal the charges through the last day. A container that has been removed or moved away costs it nothing.
 - Each line's steps add up to those charges. It says rightly what was billed before, and its amount is the difference.
 - If the container is still the importer's, its line has its saved number and dates. Otherwise the line says "removed" if it was removed from this importer, and "moved" if it wasn't.
-- Only containers that were returned by the agent's date count as billed by hand, and none of them has a line. Only an importer's first invoice has such a date, and it's no later than the last day.
+- A container that another importer's invoice has billed, or counted as billed by hand, doesn't count as billed by hand, even if that has been credited since.
+- Of the rest, only those that were returned by the agent's date count as billed by hand, and none of those has a line. Only an importer's first invoice has such a date, and it's no later than the last day.
 - It has a line, and its last day isn't before that of the importer's previous invoice.
 - Issuing changes no container.
 

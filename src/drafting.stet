@@ -8,7 +8,8 @@ import ./container { Container }
 import ./invoice { Contents, Invoice, Line, StepCharge }
 import ./state { State }
 
-// `earlier` has all of the importer's invoices, oldest first.
+// `earlier` has all of the importer's invoices, oldest first. `invoiced_to_others` has the ids of
+// the containers that are on another importer's, and only matters if there's a `by_hand_through`.
 pub fn draft(
   db: State,
   importer: Importer,
@@ -16,20 +17,29 @@ pub fn draft(
   calendar: Calendar,
   last_day: Date,
   by_hand_through: Date?,
+  invoiced_to_others: Set<Text>,
 ) -> Contents {
   proved require every id: Text { invoice.billed_on(earlier, id) == db.billed(importer.id, id) }
+  proved require by_hand_through is none or every id: Text {
+    invoiced_to_others.has(id) == db.is_invoiced_to_another(importer.id, id)
+  }
+
   claim result.last_day == last_day and result.by_hand_through == by_hand_through
   claim db.is_settled_by(importer.id, result, calendar)
   claim has_right_lines(result, db, importer.id, calendar)
 
   due_lines = lines_due(db, importer, billed_by_container(earlier), calendar, last_day)
-  lines = due_lines.filter(line => not is_by_hand(line, by_hand_through))
-  by_hand = due_lines.filter(line => is_by_hand(line, by_hand_through))
+  lines = due_lines.filter(line => not is_by_hand(line, by_hand_through, invoiced_to_others))
+  by_hand = due_lines.filter(line => is_by_hand(line, by_hand_through, invoiced_to_others))
   prove every id: Text {
     invoice.cents_for(lines, id) + invoice.cents_for(by_hand, id)
       == invoice.cents_for(due_lines, id)
   } by {
-    filter_sum(due_lines, line => is_by_hand(line, by_hand_through), line => line.cents_for(id))
+    filter_sum(
+      due_lines,
+      line => is_by_hand(line, by_hand_through, invoiced_to_others),
+      line => line.cents_for(id),
+    )
   }
 
   Contents {
@@ -42,8 +52,11 @@ pub fn draft(
   }
 }
 
-fn is_by_hand(line: Line, through: Date?) -> Bool {
-  through is some(last) and line.returned is some(returned) and returned <= last
+fn is_by_hand(line: Line, through: Date?, invoiced_to_others: Set<Text>) -> Bool {
+  through is some(last)
+    and line.returned is some(returned)
+    and returned <= last
+    and not invoiced_to_others.has(line.container_id)
 }
 
 // All that a container has been billed, and the number that it was last billed under.
@@ -173,7 +186,8 @@ fn last_counted(stay: Container, last_day: Date) -> Date {
 
 // ## What's proved
 
-// Just the containers that were back by the agent's date count as billed by hand.
+// Just the containers that were back by the agent's date, and aren't on another importer's invoice,
+// count as billed by hand.
 pub spec fn has_right_lines(
   contents: Contents,
   db: State,
@@ -182,11 +196,13 @@ pub spec fn has_right_lines(
 ) -> Bool {
   Contents { last_day, lines, by_hand_through, by_hand, .. } = contents
   are_right = every line in lines {
-    is_right(line, db, importer_id, calendar, last_day) and not is_back_by(line, by_hand_through)
+    is_right(line, db, importer_id, calendar, last_day)
+      and not counts_as_by_hand(line, db, importer_id, by_hand_through)
   }
 
   are_right and every line in by_hand {
-    is_right(line, db, importer_id, calendar, last_day) and is_back_by(line, by_hand_through)
+    is_right(line, db, importer_id, calendar, last_day)
+      and counts_as_by_hand(line, db, importer_id, by_hand_through)
   }
 }
 
@@ -219,8 +235,11 @@ spec fn is_right(
     }
 }
 
-spec fn is_back_by(line: Line, date: Date?) -> Bool {
-  line.returned is some(back) and date is some(last) and last >= back
+spec fn counts_as_by_hand(line: Line, db: State, importer_id: Str, date: Date?) -> Bool {
+  line.returned is some(back)
+    and date is some(last)
+    and last >= back
+    and not db.is_invoiced_to_another(importer_id, line.container_id)
 }
 
 spec fn due(db: State, importer_id: Str, id: Str, calendar: Calendar, last_day: Date) -> Int {

@@ -106,6 +106,15 @@ pub fn State.removed_containers(self, _: Staff) -> List<(Text, Text)> {
   @history.all_by(it => it.removals).reversed().map(row => (row.value().owner, row.key().0))
 }
 
+// Returns the importers that have had an invoice.
+pub fn State.invoiced_importers(self, _: Staff) -> Set<Text> {
+  claim every id: Text {
+    every number: Int { @saved_invoice(id, number) is none or result.has(id) }
+  }
+
+  Set.of(@invoices.all().values().map(stored => stored.owner))
+}
+
 pub fn State.has_importer(self, _: Staff, id: Str) -> Bool { @importers.has(id) }
 pub fn State.has_any_terms(self, _: Staff) -> Bool { @contracts.size() > 0 }
 

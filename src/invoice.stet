@@ -53,6 +53,13 @@ pub fn Contents.sheet(self) -> Sheet {
   Sheet { port, importer, last_day, by_hand_through, lines, total: total(lines) }
 }
 
+// This includes those that count as billed by hand.
+pub fn Contents.container_ids(self) -> List<Text> {
+  claim every id: Text { result.has(id) == @mentions(id) }
+
+  @lines.map(line => line.container_id) + @by_hand.map(line => line.container_id)
+}
+
 pub fn total(lines: [Line]) -> Money {
   claim result.units == lines.sum(line => line.amount.units)
 

@@ -120,14 +120,16 @@ spec fn billed_by(stored: Private<Invoice>, importer_id: Str, id: Str) -> Int {
   }
 }
 
-// Another importer's invoice has a line for the container, or counted it as billed by hand. It
+// One of the importer's invoices has a line for the container, or counted it as billed by hand. It
 // makes no difference whether that has been credited since.
-pub spec fn State.is_invoiced_to_another(self, importer_id: Str, id: Str) -> Bool {
-  any other_id: Text {
-    other_id != importer_id and any number: Int {
-      @saved_invoice(other_id, number) is some(issued) and issued.contents.mentions(id)
-    }
+pub spec fn State.is_invoiced_to(self, importer_id: Str, id: Str) -> Bool {
+  any number: Int {
+    @saved_invoice(importer_id, number) is some(issued) and issued.contents.mentions(id)
   }
+}
+
+pub spec fn State.is_invoiced_to_another(self, importer_id: Str, id: Str) -> Bool {
+  any other_id: Text { other_id != importer_id and @is_invoiced_to(other_id, id) }
 }
 
 // These are just the importer's invoices, in the order of their numbers.

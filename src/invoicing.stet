@@ -46,7 +46,7 @@ pub data Preview { sheet: Sheet, by_hand_total: Money, receipt: Receipt }
 
 export query preview(staff: Staff, db: State, now: Now, request: Request) -> Preview {
   importer = access.importer(db, User.of_staff(staff), request.importer_id)
-  (contents, receipt) = prepare(db, importer, now, request)
+  (contents, receipt) = prepare(db, staff, importer, now, request)
   Preview { sheet: contents.sheet(), by_hand_total: invoice.total(contents.by_hand), receipt }
 }
 
@@ -68,7 +68,7 @@ export mutation issue(staff: Staff, edit db: State, edit tx: Tx, seen: Seen<Rece
 
   request = seen.value.request
   importer = access.importer(db, User.of_staff(staff), request.importer_id)
-  (contents, receipt) = prepare(db, importer, tx.now, request)
+  (contents, receipt) = prepare(db, staff, importer, tx.now, request)
   seen.check_unchanged(
     receipt,
     message: "This has changed since the preview, or has already been issued. Preview it again.",
@@ -78,7 +78,13 @@ export mutation issue(staff: Staff, edit db: State, edit tx: Tx, seen: Seen<Rece
   db.add_invoice(tx, importer.id, contents)
 }
 
-fn prepare(db: State, importer: Importer, now: Moment, request: Request) -> (Contents, Receipt) {
+fn prepare(
+  db: State,
+  staff: Staff,
+  importer: Importer,
+  now: Moment,
+  request: Request,
+) -> (Contents, Receipt) {
   claim if succeeds {
     result.0.last_day == request.last_day
       and result.0.by_hand_through == request.by_hand_through
@@ -90,10 +96,56 @@ fn prepare(db: State, importer: Importer, now: Moment, request: Request) -> (Con
 
   (calendar, earlier) = (db.calendar(now), importer.invoices(db))
   check_dates(request, calendar.today, earlier)
-  contents =
-    drafting.draft(db, importer, earlier, calendar, request.last_day, request.by_hand_through)
+  Request { last_day, by_hand_through, .. } = request
+
+  // This reads every invoice, so it's left to the one invoice that needs it.
+  elsewhere = if by_hand_through is none {
+    Set<Text>()
+  } else {
+    invoiced_to_others(db, staff, importer.id)
+  }
+
+  contents = drafting.draft(db, importer, earlier, calendar, last_day, by_hand_through, elsewhere)
   digest = codec.hex(sha256.sha256(json.encode(contents)))
   (contents, Receipt { request, invoices_before: earlier.size, digest })
+}
+
+// Returns the ids of the containers that are on any other importer's invoice.
+fn invoiced_to_others(db: State, staff: Staff, importer_id: Str) -> Set<Text> {
+  claim if succeeds {
+    every id: Text { result.has(id) == db.is_invoiced_to_another(importer_id, id) }
+  }
+
+  var ids = List<Text>()
+  invoiced = db.invoiced_importers(staff)
+  for other_id in invoiced {
+    invariant every id: Text {
+      ids.has(id) == any done: Text {
+        done != importer_id and not _rest.has(done) and db.is_invoiced_to(done, id)
+      }
+    }
+
+    if other_id == importer_id { continue }
+    ids.append(invoiced_to(db, access.importer(db, User.of_staff(staff), other_id)))
+  }
+
+  Set.of(ids)
+}
+
+fn invoiced_to(db: State, importer: Importer) -> List<Text> {
+  claim every id: Text { result.has(id) == db.is_invoiced_to(importer.id, id) }
+
+  var ids = List<Text>()
+  all = importer.invoices(db)
+  for done, (_, issued) in all {
+    invariant every id: Text {
+      ids.has(id) == any i in 0..done { all[i].1.contents.mentions(id) }
+    }
+
+    ids.append(issued.contents.container_ids())
+  }
+
+  ids
 }
 
 fn check_dates(request: Request, today: Date, earlier: [(Int, Invoice)]) {

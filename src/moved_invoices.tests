@@ -128,13 +128,13 @@ test "a line has the number and dates that it left with, even if those were set 
   })
 }
 
-test "what was billed by hand is credited, and only a first invoice counts a moved one that way" {
+test "what was billed by hand is credited, and the new importer is billed for it" {
   play(() => {
     Mixup { acme, bolt, a, b } = mixup()
     _ = issue_for(acme, by_hand: feb(22))
     for id in [copy a, copy b] { bolt.take_over(id) }
     expect settle(acme) == [(copy a, 400, -400, true), (copy b, 600, -600, true)]
-    expect preview_for(bolt, by_hand: feb(22)).by_hand_total == 100
+    expect preview_for(bolt, by_hand: feb(22)).by_hand_total == 0
     expect settle(bolt) == [(a, 0, 100, false), (b, 0, 200, false)]
   })
 }
@@ -194,6 +194,32 @@ test "a container that was on another importer's invoice isn't taken as billed b
     expect sheet.total == 600
     if not is_credit_first { expect settle(acme) == [(copy a, 400, -400, true)] }
     expect acme.clerk.send(Server.invoices.list())[0].number == if is_credit_first { 2 } else { 3 }
+  })
+}
+
+test "an invoice that lists such a container doesn't say that it was billed by hand" {
+  play(() => {
+    Mixup { acme, bolt, a, .. } = mixup()
+    _ = issue_for(acme)
+    bolt.take_over(a)
+    tab = bolt.clerk.open_tab("/invoices/{issue_for(bolt, by_hand: feb(22))}")
+    expect tab.is_visible(
+      "Containers returned by Feb 22, 2027 were billed by hand, apart from those that are listed."
+    )
+    expect tab.texts(css(".stay b, .total")) == [numbered(1), "Total $100.00"]
+  })
+}
+
+test "a preview is refused once another importer's invoice has one of its by-hand containers" {
+  play(() => {
+    (Mixup { acme, bolt, a, .. }, _) = mixup_with_c()
+    bolt.take_over(a)
+    stale = Seen.of(preview_for(bolt, by_hand: feb(26)).receipt)
+    acme.take_over(a)
+    _ = issue_for(acme)
+    bolt.take_over(a)
+    expect bolt.agent.send(Server.invoicing.issue(stale)) fails e
+      and e.message.ends_with("Preview it again.")
   })
 }
 

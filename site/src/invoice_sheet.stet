@@ -13,7 +13,14 @@ pub view InvoiceSheet(sheet: Sheet, children: view() = view() {}) {
       children()
     </dl>
     if sheet.by_hand_through is some(date) {
-      <p>"Containers returned by {locale.date(date)} were billed by hand, and aren't listed."</p>
+      <p>
+        "Containers returned by {locale.date(date)} were billed by hand, "
+        if sheet.lines.any(line => line.returned is some(back) and back <= date) {
+          "apart from those that are listed."
+        } else {
+          "and aren't listed."
+        }
+      </p>
     }
     <ol>
       for line in sheet.lines { <InvoiceLine line={line}/> }

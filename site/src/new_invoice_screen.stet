@@ -41,7 +41,7 @@ view NewInvoiceScreen(edit importer: Text = "") at "/invoices/new" in Shell {
     } else {
       <Field label="Billed by hand through, if it was" name="by_hand_through" type="date"/>
       <p class="muted">
-        "Containers returned by that date will count as billed. Only an importer's first invoice can say so."
+        "Containers returned by that date will count as billed, unless they've been on another importer's invoice. Only an importer's first invoice can say so."
       </p>
     }
     <footer><button class.primary={@preview is none}>"Preview"</button></footer>
