@@ -61,6 +61,7 @@ Invoices, which include credit notes
 - Correcting the number of a container that was billed anything by hand gives it a line too.
 - Only an importer's first invoice can give a date through which it was billed by hand, and that's no later than the last day. Containers returned by then count as billed, at their charges when it's issued, and get no line on it, apart from those in the next rule.
 - A container that another importer's invoice has billed, or counted as billed by hand, never counts as billed by hand, even if that has been credited since. It gets an ordinary line.
+- A preview names each container that has ever been moved and will count as billed by hand, with its amount. The invoice doesn't.
 - If all of an importer's charges were billed by hand, its first invoice has no lines, so it's refused and the date isn't saved. They show as not yet invoiced until there's something new to bill, and the agent gives the date then.
 - An invoice is refused if it would differ from its preview, and one preview makes at most one invoice.
 - Issuing changes no container, and an invoice blocks no later change. The next one settles the difference.
@@ -104,7 +105,7 @@ The suggested order
 - A container that's returned today without being marked uses one of today's places too.
 - Until an importer says what its warehouse can empty, the plan assumes one container each weekday.
 - An invoice whose total is negative is called a credit note. One for zero is an invoice.
-- A preview has no number, date or issuer, so midnight or another importer's invoice doesn't spoil it. It does have the total that will count as billed by hand, so a change to that does.
+- A preview has no number, date or issuer, so midnight or another importer's invoice doesn't spoil it. It does have the total that will count as billed by hand, and the warning about moved containers, so a change to either does.
 - An invoice that lists a container from before its "billed by hand" date says that the others were billed by hand.
 - A number that's corrected, and then corrected back before the next invoice, gets no line.
 - A removed container's line has its number and dates as they last were, and no steps.

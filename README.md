@@ -82,7 +82,7 @@ Proved, of every invoice as it's issued:
 - It has a line, and its last day isn't before that of the importer's previous invoice.
 - Issuing changes no container.
 
-The app doesn't know what was really billed by hand, or to whom. It takes the agent's date, and counts the charges of the containers that the importer has at its first invoice. **So a container that was billed by hand can still be billed twice or missed** if it's moved before both importers have had their first invoices, or if that date is wrong or left out. A moved container is also on both importers' bills until the old one's next invoice credits it.
+The app doesn't know what was really billed by hand, or to whom. It takes the agent's date, and counts the charges of the containers that the importer has at its first invoice, apart from those on another importer's. **So a container that was billed by hand can still be billed twice or missed** if it's moved before the first invoice of the importer that got that bill, or if that date is wrong or left out. The preview names each moved container that will count as billed by hand, with its amount, so check those before you issue it. An invoice that has already counted one wrongly stays as it is. A moved container is also on both importers' bills until the old one's next invoice credits it.
 
 Proved for every mutation, and also checked on every save:
 - Only an agent can issue an invoice. It records their id and that day's date, and its last day isn't after that.
@@ -91,7 +91,7 @@ Proved for every mutation, and also checked on every save:
 
 Also proved: the total that's sent for an invoice is that of its saved lines, and what a container's page is sent as billed is the sum of its present importer's invoices.
 
-Only tested (src/invoicing.tests, src/new_invoice.tests and src/port_model.tests): that a valid invoice is accepted, that one which differs from its preview isn't, two agents at once and repeated requests, which containers get a line for zero, former numbers, a removed or moved container's number and dates, the names, the order of the lines, how a line's charges are split among its steps, the amounts that aren't yet invoiced, and that a list misses no invoice. A preview is compared by its SHA-256 digest. The server previews or issues 20,000 lines in about 0.3 s, but a browser takes about 20 s to draw that many.
+Only tested (src/invoicing.tests, src/new_invoice.tests, src/moved_invoices.tests and src/port_model.tests): that a valid invoice is accepted, that one which differs from its preview isn't, the preview's warning about moved containers, two agents at once and repeated requests, which containers get a line for zero, former numbers, a removed or moved container's number and dates, the names, the order of the lines, how a line's charges are split among its steps, the amounts that aren't yet invoiced, and that a list misses no invoice. A preview is compared by its SHA-256 digest. The server previews or issues 20,000 lines in about 0.3 s, but a browser takes about 20 s to draw that many.
 
 ### What's saved
 Proved for every mutation, and also checked on every save:

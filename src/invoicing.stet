@@ -9,7 +9,7 @@ import server/backend { Now, Staff, Tx, User }
 import ../share/terms { Money }
 import ./access { Importer }
 import ./drafting
-import ./invoice { Contents, Invoice, Sheet }
+import ./invoice { Contents, Invoice, Line, Sheet }
 import ./state { State }
 
 // `amount` is what an invoice through today would come to, with nothing billed by hand.
@@ -42,12 +42,14 @@ pub data Request { importer_id: Text, last_day: Date, by_hand_through: Date? = n
 // importer's, so that a preview is used up even if the same amounts fall due again.
 pub data Receipt { request: Request, invoices_before: Int, digest: Text }
 
-pub data Preview { sheet: Sheet, by_hand_total: Money, receipt: Receipt }
+// `moved_by_hand` has the containers that will count as billed by hand, and have ever been moved.
+// The app can't tell which importer got those bills.
+pub data Preview { sheet: Sheet, by_hand_total: Money, moved_by_hand: List<Line>, receipt: Receipt }
 
 export query preview(staff: Staff, db: State, now: Now, request: Request) -> Preview {
   importer = access.importer(db, User.of_staff(staff), request.importer_id)
-  (contents, receipt) = prepare(db, staff, importer, now, request)
-  Preview { sheet: contents.sheet(), by_hand_total: invoice.total(contents.by_hand), receipt }
+  (contents, moved_by_hand, receipt) = prepare(db, staff, importer, now, request)
+  Preview { sheet: contents.sheet(), by_hand_total: invoice.total(contents.by_hand), moved_by_hand, receipt }
 }
 
 // Returns the invoice's number.
@@ -68,7 +70,7 @@ export mutation issue(staff: Staff, edit db: State, edit tx: Tx, seen: Seen<Rece
 
   request = seen.value.request
   importer = access.importer(db, User.of_staff(staff), request.importer_id)
-  (contents, receipt) = prepare(db, staff, importer, tx.now, request)
+  (contents, _, receipt) = prepare(db, staff, importer, tx.now, request)
   seen.check_unchanged(
     receipt,
     message: "This has changed since the preview, or has already been issued. Preview it again.",
@@ -84,7 +86,7 @@ fn prepare(
   importer: Importer,
   now: Moment,
   request: Request,
-) -> (Contents, Receipt) {
+) -> (Contents, List<Line>, Receipt) {
   claim if succeeds {
     result.0.last_day == request.last_day
       and result.0.by_hand_through == request.by_hand_through
@@ -106,8 +108,14 @@ fn prepare(
   }
 
   contents = drafting.draft(db, importer, earlier, calendar, last_day, by_hand_through, elsewhere)
-  digest = codec.hex(sha256.sha256(json.encode(contents)))
-  (contents, Receipt { request, invoices_before: earlier.size, digest })
+  moved_by_hand = contents.by_hand.filter(line => was_moved(db, importer, line.container_id))
+  digest = codec.hex(sha256.sha256(json.encode(contents) + json.encode(moved_by_hand)))
+  (contents, moved_by_hand, Receipt { request, invoices_before: earlier.size, digest })
+}
+
+// The importer has the container now, so if it was ever moved, the last move is among its lines.
+fn was_moved(db: State, importer: Importer, id: Str) -> Bool {
+  importer.history(db, id).any(event => event.change is :moved(_, _))
 }
 
 // Returns the ids of the containers that are on any other importer's invoice.

@@ -237,6 +237,29 @@ test "the preview warns of a moved container that will count as billed by hand" 
   })
 }
 
+test "a move there and back needs a new preview, which warns of it" {
+  play(() => {
+    Mixup { acme, bolt, a, .. } = mixup()
+    stale = Seen.of(preview_for(acme, by_hand: feb(26)).receipt)
+    bolt.take_over(a)
+    acme.take_over(a)
+    expect acme.agent.send(Server.invoicing.issue(stale)) fails e
+      and e.message.ends_with("Preview it again.")
+    expect preview_by_hand(acme).texts(css(".moved-by-hand li"))
+      == ["{numbered(1)} was moved, and counts as $400.00"]
+  })
+}
+
+test "the warning shows even if that leaves nothing to invoice" {
+  play(() => {
+    Mixup { bolt, a, .. } = mixup()
+    bolt.take_over(a)
+    tab = preview_by_hand(bolt)
+    expect tab.is_visible("There's nothing to invoice through Feb 28, 2027.")
+    expect tab.texts(css(".moved-by-hand a")) == [numbered(1)]
+  })
+}
+
 test "there's no warning if nothing was moved" {
   play(() => {
     tab = preview_by_hand(mixup_with_c().0.acme)

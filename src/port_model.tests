@@ -12,7 +12,7 @@ import ./dates { feb }
 import ./firms { Firm, acme_firm, add_firm }
 import ./invoice { Sheet }
 import ./invoices { Issued }
-import ./invoicing { count_all_again, issue_for }
+import ./invoicing { count_all_again, issue_for, preview_for }
 import ./landings
 import ./main { play }
 import ./returns
@@ -49,6 +49,7 @@ data Stay {
   history: List<(Int, Text, Change)> = [],  // with the firm that had it, and the person
   billed: Int = 0,                          // in cents
   billed_as: Int? = none,                   // the serial number on its last line
+  was_moved: Bool = false,
 }
 
 data Paper { firm: Int, last: Int, as_issued: Issued }
@@ -171,6 +172,7 @@ fn Model.change(edit self, firms: [Firm], at: Int, deed: Deed) {
       earlier = @moved_away.first_where(it => it.id == was.id and it.firm == next)
       (stay.firm, stay.emptied, is_possible) = (next, none, next != was.firm)
       (stay.billed, stay.billed_as) = (earlier?.billed else 0, earlier?.billed_as)
+      stay.was_moved = true
       stay.note("gus", :moved(stay.landing(), stay.returned.map(it => date_of(it))))
       firm.agent.post_call(Server.landings.move(seen, firms[next].id))
     }
@@ -206,12 +208,16 @@ fn Model.invoice(edit self, firm: Firm, which: Int, last: Int, by_hand: Int?) {
     and earlier.all(it => it.last <= last)
     and (by_hand is none or (earlier.is_empty() and (by_hand else 0) <= last))
 
-  var after = copy self, lines = List<Said>()
+  var after = copy self, lines = List<Said>(), warnings = List<(Text, Int)>()
   for edit stay in after.stays {
     charges = @owed(stay, min(stay.returned else last, last))
     if stay.firm == which and stay.bill(charges, last) is some(line) {
       other_was_billed = @moved_away.any(it => it.id == stay.id and it.billed_as is not none)
-      if (stay.returned else 99) > (by_hand else -1) or other_was_billed { lines.push(line) }
+      if (stay.returned else 99) > (by_hand else -1) or other_was_billed {
+        lines.push(line)
+      } else if stay.was_moved {
+        warnings.push((copy line.id, line.amount))
+      }
     }
   }
 
@@ -228,6 +234,11 @@ fn Model.invoice(edit self, firm: Firm, which: Int, last: Int, by_hand: Int?) {
   }
 
   hand_date = by_hand.map(it => date_of(it))
+  if is_valid {
+    warned = copy preview_for(firm, last_day: date_of(last), by_hand: hand_date).moved_by_hand
+    expect warned.map(it => (copy it.container_id, it.amount.units)).sorted() == warnings.sorted()
+  }
+
   if not is_valid or lines.is_empty() {
     expect issue_for(firm, last_day: date_of(last), by_hand: hand_date) fails e
       and e.kind is :invalid

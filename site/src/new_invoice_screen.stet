@@ -4,6 +4,7 @@ import locale
 import router
 import ../../src/harbor
 import ../../src/importers
+import ../../src/invoice { Line }
 import ../../src/invoices
 import ../../src/invoicing { Preview }
 import ./forms { Field, ImporterField }
@@ -60,6 +61,7 @@ view PreviewSection(preview: Preview) {
 
   <section>
     <h2>"{@kind} preview"</h2>
+    if not preview.moved_by_hand.is_empty() { <MovedByHand lines={preview.moved_by_hand}/> }
     if preview.sheet.lines.is_empty() {
       <p class="empty">
         "There's nothing to invoice through {locale.date(preview.sheet.last_day)}."
@@ -75,4 +77,21 @@ view PreviewSection(preview: Preview) {
       </div>
     }
   </section>
+}
+
+// This is for the agent, so it isn't part of the sheet.
+view MovedByHand(lines: [Line]) {
+  <div class="alert warning moved-by-hand" role="alert">
+    <div>
+      "These will count as billed by hand to this importer. Check that it was the one that got the bill."
+      <ul>
+        for line in lines {
+          <li>
+            <a href="/containers/{line.container_id}">{line.number}</a>
+            " was moved, and counts as {money(line.amount)}"
+          </li>
+        }
+      </ul>
+    </div>
+  </div>
 }
