@@ -259,3 +259,21 @@ test "an empty container is named once the next day that counts costs something"
     expect later.texts(css(".emptied .next-day")) == ["$50.00 if out Fri, Mar 5"]
   })
 }
+
+test "a full container's free days aren't called the first to end if an emptied one's end sooner"
+    with scenarios, test_tabs {
+  play(() => {
+    cole = lenient_acme()
+    (x, _) = (cole.land(1, feb(24)), cole.land(2, march(1)))
+    tab = cole.clerk.open_tab("/")
+    tab.click("Mark emptied: {numbered(1)}")
+    expect tab.texts(css(".steel-box b")) == [numbered(2)]
+    expect tab.texts(css(".first-container p"))
+      == ["Empty it tomorrow. Its free days end on Sun, Mar 7."]
+    expect tab.texts(css(".emptied .clock")) == ["2 free days left"]
+
+    cole.give_back(x, march(1))
+    advice = "Empty it tomorrow. Its free days are the first to end, on Sun, Mar 7."
+    expect scenarios.becomes_true(3s, () => tab.is_visible(advice))
+  })
+}
