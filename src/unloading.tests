@@ -277,3 +277,38 @@ test "a full container's free days aren't called the first to end if an emptied 
     expect scenarios.becomes_true(3s, () => tab.is_visible(advice))
   })
 }
+
+// One container is full and has just landed, so that the plan often speaks of free days. The
+// other's end before, with or after its own, or have ended.
+test "what the plan says about free days agrees with each container's own bill"
+    with scenarios, test_tabs {
+  set_time_limit(2m)
+  play(() => {
+    acme = lenient_acme()
+    acme.set_terms(:dry_20, terms.usual_terms)
+    if each(false, true) {
+      acme.agent.send(Server.closures.excuse(march(2), none, "Fog"))
+    }
+
+    ids = [
+      acme.land(1, march(1), kind: each(:dry_20, :dry_40)),
+      acme.land(2, each(feb(21), feb(23), feb(24), feb(25), march(1))),
+    ]
+    acme.clerk.send(Server.unloading.set_emptied(ids[1], each(false, true)))
+
+    tab = acme.clerk.open_tab("/")
+    (named, advice) = (tab.texts(css(".steel-box b")), tab.texts(css(".first-container p")))
+    if advice[0].contains("free days") {
+      all = ids.map(id => acme.details(id))
+      ends =
+        all.map(it => it.days.last_where(day => day.tier is :free)?.date else panic("it has some"))
+      own = ends[all.find_where(it => it.summary.number == named[0]) else panic("it's out")]
+      expect advice[0].contains("the first to end") == (ends.min() == own)
+    }
+
+    // Full or emptied, each has the same badge as under Containers.
+    badges = tab.texts(css(".turns .clock, .emptied .clock")).sorted()
+    tab.click("Containers")
+    expect badges == tab.texts(css("tbody .clock")).sorted()
+  })
+}
