@@ -71,6 +71,7 @@ The suggested order
 - No day is given more containers than the warehouse can empty.
 - Every container that's still full is in the plan exactly once.
 - "Return this container first" names an emptied container that's still out, if that will cost something on the next day that counts after today, and no other of the importer's will cost more that day. Otherwise it names the first in the order.
+- The plan says that a container's free days are the first to end only if none of the importer's that are out, full or emptied, has an earlier last free day, or no free days. Otherwise it just says when they end.
 
 ## Other rules
 - Nobody joins by themselves. An agent invites them.
@@ -99,7 +100,7 @@ The suggested order
 - If the next day is excused, the order goes by the next day that counts.
 - Of containers that would cost the same, the one whose charge rises sooner goes first, then the one whose charge rises higher, and then the oldest.
 - An emptied container is named ahead of a full one that costs the same, even an older one. Of emptied ones that cost the same, the one that landed first is named.
-- Each emptied container's line shows what it will cost on the next day that counts.
+- Each emptied container's line shows its free days left or its step, and what it will cost on the next day that counts.
 - The forecast takes each container to go back on the day that it's emptied, or else as soon as the port is open.
 - Marking a container as emptied takes it out of the order, and uses one of that day's places. It doesn't stop the charges.
 - A container that's returned today without being marked uses one of today's places too.

@@ -28,6 +28,6 @@
 .steel-box b { font-size: 1.625rem; letter-spacing: .06em }
 .steel-box small { color: inherit; font-weight: 600; letter-spacing: .12em; text-transform: uppercase }
 
-/* The column is narrow, so an emptied container's costs go below its name. */
+/* The column is narrow, so an emptied container's badge and costs go below its name. */
 .emptied li { display: grid; grid-template-columns: 1fr auto; row-gap: .25rem }
-.emptied .costs { display: grid; grid-row: 2; grid-column: 1 / -1; font-variant-numeric: tabular-nums }
+.emptied .costs { display: grid; grid-row: 2; grid-column: 1 / -1; justify-items: start; font-variant-numeric: tabular-nums }

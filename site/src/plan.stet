@@ -3,7 +3,7 @@ import time
 import ../../share/terms { Money }
 import ../../src/summaries { Summary }
 import ../../src/unloading { Plan }
-import ./container_parts { ContainerName, Stat }
+import ./container_parts { ClockBadge, ContainerName, Stat }
 import ./plan_days { PlanDays }
 import ./warehouse_form { WarehouseForm }
 import ./wording { container_count, money, on_day, short_date }
@@ -24,7 +24,11 @@ pub view ImporterPlan(importer_id: Str, is_own: Bool) {
       if first.delay_cost > 0 {
         <DelayCost cost={first.delay_cost} day={first.next_open_day} today={plan.today}/>
       } else if first.summary.last_free_day is some(last) {
-        "Its free days are the first to end, {on_day(last, plan.today)}."
+        if all_free_through(last, plan) {
+          "Its free days are the first to end, {on_day(last, plan.today)}."
+        } else {
+          "Its free days end {on_day(last, plan.today)}."
+        }
       }
     </FirstContainer>
   }
@@ -40,6 +44,12 @@ pub view ImporterPlan(importer_id: Str, is_own: Bool) {
       if not plan.emptied.is_empty() { <Emptied plan={plan} is_own={is_own}/> }
     </section>
   </div>
+}
+
+// This covers every container that's out, since an emptied one's days keep counting.
+fn all_free_through(day: time.Date, plan: Plan) -> Bool {
+  all_out = plan.suggestions.map(it => it.summary) + plan.emptied.map(it => it.summary)
+  all_out.all(it => it.last_free_day is some(last) and last >= day)
 }
 
 view FirstContainer(summary: Summary, children: view()) {
@@ -96,6 +106,7 @@ view Emptied(plan: Plan, is_own: Bool) {
       <li>
         <ContainerName summary={summary}/>
         <div class="costs">
+          <ClockBadge summary={summary}/>
           <span class="next-day">
             <b>{money(empty.delay_cost)}</b>" if out {short_date(plan.next_open_day)}"
           </span>
