@@ -1,28 +1,11 @@
 #!/usr/bin/env python3
 """Gives one importer 2,000 containers on the built server, and checks its bills, its plan, its invoices and moves."""
-import datetime, http.cookiejar, json, os, re, subprocess, tempfile, time, urllib.request, uuid
+import datetime, time
+from served import call, invoice, new_server, number, sign_in_as_admin, sign_in_for
 
-URL = os.environ["URL"]
 BATCH = 400
 DAYS_OUT = [1, 4, 9, 30, 300]
 TERMS = {"free_days": 3, "steps": [{"days": 2, "rate": 50}], "last_rate": 200}
-browser = urllib.request.build_opener(
-    urllib.request.ProxyHandler({}), urllib.request.HTTPCookieProcessor(http.cookiejar.CookieJar())
-)
-
-
-def call(export, **arguments):
-    headers = {"Content-Type": "application/json", "Origin": URL, "Idempotency-Key": str(uuid.uuid4())}
-    request = urllib.request.Request(f"{URL}/_calls/{export}", json.dumps(arguments).encode(), headers)
-    began = time.monotonic()
-    reply = browser.open(request, timeout=30).read()
-    print(f"{export}: {time.monotonic() - began:.2f} s")
-    return json.loads(reply or "null")
-
-
-def number(serial):
-    values = [31, 15, 30, 31] + [int(digit) for digit in f"{serial:06}"]
-    return f"TEST{serial:06}{sum(value << i for i, value in enumerate(values)) % 11 % 10}"
 
 
 def cost(days):
@@ -31,21 +14,6 @@ def cost(days):
 
 def days_from(first, last):
     return (datetime.date.fromisoformat(last) - datetime.date.fromisoformat(first)).days + 1
-
-
-def wait_for(pattern, log):
-    for _ in range(300):
-        if found := re.search(pattern, open(log).read(), re.MULTILINE):
-            return found
-        time.sleep(0.1)
-    raise TimeoutError(f"the server never printed {pattern}")
-
-
-def sign_in_for(importer, log):
-    position = {"role": "importer", "importer_id": importer}
-    call("people/invite", name="Ann", email="ann@example.com", position=position)
-    call("reset/set_password", code=wait_for(r"/reset#([\w.-]+)", log)[1], password="a-long-password")
-    call("account/sign_in", email="ann@example.com", password="a-long-password")
 
 
 def plan_and_seconds(importer):
@@ -61,14 +29,6 @@ def check_plan(importer):
     assert plan["so_far"] == sum(cost(days_from(landed, plan["today"])) for landed, _ in turns)
     assert plan["if_followed"] == sum(cost(days_from(landed, emptied)) for landed, emptied in turns)
     return seconds
-
-
-# Issues an invoice, and returns it as it's read back.
-def invoice(importer, last_day):
-    preview = call("invoicing/preview", request={"importer_id": importer, "last_day": str(last_day)})
-    sheet = call("invoices/issued", number=call("invoicing/issue", seen=preview["receipt"]))["sheet"]
-    assert sheet == preview["sheet"]
-    return sheet
 
 
 # Moves all that an importer has, and has been billed for, to one with no free days.
@@ -88,7 +48,7 @@ def check_moves(importer, today):
 
 
 def check(log):
-    call("account/sign_in", email="admin@example.com", password="a-long-password")
+    sign_in_as_admin()
     importer = call("importers/add", name="Acme")
     call("contracts/set_terms", importer_id=importer, kind="dry_40", change={"was": None, "now": TERMS})
     today = datetime.date.fromisoformat(call("harbor/today"))
@@ -120,7 +80,7 @@ def check(log):
     assert [it["delay_cost"] for it in plan["emptied"]] == [200] * BATCH
     assert plan["urgent_empty"]["summary"]["id"] == oldest[0]
 
-    call("account/sign_in", email="admin@example.com", password="a-long-password")
+    sign_in_as_admin()
     first = invoice(importer, today)
     assert len(first["lines"]) == BATCH * sum(cost(days) > 0 for days in DAYS_OUT)
     assert first["total"] == BATCH * sum(cost(days) for days in DAYS_OUT)
@@ -137,16 +97,5 @@ def check(log):
     assert call("invoices/issued", number=1)["sheet"] == first
 
 
-with tempfile.TemporaryDirectory() as folder:
-    settings = {**os.environ, "ADMIN_EMAIL": "admin@example.com", "ADMIN_PASSWORD": "a-long-password"}
-    log = os.path.join(folder, "log")
-    with open(log, "w") as output:
-        server = subprocess.Popen(
-            [os.environ["PROGRAM"]], cwd=folder, env={**settings, "SMTP": "log"}, stdout=output, stderr=output
-        )
-    try:
-        wait_for("^ready", log)
-        check(log)
-    finally:
-        server.terminate()
-        server.wait()
+with new_server() as log:
+    check(log)
