@@ -4,6 +4,7 @@ import datetime, html, re, urllib.request
 from served import URL, browser, call, invoice, new_server, number, sign_in_as_admin, sign_in_for
 
 TERMS = {"free_days": 3, "steps": [{"days": 2, "rate": 50}, {"days": 3, "rate": 100}], "last_rate": 200}
+SIGNS = {"inr": "₹", "eur": "€", "cad": "CA$", "kes": "KES ", "usd": "$"}
 
 
 # Acme's invoice 1 bills 400 for a container that's back, and 600 for one that's out.
@@ -36,7 +37,24 @@ def words(page):
     return " ".join(html.unescape(re.sub(r"<[^>]*>", " ", page)).split())
 
 
-with new_server() as log:
-    sign_in_for(set_up("inr"), log)
-    shown = words(load("/invoices/1"))
-    assert "Total ₹1,000.00" in shown and "$" not in shown, shown
+# Follows every link, and returns the kinds of screen that had amounts.
+def check_every_screen(sign):
+    paths, with_amounts = ["/"], set()
+    for path in paths:
+        page = load(path)
+        paths += sorted(set(re.findall(r'<a [^>]*href="(/[^"]*)"', page)) - set(paths))
+        rest, count = re.subn(r"(?<![A-Z])" + re.escape(sign) + r"\d[\d,]*(\.\d\d)?", "", words(page))
+        assert not re.search(r"[$€£₹]|\d\.\d\d\b", rest), f"{path} isn't all in {sign}: {words(page)}"
+        if count:
+            with_amounts.add(re.sub(r"/[0-9a-f]+$", "/ID", path))
+    return with_amounts
+
+
+for currency, sign in SIGNS.items():
+    with new_server() as log:
+        acme = set_up(currency)
+        for_everyone = {"/containers", "/containers/ID", "/returned", "/invoices", "/invoices/ID"}
+        assert check_every_screen(sign) >= for_everyone
+        sign_in_for(acme, log)
+        assert check_every_screen(sign) >= for_everyone | {"/", "/terms"}
+        assert f"Total {sign}1,000.00" in words(load("/invoices/1"))
