@@ -36,6 +36,7 @@ Charges
 - Every day that's counted again is on the Closures screen, for everyone, with why it had been excused, who did it and when. Excusing it again doesn't erase that.
 - Only an agent can take a container's history past 100 lines. An importer's people then can't mark or unmark it.
 - The currency can't change once any terms have been set.
+- No amount is shown in any currency but the port's, even before the page's script has run.
 
 Which terms apply
 - A landing gets the terms in force on its landing date: those last set, for its importer and kind, on or before that date at the port. One from before any were set gets the earliest.

@@ -28,7 +28,7 @@ Sign in at http://127.0.0.1:8081, and the first screen says how to begin. Invita
     stet accept            # records the stored types, after they change
 
 ## What's proved, and what isn't
-The proofs are about the server's replies and what it saves, for every call that returns. They take the word of Stet's store, and of sign-in for who is calling. Which date it is at the port is only tested, and so is all that the pages show, including the plan's advice.
+The proofs are about the server's replies and what it saves, for every call that returns. They take the word of Stet's store, and of sign-in for who is calling. Which date it is at the port is only tested, and so is all that the pages show, including the plan's advice and the currency of each amount.
 
 Below, a *query* is a request that reads, and a *mutation* is one that saves. A *stay* runs from a container's landing to its return.
 

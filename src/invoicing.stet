@@ -49,7 +49,12 @@ pub data Preview { sheet: Sheet, by_hand_total: Money, moved_by_hand: List<Line>
 export query preview(staff: Staff, db: State, now: Now, request: Request) -> Preview {
   importer = access.importer(db, User.of_staff(staff), request.importer_id)
   (contents, moved_by_hand, receipt) = prepare(db, staff, importer, now, request)
-  Preview { sheet: contents.sheet(), by_hand_total: invoice.total(contents.by_hand), moved_by_hand, receipt }
+  Preview {
+    sheet: contents.sheet(),
+    by_hand_total: invoice.total(contents.by_hand),
+    moved_by_hand,
+    receipt,
+  }
 }
 
 // Returns the invoice's number.

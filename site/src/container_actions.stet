@@ -6,6 +6,7 @@ import widgets/toasts
 import ../../share/terms { Terms }
 import ../../src/containers { Details }
 import ../../src/landings { Record }
+import ../../src/port_settings { Currency }
 import ../../src/returns
 import ../../src/summaries { Summary }
 import ./forms { FormButtons, FormDialog, ImporterField }
@@ -80,7 +81,7 @@ pub view MoveButton(details: Details) {
   }
 }
 
-pub view NewerTerms(record: Record, newer: Terms) {
+pub view NewerTerms(record: Record, newer: Terms, currency: Currency) {
   live decision = calls.deciding_on(record)
   live offer = calls.deciding_on(newer)
 
@@ -92,6 +93,6 @@ pub view NewerTerms(record: Record, newer: Terms) {
   }
 
   <h2>"The importer's current terms"</h2>
-  <RateSteps agreed={newer}/>
+  <RateSteps agreed={newer} currency={currency}/>
   <div><button on.click={await apply()}>"Apply to this container"</button></div>
 }

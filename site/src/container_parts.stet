@@ -1,5 +1,6 @@
 // The pieces that the screens about containers share.
 import ../../share/terms { Money }
+import ../../src/port_settings { Currency }
 import ../../src/summaries { Summary }
 import ./wording { money }
 
@@ -31,7 +32,9 @@ pub view ClockBadge(summary: Summary) {
 }
 
 // A zero is dimmed, so that the charges stand out in a list.
-pub view Amount(value: Money) { <span class.muted={value == 0}>{money(value)}</span> }
+pub view Amount(value: Money, currency: Currency) {
+  <span class.muted={value == 0}>{money(value, currency)}</span>
+}
 
 // One of the figures in a `<dl class="stats">`.
 pub view Stat(label: Str, value: Str, note: Str = "") {

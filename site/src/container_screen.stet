@@ -3,7 +3,9 @@ import locale
 import ../../src/account
 import ../../src/container { Landing }
 import ../../src/containers { Details, HistoryLine }
+import ../../src/harbor
 import ../../src/invoices
+import ../../src/port_settings { Currency }
 import ../../src/summaries { Summary }
 import ./container_actions { CorrectionButtons, MoveButton, NewerTerms, ReturnButton }
 import ./container_invoices { ContainerInvoices }
@@ -17,6 +19,7 @@ view ContainerScreen(id: Text) at "/containers/{id}" in Shell {
   live details = await Server.containers.details(id)
   live billing = await Server.invoices.of_container(id)
   live me = await Server.account.me()
+  live settings = await Server.harbor.settings()
   live summary = @details.summary
 
   <title>{@summary.number}</title>
@@ -36,62 +39,65 @@ view ContainerScreen(id: Text) at "/containers/{id}" in Shell {
       </div>
     }
   </header>
-  <Figures summary={@summary}/>
+  <Figures summary={@summary} currency={@settings.currency}/>
   <div class="columns with-aside">
     <section>
       <header>
         <h2>"Day by day"</h2>
         if @summary.returned is none { <ClockBadge summary={@summary}/> }
       </header>
-      <DayGrid days={@details.days} today={@details.today}/>
+      <DayGrid days={@details.days} today={@details.today} currency={@settings.currency}/>
       if @summary.returned is none {
         <p class="muted">"The days with a dashed edge are what it will cost if it stays out."</p>
       }
     </section>
     <section>
       <h2>"Charges"</h2>
-      <BillLines details={@details}/>
+      <BillLines details={@details} currency={@settings.currency}/>
       <h2>"Invoices"</h2>
-      <ContainerInvoices billing={@billing}/>
+      <ContainerInvoices billing={@billing} currency={@settings.currency}/>
       <h2>"Its terms"</h2>
-      <RateSteps agreed={@details.record.terms}/>
+      <RateSteps agreed={@details.record.terms} currency={@settings.currency}/>
       if @me.is_agent and @details.newer_terms is some(newer) {
-        <NewerTerms record={@details.record} newer={newer}/>
+        <NewerTerms record={@details.record} newer={newer} currency={@settings.currency}/>
       }
     </section>
   </div>
   <History lines={@details.history}/>
 }
 
-view Figures(summary: Summary) {
+view Figures(summary: Summary, currency: Currency) {
   <dl class="stats">
     <Stat label="Landed" value={short_date(summary.landed)}/>
     <Stat label="Last free day" value={summary.last_free_day.map(short_date) else "None"}/>
     if summary.returned is some(date) {
       <Stat label="Returned" value={short_date(date)}/>
-      <Stat label="Total charges" value={money(summary.charges)}/>
+      <Stat label="Total charges" value={money(summary.charges, currency)}/>
     } else {
-      <Stat label="Charges so far" value={money(summary.charges)} note="Including today"/>
+      <Stat label="Charges so far" value={money(summary.charges, currency)} note="Including today"/>
       <Stat
         label="Tomorrow adds"
-        value={money(summary.tomorrow)}
+        value={money(summary.tomorrow, currency)}
         note={if summary.stage is :emptied { "Emptied, but not yet returned" } else { "" }}
       />
     }
   </dl>
 }
 
-view BillLines(details: Details) {
+view BillLines(details: Details, currency: Currency) {
   <ul class="list bill">
     for line in details.lines {
       <li>
         <div>
-          "Step {line.step + 1} " <small>"{day_count(line.days)} at {money(line.rate)} "</small>
+          "Step {line.step + 1} "
+          <small>"{day_count(line.days)} at {money(line.rate, currency)} "</small>
         </div>
-        <span class="number">{money(line.amount)}</span>
+        <span class="number">{money(line.amount, currency)}</span>
       </li>
     }
-    <li><div><b>"Total "</b></div><b class="number">{money(details.summary.charges)}</b></li>
+    <li>
+      <div><b>"Total "</b></div><b class="number">{money(details.summary.charges, currency)}</b>
+    </li>
   </ul>
 }
 

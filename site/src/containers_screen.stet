@@ -6,6 +6,7 @@ import extra/data_table { Column, DataTable, FilterOption }
 import ../../src/account
 import ../../src/containers
 import ../../src/harbor
+import ../../src/port_settings { Currency }
 import ../../src/summaries { Stage, Summary }
 import ./container_parts { Amount, ClockBadge, ContainerName, Stat }
 import ./first_steps { FirstSteps }
@@ -45,9 +46,11 @@ view ContainersScreen() at "/containers" in Shell {
     }
   </header>
   if @me.is_agent { <FirstSteps is_admin={@me.is_admin}/> }
-  <Totals all_out={@all_out}/>
+  <Totals all_out={@all_out} currency={@settings.currency}/>
   <DataTable table={@table} label="Containers out" empty="No containers are out.">
-    view cell(summary, field) { <Cell summary={summary} field={field}/> }
+    view cell(summary, field) {
+      <Cell summary={summary} field={field} currency={@settings.currency}/>
+    }
     view buttons() {
       if @me.is_agent and @table.selected.is_empty() {
         <span class="muted wide-only">"Tick containers to record their return."</span>
@@ -87,7 +90,7 @@ fn columns(is_agent: Bool) -> List<Column> {
   all.filter(column => is_agent or column.field != "importer")
 }
 
-view Cell(summary: Summary, field: Str) {
+view Cell(summary: Summary, field: Str, currency: Currency) {
   match field {
     "number" => <ContainerName summary={summary} class="row-link"/>
     "importer" => "{summary.importer}"
@@ -96,12 +99,12 @@ view Cell(summary: Summary, field: Str) {
     </span>
     "landed" => "{short_date(summary.landed)}"
     "last_free_day" => <ClockBadge summary={summary}/>
-    "tomorrow" => <Amount value={summary.tomorrow}/>
-    else => <Amount value={summary.charges}/>
+    "tomorrow" => <Amount value={summary.tomorrow} currency={currency}/>
+    else => <Amount value={summary.charges} currency={currency}/>
   }
 }
 
-view Totals(all_out: [Summary]) {
+view Totals(all_out: [Summary], currency: Currency) {
   <dl class="stats">
     <Stat
       label="Out"
@@ -111,12 +114,12 @@ view Totals(all_out: [Summary]) {
     <Stat label="Past their free days" value="{all_out.count(it => it.free_days_left == 0)}"/>
     <Stat
       label="Charges so far"
-      value={money(all_out.sum(it => it.charges))}
+      value={money(all_out.sum(it => it.charges), currency)}
       note="Including today"
     />
     <Stat
       label="Tomorrow adds"
-      value={money(all_out.sum(it => it.tomorrow))}
+      value={money(all_out.sum(it => it.tomorrow), currency)}
       note="If none is returned today"
     />
   </dl>

@@ -2,9 +2,10 @@
 import locale
 import time { Date }
 import ../../src/billing { BilledDay, Tier }
+import ../../src/port_settings { Currency }
 import ./wording { short_money }
 
-pub view DayGrid(days: [BilledDay], today: Date) {
+pub view DayGrid(days: [BilledDay], today: Date, currency: Currency) {
   <div class="day-grid">
     for weekday in 1..=7 {
       <small aria-hidden="true">{locale.weekday_name(weekday, short: true)}</small>
@@ -22,7 +23,7 @@ pub view DayGrid(days: [BilledDay], today: Date) {
           match day.tier {
             :excused => <b>"Excused"</b>
             :free => <b>"Free"</b>
-            :step(_) => <b>{short_money(day.amount)}</b>
+            :step(_) => <b>{short_money(day.amount, currency)}</b>
           }
         </li>
       }

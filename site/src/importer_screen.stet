@@ -1,6 +1,7 @@
 // One importer, as an agent sees it.
 import editing { Draft }
 import widgets/tabs
+import ../../src/harbor
 import ../../src/importers
 import ../../src/state { Name }
 import ./forms { Field, FormButtons, FormDialog }
@@ -15,6 +16,7 @@ table Tab | label: Str {
 
 view ImporterScreen(id: Text, edit tab: Tab = :terms) at "/importers/{id}" in Shell {
   live name = await Server.importers.name_of(id)
+  live settings = await Server.harbor.settings()
   var is_renaming = false
 
   <title>{@name}</title>
@@ -33,8 +35,8 @@ view ImporterScreen(id: Text, edit tab: Tab = :terms) at "/importers/{id}" in Sh
   </tabs.Tabs>
   <tabs.Panel id="importer" class="stack roomy">
     match @tab {
-      :terms => <TermsCards importer_id={id} may_edit={true}/>
-      :plan => <ImporterPlan importer_id={id} is_own={false}/>
+      :terms => <TermsCards importer_id={id} may_edit={true} currency={@settings.currency}/>
+      :plan => <ImporterPlan importer_id={id} is_own={false} currency={@settings.currency}/>
     }
   </tabs.Panel>
   if @is_renaming {

@@ -2,6 +2,7 @@
 import icons { Icon }
 import router
 import extra/data_table { DataTable }
+import ../../src/harbor
 import ./forms { Field, FormButtons, FormDialog }
 import ./layout { Shell }
 import ../../src/importers
@@ -9,6 +10,7 @@ import ./container_parts { Amount }
 
 view ImportersScreen() at "/importers" in Shell {
   live importers = await Server.importers.overview()
+  live settings = await Server.harbor.settings()
   live columns = [
     data_table.column("name", "Importer"),
     data_table.column("out", "Containers out"),
@@ -37,8 +39,8 @@ view ImportersScreen() at "/importers" in Shell {
           <a class="row-link" href="/importers/{importer.id}">{importer.name}</a>
           if not importer.has_terms { <span class="badge warning">"No terms yet"</span> }
         </div>
-        "tomorrow" => <Amount value={importer.tomorrow}/>
-        "charges" => <Amount value={importer.charges}/>
+        "tomorrow" => <Amount value={importer.tomorrow} currency={@settings.currency}/>
+        "charges" => <Amount value={importer.charges} currency={@settings.currency}/>
         else => "{@table.cell_text(importer, field)}"
       }
     }

@@ -1,10 +1,11 @@
 // An invoice as it's read and printed, which is also how it's previewed.
 import locale
 import ../../src/invoice { Line, Sheet }
+import ../../src/port_settings { Currency }
 import ./wording { day_count, money }
 
 // `children` adds what only an issued invoice has to the list at the top.
-pub view InvoiceSheet(sheet: Sheet, children: view() = view() {}) {
+pub view InvoiceSheet(sheet: Sheet, currency: Currency, children: view() = view() {}) {
   <article class="sheet">
     <dl class="facts">
       if not sheet.port.is_blank() { <Fact label="Port" value={sheet.port}/> }
@@ -23,18 +24,18 @@ pub view InvoiceSheet(sheet: Sheet, children: view() = view() {}) {
       </p>
     }
     <ol>
-      for line in sheet.lines { <InvoiceLine line={line}/> }
+      for line in sheet.lines { <InvoiceLine line={line} currency={currency}/> }
     </ol>
-    <p class="total"><b>"Total "</b><b class="number">{money(sheet.total)}</b></p>
+    <p class="total"><b>"Total "</b><b class="number">{money(sheet.total, currency)}</b></p>
     if sheet.total < 0 {
-      <p>"{sheet.importer} is credited with {money(-sheet.total)}."</p>
+      <p>"{sheet.importer} is credited with {money(-sheet.total, currency)}."</p>
     }
   </article>
 }
 
 pub view Fact(label: Str, value: Str) { <div><dt>{label}</dt><dd>{value}</dd></div> }
 
-view InvoiceLine(line: Line) {
+view InvoiceLine(line: Line, currency: Currency) {
   <li>
     <div class="stay">
       <b>{line.number}</b>
@@ -49,12 +50,12 @@ view InvoiceLine(line: Line) {
     <dl class="sums">
       for i, step in line.steps key i {
         <Fact
-          label="{day_count(step.days)} at {money(step.rate)}"
-          value={money(step.rate * step.days)}
+          label="{day_count(step.days)} at {money(step.rate, currency)}"
+          value={money(step.rate * step.days, currency)}
         />
       }
-      <Fact label="Less billed before" value={money(line.billed_before)}/>
-      <Fact label="Amount" value={money(line.amount)}/>
+      <Fact label="Less billed before" value={money(line.billed_before, currency)}/>
+      <Fact label="Amount" value={money(line.amount, currency)}/>
     </dl>
   </li>
 }

@@ -5,8 +5,10 @@ import icons { Icon }
 import locale
 import extra/data_table { Column, DataTable }
 import ../../src/account
+import ../../src/harbor
 import ../../src/invoices { Listed }
 import ../../src/invoicing
+import ../../src/port_settings { Currency }
 import ./container_parts { Amount }
 import ./layout { Shell }
 import ./wording { currency_code, invoice_kind, invoice_name }
@@ -14,6 +16,7 @@ import ./wording { currency_code, invoice_kind, invoice_name }
 view InvoicesScreen() at "/invoices" in Shell {
   live me = await Server.account.me()
   live all = await Server.invoices.list()
+  live settings = await Server.harbor.settings()
   live table =
     data_table.table(@all, it => "{it.number}", columns(@me.is_agent), default_sort: "-number")
 
@@ -35,23 +38,23 @@ view InvoicesScreen() at "/invoices" in Shell {
         </a>
         "date" => "{locale.date(row.date)}"
         "last_day" => "{locale.date(row.last_day)}"
-        "total" => <Amount value={row.total}/>
+        "total" => <Amount value={row.total} currency={@settings.currency}/>
         else => "{@table.cell_text(row, field)}"
       }
     }
     view buttons() {
       <button
         disabled={@listed.is_empty()}
-        on.click={Files.download(File([spreadsheet(@listed)], "invoices.csv"))}
+        on.click={Files.download(File([spreadsheet(@listed, @settings.currency)], "invoices.csv"))}
       >
         <Icon name={icons.download}/>"Download CSV"
       </button>
     }
   </DataTable>
-  if @me.is_agent { <NotYetInvoiced/> }
+  if @me.is_agent { <NotYetInvoiced currency={@settings.currency}/> }
 }
 
-view NotYetInvoiced() {
+view NotYetInvoiced(currency: Currency) {
   live unbilled = Server.invoicing.unbilled()
   live shown = [
     data_table.column("importer", "Importer"),
@@ -73,7 +76,7 @@ view NotYetInvoiced() {
           } else {
             "Never"
           }
-          else => <Amount value={row.amount}/>
+          else => <Amount value={row.amount} currency={currency}/>
         }
       }
     </DataTable>
@@ -91,7 +94,7 @@ fn columns(is_agent: Bool) -> List<Column> {
   all.filter(column => is_agent or column.field != "importer")
 }
 
-fn spreadsheet(listed: [Listed]) -> Text {
+fn spreadsheet(listed: [Listed], currency: Currency) -> Text {
   var sheet = csv.Writer.for_people(',', [:general, :words, :words])
   sheet.write_row([
     "Number",
@@ -99,7 +102,7 @@ fn spreadsheet(listed: [Listed]) -> Text {
     "Importer",
     "Date",
     "Charges through",
-    "Total ({currency_code()})",
+    "Total ({currency_code(currency)})",
   ])
   for row in listed {
     sheet.write_row([

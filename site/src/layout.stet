@@ -5,9 +5,7 @@ import router
 import widgets/dialog
 import widgets/toasts
 import ../../src/account { Me }
-import ../../src/harbor
 import ./sign_in { SignInAgain }
-import ./wording
 
 // Goes around every screen.
 pub view Layout(children: view()) {
@@ -29,15 +27,8 @@ pub view VisitorLayout(children: view()) in Layout {
 // Goes around the screens that need an account.
 pub view Shell(children: view()) in Layout {
   live me = await Server.account.me()
-  live settings = await Server.harbor.settings()
 
   task live { await Server.follow_changes() }
-
-  task follow_currency {
-    restart on @settings
-
-    wording.use_currency(@settings.currency)
-  }
 
   <div class="shell side">
     <header>

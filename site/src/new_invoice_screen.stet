@@ -7,6 +7,7 @@ import ../../src/importers
 import ../../src/invoice { Line }
 import ../../src/invoices
 import ../../src/invoicing { Preview }
+import ../../src/port_settings { Currency }
 import ./forms { Field, ImporterField }
 import ./invoice_sheet { InvoiceSheet }
 import ./layout { Shell }
@@ -16,6 +17,7 @@ view NewInvoiceScreen(edit importer: Text = "") at "/invoices/new" in Shell {
   live importers = await Server.importers.names()
   live today = await Server.harbor.today()
   live all = await Server.invoices.list()
+  live settings = await Server.harbor.settings()
   live previous = @all.first_where(it => it.importer_id == @importer)
 
   // This doesn't follow later changes, so what's issued is what the agent has read.
@@ -47,10 +49,12 @@ view NewInvoiceScreen(edit importer: Text = "") at "/invoices/new" in Shell {
     }
     <footer><button class.primary={@preview is none}>"Preview"</button></footer>
   </form>
-  if @preview is some(shown) { <PreviewSection preview={shown}/> }
+  if @preview is some(shown) {
+    <PreviewSection preview={shown} currency={@settings.currency}/>
+  }
 }
 
-view PreviewSection(preview: Preview) {
+view PreviewSection(preview: Preview, currency: Currency) {
   live kind = invoice_kind(preview.sheet.total)
 
   fn issue() {
@@ -61,15 +65,17 @@ view PreviewSection(preview: Preview) {
 
   <section>
     <h2>"{@kind} preview"</h2>
-    if not preview.moved_by_hand.is_empty() { <MovedByHand lines={preview.moved_by_hand}/> }
+    if not preview.moved_by_hand.is_empty() {
+      <MovedByHand lines={preview.moved_by_hand} currency={currency}/>
+    }
     if preview.sheet.lines.is_empty() {
       <p class="empty">
         "There's nothing to invoice through {locale.date(preview.sheet.last_day)}."
       </p>
     } else {
-      <InvoiceSheet sheet={preview.sheet}/>
+      <InvoiceSheet sheet={preview.sheet} currency={currency}/>
       if preview.sheet.by_hand_through is not none {
-        <p>"{money(preview.by_hand_total)} will count as billed by hand."</p>
+        <p>"{money(preview.by_hand_total, currency)} will count as billed by hand."</p>
       }
       <div class="row">
         <button class="primary" on.click={await issue()}>"Issue {@kind.lower_ascii()}"</button>
@@ -80,7 +86,7 @@ view PreviewSection(preview: Preview) {
 }
 
 // This is for the agent, so it isn't part of the sheet.
-view MovedByHand(lines: [Line]) {
+view MovedByHand(lines: [Line], currency: Currency) {
   <div class="alert warning moved-by-hand" role="alert">
     <div>
       "These will count as billed by hand to this importer. Check that it was the one that got the bill."
@@ -88,7 +94,7 @@ view MovedByHand(lines: [Line]) {
         for line in lines {
           <li>
             <a href="/containers/{line.container_id}">{line.number}</a>
-            " was moved, and counts as {money(line.amount)}"
+            " was moved, and counts as {money(line.amount, currency)}"
           </li>
         }
       </ul>

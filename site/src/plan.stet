@@ -1,6 +1,7 @@
 // An importer's plan. An agent sees the same one, without the buttons.
 import time
 import ../../share/terms { Money }
+import ../../src/port_settings { Currency }
 import ../../src/summaries { Summary }
 import ../../src/unloading { Plan }
 import ./container_parts { ClockBadge, ContainerName, Stat }
@@ -8,7 +9,7 @@ import ./plan_days { PlanDays }
 import ./warehouse_form { WarehouseForm }
 import ./wording { container_count, money, on_day, short_date }
 
-pub view ImporterPlan(importer_id: Str, is_own: Bool) {
+pub view ImporterPlan(importer_id: Str, is_own: Bool, currency: Currency) {
   live loaded = Server.unloading.plan(importer_id)
 
   plan = @loaded else return
@@ -16,13 +17,23 @@ pub view ImporterPlan(importer_id: Str, is_own: Bool) {
   if plan.urgent_empty is some(first) {
     <FirstContainer summary={first.summary}>
       "It's empty. "
-      <DelayCost cost={first.delay_cost} day={plan.next_open_day} today={plan.today}/>
+      <DelayCost
+        cost={first.delay_cost}
+        day={plan.next_open_day}
+        today={plan.today}
+        currency={currency}
+      />
     </FirstContainer>
   } else if plan.suggestions.first() is some(first) {
     <FirstContainer summary={first.summary}>
       "Empty it {on_day(first.date, plan.today)}. "
       if first.delay_cost > 0 {
-        <DelayCost cost={first.delay_cost} day={first.next_open_day} today={plan.today}/>
+        <DelayCost
+          cost={first.delay_cost}
+          day={first.next_open_day}
+          today={plan.today}
+          currency={currency}
+        />
       } else if first.summary.last_free_day is some(last) {
         if all_free_through(last, plan) {
           "Its free days are the first to end, {on_day(last, plan.today)}."
@@ -32,16 +43,18 @@ pub view ImporterPlan(importer_id: Str, is_own: Bool) {
       }
     </FirstContainer>
   }
-  <Forecast plan={plan}/>
+  <Forecast plan={plan} currency={currency}/>
   <div class="columns with-aside">
     <section>
       <h2>"Suggested order"</h2>
-      <PlanDays plan={plan} is_own={is_own}/>
+      <PlanDays plan={plan} is_own={is_own} currency={currency}/>
     </section>
     <section>
       <h2>"Containers the warehouse can empty"</h2>
       <WarehouseForm importer_id={importer_id} saved={plan.warehouse} is_own={is_own}/>
-      if not plan.emptied.is_empty() { <Emptied plan={plan} is_own={is_own}/> }
+      if not plan.emptied.is_empty() {
+        <Emptied plan={plan} is_own={is_own} currency={currency}/>
+      }
     </section>
   </div>
 }
@@ -65,11 +78,11 @@ view FirstContainer(summary: Summary, children: view()) {
   </div>
 }
 
-view DelayCost(cost: Money, day: time.Date, today: time.Date) {
-  "If it's still out {on_day(day, today)}, that day costs " <b>{money(cost)}</b> "."
+view DelayCost(cost: Money, day: time.Date, today: time.Date, currency: Currency) {
+  "If it's still out {on_day(day, today)}, that day costs " <b>{money(cost, currency)}</b> "."
 }
 
-view Forecast(plan: Plan) {
+view Forecast(plan: Plan, currency: Currency) {
   <dl class="stats">
     <Stat
       label="Still to unload"
@@ -78,26 +91,26 @@ view Forecast(plan: Plan) {
     />
     <Stat
       label="Charges so far"
-      value={money(plan.so_far)}
+      value={money(plan.so_far, currency)}
       note="For {container_count(plan.suggestions.size + plan.emptied.size)} out"
     />
     <Stat
       label="Still to come, on this plan"
-      value={money(plan.if_followed - plan.so_far)}
-      note={comparison(plan)}
+      value={money(plan.if_followed - plan.so_far, currency)}
+      note={comparison(plan, currency)}
     />
   </dl>
 }
 
 // Looking one day ahead isn't always cheapest, so this says when it isn't.
-fn comparison(plan: Plan) -> Text {
+fn comparison(plan: Plan, currency: Currency) -> Text {
   saving = plan.if_oldest_first - plan.if_followed
   if plan.suggestions.size < 2 { return "" }
   if saving == 0 { return "The same as oldest first" }
-  "{money(saving.abs())} {if saving > 0 { "less" } else { "more" }} than oldest first"
+  "{money(saving.abs(), currency)} {if saving > 0 { "less" } else { "more" }} than oldest first"
 }
 
-view Emptied(plan: Plan, is_own: Bool) {
+view Emptied(plan: Plan, is_own: Bool, currency: Currency) {
   <h2>"Emptied, and still to return"</h2>
   <p class="muted">"Their days keep counting until the agent records the return."</p>
   <ul class="list emptied">
@@ -108,9 +121,9 @@ view Emptied(plan: Plan, is_own: Bool) {
         <div class="costs">
           <ClockBadge summary={summary}/>
           <span class="next-day">
-            <b>{money(empty.delay_cost)}</b>" if out {short_date(plan.next_open_day)}"
+            <b>{money(empty.delay_cost, currency)}</b>" if out {short_date(plan.next_open_day)}"
           </span>
-          <small class="muted">"{money(summary.charges)} so far"</small>
+          <small class="muted">"{money(summary.charges, currency)} so far"</small>
         </div>
         if is_own {
           <button

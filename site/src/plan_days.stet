@@ -1,10 +1,11 @@
 // The suggested order, a day at a time.
 import locale
+import ../../src/port_settings { Currency }
 import ../../src/unloading { Plan, Suggestion }
 import ./container_parts { ClockBadge, ContainerName }
 import ./wording { money, short_date }
 
-pub view PlanDays(plan: Plan, is_own: Bool) {
+pub view PlanDays(plan: Plan, is_own: Bool, currency: Currency) {
   if plan.suggestions.is_empty() {
     <p class="empty">"There's nothing to unload. Containers appear here as they land."</p>
   }
@@ -20,13 +21,13 @@ pub view PlanDays(plan: Plan, is_own: Bool) {
             }
           </h3>
         }
-        <TurnRow rank={i + 1} turn={turn} is_own={is_own}/>
+        <TurnRow rank={i + 1} turn={turn} is_own={is_own} currency={currency}/>
       </li>
     }
   </ol>
 }
 
-view TurnRow(rank: Int, turn: Suggestion, is_own: Bool) {
+view TurnRow(rank: Int, turn: Suggestion, is_own: Bool, currency: Currency) {
   live summary = turn.summary
 
   <div class="turn">
@@ -37,9 +38,10 @@ view TurnRow(rank: Int, turn: Suggestion, is_own: Bool) {
     </div>
     <div class="cost">
       <span class="delay">
-        <b>{money(turn.delay_cost)}</b>" if out {locale.date(turn.next_open_day, :short_weekday)}"
+        <b>{money(turn.delay_cost, currency)}</b>
+        " if out {locale.date(turn.next_open_day, :short_weekday)}"
       </span>
-      <small class="muted">"{money(@summary.charges)} so far"</small>
+      <small class="muted">"{money(@summary.charges, currency)} so far"</small>
     </div>
     if is_own {
       <button

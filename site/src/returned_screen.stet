@@ -7,6 +7,8 @@ import time { Date }
 import extra/data_table { Column, DataTable }
 import ../../src/account
 import ../../src/containers
+import ../../src/harbor
+import ../../src/port_settings { Currency }
 import ../../src/summaries { Summary }
 import ./container_parts { Amount, ContainerName, Stat }
 import ./layout { Shell }
@@ -15,6 +17,7 @@ import ./wording { currency_code, money }
 view ReturnedScreen(edit since: Date? = none, edit until: Date? = none) at "/returned" in Shell {
   live me = await Server.account.me()
   live statement = await Server.containers.returned(@since, @until)
+  live settings = await Server.harbor.settings()
   live table = data_table.table(
     @statement.containers,
     it => it.id,
@@ -27,7 +30,10 @@ view ReturnedScreen(edit since: Date? = none, edit until: Date? = none) at "/ret
 
   fn download() {
     Files.download(
-      File([spreadsheet(@listed)], "returned-{@statement.first}-to-{@statement.last}.csv")
+      File(
+        [spreadsheet(@listed, @settings.currency)],
+        "returned-{@statement.first}-to-{@statement.last}.csv",
+      )
     )
   }
 
@@ -45,7 +51,7 @@ view ReturnedScreen(edit since: Date? = none, edit until: Date? = none) at "/ret
   <dl class="stats">
     <Stat label="Containers" value="{@listed.size}"/>
     <Stat label="Back within their free days" value="{@listed.count(it => it.charged_days == 0)}"/>
-    <Stat label="Total charges" value={money(@listed.sum(it => it.charges))}/>
+    <Stat label="Total charges" value={money(@listed.sum(it => it.charges), @settings.currency)}/>
   </dl>
   <DataTable
     table={@table}
@@ -57,7 +63,7 @@ view ReturnedScreen(edit since: Date? = none, edit until: Date? = none) at "/ret
         "number" => <ContainerName summary={summary} class="row-link"/>
         "landed" => "{locale.date(summary.landed)}"
         "returned" => if summary.returned is some(date) { {locale.date(date)} }
-        "charges" => <Amount value={summary.charges}/>
+        "charges" => <Amount value={summary.charges} currency={@settings.currency}/>
         else => "{@table.cell_text(summary, field)}"
       }
     }
@@ -81,7 +87,7 @@ fn columns(is_agent: Bool) -> List<Column> {
   all.filter(column => is_agent or column.field != "importer")
 }
 
-fn spreadsheet(listed: [Summary]) -> Text {
+fn spreadsheet(listed: [Summary], currency: Currency) -> Text {
   var sheet = csv.Writer.for_people(',', [:general, :words, :words, :words])
   sheet.write_row([
     "Container",
@@ -91,7 +97,7 @@ fn spreadsheet(listed: [Summary]) -> Text {
     "Landed",
     "Returned",
     "Days late",
-    "Charges ({currency_code()})",
+    "Charges ({currency_code(currency)})",
   ])
   for row in listed {
     returned = row.returned else continue

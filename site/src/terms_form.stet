@@ -2,12 +2,13 @@
 import editing { Draft }
 import ../../share/terms { Step, Terms, max_steps }
 import ../../src/contracts { KindTerms }
+import ../../src/port_settings { Currency }
 import ./forms { Field, FormButtons, FormDialog }
 import ./terms_screen { RateSteps }
 
 const suggestion = Terms { free_days: 5, steps: [Step { days: 5, rate: 75 }], last_rate: 150 }
 
-pub view TermsForm(importer_id: Str, entry: KindTerms, on.close) {
+pub view TermsForm(importer_id: Str, entry: KindTerms, currency: Currency, on.close) {
   var draft =
     Draft.of(entry.terms).preset((edit new) => if entry.terms is none { new.set(suggestion) })
 
@@ -58,7 +59,9 @@ pub view TermsForm(importer_id: Str, entry: KindTerms, on.close) {
         value={edit @draft.last_rate}
         required
       />
-      if @draft.value() is some(typed) { <div class="card"><RateSteps agreed={typed}/></div> }
+      if @draft.value() is some(typed) {
+        <div class="card"><RateSteps agreed={typed} currency={currency}/></div>
+      }
       <FormButtons submit="Save terms" on.cancel={on.close()}/>
     </form>
   </FormDialog>

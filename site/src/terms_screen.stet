@@ -1,6 +1,8 @@
 // An importer's terms. Its own people read them, and an agent can change them too.
 import ../../share/terms { Terms }
 import ../../src/contracts { KindTerms }
+import ../../src/harbor
+import ../../src/port_settings { Currency }
 import ./layout { Shell }
 import ./terms_form { TermsForm }
 import ./wording { money }
@@ -8,22 +10,23 @@ import ../../src/account
 
 view OwnTermsScreen() at "/terms" in Shell {
   live me = await Server.account.me()
+  live settings = await Server.harbor.settings()
 
   <title>"Terms"</title>
   <h1>"Your terms"</h1>
   if @me.employer is some(importer) {
-    <TermsCards importer_id={importer.id} may_edit={false}/>
+    <TermsCards importer_id={importer.id} may_edit={false} currency={@settings.currency}/>
   } else {
     <p class="empty">"Only importers have terms."</p>
   }
 }
 
-pub view TermsCards(importer_id: Str, may_edit: Bool) {
+pub view TermsCards(importer_id: Str, may_edit: Bool, currency: Currency) {
   live contract = Server.contracts.terms_of(importer_id)
 
   <div class="terms-cards">
     for entry in @contract else [] {
-      <TermsCard importer_id={importer_id} entry={entry} may_edit={may_edit}/>
+      <TermsCard importer_id={importer_id} entry={entry} may_edit={may_edit} currency={currency}/>
     }
   </div>
   <p class="muted">
@@ -34,7 +37,7 @@ pub view TermsCards(importer_id: Str, may_edit: Bool) {
   </p>
 }
 
-view TermsCard(importer_id: Str, entry: KindTerms, may_edit: Bool) {
+view TermsCard(importer_id: Str, entry: KindTerms, may_edit: Bool, currency: Currency) {
   var is_editing = false
 
   <article class="card stack" aria-label={entry.kind.label}>
@@ -52,18 +55,23 @@ view TermsCard(importer_id: Str, entry: KindTerms, may_edit: Bool) {
       }
     </div>
     if entry.terms is some(agreed) {
-      <RateSteps agreed={agreed}/>
+      <RateSteps agreed={agreed} currency={currency}/>
     } else {
       <p class="muted">"No terms yet."</p>
     }
     if @is_editing {
-      <TermsForm importer_id={importer_id} entry={entry} on.close={@is_editing = false}/>
+      <TermsForm
+        importer_id={importer_id}
+        entry={entry}
+        currency={currency}
+        on.close={@is_editing = false}
+      />
     }
   </article>
 }
 
 // Each step has a bar whose length is its share of the highest rate.
-pub view RateSteps(agreed: Terms) {
+pub view RateSteps(agreed: Terms, currency: Currency) {
   <ol class="rate-steps">
     if agreed.free_days > 0 {
       <li class="tier-free"><span>{day_range(1, agreed.free_days)}</span>" "<b>"Free"</b></li>
@@ -73,7 +81,7 @@ pub view RateSteps(agreed: Terms) {
       <li class="tier-{step + 1}">
         <span>{days_of_step(agreed, step)}</span>" "
         <i style.width="{rate.units * 100 / agreed.last_rate.units}%"></i>
-        <b>"{money(rate)} a day"</b>
+        <b>"{money(rate, currency)} a day"</b>
       </li>
     }
   </ol>

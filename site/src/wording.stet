@@ -4,19 +4,18 @@ import time { Date }
 import ../../share/terms { Money }
 import ../../src/port_settings { Currency }
 
-// The shell keeps this up to date, so that each view with an amount needn't be passed it.
-var currency = Currency.usd
+pub fn currency_code(currency: Currency) -> Text { currency.name.upper_ascii() }
 
-pub fn use_currency(chosen: Currency) { @currency = chosen }
-
-pub fn currency_code() -> Text { @currency.name.upper_ascii() }
-
-pub fn money(amount: Money) -> Text { locale.money(amount, currency_code()) }
+// A screen awaits the port's settings, and passes the currency down. A var wouldn't do, since the
+// server draws a screen before any task can set one.
+pub fn money(amount: Money, currency: Currency) -> Text {
+  locale.money(amount, currency_code(currency))
+}
 
 // This leaves out the cents if there are none.
-pub fn short_money(amount: Money) -> Text {
-  if amount.units % 100 != 0 { return money(amount) }
-  locale.money(amount, currency_code(), decimals: 0)
+pub fn short_money(amount: Money, currency: Currency) -> Text {
+  if amount.units % 100 != 0 { return money(amount, currency) }
+  locale.money(amount, currency_code(currency), decimals: 0)
 }
 
 pub fn day_count(count: Int) -> Text { count.with_noun("day", "days") }
