@@ -1,0 +1,67 @@
+// Searching and filtering the lists.
+import test_tabs { BrowserTab, css }
+import server/scenarios { wait }
+import ../share/terms { Kind }
+import ./container_numbers { numbered }
+import ./dates { feb }
+import ./firms { Firm, acme_firm, lenient_terms }
+import ./invoicing { issue_for }
+import ./main { play }
+import ./moves { Mixup, mixup }
+
+with scenarios, test_tabs
+
+// It has one container of each kind, numbered from 1 in the kinds' order. If they're back, each
+// cost 300.
+fn one_of_each(are_back: Bool) -> Firm {
+  cole = acme_firm()
+  for i, kind in Kind.all {
+    cole.set_terms(kind, lenient_terms)
+    id = cole.land(i + 1, feb(15), kind: kind)
+    if are_back { cole.give_back(id, feb(24)) }
+  }
+
+  cole
+}
+
+// Returns the links in the first table's rows.
+fn search(tab: BrowserTab, words: Str) -> List<Text> {
+  tab.type(css("input[type=search]"), words)
+  wait(1s)
+  tab.texts(css("tbody a"))
+}
+
+test "a returned container is found by its kind, and the totals follow" {
+  play(() => {
+    tab = one_of_each(true).clerk.open_tab("/returned")
+    expect search(tab, "flat rack") == [numbered(4)]
+    expect tab.texts(css(".stats dt + dd")) == ["1", "0", "$300.00"]
+    expect search(tab, "40 ft dry").has(numbered(2))
+  })
+}
+
+test "filtering by kind gives that kind alone, in the totals and the download too" {
+  play(() => {
+    tab = one_of_each(true).clerk.open_tab("/returned")
+    tab.click("Filter by Kind")
+    tab.click(css("label", showing: "20 ft dry"))
+    expect tab.texts(css("tbody a")) == [numbered(1)]
+    expect tab.texts(css(".stats dt + dd")) == ["1", "0", "$300.00"]
+    tab.click("Download CSV")
+    expect tab.downloads()[0].text().lines()[1..]
+      == ["{numbered(1)},Acme,20 ft dry,Petrel,2027-02-15,2027-02-24,3,300.00"]
+  })
+}
+
+test "an invoice or a credit note is found by its name" {
+  play(() => {
+    Mixup { acme, bolt, b, .. } = mixup()
+    _ = issue_for(acme)
+    bolt.take_over(b)
+    _ = issue_for(acme)
+    tab = acme.clerk.open_tab("/invoices")
+    expect search(tab, "credit note") == ["Credit note 2"]
+    expect tab.texts(css("td:last-child")) == ["-$600.00"]
+    expect search(tab, "Invoice 1").has("Invoice 1")
+  })
+}
