@@ -8,6 +8,7 @@ import ./firms { Firm, acme_firm, lenient_terms }
 import ./invoicing { issue_for }
 import ./main { play }
 import ./moves { Mixup, mixup }
+import ./closures
 
 with scenarios, test_tabs
 
@@ -24,11 +25,14 @@ fn one_of_each(are_back: Bool) -> Firm {
   cole
 }
 
-// Returns the links in the first table's rows.
+// This leaves out the second table under Invoices.
+const rows = "tbody:not(.unbilled *) tr"
+
+// Returns the links in the rows that are found.
 fn search(tab: BrowserTab, words: Str) -> List<Text> {
-  tab.type(css("input[type=search]"), words)
+  tab.type(css("input[type=search]:not(.unbilled *)"), words)
   wait(1s)
-  tab.texts(css("tbody a"))
+  tab.texts(css("{rows} a"))
 }
 
 test "a returned container is found by its kind, and the totals follow" {
@@ -63,5 +67,28 @@ test "an invoice or a credit note is found by its name" {
     expect search(tab, "credit note") == ["Credit note 2"]
     expect tab.texts(css("td:last-child")) == ["-$600.00"]
     expect search(tab, "Invoice 1").has("Invoice 1")
+  })
+}
+
+// These are taken from the page, so a kind or a name that's added later is tried too.
+test "in each list, every kind and name that a row shows finds that row" {
+  set_time_limit(2m)
+  play(() => {
+    path = each("/containers", "/returned", "/invoices", "/importers")
+    cole = one_of_each(path != "/containers")
+    _ = issue_for(cole)
+    cole.agent.send(Server.closures.excuse(feb(21), none, "Fog"))
+    _ = issue_for(cole)
+
+    tab = cole.agent.open_tab(path)
+    links = search(tab, "")
+    expect not links.is_empty()
+    for i, link in links {
+      _ = search(tab, "")
+      labels = tab.texts(css("{rows}:nth-child({i + 1}) :is(a, small, .status)"))
+      for words in labels.flat_map(label => label.split_text(" · ").map(it => Text(it))) {
+        expect search(tab, words).has(link)
+      }
+    }
   })
 }
