@@ -114,4 +114,6 @@ The suggested order
 - A moved container's line has its number and dates as they were when it left, and no steps. It says that it was moved even if it has been removed since.
 - A container that's recorded or moved, or whose return is recorded, after the first invoice doesn't count as billed by hand, whatever its dates.
 - If moving the time zone west puts an invoice's last day ahead of today, that importer's next invoice waits for that day. Until then, what was billed for it shows as a negative amount that's not yet invoiced.
+- A search finds a row by its kind or name as that's shown. Each word may match anywhere in the row, as "20" does in "2027", so Containers and Returned also have a filter by kind. It doesn't read badges, weekdays or currency signs.
+- Returned's totals and download follow its search and filters. The totals under Containers don't.
 - The list of invoices has each importer's name as it was on the invoice. Its download follows the search and the filter.

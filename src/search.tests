@@ -35,6 +35,12 @@ fn search(tab: BrowserTab, words: Str) -> List<Text> {
   tab.texts(css("{rows} a"))
 }
 
+fn filter_by_kind(tab: BrowserTab, label: Str) {
+  tab.click("Filter by Kind")
+  tab.click(css("label", showing: label))
+  tab.press("escape")
+}
+
 test "a returned container is found by its kind, and the totals follow" {
   play(() => {
     tab = one_of_each(true).clerk.open_tab("/returned")
@@ -47,13 +53,20 @@ test "a returned container is found by its kind, and the totals follow" {
 test "filtering by kind gives that kind alone, in the totals and the download too" {
   play(() => {
     tab = one_of_each(true).clerk.open_tab("/returned")
-    tab.click("Filter by Kind")
-    tab.click(css("label", showing: "20 ft dry"))
+    filter_by_kind(tab, "20 ft dry")
     expect tab.texts(css("tbody a")) == [numbered(1)]
     expect tab.texts(css(".stats dt + dd")) == ["1", "0", "$300.00"]
     tab.click("Download CSV")
     expect tab.downloads()[0].text().lines()[1..]
       == ["{numbered(1)},Acme,20 ft dry,Petrel,2027-02-15,2027-02-24,3,300.00"]
+  })
+}
+
+test "the containers that are out can be filtered by each kind" {
+  play(() => {
+    (tab, kind) = (one_of_each(false).agent.open_tab("/containers"), Kind.all[each(0..4)])
+    filter_by_kind(tab, kind.label)
+    expect tab.texts(css("tbody small")) == ["{kind.label} · Petrel"]
   })
 }
 

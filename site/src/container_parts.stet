@@ -1,5 +1,6 @@
 // The pieces that the screens about containers share.
-import ../../share/terms { Money }
+import extra/data_table { Column, FilterOption }
+import ../../share/terms { Kind, Money }
 import ../../src/port_settings { Currency }
 import ../../src/summaries { Summary }
 import ./wording { money }
@@ -12,6 +13,13 @@ pub view ContainerName(summary: Summary, ...a) {
       if not summary.vessel.is_blank() { " · {summary.vessel}" }
     </small>
   </div>
+}
+
+// This gives a table a filter by kind, and has its search read the kinds' labels. It's hidden,
+// since ContainerName shows the kind.
+pub fn kind_column() -> Column {
+  kinds = Kind.all.map(it => FilterOption { value: it.name, label: it.label })
+  data_table.column("kind", "Kind", options: kinds, hidden: true)
 }
 
 // Says how far a container that's out has got through its free days or its steps.

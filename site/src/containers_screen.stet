@@ -8,7 +8,7 @@ import ../../src/containers
 import ../../src/harbor
 import ../../src/port_settings { Currency }
 import ../../src/summaries { Stage, Summary }
-import ./container_parts { Amount, ClockBadge, ContainerName, Stat }
+import ./container_parts { Amount, ClockBadge, ContainerName, Stat, kind_column }
 import ./first_steps { FirstSteps }
 import ./landing_forms { LandingForm }
 import ./layout { Shell }
@@ -80,6 +80,7 @@ fn columns(is_agent: Bool) -> List<Column> {
   stages = [Stage.full, Stage.emptied].map(it => FilterOption { value: it.name, label: it.label })
   all = [
     data_table.column("number", "Container", also_shows: ["vessel", "kind"]),
+    kind_column(),
     data_table.column("importer", "Importer", filter: true, cell_class: "wrap"),
     data_table.column("stage", "Cargo", options: stages),
     data_table.column("landed", "Landed"),
@@ -93,6 +94,7 @@ fn columns(is_agent: Bool) -> List<Column> {
 view Cell(summary: Summary, field: Str, currency: Currency) {
   match field {
     "number" => <ContainerName summary={summary} class="row-link"/>
+    "kind" => "{summary.kind.label}"
     "importer" => "{summary.importer}"
     "stage" => <span class="status" class.primary={summary.stage is :emptied}>
       {summary.stage.label}

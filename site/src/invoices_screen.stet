@@ -1,6 +1,7 @@
 // The invoices and credit notes that have been issued, and for agents, what hasn't been yet.
 import browser
 import csv
+import fields
 import icons { Icon }
 import locale
 import extra/data_table { Column, DataTable }
@@ -13,15 +14,20 @@ import ./container_parts { Amount }
 import ./layout { Shell }
 import ./wording { currency_code, invoice_kind, invoice_name }
 
+// The search reads a row's fields, so its name has to be one.
+data Row { name: Text, invoice: Listed }
+
+Row is fields.Fields
+
 view InvoicesScreen() at "/invoices" in Shell {
   live me = await Server.account.me()
   live all = await Server.invoices.list()
   live settings = await Server.harbor.settings()
-  live table =
-    data_table.table(@all, it => "{it.number}", columns(@me.is_agent), default_sort: "-number")
+  live rows = @all.map(it => Row { name: invoice_name(it.number, it.total), invoice: it })
+  live table = data_table.table(@rows, it => "{it.invoice.number}", columns(@me.is_agent), default_sort: "-invoice.number")
 
   // The download follows the table's search and filter.
-  live listed = @table.matching_rows()
+  live listed = @table.matching_rows().map(row => row.invoice)
 
   <title>"Invoices"</title>
   <header>
@@ -33,12 +39,10 @@ view InvoicesScreen() at "/invoices" in Shell {
   <DataTable table={@table} label="Invoices" empty="No invoices have been issued." class="issued">
     view cell(row, field) {
       match field {
-        "number" => <a class="row-link" href="/invoices/{row.number}">
-          {invoice_name(row.number, row.total)}
-        </a>
-        "date" => "{locale.date(row.date)}"
-        "last_day" => "{locale.date(row.last_day)}"
-        "total" => <Amount value={row.total} currency={@settings.currency}/>
+        "invoice.number" => <a class="row-link" href="/invoices/{row.invoice.number}">{row.name}</a>
+        "invoice.date" => "{locale.date(row.invoice.date)}"
+        "invoice.last_day" => "{locale.date(row.invoice.last_day)}"
+        "invoice.total" => <Amount value={row.invoice.total} currency={@settings.currency}/>
         else => "{@table.cell_text(row, field)}"
       }
     }
@@ -85,13 +89,13 @@ view NotYetInvoiced(currency: Currency) {
 
 fn columns(is_agent: Bool) -> List<Column> {
   all = [
-    data_table.column("number", "Number"),
-    data_table.column("importer", "Importer", filter: true),
-    data_table.column("date", "Date"),
-    data_table.column("last_day", "Charges through"),
-    data_table.column("total", "Total"),
+    data_table.column("invoice.number", "Number", also_shows: ["name"]),
+    data_table.column("invoice.importer", "Importer", filter: true),
+    data_table.column("invoice.date", "Date"),
+    data_table.column("invoice.last_day", "Charges through"),
+    data_table.column("invoice.total", "Total"),
   ]
-  all.filter(column => is_agent or column.field != "importer")
+  all.filter(column => is_agent or column.field != "invoice.importer")
 }
 
 fn spreadsheet(listed: [Listed], currency: Currency) -> Text {

@@ -10,7 +10,7 @@ import ../../src/containers
 import ../../src/harbor
 import ../../src/port_settings { Currency }
 import ../../src/summaries { Summary }
-import ./container_parts { Amount, ContainerName, Stat }
+import ./container_parts { Amount, ContainerName, Stat, kind_column }
 import ./layout { Shell }
 import ./wording { currency_code, money }
 
@@ -78,6 +78,7 @@ view ReturnedScreen(edit since: Date? = none, edit until: Date? = none) at "/ret
 fn columns(is_agent: Bool) -> List<Column> {
   all = [
     data_table.column("number", "Container", also_shows: ["vessel", "kind"]),
+    kind_column(),
     data_table.column("importer", "Importer", filter: true),
     data_table.column("landed", "Landed"),
     data_table.column("returned", "Returned"),
