@@ -31,20 +31,48 @@ def check_plan(importer):
     return seconds
 
 
+def add_flat_rate_importer(name):
+    id = call("importers/add", name=name)
+    flat = {"free_days": 0, "steps": [], "last_rate": 10}
+    call("contracts/set_terms", importer_id=id, kind="dry_40", change={"was": None, "now": flat})
+    return id
+
+
+def move(id, importer):
+    call("landings/move", seen=call("containers/details", id=id)["record"], importer_id=importer)
+
+
 # Moves all that an importer has, and has been billed for, to one with no free days.
 def check_moves(importer, today):
-    bolt = call("importers/add", name="Bolt")
-    flat = {"free_days": 0, "steps": [], "last_rate": 10}
-    call("contracts/set_terms", importer_id=bolt, kind="dry_40", change={"was": None, "now": flat})
+    bolt = add_flat_rate_importer("Bolt")
     ids = [it["id"] for it in call("containers/out")]
     for id in ids:
-        call("landings/move", seen=call("containers/details", id=id)["record"], importer_id=bolt)
+        move(id, bolt)
     assert len(call("unloading/plan", importer_id=bolt)["suggestions"]) == len(ids)
 
     credit = invoice(importer, today)
     assert all(line["is_moved"] for line in credit["lines"])
     assert credit["total"] == -BATCH * sum(cost(days) for days in DAYS_OUT[:-1])
     assert invoice(bolt, today)["total"] == BATCH * 10 * sum(DAYS_OUT[:-1])
+
+
+# Containers that are back go to an importer that has had no invoice. Only the new ones count as
+# billed by hand, and its preview warns of those.
+def check_by_hand(importer, today):
+    billed = [{"id": it["id"], "number": it["number"]} for it in call("containers/out")]
+    arrival = {"importer_id": importer, "kind": "dry_40", "vessel": "", "date": str(today), "returned": str(today)}
+    new = call("landings/record", arrival={**arrival, "numbers": " ".join(number(9000 + i) for i in range(BATCH))})
+    call("returns/record", chosen=billed, date=str(today))
+    cole = add_flat_rate_importer("Cole")
+    for id in [it["id"] for it in billed] + new:
+        move(id, cole)
+
+    request = {"importer_id": cole, "last_day": str(today), "by_hand_through": str(today)}
+    preview = call("invoicing/preview", request=request)
+    assert preview["sheet"]["total"] == BATCH * 10 * sum(DAYS_OUT[:-1])
+    assert preview["by_hand_total"] == BATCH * 10
+    assert sorted(line["container_id"] for line in preview["moved_by_hand"]) == sorted(new)
+    call("invoicing/issue", seen=preview["receipt"])
 
 
 def check(log):
@@ -94,6 +122,7 @@ def check(log):
     assert len(credit["lines"]) == BATCH and credit["total"] == -BATCH * cost(DAYS_OUT[-1])
     assert [it["total"] for it in call("invoices/list")] == [credit["total"], first["total"]]
     check_moves(importer, today)
+    check_by_hand(importer, today)
     assert call("invoices/issued", number=1)["sheet"] == first
 
 
