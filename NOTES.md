@@ -3,16 +3,16 @@
 ## Open questions
 The tickets are silent on these. Each says what the app does until the owner decides.
 
-1. **How much of a moved container's past may its importer's people see?** The ticket gives its page the whole history, both importers' names and all of its invoices. But importers see only their own records, so only agents get all that. An importer's people get their own invoices, and the lines that were written while it was theirs. The move that brought it says "Moved from another importer".
-2. **May an importer tell that a moved container had been invoiced to another?** A move is meant to tell it nothing of what the other was billed. But such a container gets a line on its first invoice even if it was back by the "billed by hand" date, so it can work that much out. The app gives the line, as the ticket asks, and never says who was billed or how much.
-3. **Has an invoice billed a container that cost nothing then?** The app takes it that it hasn't, and hasn't counted it as billed by hand either, since it saved no amount for it. So if that container is moved and costs the next importer something, it can count as billed by hand there, with the preview's warning.
+1. **May an importer tell that a moved container had been invoiced to another?** A move is meant to tell it nothing of what the other was billed. But such a container gets a line on its first invoice even if it was back by the "billed by hand" date, so it can work that much out. The app gives the line, as the ticket asks, and never says who was billed or how much.
+2. **Has an invoice billed a container that cost nothing then?** The app takes it that it hasn't, and hasn't counted it as billed by hand either, since it saved no amount for it. So if that container is moved and costs the next importer something, it can count as billed by hand there, with the preview's warning.
 
 ## Rules that must always hold
 There are three kinds of people. An *importer's person* works for one importer. An *agent* works for the line. An *admin* is an agent who also gives out roles and sets up the port.
 
 Who may see and do what
 - Importers see only their own containers, warehouse, charges, invoices and terms, earlier terms included. Agents see everyone's.
-- A move tells neither importer who the other is, or anything of what the other did or was billed, apart from what the open question above says.
+- A move tells neither importer who the other is, or anything of what the other did or was billed, apart from what the first open question says.
+- Only agents see a moved container's whole history, both importers' names and all of its invoices. An importer's people get their own invoices, and the lines that were written while it was theirs. The move that brought it says "Moved from another importer".
 - Only an agent can record a return, correct it, or take it back.
 - Only an agent can add an importer, set its terms, record or correct a landing, move a container, or excuse a day.
 - Only an agent can say which importer someone works for.

@@ -16,6 +16,14 @@ If a container was recorded for the wrong importer, press Move on its page. Its 
 
 NOTES.md has the rules, and what's still open.
 
+## Limits
+- The app doesn't know what was really billed by hand, or to whom. It takes the agent's date, and counts the charges of the containers that the importer has at its first invoice, apart from those that have been on another importer's. **So a container that was billed by hand can still be billed twice or missed** if it's moved before the first invoice of the importer that got that bill. That importer isn't credited, and is billed again if it gets the container back. The preview names each moved container that will count as billed by hand, with its amount, so check those before you issue it.
+- A "billed by hand" date that was wrong or left out can't be put right later. Nor can a container that an issued invoice has wrongly counted that way.
+- A move isn't refused just because another agent has moved the container there and back in the meantime.
+- One importer's people can use up a container's 100 lines of history, and the next importer's then can't mark it as emptied.
+- Moving the time zone west can leave a return dated tomorrow. Until that day, the container is neither under Containers nor in Returned's usual range, and its page can disagree with Invoices about what's not yet billed.
+- An agent can act as one of an importer's people, by inviting a second address of their own. The history shows only the name that they chose.
+
 ## Starting it
 It's written in Stet, and its tests and `stet run --watch` need Node 22.15 or later.
 
@@ -82,7 +90,7 @@ Proved, of every invoice as it's issued:
 - It has a line, and its last day isn't before that of the importer's previous invoice.
 - Issuing changes no container.
 
-The app doesn't know what was really billed by hand, or to whom. It takes the agent's date, and counts the charges of the containers that the importer has at its first invoice, apart from those on another importer's. **So a container that was billed by hand can still be billed twice or missed** if it's moved before the first invoice of the importer that got that bill, or if that date is wrong or left out. The preview names each moved container that will count as billed by hand, with its amount, so check those before you issue it. An invoice that has already counted one wrongly stays as it is. A moved container is also on both importers' bills until the old one's next invoice credits it.
+These go by what the app counts as billed by hand, which may not be what was (see Limits). A moved container is also on both importers' bills until the old one's next invoice credits it.
 
 Proved for every mutation, and also checked on every save:
 - Only an agent can issue an invoice. It records their id and that day's date, and its last day isn't after that.
