@@ -17,7 +17,8 @@ If a container was recorded for the wrong importer, press Move on its page. Its 
 NOTES.md has the rules, and what's still open.
 
 ## Limits
-- The app doesn't know what was really billed by hand, or to whom. It takes the agent's date, and counts the charges of the containers that the importer has at its first invoice, apart from those that have been on another importer's. **So a container that was billed by hand can still be billed twice or missed** if it's moved before the first invoice of the importer that got that bill. That importer isn't credited, and is billed again if it gets the container back. The preview names each moved container that will count as billed by hand, with its amount, so check those before you issue it.
+- The app doesn't know what was really billed by hand, or to whom. It takes the agent's date, and counts the charges of the containers that the importer has at its first invoice, apart from those that have been on another importer's. **So a container that was billed by hand can still be billed twice or missed** if it's moved before the first invoice of the importer that got that bill. That importer isn't credited, and may be billed again if it gets the container back. The preview names each moved container that will count as billed by hand, with its amount, so check those before you issue it.
+- A container that's removed, and then recorded for another importer, is a new one to the app. It can count as billed by hand with no warning, whatever the old one was billed, so use Move instead.
 - A "billed by hand" date that was wrong or left out can't be put right later. Nor can a container that an issued invoice has wrongly counted that way.
 - A move isn't refused just because another agent has moved the container there and back in the meantime.
 - One importer's people can use up a container's 100 lines of history, and the next importer's then can't mark it as emptied.
