@@ -24,7 +24,12 @@ view InvoicesScreen() at "/invoices" in Shell {
   live all = await Server.invoices.list()
   live settings = await Server.harbor.settings()
   live rows = @all.map(it => Row { name: invoice_name(it.number, it.total), invoice: it })
-  live table = data_table.table(@rows, it => "{it.invoice.number}", columns(@me.is_agent), default_sort: "-invoice.number")
+  live table = data_table.table(
+    @rows,
+    it => "{it.invoice.number}",
+    columns(@me.is_agent),
+    default_sort: "-invoice.number",
+  )
 
   // The download follows the table's search and filter.
   live listed = @table.matching_rows().map(row => row.invoice)
