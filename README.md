@@ -6,7 +6,7 @@ A shipping line's portal for its importers. It tracks each container's free days
 - **Agents** set each importer's terms, record and correct landings and returns, move a container to the right importer, excuse days when the port was closed, issue invoices, and invite the importers' people. Closures shows everyone who counted an excused day again, and Removed shows agents who removed a container.
 - **Admins** are agents who also give out roles, and set the port's time zone and currency. Any admin can demote or disable another.
 
-Disabling someone, or lowering their role, withdraws all their invitations that haven't been accepted, and enabling them brings none back. **Accounts that were already accepted stay, and so do invitations from before the app recorded who sent them.** So when someone leaves, look through People for any that you don't know.
+Nobody joins by themselves, so an agent invites them. Disabling someone, or lowering their role, withdraws all their invitations that haven't been accepted, and enabling them brings none back. **Accounts that were already accepted stay, and so do invitations from before the app recorded who sent them.** So when someone leaves, look through People for any that you don't know.
 
 A container is billed by the terms that were in force on the day it landed, even if it's recorded later. Terms can't be dated ahead or back, so set them on the day that they begin. An agent can still apply the current ones to a single container.
 
@@ -14,7 +14,7 @@ An invoice bills each container's charges through a last day, less all that's be
 
 If a container was recorded for the wrong importer, press Move on its page. Its whole stay is then charged to the new importer, by that importer's terms for its landing date, and the old importer's next invoice credits what it was billed. Agents see its whole history and all its invoices, and an importer's people see only their own part.
 
-NOTES.md has the rules, and what's still open.
+NOTES.md has the rules.
 
 ## Limits
 - The app doesn't know what was really billed by hand, or to whom. It takes the agent's date, and counts the charges of the containers that the importer has at its first invoice, apart from those that have been on another importer's. **So a container that was billed by hand can still be billed twice or missed** if it's moved before the first invoice of the importer that got that bill. That importer isn't credited, and may be billed again if it gets the container back. The preview names each moved container that will count as billed by hand, with its amount, so check those before you issue it.
