@@ -143,8 +143,7 @@ fn add_records(firm: Firm, name: Str) {
   firm.give_back(land_named(firm, name, name.size + 50), feb(27))
 
   // A container can only land once, so this one is removed to leave a request that can be copied.
-  spare = firm.details(land_named(firm, name, name.size + 100))
-  firm.agent.send(Server.landings.remove(Seen.of(spare.record)))
+  firm.remove(land_named(firm, name, name.size + 100))
 
   // The second invoice is for the next day, so that there's still something to preview.
   _ = issue_for(firm, last_day: feb(27), by_hand: feb(27))
@@ -173,8 +172,7 @@ fn move_and_move_back(firm: Firm, name: Str) {
   id = land_named(firm, name, name.size + 300)
   depot.take_over(id)
   firm.take_over(id)
-  seen = Seen.of(firm.details(id).record)
-  firm.agent.send(Server.landings.apply_current_terms(seen, Seen.of(usual_terms)))
+  firm.apply_terms(id, usual_terms)
 }
 
 fn land_named(firm: Firm, vessel: Str, serial: Int) -> Text {

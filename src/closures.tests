@@ -74,7 +74,7 @@ test "everyone sees who counted a day again, even once it's excused afresh"
     id = acme.land(1, march(3))
     acme.agent.send(Server.closures.excuse(march(11), none, "Storm"))
     expect acme.charges(id) == 200
-    acme.agent.send(Server.closures.count_again(Seen.of(acme.agent.send(Server.closures.list()))))
+    acme.count_all_again()
     expect acme.charges(id) == 300
 
     trace: List<Text> = ["Thursday, March 11, 2027", "Storm", "gus", "Mar 12, 2027, 9:00 AM"]

@@ -2,9 +2,8 @@
 import calls { Edit }
 import test_tabs { BrowserTab }
 import server/scenarios
-import ./account { signed_in }
 import ./dates { feb }
-import ./harbor
+import ./firms { set_port }
 import ./invoicing { issue_for }
 import ./main { play }
 import ./moves { Mixup, mixup }
@@ -19,8 +18,7 @@ fn expect_rupees(tab: BrowserTab) {
 
 test "every screen and download with an amount has the port's currency" {
   play(() => {
-    rupees = Edit.of(PortSettings {}, PortSettings { currency: :inr })
-    _ = signed_in("admin").send(Server.harbor.change_settings(rupees))
+    set_port(PortSettings { currency: :inr })
     Mixup { acme, bolt, a, b } = mixup()
     acme.clerk.send(Server.unloading.set_emptied(acme.land(3, feb(24)), true))
     bolt.take_over(a)

@@ -1,16 +1,19 @@
-// The people and records that most scenes begin with.
+// The helpers that scenes share: the importers that they begin with, and what an agent does.
 import calls { Edit, Seen }
 import time { Date }
 import server/scenarios { TestClient, wait }
 import ../share/terms { Kind, Money, Step, Terms, usual_terms }
+import ./account { signed_in }
+import ./closures
 import ./container { Landing }
 import ./container_numbers { numbered }
+import ./containers
 import ./contracts
 import ./harbor
 import ./importers
-import ./landings { Arrival }
+import ./landings { Arrival, Record }
 import ./people { invited }
-import ./containers
+import ./port_settings { PortSettings }
 import ./returns
 
 // Day 1 is free, days 2 and 3 cost 120, and the rest cost 300.
@@ -26,6 +29,9 @@ pub const lenient_terms = Terms {
   steps: [Step { days: 5, rate: 100 }],
   last_rate: 200,
 }
+
+// Every day costs 10.
+pub const flat_terms = Terms { free_days: 0, steps: [], last_rate: 10 }
 
 // An importer, one of its people, and the agent who looks after it.
 pub data Firm { id: Text, clerk: TestClient, agent: TestClient }
@@ -48,6 +54,22 @@ pub fn add_firm(agent: TestClient, name: Str, clerk: Str) -> Firm {
   Firm { id, clerk: invited(clerk, works_for: id).0, agent }
 }
 
+pub fn Firm.set_terms(self, kind: Kind, agreed: Terms) {
+  shown = @agent.send(Server.contracts.terms_of(@id)).first_where(it => it.kind == kind)
+  _ = @agent.send(Server.contracts.set_terms(@id, kind, Edit.of(shown?.terms, some(agreed))))
+}
+
+// ## Containers
+
+pub fn Firm.details(self, id: Str) -> containers.Details {
+  @agent.send(Server.containers.details(id))
+}
+
+pub fn Firm.charges(self, id: Str) -> Money { @details(id).summary.charges }
+
+// The container as the agent sees it now, to send with a decision about it.
+pub fn Firm.seen(self, id: Str) -> Seen<Record> { Seen.of(@details(id).record) }
+
 pub fn Firm.arrival(self, numbers: Str, date: Date, kind: Kind = :dry_40) -> Arrival {
   Arrival { importer_id: @id, kind, vessel: "Petrel", date, numbers }
 }
@@ -57,9 +79,27 @@ pub fn Firm.land(self, serial: Int, date: Date, kind: Kind = :dry_40) -> Text {
   copy @agent.send(Server.landings.record(@arrival(numbered(serial), date, kind: kind)))[0]
 }
 
-pub fn Firm.details(self, id: Str) -> containers.Details {
-  @agent.send(Server.containers.details(id))
+pub fn Firm.correct(self, id: Str, kind: Kind, date: Date) {
+  was = copy @details(id).record.landing
+  _ = @agent.send(Server.landings.correct(id, Edit.of(was, Landing { ..was, kind, date })))
 }
+
+pub fn Firm.renumber(self, id: Str, serial: Int) {
+  (was, number) = (copy @details(id).record.landing, numbered(serial))
+  _ = @agent.send(Server.landings.correct(id, Edit.of(was, Landing { ..was, number })))
+}
+
+// `current` has to be the firm's current terms for the container's kind.
+pub fn Firm.apply_terms(self, id: Str, current: Terms) {
+  @agent.send(Server.landings.apply_current_terms(@seen(id), Seen.of(current)))
+}
+
+// Moves a container to this firm.
+pub fn Firm.take_over(self, id: Str) { @agent.send(Server.landings.move(@seen(id), @id)) }
+
+pub fn Firm.remove(self, id: Str) { @agent.send(Server.landings.remove(@seen(id))) }
+
+// ## Returns
 
 pub fn Firm.chosen(self, id: Str) -> returns.Chosen {
   returns.Chosen { id, number: @details(id).summary.number }
@@ -69,24 +109,29 @@ pub fn Firm.give_back(self, id: Str, date: Date) {
   @agent.send(Server.returns.record([@chosen(id)], date))
 }
 
-pub fn Firm.charges(self, id: Str) -> Money { @details(id).summary.charges }
-
-pub fn Firm.set_terms(self, kind: Kind, agreed: Terms) {
-  shown = @agent.send(Server.contracts.terms_of(@id)).first_where(it => it.kind == kind)
-  _ = @agent.send(Server.contracts.set_terms(@id, kind, Edit.of(shown?.terms, some(agreed))))
+pub fn Firm.correct_return(self, id: Str, date: Date) {
+  was = @details(id).record.returned else panic("it has been returned")
+  _ = @agent.send(Server.returns.correct(id, Edit.of(was, date)))
 }
 
-pub fn Firm.correct(self, id: Str, kind: Kind, date: Date) {
-  was = copy @details(id).record.landing
-  _ = @agent.send(Server.landings.correct(id, Edit.of(was, Landing { ..was, kind, date })))
-}
+pub fn Firm.take_back(self, id: Str) { @agent.send(Server.returns.take_back(@seen(id))) }
 
-// Moves a container to this firm.
-pub fn Firm.take_over(self, id: Str) {
-  @agent.send(Server.landings.move(Seen.of(@details(id).record), @id))
+// ## The port's days
+
+pub fn Firm.count_all_again(self) {
+  @agent.send(Server.closures.count_again(Seen.of(@agent.send(Server.closures.list()))))
 }
 
 // Waits until this time of day on a later date at the port.
 pub fn Firm.wait_until(self, date: Date) {
   wait(24h * time.days_between(@agent.send(Server.harbor.today()), date))
 }
+
+pub fn set_port(settings: PortSettings) {
+  admin = signed_in("admin")
+  was = admin.send(Server.harbor.settings())
+  _ = admin.send(Server.harbor.change_settings(Edit.of(was, settings)))
+}
+
+// A scene starts just after 09:00 UTC, which is 22:00 on the day before in Niue.
+pub fn move_west() { set_port(PortSettings { zone: "Pacific/Niue" }) }

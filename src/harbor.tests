@@ -2,8 +2,7 @@ import test_tabs
 import server/scenarios { wait }
 import ./account { signed_in }
 import ./dates { feb, march }
-import ./firms { acme_firm }
-import ./returns
+import ./firms { acme_firm, move_west, set_port }
 import ./unloading
 import ./main { play }
 import ./people { invited }
@@ -27,17 +26,15 @@ test "the day changes at midnight in the zone that an admin chose" with scenario
 
 test "a return can be taken back after the zone moves today behind its landing" with scenarios {
   play(() => {
-    (acme, admin) = (acme_firm(), signed_in("admin"))
-    (east, west) =
-      (PortSettings { zone: "Pacific/Kiritimati" }, PortSettings { zone: "Pacific/Niue" })
-    _ = admin.send(Server.harbor.change_settings(Edit.of(PortSettings {}, east)))
+    acme = acme_firm()
+    set_port(PortSettings { zone: "Pacific/Kiritimati" })
     wait(90m)
     id = acme.land(1, march(1))
     acme.give_back(id, march(2))
-    _ = admin.send(Server.harbor.change_settings(Edit.of(east, west)))
-    expect admin.send(Server.harbor.today()) == feb(28)
+    move_west()
+    expect acme.agent.send(Server.harbor.today()) == feb(28)
 
-    acme.agent.send(Server.returns.take_back(calls.Seen.of(acme.details(id).record)))
+    acme.take_back(id)
     expect acme.clerk.send(Server.unloading.plan(acme.id)).suggestions.map(it => it.summary.id)
       == [id]
   })

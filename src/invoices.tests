@@ -1,14 +1,12 @@
 import calls { Edit }
 import test_tabs { BrowserTab, css }
 import server/scenarios { kill, start }
-import ./account { signed_in }
 import ./closures
 import ./container_numbers { numbered }
 import ./dates { feb, march }
-import ./firms { add_firm }
-import ./harbor
+import ./firms { add_firm, move_west, set_port }
 import ./importers
-import ./invoicing { Yard, acme_yard, count_all_again, issue_for, preview_for, remove, renumber }
+import ./invoicing { Yard, acme_yard, issue_for, preview_for }
 import ./main { play }
 import ./port_settings { PortSettings }
 
@@ -26,7 +24,7 @@ test "an invoice shows who it's from and to, and how each line adds up" {
     acme = copy acme_yard().acme
     tab = acme.clerk.open_tab("/invoices")
     expect tab.is_visible("No invoices have been issued.") and tab.is_disabled("Download CSV")
-    name_port("", "Mombasa")
+    set_port(PortSettings { name: "Mombasa" })
     _ = issue_for(acme)
 
     tab.visit("/containers")
@@ -43,18 +41,13 @@ test "an invoice shows who it's from and to, and how each line adds up" {
   })
 }
 
-fn name_port(was: Str, name: Str) {
-  naming = Edit.of(PortSettings { name: was }, PortSettings { name })
-  _ = signed_in("admin").send(Server.harbor.change_settings(naming))
-}
-
 test "credit notes are negative in the list and its download, which have the latest first" {
   play(() => {
     acme = copy acme_yard().acme
     _ = issue_for(acme)
     acme.agent.send(Server.closures.excuse(feb(21), none, "Fog"))
     _ = issue_for(acme)
-    count_all_again(acme)
+    acme.count_all_again()
     _ = issue_for(acme)
 
     tab = acme.agent.open_tab("/invoices")
@@ -75,7 +68,7 @@ test "an importer's people see only their own invoices, and can't preview or iss
     Yard { acme, b, .. } = acme_yard()
     bolt = add_firm(acme.agent, "Bolt", "bo")
     _ = issue_for(acme)
-    remove(acme, b)
+    acme.remove(b)
     _ = bolt.land(2, feb(20))
     _ = issue_for(bolt)
     receipt = copy preview_for(acme).receipt
@@ -109,8 +102,8 @@ test "an invoice keeps its names and numbers, and the next has the new ones" {
     Yard { acme, a, .. } = acme_yard()
     first = acme.clerk.send(Server.invoices.issued(issue_for(acme)))
     _ = acme.agent.send(Server.importers.rename(acme.id, Edit.of("Acme", "Acme Foods")))
-    name_port("", "Mombasa")
-    renumber(acme, a, 7)
+    set_port(PortSettings { name: "Mombasa" })
+    acme.renumber(a, 7)
     acme.wait_until(march(2))
     tab = acme.clerk.open_tab("/invoices/{issue_for(acme)}")
     expect tab.texts(css("h1, .total")) == ["Invoice 2", "Total $0.00"]
@@ -158,7 +151,7 @@ test "agents see what each importer hasn't been invoiced, through today" {
     _ = issue_for(acme, by_hand: feb(22))
     tab.reload()
     expect tab.texts(css(".unbilled td"))[..3] == ["Acme", "Feb 28, 2027", "$200.00"]
-    remove(acme, b)
+    acme.remove(b)
     tab.reload()
     expect tab.texts(css(".unbilled td"))[2] == "-$600.00"
     tab.click(css(".unbilled a", text: "Acme"))
@@ -208,8 +201,7 @@ test "after the time zone moves west, the next invoice waits for the last one's 
   play(() => {
     acme = copy acme_yard().acme
     _ = issue_for(acme, last_day: march(1))
-    west = Edit.of(PortSettings {}, PortSettings { zone: "Pacific/Niue" })
-    _ = signed_in("admin").send(Server.harbor.change_settings(west))
+    move_west()
     expect issue_for(acme, last_day: feb(28)) fails e and e.message.contains("previous invoice")
     expect issue_for(acme, last_day: march(1)) fails e and e.message.contains("after today")
     expect acme.agent.send(Server.invoicing.unbilled())[0].amount == -200

@@ -1,15 +1,12 @@
 import calls { Edit }
 import server/scenarios { kill, start }
 import ../share/terms { Money }
-import ./container { Landing }
 import ./container_numbers { numbered }
 import ./dates { feb, march }
 import ./firms { Firm, acme_firm, add_firm }
 import ./invoice { Line, StepCharge }
-import ./landings
 import ./main { play }
 import ./closures
-import ./returns
 import ./importers
 
 with scenarios
@@ -46,22 +43,6 @@ fn settle(firm: Firm, last_day: Date = feb(28)) -> (Int, List<(Text, Money, Mone
     issue_for(firm, last_day: last_day),
     lines.map(it => (copy it.container_id, it.billed_before, it.amount)),
   )
-}
-
-pub fn count_all_again(firm: Firm) {
-  firm.agent.send(Server.closures.count_again(Seen.of(firm.agent.send(Server.closures.list()))))
-}
-
-pub fn renumber(firm: Firm, id: Str, serial: Int) {
-  was = copy firm.details(id).record.landing
-  _ = firm.agent.send(Server.landings.correct(id, Edit.of(was, Landing {
-    ..was,
-    number: numbered(serial),
-  })))
-}
-
-pub fn remove(firm: Firm, id: Str) {
-  firm.agent.send(Server.landings.remove(Seen.of(firm.details(id).record)))
 }
 
 fn steps(pairs: [(Int, Int)]) -> List<StepCharge> {
@@ -155,7 +136,7 @@ test "a day that's excused is credited, and billed again once it counts again" {
         .map(it => (copy it.container_id, it.amount))
       == [(copy a, -100)]
     expect settle(acme) == (2, [(copy a, 400, -100), (copy b, 600, -200)])
-    count_all_again(acme)
+    acme.count_all_again()
     expect settle(acme) == (3, [(copy a, 300, 100), (copy b, 400, 200)])
   })
 }
@@ -164,7 +145,7 @@ test "a return that's taken back and a corrected landing are settled" {
   play(() => {
     Yard { acme, a, b, .. } = acme_yard()
     _ = issue_for(acme)
-    acme.agent.send(Server.returns.take_back(Seen.of(acme.details(a).record)))
+    acme.take_back(a)
     acme.correct(b, :dry_40, march(1))
     expect settle(acme) == (2, [(copy a, 400, 1200), (copy b, 600, -600)])
   })
@@ -175,8 +156,7 @@ test "terms that are applied to a container that has been billed are settled" {
     Yard { acme, a, .. } = acme_yard()
     _ = issue_for(acme)
     acme.set_terms(:dry_40, firms.lenient_terms)
-    seen = Seen.of(acme.details(a).record)
-    acme.agent.send(Server.landings.apply_current_terms(seen, Seen.of(firms.lenient_terms)))
+    acme.apply_terms(a, firms.lenient_terms)
     expect settle(acme) == (2, [(copy a, 400, -300)])
   })
 }
@@ -186,7 +166,7 @@ test "a preview can't be issued once anything on it has changed, even if its tot
     Yard { acme, a, .. } = acme_yard()
     stale = Seen.of(preview_for(acme).receipt)
     if each(true, false) {
-      _ = acme.agent.send(Server.returns.correct(a, Edit.of(feb(22), feb(23))))
+      acme.correct_return(a, feb(23))
     } else {
       _ = acme.agent.send(Server.importers.rename(acme.id, Edit.of("Acme", "Apex")))
     }
@@ -216,7 +196,7 @@ test "a preview is used up, even if the same amounts fall due again" {
     acme.agent.send(Server.closures.excuse(feb(21), none, "Fog"))
     first = preview_for(acme)
     _ = issue_for(acme)
-    count_all_again(acme)
+    acme.count_all_again()
     _ = issue_for(acme)
     acme.agent.send(Server.closures.excuse(feb(21), none, "Fog"))
     expect preview_for(acme).sheet == first.sheet
@@ -230,7 +210,7 @@ test "a container that was billed to the wrong importer is billed to the right o
     Yard { acme, b, .. } = acme_yard()
     bolt = add_firm(acme.agent, "Bolt", "bo")
     _ = issue_for(acme)
-    remove(acme, b)
+    acme.remove(b)
     moved = bolt.land(2, feb(20))
     expect settle(bolt) == (2, [(copy moved, 0, 600)])
 
@@ -245,20 +225,16 @@ test "a removed container's line has its number and dates as they last were" {
   play(() => {
     Yard { acme, a, c, .. } = acme_yard()
     _ = issue_for(acme)
-    renumber(acme, a, 9)
+    acme.renumber(a, 9)
     acme.correct(a, :dry_40, feb(16))
     has_landed_again = each(true, false)
-    if has_landed_again {
-      _ = acme.land(9, march(1))
-    } else {
-      acme.agent.send(Server.returns.take_back(Seen.of(acme.details(a).record)))
-    }
+    if has_landed_again { _ = acme.land(9, march(1)) } else { acme.take_back(a) }
 
-    remove(acme, a)
+    acme.remove(a)
 
     // One that was never billed leaves no line.
-    acme.agent.send(Server.returns.take_back(Seen.of(acme.details(c).record)))
-    remove(acme, c)
+    acme.take_back(c)
+    acme.remove(c)
     expect preview_for(acme).sheet.lines == [
       Line {
         container_id: a,
@@ -280,7 +256,7 @@ test "a number that's corrected gets one line, if it had been billed and still d
     Yard { acme, a, b, c } = acme_yard()
     _ = issue_for(acme)
     for (id, serial) in [(copy a, 7), (copy a, 8), (copy b, 6), (copy b, 2), (copy c, 9)] {
-      renumber(acme, id, serial)
+      acme.renumber(id, serial)
     }
 
     line = copy preview_for(acme).sheet.lines[0]
@@ -311,8 +287,8 @@ test "a corrected number that was billed by hand gets a line, and so does a stay
   play(() => {
     Yard { acme, a, c, .. } = acme_yard()
     _ = issue_for(acme, by_hand: feb(28))
-    renumber(acme, a, 7)
-    renumber(acme, c, 8)
+    acme.renumber(a, 7)
+    acme.renumber(c, 8)
     late = acme.land(4, feb(1))
     acme.give_back(late, feb(4))
     expect preview_for(acme).sheet.lines.map(it => it.former_number) == [none, numbered(1)]
@@ -327,7 +303,7 @@ test "a first invoice is refused if it has only what was billed by hand, or if t
       and e.message == "There's nothing to invoice."
 
     stale = Seen.of(preview_for(acme, by_hand: feb(22)).receipt)
-    _ = acme.agent.send(Server.returns.correct(a, Edit.of(feb(22), feb(21))))
+    acme.correct_return(a, feb(21))
     expect acme.agent.send(Server.invoicing.issue(stale)) fails e
       and e.message.ends_with("Preview it again.")
     expect issue_for(acme, by_hand: feb(22)) == 1

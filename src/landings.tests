@@ -3,10 +3,9 @@ import server/scenarios
 import ../share/terms { usual_terms }
 import ./container_numbers { numbered }
 import ./dates { feb, march }
-import ./firms { acme_firm, add_firm }
+import ./firms { acme_firm, add_firm, flat_terms }
 import ./main { play }
 import ./containers
-import ./contracts
 
 test "a landing needs terms, and a date in the past year" with scenarios {
   play(() => {
@@ -53,16 +52,9 @@ test "a correction can't pass the return, or take a number that was out then" wi
     acme = acme_firm()
     (id, _) = (acme.land(1, feb(10)), acme.land(2, feb(12)))
     acme.give_back(id, feb(12))
-    was = copy acme.details(id).record.landing
-    expect acme.agent.send(Server.landings.correct(id, Edit.of(was, Landing {
-      ..was,
-      date: feb(13),
-    }))) fails e and e.message == "It had been returned by then."
-
-    expect acme.agent.send(Server.landings.correct(id, Edit.of(was, Landing {
-      ..was,
-      number: numbered(2),
-    }))) fails e and e.message.contains("already recorded as out")
+    expect acme.correct(id, :dry_40, feb(13)) fails e
+      and e.message == "It had been returned by then."
+    expect acme.renumber(id, 2) fails e and e.message.contains("already recorded as out")
   })
 }
 
@@ -70,8 +62,7 @@ test "a container keeps its terms until an agent applies the new ones" with scen
   play(() => {
     acme = acme_firm()
     id = acme.land(1, feb(25))
-    flat = Edit.of(some(usual_terms), some(Terms { free_days: 0, steps: [], last_rate: 10 }))
-    _ = acme.agent.send(Server.contracts.set_terms(acme.id, :dry_40, flat))
+    acme.set_terms(:dry_40, flat_terms)
     tab = acme.agent.open_tab("/containers/{id}")
     expect tab.texts(css(".bill li:last-child")) == ["Total $100.00"]
     tab.click("Apply to this container")
@@ -86,11 +77,10 @@ test "an agent removes a mistaken landing, but not one that's been returned"
   play(() => {
     acme = acme_firm()
     (mistake, real) = (acme.land(1, feb(25)), acme.land(2, feb(25)))
-    stale = Seen.of(acme.details(real).record)
+    stale = acme.seen(real)
     acme.give_back(real, feb(26))
     expect acme.agent.send(Server.landings.remove(stale)) fails e and e.code == "changed_elsewhere"
-    expect acme.agent.send(Server.landings.remove(Seen.of(acme.details(real).record))) fails e
-      and e.message == "Take back its return before you remove it."
+    expect acme.remove(real) fails e and e.message == "Take back its return before you remove it."
 
     tab = acme.agent.open_tab("/containers/{mistake}")
     tab.click("Remove")
@@ -120,17 +110,12 @@ test "correcting a date doesn't apply newer terms, and applying them is in the h
     with scenarios {
   play(() => {
     acme = acme_firm()
-    (id, flat) = (acme.land(1, feb(25)), Terms { free_days: 0, steps: [], last_rate: 10 })
-    _ = acme.agent.send(
-      Server.contracts.set_terms(acme.id, :dry_40, Edit.of(some(usual_terms), some(flat)))
-    )
-    was = copy acme.details(id).record.landing
-    _ = acme.agent.send(Server.landings.correct(id, Edit.of(was, Landing { ..was, date: feb(24) })))
+    id = acme.land(1, feb(25))
+    acme.set_terms(:dry_40, flat_terms)
+    acme.correct(id, :dry_40, feb(24))
     expect acme.details(id).record.terms == usual_terms
 
-    acme.agent.send(
-      Server.landings.apply_current_terms(Seen.of(acme.details(id).record), Seen.of(flat))
-    )
+    acme.apply_terms(id, flat_terms)
     expect acme.details(id).history.last()?.change == :terms_replaced
   })
 }

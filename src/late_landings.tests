@@ -2,13 +2,10 @@
 import calls { Edit, Seen }
 import server/scenarios { kill, start, wait }
 import ../share/terms { Step, Terms, usual_terms }
-import ./account { signed_in }
 import ./dates { feb, march }
-import ./firms { Firm, lenient_acme, lenient_terms }
+import ./firms { Firm, lenient_acme, lenient_terms, move_west }
 import ./harbor
-import ./landings
 import ./main { play }
-import ./port_settings { PortSettings }
 
 with scenarios
 
@@ -64,8 +61,7 @@ test "terms that an agent applied outlast a correction to a date with the same t
   play(() => {
     acme = acme_on(12)
     id = acme.land(1, march(3))
-    seen = Seen.of(acme.details(id).record)
-    acme.agent.send(Server.landings.apply_current_terms(seen, Seen.of(strict_terms)))
+    acme.apply_terms(id, strict_terms)
     expect acme.charges(id) == 1_350
     acme.correct(id, :dry_40, march(4))
     expect acme.charges(id) == 1_050
@@ -115,10 +111,4 @@ test "a time zone that's chosen before there are any terms doesn't put them off"
     acme.set_terms(:dry_40, strict_terms)
     expect acme.details(acme.land(1, feb(28))).record.terms == lenient_terms
   })
-}
-
-// It's just after 09:00 UTC, which is 22:00 on the day before in Niue.
-fn move_west() {
-  moving = Edit.of(PortSettings {}, PortSettings { zone: "Pacific/Niue" })
-  _ = signed_in("admin").send(Server.harbor.change_settings(moving))
 }

@@ -8,7 +8,6 @@ import ./dates { feb }
 import ./firms { Firm, acme_firm, add_firm }
 import ./landings { Arrival }
 import ./main { play }
-import ./returns
 import ../share/terms { Kind }
 
 type Mistake = missed | importer | number | kind | landing_date | early_return | late_return
@@ -36,11 +35,8 @@ fn put_right(mistake: Mistake, acme: Firm, id: Str, has_landed_again: Bool) {
   match mistake {
     :missed => _ = record_stay(acme, 1, :dry_40, 10, 15)
     :importer => {
-      if not has_landed_again {
-        acme.agent.send(Server.returns.take_back(Seen.of(acme.details(id).record)))
-      }
-
-      acme.agent.send(Server.landings.remove(Seen.of(acme.details(id).record)))
+      if not has_landed_again { acme.take_back(id) }
+      acme.remove(id)
       put_right(:missed, acme, "", has_landed_again)
     }
     :number | :kind | :landing_date => {
@@ -48,10 +44,7 @@ fn put_right(mistake: Mistake, acme: Firm, id: Str, has_landed_again: Bool) {
       correction = Edit.of(acme.details(id).record.landing, truth)
       _ = acme.agent.send(Server.landings.correct(id, correction))
     }
-    :early_return | :late_return => {
-      wrong = acme.details(id).record.returned else panic("it was returned")
-      _ = acme.agent.send(Server.returns.correct(id, Edit.of(wrong, feb(15))))
-    }
+    :early_return | :late_return => acme.correct_return(id, feb(15))
   }
 }
 

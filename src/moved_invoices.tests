@@ -8,10 +8,9 @@ import ./dates { feb }
 import ./firms { Firm }
 import ./invoice { Line }
 import ./invoices { lines_on }
-import ./invoicing { issue_for, preview_for, remove, renumber }
+import ./invoicing { issue_for, preview_for }
 import ./main { play }
 import ./moves { Mixup, mixup }
-import ./returns
 
 with scenarios, test_tabs
 
@@ -101,11 +100,11 @@ test "the old importer's line tells nothing of what happened after the move" {
       },
     ]
 
-    renumber(bolt, a, 7)
+    bolt.renumber(a, 7)
     bolt.correct(a, :dry_40, feb(16))
-    bolt.agent.send(Server.returns.take_back(Seen.of(bolt.details(a).record)))
+    bolt.take_back(a)
     expect preview_for(acme) == before
-    remove(bolt, a)
+    bolt.remove(a)
     expect preview_for(acme) == before
     expect preview_for(bolt).sheet.lines.map(it => (it.is_removed, it.is_moved, it.amount))
       == [(true, false, -100)]
@@ -117,7 +116,7 @@ test "a line has the number and dates that it left with, even if those were set 
     Mixup { acme, bolt, b, .. } = mixup()
     _ = issue_for(acme)
     bolt.take_over(b)
-    renumber(bolt, b, 7)
+    bolt.renumber(b, 7)
     bolt.correct(b, :dry_40, feb(19))
     bolt.give_back(b, feb(27))
     acme.take_over(b)

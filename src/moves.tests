@@ -5,18 +5,14 @@ import test_tabs { css }
 import time
 import server/scenarios { TestClient, kill, start, wait }
 import ../share/terms { Terms, usual_terms }
-import ./account { signed_in }
 import ./container_numbers { numbered }
 import ./containers
 import ./dates { feb, march }
-import ./firms { Firm, acme_firm, lenient_terms }
-import ./harbor
+import ./firms { Firm, acme_firm, lenient_terms, move_west }
 import ./importers
-import ./invoicing { remove, renumber }
 import ./landings
 import ./main { play }
 import ./people { invited }
-import ./port_settings { PortSettings }
 import ./removals
 import ./unloading
 
@@ -80,8 +76,7 @@ test "it gets the terms for its landing date, even when it's moved back" {
     acme.wait_until(march(3))
     strict = Terms { free_days: 1, steps: [], last_rate: 300 }
     for firm in [copy acme, copy bolt] { firm.set_terms(:dry_40, strict) }
-    seen = Seen.of(acme.details(b).record)
-    acme.agent.send(Server.landings.apply_current_terms(seen, Seen.of(strict)))
+    acme.apply_terms(b, strict)
     bolt.take_over(b)
     expect bolt.charges(b) == 500
     acme.take_over(b)
@@ -130,13 +125,13 @@ type Meanwhile = corrected | returned | new_terms | moved
 test "a move is refused if the landing, return, terms or importer isn't what the agent saw" {
   play(() => {
     Mixup { acme, bolt, b, .. } = mixup()
-    stale = Seen.of(acme.details(b).record)
+    stale = acme.seen(b)
     match each(Meanwhile.all) {
-      :corrected => renumber(acme, b, 7)
+      :corrected => acme.renumber(b, 7)
       :returned => acme.give_back(b, feb(28))
       :new_terms => {
         acme.set_terms(:dry_40, lenient_terms)
-        acme.agent.send(Server.landings.apply_current_terms(stale, Seen.of(lenient_terms)))
+        acme.apply_terms(b, lenient_terms)
       }
 
       // Cole has Acme's terms, so only the importer differs.
@@ -153,7 +148,7 @@ test "a move is refused if the landing, return, terms or importer isn't what the
 test "being marked as emptied meanwhile doesn't stop a move, and nor does an old or early landing" {
   play(() => {
     Mixup { acme, bolt, b, .. } = mixup()
-    seen = Seen.of(acme.details(b).record)
+    seen = acme.seen(b)
     acme.clerk.send(Server.unloading.set_emptied(b, true))
     acme.agent.send(Server.landings.move(seen, bolt.id))
 
@@ -162,8 +157,7 @@ test "being marked as emptied meanwhile doesn't stop a move, and nor does an old
     bolt.take_over(oldest)
 
     ahead = acme.land(4, march(2))
-    west = Edit.of(PortSettings {}, PortSettings { zone: "Pacific/Niue" })
-    _ = signed_in("admin").send(Server.harbor.change_settings(west))
+    move_west()
     bolt.take_over(ahead)
     expect in_order(bolt).sorted() == [b, oldest, ahead]
   })
@@ -172,7 +166,7 @@ test "being marked as emptied meanwhile doesn't stop a move, and nor does an old
 test "an agent who hasn't seen a move can't remove the container, even if its terms are the same" {
   play(() => {
     Mixup { acme, b, .. } = mixup()
-    stale = Seen.of(acme.details(b).record)
+    stale = acme.seen(b)
     firms.add_firm(acme.agent, "Cole", "cy").take_over(b)
     expect acme.agent.send(Server.landings.remove(stale)) fails e and e.code == "changed_elsewhere"
   })
@@ -182,7 +176,7 @@ test "one that's removed after a move is listed under its last importer" {
   play(() => {
     Mixup { acme, bolt, b, .. } = mixup()
     bolt.take_over(b)
-    remove(bolt, b)
+    bolt.remove(b)
     expect acme.agent.send(Server.removals.list())
         .map(it => "{it.number} {it.importer} {it.landed}")
       == ["{numbered(2)} Bolt 2027-02-20"]
@@ -298,7 +292,7 @@ test "of two moves at once, one succeeds, and a mark that races them doesn't sur
   play(() => {
     Mixup { acme, bolt, b, .. } = mixup()
     rivals = [bolt, add_cole(invited("hal", :agent).0)]
-    seen = Seen.of(acme.details(b).record)
+    seen = acme.seen(b)
     simulate(only: [], () => {
       statuses = tasks.map_index(3, i => if i < 2 {
         rivals[i].agent.post_call(Server.landings.move(seen, rivals[i].id)).status()
@@ -316,7 +310,7 @@ test "of two moves at once, one succeeds, and a mark that races them doesn't sur
 test "a move is saved whole and once, even if the server crashes" {
   play(() => {
     Mixup { acme, bolt, b, .. } = mixup()
-    seen = Seen.of(acme.details(b).record)
+    seen = acme.seen(b)
     same_call = acme.agent.with_header("idempotency-key", "mixup")
     _ = simulate(() => same_call.post_call(Server.landings.move(seen, bolt.id)))
     after = acme.details(b)

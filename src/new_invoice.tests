@@ -11,7 +11,6 @@ import ./invoices
 import ./invoicing { Yard, acme_yard, preview_for }
 import ./main { play }
 import ./people { invited }
-import ./returns
 
 with scenarios
 
@@ -62,7 +61,7 @@ test "an agent whose preview is out of date is told, and previews it again" with
     tab = invited("hal", :agent).0.open_tab("/invoices/new?importer={acme.id}")
     tab.type("Last day", "2027-02-28")
     tab.click("Preview")
-    _ = acme.agent.send(Server.returns.correct(a, Edit.of(feb(22), feb(23))))
+    acme.correct_return(a, feb(23))
     wait(5s)
     expect tab.texts(css(".total")) == ["Total $1,000.00"]
     tab.click("Issue invoice")
@@ -81,7 +80,7 @@ test "an agent whose preview is out of date is told, and previews it again" with
 test "two agents who issue one preview at once make one invoice" {
   play(() => {
     Yard { acme, a, .. } = acme_yard()
-    _ = acme.agent.send(Server.returns.correct(a, Edit.of(feb(22), feb(23))))
+    acme.correct_return(a, feb(23))
     desks = [copy acme, Firm { ..acme, agent: invited("hal", :agent).0 }]
     seen = desks.map(desk => Seen.of(preview_for(desk).receipt))
     simulate(only: [], () => {

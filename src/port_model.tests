@@ -12,7 +12,7 @@ import ./dates { feb }
 import ./firms { Firm, acme_firm, add_firm }
 import ./invoice { Sheet }
 import ./invoices { Issued }
-import ./invoicing { count_all_again, issue_for, preview_for }
+import ./invoicing { issue_for, preview_for }
 import ./landings
 import ./main { play }
 import ./returns
@@ -117,7 +117,7 @@ fn Model.act(edit self, firms: [Firm], action: Action) {
       @excused.push(day)
     }
     :count_again => {
-      count_all_again(firms[0])
+      firms[0].count_all_again()
       @excused.clear()
     }
     :invoice(firm, last, by_hand) => @invoice(firms[firm], firm, last, by_hand)
@@ -131,7 +131,7 @@ fn Model.act(edit self, firms: [Firm], action: Action) {
 fn Model.change(edit self, firms: [Firm], at: Int, deed: Deed) {
   was = copy @stays[at]
   firm = firms[was.firm]
-  seen = Seen.of(firm.details(was.id).record)
+  seen = firm.seen(was.id)
   var stay = copy was, is_possible = was.returned is none
   reply = match deed {
     :give_back(day) => {

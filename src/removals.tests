@@ -3,8 +3,7 @@ import test_tabs { css }
 import server/scenarios
 import ./container_numbers { numbered }
 import ./dates { march }
-import ./firms { lenient_acme }
-import ./landings
+import ./firms { Firm, lenient_acme }
 import ./main { play }
 import ./people { invited }
 
@@ -16,7 +15,7 @@ test "another agent sees who removed a container, and an importer can't" with sc
     tab = invited("hal", :agent).0.open_tab("/removed")
     expect tab.is_visible("No containers have been removed.")
 
-    acme.agent.send(Server.landings.remove(Seen.of(acme.details(id).record)))
+    acme.remove(id)
     tab.visit("/containers")
     tab.click("Removed")
     expect tab.texts(css("tbody td"))
@@ -33,14 +32,15 @@ test "another agent sees who removed a container, and an importer can't" with sc
 test "the list names whoever removed each one, in the order of removal, and outlasts a restart"
     with scenarios {
   play(() => {
-    (acme, hal) = (lenient_acme(), invited("hal", :agent).0)
+    acme = lenient_acme()
+    by_hal = Firm { ..acme, agent: invited("hal", :agent).0 }
     ids = [1, 2, 3].map(serial => acme.land(serial, march(1)))
-    hal.send(Server.landings.remove(Seen.of(acme.details(ids[1]).record)))
-    acme.agent.send(Server.landings.remove(Seen.of(acme.details(ids[2]).record)))
+    by_hal.remove(ids[1])
+    acme.remove(ids[2])
     scenarios.kill()
     scenarios.start([])
-    hal.send(Server.landings.remove(Seen.of(acme.details(ids[0]).record)))
-    expect hal.send(Server.removals.list()).map(it => "{it.number} {it.agent}")
+    by_hal.remove(ids[0])
+    expect by_hal.agent.send(Server.removals.list()).map(it => "{it.number} {it.agent}")
       == ["{numbered(1)} hal", "{numbered(3)} gus", "{numbered(2)} hal"]
   })
 }

@@ -50,8 +50,7 @@ test "an importer can't record a return or take one back, by the page or without
     expect acme.clerk.send(Server.returns.record([acme.chosen(id)], feb(21))) fails e
       and e.kind is :forbidden
     acme.give_back(id, feb(25))
-    expect acme.clerk.send(Server.returns.take_back(Seen.of(acme.details(id).record))) fails e
-      and e.kind is :forbidden
+    expect acme.clerk.send(Server.returns.take_back(acme.seen(id))) fails e and e.kind is :forbidden
   })
 }
 
@@ -76,8 +75,7 @@ test "a return can't be taken back once the container has landed again" with sce
     id = acme.land(1, feb(1))
     acme.give_back(id, feb(5))
     _ = acme.land(1, feb(6))
-    expect acme.agent.send(Server.returns.take_back(Seen.of(acme.details(id).record))) fails e
-      and e.message.contains("already recorded as out")
+    expect acme.take_back(id) fails e and e.message.contains("already recorded as out")
   })
 }
 
@@ -147,7 +145,7 @@ test "a return isn't corrected by an importer, or from an old screen" with scena
     acme.give_back(id, feb(15))
     correcting = Server.returns.correct(id, Edit.of(feb(15), feb(5)))
     expect acme.clerk.send(correcting) fails e and e.kind is :forbidden
-    _ = acme.agent.send(Server.returns.correct(id, Edit.of(feb(15), feb(10))))
+    acme.correct_return(id, feb(10))
     expect acme.agent.send(correcting) fails e and e.code == "changed_elsewhere"
   })
 }

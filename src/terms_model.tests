@@ -4,12 +4,10 @@ import calls { Edit, Seen }
 import time { Date }
 import server/scenarios { wait }
 import ../share/terms { Kind, Terms, usual_terms }
-import ./account { signed_in }
 import ./container_numbers { numbered }
 import ./contracts
 import ./dates { march }
-import ./firms { Firm, acme_firm, add_firm }
-import ./harbor
+import ./firms { Firm, acme_firm, add_firm, set_port }
 import ./landings
 import ./main { play }
 import ./port_settings { PortSettings }
@@ -64,8 +62,7 @@ fn Model.act(edit self, firms: [Firm], action: Action) {
     :apply_current(choice) => {
       stay = copy @stays[choice % @stays.size]
       agreed = @in_force(stay.firm, stay.kind, @today) else panic("it landed with terms")
-      seen = Seen.of(firms[stay.firm].details(stay.id).record)
-      firms[stay.firm].agent.send(Server.landings.apply_current_terms(seen, Seen.of(agreed)))
+      firms[stay.firm].apply_terms(stay.id, agreed)
       @stays[choice % @stays.size].agreed = agreed
     }
     :move(choice, firm) => @move(firms, choice % @stays.size, firm)
@@ -116,8 +113,7 @@ fn play_both(actions: [Action]) {
     diary = [0, 1].map(firm => Entry { firm, kind: :dry_40, date: march(1), agreed: usual_terms })
 
     // From here on, the port's date is a day ahead of UTC's.
-    auckland = Edit.of(PortSettings {}, PortSettings { zone: "Pacific/Auckland" })
-    _ = signed_in("admin").send(Server.harbor.change_settings(auckland))
+    set_port(PortSettings { zone: "Pacific/Auckland" })
     wait(3h)
 
     var model = Model { today: march(2), diary }

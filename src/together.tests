@@ -14,7 +14,6 @@ import ./people { invited }
 import ./returns
 import ./unloading
 import ./warehouse { Warehouse }
-import ./container
 import ./importers
 import ./account
 
@@ -121,12 +120,8 @@ test "a return is refused if the container's number was corrected meanwhile" {
   play(() => {
     acme = acme_firm()
     id = acme.land(1, feb(20))
-    (stale, was) = (acme.chosen(id), copy acme.details(id).record.landing)
-    _ = acme.agent.send(Server.landings.correct(id, Edit.of(was, container.Landing {
-      ..was,
-      number: numbered(2),
-    })))
-
+    stale = acme.chosen(id)
+    acme.renumber(id, 2)
     expect acme.agent.send(Server.returns.record([stale], feb(25))) fails e
       and e.message.contains("has been corrected to")
   })
