@@ -6,12 +6,10 @@ import ../share/terms { Kind, usual_terms }
 import ./account { signed_in }
 import ./container_numbers { numbered }
 import ./dates { feb }
-import ./firms { Firm, acme_firm, add_firm }
+import ./firms { Firm, Mixup, acme_firm, add_firm, mixup }
 import ./importers
-import ./invoicing { issue_for }
 import ./landings
 import ./main { play }
-import ./moves { Mixup, mixup }
 import ./people { Position, invited }
 import ./unloading
 import ./contracts
@@ -84,7 +82,7 @@ test "a container's new importer can't tell the old one's name, marks or invoice
     Mixup { acme, bolt, b, .. } = mixup()
     _ = worlds.secretly(owner: acme.clerk, outsiders: [copy bolt.clerk], () => {
       acme.clerk.send(Server.unloading.set_emptied(b, true))
-      _ = issue_for(acme)
+      _ = acme.issue()
       acme.agent.post_call(Server.importers.rename(acme.id, Edit.of("Acme", "Apex")))
     })
 
@@ -146,8 +144,8 @@ fn add_records(firm: Firm, name: Str) {
   firm.remove(land_named(firm, name, name.size + 100))
 
   // The second invoice is for the next day, so that there's still something to preview.
-  _ = issue_for(firm, last_day: feb(27), by_hand: feb(27))
-  _ = issue_for(firm, last_day: feb(28))
+  _ = firm.issue(last_day: feb(27), by_hand: feb(27))
+  _ = firm.issue(last_day: feb(28))
 }
 
 // This leaves requests to copy for the other kinds, and for a landing that's already back.

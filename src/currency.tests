@@ -3,10 +3,8 @@ import calls { Edit }
 import test_tabs { BrowserTab }
 import server/scenarios
 import ./dates { feb }
-import ./firms { set_port }
-import ./invoicing { issue_for }
+import ./firms { Mixup, mixup, set_port }
 import ./main { play }
-import ./moves { Mixup, mixup }
 import ./port_settings { PortSettings }
 import ./unloading
 
@@ -28,7 +26,7 @@ test "every screen and download with an amount has the port's currency" {
     office.type("Billed by hand through, if it was", "2027-02-26")
     office.click("Preview")
     expect_rupees(office)
-    _ = issue_for(acme)
+    _ = acme.issue()
     for path in ["/importers", "/importers/{acme.id}?tab=plan", "/importers/{acme.id}"] {
       office.visit(path)
       expect_rupees(office)

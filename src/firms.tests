@@ -1,5 +1,6 @@
 // The helpers that scenes share: the importers that they begin with, and what an agent does.
 import calls { Edit, Seen }
+import test_tabs { BrowserTab, css }
 import time { Date }
 import server/scenarios { TestClient, wait }
 import ../share/terms { Kind, Money, Step, Terms, usual_terms }
@@ -9,8 +10,12 @@ import ./container { Landing }
 import ./container_numbers { numbered }
 import ./containers
 import ./contracts
+import ./dates { feb }
 import ./harbor
 import ./importers
+import ./invoice { Line }
+import ./invoices
+import ./invoicing { Preview, Request }
 import ./landings { Arrival, Record }
 import ./people { invited }
 import ./port_settings { PortSettings }
@@ -57,6 +62,46 @@ pub fn add_firm(agent: TestClient, name: Str, clerk: Str) -> Firm {
 pub fn Firm.set_terms(self, kind: Kind, agreed: Terms) {
   shown = @agent.send(Server.contracts.terms_of(@id)).first_where(it => it.kind == kind)
   _ = @agent.send(Server.contracts.set_terms(@id, kind, Edit.of(shown?.terms, some(agreed))))
+}
+
+// ## Ports to begin from
+
+// A is container 1, which was out from February 15 to 22, and cost Acme 400. B is container 2,
+// which landed on February 20, and has cost 600 through the 28th. B is recorded first.
+fn land_a_and_b(acme: Firm) -> (Text, Text) {
+  (b, a) = (acme.land(2, feb(20)), acme.land(1, feb(15)))
+  acme.give_back(a, feb(22))
+  (a, b)
+}
+
+// Acme has A and B, and container 3, which came back within its free days.
+pub data Yard { acme: Firm, a: Text, b: Text, c: Text }
+
+pub fn acme_yard() -> Yard {
+  acme = acme_firm()
+  c = acme.land(3, feb(24))
+  acme.give_back(c, feb(26))
+  (a, b) = land_a_and_b(acme)
+  Yard { acme, a, b, c }
+}
+
+// Acme has A and B, and Bolt has nothing. Bo works for Bolt, whose only terms are the lenient ones.
+pub data Mixup { acme: Firm, bolt: Firm, a: Text, b: Text }
+
+pub fn mixup() -> Mixup {
+  acme = acme_firm()
+  id = acme.agent.send(Server.importers.add("Bolt"))
+  bolt = Firm { id, clerk: invited("bo", works_for: id).0, agent: acme.agent }
+  bolt.set_terms(:dry_40, lenient_terms)
+  (a, b) = land_a_and_b(acme)
+  Mixup { acme, bolt, a, b }
+}
+
+// The same, but Bolt has container 3, which has cost it 500 through February 28.
+pub fn mixup_with_c() -> (Mixup, Text) {
+  all = mixup()
+  c = all.bolt.land(3, feb(17))
+  (all, c)
 }
 
 // ## Containers
@@ -115,6 +160,44 @@ pub fn Firm.correct_return(self, id: Str, date: Date) {
 }
 
 pub fn Firm.take_back(self, id: Str) { @agent.send(Server.returns.take_back(@seen(id))) }
+
+// ## Invoices
+
+pub fn Firm.preview(self, last_day: Date = feb(28), by_hand: Date? = none) -> Preview {
+  request = Request { importer_id: @id, last_day, by_hand_through: by_hand }
+  @agent.send(Server.invoicing.preview(request))
+}
+
+// Returns the invoice's number.
+pub fn Firm.issue(self, last_day: Date = feb(28), by_hand: Date? = none) -> Int {
+  shown = @preview(last_day: last_day, by_hand: by_hand)
+  @agent.send(Server.invoicing.issue(Seen.of(shown.receipt)))
+}
+
+// An invoice's line in short: whether the container is still the firm's own, its id, what was
+// billed before, and the amount.
+pub type Settled = own(Text, Money, Money) | moved(Text, Money, Money) | removed(Text, Money, Money)
+
+// Issues an invoice, checks that the clerk gets what was previewed, and gives its number and lines.
+pub fn Firm.settle(self, last_day: Date = feb(28)) -> (Int, List<Settled>) {
+  (shown, number) = (@preview(last_day: last_day), @issue(last_day: last_day))
+  expect @clerk.send(Server.invoices.issued(number)).sheet == shown.sheet
+  (number, shown.sheet.lines.map(in_short))
+}
+
+fn in_short(line: Line) -> Settled {
+  Line { container_id, billed_before, amount, is_moved, is_removed, .. } = line
+  if is_moved { return :moved(container_id, billed_before, amount) }
+  if is_removed { return :removed(container_id, billed_before, amount) }
+  :own(container_id, billed_before, amount)
+}
+
+// Each line of the invoice that's on the screen, with a bar between its parts.
+pub fn lines_on(tab: BrowserTab) -> List<Text> {
+  List.filled_by(tab.count(css(".sheet li")), i => {
+    tab.texts(css(".sheet li:nth-child({i + 1}) :is(.stay > *, dt, dd)")).join("|")
+  })
+}
 
 // ## The port's days
 

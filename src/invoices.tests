@@ -4,20 +4,13 @@ import server/scenarios { kill, start }
 import ./closures
 import ./container_numbers { numbered }
 import ./dates { feb, march }
-import ./firms { add_firm, move_west, set_port }
+import ./firms { Yard, acme_yard, add_firm, lines_on, move_west, set_port }
 import ./importers
-import ./invoicing { Yard, acme_yard, issue_for, preview_for }
+import ./invoicing
 import ./main { play }
 import ./port_settings { PortSettings }
 
 with scenarios, test_tabs
-
-// Each line of the invoice that's on the screen, with a bar between its parts.
-pub fn lines_on(tab: BrowserTab) -> List<Text> {
-  List.filled_by(tab.count(css(".sheet li")), i => {
-    tab.texts(css(".sheet li:nth-child({i + 1}) :is(.stay > *, dt, dd)")).join("|")
-  })
-}
 
 test "an invoice shows who it's from and to, and how each line adds up" {
   play(() => {
@@ -25,7 +18,7 @@ test "an invoice shows who it's from and to, and how each line adds up" {
     tab = acme.clerk.open_tab("/invoices")
     expect tab.is_visible("No invoices have been issued.") and tab.is_disabled("Download CSV")
     set_port(PortSettings { name: "Mombasa" })
-    _ = issue_for(acme)
+    _ = acme.issue()
 
     tab.visit("/containers")
     tab.click("Invoices")
@@ -44,11 +37,11 @@ test "an invoice shows who it's from and to, and how each line adds up" {
 test "credit notes are negative in the list and its download, which have the latest first" {
   play(() => {
     acme = copy acme_yard().acme
-    _ = issue_for(acme)
+    _ = acme.issue()
     acme.agent.send(Server.closures.excuse(feb(21), none, "Fog"))
-    _ = issue_for(acme)
+    _ = acme.issue()
     acme.count_all_again()
-    _ = issue_for(acme)
+    _ = acme.issue()
 
     tab = acme.agent.open_tab("/invoices")
     expect tab.texts(css(".issued tbody a")) == ["Invoice 3", "Credit note 2", "Invoice 1"]
@@ -67,16 +60,16 @@ test "an importer's people see only their own invoices, and can't preview or iss
   play(() => {
     Yard { acme, b, .. } = acme_yard()
     bolt = add_firm(acme.agent, "Bolt", "bo")
-    _ = issue_for(acme)
+    _ = acme.issue()
     acme.remove(b)
     _ = bolt.land(2, feb(20))
-    _ = issue_for(bolt)
-    receipt = copy preview_for(acme).receipt
+    _ = bolt.issue()
+    receipt = copy acme.preview().receipt
     expect acme.clerk.send(Server.invoicing.preview(receipt.request)) fails e
       and e.kind is :forbidden
     expect acme.clerk.send(Server.invoicing.issue(calls.Seen.of(receipt))) fails e
       and e.kind is :forbidden
-    _ = issue_for(acme)
+    _ = acme.issue()
 
     expect acme.agent.send(Server.invoices.list()).map(it => "{it.number} {it.importer} {it.total}")
       == ["3 Acme -600.00", "2 Bolt 600.00", "1 Acme 1000.00"]
@@ -100,12 +93,12 @@ test "an importer's people see only their own invoices, and can't preview or iss
 test "an invoice keeps its names and numbers, and the next has the new ones" {
   play(() => {
     Yard { acme, a, .. } = acme_yard()
-    first = acme.clerk.send(Server.invoices.issued(issue_for(acme)))
+    first = acme.clerk.send(Server.invoices.issued(acme.issue()))
     _ = acme.agent.send(Server.importers.rename(acme.id, Edit.of("Acme", "Acme Foods")))
     set_port(PortSettings { name: "Mombasa" })
     acme.renumber(a, 7)
     acme.wait_until(march(2))
-    tab = acme.clerk.open_tab("/invoices/{issue_for(acme)}")
+    tab = acme.clerk.open_tab("/invoices/{acme.issue()}")
     expect tab.texts(css("h1, .total")) == ["Invoice 2", "Total $0.00"]
     expect tab.texts(css(".facts dd"))
       == ["Mombasa", "Acme Foods", "Feb 28, 2027", "Mar 2, 2027", "gus"]
@@ -115,7 +108,7 @@ test "an invoice keeps its names and numbers, and the next has the new ones" {
       "Returned Feb 22, 2027",
       "Billed before as {numbered(1)}",
     ]
-    expect issue_for(acme) fails e and e.message == "There's nothing to invoice."
+    expect acme.issue() fails e and e.message == "There's nothing to invoice."
     tab.close()
 
     acme.agent.send(Server.closures.excuse(feb(21), none, "Fog"))
@@ -129,7 +122,7 @@ test "an invoice keeps its names and numbers, and the next has the new ones" {
 test "an invoice prints without the menus, and fits a phone" {
   play(() => {
     acme = copy acme_yard().acme
-    tab = acme.clerk.open_tab("/invoices/{issue_for(acme, by_hand: feb(22))}")
+    tab = acme.clerk.open_tab("/invoices/{acme.issue(by_hand: feb(22))}")
     expect tab.is_visible(
       "Containers returned by Feb 22, 2027 were billed by hand, and aren't listed."
     )
@@ -148,7 +141,7 @@ test "agents see what each importer hasn't been invoiced, through today" {
     tab = acme.agent.open_tab("/invoices")
     expect tab.texts(css(".unbilled td"))
       == ["Acme", "Never", "$1,200.00", "Bolt", "Never", "$0.00"]
-    _ = issue_for(acme, by_hand: feb(22))
+    _ = acme.issue(by_hand: feb(22))
     tab.reload()
     expect tab.texts(css(".unbilled td"))[..3] == ["Acme", "Feb 28, 2027", "$200.00"]
     acme.remove(b)
@@ -166,7 +159,7 @@ test "agents see what each importer hasn't been invoiced, through today" {
 test "a container's page links to its invoices, and shows what's been billed and what hasn't" {
   play(() => {
     Yard { acme, b, c, .. } = acme_yard()
-    _ = issue_for(acme)
+    _ = acme.issue()
     tab = acme.clerk.open_tab("/containers/{c}")
     expect tab.texts(css(".billed li")) == ["Billed $0.00", "Not yet billed $0.00"]
     tab.visit("/containers/{b}")
@@ -184,12 +177,12 @@ test "a container's page links to its invoices, and shows what's been billed and
 test "a container's page shows what was billed by hand, and what was credited since" {
   play(() => {
     Yard { acme, a, .. } = acme_yard()
-    _ = issue_for(acme, by_hand: feb(22))
+    _ = acme.issue(by_hand: feb(22))
     acme.agent.send(Server.closures.excuse(feb(21), none, "Fog"))
     tab = acme.clerk.open_tab("/containers/{a}")
     by_hand = "Invoice 1 Billed by hand $400.00"
     expect tab.texts(css(".billed li")) == [by_hand, "Billed $400.00", "Not yet billed -$100.00"]
-    _ = issue_for(acme)
+    _ = acme.issue()
     tab.reload()
     expect tab.texts(css(".billed li"))
       == [by_hand, "Credit note 2 Mar 1, 2027 -$100.00", "Billed $300.00", "Not yet billed $0.00"]
@@ -200,13 +193,13 @@ test "a container's page shows what was billed by hand, and what was credited si
 test "after the time zone moves west, the next invoice waits for the last one's last day" {
   play(() => {
     acme = copy acme_yard().acme
-    _ = issue_for(acme, last_day: march(1))
+    _ = acme.issue(last_day: march(1))
     move_west()
-    expect issue_for(acme, last_day: feb(28)) fails e and e.message.contains("previous invoice")
-    expect issue_for(acme, last_day: march(1)) fails e and e.message.contains("after today")
+    expect acme.issue(last_day: feb(28)) fails e and e.message.contains("previous invoice")
+    expect acme.issue(last_day: march(1)) fails e and e.message.contains("after today")
     expect acme.agent.send(Server.invoicing.unbilled())[0].amount == -200
     acme.wait_until(march(2))
-    expect acme.clerk.send(Server.invoices.issued(issue_for(acme, last_day: march(2)))).sheet.total
+    expect acme.clerk.send(Server.invoices.issued(acme.issue(last_day: march(2)))).sheet.total
       == 200
   })
 }

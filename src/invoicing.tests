@@ -3,47 +3,13 @@ import server/scenarios { kill, start }
 import ../share/terms { Money }
 import ./container_numbers { numbered }
 import ./dates { feb, march }
-import ./firms { Firm, acme_firm, add_firm }
+import ./firms { Firm, Yard, acme_firm, acme_yard, add_firm }
 import ./invoice { Line, StepCharge }
 import ./main { play }
 import ./closures
 import ./importers
 
 with scenarios
-
-// Acme's three containers, as the ticket has them. Their serial numbers are 1, 2 and 3.
-pub data Yard { acme: Firm, a: Text, b: Text, c: Text }
-
-pub fn acme_yard() -> Yard {
-  acme = acme_firm()
-  (b, c, a) = (acme.land(2, feb(20)), acme.land(3, feb(24)), acme.land(1, feb(15)))
-  acme.give_back(a, feb(22))
-  acme.give_back(c, feb(26))
-  Yard { acme, a, b, c }
-}
-
-pub fn preview_for(firm: Firm, last_day: Date = feb(28), by_hand: Date? = none) -> Preview {
-  firm.agent.send(Server.invoicing.preview(Request {
-    importer_id: firm.id,
-    last_day,
-    by_hand_through: by_hand,
-  }))
-}
-
-// Returns the invoice's number.
-pub fn issue_for(firm: Firm, last_day: Date = feb(28), by_hand: Date? = none) -> Int {
-  shown = preview_for(firm, last_day: last_day, by_hand: by_hand)
-  firm.agent.send(Server.invoicing.issue(Seen.of(shown.receipt)))
-}
-
-// Issues an invoice, and gives its number and each line's container, earlier billing and amount.
-fn settle(firm: Firm, last_day: Date = feb(28)) -> (Int, List<(Text, Money, Money)>) {
-  lines = copy preview_for(firm, last_day: last_day).sheet.lines
-  (
-    issue_for(firm, last_day: last_day),
-    lines.map(it => (copy it.container_id, it.billed_before, it.amount)),
-  )
-}
 
 fn steps(pairs: [(Int, Int)]) -> List<StepCharge> {
   pairs.map(((days, dollars)) => StepCharge { days, rate: Money.units(dollars * 100) })
@@ -53,7 +19,7 @@ test "a preview has a line for each of the importer's containers that has charge
   play(() => {
     Yard { acme, a, b, .. } = acme_yard()
     _ = add_firm(acme.agent, "Bolt", "bo").land(4, feb(1))
-    expect preview_for(acme).sheet.lines == [
+    expect acme.preview().sheet.lines == [
       Line {
         container_id: a,
         number: numbered(1),
@@ -77,7 +43,7 @@ test "a preview has a line for each of the importer's containers that has charge
         amount: 600,
       },
     ]
-    expect preview_for(acme, last_day: march(2)) fails e
+    expect acme.preview(last_day: march(2)) fails e
       and e.message == "The last day can't be after today."
   })
 }
@@ -87,23 +53,23 @@ test "lines go by landing date and then number, and leave out a return after the
     acme = acme_firm()
     _ = (acme.land(2, feb(10)), acme.land(1, feb(10)), acme.land(4, feb(21)))
     acme.give_back(acme.land(3, feb(9)), feb(15))
-    expect preview_for(acme, last_day: feb(14)).sheet.lines
+    expect acme.preview(last_day: feb(14)).sheet.lines
         .map(it => (copy it.number, it.returned, it.amount))
       == [(numbered(3), none, 200), (numbered(1), none, 100), (numbered(2), none, 100)]
-    expect preview_for(acme, last_day: feb(15)).sheet.lines[0].returned == feb(15)
+    expect acme.preview(last_day: feb(15)).sheet.lines[0].returned == feb(15)
   })
 }
 
 test "another invoice is refused for an earlier day, the same day or one to come" {
   play(() => {
     Yard { acme, a, b, .. } = acme_yard()
-    expect settle(acme) == (1, [(copy a, 0, 400), (copy b, 0, 600)])
-    expect issue_for(acme, last_day: feb(27)) fails e and e.message.contains("is 2027-02-28")
-    expect issue_for(acme) fails e and e.message == "There's nothing to invoice."
-    expect issue_for(acme, last_day: march(2)) fails e and e.message.contains("after today")
+    expect acme.settle() == (1, [:own(a, 0, 400), :own(b, 0, 600)])
+    expect acme.issue(last_day: feb(27)) fails e and e.message.contains("is 2027-02-28")
+    expect acme.issue() fails e and e.message == "There's nothing to invoice."
+    expect acme.issue(last_day: march(2)) fails e and e.message.contains("after today")
 
     // The dates are tested again, whatever the browser says it previewed.
-    var forged = copy preview_for(acme).receipt
+    var forged = copy acme.preview().receipt
     forged.request.last_day = each(feb(27), march(2))
     expect acme.agent.send(Server.invoicing.issue(Seen.of(forged))) fails e
       and e.field == "last_day"
@@ -113,58 +79,57 @@ test "another invoice is refused for an earlier day, the same day or one to come
 test "a container that's still out is billed in parts, across a restart" {
   play(() => {
     Yard { acme, b, .. } = acme_yard()
-    _ = issue_for(acme)
+    _ = acme.issue()
     kill()
     start([])
     acme.wait_until(march(3))
     acme.give_back(b, march(3))
     acme.wait_until(march(5))
 
-    expect preview_for(acme, last_day: march(2)).sheet.lines[0].returned is none
-    expect settle(acme, last_day: march(2)) == (2, [(copy b, 600, 400)])
-    expect preview_for(acme, last_day: march(5)).sheet.lines[0].returned == march(3)
-    expect settle(acme, last_day: march(5)) == (3, [(copy b, 1000, 200)])
+    expect acme.preview(last_day: march(2)).sheet.lines[0].returned is none
+    expect acme.settle(last_day: march(2)) == (2, [:own(b, 600, 400)])
+    expect acme.preview(last_day: march(5)).sheet.lines[0].returned == march(3)
+    expect acme.settle(last_day: march(5)) == (3, [:own(b, 1000, 200)])
   })
 }
 
 test "a day that's excused is credited, and billed again once it counts again" {
   play(() => {
     Yard { acme, a, b, .. } = acme_yard()
-    _ = issue_for(acme)
+    _ = acme.issue()
     acme.agent.send(Server.closures.excuse(feb(21), none, "Fog"))
-    expect preview_for(acme, last_day: march(1)).sheet.lines
-        .map(it => (copy it.container_id, it.amount))
+    expect acme.preview(last_day: march(1)).sheet.lines.map(it => (copy it.container_id, it.amount))
       == [(copy a, -100)]
-    expect settle(acme) == (2, [(copy a, 400, -100), (copy b, 600, -200)])
+    expect acme.settle() == (2, [:own(a, 400, -100), :own(b, 600, -200)])
     acme.count_all_again()
-    expect settle(acme) == (3, [(copy a, 300, 100), (copy b, 400, 200)])
+    expect acme.settle() == (3, [:own(a, 300, 100), :own(b, 400, 200)])
   })
 }
 
 test "a return that's taken back and a corrected landing are settled" {
   play(() => {
     Yard { acme, a, b, .. } = acme_yard()
-    _ = issue_for(acme)
+    _ = acme.issue()
     acme.take_back(a)
     acme.correct(b, :dry_40, march(1))
-    expect settle(acme) == (2, [(copy a, 400, 1200), (copy b, 600, -600)])
+    expect acme.settle() == (2, [:own(a, 400, 1200), :own(b, 600, -600)])
   })
 }
 
 test "terms that are applied to a container that has been billed are settled" {
   play(() => {
     Yard { acme, a, .. } = acme_yard()
-    _ = issue_for(acme)
+    _ = acme.issue()
     acme.set_terms(:dry_40, firms.lenient_terms)
     acme.apply_terms(a, firms.lenient_terms)
-    expect settle(acme) == (2, [(copy a, 400, -300)])
+    expect acme.settle() == (2, [:own(a, 400, -300)])
   })
 }
 
 test "a preview can't be issued once anything on it has changed, even if its total hasn't" {
   play(() => {
     Yard { acme, a, .. } = acme_yard()
-    stale = Seen.of(preview_for(acme).receipt)
+    stale = Seen.of(acme.preview().receipt)
     if each(true, false) {
       acme.correct_return(a, feb(23))
     } else {
@@ -173,17 +138,17 @@ test "a preview can't be issued once anything on it has changed, even if its tot
 
     expect acme.agent.send(Server.invoicing.issue(stale)) fails e
       and e.message.ends_with("Preview it again.")
-    expect issue_for(acme) == 1
+    expect acme.issue() == 1
   })
 }
 
 test "a preview outlasts midnight, and another importer's invoice" {
   play(() => {
     acme = copy acme_yard().acme
-    seen = Seen.of(preview_for(acme).receipt)
+    seen = Seen.of(acme.preview().receipt)
     bolt = add_firm(acme.agent, "Bolt", "bo")
     _ = bolt.land(4, feb(1))
-    expect issue_for(bolt) == 1
+    expect bolt.issue() == 1
     acme.wait_until(march(2))
     expect acme.agent.send(Server.invoicing.issue(seen)) == 2
   })
@@ -192,14 +157,14 @@ test "a preview outlasts midnight, and another importer's invoice" {
 test "a preview is used up, even if the same amounts fall due again" {
   play(() => {
     acme = copy acme_yard().acme
-    _ = issue_for(acme)
+    _ = acme.issue()
     acme.agent.send(Server.closures.excuse(feb(21), none, "Fog"))
-    first = preview_for(acme)
-    _ = issue_for(acme)
+    first = acme.preview()
+    _ = acme.issue()
     acme.count_all_again()
-    _ = issue_for(acme)
+    _ = acme.issue()
     acme.agent.send(Server.closures.excuse(feb(21), none, "Fog"))
-    expect preview_for(acme).sheet == first.sheet
+    expect acme.preview().sheet == first.sheet
     expect acme.agent.send(Server.invoicing.issue(Seen.of(first.receipt))) fails e
       and e.message.ends_with("Preview it again.")
   })
@@ -209,22 +174,22 @@ test "a container that was billed to the wrong importer is billed to the right o
   play(() => {
     Yard { acme, b, .. } = acme_yard()
     bolt = add_firm(acme.agent, "Bolt", "bo")
-    _ = issue_for(acme)
+    _ = acme.issue()
     acme.remove(b)
     moved = bolt.land(2, feb(20))
-    expect settle(bolt) == (2, [(copy moved, 0, 600)])
+    expect bolt.settle() == (2, [:own(moved, 0, 600)])
 
-    line = copy preview_for(acme).sheet.lines[0]
+    line = copy acme.preview().sheet.lines[0]
     expect line.is_removed and line.number == numbered(2) and line.steps.is_empty()
-    expect settle(acme) == (3, [(copy b, 600, -600)])
-    expect preview_for(acme).sheet.lines.is_empty()
+    expect acme.settle() == (3, [:removed(b, 600, -600)])
+    expect acme.preview().sheet.lines.is_empty()
   })
 }
 
 test "a removed container's line has its number and dates as they last were" {
   play(() => {
     Yard { acme, a, c, .. } = acme_yard()
-    _ = issue_for(acme)
+    _ = acme.issue()
     acme.renumber(a, 9)
     acme.correct(a, :dry_40, feb(16))
     has_landed_again = each(true, false)
@@ -235,7 +200,7 @@ test "a removed container's line has its number and dates as they last were" {
     // One that was never billed leaves no line.
     acme.take_back(c)
     acme.remove(c)
-    expect preview_for(acme).sheet.lines == [
+    expect acme.preview().sheet.lines == [
       Line {
         container_id: a,
         number: numbered(9),
@@ -254,58 +219,58 @@ test "a removed container's line has its number and dates as they last were" {
 test "a number that's corrected gets one line, if it had been billed and still differs" {
   play(() => {
     Yard { acme, a, b, c } = acme_yard()
-    _ = issue_for(acme)
+    _ = acme.issue()
     for (id, serial) in [(copy a, 7), (copy a, 8), (copy b, 6), (copy b, 2), (copy c, 9)] {
       acme.renumber(id, serial)
     }
 
-    line = copy preview_for(acme).sheet.lines[0]
+    line = copy acme.preview().sheet.lines[0]
     expect line.number == numbered(8) and line.former_number == numbered(1)
-    expect settle(acme) == (2, [(copy a, 400, 0)])
-    expect issue_for(acme) fails e and e.message == "There's nothing to invoice."
+    expect acme.settle() == (2, [:own(a, 400, 0)])
+    expect acme.issue() fails e and e.message == "There's nothing to invoice."
   })
 }
 
 test "what was billed by hand gets no line, and later changes to it are settled" {
   play(() => {
     Yard { acme, a, b, .. } = acme_yard()
-    expect preview_for(acme, by_hand: feb(21)).sheet.total == 1000
-    expect issue_for(acme, by_hand: march(1)) fails e and e.field == "by_hand_through"
+    expect acme.preview(by_hand: feb(21)).sheet.total == 1000
+    expect acme.issue(by_hand: march(1)) fails e and e.field == "by_hand_through"
 
-    first = preview_for(acme, by_hand: feb(22))
+    first = acme.preview(by_hand: feb(22))
     expect first.sheet.lines.map(it => (copy it.container_id, it.amount)) == [(copy b, 600)]
     expect first.sheet.total == 600 and first.by_hand_total == 400
-    expect issue_for(acme, by_hand: feb(22)) == 1
+    expect acme.issue(by_hand: feb(22)) == 1
 
     acme.agent.send(Server.closures.excuse(feb(21), none, "Fog"))
-    expect issue_for(acme, by_hand: feb(22)) fails e and e.message.contains("only the first")
-    expect settle(acme) == (2, [(copy a, 400, -100), (copy b, 600, -200)])
+    expect acme.issue(by_hand: feb(22)) fails e and e.message.contains("only the first")
+    expect acme.settle() == (2, [:own(a, 400, -100), :own(b, 600, -200)])
   })
 }
 
 test "a corrected number that was billed by hand gets a line, and so does a stay recorded late" {
   play(() => {
     Yard { acme, a, c, .. } = acme_yard()
-    _ = issue_for(acme, by_hand: feb(28))
+    _ = acme.issue(by_hand: feb(28))
     acme.renumber(a, 7)
     acme.renumber(c, 8)
     late = acme.land(4, feb(1))
     acme.give_back(late, feb(4))
-    expect preview_for(acme).sheet.lines.map(it => it.former_number) == [none, numbered(1)]
-    expect settle(acme) == (2, [(copy late, 0, 50), (copy a, 400, 0)])
+    expect acme.preview().sheet.lines.map(it => it.former_number) == [none, numbered(1)]
+    expect acme.settle() == (2, [:own(late, 0, 50), :own(a, 400, 0)])
   })
 }
 
 test "a first invoice is refused if it has only what was billed by hand, or if that has changed" {
   play(() => {
     Yard { acme, a, .. } = acme_yard()
-    expect issue_for(acme, last_day: feb(22), by_hand: feb(22)) fails e
+    expect acme.issue(last_day: feb(22), by_hand: feb(22)) fails e
       and e.message == "There's nothing to invoice."
 
-    stale = Seen.of(preview_for(acme, by_hand: feb(22)).receipt)
+    stale = Seen.of(acme.preview(by_hand: feb(22)).receipt)
     acme.correct_return(a, feb(21))
     expect acme.agent.send(Server.invoicing.issue(stale)) fails e
       and e.message.ends_with("Preview it again.")
-    expect issue_for(acme, by_hand: feb(22)) == 1
+    expect acme.issue(by_hand: feb(22)) == 1
   })
 }

@@ -2,49 +2,40 @@
 import calls { Seen }
 import test_tabs { BrowserTab, css }
 import server/scenarios { kill, start }
-import ../share/terms { Money }
 import ./container_numbers { numbered }
 import ./dates { feb }
-import ./firms { Firm }
+import ./firms { Firm, Mixup, lines_on, mixup, mixup_with_c }
 import ./invoice { Line }
-import ./invoices { lines_on }
-import ./invoicing { issue_for, preview_for }
+import ./invoices
+import ./invoicing
 import ./main { play }
-import ./moves { Mixup, mixup }
 
 with scenarios, test_tabs
-
-// Issues an invoice, and gives each line's container, earlier billing and amount, and whether it
-// says that the container was moved.
-fn settle(firm: Firm) -> List<(Text, Money, Money, Bool)> {
-  lines = copy firm.clerk.send(Server.invoices.issued(issue_for(firm))).sheet.lines
-  lines.map(it => (copy it.container_id, it.billed_before, it.amount, it.is_moved))
-}
 
 test "the new importer is billed and the old one credited, in either order, and back again" {
   play(() => {
     Mixup { acme, bolt, b, .. } = mixup()
-    first = acme.clerk.send(Server.invoices.issued(issue_for(acme)))
+    first = acme.clerk.send(Server.invoices.issued(acme.issue()))
     expect first.sheet.total == 1000
     bolt.take_over(b)
     expect acme.agent.send(Server.invoicing.unbilled()).map(it => it.amount) == [-600, 300]
 
     is_credit_first = each(false, true)
-    if not is_credit_first { expect settle(bolt) == [(copy b, 0, 200, false)] }
-    expect settle(acme) == [(copy b, 600, -600, true)]
-    if is_credit_first { expect settle(bolt) == [(copy b, 0, 200, false)] }
+    credit = if is_credit_first { 2 } else { 3 }
+    if not is_credit_first { expect bolt.settle() == (2, [:own(b, 0, 200)]) }
+    expect acme.settle() == (credit, [:moved(b, 600, -600)])
+    if is_credit_first { expect bolt.settle() == (3, [:own(b, 0, 200)]) }
 
     kill()
     start([])
     expect acme.clerk.send(Server.invoices.issued(1)) == first
-    credit = if is_credit_first { 2 } else { 3 }
     expect lines_on(acme.clerk.open_tab("/invoices/{credit}")) == [
       "{numbered(2)}|Landed Feb 20, 2027|Moved to another importer, so it has no charges|Less billed before|$600.00|Amount|-$600.00",
     ]
 
     acme.take_over(b)
-    expect settle(acme) == [(copy b, 0, 600, false)]
-    expect settle(bolt) == [(copy b, 200, -200, true)]
+    expect acme.settle() == (4, [:own(b, 0, 600)])
+    expect bolt.settle() == (5, [:moved(b, 200, -200)])
     expect acme.agent.send(Server.invoices.list())[..2]
         .map(it => "{it.number} {it.importer} {it.total}")
       == ["5 Bolt -200.00", "4 Acme 600.00"]
@@ -54,11 +45,11 @@ test "the new importer is billed and the old one credited, in either order, and 
 test "a move there and straight back leaves nothing to invoice" {
   play(() => {
     Mixup { acme, bolt, b, .. } = mixup()
-    _ = issue_for(acme)
+    _ = acme.issue()
     bolt.take_over(b)
     acme.take_over(b)
     for firm in [acme, bolt] {
-      expect issue_for(firm) fails e and e.message == "There's nothing to invoice."
+      expect firm.issue() fails e and e.message == "There's nothing to invoice."
     }
   })
 }
@@ -67,24 +58,24 @@ test "a move spoils both importers' previews, and one that wasn't billed leaves 
   play(() => {
     Mixup { acme, bolt, a, b } = mixup()
     _ = bolt.land(3, feb(1))
-    stale = [Seen.of(preview_for(acme).receipt), Seen.of(preview_for(bolt).receipt)]
+    stale = [Seen.of(acme.preview().receipt), Seen.of(bolt.preview().receipt)]
     bolt.take_over(b)
     for seen in stale {
       expect acme.agent.send(Server.invoicing.issue(seen)) fails e
         and e.message.ends_with("Preview it again.")
     }
 
-    expect settle(acme) == [(a, 0, 400, false)]
+    expect acme.settle() == (1, [:own(a, 0, 400)])
   })
 }
 
 test "the old importer's line tells nothing of what happened after the move" {
   play(() => {
     Mixup { acme, bolt, a, .. } = mixup()
-    _ = issue_for(acme)
+    _ = acme.issue()
     bolt.take_over(a)
-    _ = issue_for(bolt)
-    before = preview_for(acme)
+    _ = bolt.issue()
+    before = acme.preview()
     expect before.sheet.lines == [
       Line {
         container_id: a,
@@ -103,10 +94,10 @@ test "the old importer's line tells nothing of what happened after the move" {
     bolt.renumber(a, 7)
     bolt.correct(a, :dry_40, feb(16))
     bolt.take_back(a)
-    expect preview_for(acme) == before
+    expect acme.preview() == before
     bolt.remove(a)
-    expect preview_for(acme) == before
-    expect preview_for(bolt).sheet.lines.map(it => (it.is_removed, it.is_moved, it.amount))
+    expect acme.preview() == before
+    expect bolt.preview().sheet.lines.map(it => (it.is_removed, it.is_moved, it.amount))
       == [(true, false, -100)]
   })
 }
@@ -114,14 +105,14 @@ test "the old importer's line tells nothing of what happened after the move" {
 test "a line has the number and dates that it left with, even if those were set at another importer" {
   play(() => {
     Mixup { acme, bolt, b, .. } = mixup()
-    _ = issue_for(acme)
+    _ = acme.issue()
     bolt.take_over(b)
     bolt.renumber(b, 7)
     bolt.correct(b, :dry_40, feb(19))
     bolt.give_back(b, feb(27))
     acme.take_over(b)
     bolt.take_over(b)
-    line = copy preview_for(acme).sheet.lines[0]
+    line = copy acme.preview().sheet.lines[0]
     expect line.number == numbered(7) and line.former_number == numbered(2)
     expect line.landed == feb(19) and line.returned == feb(27) and line.amount == -600
   })
@@ -130,20 +121,20 @@ test "a line has the number and dates that it left with, even if those were set 
 test "what was billed by hand is credited, and the new importer is billed for it" {
   play(() => {
     Mixup { acme, bolt, a, b } = mixup()
-    _ = issue_for(acme, by_hand: feb(22))
+    _ = acme.issue(by_hand: feb(22))
     for id in [copy a, copy b] { bolt.take_over(id) }
-    expect settle(acme) == [(copy a, 400, -400, true), (copy b, 600, -600, true)]
-    expect preview_for(bolt, by_hand: feb(22)).by_hand_total == 0
-    expect settle(bolt) == [(a, 0, 100, false), (b, 0, 200, false)]
+    expect acme.settle() == (2, [:moved(a, 400, -400), :moved(b, 600, -600)])
+    expect bolt.preview(by_hand: feb(22)).by_hand_total == 0
+    expect bolt.settle() == (3, [:own(a, 0, 100), :own(b, 0, 200)])
   })
 }
 
 test "its page links an agent to all its invoices, and an importer's people to their own" {
   play(() => {
     Mixup { acme, bolt, b, .. } = mixup()
-    _ = issue_for(acme)
+    _ = acme.issue()
     bolt.take_over(b)
-    _ = (issue_for(bolt), issue_for(acme))
+    _ = (bolt.issue(), acme.issue())
     (tab, own) = (acme.agent.open_tab("/containers/{b}"), bolt.clerk.open_tab("/containers/{b}"))
     expect tab.texts(css(".billed li")) == [
       "Invoice 1 To Acme · Mar 1, 2027 $600.00",
@@ -169,29 +160,22 @@ test "its page links an agent to all its invoices, and an importer's people to t
 
 // ## Billed by hand
 
-// As `mixup`, and Bolt has container 3, which costs it 500 through February 28.
-fn mixup_with_c() -> (Mixup, Text) {
-  all = mixup()
-  c = all.bolt.land(3, feb(17))
-  (all, c)
-}
-
 test "a container that was on another importer's invoice isn't taken as billed by hand" {
   play(() => {
     (Mixup { acme, bolt, a, .. }, c) = mixup_with_c()
     by_hand = each(none, some(feb(26)))
-    first = acme.clerk.send(Server.invoices.issued(issue_for(acme, by_hand: by_hand)))
+    first = acme.clerk.send(Server.invoices.issued(acme.issue(by_hand: by_hand)))
     expect first.sheet.total == if by_hand is none { 1000 } else { 600 }
     bolt.take_over(a)
 
     is_credit_first = each(false, true)
-    if is_credit_first { expect settle(acme) == [(copy a, 400, -400, true)] }
-    expect preview_for(bolt, by_hand: feb(26)).by_hand_total == 0
-    sheet = copy bolt.clerk.send(Server.invoices.issued(issue_for(bolt, by_hand: feb(26)))).sheet
+    if is_credit_first { expect acme.settle() == (2, [:moved(a, 400, -400)]) }
+    expect bolt.preview(by_hand: feb(26)).by_hand_total == 0
+    sheet = copy bolt.clerk.send(Server.invoices.issued(bolt.issue(by_hand: feb(26)))).sheet
     expect sheet.lines.map(it => (copy it.container_id, it.amount))
       == [(copy a, 100), (copy c, 500)]
     expect sheet.total == 600
-    if not is_credit_first { expect settle(acme) == [(copy a, 400, -400, true)] }
+    if not is_credit_first { expect acme.settle() == (3, [:moved(a, 400, -400)]) }
     expect acme.clerk.send(Server.invoices.list())[0].number == if is_credit_first { 2 } else { 3 }
   })
 }
@@ -199,9 +183,9 @@ test "a container that was on another importer's invoice isn't taken as billed b
 test "an invoice that lists such a container doesn't say that it was billed by hand" {
   play(() => {
     Mixup { acme, bolt, a, .. } = mixup()
-    _ = issue_for(acme)
+    _ = acme.issue()
     bolt.take_over(a)
-    tab = bolt.clerk.open_tab("/invoices/{issue_for(bolt, by_hand: feb(22))}")
+    tab = bolt.clerk.open_tab("/invoices/{bolt.issue(by_hand: feb(22))}")
     expect tab.is_visible(
       "Containers returned by Feb 22, 2027 were billed by hand, apart from those that are listed."
     )
@@ -213,9 +197,9 @@ test "a preview is refused once another importer's invoice has one of its by-han
   play(() => {
     (Mixup { acme, bolt, a, .. }, _) = mixup_with_c()
     bolt.take_over(a)
-    stale = Seen.of(preview_for(bolt, by_hand: feb(26)).receipt)
+    stale = Seen.of(bolt.preview(by_hand: feb(26)).receipt)
     acme.take_over(a)
-    _ = issue_for(acme)
+    _ = acme.issue()
     bolt.take_over(a)
     expect bolt.agent.send(Server.invoicing.issue(stale)) fails e
       and e.message.ends_with("Preview it again.")
@@ -239,7 +223,7 @@ test "the preview warns of a moved container that will count as billed by hand" 
 test "a move there and back needs a new preview, which warns of it" {
   play(() => {
     Mixup { acme, bolt, a, .. } = mixup()
-    stale = Seen.of(preview_for(acme, by_hand: feb(26)).receipt)
+    stale = Seen.of(acme.preview(by_hand: feb(26)).receipt)
     bolt.take_over(a)
     acme.take_over(a)
     expect acme.agent.send(Server.invoicing.issue(stale)) fails e

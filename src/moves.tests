@@ -8,7 +8,7 @@ import ../share/terms { Terms, usual_terms }
 import ./container_numbers { numbered }
 import ./containers
 import ./dates { feb, march }
-import ./firms { Firm, acme_firm, lenient_terms, move_west }
+import ./firms { Firm, Mixup, acme_firm, lenient_terms, mixup, move_west }
 import ./importers
 import ./landings
 import ./main { play }
@@ -17,20 +17,6 @@ import ./removals
 import ./unloading
 
 with scenarios
-
-// Acme has both containers, whose serial numbers are 1 and 2. A is back, and B is still out. Bolt
-// has lenient terms, and Bo works for it.
-pub data Mixup { acme: Firm, bolt: Firm, a: Text, b: Text }
-
-pub fn mixup() -> Mixup {
-  acme = acme_firm()
-  id = acme.agent.send(Server.importers.add("Bolt"))
-  bolt = Firm { id, clerk: invited("bo", works_for: id).0, agent: acme.agent }
-  bolt.set_terms(:dry_40, lenient_terms)
-  (a, b) = (acme.land(1, feb(15)), acme.land(2, feb(20)))
-  acme.give_back(a, feb(22))
-  Mixup { acme, bolt, a, b }
-}
 
 fn in_order(firm: Firm) -> List<Text> {
   firm.agent.send(Server.unloading.plan(firm.id)).suggestions.map(it => it.summary.id)

@@ -6,9 +6,9 @@ import server/scenarios { wait }
 import ./closures
 import ./container_numbers { numbered }
 import ./dates { feb }
-import ./firms { Firm, add_firm }
+import ./firms { Firm, Yard, acme_yard, add_firm }
 import ./invoices
-import ./invoicing { Yard, acme_yard, preview_for }
+import ./invoicing
 import ./main { play }
 import ./people { invited }
 
@@ -82,7 +82,7 @@ test "two agents who issue one preview at once make one invoice" {
     Yard { acme, a, .. } = acme_yard()
     acme.correct_return(a, feb(23))
     desks = [copy acme, Firm { ..acme, agent: invited("hal", :agent).0 }]
-    seen = desks.map(desk => Seen.of(preview_for(desk).receipt))
+    seen = desks.map(desk => Seen.of(desk.preview().receipt))
     simulate(only: [], () => {
       statuses =
         tasks.map_index(2, i => desks[i].agent.post_call(Server.invoicing.issue(seen[i])).status())
@@ -97,7 +97,7 @@ test "two importers' invoices that race with a closure get the first numbers, or
     acme = copy acme_yard().acme
     firms = [copy acme, add_firm(invited("hal", :agent).0, "Bolt", "bo")]
     _ = firms[1].land(4, feb(22))
-    seen = firms.map(firm => Seen.of(preview_for(firm).receipt))
+    seen = firms.map(firm => Seen.of(firm.preview().receipt))
     simulate(only: [], () => {
       statuses = tasks.map_index(3, i => if i < 2 {
         firms[i].agent.post_call(Server.invoicing.issue(seen[i])).status()
@@ -110,7 +110,7 @@ test "two importers' invoices that race with a closure get the first numbers, or
       listed = acme.agent.send(Server.invoices.list())
       expect listed.map(it => it.number) == if statuses[0] == 200 { [2, 1] } else { [1] }
       expect listed.sum(it => it.total) == if statuses[0] == 200 { 1300 } else { 300 }
-      expect preview_for(acme).sheet.total == if statuses[0] == 200 { -300 } else { 700 }
+      expect acme.preview().sheet.total == if statuses[0] == 200 { -300 } else { 700 }
     })
   })
 }
@@ -118,7 +118,7 @@ test "two importers' invoices that race with a closure get the first numbers, or
 test "a request that's sent twice makes one invoice, even if the server crashes" {
   play(() => {
     acme = copy acme_yard().acme
-    seen = Seen.of(preview_for(acme).receipt)
+    seen = Seen.of(acme.preview().receipt)
     same_call = acme.agent.with_header("idempotency-key", "february")
     _ = simulate(() => same_call.post_call(Server.invoicing.issue(seen)))
     expect same_call.send(Server.invoicing.issue(seen)) == 1

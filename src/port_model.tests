@@ -12,7 +12,7 @@ import ./dates { feb }
 import ./firms { Firm, acme_firm, add_firm }
 import ./invoice { Sheet }
 import ./invoices { Issued }
-import ./invoicing { issue_for, preview_for }
+import ./invoicing
 import ./landings
 import ./main { play }
 import ./returns
@@ -235,17 +235,16 @@ fn Model.invoice(edit self, firm: Firm, which: Int, last: Int, by_hand: Int?) {
 
   hand_date = by_hand.map(it => date_of(it))
   if is_valid {
-    warned = copy preview_for(firm, last_day: date_of(last), by_hand: hand_date).moved_by_hand
+    warned = copy firm.preview(last_day: date_of(last), by_hand: hand_date).moved_by_hand
     expect warned.map(it => (copy it.container_id, it.amount.units)).sorted() == warnings.sorted()
   }
 
   if not is_valid or lines.is_empty() {
-    expect issue_for(firm, last_day: date_of(last), by_hand: hand_date) fails e
-      and e.kind is :invalid
+    expect firm.issue(last_day: date_of(last), by_hand: hand_date) fails e and e.kind is :invalid
     return
   }
 
-  number = issue_for(firm, last_day: date_of(last), by_hand: hand_date)
+  number = firm.issue(last_day: date_of(last), by_hand: hand_date)
   expect number == @papers.size + 1
   as_issued = firm.clerk.send(Server.invoices.issued(number))
   expect_lines(as_issued.sheet, lines)

@@ -4,10 +4,8 @@ import server/scenarios { wait }
 import ../share/terms { Kind }
 import ./container_numbers { numbered }
 import ./dates { feb }
-import ./firms { Firm, acme_firm, lenient_terms }
-import ./invoicing { issue_for }
+import ./firms { Firm, Mixup, acme_firm, lenient_terms, mixup }
 import ./main { play }
-import ./moves { Mixup, mixup }
 import ./closures
 
 with scenarios, test_tabs
@@ -73,9 +71,9 @@ test "the containers that are out can be filtered by each kind" {
 test "an invoice or a credit note is found by its name" {
   play(() => {
     Mixup { acme, bolt, b, .. } = mixup()
-    _ = issue_for(acme)
+    _ = acme.issue()
     bolt.take_over(b)
-    _ = issue_for(acme)
+    _ = acme.issue()
     tab = acme.clerk.open_tab("/invoices")
     expect search(tab, "credit note") == ["Credit note 2"]
     expect tab.texts(css("td:last-child")) == ["-$600.00"]
@@ -89,9 +87,9 @@ test "in each list, every kind and name that a row shows finds that row" {
   play(() => {
     path = each("/containers", "/returned", "/invoices", "/importers")
     cole = one_of_each(path != "/containers")
-    _ = issue_for(cole)
+    _ = cole.issue()
     cole.agent.send(Server.closures.excuse(feb(21), none, "Fog"))
-    _ = issue_for(cole)
+    _ = cole.issue()
 
     tab = cole.agent.open_tab(path)
     links = search(tab, "")
