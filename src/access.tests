@@ -6,11 +6,11 @@ import ../share/terms { Kind, usual_terms }
 import ./account { signed_in }
 import ./container_numbers { numbered }
 import ./dates { feb }
-import ./firms { Firm, Mixup, acme_firm, add_firm, mixup }
+import ./firms { Firm, Mixup, acme_firm, add_firm, invited, mixup }
 import ./importers
 import ./landings
 import ./main { play }
-import ./people { Position, invited }
+import ./people { Position }
 import ./unloading
 import ./contracts
 import ./containers

@@ -1,10 +1,10 @@
-// Scenes get their users from `signed_in`, and from `invited` in people.tests.
+// Scenes get their users from `signed_in`, and from `invited` in firms.tests.
 import test_tabs { BrowserTab, open_tab }
 import server/scenarios {
   Checkpoint, TestClient, anonymous, as_user, becomes_true, checkpoint, last_as_reply,
 }
+import ./firms { invited }
 import ./main { play }
-import ./people { invited }
 
 // Returns the code in the newest mail to them, which starts with a link that ends in it.
 pub fn mailed_code(name: Str, since: Checkpoint) -> Text {

@@ -3,9 +3,8 @@ import test_tabs { css }
 import server/scenarios { wait }
 import ./account { signed_in }
 import ./dates { feb, march }
-import ./firms { lenient_acme }
+import ./firms { invited, lenient_acme }
 import ./main { play }
-import ./people { invited }
 
 test "an agent excuses days, which importers see, and makes one count again"
     with scenarios, test_tabs {

@@ -2,8 +2,8 @@ import test_tabs { css }
 import server/scenarios
 import ../share/terms { usual_terms }
 import ./account { signed_in }
+import ./firms { invited }
 import ./main { play }
-import ./people { invited }
 import ./port_settings { PortSettings }
 import ./harbor
 import ./importers

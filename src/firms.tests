@@ -1,10 +1,10 @@
-// The helpers that scenes share: the importers that they begin with, and what an agent does.
+// The helpers that scenes share: the people and ports that they begin with, and what an agent does.
 import calls { Edit, Seen }
 import test_tabs { BrowserTab, css }
 import time { Date }
-import server/scenarios { TestClient, wait }
+import server/scenarios { TestClient, anonymous, checkpoint, wait }
 import ../share/terms { Kind, Money, Step, Terms, usual_terms }
-import ./account { signed_in }
+import ./account { mailed_code, signed_in }
 import ./closures
 import ./container { Landing }
 import ./container_numbers { numbered }
@@ -17,9 +17,50 @@ import ./invoice { Line }
 import ./invoices
 import ./invoicing { Preview, Request }
 import ./landings { Arrival, Record }
-import ./people { invited }
+import ./people { Position }
 import ./port_settings { PortSettings }
+import ./reset
 import ./returns
+import ./roles { Role }
+
+// ## People
+
+// Returns the code in the link that they're mailed.
+pub fn invite(sender: TestClient, name: Str, position: Position) -> Text {
+  since = checkpoint()
+  sender.send(Server.people.invite(name, "{name}@example.com", position))
+  mailed_code(name, since)
+}
+
+// Opens the link, and returns whether it worked.
+pub fn accept(code: Str) -> Bool {
+  _ = anonymous().send(Server.reset.set_password(code, "a-password")) catch e {
+    expect e.code == "bad-link"
+    return false
+  }
+
+  true
+}
+
+// Returns someone whom the admin has invited, and their account's id. An importer's person gets a
+// new importer to work for, unless one is given.
+pub fn invited(name: Str, role: Role = :importer, works_for: Text? = none) -> (TestClient, Text) {
+  admin = signed_in("admin")
+  var importer_id = copy works_for
+  if role is :importer and works_for is none {
+    importer_id = admin.send(Server.importers.add("{name} Ltd"))
+  }
+
+  expect accept(invite(admin, name, Position { role, importer_id }))
+  (signed_in(name), id_of(admin, name))
+}
+
+pub fn id_of(staff: TestClient, name: Str) -> Text {
+  everyone = staff.send(Server.people.list())
+  copy (everyone.first_where(it => it.email == "{name}@example.com") else panic("not listed")).id
+}
+
+// ## Importers and their terms
 
 // Day 1 is free, days 2 and 3 cost 120, and the rest cost 300.
 pub const reefer_terms = Terms {

@@ -2,31 +2,15 @@
 import calls { Edit }
 import tasks
 import test_tabs { css }
-import server/scenarios { TestClient, anonymous, checkpoint, kill, start }
-import ./account { mailed_code, signed_in }
+import server/scenarios { anonymous, kill, start }
+import ./account { signed_in }
 import ./importers
+import ./firms { accept, invite, invited }
 import ./main { play }
-import ./people { Position, invited }
+import ./people { Position }
 import ./reset
 
 with scenarios
-
-// Returns the code in the link that they're mailed.
-pub fn invite(sender: TestClient, name: Str, position: Position) -> Text {
-  since = checkpoint()
-  sender.send(Server.people.invite(name, "{name}@example.com", position))
-  mailed_code(name, since)
-}
-
-// Opens the link, and returns whether it worked.
-pub fn accept(code: Str) -> Bool {
-  _ = anonymous().send(Server.reset.set_password(code, "a-password")) catch e {
-    expect e.code == "bad-link"
-    return false
-  }
-
-  true
-}
 
 fn names_listed() -> List<Text> {
   signed_in("admin").send(Server.people.list()).map(it => it.name).sorted()

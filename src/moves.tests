@@ -8,11 +8,10 @@ import ../share/terms { Terms, usual_terms }
 import ./container_numbers { numbered }
 import ./containers
 import ./dates { feb, march }
-import ./firms { Firm, Mixup, acme_firm, lenient_terms, mixup, move_west }
+import ./firms { Firm, Mixup, acme_firm, invited, lenient_terms, mixup, move_west }
 import ./importers
 import ./landings
 import ./main { play }
-import ./people { invited }
 import ./removals
 import ./unloading
 

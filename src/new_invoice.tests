@@ -6,11 +6,10 @@ import server/scenarios { wait }
 import ./closures
 import ./container_numbers { numbered }
 import ./dates { feb }
-import ./firms { Firm, Yard, acme_yard, add_firm }
+import ./firms { Firm, Yard, acme_yard, add_firm, invited }
 import ./invoices
 import ./invoicing
 import ./main { play }
-import ./people { invited }
 
 with scenarios
 

@@ -1,32 +1,12 @@
 import test_tabs { css }
-import server/scenarios { TestClient, anonymous, checkpoint }
+import server/scenarios { checkpoint }
 import ./account { mailed_code, signed_in }
+import ./firms { accept, id_of, invited }
 import ./main { play }
 import ./people
-import ./reset
-import ./roles { Role }
 import ./importers
 import ./unloading
 import ./warehouse { Warehouse }
-
-// Returns someone whom the admin has invited, and their account's id. An importer's person gets a
-// new importer to work for, unless one is given.
-pub fn invited(name: Str, role: Role = :importer, works_for: Text? = none) -> (TestClient, Text) {
-  (admin, since) = (signed_in("admin"), checkpoint())
-  var importer_id = copy works_for
-  if role is :importer and works_for is none {
-    importer_id = admin.send(Server.importers.add("{name} Ltd"))
-  }
-
-  admin.send(Server.people.invite(name, "{name}@example.com", Position { role, importer_id }))
-  anonymous().send(Server.reset.set_password(mailed_code(name, since), "a-password"))
-  (signed_in(name), id_of(admin, name))
-}
-
-fn id_of(staff: TestClient, name: Str) -> Text {
-  everyone = staff.send(Server.people.list())
-  copy (everyone.first_where(it => it.email == "{name}@example.com") else panic("not listed")).id
-}
 
 test "an admin invites someone as an agent, demotes them, and disables them"
     with scenarios, test_tabs {
@@ -39,7 +19,7 @@ test "an admin invites someone as an agent, demotes them, and disables them"
     office.type("Their email", "ann@example.com")
     office.type("Their role", "agent")
     office.click("Invite")
-    anonymous().send(Server.reset.set_password(mailed_code("ann", since), "a-password"))
+    expect accept(mailed_code("ann", since))
 
     ann = signed_in("ann")
     expect ann.send(Server.people.list()).size == 2

@@ -3,7 +3,7 @@ import calls { Edit }
 import server/scenarios { TestClient, kill, start }
 import ./account { signed_in }
 import ./importers
-import ./invitations { accept, invite }
+import ./firms { accept, invite }
 import ./main { play }
 import ./people { Position }
 import ./roles { Role }

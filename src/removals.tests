@@ -3,9 +3,8 @@ import test_tabs { css }
 import server/scenarios
 import ./container_numbers { numbered }
 import ./dates { march }
-import ./firms { Firm, lenient_acme }
+import ./firms { Firm, invited, lenient_acme }
 import ./main { play }
-import ./people { invited }
 
 test "another agent sees who removed a container, and an importer can't" with scenarios, test_tabs {
   play(() => {

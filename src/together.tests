@@ -7,10 +7,10 @@ import ./closures
 import ./container_numbers { numbered }
 import ./containers
 import ./dates { feb }
-import ./firms { acme_firm }
+import ./firms { acme_firm, invited }
 import ./landings
 import ./main { play }
-import ./people { invited }
+import ./people
 import ./returns
 import ./unloading
 import ./warehouse { Warehouse }
