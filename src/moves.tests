@@ -168,7 +168,7 @@ test "one that's removed after a move is listed under its last importer" {
   })
 }
 
-fn history_for(person: TestClient, id: Str) -> List<Text> {
+fn history_on_page(person: TestClient, id: Str) -> List<Text> {
   tab = person.open_tab("/containers/{id}")
   lines = tab.texts(css(".history span"))
   tab.close()
@@ -200,16 +200,16 @@ test "an importer's people get only the lines from when it was theirs, and no ri
     (marked, arrived) = ("Marked as emptied", "Moved from another importer")
     acme.clerk.send(Server.unloading.set_emptied(b, true))
     bolt.take_over(b)
-    expect history_for(bolt.clerk, b) == [arrived]
+    expect history_on_page(bolt.clerk, b) == [arrived]
 
     bolt.clerk.send(Server.unloading.set_emptied(b, true))
     acme.take_over(b)
-    expect history_for(acme.clerk, b) == [recorded_b(), marked, arrived]
+    expect history_on_page(acme.clerk, b) == [recorded_b(), marked, arrived]
     expect acme.clerk.send(Server.containers.details(b)).history.map(it => it.person)
       == ["gus", "ann", "gus"]
 
     _ = acme.agent.send(Server.importers.rename(bolt.id, Edit.of("Bolt", "Nut")))
-    expect history_for(acme.agent, b)
+    expect history_on_page(acme.agent, b)
       == [recorded_b(), marked, "Moved from Acme to Nut", marked, "Moved from Nut to Acme"]
   })
 }

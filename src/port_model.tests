@@ -73,6 +73,8 @@ fn Stay.note(edit self, person: Str, change: Change) { @history.push((@firm, per
 
 fn Stay.is_out_on(self, day: Int) -> Bool { @landed <= day <= (@returned else day) }
 
+fn Stay.is_back_by(self, day: Int) -> Bool { @returned is some(back) and back <= day }
+
 fn Model.allows(self, stay: Stay) -> Bool {
   for day in 0..=@today {
     is_taken = @stays.any(it => it.id != stay.id and it.serial == stay.serial and it.is_out_on(day))
@@ -120,7 +122,7 @@ fn Model.act(edit self, firms: [Firm], action: Action) {
       firms[0].count_all_again()
       @excused.clear()
     }
-    :invoice(firm, last, by_hand) => @invoice(firms[firm], firm, last, by_hand)
+    :invoice(firm, last, by_hand) => @invoice(firms[firm], Order { firm, last, by_hand })
     :sleep => {
       wait(24h)
       @today += 1
@@ -202,54 +204,67 @@ data Said {
   amount: Int,
 }
 
-fn Model.invoice(edit self, firm: Firm, which: Int, last: Int, by_hand: Int?) {
-  earlier = @papers.filter(it => it.firm == which)
-  is_valid = last <= @today
-    and earlier.all(it => it.last <= last)
-    and (by_hand is none or (earlier.is_empty() and (by_hand else 0) <= last))
+// The invoice that an agent asks for.
+data Order { firm: Int, last: Int, by_hand: Int? }
 
-  var after = copy self, lines = List<Said>(), warnings = List<(Text, Int)>()
-  for edit stay in after.stays {
-    charges = @owed(stay, min(stay.returned else last, last))
-    if stay.firm == which and stay.bill(charges, last) is some(line) {
-      other_was_billed = @moved_away.any(it => it.id == stay.id and it.billed_as is not none)
-      if (stay.returned else 99) > (by_hand else -1) or other_was_billed {
-        lines.push(line)
+// What its preview should say. A warning has a container's id and its amount.
+data Prediction { lines: List<Said> = [], warnings: List<(Text, Int)> = [] }
+
+fn Model.invoice(edit self, firm: Firm, order: Order) {
+  if not @allows_dates(order) { return expect_refusal(firm, order) }
+
+  var after = copy self
+  Prediction { lines, warnings } = after.bill(order)
+  expect warnings_on(firm, order).sorted() == warnings.sorted()
+  if lines.is_empty() { return expect_refusal(firm, order) }
+
+  number = issue_as_ordered(firm, order)
+  expect number == @papers.size + 1
+  as_issued = firm.clerk.send(Server.invoices.issued(number))
+  expect_lines(as_issued.sheet, lines)
+  after.papers.push(Paper { firm: order.firm, last: order.last, as_issued })
+  self = after
+}
+
+fn Model.allows_dates(self, order: Order) -> Bool {
+  earlier = @papers.filter(it => it.firm == order.firm)
+  if order.last > @today or earlier.any(it => it.last > order.last) { return false }
+  by_hand = order.by_hand else return true
+  earlier.is_empty() and by_hand <= order.last
+}
+
+// Marks as billed every stay that the firm has, or has had.
+fn Model.bill(edit self, order: Order) -> Prediction {
+  (was, last) = (copy self, order.last)
+  var prediction = Prediction {}
+  for edit stay in @stays {
+    charges = was.owed(stay, min(stay.returned else last, last))
+    if stay.firm == order.firm and stay.bill(charges, last) is some(line) {
+      if not was.is_by_hand(stay, order) {
+        prediction.lines.push(line)
       } else if stay.was_moved {
-        warnings.push((copy line.id, line.amount))
+        prediction.warnings.push((copy line.id, line.amount))
       }
     }
   }
 
-  for edit stay in after.removed {
-    if stay.firm == which and stay.bill(0, last) is some(line) {
-      lines.push(Said { ..line, is_removed: true })
-    }
+  prediction.lines += credit(edit @removed, order).map(it => Said { ..it, is_removed: true })
+  prediction.lines += credit(edit @moved_away, order).map(it => Said { ..it, is_moved: true })
+  prediction
+}
+
+fn Model.is_by_hand(self, stay: Stay, order: Order) -> Bool {
+  other_was_billed = @moved_away.any(it => it.id == stay.id and it.billed_as is not none)
+  order.by_hand is some(day) and stay.is_back_by(day) and not other_was_billed
+}
+
+fn credit(edit gone: List<Stay>, order: Order) -> List<Said> {
+  var lines = List<Said>()
+  for edit stay in gone {
+    if stay.firm == order.firm and stay.bill(0, order.last) is some(line) { lines.push(line) }
   }
 
-  for edit stay in after.moved_away {
-    if stay.firm == which and stay.bill(0, last) is some(line) {
-      lines.push(Said { ..line, is_moved: true })
-    }
-  }
-
-  hand_date = by_hand.map(it => date_of(it))
-  if is_valid {
-    warned = copy firm.preview(last_day: date_of(last), by_hand: hand_date).moved_by_hand
-    expect warned.map(it => (copy it.container_id, it.amount.units)).sorted() == warnings.sorted()
-  }
-
-  if not is_valid or lines.is_empty() {
-    expect firm.issue(last_day: date_of(last), by_hand: hand_date) fails e and e.kind is :invalid
-    return
-  }
-
-  number = firm.issue(last_day: date_of(last), by_hand: hand_date)
-  expect number == @papers.size + 1
-  as_issued = firm.clerk.send(Server.invoices.issued(number))
-  expect_lines(as_issued.sheet, lines)
-  after.papers.push(Paper { firm: which, last, as_issued })
-  self = after
+  lines
 }
 
 fn Stay.bill(edit self, charges: Int, last: Int) -> Said? {
@@ -258,7 +273,7 @@ fn Stay.bill(edit self, charges: Int, last: Int) -> Said? {
   line = Said {
     id: @id,
     landed: date_of(@landed),
-    returned: if (@returned else 99) <= last { @returned.map(it => date_of(it)) } else { none },
+    returned: if @is_back_by(last) { @returned.map(it => date_of(it)) } else { none },
     number: numbered(@serial),
     former: if is_renumbered { @billed_as.map(it => numbered(it)) } else { none },
     is_removed: false,
@@ -269,6 +284,19 @@ fn Stay.bill(edit self, charges: Int, last: Int) -> Said? {
 
   (@billed, @billed_as) = (charges, @serial)
   line
+}
+
+fn warnings_on(firm: Firm, order: Order) -> List<(Text, Int)> {
+  shown = firm.preview(last_day: date_of(order.last), by_hand: order.by_hand.map(date_of))
+  shown.moved_by_hand.map(it => (copy it.container_id, it.amount.units))
+}
+
+fn issue_as_ordered(firm: Firm, order: Order) -> Int {
+  firm.issue(last_day: date_of(order.last), by_hand: order.by_hand.map(date_of))
+}
+
+fn expect_refusal(firm: Firm, order: Order) {
+  expect issue_as_ordered(firm, order) fails e and e.kind is :invalid
 }
 
 fn expect_lines(sheet: Sheet, expected: [Said]) {
@@ -339,13 +367,13 @@ fn Model.compare(self, firm: Firm, own: [Stay]) {
     == (has_room and all_out.any(it => it.emptied is none))
 
   for stay in own {
-    expect history_for(firm.agent, stay.id) == stay.history.map(it => (copy it.1, copy it.2))
-    expect history_for(firm.clerk, stay.id)
+    expect changes_sent_to(firm.agent, stay.id) == stay.history.map(it => (copy it.1, copy it.2))
+    expect changes_sent_to(firm.clerk, stay.id)
       == stay.history.filter(it => it.0 == stay.firm).map(it => (copy it.1, copy it.2))
   }
 }
 
-fn history_for(person: TestClient, id: Str) -> List<(Text, Change)> {
+fn changes_sent_to(person: TestClient, id: Str) -> List<(Text, Change)> {
   person.send(Server.containers.details(id)).history.map(it => (copy it.person, copy it.change))
 }
 
