@@ -1,9 +1,10 @@
 import test_tabs { css }
 import server/scenarios { becomes_true, wait }
+import ../share/terms { Step, Terms }
 import ./closures
 import ./container_numbers { numbered }
 import ./dates { feb, march }
-import ./firms { acme_firm, add_firm }
+import ./firms { acme_firm, add_dry_firm, add_firm, flat_terms }
 import ./main { play }
 import ./contracts
 
@@ -87,6 +88,26 @@ test "a container's page shows each day, each step and the total" with scenarios
     expect tab.count(css(".day-grid .tier-2")) == 3
     expect tab.texts(css(".bill li"))
       == ["Step 1 2 days at $50.00 $100.00", "Step 2 3 days at $100.00 $300.00", "Total $400.00"]
+  })
+}
+
+test "a container's calendar shows cents only for a day that has some" with scenarios, test_tabs {
+  play(() => {
+    acme = acme_firm()
+    agreed = Terms { free_days: 1, steps: [Step { days: 1, rate: 50 }], last_rate: 75.25 }
+    acme.set_terms(:dry_20, agreed)
+    tab = acme.clerk.open_tab("/containers/{acme.land(1, feb(26), kind: :dry_20)}")
+    expect tab.texts(css(".day-grid li:not(.ahead) b")) == ["Free", "$50", "$75.25", "$75.25"]
+    expect tab.texts(css(".bill li")).last() == "Total $200.50"
+  })
+}
+
+test "a container with no free days is late on the day that it lands" with scenarios, test_tabs {
+  play(() => {
+    dove = add_dry_firm(acme_firm().agent, "Dove", "di", flat_terms)
+    tab = dove.clerk.open_tab("/containers/{dove.land(1, march(1))}")
+    expect tab.texts(css(".stats dt + dd")) == ["Mon, Mar 1", "None", "$10.00", "$10.00"]
+    expect tab.texts(css(".clock")) == ["Step 1 · 1 day late"]
   })
 }
 

@@ -2,7 +2,7 @@ import test_tabs { css }
 import server/scenarios
 import ../share/terms { usual_terms }
 import ./account { signed_in }
-import ./firms { invited }
+import ./firms { acme_firm, invited }
 import ./main { play }
 import ./port_settings { PortSettings }
 import ./harbor
@@ -33,6 +33,20 @@ test "an agent sets terms whose rates rise, and the importer reads them" with sc
     expect own.attribute(css(".tier-1 i"), "style") is some(style) and style.contains("25%")
     expect own.count(css("p", text: "No terms yet.")) == 3 and own.count(css("main button")) == 0
     expect own.has_text(css("main"), "the terms that were in force on the day it landed")
+  })
+}
+
+test "the form for new terms adds steps until there are six" with scenarios, test_tabs {
+  play(() => {
+    acme = acme_firm()
+    tab = acme.agent.open_tab("/importers/{acme.id}")
+    tab.click("Set terms for 20 ft dry")
+    for _ in 0..4 {
+      expect not tab.is_disabled("Add a step")
+      tab.click("Add a step")
+    }
+
+    expect tab.is_disabled("Add a step") and tab.is_visible("Remove step 5")
   })
 }
 

@@ -94,10 +94,17 @@ pub fn lenient_acme() -> Firm {
 
 // The firm has the usual terms for 40 ft dry containers, and dearer ones for reefers.
 pub fn add_firm(agent: TestClient, name: Str, clerk: Str) -> Firm {
+  firm = add_dry_firm(agent, name, clerk, usual_terms)
+  firm.set_terms(:reefer, reefer_terms)
+  firm
+}
+
+// The firm only has terms for 40 ft dry containers.
+pub fn add_dry_firm(agent: TestClient, name: Str, clerk: Str, agreed: Terms) -> Firm {
   id = agent.send(Server.importers.add(name))
-  _ = agent.send(Server.contracts.set_terms(id, :dry_40, Edit.of(none, some(usual_terms))))
-  _ = agent.send(Server.contracts.set_terms(id, :reefer, Edit.of(none, some(reefer_terms))))
-  Firm { id, clerk: invited(clerk, works_for: id).0, agent }
+  firm = Firm { id, clerk: invited(clerk, works_for: id).0, agent }
+  firm.set_terms(:dry_40, agreed)
+  firm
 }
 
 pub fn Firm.set_terms(self, kind: Kind, agreed: Terms) {
@@ -131,9 +138,7 @@ pub data Mixup { acme: Firm, bolt: Firm, a: Text, b: Text }
 
 pub fn mixup() -> Mixup {
   acme = acme_firm()
-  id = acme.agent.send(Server.importers.add("Bolt"))
-  bolt = Firm { id, clerk: invited("bo", works_for: id).0, agent: acme.agent }
-  bolt.set_terms(:dry_40, lenient_terms)
+  bolt = add_dry_firm(acme.agent, "Bolt", "bo", lenient_terms)
   (a, b) = land_a_and_b(acme)
   Mixup { acme, bolt, a, b }
 }

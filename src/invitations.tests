@@ -5,7 +5,7 @@ import test_tabs { css }
 import server/scenarios { anonymous, kill, start }
 import ./account { signed_in }
 import ./importers
-import ./firms { accept, invite, invited }
+import ./firms { accept, id_of, invite, invited }
 import ./main { play }
 import ./people { Position }
 import ./reset
@@ -65,6 +65,19 @@ test "an invitation that was sent again belongs to whoever sent it last" {
     admin.send(Server.people.set_disabled(s_id, true))
     expect not accept(for_t) and not accept(older) and accept(newer)
     expect signed_in("u").send(Server.account.me()).employer?.name == "Acme"
+  })
+}
+
+test "an invitation still belongs to its sender once an admin has promoted the invitee" {
+  play(() => {
+    ((s, s_id), (p, p_id)) = (invited("s", :agent), invited("p", :admin))
+    at_acme = Position { role: :importer, importer_id: s.send(Server.importers.add("Acme")) }
+    link = invite(s, "t", at_acme)
+    _ = p.send(Server.people.set_position(id_of(p, "t"), Edit.of(at_acme, as_agent)))
+
+    leaver_id = each(copy p_id, copy s_id)
+    signed_in("admin").send(Server.people.set_disabled(leaver_id, true))
+    expect accept(link) == (leaver_id == p_id)
   })
 }
 

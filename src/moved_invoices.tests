@@ -4,7 +4,7 @@ import test_tabs { BrowserTab, css }
 import server/scenarios { kill, start }
 import ./container_numbers { numbered }
 import ./dates { feb }
-import ./firms { Firm, Mixup, lines_on, mixup, mixup_with_c }
+import ./firms { Firm, Mixup, add_dry_firm, flat_terms, lines_on, mixup, mixup_with_c }
 import ./invoice { Line }
 import ./invoices
 import ./invoicing
@@ -217,6 +217,23 @@ test "the preview warns of a moved container that will count as billed by hand" 
     tab.click("Issue invoice")
     expect tab.texts(css("h1, .total")) == ["Invoice 1", "Total $500.00"]
     expect not tab.screen().contains(numbered(1)) and not tab.screen().contains("was moved")
+  })
+}
+
+test "a container that cost nothing on another importer's invoice can count as billed by hand" {
+  play(() => {
+    (Mixup { acme, a, b, .. }, _) = mixup_with_c()
+    free = acme.land(4, feb(24))
+    acme.give_back(free, feb(26))
+    expect acme.settle() == (1, [:own(a, 0, 400), :own(b, 0, 600)])
+
+    dove = add_dry_firm(acme.agent, "Dove", "di", flat_terms)
+    dove.take_over(free)
+    _ = dove.land(5, feb(27))
+    tab = preview_by_hand(dove)
+    expect tab.texts(css(".stay b, .total")) == [numbered(5), "Total $20.00"]
+    expect tab.is_visible("$30.00 will count as billed by hand.")
+    expect tab.texts(css(".moved-by-hand li")) == ["{numbered(4)} was moved, and counts as $30.00"]
   })
 }
 

@@ -4,7 +4,7 @@ import server/scenarios { wait }
 import ../share/terms { Kind }
 import ./container_numbers { numbered }
 import ./dates { feb }
-import ./firms { Firm, Mixup, acme_firm, lenient_terms, mixup }
+import ./firms { Firm, Mixup, acme_firm, lenient_terms, mixup, mixup_with_c }
 import ./main { play }
 import ./closures
 
@@ -33,8 +33,8 @@ fn search(tab: BrowserTab, words: Str) -> List<Text> {
   tab.texts(css("{rows} a"))
 }
 
-fn filter_by_kind(tab: BrowserTab, label: Str) {
-  tab.click("Filter by Kind")
+fn filter_by(tab: BrowserTab, heading: Str, label: Str) {
+  tab.click("Filter by {heading}")
   tab.click(css("label", showing: label))
   tab.press("escape")
 }
@@ -51,7 +51,7 @@ test "a returned container is found by its kind, and the totals follow" {
 test "filtering by kind gives that kind alone, in the totals and the download too" {
   play(() => {
     tab = one_of_each(true).clerk.open_tab("/returned")
-    filter_by_kind(tab, "20 ft dry")
+    filter_by(tab, "Kind", "20 ft dry")
     expect tab.texts(css("tbody a")) == [numbered(1)]
     expect tab.texts(css(".stats dt + dd")) == ["1", "0", "$300.00"]
     tab.click("Download CSV")
@@ -63,8 +63,28 @@ test "filtering by kind gives that kind alone, in the totals and the download to
 test "the containers that are out can be filtered by each kind" {
   play(() => {
     (tab, kind) = (one_of_each(false).agent.open_tab("/containers"), Kind.all[each(0..4)])
-    filter_by_kind(tab, kind.label)
+    filter_by(tab, "Kind", kind.label)
     expect tab.texts(css("tbody small")) == ["{kind.label} · Petrel"]
+  })
+}
+
+test "filtering the containers that are out by importer leaves the totals as they were" {
+  play(() => {
+    tab = mixup_with_c().0.acme.agent.open_tab("/containers")
+    filter_by(tab, "Importer", "Bolt")
+    expect tab.texts(css("tbody a")) == [numbered(3)]
+    expect tab.texts(css(".stats dt + dd")) == ["2", "2", "$1,500.00", "$400.00"]
+  })
+}
+
+test "filtering the invoices by importer gives that importer's alone in the download" {
+  play(() => {
+    (Mixup { acme, bolt, .. }, _) = mixup_with_c()
+    _ = (acme.issue(), bolt.issue())
+    tab = acme.agent.open_tab("/invoices")
+    filter_by(tab, "Importer", "Bolt")
+    tab.click("Download CSV")
+    expect tab.downloads()[0].text().lines()[1..] == ["2,Invoice,Bolt,2027-03-01,2027-02-28,500.00"]
   })
 }
 
