@@ -2,7 +2,7 @@
 // test the user themselves. An export that's only for agents takes `Staff` in place of `User`.
 import calls
 import time { Date }
-import server/backend { Tx, User }
+import server/backend { Staff, Tx, User }
 import server/private_rows { Reader }
 import ../share/terms { Kind, Terms }
 import ./container { Container, Event }
@@ -189,4 +189,18 @@ fn Importer.open_all(self, db: State, ids: [Text]) -> List<Held> {
     importer: self,
     container: db.container(@reader, id) else panic("an importer's index has only its own"),
   })
+}
+
+// ## For exports that take `Staff`
+
+pub fn all_importers(db: State, staff: Staff) -> List<Importer> {
+  importers(db, User.of_staff(staff))
+}
+
+pub fn any_importer(db: State, staff: Staff, id: Str) -> Importer {
+  importer(db, User.of_staff(staff), id)
+}
+
+pub fn any_container(db: State, staff: Staff, id: Str) -> Held {
+  held(db, User.of_staff(staff), id)
 }

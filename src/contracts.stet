@@ -22,7 +22,7 @@ export mutation set_terms(
   kind: Kind,
   change: Edit<Terms?>,
 ) -> Terms? {
-  importer = access.importer(db, User.of_staff(staff), importer_id)
+  importer = access.any_importer(db, staff, importer_id)
   agreed = change.over(importer.current_terms(db, kind)) else fail calls.invalid("Enter the terms.")
   amended = contract.with_terms(importer.contract(db, kind), agreed, db.day_for_terms(tx.now))
   db.save_contract(importer.id, kind, amended)

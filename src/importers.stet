@@ -2,7 +2,7 @@
 import calls { Edit }
 import fields
 import unicode
-import server/backend { Now, Staff, Tx, User }
+import server/backend { Now, Staff, Tx }
 import ../share/terms { Kind, Money }
 import ./access
 import ./state { Name, State }
@@ -11,8 +11,7 @@ import ./summaries { Summary }
 pub data ImporterName { key id: Text, name: Name }
 
 export query names(staff: Staff, db: State) -> List<ImporterName> {
-  everyone =
-    access.importers(db, User.of_staff(staff)).map(it => ImporterName { id: it.id, name: it.name })
+  everyone = access.all_importers(db, staff).map(it => ImporterName { id: it.id, name: it.name })
   everyone.sorted_by(importer => as_read(importer.name))
 }
 
@@ -31,7 +30,7 @@ pub Overview is fields.Fields
 
 export query overview(staff: Staff, db: State, now: Now) -> List<Overview> {
   calendar = db.calendar(now)
-  access.importers(db, User.of_staff(staff)).map(importer => {
+  access.all_importers(db, staff).map(importer => {
     all_out = importer.containers_out(db).map(held => Summary(held, calendar))
     Overview {
       id: importer.id,
@@ -46,7 +45,7 @@ export query overview(staff: Staff, db: State, now: Now) -> List<Overview> {
 }
 
 export query name_of(staff: Staff, db: State, id: Text) -> Name {
-  access.importer(db, User.of_staff(staff), id).name
+  access.any_importer(db, staff, id).name
 }
 
 // Returns the new importer's id.
@@ -58,7 +57,7 @@ export mutation add(staff: Staff, edit db: State, edit tx: Tx, name: Name) -> Te
 }
 
 export mutation rename(staff: Staff, edit db: State, id: Text, name: Edit<Name>) -> Name {
-  new_name = name.over(access.importer(db, User.of_staff(staff), id).name)
+  new_name = name.over(access.any_importer(db, staff, id).name)
   check_name_is_free(db, staff, id, new_name)
   db.save_importer(id, new_name)
   new_name
@@ -66,7 +65,7 @@ export mutation rename(staff: Staff, edit db: State, id: Text, name: Edit<Name>)
 
 // Agents pick an importer by its name, so two with one name could be given each other's containers.
 fn check_name_is_free(db: State, staff: Staff, id: Str, name: Str) {
-  for other in access.importers(db, User.of_staff(staff)) {
+  for other in access.all_importers(db, staff) {
     if other.id != id and as_read(other.name) == as_read(name) {
       fail calls.invalid("There's already an importer with that name.", field: "name")
     }

@@ -5,7 +5,7 @@ import fields
 import json
 import sha256
 import time { Date }
-import server/backend { Now, Staff, Tx, User }
+import server/backend { Now, Staff, Tx }
 import ../share/terms { Money }
 import ./access { Importer }
 import ./drafting
@@ -19,7 +19,7 @@ pub Unbilled is fields.Fields
 
 export query unbilled(staff: Staff, db: State, now: Now) -> List<Unbilled> {
   calendar = db.calendar(now)
-  access.importers(db, User.of_staff(staff)).map(importer => {
+  access.all_importers(db, staff).map(importer => {
     earlier = importer.invoices(db)
     stays = importer.container_ids(db).filter_map(id => importer.container(db, id))
     charges = stays.sum(stay => drafting.charges_through(stay, calendar, calendar.today))
@@ -47,7 +47,7 @@ pub data Receipt { request: Request, invoices_before: Int, digest: Text }
 pub data Preview { sheet: Sheet, by_hand_total: Money, moved_by_hand: List<Line>, receipt: Receipt }
 
 export query preview(staff: Staff, db: State, now: Now, request: Request) -> Preview {
-  importer = access.importer(db, User.of_staff(staff), request.importer_id)
+  importer = access.any_importer(db, staff, request.importer_id)
   (contents, moved_by_hand, receipt) = prepare(db, staff, importer, now, request)
   Preview {
     sheet: contents.sheet(),
@@ -74,7 +74,7 @@ export mutation issue(staff: Staff, edit db: State, edit tx: Tx, seen: Seen<Rece
   }
 
   request = seen.value.request
-  importer = access.importer(db, User.of_staff(staff), request.importer_id)
+  importer = access.any_importer(db, staff, request.importer_id)
   (contents, _, receipt) = prepare(db, staff, importer, tx.now, request)
   seen.check_unchanged(
     receipt,
@@ -139,7 +139,7 @@ fn invoiced_to_others(db: State, staff: Staff, importer_id: Str) -> Set<Text> {
     }
 
     if other_id == importer_id { continue }
-    ids.append(invoiced_to(db, access.importer(db, User.of_staff(staff), other_id)))
+    ids.append(invoiced_to(db, access.any_importer(db, staff, other_id)))
   }
 
   Set.of(ids)

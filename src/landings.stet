@@ -25,7 +25,7 @@ pub data Arrival {
 // Records all of the containers or none of them, and returns their ids.
 export mutation record(staff: Staff, edit db: State, edit tx: Tx, arrival: Arrival) -> List<Text> {
   Arrival { importer_id, kind, vessel, date, numbers, returned } = arrival
-  importer = access.importer(db, User.of_staff(staff), importer_id)
+  importer = access.any_importer(db, staff, importer_id)
   agreed = contract_for(db, importer, kind).terms_on(date)
   check_landing_date(date, db.today(tx.now))
   if returned is some(back) { check_return_date(back, date, db.today(tx.now), "returned") }
@@ -59,7 +59,7 @@ export mutation correct(
   id: Text,
   change: Edit<Landing>,
 ) -> Landing {
-  Held { importer, container: saved, .. } = access.held(db, User.of_staff(staff), id)
+  Held { importer, container: saved, .. } = access.any_container(db, staff, id)
   var landing = change.over(saved.landing)
   landing.number = container_numbers.read_one(landing.number, "number")
   if landing == saved.landing { return landing }
@@ -92,7 +92,7 @@ pub fn Record.new(held: Held) -> Record {
 }
 
 pub fn still_as_seen(db: State, staff: Staff, seen: Seen<Record>) -> Held {
-  held = access.held(db, User.of_staff(staff), seen.value.id)
+  held = access.any_container(db, staff, seen.value.id)
   seen.check_unchanged(Record(held))
   held
 }
@@ -143,7 +143,7 @@ export mutation move(
   }
 
   Held { id, importer: former, container: saved } = still_as_seen(db, staff, seen)
-  importer = access.importer(db, User.of_staff(staff), importer_id)
+  importer = access.any_importer(db, staff, importer_id)
   if importer.id == former.id {
     fail calls.invalid("It's already recorded for {importer.name}.", field: "importer_id")
   }
@@ -162,10 +162,11 @@ spec fn may_move(db: State, staff: Staff, shown: Record, importer_id: Str) -> Bo
     and stay.returned == shown.returned
     and stay.terms == shown.terms
 
+  agent = User.of_staff(staff)
   is_as_shown
     and importer_id != shown.importer_id
-    and access.may_see(db, User.of_staff(staff), shown.importer_id)
-    and access.may_see(db, User.of_staff(staff), importer_id)
+    and access.may_see(db, agent, shown.importer_id)
+    and access.may_see(db, agent, importer_id)
     and db.saved_contract(importer_id, stay.landing.kind) is not none
 }
 
@@ -184,7 +185,7 @@ export mutation remove(staff: Staff, edit db: State, edit tx: Tx, seen: Seen<Rec
 
 fn has_landed_again(db: State, staff: Staff, stay: Container) -> Bool {
   db.ids_with_number(staff, stay.landing.number)
-    .any(id => access.held(db, User.of_staff(staff), id).container.landing.date > stay.landing.date)
+    .any(id => access.any_container(db, staff, id).container.landing.date > stay.landing.date)
 }
 
 fn contract_for(db: State, importer: Importer, kind: Kind, field: Str = "kind") -> Contract {
@@ -221,7 +222,7 @@ pub fn check_no_overlap(db: State, staff: Staff, id: Str, stay: Container) {
 
   number = stay.landing.number
   for other_id in db.ids_with_number(staff, number) {
-    other = access.held(db, User.of_staff(staff), other_id)
+    other = access.any_container(db, staff, other_id)
     if other_id != id and other.container.overlaps(stay) {
       fail calls.invalid(
         "{number} is already recorded as out with {other.importer.name} on some of those days."

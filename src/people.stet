@@ -6,7 +6,7 @@
 // read what's private to them. People choose their own passwords, by a link that's mailed to them.
 import calls { Edit }
 import fields
-import server/backend { After, Staff, Tx, User }
+import server/backend { After, Staff, Tx }
 import server/members
 import server/password_reset
 import ./access
@@ -51,7 +51,7 @@ pub Person is fields.Fields
 
 fn employer_name(db: State, staff: Staff, user_id: Str) -> Text {
   importer_id = db.employers.get(user_id) else return ""
-  access.importer(db, User.of_staff(staff), importer_id).name
+  access.any_importer(db, staff, importer_id).name
 }
 
 export query list(staff: Staff) -> List<Person> {

@@ -1,7 +1,7 @@
 // The containers that agents have removed. All that's left of one is its history.
 import fields
 import time { Date }
-import server/backend { Staff, User }
+import server/backend { Staff }
 import ./access
 import ./account
 import ./container
@@ -14,7 +14,7 @@ pub Removal is fields.Fields
 // The latest comes first.
 export query list(staff: Staff, db: State) -> List<Removal> {
   db.removed_containers(staff).map(((importer_id, id)) => {
-    importer = access.importer(db, User.of_staff(staff), importer_id)
+    importer = access.any_importer(db, staff, importer_id)
     history = importer.history(db, id)
     landing = container.last_landing(history)
     removal = history.last_where(it => it.change is :removed) else panic("it was removed")

@@ -1,7 +1,7 @@
 // An agent records that containers have come back, which stops their charges.
 import calls { Edit, Seen }
 import time { Date }
-import server/backend { Staff, Tx, User }
+import server/backend { Staff, Tx }
 import ./access { Held }
 import ./container { Container }
 import ./landings { Record }
@@ -26,7 +26,7 @@ export mutation record(
     invariant if old db.stays_are_apart() { db.stays_are_apart() }
     invariant db.has_history_since(old db, tx.user_id)
 
-    Held { id, importer, container: stay } = access.held(db, User.of_staff(staff), choice.id)
+    Held { id, importer, container: stay } = access.any_container(db, staff, choice.id)
     check_can_return(stay, choice.number, date)
     db.save_container(
       edit tx,
@@ -63,7 +63,7 @@ export mutation correct(
   id: Text,
   change: Edit<Date>,
 ) -> Date {
-  Held { importer, container: stay, .. } = access.held(db, User.of_staff(staff), id)
+  Held { importer, container: stay, .. } = access.any_container(db, staff, id)
   saved = stay.returned else fail calls.invalid("It hasn't been returned.")
   date = change.over(saved)
   if date == saved { return date }
