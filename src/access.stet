@@ -204,3 +204,13 @@ pub fn any_importer(db: State, staff: Staff, id: Str) -> Importer {
 pub fn any_container(db: State, staff: Staff, id: Str) -> Held {
   held(db, User.of_staff(staff), id)
 }
+
+pub fn check_is_admin(staff: Staff) {
+  if staff.role < Role.admin.rank() { fail calls.forbidden("Only an admin can do that.") }
+}
+
+// Whether the page offers to change this person's account. Stet's accounts refuse any other.
+pub fn may_change_account(staff: Staff, user_id: Str, rank: Int) -> Bool {
+  is_fellow_admin = rank == staff.role and rank >= Role.admin.rank() and user_id != staff.id
+  rank < staff.role or is_fellow_admin
+}

@@ -4,8 +4,6 @@ import ./access
 import ./importers { ImporterName }
 import ./state { database, State }
 
-pub type UserName = state.Name
-
 pub fn name_of(db: State, user_id: Str) -> Text { db.names.get(user_id) else "" }
 
 pub data Me { name: Text, is_agent: Bool, is_admin: Bool, employer: ImporterName? }

@@ -3,8 +3,8 @@ import calls { Edit }
 import time { Date }
 import tzdata
 import server/backend { Now, Staff, Tx, User }
+import ./access
 import ./port_settings { PortSettings }
-import ./roles
 import ./state { State }
 
 export query settings(_: User, db: State) -> PortSettings { db.settings }
@@ -20,7 +20,7 @@ export mutation change_settings(
   edit tx: Tx,
   change: Edit<PortSettings>,
 ) -> PortSettings {
-  roles.check_is_admin(staff.role)
+  access.check_is_admin(staff)
   changed = change.over(db.settings)
   if changed.zone is some(zone) and tzdata.load(zone) is none {
     fail calls.invalid("Choose a time zone from the list.", field: "zone")

@@ -11,11 +11,9 @@ import server/members
 import server/password_reset
 import ./access
 import ./account
-import ./account { UserName }
 import ./account_mail
-import ./roles
 import ./roles { Role }
-import ./state { database, State }
+import ./state { Name, State, database }
 
 // If the role went to whoever joined first, a stranger could take over a new server. If no admin
 // can sign in, a new ADMIN_EMAIL adds another, who can then disable the old ones.
@@ -63,8 +61,7 @@ export query list(staff: Staff) -> List<Person> {
     employer: employer_name(database.state(), staff, member.id),
     is_invited: member.invited,
     is_disabled: member.disabled,
-    may_change: member.role < staff.role
-      or (member.role == staff.role and staff.role >= Role.admin.rank() and member.id != staff.id),
+    may_change: access.may_change_account(staff, member.id, member.role),
   })
 }
 
@@ -73,7 +70,7 @@ export query list(staff: Staff) -> List<Person> {
 // `After`, and Invitation's `save` is the transaction.
 export mutation invite(
   _: Staff,
-  name: UserName,
+  name: Name,
   email: Text,
   position: Position,
 ) -> After<Invitation, ()> {
@@ -81,11 +78,11 @@ export mutation invite(
   After(Invitation { name, email, position })
 }
 
-data Invitation { name: UserName, email: Text, position: Position }
+data Invitation { name: Name, email: Text, position: Position }
 
 Invitation is backend.Change {
   fn save(self, staff: Staff, edit db: State, edit tx: Tx) {
-    if @position.role is not :importer { roles.check_is_admin(staff.role) }
+    if @position.role is not :importer { access.check_is_admin(staff) }
     member = password_reset.invite(edit tx, @email, members.as_staff(staff), database)
     save_position(staff, edit db, edit tx, member.id, @position)
     db.names.put(member.id, @name)
@@ -134,7 +131,7 @@ export mutation set_position(
   id: Text,
   change: Edit<Position>,
 ) -> Position {
-  roles.check_is_admin(staff.role)
+  access.check_is_admin(staff)
   member = tx.members.get(id) else fail calls.not_found("That account has been removed.")
   position = change.over(position_of(db, id, member.role))
   save_position(staff, edit db, edit tx, id, position)

@@ -1,5 +1,5 @@
 import test_tabs { css }
-import server/scenarios { checkpoint }
+import server/scenarios { TestClient, checkpoint }
 import ./account { mailed_code, signed_in }
 import ./firms { accept, id_of, invited }
 import ./main { play }
@@ -55,6 +55,19 @@ test "an admin can disable another, even the first, but not themselves" with sce
     expect first.send(Server.people.list()) fails e and e.kind is :signed_out
     expect ann.send(Server.people.set_disabled(ann_id, true)) fails e and e.kind is :forbidden
   })
+}
+
+test "the list offers to change those of a lower rank, and an admin's fellow admins"
+    with scenarios {
+  play(() => {
+    ((ann, _), (gus, _)) = (invited("ann", :admin), invited("gus", :agent))
+    _ = (invited("hal", :agent), invited("bo"))
+    expect changeable_by(ann) == ["Admin", "bo", "gus", "hal"] and changeable_by(gus) == ["bo"]
+  })
+}
+
+fn changeable_by(staff: TestClient) -> List<Text> {
+  staff.send(Server.people.list()).filter(it => it.may_change).map(it => it.name).sorted()
 }
 
 test "an importer's person has to work for an importer that exists" with scenarios {

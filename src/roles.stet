@@ -1,6 +1,5 @@
 // Each account has one role, which is saved as its rank (`user.role`). An export that takes `Staff`
 // in place of `User` refuses anyone whose rank is below an agent's.
-import calls
 
 // An admin is an agent who also gives out roles and sets up the port.
 pub table Role | label: Str {
@@ -18,8 +17,4 @@ pub table Role.rank(self) -> Int {
 
 pub fn with_rank(rank: Int) -> Role {
   Role.all.filter(role => role.rank() <= rank).max_by(role => role.rank()) else :importer
-}
-
-pub fn check_is_admin(rank: Int) {
-  if rank < Role.admin.rank() { fail calls.forbidden("Only an admin can do that.") }
 }
