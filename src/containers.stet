@@ -7,7 +7,7 @@ import ./account
 import ./billing { BilledDay, Line }
 import ./calendar { Calendar }
 import ./container { Change, Container, Event }
-import ./landings { Record }
+import ./records { Record }
 import ./state { State }
 import ./summaries { Summary }
 

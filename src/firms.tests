@@ -16,9 +16,10 @@ import ./importers
 import ./invoice { Line }
 import ./invoices
 import ./invoicing { Preview, Request }
-import ./landings { Arrival, Record }
+import ./landings { Arrival }
 import ./people { Position }
 import ./port_settings { PortSettings }
+import ./records { Record }
 import ./reset
 import ./returns
 import ./roles { Role }

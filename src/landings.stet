@@ -7,7 +7,9 @@ import ./access { Held, Importer }
 import ./container { Container, Landing, Vessel }
 import ./container_numbers
 import ./contract { Contract }
+import ./records { Record, still_as_seen }
 import ./state { State }
+import ./stay_checks { check_landing_date, check_no_overlap, check_return_date }
 
 pub type Numbers = Text where it.size <= 5_000, "That's too many at once. Record them in batches."
 
@@ -81,20 +83,6 @@ fn corrected_terms(saved: Container, landing: Landing, agreed: Contract) -> Term
   due = agreed.terms_on(landing.date)
   is_same = landing.kind == saved.landing.kind and due == agreed.terms_on(saved.landing.date)
   if is_same { saved.terms } else { due }
-}
-
-// A container as an agent saw it, so that a decision can be refused if it has changed since.
-pub data Record { id: Text, importer_id: Text, landing: Landing, terms: Terms, returned: Date? }
-
-pub fn Record.new(held: Held) -> Record {
-  Container { landing, terms: agreed, returned, .. } = held.container
-  Record { id: held.id, importer_id: held.importer.id, landing, terms: agreed, returned }
-}
-
-pub fn still_as_seen(db: State, staff: Staff, seen: Seen<Record>) -> Held {
-  held = access.any_container(db, staff, seen.value.id)
-  seen.check_unchanged(Record(held))
-  held
 }
 
 // Bills a container's whole stay by its importer's current terms, which the agent was `offered`.
@@ -193,40 +181,4 @@ fn contract_for(db: State, importer: Importer, kind: Kind, field: Str = "kind") 
     "Set {importer.name}'s terms for this kind first, under Importers.",
     field: field,
   )
-}
-
-fn check_landing_date(date: Date, today: Date) {
-  if date > today {
-    fail calls.invalid("A landing can't be recorded ahead of time.", field: "date")
-  }
-
-  if time.days_between(date, today) > 365 {
-    fail calls.invalid("That's over a year ago. Check the date.", field: "date")
-  }
-}
-
-pub fn check_return_date(date: Date, landed: Date, today: Date, field: Str) {
-  claim succeeds == (landed <= date <= today)
-
-  if date > today {
-    fail calls.invalid("A return can't be recorded ahead of time.", field: field)
-  }
-
-  if date < landed {
-    fail calls.invalid("It hadn't landed by then.", field: field)
-  }
-}
-
-pub fn check_no_overlap(db: State, staff: Staff, id: Str, stay: Container) {
-  claim if succeeds { db.has_room_for(id, stay) }
-
-  number = stay.landing.number
-  for other_id in db.ids_with_number(staff, number) {
-    other = access.any_container(db, staff, other_id)
-    if other_id != id and other.container.overlaps(stay) {
-      fail calls.invalid(
-        "{number} is already recorded as out with {other.importer.name} on some of those days."
-      )
-    }
-  }
 }

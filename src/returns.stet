@@ -4,8 +4,9 @@ import time { Date }
 import server/backend { Staff, Tx }
 import ./access { Held }
 import ./container { Container }
-import ./landings { Record }
+import ./records { Record, still_as_seen }
 import ./state { State }
+import ./stay_checks { check_no_overlap, check_return_date, check_return_not_ahead }
 
 // The number is the one that the agent saw, in case it has been corrected since.
 pub data Chosen { id: Text, number: Text }
@@ -18,10 +19,7 @@ export mutation record(
   chosen: List<Chosen>,
   date: Date,
 ) {
-  if date > db.today(tx.now) {
-    fail calls.invalid("A return can't be recorded ahead of time.", field: "date")
-  }
-
+  check_return_not_ahead(date, db.today(tx.now), "date")
   for choice in chosen {
     invariant if old db.stays_are_apart() { db.stays_are_apart() }
     invariant db.has_history_since(old db, tx.user_id)
@@ -67,9 +65,9 @@ export mutation correct(
   saved = stay.returned else fail calls.invalid("It hasn't been returned.")
   date = change.over(saved)
   if date == saved { return date }
-  landings.check_return_date(date, stay.landing.date, db.today(tx.now), "change")
+  check_return_date(date, stay.landing.date, db.today(tx.now), "change")
   corrected = Container { ..stay, returned: date }
-  landings.check_no_overlap(db, staff, id, corrected)
+  check_no_overlap(db, staff, id, corrected)
   db.save_container(edit tx, importer.id, id, corrected, :returned(date))
   date
 }
@@ -77,9 +75,9 @@ export mutation correct(
 // This is for a return that was recorded by mistake.
 // allow(mass-assignment): what was seen is only compared.
 export mutation take_back(staff: Staff, edit db: State, edit tx: Tx, seen: Seen<Record>) {
-  Held { id, importer, container: stay } = landings.still_as_seen(db, staff, seen)
+  Held { id, importer, container: stay } = still_as_seen(db, staff, seen)
   if stay.returned is none { fail calls.invalid("It hasn't been returned.") }
   still_out = Container { ..stay, returned: none }
-  landings.check_no_overlap(db, staff, id, still_out)
+  check_no_overlap(db, staff, id, still_out)
   db.save_container(edit tx, importer.id, id, still_out, :return_withdrawn)
 }

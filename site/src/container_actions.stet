@@ -5,8 +5,9 @@ import widgets/dialog
 import widgets/toasts
 import ../../share/terms { Terms }
 import ../../src/containers { Details }
-import ../../src/landings { Record }
+import ../../src/landings
 import ../../src/port_settings { Currency }
+import ../../src/records { Record }
 import ../../src/returns
 import ../../src/summaries { Summary }
 import ./forms { FormButtons, FormDialog, ImporterField }

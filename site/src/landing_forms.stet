@@ -3,7 +3,8 @@ import editing { Draft }
 import time { Date }
 import widgets/toasts
 import ../../share/terms { Kind }
-import ../../src/landings { Record }
+import ../../src/landings
+import ../../src/records { Record }
 import ./forms { Field, FormButtons, FormDialog, ImporterField }
 import ./wording { container_count }
 
