@@ -1,6 +1,17 @@
-// The part of `State.rules` that's about counting an excused day again, which can raise bills.
+// The part of `State.rules` that's about excusing a day, and counting it again.
 part of state
 
+fn guard_closures(before: State, after: State, edit tx: Tx) {
+  kept_closures = tx.keeps_rule(
+    "only an agent can excuse a day, or make it count again",
+    is_by_agent(tx) or after.closures.all_changes(before.closures, (_, _, _) => false),
+  )
+  proved require kept_closures
+
+  guard_recounts(before, after, edit tx)
+}
+
+// Counting a day again can raise bills.
 fn guard_recounts(before: State, after: State, edit tx: Tx) {
   State { closures, recounts, .. } = after
   is_recorded = closures.all_changes(before.closures, (date, was, now) => {

@@ -1,9 +1,17 @@
 // The part of `State.rules` that's about containers and their history.
 part of state
 
+fn guard_containers(before: State, after: State, edit tx: Tx) {
+  limit_who_changes_what(before, after, edit tx)
+  guard_overlaps(before, after, edit tx)
+  guard_dates(before, after, edit tx)
+  guard_history(before, after, edit tx)
+  limit_growth(before, after, edit tx)
+}
+
 fn limit_who_changes_what(before: State, after: State, edit tx: Tx) {
   containers = after.containers
-  is_agent = tx.role >= Role.agent.rank()
+  is_agent = is_by_agent(tx)
 
   returns_stay = containers.all_changes(before.containers, (_, was, now) => {
     inside(was)?.returned == inside(now)?.returned
@@ -135,7 +143,7 @@ fn limit_growth(before: State, after: State, edit tx: Tx) {
 
   kept_bounded = tx.keeps_rule(
     "only an agent can take a container's history past its limit",
-    tx.role >= Role.agent.rank() or is_bounded,
+    is_by_agent(tx) or is_bounded,
   )
   proved require kept_bounded
 }
@@ -154,10 +162,4 @@ pub spec fn State.has_history_since(self, before: State, user_id: Str) -> Bool {
 
 pub spec fn State.has_same_marks(self, before: State) -> Bool {
   every id: Text { @saved_stay(id)?.emptied == before.saved_stay(id)?.emptied }
-}
-
-// The rules read every importer's rows. A claim in main.stet stops any query from calling this.
-fn inside<T: Copy>(stored: Private<T>?) -> T? {
-  row = try stored
-  row.read(private_rows.read_as(row.owner))
 }

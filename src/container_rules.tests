@@ -1,4 +1,4 @@
-// These tests break each rule on purpose, as those in state.tests do.
+// These tests break each rule on purpose, as state.tests explains.
 import ./dates { feb }
 import ./state { is_allowed, sample_container }
 

@@ -1,4 +1,4 @@
-// The part of `State.rules` that's about when terms take effect.
+// The part of `State.rules` that's about who sets terms, and when they take effect.
 part of state
 
 // The day on which terms that are set now take effect. That's today, unless moving the time zone
@@ -10,7 +10,13 @@ pub fn State.day_for_terms(self, now: Moment) -> Date {
   max(today, @day_reached else today)
 }
 
-fn guard_past_terms(before: State, after: State, edit tx: Tx) {
+fn guard_terms(before: State, after: State, edit tx: Tx) {
+  kept_contracts = tx.keeps_rule(
+    "only an agent can set terms",
+    is_by_agent(tx) or after.contracts.all_changes(before.contracts, (_, _, _) => false),
+  )
+  proved require kept_contracts
+
   day = before.day_for_terms(tx.now)
   are_for_today = after.contracts.all_changes(before.contracts, (key, was, now) => {
     reader = private_rows.read_as(key.0)

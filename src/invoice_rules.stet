@@ -6,7 +6,7 @@ fn guard_invoices(before: State, after: State, edit tx: Tx) {
 
   kept_issuers = tx.keeps_rule(
     "only an agent can issue an invoice",
-    tx.role >= Role.agent.rank() or invoices.all_changes(before.invoices, (_, _, _) => false),
+    is_by_agent(tx) or invoices.all_changes(before.invoices, (_, _, _) => false),
   )
   proved require kept_issuers
 

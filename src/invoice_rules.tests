@@ -1,4 +1,4 @@
-// These tests break each rule on purpose, as those in state.tests do.
+// These tests break each rule on purpose, as state.tests explains.
 import ./state { is_allowed, sample_invoice }
 
 // The sample already has invoice 1.

@@ -1,6 +1,8 @@
 // What the server saves, and the rules that it follows. Rows are held in memory, and each change is
 // synced to a log on disk before the reply is sent.
-part closure_rules, container_rules, contract_rules, importer_rows, invoice_rules
+part closure_rules, container_rules, contract_rules, importer_rules, invoice_rules
+part people_rules, settings_rules
+part importer_rows
 
 import time { Date }
 import server/backend { Staff }
@@ -130,91 +132,40 @@ pub State is saved_state.Stored {
   keeps_jobs = true
   staff_role = Role.agent.rank()  // The lowest rank for an export that takes `Staff`.
 
-  // This runs after every change, whichever mutation, job or sign-up made it. If a rule is broken,
-  // nothing is saved. To add a rule, copy one of these, and test it in state.tests.
+  // This runs after every change, whichever mutation or job made it. If a rule is broken, nothing
+  // is saved. Each is in one of src/*_rules.stet, whose tests break it on purpose.
   fn rules(before: State, after: State, edit tx: Tx) {
-    // A new table won't compile until it's listed here. Give it a rule, or write `name: _`.
+    // A new table won't compile until it's listed here, as a reminder to give it a rule.
     State {
-      settings,
-      day_reached,
-      closures,
+      settings: _,
+      day_reached: _,
+      closures: _,
       recounts: _,
-      names,
-      importers,
-      employers,
-      inviters,
-      contracts,
-      warehouses,
+      names: _,
+      importers: _,
+      employers: _,
+      inviters: _,
+      contracts: _,
+      warehouses: _,
       containers: _,
       history: _,
       invoices: _,
     } = after
 
-    is_agent = tx.role >= Role.agent.rank()
-
-    only_own_name = names.all_changes(before.names, (member_id, _, _) => member_id == tx.user_id)
-    tx.guard_rule("only an agent can set someone else's name", only_own_name or is_agent)
-
-    kept_settings = tx.keeps_rule(
-      "only an admin can change the port's settings",
-      tx.role >= Role.admin.rank()
-        or (settings == before.settings and day_reached == before.day_reached),
-    )
-    proved require kept_settings
-
-    kept_importers = tx.keeps_rule(
-      "only an agent can add or rename an importer",
-      is_agent or importers.all_changes(before.importers, (_, _, _) => false),
-    )
-    proved require kept_importers
-
-    kept_employers = tx.keeps_rule(
-      "only an agent can say which importer someone works for",
-      is_agent or employers.all_changes(before.employers, (_, _, _) => false),
-    )
-    proved require kept_employers
-
-    only_own_invitations = inviters.all_changes(before.inviters, (_, _, sender_id) => {
-      is_agent and (sender_id is none or sender_id == tx.user_id)
-    })
-
-    kept_inviters =
-      tx.keeps_rule("an invitation is recorded under the agent who sent it", only_own_invitations)
-    proved require kept_inviters
-
-    kept_contracts = tx.keeps_rule(
-      "only an agent can set terms",
-      is_agent or contracts.all_changes(before.contracts, (_, _, _) => false),
-    )
-    proved require kept_contracts
-
-    kept_closures = tx.keeps_rule(
-      "only an agent can excuse a day, or make it count again",
-      is_agent or closures.all_changes(before.closures, (_, _, _) => false),
-    )
-    proved require kept_closures
-
-    only_own_warehouse = warehouses.all_changes(before.warehouses, (importer_id, _, _) => {
-      before.employers.get(tx.user_id) == importer_id
-    })
-
-    kept_warehouses =
-      tx.keeps_rule("only an importer's own people can change its warehouse", only_own_warehouse)
-    proved require kept_warehouses
-
-    kept_currency = tx.keeps_rule(
-      "the currency can't change once any terms have been set",
-      before.contracts.size() == 0 or settings.currency == before.settings.currency,
-    )
-    proved require kept_currency
-
-    guard_recounts(before, after, edit tx)
-    guard_past_terms(before, after, edit tx)
-    limit_who_changes_what(before, after, edit tx)
-    guard_overlaps(before, after, edit tx)
-    guard_dates(before, after, edit tx)
-    guard_history(before, after, edit tx)
-    limit_growth(before, after, edit tx)
+    guard_settings(before, after, edit tx)
+    guard_people(before, after, edit tx)
+    guard_importers(before, after, edit tx)
+    guard_closures(before, after, edit tx)
+    guard_terms(before, after, edit tx)
+    guard_containers(before, after, edit tx)
     guard_invoices(before, after, edit tx)
   }
+}
+
+fn is_by_agent(tx: Tx) -> Bool { tx.role >= Role.agent.rank() }
+
+// Rules and claims read every importer's rows. A claim in main.stet stops any query calling this.
+fn inside<T: Copy>(stored: Private<T>?) -> T? {
+  row = try stored
+  row.read(private_rows.read_as(row.owner))
 }
