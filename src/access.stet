@@ -163,6 +163,10 @@ pub fn Importer.containers_out(self, db: State) -> List<Held> {
 }
 
 // These are just the importer's containers that haven't been returned, each once.
+//
+// The code that makes a plan is given this list and not the store, so that nothing of a rival's can
+// reach it. Its claims still have to be about what's saved. So they begin `every db: State`, and
+// hold of any store that the list could have come from, which includes the real one.
 pub spec fn Importer.has_out(self, db: State, all_out: [Held]) -> Bool {
   are_its_own = every found in all_out {
     found.importer.id == @id and found.is_saved_in(db) and found.container.returned is none

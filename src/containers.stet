@@ -80,7 +80,7 @@ fn Details.new(
   current_terms: Terms?,
   history: [HistoryLine],
 ) -> Details {
-  claim result.summary.id == held.id and result.summary.is_true_of(held.container, calendar)
+  claim result.summary.id == held.id and result.summary.describes(held.container, calendar)
   claim result.has_bill_of(held.container, calendar)
 
   stay = held.container
@@ -132,9 +132,7 @@ spec fn is_own_line(line: HistoryLine, db: State, importer_id: Str, id: Str) -> 
 
 // It's a container that the user may see, and its figures are those of the saved stay.
 spec fn is_rightly_shown(summary: Summary, user: User, db: State, now: Now) -> Bool {
-  may_see_container(db, user, summary.id)
-    and db.saved_stay(summary.id) is some(stay)
-    and summary.is_true_of(stay, db.calendar(now))
+  may_see_container(db, user, summary.id) and summary.matches_store(db, db.calendar(now))
 }
 
 // The calendar is the stay's bill, through its return or else at least today. Each line is one

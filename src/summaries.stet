@@ -6,6 +6,7 @@ import ./access { Held }
 import ./billing
 import ./calendar { Calendar, day_after }
 import ./container { Container }
+import ./state { State }
 
 pub table Stage | label: Str {
   full          | "To unload"
@@ -34,7 +35,7 @@ pub data Summary {
 pub Summary is fields.Fields
 
 pub fn Summary.new(held: Held, calendar: Calendar) -> Summary {
-  claim result.id == held.id and result.is_true_of(held.container, calendar)
+  claim result.id == held.id and result.describes(held.container, calendar)
   claim result.charges == billing.total(calendar.bill_so_far(held.container))
 
   stay = held.container
@@ -71,8 +72,10 @@ pub fn Summary.new(held: Held, calendar: Calendar) -> Summary {
   }
 }
 
+// ## What's proved
+
 // It has the stay's number and dates, and its amounts and its last free day are those of the bill.
-pub spec fn Summary.is_true_of(self, stay: Container, calendar: Calendar) -> Bool {
+pub spec fn Summary.describes(self, stay: Container, calendar: Calendar) -> Bool {
   opaque
   next_day = if stay.returned is none {
     calendar.billed_on(stay, day_after(calendar.today))
@@ -86,4 +89,9 @@ pub spec fn Summary.is_true_of(self, stay: Container, calendar: Calendar) -> Boo
     and @charges.units == calendar.owed_through(stay, stay.returned else calendar.today)
     and @tomorrow == next_day
     and calendar.is_last_free_day(@last_free_day, stay)
+}
+
+// It describes the stay that's saved under its id.
+pub spec fn Summary.matches_store(self, db: State, calendar: Calendar) -> Bool {
+  db.saved_stay(@id) is some(stay) and @describes(stay, calendar)
 }

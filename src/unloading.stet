@@ -6,6 +6,7 @@ import ../share/terms { Money }
 import ./access { Held, Importer }
 import ./calendar { Calendar, day_after }
 import ./container { Change, Container }
+import ./empties { EmptiedContainer, Empties }
 import ./planner { Place, Turn, Waiting, final_charges }
 import ./state { State }
 import ./summaries { Summary }
@@ -21,10 +22,6 @@ pub data Suggestion {
   is_port_closed: Bool,
 }
 
-// A container that's empty but still out. `delay_cost` is what it costs on the plan's
-// `next_open_day`.
-pub data Empty { summary: Summary, delay_cost: Money }
-
 // Each total is for all the containers that are out. The one to return first is `urgent_empty`, or
 // else the first suggestion.
 pub data Plan {
@@ -32,8 +29,8 @@ pub data Plan {
   next_open_day: Date,
   warehouse: Warehouse?,
   suggestions: List<Suggestion>,
-  emptied: List<Empty>,
-  urgent_empty: Empty?,
+  emptied: List<EmptiedContainer>,
+  urgent_empty: EmptiedContainer?,
   so_far: Money,
   if_followed: Money,
   if_oldest_first: Money,
@@ -43,7 +40,7 @@ export query plan(user: User, db: State, now: Now, importer_id: Text) -> Plan {
   claim succeeds == access.may_see(db, user, importer_id)
   claim if succeeds { has_each_full_one(result.suggestions, db, importer_id) }
   claim if succeeds { is_costliest_first(result.suggestions, db, db.calendar(now)) }
-  claim if succeeds { result.has_true_summaries(db, importer_id, db.calendar(now)) }
+  claim if succeeds { result.has_saved_figures(db, importer_id, db.calendar(now)) }
   claim if succeeds {
     result.names_the_urgent_empty(db, importer_id, db.calendar(now))
   }
@@ -85,7 +82,7 @@ fn plan_for(
   }
 
   claim every db: State {
-    if importer.has_out(db, all_out) { result.has_true_summaries(db, importer.id, calendar) }
+    if importer.has_out(db, all_out) { result.has_saved_figures(db, importer.id, calendar) }
   }
 
   claim every db: State {
@@ -111,53 +108,18 @@ fn plan_for(
 
   oldest_first = List.filled_by(full.size, i => Turn { place: places[i], waiting: full[i] })
   next_open_day = calendar.first_open_day(day_after(calendar.today))
-  emptied = all_out.filter(held => held.container.emptied is not none)
-  for_emptied = emptied.sum(held => final_charges(held.container, calendar.today, calendar))
+  emptied = Empties(importer, all_out, next_open_day, calendar)
   Plan {
     today: calendar.today,
     next_open_day,
     warehouse: capacity,
     suggestions,
-    emptied: empty_ones(all_out, importer, next_open_day, calendar),
-    urgent_empty: urgent_empty(all_out, importer, next_open_day, calendar),
+    emptied: emptied.listed,
+    urgent_empty: emptied.urgent,
     so_far: all_out.sum(held => billing.total(calendar.bill_so_far(held.container))),
-    if_followed: for_emptied + cost_of(turns, calendar),
-    if_oldest_first: for_emptied + cost_of(oldest_first, calendar),
+    if_followed: emptied.forecast + cost_of(turns, calendar),
+    if_oldest_first: emptied.forecast + cost_of(oldest_first, calendar),
   }
-}
-
-fn Empty.new(held: Held, day: Date, calendar: Calendar) -> Empty {
-  Empty { summary: Summary(held, calendar), delay_cost: calendar.charge_on(held.container, day) }
-}
-
-// Returns them with the oldest first.
-fn empty_ones(all_out: [Held], importer: Importer, day: Date, calendar: Calendar) -> List<Empty> {
-  claim every db: State {
-    if importer.has_out(db, all_out) {
-      every it in result {
-        it.is_true(db, calendar, day) and db.saved_owner(it.summary.id) == importer.id
-      }
-    }
-  }
-
-  emptied = all_out.filter(held => held.container.emptied is not none)
-  emptied.map(held => Empty(held, day, calendar)).sorted_by(it => it.summary.landed)
-}
-
-// Of the empty containers that cost something on `day`, and as much as any, this returns the
-// oldest.
-fn urgent_empty(all_out: [Held], importer: Importer, day: Date, calendar: Calendar) -> Empty? {
-  claim every db: State {
-    if importer.has_out(db, all_out) { is_oldest_urgent(result, db, importer.id, calendar, day) }
-  }
-
-  highest = try all_out.map(held => calendar.charge_on(held.container, day)).max()
-  if highest == 0 { return none }
-  urgent = all_out.filter(held => {
-    held.container.emptied is not none and calendar.charge_on(held.container, day) == highest
-  })
-
-  Empty(try urgent.min_by(held => held.container.landing.date), day, calendar)
 }
 
 // Returns them with the oldest first.
@@ -282,65 +244,15 @@ spec fn turns_due(db: State, importer_id: Str, id: Str) -> Int {
 
 // The figures are those of the saved stays, and those that are listed as emptied are the
 // importer's.
-spec fn Plan.has_true_summaries(self, db: State, importer_id: Str, calendar: Calendar) -> Bool {
+spec fn Plan.has_saved_figures(self, db: State, importer_id: Str, calendar: Calendar) -> Bool {
   opaque
-  (every it in @suggestions { is_true(it.summary, db, calendar) }) and every it in @emptied {
-    it.is_true(db, calendar, @next_open_day) and db.saved_owner(it.summary.id) == importer_id
-  }
+  (every it in @suggestions { it.summary.matches_store(db, calendar) })
+    and empties.are_own_with_saved_figures(@emptied, db, importer_id, calendar, @next_open_day)
 }
 
 spec fn Plan.names_the_urgent_empty(self, db: State, importer_id: Str, calendar: Calendar) -> Bool {
   calendar.is_next_open_day(@next_open_day, calendar.today)
-    and is_oldest_urgent(@urgent_empty, db, importer_id, calendar, @next_open_day)
-}
-
-// If any empty container is urgent, this is the oldest of those, and otherwise it's none.
-spec fn is_oldest_urgent(
-  found: Empty?,
-  db: State,
-  importer_id: Str,
-  calendar: Calendar,
-  day: Date,
-) -> Bool {
-  opaque
-  is_rightly_named = if found is some(named) {
-    is_urgent(named.summary.id, db, importer_id, calendar, day) and named.is_true(db, calendar, day)
-  }
-
-  is_rightly_named and every id: Text {
-    if is_urgent(id, db, importer_id, calendar, day) {
-      found is some(named)
-        and db.saved_stay(id) is some(stay)
-        and named.summary.landed <= stay.landing.date
-    }
-  }
-}
-
-// It's empty and still out, it costs something on `day`, and none of the importer's costs more.
-spec fn is_urgent(id: Str, db: State, importer_id: Str, calendar: Calendar, day: Date) -> Bool {
-  still_out(id, db, importer_id) is some(stay)
-    and stay.emptied is not none
-    and calendar.billed_on(stay, day) > 0
-    and every other_id: Text {
-      if still_out(other_id, db, importer_id) is some(other) {
-        calendar.billed_on(other, day) <= calendar.billed_on(stay, day)
-      }
-    }
-}
-
-spec fn still_out(id: Str, db: State, importer_id: Str) -> Container? {
-  stay = db.saved_stay(id)
-  if db.saved_owner(id) == importer_id and stay?.returned is none { stay } else { none }
-}
-
-spec fn Empty.is_true(self, db: State, calendar: Calendar, day: Date) -> Bool {
-  db.saved_stay(@summary.id) is some(stay)
-    and @summary.is_true_of(stay, calendar)
-    and @delay_cost == calendar.billed_on(stay, day)
-}
-
-spec fn is_true(summary: Summary, db: State, calendar: Calendar) -> Bool {
-  db.saved_stay(summary.id) is some(stay) and summary.is_true_of(stay, calendar)
+    and empties.is_oldest_urgent(@urgent_empty, db, importer_id, calendar, @next_open_day)
 }
 
 spec fn is_as_saved(waiting: Waiting, db: State, calendar: Calendar) -> Bool {
@@ -349,7 +261,7 @@ spec fn is_as_saved(waiting: Waiting, db: State, calendar: Calendar) -> Bool {
 
 spec fn Suggestion.is_for(self, turn: Turn, calendar: Calendar) -> Bool {
   @summary.id == turn.waiting.id
-    and @summary.is_true_of(turn.waiting.stay, calendar)
+    and @summary.describes(turn.waiting.stay, calendar)
     and @date == turn.place.date
     and calendar.is_next_open_day(@next_open_day, @date)
     and @delay_cost == calendar.billed_on(turn.waiting.stay, @next_open_day)
