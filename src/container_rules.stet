@@ -1,14 +1,6 @@
 // The part of `State.rules` that's about containers and their history.
 part of state
 
-fn guard_containers(before: State, after: State, edit tx: Tx) {
-  limit_who_changes_what(before, after, edit tx)
-  guard_overlaps(before, after, edit tx)
-  guard_dates(before, after, edit tx)
-  guard_history(before, after, edit tx)
-  limit_growth(before, after, edit tx)
-}
-
 fn limit_who_changes_what(before: State, after: State, edit tx: Tx) {
   containers = after.containers
   is_agent = is_by_agent(tx)

@@ -22,11 +22,6 @@ fn guard_invoices(before: State, after: State, edit tx: Tx) {
   )
   proved require kept_numbers
 
-  // A proof starts from any rows at all, so this one goes by induction from a new store.
-  if not tx.skips_proof {
-    proved require if before.has_no_gaps() { after.has_no_gaps() }
-  }
-
   today = after.today(tx.now)
   is_truthful = invoices.all_changes(before.invoices, (_, _, now) => {
     issued = inside(now) else return true

@@ -157,8 +157,18 @@ pub State is saved_state.Stored {
     guard_importers(before, after, edit tx)
     guard_closures(before, after, edit tx)
     guard_terms(before, after, edit tx)
-    guard_containers(before, after, edit tx)
+    limit_who_changes_what(before, after, edit tx)
+    guard_overlaps(before, after, edit tx)
+    guard_dates(before, after, edit tx)
+    guard_history(before, after, edit tx)
+    limit_growth(before, after, edit tx)
     guard_invoices(before, after, edit tx)
+
+    // Invoices' numbers have no gaps, by induction from a new store. Keep this line here, since
+    // `rules` only leaves its helpers' `proved require` lines to the mutations if it has one too.
+    if not tx.skips_proof {
+      proved require if before.has_no_gaps() { after.has_no_gaps() }
+    }
   }
 }
 
