@@ -6,6 +6,7 @@ import ./firms { Firm, acme_firm, add_firm, lenient_acme }
 import ./main { play }
 import ./closures
 import ./contracts
+import ../share/terms
 
 // Returns the day of the month that each container is planned for.
 fn planned_days(firm: Firm) -> List<Int> {

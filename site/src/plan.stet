@@ -2,8 +2,9 @@
 import time
 import ../../share/terms { Money }
 import ../../src/port_settings { Currency }
+import ../../src/plans { Plan }
 import ../../src/summaries { Summary }
-import ../../src/unloading { Plan }
+import ../../src/unloading
 import ./container_parts { ClockBadge, ContainerName, Stat }
 import ./plan_days { PlanDays }
 import ./warehouse_form { WarehouseForm }

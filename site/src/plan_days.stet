@@ -1,7 +1,9 @@
 // The suggested order, a day at a time.
 import locale
 import ../../src/port_settings { Currency }
-import ../../src/unloading { Plan, Suggestion }
+import ../../src/ordering { Suggestion }
+import ../../src/plans { Plan }
+import ../../src/unloading
 import ./container_parts { ClockBadge, ContainerName }
 import ./wording { money, short_date }
 
