@@ -3,43 +3,36 @@ import time { Date }
 import ../share/terms { Money }
 import ./access { Importer }
 import ./billing
+import ./by_hand { Cutoff, counts_as_by_hand, covers }
 import ./calendar { Calendar }
 import ./container { Container }
 import ./invoice { Contents, Invoice, Line, StepCharge }
 import ./state { State }
 
-// `earlier` has all of the importer's invoices, oldest first. `invoiced_to_others` has the ids of
-// the containers that are on another importer's, and only matters if there's a `by_hand_through`.
+// `earlier` has all of the importer's invoices, oldest first. There's a `cutoff` if it was billed
+// by hand.
 pub fn draft(
   db: State,
   importer: Importer,
   earlier: [(Int, Invoice)],
   calendar: Calendar,
   last_day: Date,
-  by_hand_through: Date?,
-  invoiced_to_others: Set<Text>,
+  cutoff: Cutoff?,
 ) -> Contents {
   proved require every id: Text { invoice.billed_on(earlier, id) == db.billed(importer.id, id) }
-  proved require by_hand_through is none or every id: Text {
-    invoiced_to_others.has(id) == db.is_invoiced_to_another(importer.id, id)
-  }
-
-  claim result.last_day == last_day and result.by_hand_through == by_hand_through
+  proved require if cutoff is some(it) { it.is_for(db, importer.id) }
+  claim result.last_day == last_day and result.by_hand_through == cutoff?.through
   claim db.is_settled_by(importer.id, result, calendar)
   claim has_right_lines(result, db, importer.id, calendar)
 
   due_lines = lines_due(db, importer, billed_by_container(earlier), calendar, last_day)
-  lines = due_lines.filter(line => not is_by_hand(line, by_hand_through, invoiced_to_others))
-  by_hand = due_lines.filter(line => is_by_hand(line, by_hand_through, invoiced_to_others))
+  lines = due_lines.filter(line => not covers(cutoff, line))
+  by_hand = due_lines.filter(line => covers(cutoff, line))
   prove every id: Text {
     invoice.cents_for(lines, id) + invoice.cents_for(by_hand, id)
       == invoice.cents_for(due_lines, id)
   } by {
-    filter_sum(
-      due_lines,
-      line => is_by_hand(line, by_hand_through, invoiced_to_others),
-      line => line.cents_for(id),
-    )
+    filter_sum(due_lines, line => covers(cutoff, line), line => line.cents_for(id))
   }
 
   Contents {
@@ -47,16 +40,9 @@ pub fn draft(
     importer: importer.name,
     last_day,
     lines,
-    by_hand_through,
+    by_hand_through: cutoff?.through,
     by_hand,
   }
-}
-
-fn is_by_hand(line: Line, through: Date?, invoiced_to_others: Set<Text>) -> Bool {
-  through is some(last)
-    and line.returned is some(returned)
-    and returned <= last
-    and not invoiced_to_others.has(line.container_id)
 }
 
 // All that a container has been billed, and the number that it was last billed under.
@@ -233,13 +219,6 @@ spec fn is_right(
       was_removed = db.was_removed_from(importer_id, id)
       line.is_removed == was_removed and line.is_moved == not was_removed
     }
-}
-
-spec fn counts_as_by_hand(line: Line, db: State, importer_id: Str, date: Date?) -> Bool {
-  line.returned is some(back)
-    and date is some(last)
-    and last >= back
-    and not db.is_invoiced_to_another(importer_id, line.container_id)
 }
 
 spec fn due(db: State, importer_id: Str, id: Str, calendar: Calendar, last_day: Date) -> Int {

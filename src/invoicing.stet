@@ -8,6 +8,7 @@ import time { Date }
 import server/backend { Now, Staff, Tx }
 import ../share/terms { Money }
 import ./access { Importer }
+import ./by_hand { Cutoff }
 import ./drafting
 import ./invoice { Contents, Invoice, Line, Sheet }
 import ./state { State }
@@ -43,12 +44,11 @@ pub data Request { importer_id: Text, last_day: Date, by_hand_through: Date? = n
 pub data Receipt { request: Request, invoices_before: Int, digest: Text }
 
 // `moved_by_hand` has the containers that will count as billed by hand, and have ever been moved.
-// The app can't tell which importer got those bills.
 pub data Preview { sheet: Sheet, by_hand_total: Money, moved_by_hand: List<Line>, receipt: Receipt }
 
 export query preview(staff: Staff, db: State, now: Now, request: Request) -> Preview {
   importer = access.any_importer(db, staff, request.importer_id)
-  (contents, moved_by_hand, receipt) = prepare(db, staff, importer, now, request)
+  Prepared { contents, moved_by_hand, receipt } = prepare(db, staff, importer, now, request)
   Preview {
     sheet: contents.sheet(),
     by_hand_total: invoice.total(contents.by_hand),
@@ -75,7 +75,7 @@ export mutation issue(staff: Staff, edit db: State, edit tx: Tx, seen: Seen<Rece
 
   request = seen.value.request
   importer = access.any_importer(db, staff, request.importer_id)
-  (contents, _, receipt) = prepare(db, staff, importer, tx.now, request)
+  Prepared { contents, receipt, .. } = prepare(db, staff, importer, tx.now, request)
   seen.check_unchanged(
     receipt,
     message: "This has changed since the preview, or has already been issued. Preview it again.",
@@ -85,80 +85,27 @@ export mutation issue(staff: Staff, edit db: State, edit tx: Tx, seen: Seen<Rece
   db.add_invoice(tx, importer.id, contents)
 }
 
-fn prepare(
-  db: State,
-  staff: Staff,
-  importer: Importer,
-  now: Moment,
-  request: Request,
-) -> (Contents, List<Line>, Receipt) {
+// What's worked out for a preview, and again when that's issued.
+data Prepared { contents: Contents, moved_by_hand: List<Line>, receipt: Receipt }
+
+fn prepare(db: State, staff: Staff, importer: Importer, now: Moment, request: Request) -> Prepared {
   claim if succeeds {
-    result.0.last_day == request.last_day
-      and result.0.by_hand_through == request.by_hand_through
+    result.contents.last_day == request.last_day
+      and result.contents.by_hand_through == request.by_hand_through
       and request.last_day <= db.today(now)
-      and db.allows_dates(importer.id, request.last_day, result.0.by_hand_through)
-      and db.is_settled_by(importer.id, result.0, db.calendar(now))
-      and drafting.has_right_lines(result.0, db, importer.id, db.calendar(now))
+      and db.allows_dates(importer.id, request.last_day, result.contents.by_hand_through)
+      and db.is_settled_by(importer.id, result.contents, db.calendar(now))
+      and drafting.has_right_lines(result.contents, db, importer.id, db.calendar(now))
   }
 
   (calendar, earlier) = (db.calendar(now), importer.invoices(db))
   check_dates(request, calendar.today, earlier)
-  Request { last_day, by_hand_through, .. } = request
-
-  // This reads every invoice, so it's left to the one invoice that needs it.
-  elsewhere = if by_hand_through is none {
-    Set<Text>()
-  } else {
-    invoiced_to_others(db, staff, importer.id)
-  }
-
-  contents = drafting.draft(db, importer, earlier, calendar, last_day, by_hand_through, elsewhere)
-  moved_by_hand = contents.by_hand.filter(line => was_moved(db, importer, line.container_id))
+  cutoff = request.by_hand_through.map(date => Cutoff(db, staff, importer.id, date))
+  contents = drafting.draft(db, importer, earlier, calendar, request.last_day, cutoff)
+  moved_by_hand = by_hand.moved_among(contents.by_hand, db, importer)
   digest = codec.hex(sha256.sha256(json.encode(contents) + json.encode(moved_by_hand)))
-  (contents, moved_by_hand, Receipt { request, invoices_before: earlier.size, digest })
-}
-
-// The importer has the container now, so if it was ever moved, the last move is among its lines.
-fn was_moved(db: State, importer: Importer, id: Str) -> Bool {
-  importer.history(db, id).any(event => event.change is :moved(_, _))
-}
-
-// Returns the ids of the containers that are on any other importer's invoice.
-fn invoiced_to_others(db: State, staff: Staff, importer_id: Str) -> Set<Text> {
-  claim if succeeds {
-    every id: Text { result.has(id) == db.is_invoiced_to_another(importer_id, id) }
-  }
-
-  var ids = List<Text>()
-  invoiced = db.invoiced_importers(staff)
-  for other_id in invoiced {
-    invariant every id: Text {
-      ids.has(id) == any done: Text {
-        done != importer_id and not _rest.has(done) and db.is_invoiced_to(done, id)
-      }
-    }
-
-    if other_id == importer_id { continue }
-    ids.append(invoiced_to(db, access.any_importer(db, staff, other_id)))
-  }
-
-  Set.of(ids)
-}
-
-fn invoiced_to(db: State, importer: Importer) -> List<Text> {
-  claim every id: Text { result.has(id) == db.is_invoiced_to(importer.id, id) }
-
-  var ids = List<Text>()
-  all = importer.invoices(db)
-  for done, (_, issued) in all {
-    invariant every id: Text {
-      ids.has(id) == any i in 0..done { all[i].1.contents.mentions(id) }
-    }
-
-    ids.append(issued.contents.container_ids())
-  }
-
-  ids
+  receipt = Receipt { request, invoices_before: earlier.size, digest }
+  Prepared { contents, moved_by_hand, receipt }
 }
 
 fn check_dates(request: Request, today: Date, earlier: [(Int, Invoice)]) {
@@ -173,15 +120,5 @@ fn check_dates(request: Request, today: Date, earlier: [(Int, Invoice)]) {
     )
   }
 
-  by_hand_through = request.by_hand_through else return
-  if not earlier.is_empty() {
-    fail calls.invalid(
-      "This importer already has an invoice, and only the first can say what was billed by hand.",
-      field: "by_hand_through",
-    )
-  }
-
-  if by_hand_through > request.last_day {
-    fail calls.invalid("That can't be after the last day.", field: "by_hand_through")
-  }
+  if request.by_hand_through is some(date) { by_hand.check_date(date, request.last_day, earlier) }
 }
