@@ -62,25 +62,30 @@ pub fn total_for(agreed: Terms, days: Size) -> Money {
 }
 
 // The days of a bill that are at one step.
-pub data Line { key step: Size, days: Int, rate: Money, amount: Money }
+pub data StepTotal { key step: Size, days: Int, rate: Money, amount: Money }
 
-pub fn lines(agreed: Terms, days: [BilledDay]) -> List<Line> {
+pub fn step_totals(agreed: Terms, days: [BilledDay]) -> List<StepTotal> {
   proved require every day in days { is_priced_by(agreed, day) }
-  claim result.sum(line => line.amount.units) == days.sum(day => day.amount.units)
-  claim every line in result { is_line_of(line, agreed, days) }
+  claim result.sum(it => it.amount.units) == days.sum(day => day.amount.units)
+  claim every it in result { is_total_of(it, agreed, days) }
   claim every i in 0..result.size {
     every j in 0..i { result[j].step < result[i].step }
   }
 
-  var found = List<Line>()
+  var found = List<StepTotal>()
   for step in 0..agreed.steps.size + 1 {
-    invariant found.sum(line => line.amount.units) == days.sum(day => billed_below(step, day))
-    invariant every line in found { line.step < step and is_line_of(line, agreed, days) }
+    invariant found.sum(it => it.amount.units) == days.sum(day => billed_below(step, day))
+    invariant every it in found { it.step < step and is_total_of(it, agreed, days) }
 
     proof one_more_step(agreed, days, step)
     billed = days.filter(day => day.tier == :step(step))
     if billed.is_empty() { continue }
-    found.push(Line { step, days: billed.size, rate: agreed.rate_at(step), amount: total(billed) })
+    found.push(StepTotal {
+      step,
+      days: billed.size,
+      rate: agreed.rate_at(step),
+      amount: total(billed),
+    })
   }
 
   found
@@ -119,12 +124,12 @@ spec fn is_priced_by(agreed: Terms, day: BilledDay) -> Bool {
   }
 }
 
-// A line has all of its step's days, at that step's rate.
-pub spec fn is_line_of(line: Line, agreed: Terms, days: [BilledDay]) -> Bool {
-  line.days == days.count(day => day.tier == :step(line.step))
-    and line.days > 0
-    and line.rate == (agreed.steps.get(line.step)?.rate else agreed.last_rate)
-    and line.amount.units == line.days * line.rate.units
+// It has all of its step's days, at that step's rate.
+pub spec fn is_total_of(shown: StepTotal, agreed: Terms, days: [BilledDay]) -> Bool {
+  shown.days == days.count(day => day.tier == :step(shown.step))
+    and shown.days > 0
+    and shown.rate == (agreed.steps.get(shown.step)?.rate else agreed.last_rate)
+    and shown.amount.units == shown.days * shown.rate.units
 }
 
 spec fn billed_below(step: Int, day: BilledDay) -> Int {

@@ -33,6 +33,6 @@ test "the bill matches a price list that's used up a day at a time" (is_closed: 
 test "a bill's lines have each chargeable day once" (is_closed: [Bool; 28]) {
   excused = Set.of(feb(1).through(feb(28)).filter(date => is_closed[date.day - 1]))
   days = bill(usual_terms, excused, feb(1).through(feb(28)))
-  expect lines(usual_terms, days).sum(line => line.days) == max(0, 28 - excused.size - 3)
-  expect lines(usual_terms, days).sum(line => line.amount) == total(days)
+  expect step_totals(usual_terms, days).sum(line => line.days) == max(0, 28 - excused.size - 3)
+  expect step_totals(usual_terms, days).sum(line => line.amount) == total(days)
 }

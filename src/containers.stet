@@ -4,7 +4,7 @@ import server/backend { Now, User }
 import ../share/terms { Terms }
 import ./access { Held, Importer }
 import ./account
-import ./billing { BilledDay, Line }
+import ./billing { BilledDay, StepTotal }
 import ./calendar { Calendar }
 import ./container { Change, Container, Event }
 import ./records { Record }
@@ -49,7 +49,7 @@ pub data Details {
   record: Record,
   today: Date,
   days: List<BilledDay>,  // If it's still out, these go on to the end of next week.
-  lines: List<Line>,
+  lines: List<StepTotal>,
   history: List<HistoryLine>,
   newer_terms: Terms?,  // The importer's current terms, if they aren't this container's.
 }
@@ -90,7 +90,7 @@ fn Details.new(
     record: Record(held),
     today: calendar.today,
     days: calendar.bill_through(stay, stay.returned else end_of_next_week),
-    lines: billing.lines(stay.terms, calendar.bill_so_far(stay)),
+    lines: billing.step_totals(stay.terms, calendar.bill_so_far(stay)),
     history,
     newer_terms: if current_terms == stay.terms { none } else { current_terms },
   }
@@ -145,6 +145,6 @@ spec fn Details.has_bill_of(self, stay: Container, calendar: Calendar) -> Bool {
   has_days
     and @lines.sum(line => line.amount.units) == @summary.charges.units
     and every line in @lines {
-      billing.is_line_of(line, stay.terms, calendar.bill_so_far(stay))
+      billing.is_total_of(line, stay.terms, calendar.bill_so_far(stay))
     }
 }

@@ -163,7 +163,7 @@ fn steps_through(stay: Container, calendar: Calendar, last_day: Date) -> List<St
     == charges_through(stay, calendar, last_day).units
 
   days = calendar.bill_through(stay, last_counted(stay, last_day))
-  billing.lines(stay.terms, days).map(it => StepCharge { days: it.days, rate: it.rate })
+  billing.step_totals(stay.terms, days).map(it => StepCharge(it))
 }
 
 fn last_counted(stay: Container, last_day: Date) -> Date {

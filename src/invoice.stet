@@ -2,9 +2,15 @@
 import json { Json }
 import time { Date }
 import ../share/terms { Money }
+import ./billing { StepTotal }
 
-// The days of a stay that are at one step.
+// What an invoice saves of a billing.StepTotal. It's a type of its own so that the way a bill is
+// shown can change without changing what has been issued.
 pub data StepCharge { days: Int, rate: Money }
+
+pub fn StepCharge.new(step: StepTotal) -> StepCharge {
+  StepCharge { days: step.days, rate: step.rate }
+}
 
 // `steps` has the whole stay through the last day, and `amount` is that less `billed_before`.
 pub data Line {
