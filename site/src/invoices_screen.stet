@@ -1,6 +1,4 @@
 // The invoices and credit notes that have been issued, and for agents, what hasn't been yet.
-import browser
-import csv
 import fields
 import icons { Icon }
 import locale
@@ -12,6 +10,7 @@ import ../../src/invoicing
 import ../../src/port_settings { Currency }
 import ./container_parts { Amount }
 import ./layout { Shell }
+import ./spreadsheet { DownloadButton }
 import ./wording { currency_code, invoice_kind, invoice_name }
 
 // The search reads a row's fields, so its name has to be one.
@@ -52,12 +51,10 @@ view InvoicesScreen() at "/invoices" in Shell {
       }
     }
     view buttons() {
-      <button
+      <DownloadButton
         disabled={@listed.is_empty()}
-        on.click={Files.download(File([spreadsheet(@listed, @settings.currency)], "invoices.csv"))}
-      >
-        <Icon name={icons.download}/>"Download CSV"
-      </button>
+        on.click={download(@listed, @settings.currency)}
+      />
     }
   </DataTable>
   if @me.is_agent { <NotYetInvoiced currency={@settings.currency}/> }
@@ -103,26 +100,25 @@ fn columns(is_agent: Bool) -> List<Column> {
   all.filter(column => is_agent or column.field != "invoice.importer")
 }
 
-fn spreadsheet(listed: [Listed], currency: Currency) -> Text {
-  var sheet = csv.Writer.for_people(',', [:general, :words, :words])
-  sheet.write_row([
+fn download(listed: [Listed], currency: Currency) {
+  headings: List<Text> = [
     "Number",
     "Type",
     "Importer",
     "Date",
     "Charges through",
     "Total ({currency_code(currency)})",
-  ])
-  for row in listed {
-    sheet.write_row([
-      "{row.number}",
-      invoice_kind(row.total),
-      row.importer,
-      "{row.date}",
-      "{row.last_day}",
-      "{row.total}",
-    ])
-  }
+  ]
+  spreadsheet.download("invoices.csv", [:general, :words, :words], headings, listed.map(cells))
+}
 
-  "\u{feff}{sheet.take_text()}"  // Excel needs this mark to read accents.
+fn cells(row: Listed) -> List<Text> {
+  [
+    "{row.number}",
+    invoice_kind(row.total),
+    row.importer,
+    "{row.date}",
+    "{row.last_day}",
+    "{row.total}",
+  ]
 }

@@ -1,17 +1,15 @@
 // The containers that came back in a range of days, and what each cost in the end.
-import browser
-import csv
-import icons { Icon }
 import locale
 import time { Date }
 import extra/data_table { Column, DataTable }
 import ../../src/account
-import ../../src/containers
+import ../../src/containers { Statement }
 import ../../src/harbor
 import ../../src/port_settings { Currency }
 import ../../src/summaries { Summary }
 import ./container_parts { Amount, ContainerName, Stat, kind_column }
 import ./layout { Shell }
+import ./spreadsheet { DownloadButton }
 import ./wording { currency_code, money }
 
 view ReturnedScreen(edit since: Date? = none, edit until: Date? = none) at "/returned" in Shell {
@@ -27,15 +25,6 @@ view ReturnedScreen(edit since: Date? = none, edit until: Date? = none) at "/ret
 
   // The totals and the download follow the table's search and filters.
   live listed = @table.matching_rows()
-
-  fn download() {
-    Files.download(
-      File(
-        [spreadsheet(@listed, @settings.currency)],
-        "returned-{@statement.first}-to-{@statement.last}.csv",
-      )
-    )
-  }
 
   <title>"Returned"</title>
   <header>
@@ -68,9 +57,10 @@ view ReturnedScreen(edit since: Date? = none, edit until: Date? = none) at "/ret
       }
     }
     view buttons() {
-      <button disabled={@listed.is_empty()} on.click={download()}>
-        <Icon name={icons.download}/>"Download CSV"
-      </button>
+      <DownloadButton
+        disabled={@listed.is_empty()}
+        on.click={download(@listed, @statement, @settings.currency)}
+      />
     }
   </DataTable>
 }
@@ -88,9 +78,8 @@ fn columns(is_agent: Bool) -> List<Column> {
   all.filter(column => is_agent or column.field != "importer")
 }
 
-fn spreadsheet(listed: [Summary], currency: Currency) -> Text {
-  var sheet = csv.Writer.for_people(',', [:general, :words, :words, :words])
-  sheet.write_row([
+fn download(listed: [Summary], statement: Statement, currency: Currency) {
+  headings: List<Text> = [
     "Container",
     "Importer",
     "Kind",
@@ -99,20 +88,21 @@ fn spreadsheet(listed: [Summary], currency: Currency) -> Text {
     "Returned",
     "Days late",
     "Charges ({currency_code(currency)})",
-  ])
-  for row in listed {
-    returned = row.returned else continue
-    sheet.write_row([
-      row.number,
-      row.importer,
-      row.kind.label,
-      row.vessel,
-      "{row.landed}",
-      "{returned}",
-      "{row.charged_days}",
-      "{row.charges}",
-    ])
-  }
+  ]
+  name = "returned-{statement.first}-to-{statement.last}.csv"
+  spreadsheet.download(name, [:general, :words, :words, :words], headings, listed.filter_map(cells))
+}
 
-  "\u{feff}{sheet.take_text()}"  // Excel needs this mark to read accents.
+fn cells(row: Summary) -> List<Text>? {
+  returned = try row.returned
+  [
+    row.number,
+    row.importer,
+    row.kind.label,
+    row.vessel,
+    "{row.landed}",
+    "{returned}",
+    "{row.charged_days}",
+    "{row.charges}",
+  ]
 }
