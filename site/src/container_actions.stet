@@ -13,7 +13,7 @@ import ../../src/summaries { Summary }
 import ./forms { FormButtons, FormDialog, ImporterField }
 import ./landing_forms { CorrectionForm }
 import ./return_form { ReturnCorrection, ReturnForm }
-import ./terms_screen { RateSteps }
+import ./rate_steps { RateSteps }
 
 pub view ReturnButton(details: Details) {
   live decision = calls.deciding_on(details.record)

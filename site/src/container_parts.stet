@@ -1,9 +1,7 @@
 // The pieces that the screens about containers share.
 import extra/data_table { Column, FilterOption }
-import ../../share/terms { Kind, Money }
-import ../../src/port_settings { Currency }
+import ../../share/terms { Kind }
 import ../../src/summaries { Summary }
-import ./wording { money }
 
 pub view ContainerName(summary: Summary, ...a) {
   <div class="container-name">
@@ -37,11 +35,6 @@ pub view ClockBadge(summary: Summary) {
       "{summary.free_days_left.with_noun("free day", "free days")} left"
     </span>
   }
-}
-
-// A zero is dimmed, so that the charges stand out in a list.
-pub view Amount(value: Money, currency: Currency) {
-  <span class.muted={value == 0}>{money(value, currency)}</span>
 }
 
 // One of the figures in a `<dl class="stats">`.

@@ -12,7 +12,7 @@ import ./container_invoices { ContainerInvoices }
 import ./container_parts { ClockBadge, Stat }
 import ./day_grid { DayGrid }
 import ./layout { Shell }
-import ./terms_screen { RateSteps }
+import ./rate_steps { RateSteps }
 import ./wording { day_count, money, short_date }
 
 view ContainerScreen(id: Text) at "/containers/{id}" in Shell {

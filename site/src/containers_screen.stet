@@ -8,11 +8,12 @@ import ../../src/containers
 import ../../src/harbor
 import ../../src/port_settings { Currency }
 import ../../src/summaries { Stage, Summary }
-import ./container_parts { Amount, ClockBadge, ContainerName, Stat, kind_column }
+import ./container_parts { ClockBadge, ContainerName, Stat, kind_column }
 import ./first_steps { FirstSteps }
 import ./landing_forms { LandingForm }
 import ./layout { Shell }
 import ./return_form { ReturnForm }
+import ./table_parts { Amount, columns_for, importer_column }
 import ./wording { money, short_date }
 
 view ContainersScreen() at "/containers" in Shell {
@@ -81,14 +82,14 @@ fn columns(is_agent: Bool) -> List<Column> {
   all = [
     data_table.column("number", "Container", also_shows: ["vessel", "kind"]),
     kind_column(),
-    data_table.column("importer", "Importer", filter: true, cell_class: "wrap"),
+    importer_column("importer", cell_class: "wrap"),
     data_table.column("stage", "Cargo", options: stages),
     data_table.column("landed", "Landed"),
     data_table.column("last_free_day", "Free time"),
     data_table.column("tomorrow", "Tomorrow"),
     data_table.column("charges", "So far"),
   ]
-  all.filter(column => is_agent or column.field != "importer")
+  columns_for(is_agent, all)
 }
 
 view Cell(summary: Summary, field: Str, currency: Currency) {

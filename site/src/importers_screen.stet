@@ -6,7 +6,7 @@ import ../../src/harbor
 import ./forms { Field, FormButtons, FormDialog }
 import ./layout { Shell }
 import ../../src/importers
-import ./container_parts { Amount }
+import ./table_parts { Amount }
 
 view ImportersScreen() at "/importers" in Shell {
   live importers = await Server.importers.overview()

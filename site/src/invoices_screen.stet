@@ -8,9 +8,9 @@ import ../../src/harbor
 import ../../src/invoices { Listed }
 import ../../src/invoicing
 import ../../src/port_settings { Currency }
-import ./container_parts { Amount }
 import ./layout { Shell }
 import ./spreadsheet { DownloadButton }
+import ./table_parts { Amount, columns_for, importer_column }
 import ./wording { currency_code, invoice_kind, invoice_name }
 
 // The search reads a row's fields, so its name has to be one.
@@ -92,12 +92,12 @@ view NotYetInvoiced(currency: Currency) {
 fn columns(is_agent: Bool) -> List<Column> {
   all = [
     data_table.column("invoice.number", "Number", also_shows: ["name"]),
-    data_table.column("invoice.importer", "Importer", filter: true),
+    importer_column("invoice.importer"),
     data_table.column("invoice.date", "Date"),
     data_table.column("invoice.last_day", "Charges through"),
     data_table.column("invoice.total", "Total"),
   ]
-  all.filter(column => is_agent or column.field != "invoice.importer")
+  columns_for(is_agent, all)
 }
 
 fn download(listed: [Listed], currency: Currency) {

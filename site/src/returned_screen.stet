@@ -7,9 +7,10 @@ import ../../src/containers { Statement }
 import ../../src/harbor
 import ../../src/port_settings { Currency }
 import ../../src/summaries { Summary }
-import ./container_parts { Amount, ContainerName, Stat, kind_column }
+import ./container_parts { ContainerName, Stat, kind_column }
 import ./layout { Shell }
 import ./spreadsheet { DownloadButton }
+import ./table_parts { Amount, columns_for, importer_column }
 import ./wording { currency_code, money }
 
 view ReturnedScreen(edit since: Date? = none, edit until: Date? = none) at "/returned" in Shell {
@@ -69,13 +70,13 @@ fn columns(is_agent: Bool) -> List<Column> {
   all = [
     data_table.column("number", "Container", also_shows: ["vessel", "kind"]),
     kind_column(),
-    data_table.column("importer", "Importer", filter: true),
+    importer_column("importer"),
     data_table.column("landed", "Landed"),
     data_table.column("returned", "Returned"),
     data_table.column("charged_days", "Days late"),
     data_table.column("charges", "Charges"),
   ]
-  all.filter(column => is_agent or column.field != "importer")
+  columns_for(is_agent, all)
 }
 
 fn download(listed: [Summary], statement: Statement, currency: Currency) {

@@ -7,6 +7,7 @@ import ../../src/harbor
 import ../../src/port_settings { Currency }
 import ./forms { Field }
 import ./layout { Shell }
+import ./wording { currency_code }
 
 view SettingsScreen() at "/settings" in Shell {
   live settings = await Server.harbor.settings()
@@ -43,7 +44,7 @@ view SettingsScreen() at "/settings" in Shell {
       "Currency"
       <select aria-label="Currency" value={edit @draft.currency}>
         for currency in Currency.all {
-          <option value={currency}>{currency.name.upper_ascii()}</option>
+          <option value={currency}>{currency_code(currency)}</option>
         }
       </select>
       <small>"Choose this before you set any terms. It can't change afterward."</small>

@@ -4,7 +4,7 @@ import ../../share/terms { Step, Terms, max_steps }
 import ../../src/contracts { KindTerms }
 import ../../src/port_settings { Currency }
 import ./forms { Field, FormButtons, FormDialog }
-import ./terms_screen { RateSteps }
+import ./rate_steps { RateSteps }
 
 const suggestion = Terms { free_days: 5, steps: [Step { days: 5, rate: 75 }], last_rate: 150 }
 

@@ -1,11 +1,10 @@
 // An importer's terms. Its own people read them, and an agent can change them too.
-import ../../share/terms { Terms }
 import ../../src/contracts { KindTerms }
 import ../../src/harbor
 import ../../src/port_settings { Currency }
 import ./layout { Shell }
+import ./rate_steps { RateSteps }
 import ./terms_form { TermsForm }
-import ./wording { money }
 import ../../src/account
 
 view OwnTermsScreen() at "/terms" in Shell {
@@ -68,36 +67,4 @@ view TermsCard(importer_id: Str, entry: KindTerms, may_edit: Bool, currency: Cur
       />
     }
   </article>
-}
-
-// Each step has a bar whose length is its share of the highest rate.
-pub view RateSteps(agreed: Terms, currency: Currency) {
-  <ol class="rate-steps">
-    if agreed.free_days > 0 {
-      <li class="tier-free"><span>{day_range(1, agreed.free_days)}</span>" "<b>"Free"</b></li>
-    }
-    for step in 0..=agreed.steps.size {
-      rate = agreed.rate_at(step)
-      <li class="tier-{step + 1}">
-        <span>{days_of_step(agreed, step)}</span>" "
-        <i style.width="{rate.units * 100 / agreed.last_rate.units}%"></i>
-        <b>"{money(rate, currency)} a day"</b>
-      </li>
-    }
-  </ol>
-}
-
-fn days_of_step(agreed: Terms, step: Size) -> Text {
-  require step <= agreed.steps.size
-
-  first = agreed.first_day_of(step)
-  if step == agreed.steps.size {
-    "From day {first}"
-  } else {
-    day_range(first, agreed.first_day_of(step + 1) - 1)
-  }
-}
-
-fn day_range(first: Int, last: Int) -> Text {
-  if first == last { "Day {first}" } else { "Days {first}–{last}" }
 }
