@@ -1,49 +1,19 @@
 // An importer's plan. An agent sees the same one, without the buttons.
-import time
-import ../../share/terms { Money }
 import ../../src/port_settings { Currency }
 import ../../src/plans { Plan }
-import ../../src/summaries { Summary }
 import ../../src/unloading
 import ./container_parts { ClockBadge, ContainerName, Stat }
+import ./first_container { FirstContainer }
 import ./plan_days { PlanDays }
 import ./warehouse_form { WarehouseForm }
-import ./wording { container_count, money, on_day, short_date }
+import ./wording { container_count, money, short_date }
 
 pub view ImporterPlan(importer_id: Str, is_own: Bool, currency: Currency) {
   live loaded = Server.unloading.plan(importer_id)
 
   plan = @loaded else return
 
-  if plan.urgent_empty is some(first) {
-    <FirstContainer summary={first.summary}>
-      "It's empty. "
-      <DelayCost
-        cost={first.delay_cost}
-        day={plan.next_open_day}
-        today={plan.today}
-        currency={currency}
-      />
-    </FirstContainer>
-  } else if plan.suggestions.first() is some(first) {
-    <FirstContainer summary={first.summary}>
-      "Empty it {on_day(first.date, plan.today)}. "
-      if first.delay_cost > 0 {
-        <DelayCost
-          cost={first.delay_cost}
-          day={first.next_open_day}
-          today={plan.today}
-          currency={currency}
-        />
-      } else if first.summary.last_free_day is some(last) {
-        if all_free_through(last, plan) {
-          "Its free days are the first to end, {on_day(last, plan.today)}."
-        } else {
-          "Its free days end {on_day(last, plan.today)}."
-        }
-      }
-    </FirstContainer>
-  }
+  <FirstContainer plan={plan} currency={currency}/>
   <Forecast plan={plan} currency={currency}/>
   <div class="columns with-aside">
     <section>
@@ -58,29 +28,6 @@ pub view ImporterPlan(importer_id: Str, is_own: Bool, currency: Currency) {
       }
     </section>
   </div>
-}
-
-// This covers every container that's out, since an emptied one's days keep counting.
-fn all_free_through(day: time.Date, plan: Plan) -> Bool {
-  all_out = plan.suggestions.map(it => it.summary) + plan.emptied.map(it => it.summary)
-  all_out.all(it => it.last_free_day is some(last) and last >= day)
-}
-
-view FirstContainer(summary: Summary, children: view()) {
-  <div class="first-container">
-    <a class="steel-box" href="/containers/{summary.id}" aria-label="Open {summary.number}">
-      <b>{summary.number}</b>
-      <small>{summary.kind.label}</small>
-    </a>
-    <div>
-      <h2>"Return this container first"</h2>
-      <p>children()</p>
-    </div>
-  </div>
-}
-
-view DelayCost(cost: Money, day: time.Date, today: time.Date, currency: Currency) {
-  "If it's still out {on_day(day, today)}, that day costs " <b>{money(cost, currency)}</b> "."
 }
 
 view Forecast(plan: Plan, currency: Currency) {
