@@ -106,7 +106,7 @@ const only_for_agents: List<Text> = [
   "/_calls/returns/*",
 ]
 
-// List what a lower role may use after `except`, so that a route that's added later is refused too.
+// What an agent may use comes after `except`, so that a route that's added later is refused too.
 const only_for_admins = """
   /_calls/harbor/change_settings /_calls/people/*
   except /_calls/people/list /_calls/people/invite /_calls/people/withdraw

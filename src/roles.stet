@@ -8,7 +8,7 @@ pub table Role | label: Str {
   admin        | "Admin"
 }
 
-// The gap is for roles that you add later, since a saved rank can't change its meaning.
+// Accounts are saved with these numbers, so they can't change.
 pub table Role.rank(self) -> Int {
   :importer => 0
   :agent    => 1
