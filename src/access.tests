@@ -5,16 +5,16 @@ import server/two_worlds
 import ../share/terms { Kind, usual_terms }
 import ./account { signed_in }
 import ./container_numbers { numbered }
+import ./containers
+import ./contracts
 import ./dates { feb }
 import ./firms { Firm, Mixup, acme_firm, add_firm, invited, mixup }
 import ./importers
+import ./invoices
 import ./landings
 import ./main { play }
 import ./people { Position }
 import ./unloading
-import ./contracts
-import ./containers
-import ./invoices
 
 // This fails if a user can see or change what's another's, or use what's only for staff. It finds
 // each export by itself. What every importer is meant to share is listed here.

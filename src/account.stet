@@ -2,7 +2,7 @@
 import server/backend { Password, Session, User }
 import ./access
 import ./importers { ImporterName }
-import ./state { database, State }
+import ./state { State, database }
 
 pub fn name_of(db: State, user_id: Str) -> Text { db.names.get(user_id) else "" }
 

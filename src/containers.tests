@@ -3,10 +3,10 @@ import server/scenarios { becomes_true, wait }
 import ../share/terms { Step, Terms }
 import ./closures
 import ./container_numbers { numbered }
+import ./contracts
 import ./dates { feb, march }
 import ./firms { acme_firm, add_dry_firm, add_firm, flat_terms }
 import ./main { play }
-import ./contracts
 
 test "an agent records a landing, and is told of a typo first" with scenarios, test_tabs {
   play(() => {

@@ -3,10 +3,10 @@ import server/scenarios
 import ../share/terms { usual_terms }
 import ./account { signed_in }
 import ./firms { acme_firm, invited }
-import ./main { play }
-import ./port_settings { PortSettings }
 import ./harbor
 import ./importers
+import ./main { play }
+import ./port_settings { PortSettings }
 
 test "an agent sets terms whose rates rise, and the importer reads them" with scenarios, test_tabs {
   play(() => {

@@ -3,8 +3,8 @@ import server/scenarios { wait }
 import ./account { signed_in }
 import ./dates { feb, march }
 import ./firms { acme_firm, invited, move_west, set_port }
-import ./unloading
 import ./main { play }
+import ./unloading
 
 test "the day changes at midnight in the zone that an admin chose" with scenarios, test_tabs {
   play(() => {

@@ -4,8 +4,8 @@ import tasks
 import test_tabs { css }
 import server/scenarios { anonymous, kill, start }
 import ./account { signed_in }
-import ./importers
 import ./firms { accept, id_of, invite, invited }
+import ./importers
 import ./main { play }
 import ./people { Position }
 import ./reset

@@ -1,13 +1,13 @@
 import calls { Edit }
 import server/scenarios { kill, start }
 import ../share/terms { Money }
+import ./closures
 import ./container_numbers { numbered }
 import ./dates { feb, march }
 import ./firms { Firm, Yard, acme_firm, acme_yard, add_firm }
+import ./importers
 import ./invoice { Line, StepCharge }
 import ./main { play }
-import ./closures
-import ./importers
 
 with scenarios
 

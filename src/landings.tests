@@ -2,10 +2,10 @@ import test_tabs { css }
 import server/scenarios
 import ../share/terms { usual_terms }
 import ./container_numbers { numbered }
+import ./containers
 import ./dates { feb, march }
 import ./firms { acme_firm, add_firm, flat_terms }
 import ./main { play }
-import ./containers
 
 test "a landing needs terms, and a date in the past year" with scenarios {
   play(() => {

@@ -1,6 +1,7 @@
 // Whatever an agent got wrong about a stay, they can make the bills say what really happened.
 import calls { Edit, Seen }
 import server/scenarios
+import ../share/terms { Kind }
 import ./container { Landing }
 import ./container_numbers { numbered }
 import ./containers
@@ -8,7 +9,6 @@ import ./dates { feb }
 import ./firms { Firm, acme_firm, add_firm }
 import ./landings { Arrival }
 import ./main { play }
-import ../share/terms { Kind }
 
 type Mistake = missed | importer | number | kind | landing_date | early_return | late_return
 

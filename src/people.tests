@@ -2,9 +2,9 @@ import test_tabs { css }
 import server/scenarios { TestClient, checkpoint }
 import ./account { mailed_code, signed_in }
 import ./firms { accept, id_of, invited }
+import ./importers
 import ./main { play }
 import ./people
-import ./importers
 import ./unloading
 import ./warehouse { Warehouse }
 

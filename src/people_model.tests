@@ -2,8 +2,8 @@
 import calls { Edit }
 import server/scenarios { TestClient, kill, start }
 import ./account { signed_in }
-import ./importers
 import ./firms { accept, invite }
+import ./importers
 import ./main { play }
 import ./people { Position }
 import ./roles { Role }

@@ -2,11 +2,11 @@
 import test_tabs { BrowserTab, css }
 import server/scenarios { wait }
 import ../share/terms { Kind }
+import ./closures
 import ./container_numbers { numbered }
 import ./dates { feb }
 import ./firms { Firm, Mixup, acme_firm, lenient_terms, mixup, mixup_with_c }
 import ./main { play }
-import ./closures
 
 with scenarios, test_tabs
 

@@ -3,19 +3,19 @@ import calls { Edit }
 import tasks
 import test_tabs { css }
 import server/scenarios { becomes_true, kill, start, wait }
+import ./account
 import ./closures
 import ./container_numbers { numbered }
 import ./containers
 import ./dates { feb }
 import ./firms { acme_firm, invited }
+import ./importers
 import ./landings
 import ./main { play }
 import ./people
 import ./returns
 import ./unloading
 import ./warehouse { Warehouse }
-import ./importers
-import ./account
 
 with scenarios
 

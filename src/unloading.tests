@@ -1,12 +1,12 @@
 import test_tabs { css }
 import server/scenarios
+import ../share/terms
+import ./closures
 import ./container_numbers { numbered }
+import ./contracts
 import ./dates { feb, march }
 import ./firms { Firm, acme_firm, add_firm, lenient_acme }
 import ./main { play }
-import ./closures
-import ./contracts
-import ../share/terms
 
 // Returns the day of the month that each container is planned for.
 fn planned_days(firm: Firm) -> List<Int> {

@@ -1,7 +1,7 @@
 // A user's own account.
+import ../../src/account
 import ./forms { Field }
 import ./layout { Shell }
-import ../../src/account
 
 view AccountScreen() at "/account" in Shell {
   var is_changed = false

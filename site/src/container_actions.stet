@@ -12,8 +12,8 @@ import ../../src/returns
 import ../../src/summaries { Summary }
 import ./forms { FormButtons, FormDialog, ImporterField }
 import ./landing_forms { CorrectionForm }
-import ./return_form { ReturnCorrection, ReturnForm }
 import ./rate_steps { RateSteps }
+import ./return_form { ReturnCorrection, ReturnForm }
 
 pub view ReturnButton(details: Details) {
   live decision = calls.deciding_on(details.record)

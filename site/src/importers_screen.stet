@@ -3,9 +3,9 @@ import icons { Icon }
 import router
 import extra/data_table { DataTable }
 import ../../src/harbor
+import ../../src/importers
 import ./forms { Field, FormButtons, FormDialog }
 import ./layout { Shell }
-import ../../src/importers
 import ./table_parts { Amount }
 
 view ImportersScreen() at "/importers" in Shell {

@@ -1,6 +1,6 @@
 // An importer's plan. An agent sees the same one, without the buttons.
-import ../../src/port_settings { Currency }
 import ../../src/plans { Plan }
+import ../../src/port_settings { Currency }
 import ../../src/unloading
 import ./container_parts { ClockBadge, ContainerName, Stat }
 import ./first_container { FirstContainer }

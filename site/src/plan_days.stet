@@ -1,8 +1,8 @@
 // The suggested order, a day at a time.
 import locale
-import ../../src/port_settings { Currency }
 import ../../src/ordering { Suggestion }
 import ../../src/plans { Plan }
+import ../../src/port_settings { Currency }
 import ../../src/unloading
 import ./container_parts { ClockBadge, ContainerName }
 import ./wording { money, short_date }

@@ -1,7 +1,7 @@
 // Signing in, which loads the page afresh, at the same address.
 import icons { Icon }
-import ./forms { Field }
 import ../../src/account
+import ./forms { Field }
 
 pub view SignInForm() {
   <div class="card stack sign-in">

@@ -1,11 +1,11 @@
 // An importer's terms. Its own people read them, and an agent can change them too.
+import ../../src/account
 import ../../src/contracts { KindTerms }
 import ../../src/harbor
 import ../../src/port_settings { Currency }
 import ./layout { Shell }
 import ./rate_steps { RateSteps }
 import ./terms_form { TermsForm }
-import ../../src/account
 
 view OwnTermsScreen() at "/terms" in Shell {
   live me = await Server.account.me()
