@@ -91,7 +91,6 @@ There are three kinds of people. An *importer's person* works for one importer. 
 - Removing a container, taking back its return or applying terms is refused if its landing, return, terms or importer isn't as the agent saw it.
 
 ### The plan
-- Until an importer says what its warehouse can empty, the plan assumes one container each weekday.
 - If the next day is excused, the order goes by the next day that counts.
 - Of full containers that would cost the same, the one whose charge rises sooner goes first, then the one whose charge rises higher, and then the oldest.
 - An emptied container is named ahead of a full one that costs the same, even an older one. Of emptied ones that cost the same, the one that landed first is named.
